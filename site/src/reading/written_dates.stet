@@ -139,3 +139,25 @@ fn time_of_day(written: Str) -> Duration? {
   afternoon = if written.ends_with("pm") { 12h } else { 0s }
   afternoon + 1h * hour + 1m * (numbers.get(1) else 0) + 1s * (numbers.get(2) else 0)
 }
+
+// Gives each date in a list the month that it shares with its neighbors, as in "2, 9 and 23 Feb" or
+// "Feb 2, 9 and 23". In "23rd and 2nd March", the 23rd is in the month before.
+pub fn share_months(dates: [WrittenDate]) -> List<WrittenDate> {
+  var shared = dates.list()
+  if shared.first()?.month is none {
+    for at in reverse 1..shared.size {
+      shared[at - 1] = shared[at - 1].beside(shared[at], step: -1)
+    }
+  }
+
+  for at in 1..shared.size { shared[at] = shared[at].beside(shared[at - 1], step: 1) }
+  shared
+}
+
+// `step` is 1 if this date follows its neighbor, and -1 if it comes first.
+fn WrittenDate.beside(self, neighbor: WrittenDate, step: Int = 1) -> WrittenDate {
+  if @month is not none { return self }
+  month = neighbor.month else return self
+  if (@day - neighbor.day) * step > 0 { return WrittenDate { ..self, month, year: neighbor.year } }
+  WrittenDate { ..self, month: (month - 1 + step).floor_mod(12) + 1 }
+}

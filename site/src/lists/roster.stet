@@ -1,0 +1,124 @@
+// Reads the pasted roster, and finds who a reply is from.
+import unicode
+import ../reading/tokens { words_of }
+
+pub table Part | label: Str | singular: Str         | plural: Str {
+  soprano      | "Soprano"  | "soprano"             | "sopranos"
+  mezzo        | "Mezzo"    | "mezzo"               | "mezzos"
+  alto         | "Alto"     | "alto"                | "altos"
+  tenor        | "Tenor"    | "tenor"               | "tenors"
+  baritone     | "Baritone" | "baritone"            | "baritones"
+  bass         | "Bass"     | "bass"                | "basses"
+  unassigned   | "No part"  | "singer with no part" | "singers with no part"
+}
+
+pub data Singer { name: Text, part: Part, email: Text?, words: List<Text> }
+
+// `problems` has a sentence for each line that wasn't taken just as it was written.
+pub data Roster { singers: List<Singer> = [], problems: List<Text> = [] }
+
+// A line is "Ann Lee, Soprano", with its cells in any order and perhaps an email address. It can
+// also be "Sopranos: Ann Lee, Bea Cole", or a part by itself, as a heading for the names below.
+pub fn read_roster(text: Str) -> Roster {
+  var roster = Roster {}, heading = Part.unassigned
+  for line in text.lines() {
+    (before, after) = line.cut(':')
+    if part_named(before) is some(part) {
+      heading = part
+      for entry in (after else "").split_in(cell_separators) { roster.add(entry, part) }
+    } else {
+      roster.add(line, heading)
+    }
+  }
+
+  roster
+}
+
+const cell_separators = ascii_set(",;\t")
+const field_separators = ascii_set(",;\t:|()<>\"")
+const list_marks = ascii_set("0123456789.-* ")
+
+fn Roster.add(edit self, line: Str, heading: Part) {
+  singer = read_singer(line, heading) else return
+  if singer.words.has("name") { return }  // These are a spreadsheet's column titles.
+  if @singers.any(other => unicode.name_key(other.name) == unicode.name_key(singer.name)) {
+    @problems.push("{singer.name} is listed twice, and is counted once.")
+    return
+  }
+
+  if singer.part == :unassigned { @problems.push("{singer.name} has no voice part.") }
+  @singers.push(singer)
+}
+
+fn read_singer(line: Str, heading: Part) -> Singer? {
+  var names = List<Text>(), part = heading, email: Text? = none
+  separated = line.replace(" - ", ",").replace(" – ", ",")
+  for cell in separated.split_in(field_separators) {
+    if cell.has('@') {
+      email = cell.words().list().first_where(word => word.has('@')).map(word => "{word}")
+    }
+
+    if part_named(cell) is some(named) {
+      part = named
+    } else {
+      for word in cell.words() {
+        if not word.has('@') { names.push(word) }
+      }
+    }
+  }
+
+  // With no other sign of a part, "Ann Lee Soprano" ends in one.
+  if part == :unassigned and names.size > 1 and part_named(names[names.size - 1]) is some(named) {
+    part = named
+    names.pop()
+  }
+
+  joined = names.join(" ")
+  name = unicode.trim(joined.trim_start_chars(list_marks))
+  words = words_of(name)
+  if words.is_empty() { none } else { Singer { name, part, email, words } }
+}
+
+// Divisions such as "Soprano 2" and "Alto I" count toward the whole part.
+fn part_named(cell: Str) -> Part? {
+  words = words_of(cell).filter(word => word is not "i" | "ii" | "1st" | "2nd" | "first" | "second")
+  match words.join(" ") {
+    "s" | "sop" | "sops" => :soprano
+    "mezzo soprano" => :mezzo
+    "a" | "contralto" | "countertenor" => :alto
+    "t" => :tenor
+    "b" | "bass baritone" => :bass
+    name => Part.all.first_where(part => name == part.singular or name == part.plural)
+  }
+}
+
+// Returns the position of everyone whom a name could mean. A full name or an email address is best,
+// and otherwise "Ann", "Lee", "Ann L" and "Ann (alto)" could each be Ann Lee.
+pub fn Roster.matching(self, name: Str) -> List<Int> {
+  written = words_of(name.cut('<').0)
+  var exact = List<Int>(), partial = List<Int>()
+  for at, singer in @singers {
+    if singer.words == written or singer.has_address_in(name) { exact.push(at) }
+    if singer.answers_to(written) { partial.push(at) }
+  }
+
+  if exact.is_empty() { partial } else { exact }
+}
+
+fn Singer.has_address_in(self, name: Str) -> Bool {
+  address = @email else return false
+  name.split_in(field_separators).any(field => field.trim().equals_no_case_ascii(address))
+}
+
+fn Singer.answers_to(self, written: [Text]) -> Bool {
+  written.any(word => @words.has(word)) and written.all(word => {
+    is_initial =
+      word.size == 1 and @words.any(own => own.starts_with(word) and not written.has(own))
+    @words.has(word) or is_initial or word == @part.singular
+  })
+}
+
+// The parts that have singers, from the highest down.
+pub fn Roster.parts(self) -> List<Part> {
+  Part.all.filter(part => @singers.any(singer => singer.part == part))
+}

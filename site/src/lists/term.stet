@@ -1,0 +1,138 @@
+// Reads the pasted list of rehearsals.
+import time { Date }
+import ../reading/calendar
+import ../reading/calendar { Period }
+import ../reading/tokens { Cursor, Span, tokenize, words_of }
+import ../reading/written_dates { DateOrder, WrittenDate, read_date, read_time }
+
+pub data Rehearsal { day: Date, label: Text }
+
+// A name that singers can use in place of a date, such as "half term" or "the concert".
+pub data Landmark { name: Text, words: List<Text>, period: Period }
+
+// The rehearsals are in order, with at most one on a day. `breaks` are the named times that have
+// none, and `problems` has a sentence for each line that needs another look.
+pub data Term {
+  rehearsals: List<Rehearsal> = [],
+  breaks: List<Landmark> = [],
+  problems: List<Text> = [],
+}
+
+pub fn Term.days(self) -> List<Date> { @rehearsals.map(rehearsal => rehearsal.day) }
+
+pub fn landmark(name: Str, period: Period) -> Landmark {
+  Landmark { name, words: words_of(name), period }
+}
+
+// A date with no year is taken to be near the one above it, and the first to be near `today`.
+pub fn read_term(text: Str, order: DateOrder, today: Date) -> Term {
+  var term = Term {}, near = calendar.shift(today, 60)
+  for line in text.lines() {
+    if line.is_blank() { continue }
+    entry = read_entry(line, order)
+    days = entry.dates.filter_map(date => date.nearest(near))
+    if days.is_empty() or days.size < entry.dates.size {
+      term.problems.push("“{line.trim()}” was left out, since it has no date that can be read.")
+      continue
+    }
+
+    for at, day in days {
+      if entry.dates[at].fits_weekday(day) { continue }
+      weekday = calendar.weekday_names[day.weekday() - 1]
+      term.problems.push("Check “{line.trim()}”: {calendar.with_year(day)} is a {weekday}.")
+    }
+
+    term.add(entry, days)
+    near = days[days.size - 1]
+  }
+
+  term.rehearsals.retain(rehearsal => not term.breaks.any(pause => pause.period.has(rehearsal.day)))
+  term.rehearsals.sort_by(rehearsal => rehearsal.day)
+  term
+}
+
+// One line of the list. Its label is whatever isn't a date or a time.
+data Entry { dates: List<WrittenDate>, is_range: Bool, label: Text }
+
+fn Term.add(edit self, entry: Entry, days: [Date]) {
+  if entry.is_range or names_a_break(entry.label) {
+    name = entry.label.cut_in(label_breaks).0.cut_text(" - ").0.trim()
+    whole = Period { first: days[0], last: days[days.size - 1] }
+    periods: List<Period> = if entry.is_range { [whole] } else { days.map(calendar.one_day) }
+    for period in periods { @breaks.push(landmark(name, period)) }
+    return
+  }
+
+  for day in days {
+    if @rehearsals.any(other => other.day == day) {
+      @problems.push("{calendar.short_date(day)} is listed twice, and is counted once.")
+    } else {
+      @rehearsals.push(Rehearsal { day, label: entry.label })
+    }
+  }
+}
+
+const label_breaks = ascii_set(",:(")
+const label_edges = ascii_set(" \t,.:;-|*&")
+
+fn names_a_break(label: Str) -> Bool {
+  words = " {words_of(label).join(" ")} "
+  signs = ["no rehearsal", "no choir", "half term", "break", "holiday", "cancelled", "canceled"]
+  signs.any(sign => words.contains(" {sign} "))
+}
+
+fn read_entry(line: Str, order: DateOrder) -> Entry {
+  words = tokenize(line)
+  var cursor = Cursor { tokens: words }, dates = List<WrittenDate>(), is_range = false
+  var used = List<Span>()
+  while not cursor.is_done() {
+    start = cursor.at
+    if start == 0 and cursor.peek().to_int() is not none and cursor.peek(1) is "." | ")" {
+      cursor.at += 2  // This is the line's number.
+    } else if cursor.attempt(next => read_dates(edit next, order)) is some((found, is_joined)) {
+      dates.append(found)
+      is_range = is_range or is_joined
+    } else if read_hours(edit cursor) is none {
+      cursor.at += 1
+      continue
+    }
+
+    used.push(cursor.span_since(start))
+  }
+
+  Entry { dates, is_range, label: text_outside(used, line) }
+}
+
+// Reads "9 Feb", "2, 9 and 23 Feb", "Feb 2, 9" or "15-19 Feb", and says whether it's a range.
+fn read_dates(edit cursor: Cursor, order: DateOrder) -> (List<WrittenDate>, Bool)? {
+  var dates: List<WrittenDate> = [try read_date(edit cursor, order)]
+  has_dash = cursor.peek() is "-" | "to" | "until"
+  while cursor.attempt(next => read_another(edit next, order)) is some(date) { dates.push(date) }
+  shared = written_dates.share_months(dates)
+  if shared[0].month is none { none } else { (shared, has_dash and dates.size == 2) }
+}
+
+fn read_another(edit cursor: Cursor, order: DateOrder) -> WrittenDate? {
+  if not cursor.skip([",", "and", "&", "-", "to", "until"]) { return none }
+  if read_hours(edit cursor) is none { read_date(edit cursor, order) } else { none }
+}
+
+// Reads a time, or two such as "7-9pm", whose 7 could be taken for a day.
+fn read_hours(edit cursor: Cursor) -> Duration? {
+  cursor.attempt(next => {
+    if next.peek().to_int() is not none and next.peek(1) is "-" | "to" { next.at += 2 }
+    read_time(edit next)
+  })
+}
+
+fn text_outside(spans: [Span], line: Str) -> Text {
+  var pieces = List<Text>(), start = 0
+  for span in spans + [Span { start: line.size, end: line.size }] {
+    piece = line[start..span.start].replace("–", "-").replace("—", "-").replace("•", "")
+    pieces.push(piece.trim_chars(label_edges))
+    start = span.end
+  }
+
+  label = pieces.filter(piece => not piece.is_empty()).join(", ")
+  if label.starts_with("(") and label.ends_with(")") { label[1..label.size - 1] } else { label }
+}

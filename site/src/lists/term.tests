@@ -1,0 +1,37 @@
+fn term_of(text: Str) -> Term {
+  read_term(text, :day_first, Date { year: 2026, month: 11, day: 20 })
+}
+
+fn listed(text: Str) -> Text {
+  term_of(text).rehearsals.map(it => "{it.day} {it.label}".trim().replace(" ", "_")).join(" ")
+}
+
+expect listed("15 Dec\n\n5 Jan") == "2026-12-15 2027-01-05"
+
+expect listed("Tue 13 April, 7.30pm – Dress rehearsal\n6 Apr (Tutti)")
+  == "2027-04-06_Tutti 2027-04-13_Dress_rehearsal"
+
+expect listed("1. Concert: 17/4") == "2027-04-17_Concert"
+expect listed("Jan 19, 26, Feb 2") == "2027-01-19 2027-01-26 2027-02-02"
+expect listed("19, 26 Jan, 2 and 9 Feb") == "2027-01-19 2027-01-26 2027-02-02 2027-02-09"
+
+expect listed("12 Jan, 7-9pm\n19 Jan - 7 pm\n26 Jan 19:30-21:30")
+  == "2027-01-12 2027-01-19 2027-01-26"
+
+test "a break has a name, and no rehearsal falls in it" {
+  term = term_of("9, 16, 23 Feb\nHalf term: 15–19 Feb\n2 Mar no rehearsal")
+  expect calendar.date_list(term.days()) == "9, 23 Feb"
+  expect term.breaks.map(it => "{it.name} {it.period.first} {it.period.last}")
+    == ["Half term 2027-02-15 2027-02-19", "no rehearsal 2027-03-02 2027-03-02"]
+}
+
+test "lines that can't be taken as they are get a sentence each" {
+  term = term_of("Spring term\n30 Feb\nMon 9 Feb\n9 Feb")
+  expect term.rehearsals.size == 1
+  expect term.problems == [
+    "“Spring term” was left out, since it has no date that can be read.",
+    "“30 Feb” was left out, since it has no date that can be read.",
+    "Check “Mon 9 Feb”: 9 Feb 2027 is a Tuesday.",
+    "9 Feb is listed twice, and is counted once.",
+  ]
+}
