@@ -8,20 +8,44 @@ import ../reading/written_dates { DateOrder, WrittenDate, read_date, read_time }
 pub data Rehearsal { day: Date, label: Text }
 
 // A name that singers can use in place of a date, such as "half term" or "the concert".
-pub data Landmark { name: Text, words: List<Text>, period: Period }
+pub data Landmark { words: List<Text>, period: Period }
+
+pub data Break { label: Text, period: Period }
 
 // The rehearsals are in order, with at most one on a day. `breaks` are the named times that have
 // none, and `problems` has a sentence for each line that needs another look.
 pub data Term {
   rehearsals: List<Rehearsal> = [],
-  breaks: List<Landmark> = [],
+  breaks: List<Break> = [],
   problems: List<Text> = [],
 }
 
 pub fn Term.days(self) -> List<Date> { @rehearsals.map(rehearsal => rehearsal.day) }
 
 pub fn landmark(name: Str, period: Period) -> Landmark {
-  Landmark { name, words: words_of(name), period }
+  Landmark { words: words_of(name), period }
+}
+
+// These words are enough by themselves, as "the dress" is for the dress rehearsal.
+const short_names: [Str; 6] = [
+  "concert", "dress", "half term", "performance", "service", "workshop",
+]
+
+pub fn Term.landmarks(self) -> List<Landmark> {
+  @breaks.flat_map(it => names_in(it.label, it.period))
+    + @rehearsals.flat_map(it => names_in(it.label, calendar.one_day(it.day)))
+}
+
+// A label is known by its first phrase, so "Gala, St Mary's" is "the gala".
+fn names_in(label: Str, period: Period) -> List<Landmark> {
+  full = landmark(label.cut_in(label_breaks).0.cut_text(" - ").0.cut_text(" at ").0, period)
+  var names = short_names.filter(name => has_words(label, name)).map(name => landmark(name, period))
+  if not full.words.is_empty() and not names.has(full) { names.push(full) }
+  names
+}
+
+fn has_words(label: Str, words: Str) -> Bool {
+  " {words_of(label).join(" ")} ".contains(" {words} ")
 }
 
 // A date with no year is taken to be near the one above it, and the first to be near `today`.
@@ -56,10 +80,9 @@ data Entry { dates: List<WrittenDate>, is_range: Bool, label: Text }
 
 fn Term.add(edit self, entry: Entry, days: [Date]) {
   if entry.is_range or names_a_break(entry.label) {
-    name = entry.label.cut_in(label_breaks).0.cut_text(" - ").0.trim()
     whole = Period { first: days[0], last: days[days.size - 1] }
     periods: List<Period> = if entry.is_range { [whole] } else { days.map(calendar.one_day) }
-    for period in periods { @breaks.push(landmark(name, period)) }
+    for period in periods { @breaks.push(Break { label: entry.label, period }) }
     return
   }
 
@@ -76,9 +99,8 @@ const label_breaks = ascii_set(",:(")
 const label_edges = ascii_set(" \t,.:;-|*&")
 
 fn names_a_break(label: Str) -> Bool {
-  words = " {words_of(label).join(" ")} "
   signs = ["no rehearsal", "no choir", "half term", "break", "holiday", "cancelled", "canceled"]
-  signs.any(sign => words.contains(" {sign} "))
+  signs.any(sign => has_words(label, sign))
 }
 
 fn read_entry(line: Str, order: DateOrder) -> Entry {

@@ -21,7 +21,7 @@ expect listed("12 Jan, 7-9pm\n19 Jan - 7 pm\n26 Jan 19:30-21:30")
 test "a break has a name, and no rehearsal falls in it" {
   term = term_of("9, 16, 23 Feb\nHalf term: 15–19 Feb\n2 Mar no rehearsal")
   expect calendar.date_list(term.days()) == "9, 23 Feb"
-  expect term.breaks.map(it => "{it.name} {it.period.first} {it.period.last}")
+  expect term.breaks.map(it => "{it.label} {it.period.first} {it.period.last}")
     == ["Half term 2027-02-15 2027-02-19", "no rehearsal 2027-03-02 2027-03-02"]
 }
 

@@ -148,3 +148,15 @@ pub fn Cursor.attempt<T: Owned>(edit self, parse: fn(edit Cursor) -> T?) -> T? {
 pub fn Cursor.span_since(self, start: Int) -> Span {
   Span { start: @tokens[start].span.start, end: @tokens[@at - 1].span.end }
 }
+
+// How many tokens a name takes up at the cursor, with or without hyphens. It's 0 if it isn't there.
+pub fn Cursor.size_of_name(self, words: [Text]) -> Int {
+  var size = 0
+  for word in words {
+    if size > 0 and @peek(size) == "-" { size += 1 }
+    if @peek(size) != word { return 0 }
+    size += 1
+  }
+
+  size
+}

@@ -7,7 +7,18 @@ import ./tokens { Cursor }
 // Whether 9/2 is in February or in September.
 pub type DateOrder = day_first | month_first
 
-pub data WrittenDate { day: Int, month: Int? = none, year: Int? = none, weekday: Int? = none }
+pub data WrittenDate {
+  day: Int,
+  month: Int? = none,
+  year: Int? = none,
+  weekday: Int? = none,
+  is_ordinal: Bool = false,
+}
+
+// A number by itself is more likely to count something.
+pub fn WrittenDate.is_plainly_a_date(self) -> Bool {
+  @is_ordinal or @month is not none or @weekday is not none
+}
 
 // The date that was most likely meant, if it's the one nearest to `near`. It's none if no month was
 // written, or if there's no such day.
@@ -73,7 +84,8 @@ fn read_without_weekday(edit cursor: Cursor, order: DateOrder) -> WrittenDate? {
   if cursor.next_as(word => all_in_digits(word, order)) is some(date) { return date }
   if cursor.attempt(day_then_month) is some(date) { return date }
   if cursor.attempt(month_then_day) is some(date) { return date }
-  WrittenDate { day: try cursor.next_as(day_number) }
+  is_ordinal = cursor.peek().to_int() is none
+  WrittenDate { day: try cursor.next_as(day_number), is_ordinal }
 }
 
 fn day_then_month(edit cursor: Cursor) -> WrittenDate? {
