@@ -71,7 +71,8 @@ pub type Snag =
   | vague
 
 // `is_date` says that it's written as a particular day, and so ought to be a rehearsal's.
-pub data Anchor { period: Period, is_date: Bool = false, snag: Snag? = none }
+// `is_end` says that it's "the end of" something, so a range that runs until then includes it.
+pub data Anchor { period: Period, is_date: Bool = false, is_end: Bool = false, snag: Snag? = none }
 
 // `after` is the start of the range that this anchor ends, if it ends one.
 pub fn read_anchor(edit cursor: Cursor, context: Context, after: Date? = none) -> Anchor? {
@@ -79,7 +80,7 @@ pub fn read_anchor(edit cursor: Cursor, context: Context, after: Date? = none) -
     next.skip(["the"])
     if next.skip(["end of"]) {
       whole = try read_plain_anchor(edit next, context, after)
-      return Anchor { period: one_day(whole.period.last), snag: whole.snag }
+      return Anchor { period: one_day(whole.period.last), is_end: true, snag: whole.snag }
     }
 
     if next.skip(["start of", "beginning of"]) {

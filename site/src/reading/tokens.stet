@@ -119,6 +119,17 @@ pub fn Cursor.skip(edit self, phrases: [Str]) -> ignorable Bool {
   false
 }
 
+// The same, for a long list that `phrase_list` made.
+pub fn Cursor.skip_any(edit self, phrases: [Text]) -> Bool {
+  first = @peek()
+  @skip(phrases.filter(phrase => phrase.starts_with(first)).map(phrase => phrase[..]))
+}
+
+// Splits a list of phrases at its commas.
+pub fn phrase_list(text: Str) -> List<Text> {
+  text.split_text(",").map(phrase => "{phrase.trim()}")
+}
+
 fn Cursor.size_of(self, phrase: Str) -> Int? {
   var size = 0
   for word in phrase.split(' ') {

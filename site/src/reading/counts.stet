@@ -1,0 +1,108 @@
+// Reads a phrase that counts rehearsals, such as "the last two" or "the first one in March".
+import time { Date }
+import ./anchors { Context, read_anchor }
+import ./calendar { Period, shift }
+import ./phrases { Phrase }
+import ./tokens { Cursor }
+import ./written_dates
+
+// `nth` counts from 1, or back from the end if it's negative.
+type Pick = first(Int) | last(Int) | next(Int) | nth(Int) | first_and_last
+
+const number_words: [Str; 10] = [
+  "one", "two", "three", "four", "five", "six", "seven", "eight", "nine", "ten",
+]
+
+const nouns: [Str; 8] = [
+  "one", "ones", "rehearsal", "rehearsals", "date", "dates", "session", "sessions",
+]
+
+pub fn small_number(word: Str) -> Int? {
+  if number_words.find_where(number => number == word) is some(index) { return index + 1 }
+  if word.size <= 2 { word.parse_digits(10) } else { none }
+}
+
+pub fn read_counted(edit cursor: Cursor, context: Context) -> Phrase? {
+  says_the = cursor.skip(["the very", "the"])
+  start = cursor.at
+  pick = try read_pick(edit cursor)
+  is_one_word = cursor.at == start + 1
+
+  // "Next week" and "last week" are reckoned from the reply's date, but "the last week" isn't.
+  in_weeks = cursor.skip(["weeks"]) or (says_the and cursor.skip(["week"]))
+  weekday = cursor.next_as(word => written_dates.weekday_number(word.trim_suffix("s")))
+  has_noun = cursor.skip(nouns) or in_weeks or weekday is not none
+  stands_alone = says_the and pick is :first(_) | :last(_) | :nth(-2) and cursor.peek(-1) != "1st"
+  if is_one_word and not has_noun and not stands_alone { return none }
+
+  period =
+    cursor.attempt(next => read_setting(edit next, context)) else usual_setting(pick, context)
+  days = context.days_in(period).filter(day => weekday is none or weekday == day.weekday())
+  chosen = if in_weeks { pick_weeks(days, period, pick) } else { pick_from(days, pick) }
+  Phrase {
+    days: chosen,
+    breadth: :listed,
+    snag: if chosen.is_empty() { :no_such_date } else { none },
+  }
+}
+
+fn read_pick(edit cursor: Cursor) -> Pick? {
+  if cursor.skip(["first and last", "first and the last"]) { return :first_and_last }
+  if cursor.skip(["penultimate", "last but one", "second to last", "second last"]) {
+    return :nth(-2)
+  }
+
+  if cursor.skip(["first", "1st"]) { return :first(read_count(edit cursor)) }
+  if cursor.skip(["last", "final"]) { return :last(read_count(edit cursor)) }
+  if cursor.skip(["next"]) { return :next(read_count(edit cursor)) }
+  if cursor.next_as(written_dates.ordinal_word) is some(position) { return :nth(position) }
+  if cursor.peek().to_int() is none {
+    :nth(try cursor.next_as(written_dates.day_number))
+  } else {
+    none
+  }
+}
+
+fn read_count(edit cursor: Cursor) -> Int {
+  if cursor.skip(["couple of", "couple"]) { 2 } else { cursor.next_as(small_number) else 1 }
+}
+
+// Reads the part of the term to count in, as in "of March" or "before Easter".
+fn read_setting(edit cursor: Cursor, context: Context) -> Period? {
+  word = cursor.peek()
+  if not cursor.skip(["in", "of", "before", "after"]) { return none }
+  anchor = try read_anchor(edit cursor, context)
+  if anchor.snag is not none { return none }
+  match word {
+    "before" => Period { ..context.whole_term(), last: shift(anchor.period.first, -1) }
+    "after" => Period { ..context.whole_term(), first: shift(anchor.period.last, 1) }
+    else => anchor.period
+  }
+}
+
+fn usual_setting(pick: Pick, context: Context) -> Period {
+  whole = context.whole_term()
+  if pick is :next(_) { Period { ..whole, first: shift(context.sent, 1) } } else { whole }
+}
+
+fn pick_from(days: [Date], pick: Pick) -> List<Date> {
+  match pick {
+    :first(count) | :next(count) => days.first_items(count).list()
+    :last(count) => days.last_items(count).list()
+    :first_and_last => days.filter(day => day == days.first() or day == days.last())
+    :nth(position) => {
+      index = if position > 0 { position - 1 } else { days.size + position }
+      days.filter(day => day == days.get(index))
+    }
+  }
+}
+
+// A week with no rehearsal in it still counts as one of "the next three weeks".
+fn pick_weeks(days: [Date], period: Period, pick: Pick) -> List<Date> {
+  if pick is :next(count) {
+    return days.filter(day => day < shift(period.first, 7 * count))
+  }
+
+  mondays = pick_from(days.chunks_by(day => day.monday()).map(week => week[0].monday()), pick)
+  days.filter(day => mondays.has(day.monday()))
+}

@@ -1,0 +1,137 @@
+// Reads a date phrase, such as "the 9th and 23rd", "the last two" or "from the 9th until Easter",
+// and resolves it to the rehearsals that it covers.
+import time { Date }
+import ./anchors
+import ./anchors { Anchor, Context, Snag, read_anchor }
+import ./calendar { one_day }
+import ./counts
+import ./ranges
+import ./tokens
+import ./tokens { Cursor, Span }
+import ./written_dates
+import ./written_dates { WrittenDate }
+
+// How a phrase picks its dates, from the most particular way to the most sweeping.
+pub type Breadth = listed | stretch | everything | rest
+
+// `days` are rehearsals. If there's a snag, they're those that the phrase might mean. `open_end` is
+// the last day of a phrase such as "until the 9th", which may or may not be meant to include it.
+pub data Phrase { days: List<Date>, breadth: Breadth, snag: Snag? = none, open_end: Date? = none }
+
+type Form = sweeping | date_list | counted | single | range
+
+// Takes the longest reading, so that "the 2nd rehearsal" isn't the 2nd of a month. A tie goes
+// to the earlier form, so that "the second of March" is.
+pub fn read_phrase(edit cursor: Cursor, context: Context) -> Phrase? {
+  var longest: Phrase? = none, end = cursor.at
+  for form in Form.all {
+    var trial = Cursor { tokens: cursor.tokens, at: cursor.at }
+    if read_form(edit trial, context, form) is some(phrase) and trial.at > end {
+      longest = phrase
+      end = trial.at
+    }
+  }
+
+  cursor.at = end
+  longest
+}
+
+fn read_form(edit cursor: Cursor, context: Context, form: Form) -> Phrase? {
+  match form {
+    :sweeping => read_sweeping(edit cursor, context)
+    :counted => counts.read_counted(edit cursor, context)
+    :date_list => read_date_list(edit cursor, context)
+    :single => phrase_for(try read_anchor(edit cursor, context), context)
+    :range => ranges.read_range(edit cursor, context)
+  }
+}
+
+const words_for_the_rest = """
+  the rest of the term, the rest of term, the rest of them, the rest, rest, the others, all others,
+  the other dates, the other ones, other dates, all other, the remainder, the remaining, otherwise,
+  everything else, anything else, other than that, apart from that, apart from those
+  """
+
+const words_for_everything = """
+  all of them, them all, any of them, all term, all this term, this term, the whole term, the lot,
+  all dates, all the dates, all rehearsals, all the rehearsals, every rehearsal, every week,
+  every date, every one, each week, everything, anything, all, any
+  """
+
+const the_rest = tokens.phrase_list(words_for_the_rest)
+const everything = tokens.phrase_list(words_for_everything)
+
+// These phrases say nothing about the rehearsals that were over when the reply was sent.
+fn read_sweeping(edit cursor: Cursor, context: Context) -> Phrase? {
+  days = context.days.filter(day => day >= context.sent)
+  if cursor.skip_any(the_rest) { return Phrase { days, breadth: :rest } }
+  if cursor.attempt(read_every_weekday) is some(weekday) {
+    return Phrase { days: days.filter(day => day.weekday() == weekday), breadth: :everything }
+  }
+
+  if cursor.skip_any(everything) { Phrase { days, breadth: :everything } } else { none }
+}
+
+fn read_every_weekday(edit cursor: Cursor) -> Int? {
+  if not cursor.skip(["every"]) and not cursor.peek().ends_with("days") { return none }
+  cursor.next_as(word => written_dates.weekday_number(word.trim_suffix("s")))
+}
+
+fn read_date_list(edit cursor: Cursor, context: Context) -> Phrase? {
+  var items = [try read_item(edit cursor, context)].list()
+  while cursor.attempt(next => read_next_item(edit next, context)) is some(item) {
+    items.push(item)
+  }
+
+  dates = written_dates.share_months(items.map(item => item.0))
+  if not dates[dates.size - 1].is_plainly_a_date() { return none }
+
+  var list = Phrase { days: [], breadth: :listed }
+  for at, date in dates {
+    found = phrase_for(place_rehearsal(date, items[at].1, context, list.days.last()), context)
+    list.days.append(found.days)
+    if list.snag is none { list.snag = found.snag }
+  }
+
+  Phrase { ..list, days: context.days.filter(day => list.days.has(day)) }
+}
+
+pub fn read_item(edit cursor: Cursor, context: Context) -> (WrittenDate, Span)? {
+  start = cursor.at
+  date = try written_dates.read_date(edit cursor, context.order)
+  (date, cursor.span_since(start))
+}
+
+fn read_next_item(edit cursor: Cursor, context: Context) -> (WrittenDate, Span)? {
+  if cursor.skip([", and", ", or", ",", "and", "&", "+", "/", "or"]) {
+    read_item(edit cursor, context)
+  } else {
+    none
+  }
+}
+
+// In a list, "the 9th" is a rehearsal on a 9th. If there are several, it's only clear which when
+// one is the very next 9th after the date before it in the list, or after the reply was sent.
+fn place_rehearsal(date: WrittenDate, span: Span, context: Context, previous: Date?) -> Anchor {
+  choices = context.upcoming_numbered(date)
+  if date.month is not none or choices.is_empty() { return context.place(date, span) }
+  soonest = anchors.next_numbered(date.day, previous else context.sent)
+  if soonest is some(day) and choices.has(day) { return Anchor { period: one_day(day) } }
+  snag: Snag? = if choices.size > 1 { :which_month(span, choices) } else { none }
+  Anchor { period: one_day(choices[0]), snag }
+}
+
+fn phrase_for(anchor: Anchor, context: Context) -> Phrase {
+  breadth: Breadth = if anchor.period.is_one_day() { :listed } else { :stretch }
+  days: List<Date> = match anchor.snag {
+    some(:which_month(_, choices)) => context.days.filter(day => choices.has(day))
+    some(:no_such_date) => []
+    else => context.days_in(anchor.period)
+  }
+
+  if anchor.is_date and days.is_empty() and anchor.snag is none {
+    return Phrase { days, breadth, snag: :no_rehearsal(anchor.period.first) }
+  }
+
+  Phrase { days, breadth, snag: anchor.snag }
+}
