@@ -1,0 +1,61 @@
+// Turns a reply into pieces: its date phrases, the wording that's known, and the words that aren't.
+import ./anchors { Context }
+import ./phrases { Phrase, read_phrase }
+import ./tokens { Cursor, Span, tokenize }
+import ./vocabulary { Role, read_wording }
+
+// A piece has a phrase if its role is dates. `is_loose` marks a lone word such as "all" or "any",
+// which often isn't about dates at all.
+pub data Piece { role: Role, span: Span, phrase: Phrase? = none, is_loose: Bool = false }
+
+// `signature` has the words of the sender's name.
+pub fn read_pieces(text: Str, context: Context, signature: [Text]) -> List<Piece> {
+  words = tokenize(text)
+  var cursor = Cursor { tokens: words }, pieces = List<Piece>()
+  while not cursor.is_done() {
+    is_signature = signs_off(cursor, signature)
+    piece = read_piece(edit cursor, context)
+    pieces.push(if is_signature { Piece { role: :glue, span: piece.span } } else { piece })
+  }
+
+  pieces
+}
+
+// The sender's name ends the reply or a line of it, and isn't a date even if she's called April.
+fn signs_off(cursor: Cursor, signature: [Text]) -> Bool {
+  follows_a_pause =
+    cursor.peek(-1) is "\n" | "." | "!" | "," | "-" or signature.has(cursor.peek(-1))
+  ends_the_line = cursor.peek(1) is "" | "\n" | "x" | "xx" or signature.has(cursor.peek(1))
+  signature.has(cursor.peek()) and follows_a_pause and ends_the_line
+}
+
+// The longer reading wins, so "all the best" is a greeting, and "all the dates" is dates.
+fn read_piece(edit cursor: Cursor, context: Context) -> Piece {
+  start = cursor.at
+  var as_dates = Cursor { tokens: cursor.tokens, at: start }
+  phrase = read_phrase(edit as_dates, context)
+  role = read_wording(edit cursor) else :unknown
+  if phrase is some(found) and as_dates.at > cursor.at {
+    cursor.at = as_dates.at
+    is_loose = cursor.at == start + 1
+      and cursor.peek(-1) is "all" | "any" | "everything" | "anything" | "rest"
+    return Piece { role: :dates, span: cursor.span_since(start), phrase: found, is_loose }
+  }
+
+  if role == :unknown { cursor.at += 1 }
+  if role == :greeting { skip_addressee(edit cursor, context) }
+  if role == :anticipation { _ = read_phrase(edit cursor, context) }
+
+  // "Back after Easter" is a promise, but "back on the 9th" may be the day of a flight.
+  is_back = cursor.peek(-1) == "back" and cursor.peek() is "from" | "after"
+  Piece { role: if is_back { :yes } else { role }, span: cursor.span_since(start) }
+}
+
+// Steps over the last word of "Hi all" or "Thanks Margaret".
+fn skip_addressee(edit cursor: Cursor, context: Context) {
+  var ahead = Cursor { tokens: cursor.tokens, at: cursor.at }
+  is_known = read_phrase(edit ahead, context) is not none or read_wording(edit ahead) is not none
+  if ahead.at > cursor.at + 1 { return }
+  if cursor.skip(["all", "to all", "everyone", "everybody"]) { return }
+  if not is_known and (cursor.tokens.get(cursor.at)?.is_capitalized else false) { cursor.at += 1 }
+}

@@ -1,0 +1,41 @@
+// Decides what one clause says, from the roles of its words.
+import ../rules/answers { Answer }
+import ./vocabulary { Role }
+
+// Returns none for a clause that's understood but gives no answer, such as "and on the 9th".
+pub fn stance(roles: [Role]) -> Answer? {
+  // A clause is a yes just when it says so, and has no word that's unknown, negative or doubtful.
+  claim (result == some(:yes))
+    == (roles.has(:yes) and every role in roles {
+      role is not :unknown | :vague | :negation | :no | :absent | :maybe
+    })
+
+  if roles.has(:vague) { return :unknown }
+  if roles.has(:unknown) and not only_the_reason_is_unknown(roles) { return :unknown }
+  if roles.has(:maybe) { return :maybe }
+  if roles.find(:negation) is some(at) {
+    return if is_plain_refusal(roles[..at], roles[at + 1..]) { :no } else { :unknown }
+  }
+
+  if roles.has(:no) or roles.has(:absent) {
+    return if roles.has(:yes) { :unknown } else { :no }
+  }
+
+  if roles.has(:unknown) { return :unknown }
+  if roles.has(:yes) { :yes } else { none }
+}
+
+// Once a singer has said "away" or "can't do the 9th", the words that follow say where or why.
+fn only_the_reason_is_unknown(roles: [Role]) -> Bool {
+  known = roles[..roles.find(:unknown) else roles.size]
+  known.has(:absent) or (known.find(:negation) is some(at) and known[at..].has(:dates))
+}
+
+// "Not free on the 9th" is plain. "Not away on the 9th" and "can't do 9th 16th is fine" aren't.
+fn is_plain_refusal(before: [Role], after: [Role]) -> Bool {
+  negated = after.first_where(role => role.is_cue() or role == :dates)
+  after_dates = after[after.find(:dates) else after.size..]
+  negated is not some(:negation | :no | :absent)
+    and not before.has(:yes)
+    and not after_dates.has(:yes)
+}
