@@ -16,7 +16,16 @@ pub type Breadth = listed | stretch | everything | rest
 
 // `days` are rehearsals. If there's a snag, they're those that the phrase might mean. `open_end` is
 // the last day of a phrase such as "until the 9th", which may or may not be meant to include it.
-pub data Phrase { days: List<Date>, breadth: Breadth, snag: Snag? = none, open_end: Date? = none }
+// `is_choice` marks a list with "or" in it.
+pub data Phrase {
+  days: List<Date>,
+  breadth: Breadth,
+  snag: Snag? = none,
+  open_end: Date? = none,
+  is_choice: Bool = false,
+}
+
+pub fn Phrase.is_sweeping(self) -> Bool { @breadth is :everything | :rest }
 
 type Form = sweeping | date_list | counted | single | range
 
@@ -78,6 +87,7 @@ fn read_every_weekday(edit cursor: Cursor) -> Int? {
 }
 
 fn read_date_list(edit cursor: Cursor, context: Context) -> Phrase? {
+  start = cursor.at
   var items = [try read_item(edit cursor, context)].list()
   while cursor.attempt(next => read_next_item(edit next, context)) is some(item) {
     items.push(item)
@@ -93,7 +103,8 @@ fn read_date_list(edit cursor: Cursor, context: Context) -> Phrase? {
     if list.snag is none { list.snag = found.snag }
   }
 
-  Phrase { ..list, days: context.days.filter(day => list.days.has(day)) }
+  is_choice = cursor.tokens[start..cursor.at].any(token => token.word == "or")
+  Phrase { ..list, days: context.days.filter(day => list.days.has(day)), is_choice }
 }
 
 pub fn read_item(edit cursor: Cursor, context: Context) -> (WrittenDate, Span)? {

@@ -131,6 +131,7 @@ fn index_phrases() -> Map<Text, List<(Text, Role)>> {
 // Steps over the longest phrase that's known, if there is one.
 pub fn read_wording(edit cursor: Cursor) -> Role? {
   if cursor.skip(["\n"]) { return :line_break }
+  if cursor.skip([","]) { return :comma }
   for (phrase, role) in try phrases_by_first_word.get(cursor.peek()) {
     if cursor.skip([phrase]) { return role }
   }

@@ -1,0 +1,119 @@
+// Groups a reply's pieces into clauses, each of which gives at most one answer.
+import time { Date }
+import ../rules/answers { Answer }
+import ./anchors { Snag }
+import ./phrases { Phrase }
+import ./pieces { Piece }
+import ./stance { stance }
+import ./tokens { Span }
+import ./vocabulary { Role }
+
+// `links` are the marks and conjunctions between this clause and the one before, and `endings` are
+// those that follow it in its sentence. A new line counts as a new sentence.
+pub data Clause { pieces: List<Piece>, sentence: Int, links: List<Role>, endings: List<Role> = [] }
+
+pub fn split_clauses(pieces: [Piece]) -> List<Clause> {
+  var clauses = List<Clause>(), links = List<Role>(), sentence = 0
+  for run in pieces.chunks_by(piece => piece.role.is_link()) {
+    if not run[0].role.is_link() {
+      clause = Clause { pieces: run.list(), sentence, links }
+      if clause.is_small_talk() { continue }
+      clauses.append(split_run_on(clause).map(without_stray_all))
+      links = []
+      continue
+    }
+
+    for link in run {
+      links.push(link.role)
+      if edit clauses.last() is some(last) and last.sentence == sentence {
+        last.endings.push(link.role)
+      }
+
+      if link.role.ends_sentence() or link.role == :line_break { sentence += 1 }
+    }
+  }
+
+  clauses
+}
+
+// Splits a clause such as "can do the 9th can't do the 23rd", which has no comma where it needs
+// one.
+fn split_run_on(clause: Clause) -> List<Clause> {
+  var parts: List<Clause> = [Clause { ..clause, pieces: [] }]
+  for at, piece in clause.pieces {
+    edit part = parts[parts.size - 1]
+    part.pieces.push(piece)
+    is_complete = piece.role == :dates and (part.has_cue() or part.links.has(:except))
+    if is_complete and starts_afresh(clause.pieces[at + 1..]) {
+      parts.push(Clause { pieces: [], sentence: clause.sentence, links: [] })
+    }
+  }
+
+  parts
+}
+
+fn starts_afresh(pieces: [Piece]) -> Bool {
+  cue = pieces.find_where(piece => piece.role.is_cue()) else return false
+  dates = pieces.find_where(piece => piece.role == :dates) else return false
+  cue < dates or pieces[dates].phrase?.breadth == some(:rest)
+}
+
+// "The kids are all ill" isn't about every rehearsal.
+fn without_stray_all(clause: Clause) -> Clause {
+  is_meant = not clause.has(:unknown) and (clause.has_cue() or not clause.has(:filler))
+  if is_meant { clause } else { clause.without_loose_words() }
+}
+
+pub fn Clause.without_loose_words(self) -> Clause {
+  pieces = @pieces.map(it => if it.is_loose { Piece { role: :unknown, span: it.span } } else { it })
+  Clause { ..self, pieces }
+}
+
+fn Clause.is_small_talk(self) -> Bool {
+  says_nothing = @pieces.all(piece => piece.role is :glue | :filler | :greeting | :anticipation)
+  says_nothing and not @links.has(:except) and not @links.has(:condition)
+}
+
+pub fn Clause.has(self, role: Role) -> Bool { @pieces.any(piece => piece.role == role) }
+
+pub fn Clause.has_cue(self) -> Bool { @pieces.any(piece => piece.role.is_cue()) }
+
+pub fn Clause.has_dates(self) -> Bool { @pieces.any(piece => piece.phrase is not none) }
+
+// Whether it's nothing but dates, as an item in a list is.
+pub fn Clause.is_bare(self) -> Bool {
+  @has_dates() and @pieces.all(piece => piece.role is :dates | :glue | :greeting)
+}
+
+// Whether its answer comes before its dates, as in "away on the 9th".
+pub fn Clause.leads_with_cue(self) -> Bool {
+  @pieces.first_where(piece => piece.role.is_cue() or piece.role == :dates)?.role != some(:dates)
+}
+
+pub fn Clause.stance(self) -> Answer? { stance(@pieces.map(piece => piece.role)) }
+
+pub fn Clause.span(self) -> Span {
+  Span { start: @pieces[0].span.start, end: @pieces[@pieces.size - 1].span.end }
+}
+
+// The clause's date phrases taken together. In "all of March", the month narrows "all". Two phrases
+// that narrow each other in any other way, as in "March after the 9th", are too vague to rely on.
+pub fn Clause.dates(self) -> Phrase? {
+  phrases = @pieces.filter_map(piece => piece.phrase)
+  widest = try phrases.max_by(phrase => Int(phrase.breadth))
+  particular = phrases.filter(phrase => not phrase.is_sweeping())
+  first = particular.first() else return widest
+
+  is_tangled = particular.size > 1 and particular.any(phrase => phrase.breadth == :stretch)
+  snag: Snag? = if is_tangled { :vague } else { particular.filter_map(it => it.snag).first() }
+  Phrase {
+    ..first,
+    days: distinct_days(particular.flat_map(phrase => phrase.days)),
+    breadth: if widest.breadth == :rest { :rest } else { first.breadth },
+    snag,
+  }
+}
+
+fn distinct_days(days: [Date]) -> List<Date> {
+  days.sorted().chunks_by(day => day).map(same => same[0])
+}
