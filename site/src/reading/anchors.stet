@@ -62,13 +62,26 @@ fn Context.near(self, after: Date?) -> Date {
 
 pub fn Context.days_in(self, period: Period) -> List<Date> { @days.filter(day => period.has(day)) }
 
+pub fn Context.days_to_come(self) -> List<Date> { @days.filter(day => day >= @sent) }
+
 // Why a phrase can't be pinned to its rehearsals.
 pub type Snag =
   | which_month(day: Span, choices: List<Date>)
-  | no_rehearsal(Date)
+  | no_rehearsal(List<Date>)
   | wrong_weekday(Date)
   | no_such_date
   | vague
+
+// The snag that stands for several. Dates that have no rehearsal are the mildest kind.
+pub fn worst(snags: [Snag]) -> Snag? {
+  var missing = List<Date>()
+  for snag in snags {
+    :no_rehearsal(days) = snag else return snag
+    missing.extend(days)
+  }
+
+  if missing.is_empty() { none } else { :no_rehearsal(missing) }
+}
 
 // `is_date` says that it's written as a particular day, and so ought to be a rehearsal's.
 // `is_end` says that it's "the end of" something, so a range that runs until then includes it.
@@ -123,6 +136,8 @@ fn is_the_month_of_may(cursor: Cursor) -> Bool {
 
 // A name that the list gives to several dates could mean any of them.
 fn read_landmark(edit cursor: Cursor, context: Context) -> Anchor? {
+  // "A concert" is someone else's.
+  if cursor.peek(-1) is "a" | "another" | "my" or cursor.peek(-1).ends_with("'s") { return none }
   named = context.landmarks.filter(it => cursor.size_of_name(it.words) > 0)
   longest = try named.max_by(it => it.words.size)
   periods =

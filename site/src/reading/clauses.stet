@@ -16,7 +16,7 @@ pub fn split_clauses(pieces: [Piece]) -> List<Clause> {
   var clauses = List<Clause>(), links = List<Role>(), sentence = 0
   for run in pieces.chunks_by(piece => piece.role.is_link()) {
     if not run[0].role.is_link() {
-      clause = Clause { pieces: run.list(), sentence, links }
+      clause = Clause { pieces: run.list(), sentence, links: copy links }
       if clause.is_small_talk() { continue }
       clauses.append(split_run_on(clause).map(without_stray_all))
       links = []

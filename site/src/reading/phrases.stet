@@ -72,7 +72,7 @@ const everything = tokens.phrase_list(words_for_everything)
 
 // These phrases say nothing about the rehearsals that were over when the reply was sent.
 fn read_sweeping(edit cursor: Cursor, context: Context) -> Phrase? {
-  days = context.days.filter(day => day >= context.sent)
+  days = context.days_to_come()
   if cursor.skip_any(the_rest) { return Phrase { days, breadth: :rest } }
   if cursor.attempt(read_every_weekday) is some(weekday) {
     return Phrase { days: days.filter(day => day.weekday() == weekday), breadth: :everything }
@@ -96,15 +96,16 @@ fn read_date_list(edit cursor: Cursor, context: Context) -> Phrase? {
   dates = written_dates.share_months(items.map(item => item.0))
   if not dates[dates.size - 1].is_plainly_a_date() { return none }
 
-  var list = Phrase { days: [], breadth: :listed }
+  var named = List<Date>(), snags = List<Snag>()
   for at, date in dates {
-    found = phrase_for(place_rehearsal(date, items[at].1, context, list.days.last()), context)
-    list.days.append(found.days)
-    if list.snag is none { list.snag = found.snag }
+    found = phrase_for(place_rehearsal(date, items[at].1, context, named.last()), context)
+    named.append(found.days)
+    if found.snag is some(snag) { snags.push(snag) }
   }
 
   is_choice = cursor.tokens[start..cursor.at].any(token => token.word == "or")
-  Phrase { ..list, days: context.days.filter(day => list.days.has(day)), is_choice }
+  days = context.days.filter(day => named.has(day))
+  Phrase { days, breadth: :listed, snag: anchors.worst(snags), is_choice }
 }
 
 pub fn read_item(edit cursor: Cursor, context: Context) -> (WrittenDate, Span)? {
@@ -141,7 +142,7 @@ fn phrase_for(anchor: Anchor, context: Context) -> Phrase {
   }
 
   if anchor.is_date and days.is_empty() and anchor.snag is none {
-    return Phrase { days, breadth, snag: :no_rehearsal(anchor.period.first) }
+    return Phrase { days, breadth, snag: :no_rehearsal([anchor.period.first]) }
   }
 
   Phrase { days, breadth, snag: anchor.snag }

@@ -1,0 +1,54 @@
+// Supplies the dates that a reply implies without writing them, and drops some that it only seems
+// to.
+import ./anchors { Context }
+import ./clauses { Clause }
+import ./phrases { Phrase }
+import ./pieces { Piece }
+
+pub fn with_implied_dates(
+  clauses: [Clause],
+  context: Context,
+  is_follow_up: Bool = false,
+) -> List<Clause> {
+  rest = Phrase { days: context.days_to_come(), breadth: :rest }
+  var completed = List<Clause>()
+  for at, clause in clauses {
+    if is_follow_up and is_acknowledgment(clauses, at) {
+      completed.push(clause.without_loose_words())
+    } else if is_rule_without_dates(clauses, at) {
+      var rule = clause
+      if edit rule.pieces.last_where(piece => piece.role.is_cue()) is some(cue) {
+        cue.phrase = rest
+      }
+
+      completed.push(rule)
+    } else {
+      completed.push(clause)
+    }
+  }
+
+  completed + clauses.filter_map(clause => ruled_out_by_only(clause, rest))
+}
+
+// "All good, thanks!" agrees with a confirmation, and doesn't take back the noes that are in it.
+fn is_acknowledgment(clauses: [Clause], at: Int) -> Bool {
+  clause = clauses[at]
+  has_other_dates = clauses.sum(other => other.pieces.count(piece => piece.role == :dates)) > 1
+  clause.has(:yes) and not clause.leads_with_cue() and not has_other_dates
+}
+
+// "Fine, except the 9th" is about all the other dates.
+fn is_rule_without_dates(clauses: [Clause], at: Int) -> Bool {
+  is_excepted = clauses.get(at + 1)?.links.has(:except) == some(true)
+    or (at > 0 and clauses[0].links.has(:except))
+  has_rule = clauses[..at + 1].any(other => other.has_dates() and not other.links.has(:except))
+  is_excepted and not has_rule and clauses[at].stance() is some(:yes | :no | :maybe)
+}
+
+// "I can only do the 9th" says no to the rest.
+fn ruled_out_by_only(clause: Clause, rest: Phrase) -> Clause? {
+  only = try clause.pieces.first_where(piece => piece.role == :only)
+  if clause.stance() != some(:yes) or (try clause.dates()).snag is not none { return none }
+  refusal = Piece { role: :no, span: only.span, phrase: rest }
+  Clause { pieces: [refusal], sentence: clause.sentence, links: [:full_stop] }
+}

@@ -1,0 +1,85 @@
+import ./spring
+
+// A letter for each rehearsal, with a space between the months:
+//
+//     Jan 12 19 26   Feb 2 9 23   Mar 2 9 16 23   Apr 6 13 17
+//
+// A dot is a date that the reply doesn't mention, and ? one that it leaves unknown. A final ! says
+// that the reply has a doubt for the secretary to look at.
+fn marks(text: Str, sent: Str = "2027-01-10", earlier: Map<Date, Answer> = Map()) -> Text {
+  context = spring.context(sent)
+  reading = read_reply(text, context, ["ann", "lee"], earlier)
+  months = context.days.chunks_by(day => day.month)
+  letters = months.map(month => month.map(day => letter(reading.marks.get(day))).join(""))
+  letters.join(" ") + if reading.doubts.is_empty() { "" } else { " !" }
+}
+
+table letter(mark: Answer?) -> Text {
+  some(:yes)     => "Y"
+  some(:maybe)   => "M"
+  some(:no)      => "N"
+  some(:unknown) => "?"
+  none           => "."
+}
+
+test "the brief's own examples" {
+  expect marks("all except the last two") == "YYY YYY YYYY YNN"
+  expect marks("away from the 9th until Easter") == "... .NN NNNN ..."
+}
+
+test "the rest is whatever the reply doesn't name" {
+  expect marks("Can't do 9 Feb (parents' evening), otherwise fine") == "YYY YNY YYYY YYY"
+  expect marks("The rest are fine, but March is tricky") == "YYY YYY MMMM YYY"
+  expect marks("I can do 2 March, but I'm away for the rest of March") == "... ... YNNN ..."
+  expect marks("Fine, apart from the dress") == "YYY YYY YYYY YNY"
+  expect marks("None except the concert") == "NNN NNN NNNN NNY"
+  expect marks("I can only do January") == "YYY NNN NNNN NNN"
+}
+
+test "a change of mind within a reply" {
+  expect marks("I can do 9 Feb. Oh, actually I'm away all of February") == "... NNN .... ..."
+  expect marks("Can't do 9 Feb. Actually I can do 9 Feb") == "... .Y. .... ..."
+  expect marks("Not 9 Feb. February is fine") == "... YNY .... ..."
+  expect marks("I can do 9 Feb. No, I can't") == "... .?. .... ... !"
+  expect marks("Yes to 9 Feb. Scratch that") == "... .?. .... ... !"
+}
+
+test "a follow-up doesn't take back an earlier no unless it says so" {
+  earlier = Map.of([spring.day("2027-01-19")], day => (day, Answer.no))
+  expect marks("Not 9 Feb, the rest are fine", earlier: earlier) == "Y.Y YNY YYYY YYY"
+  expect marks("All good, thanks!", earlier: earlier) == "... ... .... ... !"
+  expect marks("I can do all of them now", earlier: earlier) == "YYY YYY YYYY YYY"
+}
+
+test "a loose end holds back every yes" {
+  text = each(
+    "Yes to all, but I'll miss a couple",
+    "All except my birthday",
+    "I can do all when I'm not working",
+    "All of them. I'm in Spain for a bit though.",
+    "Yes to all. If I find a sitter.",
+    "It's my birthday one night but the rest are fine",
+    "Bob and I can do all of them",
+  )
+  expect marks(text) == "??? ??? ???? ??? !"
+}
+
+test "what isn't understood is pointed out, and isn't a yes" {
+  expect marks("9 Feb is Gran's ninetieth") == "... .?. .... ... !"
+  expect marks("Count me in!") == "... ... .... ... !"
+  expect marks("All except 10 Feb") == "YYY Y?Y YYYY YYY !"
+  expect marks("All except 10 Feb and 17 March") == "YYY Y?Y YY?Y YYY !"
+  expect marks("I can do the 11th and 23rd") == "... ..? ...? ... !"
+  expect marks("All except the 23rd") == "YYY YY? YYY? YYY !"
+  expect marks("All except 9 Feb and my birthday") == "??? ?N? ???? ??? !"
+  expect marks("Away until 19 Jan") == "NN. ... .... ... !"
+  expect marks("Yes to all. Loved the Fauré!") == "YYY YYY YYYY YYY !"
+}
+
+test "pleasantries and reasons aren't dates" {
+  expect marks("Hi all,\nCan't do 9 Feb, the kids are all off school.\nAll the best,\nAnn x")
+    == "... .N. .... ..."
+  expect marks("Trip's off, so I can do 9 Feb after all") == "... .Y. .... ..."
+  expect marks("Yes to all! Looking forward to the concert") == "YYY YYY YYYY YYY"
+  expect marks("") == "... ... .... ..."
+}

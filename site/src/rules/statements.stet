@@ -1,0 +1,55 @@
+// How the statements in one reply combine into a mark for each date.
+import time { Date }
+import ./answers { Answer }
+
+// `is_sweeping` says that it covers a run of dates, as "all of them" and "March" do, and doesn't
+// name each one.
+pub data Statement { answer: Answer, days: List<Date>, is_sweeping: Bool }
+
+// `doubted` has the dates that some unclear part of the reply might be about.
+pub fn combine(statements: [Statement], doubted: [Date]) -> Map<Date, Answer> {
+  // A reply marks the dates that it mentions, and no others.
+  claim every day: Date {
+    result.has(day) == (any statement in statements { statement.days.has(day) })
+  }
+
+  // A yes was said in so many words, and nothing else in the reply puts it in doubt.
+  claim every day, answer in result {
+    if answer == :yes {
+      not doubted.has(day)
+        and any statement in statements { statement.answer == :yes and statement.days.has(day) }
+    }
+  }
+
+  var marks = Map<Date, Answer>()
+  for day in statements.flat_map(statement => statement.days) {
+    answer = answer_on(statements, day)
+    marks[day] = if answer == :yes and doubted.has(day) { :unknown } else { answer }
+  }
+
+  marks
+}
+
+fn answer_on(statements: [Statement], day: Date) -> Answer {
+  claim result == :unknown
+    or any statement in statements { statement.answer == result and statement.days.has(day) }
+
+  var standing: Answer? = none
+  for statement in statements {
+    if statement.days.has(day) and replaces(statement.answer, statement.is_sweeping, standing) {
+      standing = statement.answer
+    }
+  }
+
+  standing else :unknown
+}
+
+// The later statement wins, with two exceptions. "Not the 9th. February is fine" leaves the 9th as
+// a no, and so does "Not the 9th. The 9th is Gran's birthday."
+table replaces(later: Answer, is_sweeping: Bool, earlier: Answer?) -> Bool {
+  _        | _    | none      => true
+  :yes     | true | _         => false
+  :maybe   | true | some(:no) => false
+  :unknown | _    | some(:no) => false
+  _        | _    | _         => true
+}
