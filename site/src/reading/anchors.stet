@@ -49,7 +49,7 @@ pub fn Context.whole_term(self) -> Period {
   Period { first: @days.first() else @sent, last: @days.last() else @sent }
 }
 
-fn Context.middle(self) -> Date {
+pub fn Context.middle(self) -> Date {
   whole = @whole_term()
   shift(whole.first, time.days_between(whole.first, whole.last) / 2)
 }

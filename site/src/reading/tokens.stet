@@ -8,12 +8,15 @@ pub data Span { start: Int, end: Int }
 
 pub fn Span.text_in(self, text: Str) -> Text { text[@start..@end] }
 
+pub fn Span.shifted(self, by: Int) -> Span { Span { start: @start + by, end: @end + by } }
+
 // `word` is in lower case, with no accents, and with plain apostrophes and dashes.
 pub data Token { word: Text, span: Span, is_capitalized: Bool }
 
 pub fn Token.is_word(self) -> Bool { @word.char_list().any(unicode.is_letter) }
 
 // A line break is a token. A line that starts with ">" is quoted from someone else, and has none.
+// Square brackets are passed over, so that "the 9th [Feb]" reads as a date.
 pub fn tokenize(text: Str) -> List<Token> {
   var tokens = List<Token>(), start = 0
   while first_char(text[start..]) is some(first) {
@@ -25,7 +28,9 @@ pub fn tokenize(text: Str) -> List<Token> {
 
     end = start + token_size(rest, first)
     word = normalize(text[start..end])
-    if first == '\n' or not (unicode.trim(word).is_empty() or is_invisible(first)) {
+    if first == ']' {
+      if edit tokens.last() is some(last) { last.span.end = end }
+    } else if first == '\n' or not (unicode.trim(word) is "" | "[" or is_invisible(first)) {
       tokens.push(Token {
         word,
         span: Span { start, end },

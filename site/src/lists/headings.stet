@@ -1,0 +1,101 @@
+// Recognizes the line that begins a reply, which says who sent it and when.
+import ../reading/tokens { Cursor, Span, Token, tokenize }
+import ../reading/vocabulary { read_wording }
+import ../reading/written_dates
+import ../reading/written_dates { DateOrder, WrittenDate }
+import ./roster { Roster }
+
+pub data Stamp { date: WrittenDate, time: Duration? }
+
+// `sender` and `body_start` are places in the line.
+pub data Heading { sender: Span, stamp: Stamp?, body_start: Int }
+
+// Reads "5 Jan, Ann Lee:", "Ann (5 Jan) -", "[05/01/2027, 19:42] Ann:" or "On 5 Jan, Ann wrote:".
+// A stranger's heading and one with no date count too, or their words would be added to the reply
+// above, and taken for that singer's. `is_known` says whether some words could be part of a reply.
+pub fn read_heading(
+  line: Str,
+  roster: Roster,
+  order: DateOrder,
+  is_known: fn(Str) -> Bool,
+) -> Heading? {
+  words = tokenize(line)
+  colon = words.find_where(token => token.word == ":")
+  var named = List<Heading>()
+  for end in possible_ends(words[..colon else words.size], line) {
+    candidates = headings_in(words[..end], body_start(words, end, line), order)
+    named += candidates.filter(it => not roster.matching(it.sender.text_in(line)).is_empty())
+  }
+
+  if not named.is_empty() {
+    return named[named.find_where(it => it.stamp is not none) else 0]
+  }
+
+  end = try colon
+  stranger = try headings_in(words[..end], body_start(words, end, line), order).first()
+  name = stranger.sender.text_in(line)
+  if has_cue(name) or (stranger.stamp is none and is_known(name)) { none } else { stranger }
+}
+
+// A heading can end at a dash or a tab as well as at a colon.
+fn possible_ends(words: [Token], line: Str) -> List<Int> {
+  var ends = List<Int>()
+  for at in 1..min(words.size, longest_heading) {
+    gap = line[words[at - 1].span.end..words[at].span.start]
+    if gap.has('\t') or (gap != "" and words[at].word is "-" | "|") { ends.push(at) }
+  }
+
+  ends + [words.size]
+}
+
+// No heading has more tokens than this, even with an email address in it.
+const longest_heading = 40
+
+fn body_start(words: [Token], end: Int, line: Str) -> Int {
+  next = words.get(end) else return line.size
+  if next.word is ":" | "-" | "|" { next.span.end } else { next.span.start }
+}
+
+// Every way to read some words as a name beside a date, and last as just a name. There can be
+// several, since "June 5 Jan" has two dates in it.
+fn headings_in(words: [Token], body_start: Int, order: DateOrder) -> List<Heading> {
+  var found = List<Heading>()
+  if words.size > longest_heading { return found }
+  for start in 0..words.size {
+    var cursor = Cursor { tokens: words, at: start }
+    stamp = read_stamp(edit cursor, order) else continue
+    match (name_in(words[..start]), name_in(words[cursor.at..])) {
+      (some(sender), none) | (none, some(sender)) =>
+        found.push(Heading { sender, stamp, body_start })
+      (none, none) => return []
+      else => continue
+    }
+  }
+
+  if name_in(words) is some(sender) { found.push(Heading { sender, stamp: none, body_start }) }
+  found
+}
+
+pub fn read_stamp(edit cursor: Cursor, order: DateOrder) -> Stamp? {
+  date = try written_dates.read_date(edit cursor, order)
+  if date.month is none { return none }
+  cursor.skip([", at", ",", "at"])
+  Stamp { date, time: written_dates.read_time(edit cursor) }
+}
+
+fn name_in(words: [Token]) -> Span? {
+  kept =
+    words.filter(it => it.word is not "on" | "from" | "wrote" | "," | "." | "-" | "|" | "(" | ")")
+  Span { start: (try kept.first()).span.start, end: (try kept.last()).span.end }
+}
+
+fn has_cue(text: Str) -> Bool {
+  words = tokenize(text)
+  for at, word in words {
+    var cursor = Cursor { tokens: words, at }
+    is_also_a_name = word.is_capitalized and word.word is "may" | "hope" | "miss" | "good"
+    if not is_also_a_name and read_wording(edit cursor)?.is_cue() == some(true) { return true }
+  }
+
+  false
+}

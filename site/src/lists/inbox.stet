@@ -1,0 +1,101 @@
+// Splits the pasted replies into messages.
+import time
+import ../reading/anchors { Context }
+import ../reading/calendar
+import ../reading/pieces { read_pieces }
+import ../reading/tokens { Cursor, Span, tokenize }
+import ./headings { Heading, Stamp, read_heading, read_stamp }
+import ./roster { Roster }
+
+// The spans are places in the pasted text. `singers` has everyone on the roster whom the sender
+// could be. Any text before the first heading is a message with an empty sender.
+pub data Message { sender: Span, singers: List<Int>, sent: Moment?, body: Span }
+
+pub fn read_inbox(text: Str, roster: Roster, context: Context) -> List<Message> {
+  var inbox = Inbox { roster, context }, start = 0
+  for line in text.split_inclusive('\n') {
+    inbox.read_line(line.trim_end(), start)
+    start += line.size
+  }
+
+  inbox.messages
+}
+
+// `is_in_email_header` is true from an email's "From:" line until its body begins.
+type Inbox {
+  roster: read Roster,
+  context: read Context,
+  messages: List<Message> = [],
+  is_in_email_header: Bool = false,
+}
+
+fn Inbox.read_line(edit self, line: Str, start: Int) {
+  if line.is_blank() or @read_email_header(line, start) { return }
+  @is_in_email_header = false
+  if @heading_of(line) is some(heading) {
+    @begin(heading, line, start)
+  } else if edit @messages.last() is some(message) {
+    message.body.end = start + line.size
+  } else {
+    @begin(Heading { sender: Span { start: 0, end: 0 }, stamp: none, body_start: 0 }, line, start)
+  }
+}
+
+fn Inbox.heading_of(self, line: Str) -> Heading? {
+  heading =
+    try read_heading(line, @roster, @context.order, words => could_be_in_a_reply(words, @context))
+  is_name_alone = heading.stamp is none and heading.body_start == line.size and not line.has(':')
+  sender = @messages.last()?.singers else []
+  is_signature = is_name_alone and @roster.matching(line).any(singer => sender.has(singer))
+  if is_signature { none } else { heading }
+}
+
+// "Update:" and "February:" go on with a reply, and "Bob:" begins another.
+fn could_be_in_a_reply(words: Str, context: Context) -> Bool {
+  roles = read_pieces(words, context, []).map(piece => piece.role)
+  words != "Will" and not roles.has(:unknown)
+}
+
+// Returns false if the line isn't part of an email's header.
+fn Inbox.read_email_header(edit self, line: Str, start: Int) -> Bool {
+  (field, some(value)) = line.cut(':') else return false
+  name = field.trim().lower_ascii()
+  if name == "from" {
+    sender = Span { start: line.size - value.trim_start().size, end: line.size }
+    @begin(Heading { sender, stamp: none, body_start: line.size }, line, start)
+    @is_in_email_header = true
+    return true
+  }
+
+  if not @is_in_email_header or name is not "date" | "sent" | "to" | "cc" | "subject" {
+    return false
+  }
+
+  last = @messages.size - 1
+  if name is "date" | "sent" {
+    words = tokenize(value)
+    var cursor = Cursor { tokens: words }
+    @messages[last].sent = @moment_of(read_stamp(edit cursor, @context.order))
+  }
+
+  @messages[last].body = Span { start: start + line.size, end: start + line.size }
+  true
+}
+
+fn Inbox.begin(edit self, heading: Heading, line: Str, start: Int) {
+  @messages.push(Message {
+    sender: heading.sender.shifted(start),
+    singers: @roster.matching(heading.sender.text_in(line)),
+    sent: @moment_of(heading.stamp),
+    body: Span { start: heading.body_start, end: line.size }.shifted(start),
+  })
+}
+
+// A reply with no time of day comes after those of the same day that are above it.
+fn Inbox.moment_of(self, written: Stamp?) -> Moment? {
+  stamp = try written
+  day = try stamp.date.nearest(calendar.shift(@context.middle(), -30))
+  midnight = day.start_of_day()
+  if stamp.time is some(since_midnight) { return midnight + since_midnight }
+  @messages.filter_map(it => it.sent).filter(sent => time.date(sent) == day).max() else midnight
+}

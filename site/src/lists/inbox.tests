@@ -1,0 +1,58 @@
+import ../reading/spring
+import ./roster { read_roster }
+
+// Each message as "singers|when|body".
+fn messages(text: Str) -> List<Text> {
+  roster = read_roster("Ann Lee, S, ann@example.org\nJune Park, A\nBob Ray, B")
+  read_inbox(text, roster, spring.context("2027-01-10")).map(message => {
+    sent = message.sent.map(moment => "{"{moment}"[..16]}") else "undated"
+    "{message.singers.map(at => "{at}").join(",")}|{sent}|{message.body.text_in(text).trim()}"
+  })
+}
+
+test "a heading can be written in many ways" {
+  text = each(
+    "5 Jan, Ann Lee: Yes",
+    "Ann (5 Jan): Yes",
+    "Ann, Tue 5th January - Yes",
+    "5/1\tAnn\tYes",
+    "2027-01-05 Ann Lee\nYes",
+    "5 Jan - Ann - Yes",
+  )
+  expect messages(text) == ["0|2027-01-05T00:00|Yes"]
+}
+
+test "chat exports and emails have a time too" {
+  text = each(
+    "[05/01/2027, 19:42:10] Ann Lee: Yes",
+    "05/01/27, 7:42 pm - Ann: Yes",
+    "On Tue, 5 Jan 2027 at 19:42, Annie <ann@example.org> wrote:\n\nYes",
+    "From: Ann Lee\r\nSent: 05 January 2027 19:42\r\nSubject: Re: all dates\r\n\r\nYes",
+  )
+  expect messages(text) == ["0|2027-01-05T19:42|Yes"]
+}
+
+test "a reply runs on through its lists and its signature" {
+  body = "Can't do:\n9 Feb: dentist\nMarch: no\nNot 23 Feb: away\n\nAnn"
+  expect messages("28 Dec, Ann: {body}") == ["0|2026-12-28T00:00|{body}"]
+}
+
+test "nobody else's words are added to a singer's reply" {
+  other = each(
+    "Bob: Yes",
+    "Bob\nYes",
+    "Bob - Yes",
+    "Zed: Yes",
+    "Will: Yes",
+    "6 Jan, Zed: Yes",
+    "6 Jan, Hope: Yes",
+    "[06/01/2027, 09:00] +44 7700 900123: Yes",
+    "31 Feb, Bob: Yes",
+  )
+  found = messages("5 Jan, Ann: No\n{other}")
+  expect found.size == 2 and found[0] == "0|2027-01-05T00:00|No"
+}
+
+expect messages("June 5 Jan: Yes") == ["1|2027-01-05T00:00|Yes"]
+expect messages("all of them") == ["|undated|all of them"]
+expect messages("5 Jan 18:00 Ann: Yes\n5 Jan Ann: No")[1] == "0|2027-01-05T18:00|No"
