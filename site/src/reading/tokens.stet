@@ -8,6 +8,11 @@ pub data Span { start: Int, end: Int }
 
 pub fn Span.text_in(self, text: Str) -> Text { text[@start..@end] }
 
+pub fn Span.trimmed_in(self, text: Str) -> Span {
+  start = @end - text[@start..@end].trim_start().size
+  Span { start, end: start + text[start..@end].trim_end().size }
+}
+
 pub fn Span.shifted(self, by: Int) -> Span { Span { start: @start + by, end: @end + by } }
 
 // `word` is in lower case, with no accents, and with plain apostrophes and dashes.

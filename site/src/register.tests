@@ -1,0 +1,96 @@
+import ./example { example }
+
+// Each singer's answers, as a letter for each rehearsal.
+fn rows(sources: Sources) -> List<Text> {
+  register = Register(sources)
+  List.filled_by(register.roster.singers.size, singer => {
+    letters = register.answers_of(singer).map(answer => "{answer.label[..1]}")
+    "{letters.join("")} {register.roster.singers[singer].words[0]}"
+  })
+}
+
+test "the example reads as it was worked out by hand" {
+  expect rows(example) == [
+    "YYYYYYYYYYNY amara",
+    "YYNYYYYYYYYY beth",
+    "NNNNNYYYYYYY clara",
+    "YYYYYYYYYYYY dilys",
+    "UUUUUUUUUUUU esme",
+    "YYYYYYNNYYYY farah",
+    "NNNYYYYYYYYY greta",
+    "YYYUUUMMMMYY hilary",
+    "UYYYYYYYYYYY imogen",
+    "YYYYNNNNNNYY jonah",
+    "YYYYYYMNNMMM kit",
+    "YYYNYYYYYYYY luca",
+    "YYYYYYYYYYYY marcus",
+    "YYYYYUYYYUYY nikhil",
+    "YYYYYYUYYYYY owen",
+    "UUUUUUUUUUUU piotr",
+  ]
+}
+
+test "replies are applied by their dates, and not as they were pasted" {
+  backwards = example.replies.lines().reversed().map(line => "{line}").join("\n")
+  expect rows(Sources { ..example, replies: backwards }) == rows(example)
+}
+
+test "a reply with no date or no certain sender counts for nothing" {
+  replies = "Amara: Yes to all\n3 Jan, Zed: Yes to all"
+  register = Register(Sources { ..example, replies })
+  expect register.set_aside.size == 2
+  expect register.turnouts.all(turnout => turnout.total.unknown == 16)
+}
+
+type Position = Int where 0 <= it < 12
+type Choice = Int where 0 <= it < 3
+data Note { singer: Choice, day: Choice, answer: Answer, ends: (Position, Position) }
+
+table sentence(answer: Answer) -> (Str, Str) {
+  :yes     => ("I can do", "")
+  :maybe   => ("", "might be tricky")
+  :no      => ("Sorry, I'm away", "")
+  :unknown => ("I can dream about", "")
+}
+
+test "any run of replies gives the table that a plain model does" (notes: List<Note>) {
+  var sources = Sources { ..example, roster: "Ann, S\nBo, A\nCy, T", replies: "" }
+  days = Register(sources).term.days()
+  for note in notes {
+    (before, after) = sentence(note.answer)
+    (first, last) = (days[min(note.ends.0, note.ends.1)], days[max(note.ends.0, note.ends.1)])
+    name = ["Ann", "Bo", "Cy"][note.singer]
+    sources.replies += "{note.day + 1} Jan, {name}: {before} {first.day}/{first.month} to {last} {after}\n"
+  }
+
+  var model = List.filled(3, List.filled(12, Answer.unknown))
+  for note in notes.sorted_by(it => it.day) {
+    for at in min(note.ends.0, note.ends.1)..=max(note.ends.0, note.ends.1) {
+      model[note.singer][at] = note.answer
+    }
+  }
+
+  register = Register(sources)
+  for singer in 0..3 { expect register.answers_of(singer) == model[singer] }
+}
+
+const soup: [Str; 48] = [
+  "yes", "can", "can't", "no", "away", "maybe", "all", "the rest", "except", "but", "and", "or",
+  ",", ".", "?", ":", "-", "\n", "if", "only", "from", "until", "after", "between", "back", "the",
+  "9th", "31", "Feb", "May", "9 Feb", "30/2", "last", "next", "two", "0", "weeks", "Tuesday",
+  "Easter", "half term", "end of", "in", "Hi", "Amara", "é", "]", "7pm", "From:",
+]
+
+test "no jumble of words, in any of the three boxes, loses a singer" (picks: List<u8>) {
+  jumble = picks.map(pick => "{soup[pick % soup.size]}").join(" ")
+  register = Register(Sources {
+    ..example,
+    roster: "Amara, S\nBo, A\n{jumble}",
+    rehearsals: "{example.rehearsals}\n{jumble}",
+    replies: "3 Jan, Amara: {jumble}",
+  })
+
+  for turnout in register.turnouts {
+    expect Answer.all.sum(answer => turnout.total.of(answer)) == register.roster.singers.size
+  }
+}

@@ -1,0 +1,17 @@
+// All that the secretary has pasted or chosen. Everything else on the page is worked out from this.
+import json { Json }
+import time { Date }
+import ./reading/written_dates { DateOrder }
+import ./rules/turnout { Minimum }
+
+// `listed_on` is when the rehearsals were entered, which gives a year to those that have none.
+pub data Sources {
+  roster: Text = "",
+  rehearsals: Text = "",
+  replies: Text = "",
+  listed_on: Date,
+  order: DateOrder = :day_first,
+  minimums: List<Minimum> = [],
+}
+
+pub Sources is Json
