@@ -16,7 +16,7 @@ pub fn split_clauses(pieces: [Piece]) -> List<Clause> {
   var clauses = List<Clause>(), links = List<Role>(), sentence = 0
   for run in pieces.chunks_by(piece => piece.role.is_link()) {
     if not run[0].role.is_link() {
-      clause = Clause { pieces: run.list(), sentence, links: copy links }
+      clause = Clause { pieces: without_hello(run), sentence, links: copy links }
       if clause.is_small_talk() { continue }
       clauses.append(split_run_on(clause).map(without_stray_all))
       links = []
@@ -34,6 +34,12 @@ pub fn split_clauses(pieces: [Piece]) -> List<Clause> {
   }
 
   clauses
+}
+
+// "Hi Margaret all of them" is a bare list, but "sorry for the 9th" isn't.
+fn without_hello(run: [Piece]) -> List<Piece> {
+  is_hello = run[0].role == :greeting and run.get(1)?.role == some(:dates)
+  run[if is_hello { 1 } else { 0 }..].list()
 }
 
 // Splits a clause such as "can do the 9th can't do the 23rd", which has no comma where it needs
@@ -71,7 +77,8 @@ pub fn Clause.without_loose_words(self) -> Clause {
 
 fn Clause.is_small_talk(self) -> Bool {
   says_nothing = @pieces.all(piece => piece.role is :glue | :filler | :greeting | :anticipation)
-  says_nothing and not @links.has(:except) and not @links.has(:condition)
+  is_qualification = @links.last() is some(:except | :condition | :but) and not @has(:greeting)
+  says_nothing and not is_qualification
 }
 
 pub fn Clause.has(self, role: Role) -> Bool { @pieces.any(piece => piece.role == role) }
@@ -82,7 +89,9 @@ pub fn Clause.has_dates(self) -> Bool { @pieces.any(piece => piece.phrase is not
 
 // Whether it's nothing but dates, as an item in a list is.
 pub fn Clause.is_bare(self) -> Bool {
-  @has_dates() and @pieces.all(piece => piece.role is :dates | :glue | :greeting)
+  signs_off = @pieces.last()?.role == some(:greeting)
+  said = @pieces[..@pieces.size - if signs_off { 1 } else { 0 }]
+  @has_dates() and said.all(piece => piece.role is :dates | :glue)
 }
 
 // Whether its answer comes before its dates, as in "away on the 9th".

@@ -16,13 +16,14 @@ pub type Breadth = listed | stretch | everything | rest
 
 // `days` are rehearsals. If there's a snag, they're those that the phrase might mean. `open_end` is
 // the last day of a phrase such as "until the 9th", which may or may not be meant to include it.
-// `is_choice` marks a list with "or" in it.
+// `is_choice` marks a list with "or" in it, and `is_afterwards` a phrase such as "after that".
 pub data Phrase {
   days: List<Date>,
   breadth: Breadth,
   snag: Snag? = none,
   open_end: Date? = none,
   is_choice: Bool = false,
+  is_afterwards: Bool = false,
 }
 
 pub fn Phrase.is_sweeping(self) -> Bool { @breadth is :everything | :rest }
@@ -74,6 +75,14 @@ const everything = tokens.phrase_list(words_for_everything)
 fn read_sweeping(edit cursor: Cursor, context: Context) -> Phrase? {
   days = context.days_to_come()
   if cursor.skip_any(the_rest) { return Phrase { days, breadth: :rest } }
+  if cursor.skip(["after that", "afterwards", "thereafter", "from then on"]) {
+    return Phrase { days, breadth: :rest, is_afterwards: true }
+  }
+
+  if cursor.peek(-1) == "none" and cursor.skip(["of them"]) {
+    return Phrase { days, breadth: :everything }
+  }
+
   if cursor.attempt(read_every_weekday) is some(weekday) {
     return Phrase { days: days.filter(day => day.weekday() == weekday), breadth: :everything }
   }

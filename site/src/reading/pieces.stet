@@ -42,13 +42,31 @@ fn read_piece(edit cursor: Cursor, context: Context) -> Piece {
     return Piece { role: :dates, span: cursor.span_since(start), phrase: found, is_loose }
   }
 
-  if role == :unknown { cursor.at += 1 }
+  if cursor.at == start { cursor.at += 1 }
   if role == :greeting { skip_addressee(edit cursor, context) }
   if role == :anticipation { _ = read_phrase(edit cursor, context) }
 
+  Piece { role: role_in_place(role, cursor), span: cursor.span_since(start) }
+}
+
+// A few words take their meaning from their neighbors. The cursor is just past the word.
+fn role_in_place(usual: Role, cursor: Cursor) -> Role {
   // "Back after Easter" is a promise, but "back on the 9th" may be the day of a flight.
-  is_back = cursor.peek(-1) == "back" and cursor.peek() is "from" | "after"
-  Piece { role: if is_back { :yes } else { role }, span: cursor.span_since(start) }
+  if cursor.peek(-1) == "back" and cursor.peek() is "from" | "after" { return :yes }
+
+  // "Is the 9th ok" is a question, even with no question mark.
+  if cursor.peek(-1) is "is" | "are" and cursor.peek(-2) is "" | "\n" | "." | "!" | "," {
+    return :unknown
+  }
+
+  // "I can't do all of them" doesn't say which.
+  var ahead = Cursor { tokens: cursor.tokens, at: cursor.at }
+  ahead.skip(["do", "make", "manage", "attend", "come to", "be at"])
+  if usual == :negation and ahead.skip(["all", "them all", "every", "everything", "both"]) {
+    :vague
+  } else {
+    usual
+  }
 }
 
 // Steps over the last word of "Hi all" or "Thanks Margaret".

@@ -50,6 +50,11 @@ fn finding_for(verdict: Verdict, named: [Phrase], earlier: Map<Date, Answer>) ->
   if dates.breadth == :rest {
     days.retain(day => not named.any(other => other.days.has(day)))
 
+    if dates.is_afterwards {
+      last_named = named.flat_map(other => other.days).max()
+      days.retain(day => last_named is some(last) and day > last)
+    }
+
     // "The rest are fine" doesn't take back what an earlier reply ruled out.
     if verdict.answer == :yes { days.retain(day => (earlier.get(day) else :yes) == :yes) }
   }

@@ -83,3 +83,36 @@ test "pleasantries and reasons aren't dates" {
   expect marks("Yes to all! Looking forward to the concert") == "YYY YYY YYYY YYY"
   expect marks("") == "... ... .... ..."
 }
+
+test "more ways to speak of many dates" {
+  expect marks("Not sure about March") == "... ... MMMM ..."
+  expect marks("None of them") == "NNN NNN NNNN NNN"
+  expect marks("Away in Feb, fine after that") == "... NNN YYYY YYY"
+  expect marks("Hi Margaret all of them thanks") == "YYY YYY YYYY YYY"
+  expect marks("I can't do all of them") == "??? ??? ???? ??? !"
+}
+
+test "wording that only looks like a yes is never one, and is pointed out" {
+  text = each(
+    "I can do all but one",
+    "Thanks for all the dates! I'll check my diary",
+    "Is the 16th ok",
+    "Can I come on the 16th",
+    "I work late. Every week.",
+    "This term:\n9 Feb - no",
+    "All except",
+    "For this term, I can't do 9 Feb",
+    "Hi Margaret and all",
+    "I'd love to come to all of them",
+  )
+  expect not marks(text).contains("Y") and marks(text).ends_with("!")
+}
+
+test "a strange word anywhere in a yes stops it from counting" {
+  words = each("I can do all of them", "Yes to 9 Feb and 2 March", "March is fine").split_text(" ")
+  at = each(0..8)
+  if at > words.size { return }
+  text = (words[..at] + ["blorp"] + words[at..]).map(word => "{word}").join(" ")
+  expect marks(text).ends_with("!")
+  expect marks(text).count("Y") < marks(words.map(word => "{word}").join(" ")).count("Y")
+}

@@ -17,7 +17,10 @@ pub fn weigh_remark(verdicts: [Verdict], at: Int) -> Remark {
   if verdict.is_exception or clause.has(:vague) { return :loose_end }
   if verdict.is_lent or (has_company and is_hedge(clause)) { return :harmless }
   if clause.links.has(:condition) { return :loose_end }
-  if clause.stance() is none { return :harmless }
+  if clause.stance() is none {
+    return if clause.links.has(:but) { :loose_end } else { :harmless }
+  }
+
   if verdict.answer == :yes {
     agrees = if before is some(last) { last.answer == :yes } else { after is not none }
     return if agrees { :harmless } else { :aside }
@@ -31,7 +34,7 @@ pub fn weigh_remark(verdicts: [Verdict], at: Int) -> Remark {
 
 // As in "not the 9th (parents' evening)" or "I can come, as the trip is off".
 fn explains_last(clause: Clause, last: Verdict) -> Bool {
-  if clause.links.has(:because) { return true }
+  if clause.links.has(:because) { return last.answer != :yes or not is_negative(clause) }
   adds_more = clause.links.has(:and_also) or clause.links.has(:or_else) or clause.links.has(:but)
   if last.answer == :yes or adds_more or (clause.has(:maybe) and last.answer == :no) {
     return false

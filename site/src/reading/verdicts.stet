@@ -61,12 +61,27 @@ fn borrow_answer(edit verdicts: List<Verdict>, at: Int, head: Int?) {
   offers = lenders.map(lender => offer(verdicts[lender]))
   for lender in lenders { verdicts[lender].is_lent = true }
 
-  // With no other answer in sight, "all of them" answers the question "which can you come to?".
-  says_all = clause.pieces.any(piece => piece.phrase?.breadth == some(:everything))
-  unprompted: Answer = if says_all and not clause.links.has(:and_also) { :yes } else { :unknown }
+  unprompted: Answer = if answers_all(verdicts, at) { :yes } else { :unknown }
   answer = offers.first() else unprompted
   is_safe = offers.all(other => other == answer) and (answer != :yes or clause.is_bare())
   verdicts[at].answer = if is_safe { answer } else { :unknown }
+}
+
+// With no other answer in sight, "all of them" answers the question "which can you come to?". It
+// has to open the reply or have an exception, so that "I work late. Every week." isn't a yes.
+fn answers_all(verdicts: [Verdict], at: Int) -> Bool {
+  clause = verdicts[at].clause
+  if not clause.pieces.any(piece => piece.phrase?.breadth == some(:everything)) { return false }
+  if verdicts.get(at + 1) is some(next) {
+    if next.is_exception { return true }
+    is_qualified = next.clause.links.has(:but) or is_hedge(next.clause)
+    is_title = next.clause.has_dates() and not clause.endings.has(:full_stop)
+    if is_title and not is_qualified { return false }
+  }
+
+  opens_reply =
+    verdicts[..at].all(earlier => earlier.is_exception) and not clause.links.has(:and_also)
+  opens_reply and not clause.endings.has(:colon)
 }
 
 // In "all but the 9th are out" the "out" is about all, but in "all but the 9th I'm away" it isn't.
@@ -137,6 +152,8 @@ fn tempered(verdict: Verdict, clauses: [Clause]) -> Answer {
   is_choice =
     (clause.links + clause.endings).has(:or_else) or clause.dates()?.is_choice == some(true)
   if is_choice or sentence.any(other => other.endings.has(:question_mark)) { return :unknown }
+  is_cut_short = clauses[clauses.size - 1].endings.any(link => link is :except | :condition)
+  if is_cut_short { return :unknown }
   if sentence.any(is_hedge) { :maybe } else { :yes }
 }
 

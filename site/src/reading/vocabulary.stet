@@ -35,80 +35,84 @@ pub type Role =
   | unknown
 
 table wording(role: Role) -> Str {
-  :yes                              => """
-    yes, yep, yeah, can, able, available, free, fine, good, ok, okay, works, work for me, suits,
-    come, coming, attend, attending, be there, be at, i'm there, i'm in, count me in, put me down,
-    i'll do, will do, i'll make, will make, no problem, no problems, see you, see you all, back for,
-    happy to do, 👍, ✅, ✓, ✔
+  :yes                  => """
+    yes, yep, yeah, can, able, available, around, free, fine, good, ok, okay, works, work for me,
+    suits, come, coming, attend, attending, be there, be at, i'm there, i'm in, count me in,
+    put me down, i'll do, will do, i'll make, will make, no problem, no problems, see you,
+    see you all, back for, happy to do, 👍, ✅, ✓, ✔
     """
-  :maybe                            => """
+  :maybe                => """
     maybe, perhaps, possibly, probably, might, may, should, hopefully, hope, hoping, try, likely,
     unlikely, not sure, unsure, not certain, uncertain, don't know, no idea, think, doubt, doubtful,
     iffy, tricky, tentative, tentatively, provisionally, tbc, 50/50, touch and go, can't promise,
     fingers crossed, pencil me in, let you know, 🤞
     """
-  :negation                         => """
+  :negation             => """
     not, can't, cant, cannot, can not, can no longer, no longer, won't, wont, don't, dont, doesn't,
     isn't, aren't, unable, never
     """
-  :no                               => """
-    no, nope, none, no good, miss, missing, missed, skip, have to miss, need to miss, have to skip,
-    have to cancel, have to pull out, have to drop out, out, count me out, drop out, pull out,
-    cancel, apologies for, impossible, 👎, ❌
+  :no                   => """
+    no, nope, none, nothing, no good, miss, missing, missed, skip, have to miss, need to miss,
+    have to skip, have to cancel, have to pull out, have to drop out, out, count me out, drop out,
+    pull out, cancel, apologies for, impossible, 👎, ❌
     """
-  :absent                           => """
+  :absent               => """
     away, abroad, absent, unavailable, busy, on holiday, on vacation, on tour, on call, on nights,
     out of town, off to, travelling, traveling, working, at work, have to work, ill, sick, unwell
     """
-  :only                             => "only"
-  :comma                            => "(, ), -, when, which, then, now that"
-  :colon                            => ":, ="
-  :and_also                         => "and, &, +, plus, nor, as well as, including"
-  :or_else                          => "or"
-  :except                           => """
+  :only                 => "only"
+  :comma                => "(, ), -, when, then, now that"
+  :colon                => ":, ="
+  :and_also             => "and, &, +, plus, nor, as well as, including"
+  :or_else              => "or"
+  :except               => """
     except, except for, apart from, aside from, other than, bar, excluding, with the exception of,
     instead of, rather than
     """
-  :condition                        => """
+  :condition            => """
     if, unless, provided, providing, assuming, as long as, so long as, depending, depends,
     subject to
     """
-  :but                              => "but, though, although, however"
-  :because                          => "because, as, since, due to"
-  :so                               => "so"
-  :full_stop                        => "., !, ;"
-  :question_mark                    => "?"
-  :glue                             => """
+  :but                  => "but, though, although, however"
+  :because              => "because, as, since, due to, which"
+  :so                   => "so"
+  :full_stop            => "., !, ;"
+  :question_mark        => "?"
+  :glue                 => """
     the, on, in, for, of, at, to, during, over, also, too, both, as well, one, ones, date, dates,
     rehearsal, rehearsals, whole, definitely, please, x, xx, xxx, *, •, 🙂, 😊, 🎶, 🎵, ❤
     """
-  :filler                           => """
+  :filler               => """
     i, i'm, im, i'll, i've, me, am, is, are, be, will, shall, do, make, manage, it, it's, that, a,
-    them, there, choir, sing, going to, that day, that night, that evening, that week, now, still,
-    again, actually, after all, at all, all day, any more, anymore, yet, either way, really,
+    them, there, about, choir, sing, going to, that day, that night, that evening, that week, now,
+    still, again, actually, after all, at all, all day, any more, anymore, yet, either way, really,
     certainly, absolutely, of course, afraid, sadly, unfortunately, so sorry, oh, oops, ps, update,
     correction, good news, bad news, change of plan, change of plans, turns out, just to say,
     just to confirm, so far, we're all, that's all, you all, if that's ok, hope that's ok,
     hope you're well, hope all is well, no worries, see you soon, see you then, see you there,
-    looking forward to it, can't wait
+    looking forward to it, thanks for organising, thanks for organizing, sorry for the delay,
+    sorry for the late reply, can't wait
     """
-  :greeting                         => """
+  :greeting             => """
     hi, hello, hey, dear, morning, good morning, thanks, thank you, many thanks, cheers, sorry,
     apologies, love, best, best wishes, all the best, regards, kind regards, happy new year,
     happy christmas, merry christmas, happy easter
     """
-  :anticipation                     => """
-    looking forward to, can't wait for, excited about, good luck with, good luck for
+  :anticipation         => """
+    looking forward to, can't wait for, excited about, good luck with, good luck for, thanks for,
+    thank you for
     """
-  :retraction                       => """
-    scratch that, ignore that, forget that, just kidding, only joking, wait, hang on
+  :retraction           => """
+    scratch that, ignore that, ignore my last message, ignore my last email, forget that,
+    just kidding, only joking, wait, hang on
     """
-  :vague                            => """
+  :vague                => """
     some, few, couple, several, most, mostly, half, odd, more, another, others, two, three, either,
     sometimes, usually, almost, nearly, week, weeks, fortnight, month, months, every other,
     alternate
     """
-  :line_break or :dates or :unknown => ""
+  :unknown              => "can i"
+  :line_break or :dates => ""
 }
 
 // The phrases that begin with each word, longest first.
