@@ -99,3 +99,7 @@ pub fn Register.answers_of(self, singer: Int) -> List<Answer> {
 pub fn Register.has_heard_from(self, singer: Int) -> Bool {
   @replies.any(reply => reply.singer == singer)
 }
+
+pub fn Register.is_ready(self) -> Bool {
+  not @roster.singers.is_empty() and not @turnouts.is_empty()
+}
