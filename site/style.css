@@ -9,6 +9,7 @@
 }
 
 body { background: var(--paper) }
+h2, h3 { font-family: var(--font-heading); letter-spacing: 0 }
 h2 { font-size: 1.4rem }
 h3 { font-size: 1.15rem }
 
@@ -33,7 +34,7 @@ h3 { font-size: 1.15rem }
 
 .sheet { padding: 1rem; border: 1px solid var(--border); border-radius: 0.75rem; background: var(--card) }
 .sheet.stack { --gap: 0.6rem }
-.bare { margin: 0; padding: 0; list-style: none }
+:where(.bare) { margin: 0; padding: 0; list-style: none }
 
 [role="tablist"] { overflow-x: auto }
 

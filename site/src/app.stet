@@ -1,8 +1,18 @@
 // Roll Call reads singers' replies about dates into a table of who is coming to each rehearsal.
 import icons { Icon }
+import widgets/tabs
+import widgets/tooltips
 import ./desk
 import ./views/lists { Lists }
+import ./views/replies { Replies }
 import ./views/score { Score }
+
+table Screen | label: Str {
+  lists      | "Roster & dates"
+  replies    | "Replies"
+}
+
+var screen = Screen.replies
 
 view Page() {
   <main class="page">
@@ -11,6 +21,30 @@ view Page() {
       <p class="muted">"Paste your singers’ replies, and see who’s coming to each rehearsal."</p>
     </header>
     if desk.register.is_ready() { <Score turnouts={desk.register.turnouts}/> }
-    <Lists/>
+    <tabs.Tabs
+      id="screens"
+      class="screen-only"
+      aria-label="Steps"
+      items={Screen.all}
+      selected={@screen}
+      on.select={@screen = value}
+    >
+      view label(item) { {item.label} }
+    </tabs.Tabs>
+    <tabs.Panel id="screens">
+      match @screen {
+        :lists => <Lists/>
+        _ if not desk.register.is_ready() => <NotReady/>
+        :replies => <Replies/>
+      }
+    </tabs.Panel>
+    <tooltips.Tooltips/>
   </main>
+}
+
+view NotReady() {
+  <div class="empty">
+    <p>"Replies are read against your singers and your rehearsals, so those come first."</p>
+    <button class="primary" on.click={@screen = :lists}>"Add the roster and dates"</button>
+  </div>
 }

@@ -18,9 +18,11 @@ test "the score draws each singer's answer, and shades the parts that are thin" 
 
 test "the lists are read as they're typed, and are still there after a reload" {
   tab = open_tab("/")
+  tab.click("Roster & dates")
   tab.type("Roster", "Ann, S\nBea, S\nCy")
   tab.type("Rehearsals", "3/2/27\nsoon")
   tab.reload()
+  tab.click("Roster & dates")
   expect tab.texts(css("#parts-read li")) == ["2 sopranos", "1 singer with no part"]
   expect tab.texts(css("#dates-read li")) == ["Wed 3 Feb 2027"]
   expect tab.is_visible("“soon” was left out, since it has no date that can be read.")

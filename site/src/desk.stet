@@ -15,6 +15,8 @@ pub live register = Register(@sources)
 
 pub fn today() -> Date { locale.local_date(Clock.now()) else time.date(Clock.now()) }
 
+pub fn set_replies(text: Str) { @saved.change(it => it.replies = text) }
+
 pub fn set_roster(text: Str) { @saved.change(it => it.roster = text) }
 
 pub fn set_rehearsals(text: Str) {

@@ -158,3 +158,22 @@ fn text_outside(spans: [Span], line: Str) -> Text {
   label = pieces.filter(piece => not piece.is_empty()).join(", ")
   if label.starts_with("(") and label.ends_with(")") { label[1..label.size - 1] } else { label }
 }
+
+// Lists some of the rehearsals, with four or more in a row shortened to "12 Jan to 9 Feb".
+pub fn Term.summarize(self, chosen: [Date]) -> Text {
+  days = @days()
+  var parts = List<Text>(), singles = List<Date>()
+  for run in days.split_where(day => not chosen.has(day)) {
+    if run.size < 4 {
+      singles.extend(run)
+      continue
+    }
+
+    parts.push(calendar.date_list(singles))
+    parts.push("{calendar.short_date(run[0])} to {calendar.short_date(run[run.size - 1])}")
+    singles.clear()
+  }
+
+  parts.push(calendar.date_list(singles))
+  parts.filter(part => not part.is_empty()).join(", ")
+}

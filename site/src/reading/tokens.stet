@@ -8,6 +8,8 @@ pub data Span { start: Int, end: Int }
 
 pub fn Span.text_in(self, text: Str) -> Text { text[@start..@end] }
 
+pub fn Span.has(self, at: Int) -> Bool { @start <= at < @end }
+
 pub fn Span.trimmed_in(self, text: Str) -> Span {
   start = @end - text[@start..@end].trim_start().size
   Span { start, end: start + text[start..@end].trim_end().size }

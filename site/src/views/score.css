@@ -1,4 +1,4 @@
-.legend { display: flex; flex-wrap: wrap; gap: 0.25rem 0.9rem; font-size: 0.78rem; color: var(--muted-foreground) }
+.legend { margin-left: auto; display: flex; flex-wrap: wrap; gap: 0.25rem 0.9rem; font-size: 0.78rem; color: var(--muted-foreground) }
 .legend li { display: flex; gap: 0.35rem; align-items: center; margin: 0 }
 .swatch { width: 1rem; height: 0.8rem; border-radius: 3px }
 

@@ -11,7 +11,7 @@ pub view Score(turnouts: [Turnout]) {
   <section class="sheet stack" aria-label="The term at a glance">
     <header class="row">
       <h2 id="headline">{headline(thin, turnouts.size)}</h2>
-      <ul class="bare legend end">
+      <ul class="bare legend">
         for answer in Answer.all { <li><Note answer={answer}/>{answer.label}</li> }
         <li><span class="swatch strength-at_risk"></span>"Too few so far"</li>
         <li><span class="swatch strength-short"></span>"Too few for certain"</li>

@@ -1,0 +1,9 @@
+.replies { display: grid; grid-template-columns: minmax(0, 1fr); gap: 1.25rem; align-items: start }
+#readings { --gap: 0.6rem; outline: none }
+textarea { height: 12rem; max-height: none; field-sizing: fixed }
+
+@media (min-width: 52rem) {
+  .replies { grid-template-columns: minmax(0, 2fr) minmax(0, 3fr) }
+  .paste { position: sticky; top: 1rem }
+  textarea { height: min(34rem, 100dvh - 12rem) }
+}
