@@ -36,6 +36,9 @@ h3 { font-size: 1.15rem }
 .sheet.stack { --gap: 0.6rem }
 :where(.bare) { margin: 0; padding: 0; list-style: none }
 
+.needs-look { border-color: var(--warning-mark) }
+.quotation { font: 1.15rem/1.7 var(--font-heading); white-space: pre-line; overflow-wrap: anywhere }
+
 [role="tablist"] { overflow-x: auto }
 
 textarea { background: var(--card); line-height: 1.5 }

@@ -1,6 +1,7 @@
 // Roll Call reads singers' replies about dates into a table of who is coming to each rehearsal.
 import icons { Icon }
 import widgets/tabs
+import widgets/toasts
 import widgets/tooltips
 import ./desk
 import ./views/lists { Lists }
@@ -29,7 +30,12 @@ view Page() {
       selected={@screen}
       on.select={@screen = value}
     >
-      view label(item) { {item.label} }
+      view label(item) {
+        {item.label}
+        if item == :replies and desk.register.is_ready() and desk.count_to_check > 0 {
+          " "<span class="badge warning">"{desk.count_to_check} to check"</span>
+        }
+      }
     </tabs.Tabs>
     <tabs.Panel id="screens">
       match @screen {
@@ -39,6 +45,7 @@ view Page() {
       }
     </tabs.Panel>
     <tooltips.Tooltips/>
+    <toasts.ToastList/>
   </main>
 }
 

@@ -4,14 +4,26 @@ import locale
 import storage
 import time
 import time { Date }
+import widgets/toasts
+import ./edits
+import ./edits { Fix }
 import ./example { example }
+import ./questions { fingerprint, questions_about }
 import ./reading/written_dates { DateOrder }
-import ./register { Register }
+import ./register { Register, Reply }
+import ./rules/answers { Answer }
+import ./sources { Sources }
 
 live saved = storage.slot("roll-call", example)
 
 pub live sources = @saved.value
 pub live register = Register(@sources)
+
+// The open questions about each reply, by its position.
+pub live open_questions =
+  List.filled_by(@register.replies.size, at => questions_about(@register, at, @sources.dismissed))
+
+pub live count_to_check = @register.set_aside.size + @open_questions.count(it => not it.is_empty())
 
 pub fn today() -> Date { locale.local_date(Clock.now()) else time.date(Clock.now()) }
 
@@ -28,3 +40,35 @@ pub fn set_rehearsals(text: Str) {
 }
 
 pub fn set_order(order: DateOrder) { @saved.change(it => it.order = order) }
+
+pub fn apply(fix: Fix) {
+  change_replies(fix.applied_to(@sources.replies), "Taken as {fix.label}.")
+}
+
+pub fn add_note(singer: Int, dated: Date, marks: [(Date, Answer)]) {
+  name = @register.roster.singers[singer].name
+  change_replies(edits.with_note(@sources.replies, name, dated, marks), "Added a note for {name}.")
+}
+
+pub fn dismiss(reply: Reply) {
+  dismissed = @sources.dismissed + [fingerprint(@register, reply)]
+  change_with_undo(Sources { ..@sources, dismissed }, "Left as it was read.")
+}
+
+fn change_replies(replies: Text, notice: Text) {
+  change_with_undo(Sources { ..@sources, replies }, notice)
+}
+
+// Undo is refused once anything else has changed, here or in another tab, since that would be lost.
+action change_with_undo(next: Sources, notice: Text) {
+  restart if running
+
+  previous = copy @sources
+  @saved.set(next)
+  if not await toasts.show_with_button(notice, "Undo") { return }
+  if @sources == next {
+    @saved.set(previous)
+  } else {
+    toasts.show("That can’t be undone, since there have been changes after it.", kind: :warning)
+  }
+}

@@ -5,6 +5,7 @@ import ./reading/written_dates { DateOrder }
 import ./rules/turnout { Minimum }
 
 // `listed_on` is when the rehearsals were entered, which gives a year to those that have none.
+// `dismissed` has the fingerprints of the replies that she doesn't want to be asked about again.
 pub data Sources {
   roster: Text = "",
   rehearsals: Text = "",
@@ -12,6 +13,7 @@ pub data Sources {
   listed_on: Date,
   order: DateOrder = :day_first,
   minimums: List<Minimum> = [],
+  dismissed: List<Text> = [],
 }
 
 pub Sources is Json

@@ -7,9 +7,9 @@ import ../reading/tokens { Cursor, Span, tokenize }
 import ./headings { Heading, Stamp, read_heading, read_stamp }
 import ./roster { Roster }
 
-// The spans are places in the pasted text. `singers` has everyone on the roster whom the sender
-// could be. Any text before the first heading is a message with an empty sender.
-pub data Message { sender: Span, singers: List<Int>, sent: Moment?, body: Span }
+// `start` and the spans are places in the pasted text. `singers` has everyone on the roster whom
+// the sender could be. Any text before the first heading is a message with an empty sender.
+pub data Message { start: Int, sender: Span, singers: List<Int>, sent: Moment?, body: Span }
 
 pub fn read_inbox(text: Str, roster: Roster, context: Context) -> List<Message> {
   var inbox = Inbox { roster, context }, start = 0
@@ -84,6 +84,7 @@ fn Inbox.read_email_header(edit self, line: Str, start: Int) -> Bool {
 
 fn Inbox.begin(edit self, heading: Heading, line: Str, start: Int) {
   @messages.push(Message {
+    start,
     sender: heading.sender.shifted(start),
     singers: @roster.matching(heading.sender.text_in(line)),
     sent: @moment_of(heading.stamp),

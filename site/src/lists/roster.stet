@@ -12,7 +12,8 @@ pub table Part | label: Str | singular: Str         | plural: Str {
   unassigned   | "No part"  | "singer with no part" | "singers with no part"
 }
 
-pub data Singer { name: Text, part: Part, email: Text?, words: List<Text> }
+// `key` and `words` are the name in the forms in which it's compared.
+pub data Singer { name: Text, part: Part, email: Text?, key: Text, words: List<Text> }
 
 // `problems` has a sentence for each line that wasn't taken just as it was written.
 pub data Roster { singers: List<Singer> = [], problems: List<Text> = [] }
@@ -41,7 +42,7 @@ const list_marks = ascii_set("0123456789.-* ")
 fn Roster.add(edit self, line: Str, heading: Part) {
   singer = read_singer(line, heading) else return
   if singer.words.has("name") { return }  // These are a spreadsheet's column titles.
-  if @singers.any(other => unicode.name_key(other.name) == unicode.name_key(singer.name)) {
+  if @singers.any(other => other.key == singer.key) {
     @problems.push("{singer.name} is listed twice, and is counted once.")
     return
   }
@@ -76,7 +77,11 @@ fn read_singer(line: Str, heading: Part) -> Singer? {
   joined = names.join(" ")
   name = unicode.trim(joined.trim_start_chars(list_marks))
   words = words_of(name)
-  if words.is_empty() { none } else { Singer { name, part, email, words } }
+  if words.is_empty() {
+    none
+  } else {
+    Singer { name, part, email, key: unicode.name_key(name), words }
+  }
 }
 
 // Divisions such as "Soprano 2" and "Alto I" count toward the whole part.
@@ -95,6 +100,9 @@ fn part_named(cell: Str) -> Part? {
 // Returns the position of everyone whom a name could mean. A full name or an email address is best,
 // and otherwise "Ann", "Lee", "Ann L" and "Ann (alto)" could each be Ann Lee.
 pub fn Roster.matching(self, name: Str) -> List<Int> {
+  key = unicode.name_key(name)
+  if @singers.find_where(singer => singer.key == key) is some(at) { return [at] }
+
   written = words_of(name.cut('<').0)
   var exact = List<Int>(), partial = List<Int>()
   for at, singer in @singers {

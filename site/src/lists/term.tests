@@ -11,6 +11,7 @@ expect listed("15 Dec\n\n5 Jan") == "2026-12-15 2027-01-05"
 expect listed("Tue 13 April, 7.30pm – Dress rehearsal\n6 Apr (Tutti)")
   == "2027-04-06_Tutti 2027-04-13_Dress_rehearsal"
 
+expect listed("12 Jan, 2, 9 Mar") == "2027-01-12 2027-03-02 2027-03-09"
 expect listed("1. Concert: 17/4") == "2027-04-17_Concert"
 expect listed("Jan 19, 26, Feb 2") == "2027-01-19 2027-01-26 2027-02-02"
 expect listed("19, 26 Jan, 2 and 9 Feb") == "2027-01-19 2027-01-26 2027-02-02 2027-02-09"

@@ -13,6 +13,7 @@ pub data WrittenDate {
   year: Int? = none,
   weekday: Int? = none,
   is_ordinal: Bool = false,
+  leads_with_month: Bool = false,
 }
 
 // A number by itself is more likely to count something.
@@ -106,7 +107,7 @@ fn month_then_day(edit cursor: Cursor) -> WrittenDate? {
   month = try cursor.next_as(month_number)
   cursor.skip(["the"])
   day = try cursor.next_as(day_in_words_or_digits)
-  WrittenDate { day, month, year: cursor.attempt(read_year) }
+  WrittenDate { day, month, year: cursor.attempt(read_year), leads_with_month: true }
 }
 
 fn read_year(edit cursor: Cursor) -> Int? {
@@ -156,8 +157,8 @@ fn time_of_day(written: Str) -> Duration? {
 // "Feb 2, 9 and 23". In "23rd and 2nd March", the 23rd is in the month before.
 pub fn share_months(dates: [WrittenDate]) -> List<WrittenDate> {
   var shared = dates.list()
-  if shared.first()?.month is none {
-    for at in reverse 1..shared.size {
+  for at in reverse 1..shared.size {
+    if not shared[at].leads_with_month {
       shared[at - 1] = shared[at - 1].beside(shared[at], step: -1)
     }
   }

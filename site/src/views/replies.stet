@@ -1,9 +1,15 @@
 // The box that replies are pasted into, beside what was read from each.
 import ../desk
+import ./asking { SetAside }
 import ./reply_card { ReplyCard }
 
 pub view Replies() {
   register = desk.register
+
+  // The replies that need a look come first, and then the newest.
+  order = List
+    .filled_by(register.replies.size, at => at)
+    .sorted_by(at => (desk.open_questions[at].is_empty(), -at))
 
   <div class="replies">
     <section class="sheet stack paste">
@@ -19,10 +25,11 @@ pub view Replies() {
       </small>
     </section>
     <section class="stack" id="readings" aria-label="What was read" tabindex="-1">
+      for message in register.set_aside key message.start { <SetAside message={message}/> }
       if register.replies.is_empty() {
         <p class="empty">"No replies have been read yet, so everyone is unknown."</p>
       }
-      for at in reverse 0..register.replies.size { <ReplyCard at={at}/> }
+      for at in order { <ReplyCard at={at}/> }
     </section>
   </div>
 }

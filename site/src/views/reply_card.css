@@ -1,5 +1,3 @@
-.quotation { font: 1.15rem/1.7 var(--font-heading); white-space: pre-line; overflow-wrap: anywhere }
-
 u {
   border-radius: 3px;
   background: var(--wash);

@@ -6,18 +6,23 @@ import ../annotation { Effect }
 import ../desk
 import ../reading/calendar { short_date }
 import ../register { Reply }
+import ./asking { Questions }
 
 pub view ReplyCard(at: Int) {
   register = desk.register
   reply = register.replies.get(at) else return
   singer = register.roster.singers[reply.singer]
+  questions = desk.open_questions[at]
   changed = annotation.changed_later(register, at)
 
-  <article class="sheet stack reply">
+  <article class="sheet stack" class.needs-look={not questions.is_empty()}>
     <header class="row">
       <Avatar name={singer.name}/>
       <b>{singer.name}</b>
       <small class="muted">"{singer.part.label} · {short_date(time.date(reply.sent))}"</small>
+      if not questions.is_empty() {
+        <button class="ghost small end" on.click={desk.dismiss(reply)}>"Leave as it is"</button>
+      }
     </header>
     <Quotation reply={reply}/>
     <ul class="bare row effects">
@@ -26,6 +31,7 @@ pub view ReplyCard(at: Int) {
         <li class="muted">"Changed later: {register.term.summarize(changed)}"</li>
       }
     </ul>
+    <Questions reply={reply} questions={questions}/>
   </article>
 }
 

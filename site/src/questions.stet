@@ -1,0 +1,72 @@
+// What the page asks the secretary when it won't guess.
+import time
+import time { Date }
+import ./edits
+import ./edits { Fix }
+import ./reading/anchors { Snag }
+import ./reading/calendar { date_list, short_date, short_month, weekday_names }
+import ./reading/reading { Doubt }
+import ./reading/tokens { Span }
+import ./register { Register, Reply }
+import ./rules/answers { last_word }
+
+// She can take one of the `fixes`, or else give one answer for all of `days`.
+pub data Question { text: Text, fixes: List<Fix>, days: List<Date> }
+
+// Identifies a reply among those that she has dismissed. If it's edited, its questions come back.
+pub fn fingerprint(register: Register, reply: Reply) -> Text {
+  edits.heading(register.roster.singers[reply.singer].name, time.date(reply.sent)) + reply.text
+}
+
+// A question is over once later replies have answered for all of its dates.
+pub fn questions_about(register: Register, at: Int, dismissed: [Text]) -> List<Question> {
+  reply = register.replies[at]
+  if reply.text.starts_with(edits.note_prefix) or dismissed.has(fingerprint(register, reply)) {
+    return []
+  }
+
+  reply.reading.doubts.filter_map(doubt => {
+    affected = days_in_question(doubt, reply, register.term.days())
+    days = affected.filter(day => (last_word(register.updates, reply.singer, day) else at) <= at)
+    if days.is_empty() and not affected.is_empty() { return none }
+    Question { text: explain(doubt, reply), fixes: fixes_for(doubt, reply), days }
+  })
+}
+
+fn days_in_question(doubt: Doubt, reply: Reply, rehearsals: [Date]) -> List<Date> {
+  if doubt.trouble is :open_end(day) { return [day] }
+  if not reply.reading.findings.is_empty() { return doubt.days }
+
+  // A reply such as "Count me in!" is likely to be about the dates that aren't answered yet.
+  rehearsals.filter(day => day >= time.date(reply.sent) and not reply.earlier.has(day))
+}
+
+fn explain(doubt: Doubt, reply: Reply) -> Text {
+  words = "“{doubt.span.text_in(reply.text)}”"
+  match doubt.trouble {
+    :wording => "{words} isn’t a clear yes, no or maybe."
+    :snag(snag) => explain_snag(snag, words, reply)
+    :open_end(day) => "{words} was taken to include {short_date(day)}, but they may be back for it."
+    :loose_end if not doubt.days.is_empty() =>
+      "{words} could affect any date, so no yes here is counted yet."
+    :loose_end | :aside => "{words} names no date, so it changed nothing."
+  }
+}
+
+fn explain_snag(snag: Snag, words: Str, reply: Reply) -> Text {
+  match snag {
+    :which_month(span, _) => "Which month is “{span.text_in(reply.text)}” in?"
+    :no_rehearsal(days) => "There’s no rehearsal on {date_list(days)}."
+    :wrong_weekday(day) =>
+      "The weekday doesn’t fit: {short_date(day)} is a {weekday_names[day.weekday() - 1]}."
+    :no_such_date => "{words} doesn’t fit the calendar."
+    :vague => "It isn’t clear which rehearsals {words} covers."
+  }
+}
+
+// The month is added in square brackets, as an editor would add it.
+fn fixes_for(doubt: Doubt, reply: Reply) -> List<Fix> {
+  :snag(:which_month(written, choices)) = doubt.trouble else return []
+  span = Span { start: written.end, end: written.end }.shifted(reply.start)
+  choices.map(day => Fix { label: short_date(day), span, replacement: " [{short_month(day)}]" })
+}

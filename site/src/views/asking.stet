@@ -1,0 +1,108 @@
+// The questions about a reply, and the messages that couldn't be used, with buttons that settle
+// them.
+import icons { Icon }
+import time
+import ../desk
+import ../edits
+import ../edits { Fix }
+import ../lists/inbox { Message }
+import ../questions { Question }
+import ../reading/tokens { Span }
+import ../register { Reply }
+import ../rules/answers { Answer }
+
+pub view Questions(reply: Reply, questions: [Question]) {
+  for index, question in questions key index {
+    <Prompt text={question.text}>
+      for fix in question.fixes key fix.label {
+        <button class="small" on.click={desk.apply(fix)}>{fix.label}</button>
+      }
+      if question.fixes.is_empty() and not question.days.is_empty() {
+        <AnswerButtons reply={reply} question={question}/>
+      }
+    </Prompt>
+  }
+}
+
+// The note gets the reply's own date, since it says what that reply meant.
+view AnswerButtons(reply: Reply, question: Question) {
+  fn settle(answer: Answer) {
+    desk.add_note(reply.singer, time.date(reply.sent), question.days.map(day => (day, answer)))
+  }
+
+  <span>"Count {desk.register.term.summarize(question.days)} as"</span>
+  for answer in [Answer.yes, :maybe, :no] {
+    <button class="small" on.click={settle(answer)}>{answer.label}</button>
+  }
+}
+
+pub view SetAside(message: Message) {
+  name = message.sender.text_in(desk.sources.replies)
+
+  <article class="sheet stack needs-look">
+    <header class="row">
+      <b>
+        if name.is_empty() { "No sender" } else { {name} }
+      </b>
+      <span class="badge warning">"Not counted"</span>
+    </header>
+    <p class="quotation">{message.body.text_in(desk.sources.replies).trim()}</p>
+    if name.is_empty() {
+      <Prompt text="Begin this with a date and a name, as in “5 Jan, Ann:”."></Prompt>
+    } else if message.singers.size != 1 {
+      <AskWho message={message} name={name}/>
+    } else {
+      <AskWhen message={message} name={name}/>
+    }
+  </article>
+}
+
+view AskWho(message: Message, name: Str) {
+  var chosen = ""
+
+  fn rename(singer: Str) {
+    desk.apply(Fix { label: singer, span: message.sender, replacement: singer })
+  }
+
+  singers = desk.register.roster.singers
+
+  if message.singers.is_empty() {
+    <Prompt text="Nobody on the roster is called {name}.">
+      <select aria-label="Who {name} is" value={edit @chosen}>
+        <option value="">"Who is it?"</option>
+        for singer in singers key singer.name { <option value={singer.name}>{singer.name}</option> }
+      </select>
+      <button
+        class="small"
+        disabled={@chosen.is_empty()}
+        on.click={rename(replace(edit @chosen, ""))}
+      >
+        "Use this singer"
+      </button>
+    </Prompt>
+  } else {
+    <Prompt text="Which {name} is this?">
+      for at in message.singers {
+        <button class="small" on.click={rename(singers[at].name)}>{singers[at].name}</button>
+      }
+    </Prompt>
+  }
+}
+
+view AskWhen(message: Message, name: Str) {
+  fn date_today() {
+    span = Span { start: message.start, end: message.body.start }
+    desk.apply(Fix { label: "today", span, replacement: edits.heading(name, desk.today()) })
+  }
+
+  <Prompt text="This has no date that can be read, so it can’t be put in order.">
+    <button class="small" on.click={date_today()}>"It came today"</button>
+  </Prompt>
+}
+
+view Prompt(text: Str, children: view()) {
+  <div class="prompt">
+    <p><Icon name={icons.message_circle_warning}/>{text}</p>
+    <div class="row">children()</div>
+  </div>
+}

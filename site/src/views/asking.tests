@@ -1,0 +1,65 @@
+import test_tabs { css, open_tab }
+
+with test_tabs
+
+test "a day that could be in two months is unknown until one is chosen" {
+  tab = open_tab("/")
+  tab.type("Pasted replies", "5 Jan, Nikhil: All but the 23rd.")
+  expect tab.texts(css(".prompt p")) == ["Which month is “the 23rd” in?"]
+  expect tab.texts(css(".effect.is-unknown")) == ["Unknown 23 Feb, 23 Mar"]
+  tab.click(css(".prompt button", text: "23 Mar"))
+  expect tab.value("Pasted replies") == "5 Jan, Nikhil: All but the 23rd [Mar]."
+  expect tab.texts(css(".coming b")).join("") == "111111111011"
+  expect tab.count(css(".prompt")) == 0
+}
+
+test "unclear wording can be settled by hand, and that can be undone" {
+  tab = open_tab("/")
+  tab.type("Pasted replies", "6 Jan, Owen: 2 March is a doddle")
+  expect tab.texts(css(".prompt p")) == ["“2 March is a doddle” isn’t a clear yes, no or maybe."]
+  tab.click("Yes")
+  expect tab.texts(css(".coming b")).join("") == "000000100000"
+  expect tab.count(css(".prompt")) == 0
+  tab.click("Undo")
+  expect tab.texts(css(".coming b")).join("") == "000000000000"
+}
+
+test "Undo doesn't throw away what was typed since" {
+  tab = open_tab("/")
+  tab.click("Maybe")
+  tab.type("Pasted replies", "7 Jan, Kit: Yes to all")
+  tab.click("Undo")
+  expect tab.value("Pasted replies") == "7 Jan, Kit: Yes to all"
+}
+
+test "a question that's dismissed stays away, and counts nobody in" {
+  tab = open_tab("/")
+  tab.type("Pasted replies", "6 Jan, Owen: Count me in!")
+  expect tab.is_visible("Count 12 Jan to 13 Apr as")
+  tab.click("Leave as it is")
+  tab.reload()
+  expect tab.count(css(".prompt")) == 0 and tab.count(css(".bar .is-yes")) == 0
+}
+
+test "a message counts once it has a sender and a date" {
+  tab = open_tab("/")
+  tab.type("Pasted replies", "Pete: Yes to 9 Feb")
+  expect tab.is_disabled("Use this singer")
+  tab.type("Who Pete is", "Piotr Zielinski")
+  tab.click("Use this singer")
+  expect tab.is_visible("Not counted") and tab.count(css(".bar .is-yes")) == 0
+  tab.click("It came today")
+  expect tab.texts(css(".coming b")).join("") == "000010000000"
+}
+
+test "a first name that two singers share is asked about" {
+  tab = open_tab("/")
+  tab.type("Pasted replies", "5 Jan, Chris: Yes to all")
+  tab.click("Roster & dates")
+  tab.type("Roster", "Chris Cole, T\nChris Webb, B")
+  tab.click(css("[role=tab]:nth-child(2)"))
+  expect tab.count(css(".bar .is-yes")) == 0
+  tab.click("Chris Webb")
+  expect tab.value("Pasted replies") == "5 Jan, Chris Webb: Yes to all"
+  expect tab.count(css(".bar .is-yes")) == 12
+}
