@@ -4,6 +4,7 @@ import widgets/tabs
 import widgets/toasts
 import widgets/tooltips
 import ./desk
+import ./views/attendance { Attendance }
 import ./views/lists { Lists }
 import ./views/replies { Replies }
 import ./views/score { Score }
@@ -11,6 +12,7 @@ import ./views/score { Score }
 table Screen | label: Str {
   lists      | "Roster & dates"
   replies    | "Replies"
+  attendance | "Attendance"
 }
 
 var screen = Screen.replies
@@ -42,6 +44,7 @@ view Page() {
         :lists => <Lists/>
         _ if not desk.register.is_ready() => <NotReady/>
         :replies => <Replies/>
+        :attendance => <Attendance/>
       }
     </tabs.Panel>
     <tooltips.Tooltips/>

@@ -8,10 +8,12 @@ import widgets/toasts
 import ./edits
 import ./edits { Fix }
 import ./example { example }
+import ./lists/roster { Part }
 import ./questions { fingerprint, questions_about }
 import ./reading/written_dates { DateOrder }
 import ./register { Register, Reply }
 import ./rules/answers { Answer }
+import ./rules/turnout { Minimum }
 import ./sources { Sources }
 
 live saved = storage.slot("roll-call", example)
@@ -40,6 +42,13 @@ pub fn set_rehearsals(text: Str) {
 }
 
 pub fn set_order(order: DateOrder) { @saved.change(it => it.order = order) }
+
+pub fn set_minimum(part: Part, needed: Size) {
+  @saved.change(it => {
+    it.minimums.retain(minimum => minimum.part != part)
+    it.minimums.push(Minimum { part, needed })
+  })
+}
 
 pub fn apply(fix: Fix) {
   change_replies(fix.applied_to(@sources.replies), "Taken as {fix.label}.")

@@ -1,0 +1,58 @@
+// The attendance table, and the warnings that come from it.
+import ../desk
+import ../reading/calendar { with_weekday }
+import ../warnings { warnings_for }
+import ./attendance_table { AttendanceTable }
+
+pub view Attendance() {
+  <div class="stack">
+    <div class="columns"><ThinRehearsals/><Minimums/></div>
+    <AttendanceTable/>
+  </div>
+}
+
+view ThinRehearsals() {
+  warnings = warnings_for(desk.register)
+
+  <section class="sheet stack">
+    <h2>"Thin rehearsals"</h2>
+    if warnings.is_empty() {
+      <p class="muted">"None. Every part has enough firm yeses on every date."</p>
+    }
+    <ul class="bare" id="warnings">
+      for at, warning in warnings key at {
+        <li>
+          <span
+            class="badge"
+            class.danger={warning.strength == :short}
+            class.warning={warning.strength == :at_risk}
+          >
+            {with_weekday(warning.day)}
+          </span>
+          " "<span><b>{warning.shortfall}</b>" {warning.advice}"</span>
+        </li>
+      }
+    </ul>
+  </section>
+}
+
+view Minimums() {
+  <section class="sheet stack screen-only">
+    <h2>"How many do you need?"</h2>
+    <p class="muted">"Only a yes counts toward these. Each starts at half of its part."</p>
+    <div class="minimums">
+      for minimum in desk.register.minimums key minimum.part {
+        <label>
+          {minimum.part.label}
+          <input
+            type="number"
+            min="0"
+            aria-label="{minimum.part.label} minimum"
+            value={minimum.needed}
+            on.change={desk.set_minimum(minimum.part, value)}
+          />
+        </label>
+      }
+    </div>
+  </section>
+}

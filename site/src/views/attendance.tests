@@ -1,0 +1,44 @@
+import test_tabs { css, open_tab }
+
+with test_tabs
+
+test "the table has each singer's answers, and totals that add up to the roster" {
+  tab = open_tab("/")
+  tab.click("Attendance")
+
+  // The eighth column is 2 March.
+  expect tab.texts(css(".singer > :nth-child(8)")).join(" ")
+    == "Yes Yes Yes Yes Unknown No Yes Maybe Yes No Maybe Yes Yes Yes Unknown Unknown"
+  expect tab.texts(css(".part > :nth-child(8)")) == ["4 of 5", "2 of 4", "1 of 3", "2 of 4"]
+  expect tab.texts(css(".total th")) == ["Yes", "Maybe", "No", "Unknown", "Roster"]
+  expect tab.texts(css(".total > :nth-child(8)")) == ["9", "2", "2", "3", "16"]
+}
+
+test "a search narrows the rows and leaves the totals whole" {
+  tab = open_tab("/")
+  tab.click("Attendance")
+  tab.type("Find a singer", "kit")
+  test_tabs.wait(1s)
+  expect tab.texts(css(".singer > *")).join(" ")
+    == "Kit Brennan Yes Yes Yes Yes Yes Yes Maybe No No Maybe Maybe Maybe"
+  expect tab.texts(css(".total > :nth-child(8)")) == ["9", "2", "2", "3", "16"]
+}
+
+test "the warnings say whom to ask, and follow the minimums" {
+  tab = open_tab("/")
+  tab.click("Attendance")
+  expect tab.texts(css("#warnings li")) == [
+    "Tue 26 Jan 2 sopranos coming, 3 needed. Ask Esme Hartley.",
+    "Tue 2 Mar 1 tenor coming, 2 needed. Ask Kit Brennan.",
+    "Tue 9 Mar 1 tenor coming, 2 needed. There’s nobody left to ask.",
+    "Tue 16 Mar 1 tenor coming, 2 needed. There’s nobody left to ask.",
+    "Tue 23 Mar 1 tenor coming, 2 needed. Ask Kit Brennan.",
+  ]
+  tab.type("Tenor minimum", "1")
+  tab.press("enter")
+  expect tab.texts(css("#headline")) == ["1 of 12 rehearsals looks thin"]
+  tab.type("Soprano minimum", "2")
+  tab.press("enter")
+  tab.reload()
+  expect tab.texts(css("#headline")) == ["Every rehearsal has enough voices"]
+}

@@ -1,0 +1,93 @@
+// Every singer's answer for every rehearsal, grouped by voice part, with the totals underneath.
+import fields
+import extra/data_table
+import ../desk
+import ../lists/roster { Part }
+import ../reading/calendar { short_date }
+import ../rules/answers { Answer }
+
+// `singer` is a position in the roster. A rehearsal's column is named by its position in the term.
+data Line { singer: Int, name: Text, part: Part }
+Line is fields.Fields
+
+pub view AttendanceTable() {
+  live lines = List.filled_by(desk.register.roster.singers.size, at => {
+    singer = desk.register.roster.singers[at]
+    Line { singer: at, name: singer.name, part: singer.part }
+  })
+
+  live dates = List.filled_by(desk.register.turnouts.size, at => {
+    data_table.column(
+      "{at}",
+      short_date(desk.register.turnouts[at].day),
+      width: 76,
+      has_data: false,
+    )
+  })
+
+  live columns = [data_table.column("name", "Singer", width: 150)].list() + @dates
+  live table = data_table.table(@lines, line => line.name, @columns, is_paged: false)
+
+  <section class="sheet stack">
+    <header class="row">
+      <h2>"Attendance by voice part"</h2>
+      <div class="row end screen-only">
+        <data_table.Search table={@table} label="Find a singer"/>
+      </div>
+    </header>
+    <data_table.Table
+      table={@table}
+      label="Attendance by voice part"
+      cards={false}
+      class="pin-first attendance"
+    >
+      view body() {
+        rows = @table.page
+        for at, minimum in desk.register.minimums key minimum.part {
+          <PartRow at={at} part={minimum.part}/>
+          for index, row in rows if row.record.part == minimum.part key row.id {
+            <data_table.TableRow table={@table} index={index} row={row} cell={Cell} class="singer"/>
+          }
+        }
+        <Totals/>
+      }
+    </data_table.Table>
+  </section>
+}
+
+view Cell(line: Line, field: Text) {
+  if field.to_int() is some(at) {
+    turnout = desk.register.turnouts.get(at) else return
+    answer = turnout.answers.get(line.singer) else return
+    <span class="answer is-{answer.name}">{answer.label}</span>
+  } else {
+    {line.name}
+  }
+}
+
+view PartRow(at: Int, part: Part) {
+  <tr class="part">
+    <th scope="row">{part.label}</th>
+    for turnout in desk.register.turnouts key turnout.day {
+      section = turnout.sections[at]
+      <td class="strength-{section.strength().name}">
+        "{section.tally().yes} of {section.answers.size}"
+      </td>
+    }
+  </tr>
+}
+
+view Totals() {
+  for answer in Answer.all {
+    <tr class="total is-{answer.name}">
+      <th scope="row">{answer.label}</th>
+      for turnout in desk.register.turnouts key turnout.day {
+        <td>"{turnout.total.of(answer)}"</td>
+      }
+    </tr>
+  }
+  <tr class="total whole">
+    <th scope="row">"Roster"</th>
+    for turnout in desk.register.turnouts key turnout.day { <td>"{turnout.answers.size}"</td> }
+  </tr>
+}
