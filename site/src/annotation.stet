@@ -1,10 +1,12 @@
 // What the page shows of a reply: its text with the date phrases marked, and what it did to the
 // table.
+import time
 import time { Date }
-import ./reading/calendar { date_list }
+import unicode
+import ./reading/calendar { date_list, short_date }
 import ./reading/tokens { Span }
 import ./register { Register, Reply }
-import ./rules/answers { Answer }
+import ./rules/answers { Answer, last_word }
 import ./rules/statements { Statement }
 
 // A stretch of a reply's text. It has a statement if it's a date phrase.
@@ -63,4 +65,11 @@ pub fn changed_later(register: Register, at: Int) -> List<Date> {
   })
 
   changed.map(turnout => turnout.day)
+}
+
+// Why a singer has their answer for a date.
+pub fn source_of(register: Register, singer: Int, day: Date) -> Text {
+  last = last_word(register.updates, singer, day) else return "Nothing said about this date"
+  reply = register.replies[last]
+  "{short_date(time.date(reply.sent))}: “{unicode.truncate(reply.text.replace("\n", " "), 160)}”"
 }

@@ -59,6 +59,13 @@ pub fn add_note(singer: Int, dated: Date, marks: [(Date, Answer)]) {
   change_replies(edits.with_note(@sources.replies, name, dated, marks), "Added a note for {name}.")
 }
 
+// A correction is dated today, or with the singer's latest reply if that's later, so that it
+// stands.
+pub fn correct(singer: Int, marks: [(Date, Answer)]) {
+  replied_on = @register.updates.filter(it => it.singer == singer).map(it => time.date(it.sent))
+  add_note(singer, max(today(), replied_on.max() else today()), marks)
+}
+
 pub fn dismiss(reply: Reply) {
   dismissed = @sources.dismissed + [fingerprint(@register, reply)]
   change_with_undo(Sources { ..@sources, dismissed }, "Left as it was read.")

@@ -1,10 +1,15 @@
 // Every singer's answer for every rehearsal, grouped by voice part, with the totals underneath.
 import fields
 import extra/data_table
+import ../annotation { source_of }
 import ../desk
 import ../lists/roster { Part }
 import ../reading/calendar { short_date }
 import ../rules/answers { Answer }
+import ./singer_dialog { SingerDialog }
+
+// This is the name of the singer whose dialog is open.
+var opened: Text? = none
 
 // `singer` is a position in the roster. A rehearsal's column is named by its position in the term.
 data Line { singer: Int, name: Text, part: Part }
@@ -31,6 +36,9 @@ pub view AttendanceTable() {
   <section class="sheet stack">
     <header class="row">
       <h2>"Attendance by voice part"</h2>
+      <small class="muted screen-only">
+        "Choose a singer to see their replies or change an answer."
+      </small>
       <div class="row end screen-only">
         <data_table.Search table={@table} label="Find a singer"/>
       </div>
@@ -52,6 +60,9 @@ pub view AttendanceTable() {
         <Totals/>
       }
     </data_table.Table>
+    if @opened is some(name) {
+      <SingerDialog key={name} name={name} on.close={@opened = none}/>
+    }
   </section>
 }
 
@@ -59,9 +70,17 @@ view Cell(line: Line, field: Text) {
   if field.to_int() is some(at) {
     turnout = desk.register.turnouts.get(at) else return
     answer = turnout.answers.get(line.singer) else return
-    <span class="answer is-{answer.name}">{answer.label}</span>
+    // The keyboard reaches the same dialog by the singer's name, so the cells aren't tab stops.
+    <button
+      class="plain answer is-{answer.name}"
+      tabindex="-1"
+      data-tip={source_of(desk.register, line.singer, turnout.day)}
+      on.click={@opened = line.name}
+    >
+      {answer.label}
+    </button>
   } else {
-    {line.name}
+    <button class="link" on.click={@opened = line.name}>{line.name}</button>
   }
 }
 

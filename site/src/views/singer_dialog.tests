@@ -1,0 +1,60 @@
+import test_tabs { BrowserTab, css, open_tab }
+
+with test_tabs
+
+// Jonah is the first tenor, after nine singers and three headings.
+fn jonah(tab: BrowserTab) -> Text {
+  tab.texts(css("tr.singer:nth-child(13) .answer")).map(label => "{label[..1]}").join("")
+}
+
+test "a correction changes just its date, and a later reply overrides it" {
+  tab = open_tab("/")
+  tab.click("Attendance")
+  tab.click("Jonah Reyes")
+  expect tab.texts(css("dialog .quotation"))
+    == ["Yes to all of them.", "Change of plan: I'm away from the 9th until Easter."]
+  tab.click("Yes for 9 Mar")
+  tab.click("Unknown for 12 Jan")
+  tab.click("Save")
+  expect jonah(tab) == "UYYYNNNYNNYY"
+  expect tab.texts(css("#headline")) == ["4 of 12 rehearsals look thin"]
+
+  tab.click("Replies 2 to check")
+  tab.type("Pasted replies", tab.value("Pasted replies") + "\n1 Mar, Jonah: 9 March is iffy")
+  tab.click("Attendance")
+  expect jonah(tab) == "UYYYNNNMNNYY"
+}
+
+test "choices that weren't saved are forgotten, and there's nothing to save without a change" {
+  tab = open_tab("/")
+  tab.click("Attendance")
+  tab.click("Jonah Reyes")
+  tab.click("Yes for 9 Mar")
+  tab.click("Cancel")
+  expect jonah(tab) == "YYYYNNNNNNYY"
+  tab.click("Esme Hartley")
+  expect tab.is_visible("No reply yet.") and tab.is_disabled("Save")
+  tab.click("No for 9 Mar")
+  tab.click("Unknown for 9 Mar")
+  expect tab.is_disabled("Save")
+}
+
+test "a correction goes to the right singer when another tab changes the roster meanwhile" {
+  (tab, other) = (open_tab("/"), open_tab("/"))
+  tab.click("Attendance")
+  tab.click("Esme Hartley")
+  tab.click("Yes for 12 Jan")
+  other.click("Roster & dates")
+  other.type("Roster", "Esme Hartley, S\nZed, B")
+  tab.click("Save")
+  expect tab.texts(css(".singer > :nth-child(2)")) == ["Yes", "Unknown"]
+}
+
+test "a cell's tooltip quotes the reply that decided it" {
+  tab = open_tab("/")
+  tab.click("Attendance")
+  expect tab.attribute(css("tr:nth-child(13) > :nth-child(5) .answer"), "data-tip")
+    == "3 Jan: “Yes to all of them.”"
+  expect tab.attribute(css("tr:nth-child(13) > :nth-child(6) .answer"), "data-tip")
+    == "28 Jan: “Change of plan: I'm away from the 9th until Easter.”"
+}
