@@ -5,14 +5,16 @@ import widgets/toasts
 import widgets/tooltips
 import ./desk
 import ./views/attendance { Attendance }
+import ./views/confirmations { Confirmations }
 import ./views/lists { Lists }
 import ./views/replies { Replies }
 import ./views/score { Score }
 
-table Screen | label: Str {
-  lists      | "Roster & dates"
-  replies    | "Replies"
-  attendance | "Attendance"
+table Screen    | label: Str {
+  lists         | "Roster & dates"
+  replies       | "Replies"
+  attendance    | "Attendance"
+  confirmations | "Confirmations"
 }
 
 var screen = Screen.replies
@@ -45,6 +47,7 @@ view Page() {
         _ if not desk.register.is_ready() => <NotReady/>
         :replies => <Replies/>
         :attendance => <Attendance/>
+        :confirmations => <Confirmations/>
       }
     </tabs.Panel>
     <tooltips.Tooltips/>

@@ -41,6 +41,8 @@ pub fn set_rehearsals(text: Str) {
   })
 }
 
+pub fn set_signature(name: Str) { @saved.change(it => it.signature = name) }
+
 pub fn set_order(order: DateOrder) { @saved.change(it => it.order = order) }
 
 pub fn set_minimum(part: Part, needed: Size) {

@@ -14,6 +14,7 @@ pub data Sources {
   order: DateOrder = :day_first,
   minimums: List<Minimum> = [],
   dismissed: List<Text> = [],
+  signature: Text = "",
 }
 
 pub Sources is Json
