@@ -1,5 +1,4 @@
 // Roll Call reads singers' replies about dates into a table of who is coming to each rehearsal.
-import icons { Icon }
 import widgets/tabs
 import widgets/toasts
 import widgets/tooltips
@@ -7,6 +6,7 @@ import ./desk
 import ./views/attendance { Attendance }
 import ./views/confirmations { Confirmations }
 import ./views/lists { Lists }
+import ./views/masthead { Masthead }
 import ./views/replies { Replies }
 import ./views/score { Score }
 
@@ -21,10 +21,7 @@ var screen = Screen.replies
 
 view Page() {
   <main class="page">
-    <header class="masthead">
-      <h1><Icon name={icons.music}/>"Roll Call"</h1>
-      <p class="muted">"Paste your singers’ replies, and see who’s coming to each rehearsal."</p>
-    </header>
+    <Masthead on.start={@screen = :lists}/>
     if desk.register.is_ready() { <Score turnouts={desk.register.turnouts}/> }
     <tabs.Tabs
       id="screens"

@@ -19,6 +19,7 @@ import ./sources { Sources }
 live saved = storage.slot("roll-call", example)
 
 pub live sources = @saved.value
+pub live is_example = @sources == example
 pub live register = Register(@sources)
 
 // The open questions about each reply, by its position.
@@ -51,6 +52,17 @@ pub fn set_minimum(part: Part, needed: Size) {
     it.minimums.push(Minimum { part, needed })
   })
 }
+
+pub fn start_term(keeps_roster: Bool = false) {
+  var fresh = Sources { listed_on: today(), order: @sources.order, signature: @sources.signature }
+  if keeps_roster {
+    (fresh.roster, fresh.minimums) = (@sources.roster, @sources.minimums)
+  }
+
+  change_with_undo(fresh, "Started a new term.")
+}
+
+pub fn show_example() { change_with_undo(example, "This is the example choir.") }
 
 pub fn apply(fix: Fix) {
   change_replies(fix.applied_to(@sources.replies), "Taken as {fix.label}.")

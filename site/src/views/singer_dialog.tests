@@ -20,7 +20,7 @@ test "a correction changes just its date, and a later reply overrides it" {
   expect tab.texts(css("#headline")) == ["4 of 12 rehearsals look thin"]
 
   tab.click("Replies 2 to check")
-  tab.type("Pasted replies", tab.value("Pasted replies") + "\n1 Mar, Jonah: 9 March is iffy")
+  tab.paste("Pasted replies", "\n1 Mar, Jonah: 9 March is iffy\n")
   tab.click("Attendance")
   expect jonah(tab) == "UYYYNNNMNNYY"
 }
