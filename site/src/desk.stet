@@ -35,11 +35,8 @@ pub fn set_replies(text: Str) { @saved.change(it => it.replies = text) }
 pub fn set_roster(text: Str) { @saved.change(it => it.roster = text) }
 
 pub fn set_rehearsals(text: Str) {
-  listed_on = today()
-  @saved.change(it => {
-    it.rehearsals = text
-    it.listed_on = listed_on
-  })
+  now = today()
+  @saved.change(it => it.set_rehearsals(text, now))
 }
 
 pub fn set_signature(name: Str) { @saved.change(it => it.signature = name) }

@@ -1,6 +1,7 @@
 // All that the secretary has pasted or chosen. Everything else on the page is worked out from this.
 import json { Json }
 import time { Date }
+import ./lists/term { read_term }
 import ./reading/written_dates { DateOrder }
 import ./rules/turnout { Minimum }
 
@@ -18,3 +19,21 @@ pub data Sources {
 }
 
 pub Sources is Json
+
+// Only a wholly new list takes its year from today, so an edit late in the season doesn't move the
+// term.
+pub fn Sources.set_rehearsals(edit self, text: Str, today: Date) {
+  before = read_term(@rehearsals, @order, @listed_on).days()
+  is_new = not read_term(text, @order, @listed_on).days().any(day => before.has(day))
+  if is_new { @listed_on = today }
+  @rehearsals = text
+}
+
+test "a list keeps its year when it's edited months later" {
+  (autumn, spring) = (Date { year: 2026, month: 9, day: 1 }, Date { year: 2027, month: 4, day: 1 })
+  var sources = Sources { listed_on: autumn, rehearsals: "8 Sep\n12 Jan" }
+  sources.set_rehearsals("8 Sep\n12 Jan\n6 Apr", spring)
+  expect sources.listed_on == autumn
+  sources.set_rehearsals("7 Sep", spring)
+  expect sources.listed_on == spring
+}

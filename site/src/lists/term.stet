@@ -70,15 +70,32 @@ pub fn read_term(text: Str, order: DateOrder, today: Date) -> Term {
     near = days[days.size - 1]
   }
 
-  term.rehearsals.retain(rehearsal => not term.breaks.any(pause => pause.period.has(rehearsal.day)))
+  term.clear_breaks()
   term.rehearsals.sort_by(rehearsal => rehearsal.day)
   term
+}
+
+// A break cancels any rehearsal in it. But a range that isn't called a break, and has rehearsals in
+// it, is a title such as "Spring term, 12 Jan to 13 Apr".
+fn Term.clear_breaks(edit self) {
+  days = @days()
+  breaks = @breaks.filter(it => names_a_break(it.label) or not days.any(day => it.period.has(day)))
+  @rehearsals.retain(rehearsal => not breaks.any(it => it.period.has(rehearsal.day)))
+  @breaks = breaks
 }
 
 // One line of the list. Its label is whatever isn't a date or a time.
 data Entry { dates: List<WrittenDate>, is_range: Bool, label: Text }
 
 fn Term.add(edit self, entry: Entry, days: [Date]) {
+  if entry.is_range and weekly_on(entry.label, days[0]) is some(weekday) {
+    for day in days[0].through(days[1]) {
+      if day.weekday() == weekday { @add_rehearsal(day, "") }
+    }
+
+    return
+  }
+
   if entry.is_range or names_a_break(entry.label) {
     whole = Period { first: days[0], last: days[days.size - 1] }
     periods: List<Period> = if entry.is_range { [whole] } else { days.map(calendar.one_day) }
@@ -86,13 +103,23 @@ fn Term.add(edit self, entry: Entry, days: [Date]) {
     return
   }
 
-  for day in days {
-    if @rehearsals.any(other => other.day == day) {
-      @problems.push("{calendar.short_date(day)} is listed twice, and is counted once.")
-    } else {
-      @rehearsals.push(Rehearsal { day, label: entry.label })
-    }
+  for day in days { @add_rehearsal(day, entry.label) }
+}
+
+fn Term.add_rehearsal(edit self, day: Date, label: Str) {
+  match @rehearsals.find_where(other => other.day == day) {
+    none => @rehearsals.push(Rehearsal { day, label })
+    some(at) if @rehearsals[at].label == "" and label != "" => @rehearsals[at].label = label
+    some(_) => @problems.push("{calendar.short_date(day)} is listed twice, and is counted once.")
   }
+}
+
+// The weekday of a line such as "Tuesdays, 12 Jan to 23 Mar".
+fn weekly_on(label: Str, first: Date) -> Int? {
+  words = words_of(label)
+  plural = words.filter(word => word.ends_with("days") or words.has("every"))
+  named = plural.filter_map(word => written_dates.weekday_number(word.trim_suffix("s")))
+  if named.is_empty() and words.has("weekly") { first.weekday() } else { named.first() }
 }
 
 const label_breaks = ascii_set(",:(")

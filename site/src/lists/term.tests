@@ -36,3 +36,8 @@ test "lines that can't be taken as they are get a sentence each" {
     "9 Feb is listed twice, and is counted once.",
   ]
 }
+
+expect listed("Spring term, 12 Jan to 13 Apr\n19 Jan") == "2027-01-19"
+
+expect listed("Tuesdays, 1 to 28 Feb\nHalf term 15-19 Feb\n23 Feb Gala")
+  == "2027-02-02 2027-02-09 2027-02-23_Gala"

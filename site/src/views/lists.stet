@@ -44,7 +44,7 @@ view RehearsalsBox() {
       <span class="sr-only">"Rehearsals"</span>
       <textarea
         rows="12"
-        placeholder="12, 19, 26 Jan\nHalf term: 15-19 Feb\n13 Apr, Dress rehearsal"
+        placeholder="Tuesdays, 12 Jan to 23 Mar\nHalf term: 15-19 Feb\n13 Apr, Dress rehearsal"
         value={desk.sources.rehearsals}
         on.input={desk.set_rehearsals(value)}
       ></textarea>
