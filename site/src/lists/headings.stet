@@ -1,6 +1,8 @@
 // Recognizes the line that begins a reply, which says who sent it and when.
+import ../reading/anchors { Context }
+import ../reading/pieces { read_pieces }
 import ../reading/tokens { Cursor, Span, Token, tokenize }
-import ../reading/vocabulary { read_wording }
+import ../reading/vocabulary { Role }
 import ../reading/written_dates
 import ../reading/written_dates { DateOrder, WrittenDate }
 import ./roster { Roster }
@@ -12,37 +14,52 @@ pub data Heading { sender: Span, stamp: Stamp?, body_start: Int }
 
 // Reads "5 Jan, Ann Lee:", "Ann (5 Jan) -", "[05/01/2027, 19:42] Ann:" or "On 5 Jan, Ann wrote:".
 // A stranger's heading and one with no date count too, or their words would be added to the reply
-// above, and taken for that singer's. `is_known` says whether some words could be part of a reply.
-pub fn read_heading(
-  line: Str,
-  roster: Roster,
-  order: DateOrder,
-  is_known: fn(Str) -> Bool,
-) -> Heading? {
+// above, and taken for that singer's.
+pub fn read_heading(line: Str, roster: Roster, context: Context) -> Heading? {
   words = tokenize(line)
-  colon = words.find_where(token => token.word == ":")
-  var named = List<Heading>()
-  for end in possible_ends(words[..colon else words.size], line) {
-    candidates = headings_in(words[..end], body_start(words, end, line), order)
-    named += candidates.filter(it => not roster.matching(it.sender.text_in(line)).is_empty())
+  colon = words.find_where(token => token.word == ":") else words.size
+  candidates = possible_ends(words[..colon], line).flat_map(end => {
+    found = headings_in(words[..end], body_start(words, end, line), context.order)
+
+    // With no date beside it, "Ann, I can come" is written to Ann.
+    found.filter(it => it.stamp is not none or words.get(end)?.word != some(","))
+  })
+
+  named = candidates.filter(it => not roster.matching(it.sender.text_in(line)).is_empty())
+  if named.is_empty() {
+    return candidates.first_where(it => is_from_a_stranger(it, line, context))
   }
 
-  if not named.is_empty() {
-    return named[named.find_where(it => it.stamp is not none) else 0]
-  }
-
-  end = try colon
-  stranger = try headings_in(words[..end], body_start(words, end, line), order).first()
-  name = stranger.sender.text_in(line)
-  if has_cue(name) or (stranger.stamp is none and is_known(name)) { none } else { stranger }
+  named[named.find_where(it => it.stamp is not none) else 0]
 }
 
-// A heading can end at a dash or a tab as well as at a colon.
+// "Update:", "Not 9 Feb:" and "9 Feb Paris" go on with a reply. "Zed:" and "6 Jan, Zed" begin one.
+fn is_from_a_stranger(heading: Heading, line: Str, context: Context) -> Bool {
+  name = heading.sender.text_in(line)
+  roles = read_pieces(name, context, []).map(piece => {
+    is_also_a_name = piece.span.text_in(name) is "Will" | "Hope" | "Miss" | "Good"
+    if is_also_a_name { Role.unknown } else { piece.role }
+  })
+
+  if roles.any(role => role.is_cue()) { return false }
+
+  has_colon = line[..heading.body_start].ends_with(":")
+  stamp = heading.stamp else return has_colon and roles.has(:unknown)
+  is_rehearsal = stamp.date.nearest(context.middle()) is some(day) and context.days.has(day)
+  has_colon
+    or (roles.has(:unknown)
+      and not is_rehearsal
+      and tokenize(name).all(word => word.is_capitalized))
+}
+
+// A heading can end at a comma, a dash or a tab as well as at a colon.
 fn possible_ends(words: [Token], line: Str) -> List<Int> {
   var ends = List<Int>()
   for at in 1..min(words.size, longest_heading) {
     gap = line[words[at - 1].span.end..words[at].span.start]
-    if gap.has('\t') or (gap != "" and words[at].word is "-" | "|") { ends.push(at) }
+    if gap.has('\t') or words[at].word == "," or (gap != "" and words[at].word is "-" | "|") {
+      ends.push(at)
+    }
   }
 
   ends + [words.size]
@@ -53,7 +70,7 @@ const longest_heading = 40
 
 fn body_start(words: [Token], end: Int, line: Str) -> Int {
   next = words.get(end) else return line.size
-  if next.word is ":" | "-" | "|" { next.span.end } else { next.span.start }
+  if next.word is ":" | "," | "-" | "|" { next.span.end } else { next.span.start }
 }
 
 // Every way to read some words as a name beside a date, and last as just a name. There can be
@@ -87,15 +104,4 @@ fn name_in(words: [Token]) -> Span? {
   kept =
     words.filter(it => it.word is not "on" | "from" | "wrote" | "," | "." | "-" | "|" | "(" | ")")
   Span { start: (try kept.first()).span.start, end: (try kept.last()).span.end }
-}
-
-fn has_cue(text: Str) -> Bool {
-  words = tokenize(text)
-  for at, word in words {
-    var cursor = Cursor { tokens: words, at }
-    is_also_a_name = word.is_capitalized and word.word is "may" | "hope" | "miss" | "good"
-    if not is_also_a_name and read_wording(edit cursor)?.is_cue() == some(true) { return true }
-  }
-
-  false
 }

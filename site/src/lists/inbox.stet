@@ -2,7 +2,6 @@
 import time
 import ../reading/anchors { Context }
 import ../reading/calendar
-import ../reading/pieces { read_pieces }
 import ../reading/tokens { Cursor, Span, tokenize }
 import ./headings { Heading, Stamp, read_heading, read_stamp }
 import ./roster { Roster }
@@ -42,18 +41,11 @@ fn Inbox.read_line(edit self, line: Str, start: Int) {
 }
 
 fn Inbox.heading_of(self, line: Str) -> Heading? {
-  heading =
-    try read_heading(line, @roster, @context.order, words => could_be_in_a_reply(words, @context))
+  heading = try read_heading(line, @roster, @context)
   is_name_alone = heading.stamp is none and heading.body_start == line.size and not line.has(':')
   sender = @messages.last()?.singers else []
   is_signature = is_name_alone and @roster.matching(line).any(singer => sender.has(singer))
   if is_signature { none } else { heading }
-}
-
-// "Update:" and "February:" go on with a reply, and "Bob:" begins another.
-fn could_be_in_a_reply(words: Str, context: Context) -> Bool {
-  roles = read_pieces(words, context, []).map(piece => piece.role)
-  words != "Will" and not roles.has(:unknown)
 }
 
 // Returns false if the line isn't part of an email's header.

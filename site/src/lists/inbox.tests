@@ -33,7 +33,7 @@ test "chat exports and emails have a time too" {
 }
 
 test "a reply runs on through its lists and its signature" {
-  body = "Can't do:\n9 Feb: dentist\nMarch: no\nNot 23 Feb: away\n\nAnn"
+  body = "Can't do:\n9 Feb: dentist\n2 Mar Paris\nMarch: no\nNot 23 Feb: away\n\nAnn"
   expect messages("28 Dec, Ann: {body}") == ["0|2026-12-28T00:00|{body}"]
 }
 
@@ -45,6 +45,9 @@ test "nobody else's words are added to a singer's reply" {
     "Zed: Yes",
     "Will: Yes",
     "6 Jan, Zed: Yes",
+    "6 Jan, Zed\nYes",
+    "6 Jan, Zed - Yes",
+    "6 Jan, Bob, yes",
     "6 Jan, Hope: Yes",
     "[06/01/2027, 09:00] +44 7700 900123: Yes",
     "31 Feb, Bob: Yes",

@@ -87,11 +87,12 @@ table wording(role: Role) -> Str {
     them, there, about, choir, sing, going to, that day, that night, that evening, that week, now,
     still, again, actually, after all, at all, all day, any more, anymore, yet, either way, really,
     certainly, absolutely, of course, afraid, sadly, unfortunately, so sorry, oh, oops, ps, update,
-    correction, good news, bad news, change of plan, change of plans, noted by hand, turns out,
-    just to say, just to confirm, so far, we're all, that's all, you all, if that's ok,
-    hope that's ok, hope you're well, hope all is well, no worries, see you soon, see you then,
-    see you there, looking forward to it, thanks for organising, thanks for organizing,
-    sorry for the delay, sorry for the late reply, can't wait
+    correction, good news, bad news, change of plan, change of plans, noted by hand,
+    sent from my iphone, sent from my ipad, sent from my phone, turns out, just to say,
+    just to confirm, so far, we're all, that's all, you all, if that's ok, hope that's ok,
+    hope you're well, hope all is well, no worries, see you soon, see you then, see you there,
+    looking forward to it, thanks for organising, thanks for organizing, sorry for the delay,
+    sorry for the late reply, can't wait
     """
   :greeting             => """
     hi, hello, hey, dear, morning, good morning, thanks, thank you, many thanks, cheers, sorry,
