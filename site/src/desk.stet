@@ -8,6 +8,7 @@ import widgets/toasts
 import ./edits
 import ./edits { Fix }
 import ./example { example }
+import ./lists/inbox { Message }
 import ./lists/roster { Part }
 import ./questions { fingerprint, questions_about }
 import ./reading/written_dates { DateOrder }
@@ -63,6 +64,14 @@ pub fn show_example() { change_with_undo(example, "This is the example choir.") 
 
 pub fn apply(fix: Fix) {
   change_replies(fix.applied_to(@sources.replies), "Taken as {fix.label}.")
+}
+
+pub fn remove(message: Message) {
+  replies = @sources.replies
+  change_replies(
+    "{replies[..message.start]}{replies[message.body.end..].trim_start()}",
+    "Removed the message.",
+  )
 }
 
 pub fn add_note(singer: Int, dated: Date, marks: [(Date, Answer)]) {

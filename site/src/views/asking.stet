@@ -15,7 +15,7 @@ pub view Questions(reply: Reply, questions: [Question]) {
   for index, question in questions key index {
     <Prompt text={question.text}>
       for fix in question.fixes key fix.label {
-        <button class="small" on.click={desk.apply(fix)}>{fix.label}</button>
+        <Decision label={fix.label} on.choose={desk.apply(fix)}/>
       }
       if question.fixes.is_empty() and not question.days.is_empty() {
         <AnswerButtons reply={reply} question={question}/>
@@ -32,7 +32,7 @@ view AnswerButtons(reply: Reply, question: Question) {
 
   <span>"Count {desk.register.term.summarize(question.days)} as"</span>
   for answer in [Answer.yes, :maybe, :no] {
-    <button class="small" on.click={settle(answer)}>{answer.label}</button>
+    <Decision label={answer.label} on.choose={settle(answer)}/>
   }
 }
 
@@ -45,6 +45,7 @@ pub view SetAside(message: Message) {
         if name.is_empty() { "No sender" } else { {name} }
       </b>
       <span class="badge warning">"Not counted"</span>
+      <Decision class="ghost end" label="Remove it" on.choose={desk.remove(message)}/>
     </header>
     <p class="quotation">{message.body.text_in(desk.sources.replies).trim()}</p>
     if name.is_empty() {
@@ -83,7 +84,7 @@ view AskWho(message: Message, name: Str) {
   } else {
     <Prompt text="Which {name} is this?">
       for at in message.singers {
-        <button class="small" on.click={rename(singers[at].name)}>{singers[at].name}</button>
+        <Decision label={singers[at].name} on.choose={rename(singers[at].name)}/>
       }
     </Prompt>
   }
@@ -96,8 +97,16 @@ view AskWhen(message: Message, name: Str) {
   }
 
   <Prompt text="This has no date that can be read, so it can’t be put in order.">
-    <button class="small" on.click={date_today()}>"It came today"</button>
+    <Decision label="It came today" on.choose={date_today()}/>
   </Prompt>
+}
+
+// The next question moves under the pointer once this one is settled, so a double click counts
+// once.
+pub view Decision(label: Str, on.choose, ...button) {
+  <button class="small" on.click={if event.click_count < 2 { on.choose() }} ...>
+    {label}
+  </button>
 }
 
 view Prompt(text: Str, children: view()) {

@@ -63,3 +63,10 @@ test "a first name that two singers share is asked about" {
   expect tab.value("Pasted replies") == "5 Jan, Chris Webb: Yes to all"
   expect tab.count(css(".bar .is-yes")) == 12
 }
+
+test "a stranger's message can be removed, and a double click removes only the one" {
+  tab = open_tab("/")
+  tab.type("Pasted replies", "5 Jan, Zed: Yes\n6 Jan, Yan: No")
+  tab.double_click(css("article:first-child header button"))
+  expect tab.value("Pasted replies") == "6 Jan, Yan: No"
+}

@@ -6,7 +6,7 @@ import ../annotation { Effect }
 import ../desk
 import ../reading/calendar { short_date }
 import ../register { Reply }
-import ./asking { Questions }
+import ./asking { Decision, Questions }
 
 pub view ReplyCard(at: Int) {
   register = desk.register
@@ -21,7 +21,7 @@ pub view ReplyCard(at: Int) {
       <b>{singer.name}</b>
       <small class="muted">"{singer.part.label} · {short_date(time.date(reply.sent))}"</small>
       if not questions.is_empty() {
-        <button class="ghost small end" on.click={desk.dismiss(reply)}>"Leave as it is"</button>
+        <Decision class="ghost end" label="Leave as it is" on.choose={desk.dismiss(reply)}/>
       }
     </header>
     <Quotation reply={reply}/>
