@@ -1,4 +1,4 @@
-import test_tabs { css, open_tab }
+import test_tabs { css, open_tab, wait }
 
 with test_tabs
 
@@ -28,4 +28,27 @@ test "the lists are read as they're typed, and are still there after a reload" {
   expect tab.is_visible("“soon” was left out, since it has no date that can be read.")
   tab.type("9/2 means", "September 2")
   expect tab.texts(css("#dates-read li")) == ["Tue 2 Mar 2027"]
+}
+
+test "a choir of 120 is counted in full, whether she pauses or moves straight on" {
+  tab = open_tab("/")
+  tab.click("Use my own choir")
+  tab.paste(
+    "Roster",
+    List.filled_by(120, n => "Singer {n}, {["S", "A", "T", "B"][n % 4]}").join("\n"),
+  )
+  tab.paste("Rehearsals", "Tuesdays, 2 Mar 2027 to 16 Mar 2027")
+  tab.click("Replies")
+  reply = "All except the last one, sorry! See you soon.\n"
+  tab.paste("Pasted replies", List.filled_by(101, n => "5 Jan, Singer {n}: {reply}").join(""))
+  wait(1s)
+  expect tab.texts(css(".coming b")) == ["101", "101", "0"]
+  expect tab.texts(css(".bar:nth-child(2) .meter b")) == ["26", "25", "25", "25"]
+
+  tab.paste("Pasted replies", "6 Jan, Singer 119: Yes to all\n")
+  tab.click("Attendance")
+  expect tab.count(css("tr.singer")) == 120
+  expect tab.texts(css(".total > :last-child")) == ["1", "0", "101", "18", "120"]
+  expect tab.texts(css("#warnings li"))[1]
+    == "Tue 16 Mar 0 altos coming, 15 needed. Too few even with Singer 101, Singer 105, Singer 109, Singer 113 and 1 more."
 }

@@ -29,8 +29,11 @@ fn warning(register: Register, turnout: Turnout, section: Section) -> Warning {
   }
 }
 
+const most_names = 4
+
 fn advice(strength: Strength, undecided: [Text]) -> Text {
   if undecided.is_empty() { return "There’s nobody left to ask." }
-  names = undecided.join(", ")
+  others = if undecided.size > most_names { " and {undecided.size - most_names} more" } else { "" }
+  names = undecided.first_items(most_names).join(", ") + others
   if strength == :short { "Too few even with {names}." } else { "Ask {names}." }
 }

@@ -1,4 +1,4 @@
-import test_tabs { css, open_tab }
+import test_tabs { css, open_tab, wait }
 
 with test_tabs
 
@@ -18,7 +18,7 @@ test "a search narrows the rows and leaves the totals whole" {
   tab = open_tab("/")
   tab.click("Attendance")
   tab.type("Find a singer", "kit")
-  test_tabs.wait(1s)
+  wait(1s)
   expect tab.texts(css(".singer > *")).join(" ")
     == "Kit Brennan Yes Yes Yes Yes Yes Yes Maybe No No Maybe Maybe Maybe"
   expect tab.texts(css(".total > :nth-child(8)")) == ["9", "2", "2", "3", "16"]

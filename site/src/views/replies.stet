@@ -14,12 +14,7 @@ pub view Replies() {
   <div class="replies">
     <section class="sheet stack paste">
       <h2>"Paste the replies"</h2>
-      <textarea
-        aria-label="Pasted replies"
-        placeholder="5 Jan, Ann: All except the last two\n\n20 Jan, Bob: Away from the 9th until Easter"
-        value={desk.sources.replies}
-        on.input={desk.set_replies(value)}
-      ></textarea>
+      <PasteBox/>
       <small class="muted">
         "Begin each with its date and a name, in any order. WhatsApp exports and emails with their From and Date lines work as they are."
       </small>
@@ -32,4 +27,31 @@ pub view Replies() {
       for at in order { <ReplyCard at={at}/> }
     </section>
   </div>
+}
+
+// Past this many bytes, reading every reply again at each key would make typing lag.
+const long_text = 5000
+
+view PasteBox() {
+  var unread: Text? = none
+
+  fn read_now() {
+    if replace(edit @unread, none) is some(text) { desk.set_replies(text) }
+  }
+
+  action read_soon(text: Text) {
+    restart if running
+
+    @unread = text
+    if text.size > long_text { await sleep(400ms) }
+    read_now()
+  }
+
+  <textarea
+    aria-label="Pasted replies"
+    placeholder="5 Jan, Ann: All except the last two\n\n20 Jan, Bob: Away from the 9th until Easter"
+    value={@unread else desk.sources.replies}
+    on.input={read_soon(value)}
+    on.blur={read_now()}
+  ></textarea>
 }

@@ -45,6 +45,12 @@
 .strength-at_risk { background-color: color-mix(in srgb, var(--warning-mark) 22%, transparent) }
 .strength-short { background-color: color-mix(in srgb, var(--destructive) 22%, transparent) }
 
+.meter { display: flex; align-items: center; width: 100%; height: 23px; padding-right: 3px }
+.meter b { width: 1.4rem; margin-right: 2px; border-radius: 3px; background: var(--card); font-size: 0.75rem }
+.meter i { height: 9px; background: var(--ink); print-color-adjust: exact }
+.meter .is-maybe { background: var(--warning-mark) }
+.meter .is-unknown { background: var(--accent) }
+
 .note { box-sizing: border-box; width: 13px; height: 11px; margin-block: 6px; print-color-adjust: exact }
 .note.is-yes, .note.is-maybe { border: 2px solid var(--ink); border-radius: 50%; transform: rotate(-24deg) scaleY(0.88) }
 .note.is-yes { background: var(--ink) }

@@ -1,7 +1,7 @@
 // The term drawn as a score, with a bar for each rehearsal, a line for each part, and a note for
 // each singer.
 import ../reading/calendar { short_date }
-import ../rules/answers { Answer, Strength }
+import ../rules/answers { Answer, Tally }
 import ../rules/turnout { Turnout }
 
 pub view Score(turnouts: [Turnout]) {
@@ -32,18 +32,36 @@ fn headline(thin: Int, total: Int) -> Text {
   "{thin} of {total.with_noun("rehearsal", "rehearsals")} {if thin == 1 { "looks" } else { "look" }} thin"
 }
 
+// A part with more singers than this is too crowded for a note each.
+const most_notes = 10
+
 view Bar(turnout: Turnout) {
+  is_crowded = turnout.sections.any(section => section.answers.size > most_notes)
+
   <div class="bar">
     <span class="day">{short_date(turnout.day)}</span>
     for section in turnout.sections key section.part {
       <span class="line strength-{section.strength().name}">
-        for at, answer in section.answers.sorted_by(it => Int(it)) key at {
-          <Note answer={answer}/>
+        if is_crowded {
+          <Meter tally={section.tally()}/>
+        } else {
+          for at, answer in section.answers.sorted_by(it => Int(it)) key at {
+            <Note answer={answer}/>
+          }
         }
       </span>
     }
     <span class="coming"><b>"{turnout.total.yes}"</b>" of {turnout.answers.size}"</span>
   </div>
+}
+
+view Meter(tally: Tally) {
+  <span class="meter">
+    <b>"{tally.yes}"</b>
+    for answer in Answer.all {
+      <i class="is-{answer.name}" style.flex-grow="{tally.of(answer)}"></i>
+    }
+  </span>
 }
 
 view Note(answer: Answer) { <span class="note is-{answer.name}"></span> }
