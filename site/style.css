@@ -8,10 +8,9 @@
   --staff: light-dark(#b9ae9d, #5a524b);
 }
 
-body { background: var(--paper) }
-h2, h3 { font-family: var(--font-heading); letter-spacing: 0 }
-h2 { font-size: 1.4rem }
-h3 { font-size: 1.15rem }
+html, body { background: var(--paper) }
+h1, h2, p { margin: 0 }
+h2 { font-family: var(--font-heading); font-size: 1.4rem; letter-spacing: 0 }
 
 /* Each answer has one color wherever it appears, and a shape of its own besides. */
 .is-yes { --ink: var(--success); --wash: var(--success-soft) }
@@ -39,11 +38,14 @@ h3 { font-size: 1.15rem }
 .needs-look { border-color: var(--warning-mark) }
 .quotation { font: 1.15rem/1.7 var(--font-heading); white-space: pre-line; overflow-wrap: anywhere }
 
-[role="tablist"] { overflow-x: auto }
+@media (max-width: 30rem) {
+  [role="tablist"] { display: grid; grid-template-columns: 1fr 1fr; gap: 0 }
+  [role="tab"] { justify-content: center }
+}
 
 textarea { background: var(--card); line-height: 1.5 }
 
 @media print {
-  body { background: none }
+  html, body { background: none }
   .screen-only { display: none }
 }

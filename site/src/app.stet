@@ -22,7 +22,9 @@ var screen = Screen.replies
 view Page() {
   <main class="page">
     <Masthead on.start={@screen = :lists}/>
-    if desk.register.is_ready() { <Score turnouts={desk.register.turnouts}/> }
+    if desk.register.is_ready() {
+      <Score turnouts={desk.register.turnouts} rehearsals={desk.register.term.rehearsals}/>
+    }
     <tabs.Tabs
       id="screens"
       class="screen-only"
@@ -40,7 +42,7 @@ view Page() {
     </tabs.Tabs>
     <tabs.Panel id="screens">
       match @screen {
-        :lists => <Lists/>
+        :lists => <Lists on.done={@screen = :replies}/>
         _ if not desk.register.is_ready() => <NotReady/>
         :replies => <Replies/>
         :attendance => <Attendance/>

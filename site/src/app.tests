@@ -52,3 +52,20 @@ test "a choir of 120 is counted in full, whether she pauses or moves straight on
   expect tab.texts(css("#warnings li"))[1]
     == "Tue 16 Mar 0 altos coming, 15 needed. Too few even with Singer 101, Singer 105, Singer 109, Singer 113 and 1 more."
 }
+
+test "every screen fits a phone" {
+  set_time_limit(120s)
+  tab = open_tab("/")
+  tab.resize(375, 800)
+  for screen in ["Roster & dates", "Replies 2 to check", "Attendance", "Confirmations"] {
+    tab.click(screen)
+    expect not tab.overflows_horizontally(css("html"))
+  }
+}
+
+test "clicking and typing at random breaks nothing" {
+  set_time_limit(120s)
+  tab = open_tab("/")
+  tab.click(each("Roster & dates", "Replies 2 to check", "Attendance", "Confirmations"))
+  tab.run_random_steps(60)
+}

@@ -10,7 +10,11 @@ pub fn draft_for(register: Register, singer: Int, signature: Str) -> Text {
 
   known = Answer.all.filter_map(answer => {
     days = days_answered(register, singer, answer)
-    if days.is_empty() { none } else { "{try caption(answer)}: {date_list(days)}" }
+    if days.is_empty() {
+      none
+    } else {
+      "{try caption(answer)}: {date_list(days, between_months: "; ")}"
+    }
   })
 
   if not known.is_empty() {
@@ -24,7 +28,7 @@ pub fn draft_for(register: Register, singer: Int, signature: Str) -> Text {
       paragraphs.push("I don’t have your dates for this term yet.")
     }
 
-    paragraphs.push("Could you let me know about {date_list(open)}?")
+    paragraphs.push("Could you let me know about {date_list(open, between_months: "; ")}?")
   }
 
   paragraphs.push(

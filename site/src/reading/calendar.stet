@@ -54,11 +54,11 @@ pub fn with_weekday(day: Date) -> Text {
 pub fn with_year(day: Date) -> Text { "{short_date(day)} {day.year}" }
 
 // As in "2, 9 Feb, 2 Mar", for dates that are in order.
-pub fn date_list(days: [Date]) -> Text {
+pub fn date_list(days: [Date], between_months: Str = ", ") -> Text {
   months = days.chunks_by(day => (day.year, day.month))
   months
     .map(month => "{month.map(day => "{day.day}").join(", ")} {short_month(month[0])}")
-    .join(", ")
+    .join(between_months)
 }
 
 expect [2008, 2025, 2027, 2038].map(year => with_year(easter(year))).join(", ")

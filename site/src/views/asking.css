@@ -12,4 +12,6 @@
 .prompt p { display: flex; gap: 0.45rem; align-items: center; overflow-wrap: anywhere }
 .prompt :global(svg) { flex: none; color: var(--warning) }
 .prompt .row { --gap: 0.35rem }
+.prompt button { border: 1px solid var(--warning-mark); background: var(--card) }
+.prompt button:hover { background: var(--accent) }
 select { width: auto }

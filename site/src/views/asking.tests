@@ -6,7 +6,7 @@ test "a day that could be in two months is unknown until one is chosen" {
   tab = open_tab("/")
   tab.type("Pasted replies", "5 Jan, Nikhil: All but the 23rd.")
   expect tab.texts(css(".prompt p")) == ["Which month is “the 23rd” in?"]
-  expect tab.texts(css(".effect.is-unknown")) == ["Unknown 23 Feb, 23 Mar"]
+  expect tab.texts(css(".effect.is-unknown")) == ["Unknown 23 Feb; 23 Mar"]
   tab.click(css(".prompt button", text: "23 Mar"))
   expect tab.value("Pasted replies") == "5 Jan, Nikhil: All but the 23rd [Mar]."
   expect tab.texts(css(".coming b")).join("") == "111111111011"

@@ -25,12 +25,12 @@ pub view AttendanceTable() {
     data_table.column(
       "{at}",
       short_date(desk.register.turnouts[at].day),
-      width: 76,
+      width: 80,
       has_data: false,
     )
   })
 
-  live columns = [data_table.column("name", "Singer", width: 150)].list() + @dates
+  live columns = [data_table.column("name", "Singer")].list() + @dates
   live table = data_table.table(@lines, line => line.name, @columns, is_paged: false)
 
   <section class="sheet stack">

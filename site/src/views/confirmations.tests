@@ -13,7 +13,7 @@ test "a draft reads back each answer, and asks about the rest" {
 
     Here’s what I have for you. Please tell me if any of it is wrong.
 
-    Coming: 12, 19, 26 Jan, 6 Apr
+    Coming: 12, 19, 26 Jan; 6 Apr
     Maybe: 2, 9, 16, 23 Mar
     Not coming: 13 Apr
 

@@ -3,8 +3,16 @@ import ../desk
 import ../lists/term { Break }
 import ../reading/calendar { short_date, with_weekday }
 
-pub view Lists() {
-  <div class="columns"><RosterBox/><RehearsalsBox/></div>
+pub view Lists(on.done) {
+  <div class="stack">
+    <div class="columns"><RosterBox/><RehearsalsBox/></div>
+    <div class="row">
+      <small class="muted">"All of this is saved in your browser, and isn’t sent anywhere."</small>
+      <button class="primary end" disabled={not desk.register.is_ready()} on.click={on.done()}>
+        "On to the replies"
+      </button>
+    </div>
+  </div>
 }
 
 view RosterBox() {

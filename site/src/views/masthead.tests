@@ -10,7 +10,7 @@ test "a secretary starts with her own choir, and downloads the table" {
   tab.click("Add the roster and dates")
   tab.type("Roster", "Bob, Bass\nAnn, Soprano")
   tab.type("Rehearsals", "7, 14, 21 Sept 2027")
-  tab.click("Replies")
+  tab.click("On to the replies")
   tab.type("Pasted replies", "1 Sep, Ann: All but the last one\n2 Sep, Bob: Maybe the 14th")
   tab.click("Spreadsheet")
   file = tab.downloads()[0].text()

@@ -16,7 +16,7 @@ pub view Replies() {
       <h2>"Paste the replies"</h2>
       <PasteBox/>
       <small class="muted">
-        "Begin each with its date and a name, in any order. WhatsApp exports and emails with their From and Date lines work as they are."
+        "Begin each with a date and a name. You can also paste a WhatsApp export, or emails with their From and Date lines."
       </small>
     </section>
     <section class="stack" id="readings" aria-label="What was read" tabindex="-1">

@@ -26,6 +26,7 @@
 .bar { grid-template-columns: 100%; align-items: stretch; padding: 0; text-align: center; outline-offset: -2px }
 .day { padding-block: 0.25rem; font: 600 1rem var(--font-heading) }
 .coming { padding-block: 0.25rem; font-size: 0.78rem; color: var(--muted-foreground) }
+.marking { overflow: hidden; font: italic 0.82rem var(--font-heading); text-overflow: ellipsis; white-space: nowrap }
 .coming b { font-size: 1rem; color: var(--foreground) }
 
 /* A large section wraps, and each row of notes gets a staff line through it. */

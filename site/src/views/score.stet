@@ -1,10 +1,11 @@
 // The term drawn as a score, with a bar for each rehearsal, a line for each part, and a note for
 // each singer.
+import ../lists/term { Rehearsal }
 import ../reading/calendar { short_date }
 import ../rules/answers { Answer, Tally }
 import ../rules/turnout { Turnout }
 
-pub view Score(turnouts: [Turnout]) {
+pub view Score(turnouts: [Turnout], rehearsals: [Rehearsal]) {
   first = turnouts.first() else return
   thin = turnouts.count(turnout => turnout.strength() != :enough)
 
@@ -17,12 +18,14 @@ pub view Score(turnouts: [Turnout]) {
         <li><span class="swatch strength-short"></span>"Too few for certain"</li>
       </ul>
     </header>
-    <div class="score" style.grid-template-rows="repeat({first.sections.size + 2}, auto)">
+    <div class="score" style.grid-template-rows="repeat({first.sections.size + 3}, auto)">
       <div class="parts" aria-hidden="true">
         <span></span>
         for section in first.sections key section.part { <span>{section.part.label}</span> }
       </div>
-      for turnout in turnouts key turnout.day { <Bar turnout={turnout}/> }
+      for at, turnout in turnouts key turnout.day {
+        <Bar turnout={turnout} label={rehearsals[at].label}/>
+      }
     </div>
   </section>
 }
@@ -35,7 +38,7 @@ fn headline(thin: Int, total: Int) -> Text {
 // A part with more singers than this is too crowded for a note each.
 const most_notes = 10
 
-view Bar(turnout: Turnout) {
+view Bar(turnout: Turnout, label: Str) {
   is_crowded = turnout.sections.any(section => section.answers.size > most_notes)
 
   <div class="bar">
@@ -52,6 +55,7 @@ view Bar(turnout: Turnout) {
       </span>
     }
     <span class="coming"><b>"{turnout.total.yes}"</b>" of {turnout.answers.size}"</span>
+    if label != "" { <span class="marking" data-tip={label}>{label}</span> }
   </div>
 }
 
