@@ -14,11 +14,26 @@ pub fn read_pieces(text: Str, context: Context, signature: [Text]) -> List<Piece
   var cursor = Cursor { tokens: words }, pieces = List<Piece>()
   while not cursor.is_done() {
     is_signature = signs_off(cursor, signature)
-    piece = read_piece(edit cursor, context)
+    piece = cursor.attempt(next => read_within_stretch(edit next, pieces, context))
+      else read_piece(edit cursor, context)
     pieces.push(if is_signature { Piece { role: :glue, span: piece.span } } else { piece })
   }
 
   pieces
+}
+
+// In "March, except the last two" and "March but not the 2nd", those dates are in March.
+fn read_within_stretch(edit cursor: Cursor, before: [Piece], context: Context) -> Piece? {
+  at = try before.find_last_where(piece => piece.phrase?.breadth == some(:stretch))
+  between = before[at + 1..].map(piece => piece.role).filter(role => role is not :glue | :filler)
+  is_exception =
+    between.last() is some(:except | :but) or between.last_items(2) is [:but | :comma, :negation]
+  if not is_exception or between.has(:dates) { return none }
+
+  start = cursor.at
+  phrase = try read_phrase(edit cursor, Context { ..context, days: (try before[at].phrase).days })
+  if phrase.breadth != :listed or phrase.snag is not none or phrase.days.is_empty() { return none }
+  Piece { role: :dates, span: cursor.span_since(start), phrase }
 }
 
 // The sender's name ends the reply or a line of it, and isn't a date even if she's called April.

@@ -116,3 +116,15 @@ test "a strange word anywhere in a yes stops it from counting" {
   expect marks(text).ends_with("!")
   expect marks(text).count("Y") < marks(words.map(word => "{word}").join(" ")).count("Y")
 }
+
+test "an exception to a stretch of the term is counted within it" {
+  expect marks("I can do March except the last two") == "... ... YYNN ..."
+  expect marks("March is fine, but not the 2nd") == "... ... NYYY ..."
+  expect marks("March is fine, but not the concert") == "... ... YYYY ..N"
+  expect marks("Away in March apart from the last one") == "... ... NNNY ..."
+  expect marks("Away in March, but I can do the last one") == "... ... NNNN ..Y"
+  expect marks("Away from 1 March. Back after Easter.") == "... ... NNNN YYY"
+}
+
+expect marks("All except Feb. 9 and Mar. 2") == "YYY YNY NYYY YYY"
+expect marks("Not Feb. 9 March is fine") == "... NNN .Y.. ..."

@@ -105,6 +105,11 @@ pub fn follows_the_verb_may(word: Str) -> Bool {
 
 fn month_then_day(edit cursor: Cursor) -> WrittenDate? {
   month = try cursor.next_as(month_number)
+
+  // The dot in "Feb. 9" is part of the date, but the one in "Not Feb. 9 March is fine" isn't.
+  is_abbreviated = cursor.peek(-1).size == 3 or cursor.peek(-1) == "sept"
+  is_day_next = day_number(cursor.peek(1)) is not none and month_number(cursor.peek(2)) is none
+  if is_abbreviated and is_day_next { cursor.skip(["."]) }
   cursor.skip(["the"])
   day = try cursor.next_as(day_in_words_or_digits)
   WrittenDate { day, month, year: cursor.attempt(read_year), leads_with_month: true }

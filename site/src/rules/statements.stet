@@ -34,22 +34,25 @@ fn answer_on(statements: [Statement], day: Date) -> Answer {
   claim result == :unknown
     or any statement in statements { statement.answer == result and statement.days.has(day) }
 
-  var standing: Answer? = none
-  for statement in statements {
-    if statement.days.has(day) and replaces(statement.answer, statement.is_sweeping, standing) {
-      standing = statement.answer
-    }
+  var standing: Size? = none
+  for at, statement in statements {
+    if not statement.days.has(day) { continue }
+    if standing is some(earlier) and not statement.replaces(statements[earlier]) { continue }
+    standing = at
   }
 
-  standing else :unknown
+  statements[standing else return :unknown].answer
 }
 
 // The later statement wins, with two exceptions. "Not the 9th. February is fine" leaves the 9th as
 // a no, and so does "Not the 9th. The 9th is Gran's birthday."
-table replaces(later: Answer, is_sweeping: Bool, earlier: Answer?) -> Bool {
-  _        | _    | none      => true
-  :yes     | true | _         => false
-  :maybe   | true | some(:no) => false
-  :unknown | _    | some(:no) => false
-  _        | _    | _         => true
+fn Statement.replaces(self, earlier: Statement) -> Bool {
+  is_narrower = @days.size < earlier.days.size and @days.all(day => earlier.days.has(day))
+  is_specific = not @is_sweeping or is_narrower
+  match @answer {
+    :yes => is_specific
+    :maybe => is_specific or earlier.answer != :no
+    :unknown => earlier.answer != :no
+    :no => true
+  }
 }
