@@ -34,6 +34,16 @@ fn answer_on(statements: [Statement], day: Date) -> Answer {
   claim result == :unknown
     or any statement in statements { statement.answer == result and statement.days.has(day) }
 
+  // An answer that nothing else in the reply contradicts is kept.
+  claim every statement in statements {
+    if statement.days.has(day)
+        and (every other in statements {
+          not other.days.has(day) or other.answer == statement.answer
+        }) {
+      result == statement.answer
+    }
+  }
+
   var standing: Size? = none
   for at, statement in statements {
     if not statement.days.has(day) { continue }
