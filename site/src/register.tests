@@ -1,3 +1,4 @@
+import ./bob
 import ./example { example }
 
 // Each singer's answers, as a letter for each rehearsal.
@@ -93,4 +94,14 @@ test "no jumble of words, in any of the three boxes, loses a singer" (picks: Lis
   for turnout in register.turnouts {
     expect Answer.all.sum(answer => turnout.total.of(answer)) == register.roster.singers.size
   }
+}
+
+test "the rehearsals on either side of half term aren't half term" {
+  list = """
+    12 Jan 2027
+    9 Feb (last before half term)
+    Half term: 15-19 Feb
+    23 Feb (first after half term)
+    """
+  expect bob.row(["I can only do the ones after half term"], rehearsals: list) == "N NY"
 }

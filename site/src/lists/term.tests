@@ -41,3 +41,24 @@ expect listed("Spring term, 12 Jan to 13 Apr\n19 Jan") == "2027-01-19"
 
 expect listed("Tuesdays, 1 to 28 Feb\nHalf term 15-19 Feb\n23 Feb Gala")
   == "2027-02-02 2027-02-09 2027-02-23_Gala"
+
+const ten_tuesdays = "12, 19, 26 Jan, 2, 9, 23 Feb, 2, 9, 16, 23 Mar"
+
+test "a weekly line leaves out the dates after not or except" {
+  term = term_of(
+    each(
+      "Tuesdays, 12 Jan 2027 to 23 Mar 2027 (not 16 Feb)",
+      "Every Tuesday from 12 Jan 2027 to 23 Mar 2027 except 16 Feb",
+    )
+  )
+  expect calendar.date_list(term.days()) == ten_tuesdays
+  expect term.problems.is_empty()
+}
+
+test "any other extra date on a weekly line is pointed out" {
+  term = term_of("Tuesdays, 12 to 26 Jan (concert 30 Jan)")
+  expect calendar.date_list(term.days()) == "12, 19, 26 Jan"
+  expect term.problems == [
+    "Check “Tuesdays, 12 to 26 Jan (concert 30 Jan)”: 30 Jan changed nothing, so give it a line of its own.",
+  ]
+}
