@@ -62,3 +62,48 @@ test "any other extra date on a weekly line is pointed out" {
     "Check “Tuesdays, 12 to 26 Jan (concert 30 Jan)”: 30 Jan changed nothing, so give it a line of its own.",
   ]
 }
+
+type Week = Int where 0 <= it < 11
+type Wording = Int where 0 <= it < 12
+
+fn tuesday(week: Int) -> Date {
+  calendar.shift(Date { year: 2027, month: 1, day: 12 }, 7 * week)
+}
+
+// Ways to rule out some DATES of a WEEKLY line.
+const rulings: [Str; 12] = [
+  "WEEKLY (not DATES)", "WEEKLY except DATES", "WEEKLY, 7.30pm, but not on DATES",
+  "WEEKLY, except for DATES (hall booked)", "WEEKLY (not DATES), concert 27 Mar",
+  "Except DATES: WEEKLY", "WEEKLY excluding DATES", "WEEKLY (no rehearsal DATES)",
+  "WEEKLY except half term (DATES)", "WEEKLY\nNot DATES", "No rehearsals DATES\nWEEKLY",
+  "WEEKLY\nDATES cancelled",
+]
+
+test "the rehearsals are the weekly dates that the list doesn't rule out" (
+  first: Week,
+  others: List<Week>,
+  wording: Wording,
+  is_range: Bool,
+) {
+  weeks = [first].list() + others.first_items(3)
+  written = weeks.map(week => {
+    (monday, friday) = (calendar.shift(tuesday(week), -1), calendar.shift(tuesday(week), 3))
+    range = "{calendar.short_date(monday)} - {calendar.short_date(friday)}"
+    if is_range and week == first { range } else { calendar.short_date(tuesday(week)) }
+  })
+
+  text = rulings[wording]
+    .replace("WEEKLY", "Tuesdays, 12 Jan 2027 to 23 Mar 2027")
+    .replace("DATES", written.join(each(", ", " and ", " or ")))
+  expect term_of(text).days()
+    == List.filled_by(11, week => week).filter(week => not weeks.has(week)).map(tuesday)
+}
+
+test "a date that's before or after a break is a rehearsal, and isn't known by the break's name" {
+  side = each("last before", "first one after", "After", "before the")
+  name = each("half term", "half-term break", "Easter holiday")
+  line = each("23 Feb (LABEL)", "LABEL: 23 Feb", "23 Feb, 7pm - LABEL, bring music")
+  term = term_of("Half term: 15-19 Feb\n{line.replace("LABEL", "{side} {name}")}")
+  expect calendar.date_list(term.days()) == "23 Feb"
+  expect term.landmarks().map(it => it.period) == term.breaks.map(it => it.period)
+}
