@@ -2,8 +2,10 @@
 import time { Date }
 import ../reading/calendar
 import ../reading/calendar { Period }
-import ../reading/tokens { Cursor, Span, tokenize, words_of }
-import ../reading/written_dates { DateOrder, WrittenDate, read_date, read_time }
+import ../reading/tokens { words_of }
+import ../reading/written_dates { DateOrder }
+import ./entries { read_entry }
+import ./labels { is_beside_a_break, is_called, names_a_break }
 
 pub data Rehearsal { day: Date, label: Text }
 
@@ -36,43 +38,52 @@ pub fn Term.landmarks(self) -> List<Landmark> {
     + @rehearsals.flat_map(it => names_in(it.label, calendar.one_day(it.day)))
 }
 
-// A label is known by its first phrase, so "Gala, St Mary's" is "the gala".
-fn names_in(label: Str, period: Period) -> List<Landmark> {
-  full = landmark(label.cut_in(label_breaks).0.cut_text(" - ").0.cut_text(" at ").0, period)
-  var names = short_names.filter(name => has_words(label, name)).map(name => landmark(name, period))
-  if not full.words.is_empty() and not names.has(full) { names.push(full) }
-  names
-}
+const label_breaks = ascii_set(",:(")
 
-fn has_words(label: Str, words: Str) -> Bool {
-  " {words_of(label).join(" ")} ".contains(" {words} ")
+// A label is known by its first phrase, so "Gala, St Mary's" is "the gala". But "after half term"
+// only says where a date falls, and isn't a name for it.
+fn names_in(label: Str, period: Period) -> List<Landmark> {
+  title = label.cut_in(label_breaks).0.cut_text(" - ").0.cut_text(" at ").0
+  own = short_names.filter(name => is_called(label, name))
+  var names = own.map(name => landmark(name, period))
+  full = landmark(title, period)
+  if not full.words.is_empty() and not names.has(full) and not is_beside_a_break(title) {
+    names.push(full)
+  }
+
+  names
 }
 
 // A date with no year is taken to be near the one above it, and the first to be near `today`.
 pub fn read_term(text: Str, order: DateOrder, today: Date) -> Term {
-  var term = Term {}, near = calendar.shift(today, 60)
+  var term = Term {}, near = calendar.shift(today, 60), ruled_out = List<Date>()
   for line in text.lines() {
     if line.is_blank() { continue }
-    entry = read_entry(line, order)
-    days = entry.dates.filter_map(date => date.nearest(near))
-    if days.is_empty() or days.size < entry.dates.size {
+    entry = read_entry(line, order, near) else {
       term.problems.push("“{line.trim()}” was left out, since it has no date that can be read.")
       continue
     }
 
-    for at, day in days {
-      if entry.dates[at].fits_weekday(day) { continue }
-      weekday = calendar.weekday_names[day.weekday() - 1]
-      term.problems.push("Check “{line.trim()}”: {calendar.with_year(day)} is a {weekday}.")
-    }
-
-    term.add(entry, days)
-    near = days[days.size - 1]
+    term.problems.append(entry.doubts.map(doubt => "Check “{line.trim()}”: {doubt}"))
+    for day in entry.days { term.add_rehearsal(day, entry.label) }
+    for period in entry.breaks { term.breaks.push(Break { label: entry.label, period }) }
+    ruled_out.extend(entry.ruled_out)
+    near = entry.last
   }
 
+  term.leave_out(ruled_out)
   term.clear_breaks()
   term.rehearsals.sort_by(rehearsal => rehearsal.day)
   term
+}
+
+fn Term.leave_out(edit self, days: [Date]) {
+  for lost in @rehearsals.filter(it => days.has(it.day) and it.label != "") {
+    day = calendar.short_date(lost.day)
+    @problems.push("“{lost.label}” was left out, since the list rules out {day}.")
+  }
+
+  @rehearsals.retain(rehearsal => not days.has(rehearsal.day))
 }
 
 // A break cancels any rehearsal in it. But a range that isn't called a break, and has rehearsals in
@@ -84,106 +95,12 @@ fn Term.clear_breaks(edit self) {
   @breaks = breaks
 }
 
-// One line of the list. Its label is whatever isn't a date or a time.
-data Entry { dates: List<WrittenDate>, is_range: Bool, label: Text }
-
-fn Term.add(edit self, entry: Entry, days: [Date]) {
-  if entry.is_range and weekly_on(entry.label, days[0]) is some(weekday) {
-    for day in days[0].through(days[1]) {
-      if day.weekday() == weekday { @add_rehearsal(day, "") }
-    }
-
-    return
-  }
-
-  if entry.is_range or names_a_break(entry.label) {
-    whole = Period { first: days[0], last: days[days.size - 1] }
-    periods: List<Period> = if entry.is_range { [whole] } else { days.map(calendar.one_day) }
-    for period in periods { @breaks.push(Break { label: entry.label, period }) }
-    return
-  }
-
-  for day in days { @add_rehearsal(day, entry.label) }
-}
-
 fn Term.add_rehearsal(edit self, day: Date, label: Str) {
   match @rehearsals.find_where(other => other.day == day) {
     none => @rehearsals.push(Rehearsal { day, label })
     some(at) if @rehearsals[at].label == "" and label != "" => @rehearsals[at].label = label
     some(_) => @problems.push("{calendar.short_date(day)} is listed twice, and is counted once.")
   }
-}
-
-// The weekday of a line such as "Tuesdays, 12 Jan to 23 Mar".
-fn weekly_on(label: Str, first: Date) -> Int? {
-  words = words_of(label)
-  plural = words.filter(word => word.ends_with("days") or words.has("every"))
-  named = plural.filter_map(word => written_dates.weekday_number(word.trim_suffix("s")))
-  if named.is_empty() and words.has("weekly") { first.weekday() } else { named.first() }
-}
-
-const label_breaks = ascii_set(",:(")
-const label_edges = ascii_set(" \t,.:;-|*&")
-
-fn names_a_break(label: Str) -> Bool {
-  signs = ["no rehearsal", "no choir", "half term", "break", "holiday", "cancelled", "canceled"]
-  signs.any(sign => has_words(label, sign))
-}
-
-fn read_entry(line: Str, order: DateOrder) -> Entry {
-  words = tokenize(line)
-  var cursor = Cursor { tokens: words }, dates = List<WrittenDate>(), is_range = false
-  var used = List<Span>()
-  while not cursor.is_done() {
-    start = cursor.at
-    if start == 0 and cursor.peek().to_int() is not none and cursor.peek(1) is "." | ")" {
-      cursor.at += 2  // This is the line's number.
-    } else if cursor.attempt(next => read_dates(edit next, order)) is some((found, is_joined)) {
-      dates.append(found)
-      is_range = is_range or is_joined
-    } else if read_hours(edit cursor) is none {
-      cursor.at += 1
-      continue
-    }
-
-    used.push(cursor.span_since(start))
-  }
-
-  Entry { dates, is_range, label: text_outside(used, line) }
-}
-
-// Reads "9 Feb", "2, 9 and 23 Feb", "Feb 2, 9" or "15-19 Feb", and says whether it's a range.
-fn read_dates(edit cursor: Cursor, order: DateOrder) -> (List<WrittenDate>, Bool)? {
-  var dates: List<WrittenDate> = [try read_date(edit cursor, order)]
-  has_dash = cursor.peek() is "-" | "to" | "until"
-  while cursor.attempt(next => read_another(edit next, order)) is some(date) { dates.push(date) }
-  shared = written_dates.share_months(dates)
-  if shared[0].month is none { none } else { (shared, has_dash and dates.size == 2) }
-}
-
-fn read_another(edit cursor: Cursor, order: DateOrder) -> WrittenDate? {
-  if not cursor.skip([",", "and", "&", "-", "to", "until"]) { return none }
-  if read_hours(edit cursor) is none { read_date(edit cursor, order) } else { none }
-}
-
-// Reads a time, or two such as "7-9pm", whose 7 could be taken for a day.
-fn read_hours(edit cursor: Cursor) -> Duration? {
-  cursor.attempt(next => {
-    if next.peek().to_int() is not none and next.peek(1) is "-" | "to" { next.at += 2 }
-    read_time(edit next)
-  })
-}
-
-fn text_outside(spans: [Span], line: Str) -> Text {
-  var pieces = List<Text>(), start = 0
-  for span in spans + [Span { start: line.size, end: line.size }] {
-    piece = line[start..span.start].replace("–", "-").replace("—", "-").replace("•", "")
-    pieces.push(piece.trim_chars(label_edges))
-    start = span.end
-  }
-
-  label = pieces.filter(piece => not piece.is_empty()).join(", ")
-  if label.starts_with("(") and label.ends_with(")") { label[1..label.size - 1] } else { label }
 }
 
 // Lists some of the rehearsals, with four or more in a row shortened to "12 Jan to 9 Feb".

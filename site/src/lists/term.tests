@@ -49,6 +49,7 @@ test "a weekly line leaves out the dates after not or except" {
     each(
       "Tuesdays, 12 Jan 2027 to 23 Mar 2027 (not 16 Feb)",
       "Every Tuesday from 12 Jan 2027 to 23 Mar 2027 except 16 Feb",
+      "Every Tuesday 12 Jan - 23 Mar, except Tue 16 Feb",
     )
   )
   expect calendar.date_list(term.days()) == ten_tuesdays
@@ -100,10 +101,50 @@ test "the rehearsals are the weekly dates that the list doesn't rule out" (
 }
 
 test "a date that's before or after a break is a rehearsal, and isn't known by the break's name" {
-  side = each("last before", "first one after", "After", "before the")
+  side = each("last before", "first one after", "After", "before the", "back from")
   name = each("half term", "half-term break", "Easter holiday")
   line = each("23 Feb (LABEL)", "LABEL: 23 Feb", "23 Feb, 7pm - LABEL, bring music")
   term = term_of("Half term: 15-19 Feb\n{line.replace("LABEL", "{side} {name}")}")
   expect calendar.date_list(term.days()) == "23 Feb"
   expect term.landmarks().map(it => it.period) == term.breaks.map(it => it.period)
 }
+
+test "a weekly line says what it made of each extra date that isn't a plain exception" {
+  (extra, days, advice) = each(
+    (" and 30 Mar", "2, 9, 16 Mar", "30 Mar changed nothing, so give it a line of its own."),
+    (" (not 10 Mar)", "2, 9, 16 Mar", "10 Mar changed nothing, so give it a line of its own."),
+    (
+      " except 2 Mar, AGM 9 Mar",
+      "9, 16 Mar",
+      "9 Mar changed nothing, so give it a line of its own.",
+    ),
+    (
+      " (not 2 Mar), 9 Mar AGM",
+      "9, 16 Mar",
+      "9 Mar changed nothing, so give it a line of its own.",
+    ),
+    (", not 2 Mar (AGM) or 9 Mar", "16 Mar", "9 Mar was taken to have no rehearsal."),
+    (" (9 Mar is half term)", "2, 16 Mar", "9 Mar was taken to have no rehearsal."),
+    (
+      " (not the 9th)",
+      "2, 9, 16 Mar",
+      "“9th” changed nothing, since a date needs a day and a month.",
+    ),
+  )
+  line = "Tuesdays, 2 to 16 Mar{extra}"
+  expect calendar.date_list(term_of(line).days()) == days
+  expect term_of(line).problems == ["Check “{line}”: {advice}"]
+}
+
+test "a date that's ruled out stays out, even if another line has it" {
+  term = term_of("Tuesdays, 2 to 16 Mar (not 9 Mar)\n9 Mar Workshop")
+  expect calendar.date_list(term.days()) == "2, 16 Mar"
+  expect term.problems == ["“Workshop” was left out, since the list rules out 9 Mar."]
+}
+
+// An exception takes its year from its own line, however far off that is.
+expect listed("Tuesdays, 8 Feb 2028 to 22 Feb 2028 (not 15 Feb)") == "2028-02-08 2028-02-22"
+
+expect listed("Tuesdays, 2 to 16 Mar\nNo rehearsals on Tuesdays 8-20 Mar") == "2027-03-02"
+expect listed("2 Mar\n9 Mar (first after the break, cancelled)") == "2027-03-02"
+expect listed("Not in the hall: 2 Mar") == "2027-03-02_Not_in_the_hall"

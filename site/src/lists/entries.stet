@@ -1,0 +1,135 @@
+// Works out what one line of the rehearsal list adds to the term, and what it takes away.
+import time
+import time { Date }
+import ../reading/calendar
+import ../reading/calendar { Period, short_date }
+import ../reading/tokens { words_of }
+import ../reading/written_dates
+import ../reading/written_dates { DateOrder }
+import ./labels { cancels, names_a_break }
+import ./mentions { Mention, read_mentions }
+
+// `days` are the line's rehearsals, and `last` is the date that the next line is taken to be near.
+// `doubts` has a sentence for each thing that needs another look.
+pub data Entry {
+  last: Date,
+  label: Text = "",
+  days: List<Date> = [],
+  breaks: List<Period> = [],
+  ruled_out: List<Date> = [],
+  doubts: List<Text> = [],
+}
+
+// Returns none if the line has no date, or has one that isn't in the calendar.
+pub fn read_entry(line: Str, order: DateOrder, near: Date) -> Entry? {
+  (mentions, label) = read_mentions(line, order)
+  var periods = List<Period>()
+  for mention in mentions { periods.push(try place(mention, near)) }
+  if mentions.is_empty() { return none }
+
+  // A weekly line's own range is its longest. "No rehearsals on Tuesdays" isn't such a line.
+  own = try periods.find_max_by(period => time.days_between(period.first, period.last))
+  is_cancelled = own == 0 and cancels(words_of(line).first_items(2).join(" "))
+  if weekly_on(line, periods[own].first) is some(weekday) and mentions[own].is_range() and not is_cancelled {
+    return weekly_entry(line, label, mentions, own, periods[own], weekday)
+  }
+
+  var entry = Entry { last: periods[periods.size - 1].last, label }, kept = List<Period>()
+  for at, mention in mentions {
+    entry.check_weekdays(mention, periods[at])
+    if mention.ruling == :excepted {
+      entry.ruled_out.append(periods[at].first.through(periods[at].last))
+    } else {
+      kept.push(periods[at])
+    }
+  }
+
+  lists = mentions.filter(it => it.ruling != :excepted).chunks_by(it => it.span).map(it => it.list())
+  if names_a_break(label) {
+    entry.breaks = kept
+  } else if lists.any(list => list is [only] and only.is_range()) {
+    entry.breaks = [Period { first: kept[0].first, last: kept[kept.size - 1].last }]
+  } else {
+    entry.days = kept.flat_map(it => if it.is_one_day() { [it.first] } else { [it.first, it.last] })
+  }
+
+  entry
+}
+
+fn place(mention: Mention, near: Date) -> Period? {
+  last = mention.dates[mention.dates.size - 1]
+  Period { first: try mention.dates[0].nearest(near), last: try last.nearest(near) }
+}
+
+fn Entry.check_weekdays(edit self, mention: Mention, period: Period) {
+  for at, date in mention.dates {
+    day = if at == 0 { period.first } else { period.last }
+    if date.fits_weekday(day) { continue }
+    @doubts.push("{calendar.with_year(day)} is a {calendar.weekday_names[day.weekday() - 1]}.")
+  }
+}
+
+// The weekday of a line such as "Tuesdays, 12 Jan to 23 Mar".
+fn weekly_on(line: Str, first: Date) -> Int? {
+  words = words_of(line)
+  plural = words.filter(word => word.ends_with("days") or words.has("every"))
+  named = plural.filter_map(word => written_dates.weekday_number(word.trim_suffix("s")))
+  if named.is_empty() and words.has("weekly") { first.weekday() } else { named.first() }
+}
+
+// `own` is the mention that gives the line its range, `whole`. Each of the others is pointed out,
+// unless it's plainly an exception that takes a rehearsal away.
+fn weekly_entry(
+  line: Str,
+  label: Str,
+  mentions: [Mention],
+  own: Int,
+  whole: Period,
+  weekday: Int,
+) -> Entry? {
+  days = whole.first.through(whole.last).filter(day => day.weekday() == weekday)
+  middle = calendar.shift(whole.first, time.days_between(whole.first, whole.last) / 2)
+  var entry = Entry { last: whole.last }
+  entry.check_weekdays(mentions[own], whole)
+  for at, mention in mentions {
+    if at == own { continue }
+    period = try place(mention, middle)
+    entry.check_weekdays(mention, period)
+    is_out = mention.ruling != :stands or names_a_break(words_beside(mention, line))
+    lost = days.filter(day => is_out and period.has(day))
+    entry.ruled_out.extend(lost)
+    if lost.is_empty() {
+      entry.doubts.push("{describe(period)} changed nothing, so give it a line of its own.")
+    } else if mention.ruling != :excepted {
+      entry.doubts.push("{describe(period)} was taken to have no rehearsal.")
+    }
+  }
+
+  if part_of_a_date(words_of(label)) is some(word) {
+    entry.doubts.push("“{word}” changed nothing, since a date needs a day and a month.")
+  }
+
+  entry.days = days.filter(day => not entry.ruled_out.has(day))
+  entry
+}
+
+const punctuation = ascii_set(",;()")
+
+// The words on either side of a date, as far as a comma or a bracket.
+fn words_beside(mention: Mention, line: Str) -> Text {
+  before = line[..mention.span.start]
+  start = before.bytes.find_last_where(byte => punctuation.has(byte)) else 0
+  "{before[start..]} {line[mention.span.end..].cut_in(punctuation).0}"
+}
+
+// As in "not the 16th" or "except in February".
+fn part_of_a_date(words: [Text]) -> Text? {
+  exception = words[words.find_where(word => word is "not" | "except") else words.size..]
+  day = words.first_where(word => written_dates.day_number(word) is not none)
+  if day is none { exception.first_where(word => written_dates.month_number(word) is not none) } else { day }
+}
+
+fn describe(period: Period) -> Text {
+  (first, last) = (short_date(period.first), short_date(period.last))
+  if period.is_one_day() { first } else { "{first} to {last}" }
+}

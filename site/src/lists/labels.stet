@@ -1,0 +1,33 @@
+// What the words on a line of the rehearsal list say about its dates.
+import ../reading/tokens { tokenize, words_of }
+
+const break_names: [Str; 4] = ["half term", "break", "holiday", "holidays"]
+
+const cancellations: [Str; 5] = [
+  "no rehearsal", "no rehearsals", "no choir", "cancelled", "canceled",
+]
+
+pub fn names_a_break(label: Str) -> Bool {
+  cancels(label) or break_names.any(name => is_called(label, name))
+}
+
+pub fn cancels(label: Str) -> Bool { cancellations.any(sign => has_words(label, sign)) }
+
+// As in "last before half term".
+pub fn is_beside_a_break(label: Str) -> Bool {
+  break_names.any(name => has_words(label, name) and not is_called(label, name))
+}
+
+// A break's name doesn't count if it follows "before", "after" or "back from" in the same phrase.
+pub fn is_called(label: Str, name: Str) -> Bool {
+  if not break_names.has(name) { return has_words(label, name) }
+  phrases = tokenize(label.replace(" - ", ","))
+  phrases.split_where(token => token.word is "," | ";" | ":" | "(" | ")").any(phrase => {
+    end = phrase.find_where(token => token.word is "before" | "after" | "back") else phrase.size
+    has_words(phrase[..end].map(token => token.word).join(" "), name)
+  })
+}
+
+fn has_words(label: Str, words: Str) -> Bool {
+  " {words_of(label).join(" ")} ".contains(" {words} ")
+}

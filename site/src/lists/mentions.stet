@@ -1,0 +1,106 @@
+// Finds the dates on one line of the rehearsal list, and whether the line rules each of them out.
+import ../reading/tokens { Cursor, Span, tokenize }
+import ../reading/written_dates
+import ../reading/written_dates { DateOrder, WrittenDate, read_date, read_time }
+
+// A date is excepted if it's listed right after "not" or "except". It's ruled out loosely if other
+// words come between, as in "except half term (16 Feb)", or if the word is one like "excluding".
+pub type Ruling = stands | excepted | ruled_out_loosely
+
+// One date, or the two ends of a range. `span` covers the whole list that it's in.
+pub data Mention { dates: List<WrittenDate>, span: Span, ruling: Ruling }
+
+pub fn Mention.is_range(self) -> Bool { @dates.size == 2 }
+
+// Also returns the line's label, which is whatever isn't a date or a time.
+pub fn read_mentions(line: Str, order: DateOrder) -> (List<Mention>, Text) {
+  words = tokenize(line)
+  var cursor = Cursor { tokens: words }, mentions = List<Mention>(), used = List<Span>()
+  var lead = List<Text>()
+  while not cursor.is_done() {
+    start = cursor.at
+    if start == 0 and cursor.peek().to_int() is not none and cursor.peek(1) is "." | ")" {
+      cursor.at += 2  // This is the line's number.
+    } else if cursor.attempt(next => read_dates(edit next, order)) is some(found) {
+      ruling = ruling_after(lead, mentions.last()?.ruling else :stands)
+      mentions.append(found.map(dates => Mention { dates, span: cursor.span_since(start), ruling }))
+      lead.clear()
+    } else if read_hours(edit cursor) is none {
+      lead.push(cursor.peek())
+      cursor.at += 1
+      continue
+    }
+
+    used.push(cursor.span_since(start))
+  }
+
+  (mentions, text_outside(used, line))
+}
+
+// `lead` has the words since the date before. An exception ends where its bracket closes.
+fn ruling_after(lead: [Text], previous: Ruling) -> Ruling {
+  sign = lead.find_last_where(word => word is "not" | "except" | "excluding" | "apart" | "no")
+  since = lead[sign else 0..]
+  if since.count(word => word == ")") > since.count(word => word == "(") { return :stands }
+
+  others = since.filter(word => word is not "on" | "for" | "the" | ":" | "(")
+  if sign is not none {
+    return if others is ["not" | "except"] { :excepted } else { :ruled_out_loosely }
+  }
+
+  goes_on = others.any(word => word is "and" | "&" | "or" | "nor") or others.last() == some(",")
+  if previous == :stands or not goes_on { :stands } else { :ruled_out_loosely }
+}
+
+// Reads "9 Feb", "2, 9 and 23 Feb", "Feb 2, 9" or "15-19 Feb", with each range's ends together.
+fn read_dates(edit cursor: Cursor, order: DateOrder) -> List<List<WrittenDate>>? {
+  var dates: List<WrittenDate> = [try read_date(edit cursor, order)]
+  var starts: List<Int> = [0]
+  loop {
+    has_dash = cursor.peek() is "-" | "to" | "until"
+    date = cursor.attempt(next => read_another(edit next, order)) else break
+    if not has_dash { starts.push(dates.size) }
+    dates.push(date)
+  }
+
+  shared = written_dates.share_months(dates)
+  if shared[0].month is none { return none }
+  var found = List<List<WrittenDate>>()
+  for at, start in starts {
+    joined = shared[start..starts.get(at + 1) else shared.size]
+    for part in joined.chunks(if joined.size == 2 { 2 } else { 1 }) { found.push(part.list()) }
+  }
+
+  found
+}
+
+fn read_another(edit cursor: Cursor, order: DateOrder) -> WrittenDate? {
+  if not cursor.skip([", and", ", or", ",", "and", "&", "or", "nor", "-", "to", "until"]) {
+    return none
+  }
+
+  if read_hours(edit cursor) is none { read_date(edit cursor, order) } else { none }
+}
+
+// Reads a time, or two such as "7-9pm", whose 7 could be taken for a day.
+fn read_hours(edit cursor: Cursor) -> Duration? {
+  cursor.attempt(next => {
+    if next.peek().to_int() is not none and next.peek(1) is "-" | "to" { next.at += 2 }
+    read_time(edit next)
+  })
+}
+
+const label_edges = ascii_set(" \t,.:;-|*&")
+
+fn text_outside(spans: [Span], line: Str) -> Text {
+  var pieces = List<Text>(), start = 0
+  for span in spans + [Span { start: line.size, end: line.size }] {
+    piece = line[start..span.start].replace("–", "-").replace("—", "-").replace("•", "")
+    pieces.push(piece.trim_chars(label_edges))
+    start = span.end
+  }
+
+  label = pieces.filter(piece => not piece.is_empty()).join(", ")
+  is_bracketed = label.starts_with("(") and label.ends_with(")")
+  if is_bracketed { label[1..label.size - 1].trim_chars(label_edges) } else { label }
+}
