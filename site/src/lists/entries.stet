@@ -27,10 +27,18 @@ pub fn read_entry(line: Str, order: DateOrder, near: Date) -> Entry? {
   for mention in mentions { periods.push(try place(mention, near)) }
   if mentions.is_empty() { return none }
 
-  // A weekly line's own range is its longest. "No rehearsals on Tuesdays" isn't such a line.
-  own = try periods.find_max_by(period => time.days_between(period.first, period.last))
+  // A weekly line's own range is the longest that isn't an exception. "No rehearsals on Tuesdays"
+  // isn't such a line.
+  ranks = List.filled_by(mentions.size, at => {
+    is_candidate = mentions[at].is_range() and mentions[at].ruling != :excepted
+    (is_candidate, time.days_between(periods[at].first, periods[at].last))
+  })
+
+  own = try ranks.find_max_by(rank => rank)
   is_cancelled = own == 0 and cancels(words_of(line).first_items(2).join(" "))
-  if weekly_on(line, periods[own].first) is some(weekday) and mentions[own].is_range() and not is_cancelled {
+  if weekly_on(line, periods[own].first) is some(weekday)
+      and mentions[own].is_range()
+      and not is_cancelled {
     return weekly_entry(line, label, mentions, own, periods[own], weekday)
   }
 
@@ -44,7 +52,8 @@ pub fn read_entry(line: Str, order: DateOrder, near: Date) -> Entry? {
     }
   }
 
-  lists = mentions.filter(it => it.ruling != :excepted).chunks_by(it => it.span).map(it => it.list())
+  lists =
+    mentions.filter(it => it.ruling != :excepted).chunks_by(it => it.span).map(it => it.list())
   if names_a_break(label) {
     entry.breaks = kept
   } else if lists.any(list => list is [only] and only.is_range()) {
@@ -126,7 +135,11 @@ fn words_beside(mention: Mention, line: Str) -> Text {
 fn part_of_a_date(words: [Text]) -> Text? {
   exception = words[words.find_where(word => word is "not" | "except") else words.size..]
   day = words.first_where(word => written_dates.day_number(word) is not none)
-  if day is none { exception.first_where(word => written_dates.month_number(word) is not none) } else { day }
+  if day is none {
+    exception.first_where(word => written_dates.month_number(word) is not none)
+  } else {
+    day
+  }
 }
 
 fn describe(period: Period) -> Text {

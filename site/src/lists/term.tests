@@ -148,3 +148,4 @@ expect listed("Tuesdays, 8 Feb 2028 to 22 Feb 2028 (not 15 Feb)") == "2028-02-08
 expect listed("Tuesdays, 2 to 16 Mar\nNo rehearsals on Tuesdays 8-20 Mar") == "2027-03-02"
 expect listed("2 Mar\n9 Mar (first after the break, cancelled)") == "2027-03-02"
 expect listed("Not in the hall: 2 Mar") == "2027-03-02_Not_in_the_hall"
+expect listed("Tuesdays, 2 to 16 Mar except 8 Mar - 30 Apr") == "2027-03-02"
