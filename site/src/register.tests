@@ -105,3 +105,14 @@ test "the rehearsals on either side of half term aren't half term" {
     """
   expect bob.row(["I can only do the ones after half term"], rehearsals: list) == "N NY"
 }
+
+test "each date in a list has the answer that was written for it" {
+  reply = each(
+    "12/1 ✅ 19/1 ❌ 26/1 ✅",
+    "12 Jan yes 19 Jan no 26 Jan yes",
+    "12 Jan - yes 19 Jan - no 26 Jan - yes",
+    "yes 12 Jan no 19 Jan yes 26 Jan",
+    "12 Jan\nyes\n19 Jan\nno\n26 Jan\nyes",
+  )
+  expect bob.row([reply]) == "YNY ??? ????"
+}
