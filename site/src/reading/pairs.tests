@@ -63,3 +63,43 @@ test "a word before a list doesn't shift its answers along" (lines: Lines) {
     expect row[at] == letters_for(lines)[at] or (row[at] == '?' and row.ends_with("!"))
   }
 }
+
+fn january(reply: Str) -> Text { bob.row([reply]).replace(" ??? ????", "") }
+
+test "where a list doesn't pair up, the dates in doubt are unknown" {
+  expect january("12 Jan - yes 19 Jan - no 26 Jan") == "YN? !"
+  expect january("12/1 ✅ 19/1 x 26/1 ✅") == "Y?Y !"
+  expect january("12 Jan away 19 Jan dunno 26 Jan yes") == "N?Y !"
+  expect january("12 Jan: yes 19 Jan: 26 Jan: no") == "Y?N !"
+  expect january("12 Jan, no, 19 Jan, 26 Jan, yes") == "N?? !"
+  expect january("12/1 ✅ 19/1") == "Y?? !"
+  expect january("yes 12 Jan no 19 Jan yes") == "??? !"
+  expect january("12 Jan, yes 19 Jan, no 26 Jan") == "??? !"
+  expect january("Y\n12 Jan\nno\n19 Jan\nyes\n26 Jan") == "??? !"
+  expect january("Can do 12 Jan, 19 Jan - no, 26 Jan - yes") == "??Y !"
+}
+
+test "a list can have reasons, groups of dates and the rest in it" {
+  expect january("12 Jan - no, away, 19 Jan - yes") == "NY?"
+  expect january("12 Jan (yes) 19 Jan (no) 26 Jan (maybe)") == "YNM"
+  expect january("12 Jan? yes 19 Jan? no 26 Jan? yes") == "YNY"
+  expect january("12 and 19 Jan yes 26 Jan no") == "YYN"
+  expect january("12 Jan all good 19 Jan no 26 Jan all good") == "YNY"
+  expect january("Can't do 26 Jan\n12 Jan yes 19 Jan no") == "YNN"
+  expect bob.row(["12 Jan yes 19 Jan no otherwise fine"]) == "YNY YYY YYYY"
+  expect bob.row(["Jan yes Feb no March maybe"]) == "YYY NNN MMMM"
+}
+
+test "headings and sentences aren't taken for pairs" {
+  expect january("Can do:\n12 Jan\n19 Jan - maybe\n26 Jan") == "YM? !"
+  expect january("OK\n12 Jan - no\n19 Jan - yes") == "NY?"
+  expect january("OK, 12 Jan is out, 19 Jan too") == "N?? !"
+  expect january("Can do 12 Jan can't do 19 Jan I'm away") == "YN?"
+  expect january("I can do 12 Jan, I think, 19 Jan") == "MM?"
+  expect january("12 Jan, I can do 19 Jan") == "?Y? !"
+  expect january("This term I can't do 19 Jan") == "?N?"
+  expect january("January - can't do 19 Jan, away") == "?N? !"
+  expect january("All of them. I'm away for a bit") == "??? !"
+  expect bob.row(["All except 9 Feb (away), 2 March (away)"]) == "YYY YNY NYYY"
+  expect bob.row(["All except 9 Feb, maybe 2 March"]) == "YYY YNY MYYY"
+}

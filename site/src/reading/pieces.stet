@@ -8,6 +8,8 @@ import ./vocabulary { Role, read_wording }
 // which often isn't about dates at all.
 pub data Piece { role: Role, span: Span, phrase: Phrase? = none, is_loose: Bool = false }
 
+pub fn Piece.is_sweeping(self) -> Bool { @phrase?.is_sweeping() == some(true) }
+
 // `signature` has the words of the sender's name.
 pub fn read_pieces(text: Str, context: Context, signature: [Text]) -> List<Piece> {
   words = tokenize(text)

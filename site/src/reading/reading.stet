@@ -6,6 +6,7 @@ import ./anchors { Context, Snag }
 import ./calendar { days_apart }
 import ./clauses { split_clauses }
 import ./implied { with_implied_dates }
+import ./pairs { pair_lists }
 import ./phrases { Phrase }
 import ./pieces { read_pieces }
 import ./remarks { weigh_remark }
@@ -29,7 +30,7 @@ pub fn read_reply(
   signature: [Text],
   earlier: Map<Date, Answer>,
 ) -> Reading {
-  clauses = split_clauses(read_pieces(text, context, signature))
+  clauses = split_clauses(pair_lists(read_pieces(text, context, signature), text))
   verdicts = judge(with_implied_dates(clauses, context, is_follow_up: earlier.size > 0))
   named = verdicts.filter_map(it => it.clause.dates()).filter(dates => not dates.is_sweeping())
   findings = verdicts.filter_map(it => finding_for(it, named, earlier))
