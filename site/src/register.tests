@@ -116,3 +116,21 @@ test "each date in a list has the answer that was written for it" {
   )
   expect bob.row([reply]) == "YNY ??? ????"
 }
+
+const first_reply = "Can't do 9 Feb, otherwise fine"
+
+test "one no doesn't spread to the rest" {
+  expect bob.row(["Away 9 Feb, in for the rest"]) == "YYY YNY YYYY"
+  expect bob.row(["Away 9 Feb, there for the rest"]) == "YYY YNY YYYY"
+  expect bob.row(["Can't do 9 Feb, the rest as usual"]) == "??? ?N? ???? !"
+  expect bob.row(["I can do 12 Jan, but not the rest"]) == "YNN NNN NNNN"
+}
+
+test "the rest can be left as they were" {
+  reply = each(
+    "Can't do 2 March, everything else as before",
+    "Can't do 2 March, otherwise no change",
+    "Can't do 2 March, the rest are the same",
+  )
+  expect bob.row([first_reply, reply]) == "YYY YNY NYYY"
+}
