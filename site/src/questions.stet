@@ -35,7 +35,7 @@ pub fn questions_about(register: Register, at: Int, dismissed: [Text]) -> List<Q
 
 fn days_in_question(doubt: Doubt, reply: Reply, rehearsals: [Date]) -> List<Date> {
   if doubt.trouble is :open_end(day) { return [day] }
-  if not reply.reading.findings.is_empty() { return doubt.days }
+  if doubt.trouble == :still_unknown or not reply.reading.findings.is_empty() { return doubt.days }
 
   // A reply such as "Count me in!" is likely to be about the dates that aren't answered yet.
   rehearsals.filter(day => day >= time.date(reply.sent) and not reply.earlier.has(day))
@@ -50,6 +50,7 @@ fn explain(doubt: Doubt, reply: Reply) -> Text {
     :loose_end if not doubt.days.is_empty() =>
       "{words} could affect any date, so no yes here is counted yet."
     :loose_end | :aside => "{words} names no date, so it changed nothing."
+    :still_unknown => "{words} leaves the answers as they were, and some are still unknown."
   }
 }
 

@@ -9,8 +9,15 @@ import ./tokens { Span }
 import ./vocabulary { Role }
 
 // `links` are the marks and conjunctions between this clause and the one before, and `endings` are
-// those that follow it in its sentence. A new line counts as a new sentence.
-pub data Clause { pieces: List<Piece>, sentence: Int, links: List<Role>, endings: List<Role> = [] }
+// those that follow it in its sentence. A new line counts as a new sentence. An agreement leaves
+// answers as they were.
+pub data Clause {
+  pieces: List<Piece>,
+  sentence: Int,
+  links: List<Role>,
+  endings: List<Role> = [],
+  is_agreement: Bool = false,
+}
 
 pub fn split_clauses(pieces: [Piece]) -> List<Clause> {
   var clauses = List<Clause>(), links = List<Role>(), sentence = 0
@@ -50,7 +57,7 @@ fn split_run_on(clause: Clause) -> List<Clause> {
     edit part = parts[parts.size - 1]
     part.pieces.push(piece)
     is_complete = piece.role == :dates and (part.has_cue() or part.links.has(:except))
-    if is_complete and starts_afresh(clause.pieces[at + 1..]) {
+    if is_complete and starts_afresh(piece, clause.pieces[at + 1..]) {
       parts.push(Clause { pieces: [], sentence: clause.sentence, links: [] })
     }
   }
@@ -58,15 +65,20 @@ fn split_run_on(clause: Clause) -> List<Clause> {
   parts
 }
 
-fn starts_afresh(pieces: [Piece]) -> Bool {
-  cue = pieces.find_where(piece => piece.role.is_cue()) else return false
+// `last` is the date phrase that the pieces follow.
+fn starts_afresh(last: Piece, pieces: [Piece]) -> Bool {
   dates = pieces.find_where(piece => piece.role == :dates) else return false
-  cue < dates or pieces[dates].phrase?.breadth == some(:rest)
+  is_rest = pieces[dates].phrase?.breadth == some(:rest)
+  if is_rest and dates == 0 and not last.is_sweeping() { return true }
+  cue = pieces.find_where(piece => piece.role.is_cue() or piece.role.leaves_as_is())
+    else return false
+  cue < dates or is_rest or (pieces[dates].is_sweeping() and pieces[cue].role.leaves_as_is())
 }
 
 // "The kids are all ill" isn't about every rehearsal.
 fn without_stray_all(clause: Clause) -> Clause {
-  is_meant = not clause.has(:unknown) and (clause.has_cue() or not clause.has(:filler))
+  has_answer = clause.pieces.any(piece => piece.role.is_cue() or piece.role.leaves_as_is())
+  is_meant = not clause.has(:unknown) and (has_answer or not clause.has(:filler))
   if is_meant { clause } else { clause.without_loose_words() }
 }
 

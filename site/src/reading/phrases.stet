@@ -74,7 +74,14 @@ const everything = tokens.phrase_list(words_for_everything)
 // These phrases say nothing about the rehearsals that were over when the reply was sent.
 fn read_sweeping(edit cursor: Cursor, context: Context) -> Phrase? {
   days = context.days_to_come()
-  if cursor.skip_any(the_rest) { return Phrase { days, breadth: :rest } }
+  follows_and = cursor.peek(-1) is "and" | "or"
+  if cursor.skip_any(the_rest) {
+    // "Away 9 Feb and the rest of term." says nothing of January.
+    is_afterwards =
+      follows_and and cursor.peek(-1) == "term" and cursor.peek() is "" | "." | "," | "!" | "\n"
+    return Phrase { days, breadth: :rest, is_afterwards }
+  }
+
   if cursor.skip(["after that", "afterwards", "thereafter", "from then on"]) {
     return Phrase { days, breadth: :rest, is_afterwards: true }
   }

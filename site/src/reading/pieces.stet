@@ -56,6 +56,7 @@ fn read_piece(edit cursor: Cursor, context: Context) -> Piece {
     cursor.at = as_dates.at
     is_loose = cursor.at == start + 1
       and cursor.peek(-1) is "all" | "any" | "everything" | "anything" | "rest"
+      and (cursor.peek(-1), cursor.peek()) != ("rest", "are")
     return Piece { role: :dates, span: cursor.span_since(start), phrase: found, is_loose }
   }
 

@@ -17,6 +17,10 @@ pub fn weigh_remark(verdicts: [Verdict], at: Int) -> Remark {
   if verdict.is_exception or clause.has(:vague) { return :loose_end }
   if verdict.is_lent or (has_company and is_hedge(clause)) { return :harmless }
   if clause.links.has(:condition) { return :loose_end }
+  if clause.is_agreement and (clause.stance() is none or verdict.answer == :yes) {
+    return :harmless
+  }
+
   if clause.stance() is none {
     return if clause.links.has(:but) { :loose_end } else { :harmless }
   }

@@ -5,7 +5,7 @@ const mixed = "Yes to Jan. No to 9 Feb. Maybe 23 Feb."
 
 table Meaning | wordings: List<Text> {
   accepts     | ["in for REST", "there for REST", "REST are fine", "I can do REST"]
-  refuses     | ["can't do REST", "REST are out", "I'll miss REST", "no to REST"]
+  refuses     | ["away for REST", "REST are out", "I'll miss REST", "no to REST"]
   leaves      | ["REST as before", "REST - the same", "REST unchanged", "no change to REST"]
   is_unclear  | ["REST as usual", "REST as planned", "on for REST", "REST no worries"]
 }
@@ -28,4 +28,34 @@ test "the rest get what's said of them, and never the answer for the date beside
   }
 
   expect bob.row([mixed, reply]) == expected
+}
+
+test "the rest share an answer only where they're plainly joined to it" {
+  expect bob.row(["Can't do 9 Feb or any of the others, sorry"]) == "NNN NNN NNNN"
+  expect bob.row(["I can do 12 Jan and the rest"]) == "YYY YYY YYYY"
+  expect bob.row(["Can do: 12 Jan. Can't do: the rest"]) == "YNN NNN NNNN"
+  expect bob.row(["Away 9 Feb and the rest of term"]) == "??? ?NN NNNN"
+  expect bob.row(["Away 9 Feb in for the rest"]) == "YYY YNY YYYY"
+}
+
+test "wording that may or may not refuse the rest is asked about" {
+  reply = each(
+    "Away 9 Feb but not the rest",
+    "Can't do 9 Feb, no other dates",
+    "Away 9 Feb the rest as usual",
+    "Away 9 Feb, rest are normal",
+    "Away 9 Feb, every week as normal",
+    "Away 9 Feb, the rest not as before",
+    "Otherwise, 9 Feb is out",
+  )
+  expect bob.row([reply]) == "??? ?N? ???? !"
+}
+
+test "as before leaves dates alone, unless they have an answer of their own" {
+  expect bob.row([mixed, "9 Feb unchanged"]) == "YYY ?NM ???? !"
+  expect bob.row([mixed, "12 Jan as before, can't do the rest"]) == "YNN NNN NNNN"
+  expect bob.row([mixed, "No change except I can now do 9 Feb"]) == "YYY ?YM ???? !"
+  expect bob.row([mixed, "Can't do the rest, as before"]) == "NNN NNN NNNN"
+  expect bob.row([mixed, "Can't do 19 Jan, same for 26 Jan"]) == "YN? ?NM ???? !"
+  expect bob.row(["Yes to all, as before, except 2 March"]) == "YYY YYY NYYY"
 }

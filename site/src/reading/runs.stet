@@ -47,7 +47,8 @@ fn find_items(pieces: [Piece]) -> List<Item> {
     for at in 0..=words.size {
       if at < words.size and not is_date(words, at) { continue }
       answer = answer_in(words[from..at])
-      if answer is some(said) and (is_by_a_date or said != :unknown) {
+      is_as_before = words[from..at].any(piece => piece.role.leaves_as_is())
+      if answer is some(said) and (is_by_a_date or is_as_before or said != :unknown) {
         items.push(Item { start: start + from, end: start + at, answer })
       }
 
@@ -70,7 +71,9 @@ fn is_date(words: [Piece], at: Int) -> Bool {
 }
 
 fn answer_in(words: [Piece]) -> Answer? {
-  if words.any(piece => piece.role == :dates) { :unknown } else { stance(words.map(it => it.role)) }
+  roles = words.map(piece => piece.role)
+  own = if roles.has(:dates) { :unknown } else { stance(roles) }
+  if own is none and roles.any(role => role.leaves_as_is()) { :unknown } else { own }
 }
 
 // Returns none if the run ends between the two.

@@ -18,6 +18,10 @@ pub fn judge(clauses: [Clause]) -> List<Verdict> {
     if verdicts[at].is_exception { verdicts[at].answer = excepted_answer(verdicts, at) }
   }
 
+  for at in 1..verdicts.size {
+    if may_deny_an_absence(verdicts[at], verdicts[at - 1]) { verdicts[at].answer = :unknown }
+  }
+
   verdicts.map(it => Verdict { ..it, answer: tempered(it, clauses) })
 }
 
@@ -41,7 +45,9 @@ fn share_along_lists(edit verdicts: List<Verdict>) {
     clause = copy verdicts[at].clause
     if not continues_list(clause) { head = none }
     if verdicts[at].is_exception { continue }
-    if clause.stance() is not none {
+    if clause.is_agreement {
+      head = none
+    } else if clause.stance() is not none {
       head = if clause.has_cue() and clause.leads_with_cue() and not verdicts[at].is_lent {
         at
       } else {
@@ -57,7 +63,9 @@ fn borrow_answer(edit verdicts: List<Verdict>, at: Int, head: Int?) {
   clause = copy verdicts[at].clause
   tail = tail_of_list(verdicts, at)
   is_own_line = clause.links.has(:line_break) and tail is not none
-  lenders = [if is_own_line { none } else { head }, tail].filter_map(lender => lender)
+  lenders = [if is_own_line { none } else { head }, tail]
+    .filter_map(lender => lender)
+    .filter(lender => may_lend(verdicts, lender, at))
   offers = lenders.map(lender => offer(verdicts[lender]))
   for lender in lenders { verdicts[lender].is_lent = true }
 
@@ -65,6 +73,24 @@ fn borrow_answer(edit verdicts: List<Verdict>, at: Int, head: Int?) {
   answer = offers.first() else unprompted
   is_safe = offers.all(other => other == answer) and (answer != :yes or clause.is_bare())
   verdicts[at].answer = if is_safe { answer } else { :unknown }
+}
+
+// "The rest" and "all" don't take an answer that was written for other dates, unless they're
+// plainly joined to those, as in "can't do 9 Feb or the rest."
+fn may_lend(verdicts: [Verdict], lender: Int, at: Int) -> Bool {
+  (source, clause) = (verdicts[lender].clause, verdicts[at].clause)
+  dates = clause.dates() else return true
+  if not dates.is_sweeping() { return true }
+  if lender > at {
+    return not source.has_dates() or verdicts[lender].is_exception or source.links == [:and_also]
+  }
+
+  if not source.has_dates() and dates.breadth == :everything { return true }
+  is_joined =
+    clause.links is [:and_also | :or_else] or (clause.links.has(:colon) and not source.has_dates())
+  ends_there = not clause.endings.has(:because)
+    and verdicts.get(at + 1)?.clause.sentence != some(clause.sentence)
+  is_joined and ends_there and clause.is_bare() and clause.pieces[0].role == :dates
 }
 
 // With no other answer in sight, "all of them" answers the question "which can you come to?". It
@@ -115,6 +141,8 @@ fn excepted_answer(verdicts: [Verdict], at: Int) -> Answer {
   clause = verdicts[at].clause
   rule = verdicts[rule_for_exception(verdicts, at) else return :unknown]
 
+  if rule.clause.is_agreement { return clause.stance() else :unknown }
+
   // An answer that was lent belongs to the rule, as in "all except the 9th are fine".
   if clause.stance() is some(own) and not verdicts[at].is_lent {
     return if own == rule.answer { :unknown } else { own }
@@ -139,7 +167,18 @@ fn rule_for_exception(verdicts: [Verdict], at: Int) -> Int? {
 }
 
 fn could_be_a_rule(verdict: Verdict) -> Bool {
-  verdict.clause.has_dates() and not verdict.is_exception
+  (verdict.clause.has_dates() or verdict.clause.is_agreement) and not verdict.is_exception
+}
+
+// "Away 9 Feb, but not the rest" doesn't refuse the rest.
+fn may_deny_an_absence(verdict: Verdict, previous: Verdict) -> Bool {
+  clause = verdict.clause
+  if verdict.answer != :no or previous.answer != :no { return false }
+  if clause.dates()?.breadth != some(:rest) or not clause.has(:dates) { return false }
+  has_no_verb =
+    clause.has_cue() and clause.pieces.all(piece => piece.role is :negation | :no | :dates)
+  clause.links.has(:but)
+    or (has_no_verb and clause.leads_with_cue() and not clause.links.has(:and_also))
 }
 
 // A yes isn't firm if it's asked as a question, offers a choice of dates, or has a condition.

@@ -11,6 +11,9 @@ pub type Role =
   | no
   | absent
   | only
+  // These leave answers as they were. Words like "the same" do so only for many dates at once.
+  | unchanged
+  | same
   // These begin a new clause.
   | comma
   | colon
@@ -39,7 +42,7 @@ table wording(role: Role) -> Str {
     yes, yep, yeah, can, able, available, around, free, fine, good, ok, okay, works, work for me,
     suits, come, coming, attend, attending, be there, be at, i'm there, i'm in, count me in,
     put me down, i'll do, will do, i'll make, will make, no problem, no problems, see you,
-    see you all, back for, happy to do, 👍, ✅, ✓, ✔
+    see you all, back for, in for, there for, happy to do, 👍, ✅, ✓, ✔
     """
   :maybe                => """
     maybe, perhaps, possibly, probably, might, may, should, hopefully, hope, hoping, try, likely,
@@ -61,6 +64,11 @@ table wording(role: Role) -> Str {
     out of town, off to, travelling, traveling, working, at work, have to work, ill, sick, unwell
     """
   :only                 => "only"
+  :unchanged            => """
+    as before, unchanged, no change, no changes, no other changes, not changed, hasn't changed,
+    haven't changed
+    """
+  :same                 => "same, the same, stay the same, stays the same, correct, right"
   :comma                => "(, ), -, when, then, now that"
   :colon                => ":, ="
   :and_also             => "and, &, +, plus, nor, as well as, including"
@@ -145,6 +153,8 @@ pub fn read_wording(edit cursor: Cursor) -> Role? {
 }
 
 pub fn Role.is_cue(self) -> Bool { self is :yes | :maybe | :negation | :no | :absent }
+
+pub fn Role.leaves_as_is(self) -> Bool { self is :unchanged | :same }
 
 pub fn Role.is_link(self) -> Bool {
   self is :comma | :colon | :and_also | :or_else | :except | :condition or @is_strong_link()

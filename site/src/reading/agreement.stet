@@ -1,0 +1,53 @@
+// Finds the clauses that agree with the answers that the secretary already has, such as "the rest
+// as before". Those change no date.
+import ./clauses { Clause }
+import ./pieces { Piece }
+import ./vocabulary { Role }
+
+pub fn mark_agreements(clauses: [Clause]) -> List<Clause> {
+  var marked = List<Clause>()
+  for at, clause in clauses {
+    follows_dates = clauses[..at].any(other => other.has_dates())
+    marked.push(
+      if leaves_unchanged(clause, follows_dates) {
+        as_agreement(clause)
+      } else {
+        as_ordinary(clause)
+      }
+    )
+  }
+
+  marked
+}
+
+// The "as before" in "away 9 Feb, as before" only comments on an answer, and "the same" may mean
+// "likewise" unless it's said of the rest.
+fn leaves_unchanged(clause: Clause, follows_dates: Bool) -> Bool {
+  if clause.pieces.any(piece => piece.role.is_cue() and piece.role != :yes) { return false }
+  dates = clause.dates() else return clause.has(:unchanged) and not follows_dates
+  (clause.has(:same) and dates.is_sweeping()) or (clause.has(:unchanged) and not clause.has(:yes))
+}
+
+// It keeps any dates that it names, since they aren't among "the rest".
+fn as_agreement(clause: Clause) -> Clause {
+  pieces = clause.pieces.map(it => if it.is_sweeping() {
+    Piece { role: :filler, span: it.span }
+  } else {
+    it
+  })
+
+  Clause { ..clause, pieces, is_agreement: true }
+}
+
+fn as_ordinary(clause: Clause) -> Clause {
+  var ordinary = clause, previous = Role.filler
+  for edit piece in ordinary.pieces {
+    if piece.role == :same or (piece.role == :unchanged and previous == :negation) {
+      piece.role = :unknown
+    }
+
+    previous = piece.role
+  }
+
+  ordinary
+}
