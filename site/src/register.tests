@@ -134,3 +134,27 @@ test "the rest can be left as they were" {
   )
   expect bob.row([first_reply, reply]) == "YYY YNY NYYY"
 }
+
+test "agreeing with a confirmation keeps a no" {
+  reply = each(
+    "Yes all good thanks",
+    "Yep all fine",
+    "👍 all good",
+    "Thanks, all fine. See you on Tuesday",
+  )
+  expect bob.row([first_reply, reply]) == "YYY YNY YYYY"
+}
+
+test "saying yes to every date takes a no back" {
+  expect bob.row([first_reply, each("I can do all of them now", "Yes to all")]) == "YYY YYY YYYY"
+}
+
+test "a date that's named beside an approval is still read" {
+  reply = each("All good except 2 March", "Yes all fine but I can't do 2 March now")
+  expect bob.row([first_reply, reply]) == "YYY YNY NYYY"
+  expect bob.row(["All good except 2 March"]) == "YYY YYY NYYY"
+}
+
+test "an approval doesn't answer for unknown dates, and the page asks about them" {
+  expect bob.row(["Away 9 Feb", "Yes all good thanks"]) == "??? ?N? ???? !"
+}
