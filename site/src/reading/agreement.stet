@@ -1,5 +1,5 @@
-// Finds the clauses that agree with the answers that the secretary already has, such as "the rest
-// as before". Those change no date.
+// Finds the clauses that agree with the answers that the secretary already has, such as "all good"
+// and "the rest as before". Those change no date.
 import ./clauses { Clause }
 import ./pieces { Piece }
 import ./vocabulary { Role }
@@ -9,7 +9,7 @@ pub fn mark_agreements(clauses: [Clause]) -> List<Clause> {
   for at, clause in clauses {
     follows_dates = clauses[..at].any(other => other.has_dates())
     marked.push(
-      if leaves_unchanged(clause, follows_dates) {
+      if approves_in_general(clause) or leaves_unchanged(clause, follows_dates) {
         as_agreement(clause)
       } else {
         as_ordinary(clause)
@@ -18,6 +18,13 @@ pub fn mark_agreements(clauses: [Clause]) -> List<Clause> {
   }
 
   marked
+}
+
+// "All good for 9 Feb" and "the rest are all fine" answer for the dates that they name.
+fn approves_in_general(clause: Clause) -> Bool {
+  phrases = clause.pieces.filter_map(piece => piece.phrase)
+  clause.has_approval()
+    and phrases.all(phrase => phrase.breadth == :everything or phrase.is_otherwise)
 }
 
 // The "as before" in "away 9 Feb, as before" only comments on an answer, and "the same" may mean

@@ -63,3 +63,38 @@ test "approval leaves every answer as it was, but for the dates that it names" (
   expected = letters.join("") + if letters.has("?") { "!" } else { "" }
   expect (reply, bob.row([first, reply]).replace(" ", "")) == (reply, expected)
 }
+
+const away = "Away 9 Feb"
+
+test "approval is the same whichever side of a named date it's on, and with or without its all" {
+  reply = each(
+    "Can't do 2 March all good",
+    "Can't do 2 March, otherwise all good",
+    "Apart from 2 March, all good",
+    "All good but not 2 March",
+    "Fine, except 2 March",
+    "Looks good except 2 March",
+  )
+  expect bob.row([away, reply]) == "??? ?N? N??? !"
+}
+
+test "approval that's in doubt changes nothing either, and is pointed out" {
+  reply = each("All good?", "I think it's all good", "All should be fine", "No all good")
+  expect bob.row(["All except 9 Feb", reply]) == "YYY YNY YYYY !"
+}
+
+test "words of approval do answer for the dates that they're said of" {
+  expect bob.row([away, "All good for 9 Feb now"]) == "??? ?Y? ????"
+  expect bob.row([away, "All good except I can now do 9 Feb"]) == "??? ?Y? ???? !"
+  expect bob.row([away, "The rest are all fine"]) == "YYY YNY YYYY"
+  expect bob.row([away, "All good I can do all of them now"]) == "YYY YYY YYYY"
+  expect bob.row([away, "Yes to all 👍"]) == "YYY YYY YYYY"
+  expect bob.row(["Yes all good thanks"]) == "YYY YYY YYYY"
+}
+
+test "a date that's only apologized for doesn't take the approval beside it" {
+  reply = each("Yes all good thanks sorry about 9 Feb", "Sorry about 9 Feb all good")
+  expect bob.row(["All except 9 Feb", reply]) == "YYY Y?Y YYYY !"
+}
+
+expect bob.row(["All except 9 Feb", "I'm away all the same"]) == "YYY YNY YYYY !"

@@ -56,8 +56,9 @@ fn split_run_on(clause: Clause) -> List<Clause> {
   for at, piece in clause.pieces {
     edit part = parts[parts.size - 1]
     part.pieces.push(piece)
+    later = clause.pieces[at + 1..]
     is_complete = piece.role == :dates and (part.has_cue() or part.links.has(:except))
-    if is_complete and starts_afresh(piece, clause.pieces[at + 1..]) {
+    if (is_complete and starts_afresh(piece, later)) or approval_stands_apart(part, later) {
       parts.push(Clause { pieces: [], sentence: clause.sentence, links: [] })
     }
   }
@@ -75,16 +76,31 @@ fn starts_afresh(last: Piece, pieces: [Piece]) -> Bool {
   cue < dates or is_rest or (pieces[dates].is_sweeping() and pieces[cue].role.leaves_as_is())
 }
 
+// "All good" isn't the answer for a date that has its own, or that's only apologized for. But in
+// "can't do 9 Feb, 2 March all good" it may be the answer for 2 March.
+fn approval_stands_apart(part: Clause, later: [Piece]) -> Bool {
+  [next, ..] = later else return false
+  if next.is_approval {
+    dates = part.dates() else return false
+    is_list = dates.breadth == :listed and dates.days.size > 1
+    return not is_list and (part.has_cue() or part.has(:greeting) or part.links.has(:except))
+  }
+
+  if not part.has_approval() or part.has_dates() { return false }
+  before_dates = later[..later.find_where(piece => piece.role == :dates) else return false]
+  is_last_cue = before_dates.count(piece => piece.role.is_cue()) == 1
+  next.role == :greeting or (next.role.is_cue() and (next.role != :yes or is_last_cue))
+}
+
 // "The kids are all ill" isn't about every rehearsal.
 fn without_stray_all(clause: Clause) -> Clause {
   has_answer = clause.pieces.any(piece => piece.role.is_cue() or piece.role.leaves_as_is())
-  is_meant = not clause.has(:unknown) and (has_answer or not clause.has(:filler))
-  if is_meant { clause } else { clause.without_loose_words() }
-}
-
-pub fn Clause.without_loose_words(self) -> Clause {
-  pieces = @pieces.map(it => if it.is_loose { Piece { role: :unknown, span: it.span } } else { it })
-  Clause { ..self, pieces }
+  is_idiom = clause.has(:same) and clause.has_cue()  // As in "I'm away all the same".
+  is_meant = not clause.has(:unknown) and not is_idiom and (has_answer or not clause.has(:filler))
+  if is_meant { return clause }
+  pieces =
+    clause.pieces.map(it => if it.is_loose { Piece { role: :unknown, span: it.span } } else { it })
+  Clause { ..clause, pieces }
 }
 
 fn Clause.is_small_talk(self) -> Bool {
@@ -96,6 +112,8 @@ fn Clause.is_small_talk(self) -> Bool {
 pub fn Clause.has(self, role: Role) -> Bool { @pieces.any(piece => piece.role == role) }
 
 pub fn Clause.has_cue(self) -> Bool { @pieces.any(piece => piece.role.is_cue()) }
+
+pub fn Clause.has_approval(self) -> Bool { @pieces.any(piece => piece.is_approval) }
 
 pub fn Clause.has_dates(self) -> Bool { @pieces.any(piece => piece.phrase is not none) }
 

@@ -1,21 +1,14 @@
-// Supplies the dates that a reply implies without writing them, and drops some that it only seems
-// to.
+// Supplies the dates that a reply implies without writing them.
 import ./anchors { Context }
 import ./clauses { Clause }
 import ./phrases { Phrase }
 import ./pieces { Piece }
 
-pub fn with_implied_dates(
-  clauses: [Clause],
-  context: Context,
-  is_follow_up: Bool = false,
-) -> List<Clause> {
+pub fn with_implied_dates(clauses: [Clause], context: Context) -> List<Clause> {
   rest = Phrase { days: context.days_to_come(), breadth: :rest }
   var completed = List<Clause>()
   for at, clause in clauses {
-    if is_follow_up and is_acknowledgment(clauses, at) {
-      completed.push(clause.without_loose_words())
-    } else if is_rule_without_dates(clauses, at) {
+    if not clause.is_agreement and is_rule_without_dates(clauses, at) {
       var rule = clause
       if edit rule.pieces.last_where(piece => piece.role.is_cue()) is some(cue) {
         cue.phrase = rest
@@ -28,13 +21,6 @@ pub fn with_implied_dates(
   }
 
   completed + clauses.filter_map(clause => ruled_out_by_only(clause, rest))
-}
-
-// "All good, thanks!" agrees with a confirmation, and doesn't take back the noes that are in it.
-fn is_acknowledgment(clauses: [Clause], at: Int) -> Bool {
-  clause = clauses[at]
-  has_other_dates = clauses.sum(other => other.pieces.count(piece => piece.role == :dates)) > 1
-  clause.has(:yes) and not clause.leads_with_cue() and not has_other_dates
 }
 
 // "Fine, except the 9th" is about all the other dates.

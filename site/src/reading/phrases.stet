@@ -17,6 +17,7 @@ pub type Breadth = listed | stretch | everything | rest
 // `days` are rehearsals. If there's a snag, they're those that the phrase might mean. `open_end` is
 // the last day of a phrase such as "until the 9th", which may or may not be meant to include it.
 // `is_choice` marks a list with "or" in it, and `is_afterwards` a phrase such as "after that".
+// `is_otherwise` marks one such as "otherwise", which means the rest without naming them.
 pub data Phrase {
   days: List<Date>,
   breadth: Breadth,
@@ -24,6 +25,7 @@ pub data Phrase {
   open_end: Date? = none,
   is_choice: Bool = false,
   is_afterwards: Bool = false,
+  is_otherwise: Bool = false,
 }
 
 pub fn Phrase.is_sweeping(self) -> Bool { @breadth is :everything | :rest }
@@ -58,8 +60,8 @@ fn read_form(edit cursor: Cursor, context: Context, form: Form) -> Phrase? {
 
 const words_for_the_rest = """
   the rest of the term, the rest of term, the rest of them, the rest, rest, the others, all others,
-  the other dates, the other ones, other dates, all other, the remainder, the remaining, otherwise,
-  everything else, anything else, other than that, apart from that, apart from those
+  the other dates, the other ones, other dates, all other, the remainder, the remaining,
+  everything else, anything else
   """
 
 const words_for_everything = """
@@ -80,6 +82,10 @@ fn read_sweeping(edit cursor: Cursor, context: Context) -> Phrase? {
     is_afterwards =
       follows_and and cursor.peek(-1) == "term" and cursor.peek() is "" | "." | "," | "!" | "\n"
     return Phrase { days, breadth: :rest, is_afterwards }
+  }
+
+  if cursor.skip(["otherwise", "other than that", "apart from that", "apart from those"]) {
+    return Phrase { days, breadth: :rest, is_otherwise: true }
   }
 
   if cursor.skip(["after that", "afterwards", "thereafter", "from then on"]) {

@@ -1,21 +1,39 @@
 // Turns a reply into pieces: its date phrases, the wording that's known, and the words that aren't.
 import ./anchors { Context }
+import ./approval { read_approval }
 import ./phrases { Phrase, read_phrase }
 import ./tokens { Cursor, Span, tokenize }
 import ./vocabulary { Role, read_wording }
 
 // A piece has a phrase if its role is dates. `is_loose` marks a lone word such as "all" or "any",
-// which often isn't about dates at all.
-pub data Piece { role: Role, span: Span, phrase: Phrase? = none, is_loose: Bool = false }
+// which often isn't about dates at all. `is_approval` marks words such as "all good".
+pub data Piece {
+  role: Role,
+  span: Span,
+  phrase: Phrase? = none,
+  is_loose: Bool = false,
+  is_approval: Bool = false,
+}
 
 pub fn Piece.is_sweeping(self) -> Bool { @phrase?.is_sweeping() == some(true) }
 
 // `signature` has the words of the sender's name.
-pub fn read_pieces(text: Str, context: Context, signature: [Text]) -> List<Piece> {
+pub fn read_pieces(
+  text: Str,
+  context: Context,
+  signature: [Text],
+  is_follow_up: Bool = false,
+) -> List<Piece> {
   words = tokenize(text)
   var cursor = Cursor { tokens: words }, pieces = List<Piece>()
   while not cursor.is_done() {
     is_signature = signs_off(cursor, signature)
+    if is_follow_up
+        and cursor.attempt(next => read_approval(edit next, pieces, context)) is some(approval) {
+      pieces.push(approval)
+      continue
+    }
+
     piece = cursor.attempt(next => read_within_stretch(edit next, pieces, context))
       else read_piece(edit cursor, context)
     pieces.push(if is_signature { Piece { role: :glue, span: piece.span } } else { piece })

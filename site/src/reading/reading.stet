@@ -31,9 +31,9 @@ pub fn read_reply(
   signature: [Text],
   earlier: Map<Date, Answer>,
 ) -> Reading {
-  pieces = pair_lists(read_pieces(text, context, signature), text)
+  pieces = pair_lists(read_pieces(text, context, signature, is_follow_up: earlier.size > 0), text)
   clauses = mark_agreements(split_clauses(pieces))
-  verdicts = judge(with_implied_dates(clauses, context, is_follow_up: earlier.size > 0))
+  verdicts = judge(with_implied_dates(clauses, context))
   named = verdicts.filter_map(it => it.clause.dates()).filter(dates => not dates.is_sweeping())
   findings = verdicts.filter_map(it => finding_for(it, named, earlier))
 

@@ -26,7 +26,8 @@ pub fn weigh_remark(verdicts: [Verdict], at: Int) -> Remark {
   }
 
   if verdict.answer == :yes {
-    agrees = if before is some(last) { last.answer == :yes } else { after is not none }
+    has_subject = after is not none or verdicts.any(it => it.clause.is_agreement)
+    agrees = if before is some(last) { last.answer == :yes } else { has_subject }
     return if agrees { :harmless } else { :aside }
   }
 

@@ -72,7 +72,12 @@ fn is_date(words: [Piece], at: Int) -> Bool {
 
 fn answer_in(words: [Piece]) -> Answer? {
   roles = words.map(piece => piece.role)
-  own = if roles.has(:dates) { :unknown } else { stance(roles) }
+  own = if roles.has(:dates) or words.any(piece => piece.is_approval) {
+    :unknown
+  } else {
+    stance(roles)
+  }
+
   if own is none and roles.any(role => role.leaves_as_is()) { :unknown } else { own }
 }
 

@@ -121,7 +121,7 @@ fn tail_of_list(verdicts: [Verdict], start: Int) -> Int? {
     clause = verdicts[at].clause
     is_all_but = verdicts[at].is_exception and clause.links == [:but]
     is_cut_off = clause.links.any(link => link.is_strong_link() or link == :condition)
-    if is_cut_off and not is_all_but { return none }
+    if (is_cut_off and not is_all_but) or clause.is_agreement { return none }
     if clause.dates()?.is_sweeping() == some(true)
         or clause.endings.has(:colon) and clause.has_cue() {
       return none
@@ -141,7 +141,10 @@ fn excepted_answer(verdicts: [Verdict], at: Int) -> Answer {
   clause = verdicts[at].clause
   rule = verdicts[rule_for_exception(verdicts, at) else return :unknown]
 
-  if rule.clause.is_agreement { return clause.stance() else :unknown }
+  // "All good except the 9th" is a no, but "as before except the 9th" doesn't say.
+  if rule.clause.is_agreement {
+    return clause.stance() else if rule.answer == :yes { :no } else { :unknown }
+  }
 
   // An answer that was lent belongs to the rule, as in "all except the 9th are fine".
   if clause.stance() is some(own) and not verdicts[at].is_lent {
