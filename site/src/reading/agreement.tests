@@ -64,6 +64,11 @@ test "approval leaves every answer as it was, but for the dates that it names" (
   expect (reply, bob.row([first, reply]).replace(" ", "")) == (reply, expected)
 }
 
+test "every way to word an approval keeps a yes, a no and a maybe" {
+  reply = "{each(openings)}{each(approvals)}{each(closings)}"
+  expect bob.row(["Not 9 Feb. Maybe 2 March. The rest are fine", reply]) == "YYY YNY MYYY"
+}
+
 const away = "Away 9 Feb"
 
 test "approval is the same whichever side of a named date it's on, and with or without its all" {

@@ -22,8 +22,9 @@ pub fn read_approval(edit cursor: Cursor, before: [Piece], context: Context) -> 
 }
 
 fn read_approving_words(edit cursor: Cursor, before: [Piece], context: Context) -> Role? {
-  if cursor.skip(["happy with", "fine with", "ok with", "agree with"]) {
-    return if skip_everything(edit cursor, context) { :yes } else { none }
+  if cursor.peek(1) == "with" and words_for_all.has(cursor.peek(2)) {
+    is_content = cursor.skip(["happy with", "fine with", "ok with", "agree with"])
+    return if is_content and skip_everything(edit cursor, context) { :yes } else { none }
   }
 
   // In "yes to all" and "I can do all", the singer is speaking of coming.
