@@ -30,6 +30,15 @@ test "the lists are read as they're typed, and are still there after a reload" {
   expect tab.texts(css("#dates-read li")) == ["Tue 2 Mar 2027"]
 }
 
+test "a weekly line's exception isn't drawn, and its other dates are pointed out" {
+  tab = open_tab("/")
+  tab.click("Roster & dates")
+  line = "Tuesdays, 9 Feb 2027 to 23 Feb 2027 (not 16 Feb), concert 27 Mar"
+  tab.type("Rehearsals", line)
+  expect tab.texts(css("#dates-read li")) == ["Tue 9 Feb 2027", "Tue 23 Feb 2027"]
+  expect tab.is_visible("Check “{line}”: 27 Mar changed nothing, so give it a line of its own.")
+}
+
 test "a choir of 120 is counted in full, whether she pauses or moves straight on" {
   tab = open_tab("/")
   tab.click("Use my own choir")

@@ -75,11 +75,12 @@ test "any run of replies gives the table that a plain model does" (notes: List<N
   for singer in 0..3 { expect register.answers_of(singer) == model[singer] }
 }
 
-const soup: [Str; 48] = [
+const soup: [Str; 58] = [
   "yes", "can", "can't", "no", "away", "maybe", "all", "the rest", "except", "but", "and", "or",
   ",", ".", "?", ":", "-", "\n", "if", "only", "from", "until", "after", "between", "back", "the",
   "9th", "31", "Feb", "May", "9 Feb", "30/2", "last", "next", "two", "0", "weeks", "Tuesday",
   "Easter", "half term", "end of", "in", "Hi", "Amara", "é", "]", "7pm", "From:",
+  "all good", "otherwise", "as before", "the same", "not", "Tuesdays", "12 Jan", "23 Mar", "(", ")",
 ]
 
 test "no jumble of words, in any of the three boxes, loses a singer" (picks: List<u8>) {
@@ -88,7 +89,7 @@ test "no jumble of words, in any of the three boxes, loses a singer" (picks: Lis
     ..example,
     roster: "Amara, S\nBo, A\n{jumble}",
     rehearsals: "{example.rehearsals}\n{jumble}",
-    replies: "3 Jan, Amara: {jumble}",
+    replies: "3 Jan, Amara: {jumble}\n3 Jan, Bo: Away 9 Feb\n4 Jan, Bo: {jumble}",
   })
 
   for turnout in register.turnouts {

@@ -1,4 +1,6 @@
 import ../bob
+import ./pieces { read_pieces }
+import ./spring
 
 table Said | letter: Str | wordings: List<Text> {
   yes      | "Y"         | ["yes", "✅", "can do", "OK"]
@@ -102,4 +104,16 @@ test "headings and sentences aren't taken for pairs" {
   expect january("All of them. I'm away for a bit") == "??? !"
   expect bob.row(["All except 9 Feb (away), 2 March (away)"]) == "YYY YNY NYYY"
   expect bob.row(["All except 9 Feb, maybe 2 March"]) == "YYY YNY MYYY"
+}
+
+const scraps = [
+  "12 Jan", "19 Jan", "26 Jan", "Feb", "the rest", "yes", "no", "can do", "all good", "as before",
+  "blorp", ",", "-", ":", "\n", ".", "and", "except",
+]
+
+test "mending a list keeps every word, in its order" (picks: List<u8>) {
+  text = picks.map(pick => "{scraps[pick % scraps.size]}").join(" ")
+  pieces = read_pieces(text, spring.context("2027-01-03"), [], is_follow_up: true)
+  words = pair_lists(pieces, text).filter(piece => not piece.role.is_link())
+  expect words.map(it => it.span) == pieces.filter(it => not it.role.is_link()).map(it => it.span)
 }

@@ -70,3 +70,15 @@ test "a stranger's message can be removed, and a double click removes only the o
   tab.double_click(css("article:first-child header button"))
   expect tab.value("Pasted replies") == "6 Jan, Yan: No"
 }
+
+test "dates that an approval leaves unknown are asked about, and can be settled together" {
+  tab = open_tab("/")
+  tab.type("Pasted replies", "3 Jan, Owen: Away 9 Feb\n10 Jan, Owen: Yes all good thanks")
+  expect tab.texts(css(".prompt p"))
+    == ["“Yes all good thanks” leaves the answers as they were, and some are still unknown."]
+  expect tab.is_visible("Count 12 Jan to 2 Feb; 23 Feb to 13 Apr as")
+  expect tab.texts(css(".coming b")).join("") == "000000000000"
+  tab.click("Yes")
+  expect tab.texts(css(".coming b")).join("") == "111101111111"
+  expect tab.count(css(".prompt")) == 0
+}

@@ -26,3 +26,11 @@ test "with no replies, nobody is coming" {
   expect tab.is_visible("No replies have been read yet, so everyone is unknown.")
   expect tab.count(css(".bar .is-unknown")) == 16 * 12
 }
+
+test "each date in a list is underlined with its own answer" {
+  tab = open_tab("/")
+  tab.type("Pasted replies", "3 Jan, Kit: 12/1 ✅ 19/1 ❌ 26/1 ✅ 2/2")
+  expect tab.texts(css("u.is-yes")) == ["12/1", "26/1"]
+  expect tab.texts(css("u.is-no")) == ["19/1"]
+  expect tab.texts(css(".prompt p")) == ["“2/2” isn’t a clear yes, no or maybe."]
+}
