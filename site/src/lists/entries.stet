@@ -107,7 +107,9 @@ fn weekly_entry(
     is_out = mention.ruling != :stands or names_a_break(words_beside(mention, line))
     lost = days.filter(day => is_out and period.has(day))
     entry.ruled_out.extend(lost)
-    if lost.is_empty() {
+    if is_out and lost.is_empty() {
+      entry.doubts.push("it has no rehearsal on {describe(period)} to leave out.")
+    } else if not is_out {
       entry.doubts.push("{describe(period)} changed nothing, so give it a line of its own.")
     } else if mention.ruling != :excepted {
       entry.doubts.push("{describe(period)} was taken to have no rehearsal.")

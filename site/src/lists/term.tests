@@ -112,7 +112,7 @@ test "a date that's before or after a break is a rehearsal, and isn't known by t
 test "a weekly line says what it made of each extra date that isn't a plain exception" {
   (extra, days, advice) = each(
     (" and 30 Mar", "2, 9, 16 Mar", "30 Mar changed nothing, so give it a line of its own."),
-    (" (not 10 Mar)", "2, 9, 16 Mar", "10 Mar changed nothing, so give it a line of its own."),
+    (" (not 10 Mar)", "2, 9, 16 Mar", "it has no rehearsal on 10 Mar to leave out."),
     (
       " except 2 Mar, AGM 9 Mar",
       "9, 16 Mar",
