@@ -77,6 +77,7 @@ test "approval is the same whichever side of a named date it's on, and with or w
     "Can't do 2 March, otherwise all good",
     "Apart from 2 March, all good",
     "All good but not 2 March",
+    "All good Margaret except 2 March",
     "Fine, except 2 March",
     "Looks good except 2 March",
   )

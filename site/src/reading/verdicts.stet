@@ -143,7 +143,7 @@ fn excepted_answer(verdicts: [Verdict], at: Int) -> Answer {
 
   // "All good except the 9th" is a no, but "as before except the 9th" doesn't say.
   if rule.clause.is_agreement {
-    return clause.stance() else if rule.answer == :yes { :no } else { :unknown }
+    return clause.stance() else if rule.clause.has(:yes) { :no } else { :unknown }
   }
 
   // An answer that was lent belongs to the rule, as in "all except the 9th are fine".
