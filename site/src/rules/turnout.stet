@@ -18,8 +18,24 @@ pub fn turnout_on(day: Date, parts: [Part], updates: [Update], minimums: [Minimu
     result.total.of(answer) == result.answers.count(it => it == answer)
   }
 
-  claim result.answers.size == parts.size
+  claim result.day == day and result.answers.size == parts.size
   claim every singer, answer in result.answers { answer == answer_for(updates, singer, day) }
+
+  // Each part that has a minimum gets a section, with the answers of just its own singers.
+  claim result.sections.size == minimums.size
+  claim every at, section in result.sections {
+    section.part == minimums[at].part
+      and section.needed == minimums[at].needed
+      and section.answers == answers_of_part(section.part, parts, result.answers)
+  }
+
+  // So nobody is left out or counted twice, and the parts add up to the total.
+  claim if has_each_part_once(minimums, parts) {
+    every answer: Answer {
+      result.sections.sum(section => section.answers.count(it => it == answer))
+        == result.total.of(answer)
+    }
+  }
 
   answers = List.filled_by(parts.size, singer => answer_for(updates, singer, day))
   sections = minimums.map(it => Section {
@@ -28,18 +44,73 @@ pub fn turnout_on(day: Date, parts: [Part], updates: [Update], minimums: [Minimu
     answers: answers_in(it.part, parts, answers),
   })
 
+  prove every answer: Answer {
+    if has_each_part_once(minimums, parts) {
+      sections.sum(section => section.answers.count(it => it == answer))
+        == answers.count(it => it == answer)
+    }
+  } by {
+    parts_add_up(minimums, answer, parts, answers, parts.size)
+    prove every section in sections {
+      section.answers.count(it => it == answer)
+        == count_in(section.part, answer, parts, answers, parts.size)
+    }
+  }
+
   Turnout { day, total: tally(answers), answers, sections }
+}
+
+pub spec fn has_each_part_once(minimums: [Minimum], parts: [Part]) -> Bool {
+  every part in parts { minimums.count(minimum => minimum.part == part) == 1 }
+}
+
+pub spec fn answers_of_part(part: Part, parts: [Part], answers: [Answer]) -> [Answer] {
+  range_list(0, parts.size).filter(singer => parts[singer] == part).map(singer => answers[singer])
 }
 
 fn answers_in(part: Part, parts: [Part], answers: [Answer]) -> List<Answer> {
   require parts.size == answers.size
+  claim result == answers_of_part(part, parts, answers)
 
   var found = List<Answer>()
   for singer, own in parts {
+    invariant found == range_list(0, singer).filter(at => parts[at] == part).map(at => answers[at])
+
     if own == part { found.push(answers[singer]) }
   }
 
   found
+}
+
+// How many of the first `size` singers are in this part and gave this answer.
+spec fn count_in(part: Part, answer: Answer, parts: [Part], answers: [Answer], size: Int) -> Int {
+  range_list(0, size).count(singer => parts.get(singer) == part and answers.get(singer) == answer)
+}
+
+// Each singer in turn adds to the count of exactly one part.
+proof fn parts_add_up(
+  minimums: [Minimum],
+  answer: Answer,
+  parts: [Part],
+  answers: [Answer],
+  size: Int,
+) {
+  require has_each_part_once(minimums, parts), 0 <= size <= parts.size == answers.size
+  claim minimums.sum(it => count_in(it.part, answer, parts, answers, size))
+    == answers[..size].count(it => it == answer)
+
+  if size > 0 {
+    parts_add_up(minimums, answer, parts, answers, size - 1)
+    prove every part: Part {
+      count_in(part, answer, parts, answers, size)
+        == count_in(part, answer, parts, answers, size - 1)
+          + Int(part == parts[size - 1] and answers[size - 1] == answer)
+    }
+
+    prove minimums.sum(it => count_in(it.part, answer, parts, answers, size))
+      == minimums.sum(it => count_in(it.part, answer, parts, answers, size - 1))
+        + minimums.count(it => it.part == parts[size - 1] and answers[size - 1] == answer)
+  }
 }
 
 pub fn Section.tally(self) -> Tally { tally(@answers) }
@@ -57,5 +128,10 @@ pub fn Turnout.thin_sections(self) -> List<Section> {
 
 // A rehearsal is only as strong as its weakest part.
 pub fn Turnout.strength(self) -> Strength {
+  claim (result == :enough)
+    == every section in @sections { section.answers.count(it => it == :yes) >= section.needed }
+  claim (result == :short)
+    == any section in @sections { section.answers.count(it => it != :no) < section.needed }
+
   @sections.map(section => section.strength()).max_by(strength => Int(strength)) else :enough
 }
