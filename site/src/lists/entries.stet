@@ -16,7 +16,7 @@ pub data Entry {
   label: Text = "",
   days: List<Date> = [],
   breaks: List<Period> = [],
-  ruled_out: List<Date> = [],
+  ruled_out: List<Period> = [],
   doubts: List<Text> = [],
 }
 
@@ -36,9 +36,7 @@ pub fn read_entry(line: Str, order: DateOrder, near: Date) -> Entry? {
 
   own = try ranks.find_max_by(rank => rank)
   is_cancelled = own == 0 and cancels(words_of(line).first_items(2).join(" "))
-  if weekly_on(line, periods[own].first) is some(weekday)
-      and mentions[own].is_range()
-      and not is_cancelled {
+  if weekly_on(line, periods[own].first) is some(weekday) and ranks[own].0 and not is_cancelled {
     return weekly_entry(line, label, mentions, own, periods[own], weekday)
   }
 
@@ -46,7 +44,7 @@ pub fn read_entry(line: Str, order: DateOrder, near: Date) -> Entry? {
   for at, mention in mentions {
     entry.check_weekdays(mention, periods[at])
     if mention.ruling == :excepted {
-      entry.ruled_out.append(periods[at].first.through(periods[at].last))
+      entry.ruled_out.push(periods[at])
     } else {
       kept.push(periods[at])
     }
@@ -105,9 +103,8 @@ fn weekly_entry(
     period = try place(mention, middle)
     entry.check_weekdays(mention, period)
     is_out = mention.ruling != :stands or names_a_break(words_beside(mention, line))
-    lost = days.filter(day => is_out and period.has(day))
-    entry.ruled_out.extend(lost)
-    if is_out and lost.is_empty() {
+    if is_out { entry.ruled_out.push(period) }
+    if is_out and not days.any(day => period.has(day)) {
       entry.doubts.push("it has no rehearsal on {describe(period)} to leave out.")
     } else if not is_out {
       entry.doubts.push("{describe(period)} changed nothing, so give it a line of its own.")
@@ -120,7 +117,7 @@ fn weekly_entry(
     entry.doubts.push("“{word}” changed nothing, since a date needs a day and a month.")
   }
 
-  entry.days = days.filter(day => not entry.ruled_out.has(day))
+  entry.days = days.filter(day => not entry.ruled_out.any(period => period.has(day)))
   entry
 }
 

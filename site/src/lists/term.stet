@@ -56,7 +56,7 @@ fn names_in(label: Str, period: Period) -> List<Landmark> {
 
 // A date with no year is taken to be near the one above it, and the first to be near `today`.
 pub fn read_term(text: Str, order: DateOrder, today: Date) -> Term {
-  var term = Term {}, near = calendar.shift(today, 60), ruled_out = List<Date>()
+  var term = Term {}, near = calendar.shift(today, 60), ruled_out = List<Period>()
   for line in text.lines() {
     if line.is_blank() { continue }
     entry = read_entry(line, order, near) else {
@@ -77,14 +77,16 @@ pub fn read_term(text: Str, order: DateOrder, today: Date) -> Term {
   term
 }
 
-fn Term.leave_out(edit self, days: [Date]) {
-  for lost in @rehearsals.filter(it => days.has(it.day) and it.label != "") {
+fn Term.leave_out(edit self, periods: [Period]) {
+  for lost in @rehearsals.filter(it => is_in_any(periods, it.day) and it.label != "") {
     day = calendar.short_date(lost.day)
     @problems.push("“{lost.label}” was left out, since the list rules out {day}.")
   }
 
-  @rehearsals.retain(rehearsal => not days.has(rehearsal.day))
+  @rehearsals.retain(rehearsal => not is_in_any(periods, rehearsal.day))
 }
+
+fn is_in_any(periods: [Period], day: Date) -> Bool { periods.any(period => period.has(day)) }
 
 // A break cancels any rehearsal in it. But a range that isn't called a break, and has rehearsals in
 // it, is a title such as "Spring term, 12 Jan to 13 Apr".

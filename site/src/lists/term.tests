@@ -142,6 +142,18 @@ test "a date that's ruled out stays out, even if another line has it" {
   expect term.problems == ["“Workshop” was left out, since the list rules out 9 Mar."]
 }
 
+test "a weekly line rules a date out even if it isn't one of its own" {
+  line = each("Tuesdays, 2 to 16 Mar (not 10 Mar)", "Tuesdays, 2 to 16 Mar (no rehearsal 10 Mar)")
+  expect calendar.date_list(term_of("{line}\n10 Mar Workshop").days()) == "2, 9, 16 Mar"
+}
+
+expect listed("Tuesdays, 9 to 23 Feb except 15-19 Feb\nThursdays, 11 to 18 Feb")
+  == "2027-02-09 2027-02-11 2027-02-23"
+
+test "an exception isn't taken for a weekly line's range, even if the line has no other" {
+  expect listed("Every Tuesday except 15-19 Feb:\n9, 23 Feb") == "2027-02-09 2027-02-23"
+}
+
 // An exception takes its year from its own line, however far off that is.
 expect listed("Tuesdays, 8 Feb 2028 to 22 Feb 2028 (not 15 Feb)") == "2028-02-08 2028-02-22"
 
