@@ -6,7 +6,7 @@ import ../reading/calendar { Period, short_date }
 import ../reading/tokens { words_of }
 import ../reading/written_dates
 import ../reading/written_dates { DateOrder }
-import ./labels { cancels, names_a_break }
+import ./labels { cancels, is_a_cancellation, names_a_break }
 import ./mentions { Mention, read_mentions }
 
 // `days` are the line's rehearsals, and `last` is the date that the next line is taken to be near.
@@ -20,6 +20,8 @@ pub data Entry {
   doubts: List<Text> = [],
 }
 
+pub fn Entry.gaps(self) -> List<Period> { @breaks + @ruled_out }
+
 // Returns none if the line has no date, or has one that isn't in the calendar.
 pub fn read_entry(line: Str, order: DateOrder, near: Date) -> Entry? {
   (mentions, label) = read_mentions(line, order)
@@ -28,14 +30,15 @@ pub fn read_entry(line: Str, order: DateOrder, near: Date) -> Entry? {
   if mentions.is_empty() { return none }
 
   // A weekly line's own range is the longest that isn't an exception. "No rehearsals on Tuesdays"
-  // isn't such a line.
+  // isn't such a line, and nor is one whose range is followed by just "cancelled".
   ranks = List.filled_by(mentions.size, at => {
     is_candidate = mentions[at].is_range() and mentions[at].ruling != :excepted
     (is_candidate, time.days_between(periods[at].first, periods[at].last))
   })
 
   own = try ranks.find_max_by(rank => rank)
-  is_cancelled = own == 0 and cancels(words_of(line).first_items(2).join(" "))
+  is_cancelled = (own == 0 and cancels(words_of(line).first_items(2).join(" ")))
+    or is_a_cancellation(line[mentions[own].span.end..])
   if weekly_on(line, periods[own].first) is some(weekday) and ranks[own].0 and not is_cancelled {
     return weekly_entry(line, label, mentions, own, periods[own], weekday)
   }
@@ -58,6 +61,10 @@ pub fn read_entry(line: Str, order: DateOrder, near: Date) -> Entry? {
     entry.breaks = [Period { first: kept[0].first, last: kept[kept.size - 1].last }]
   } else {
     entry.days = kept.flat_map(it => if it.is_one_day() { [it.first] } else { [it.first, it.last] })
+    for at, mention in mentions {
+      if mention.ruling != :ruled_out_loosely { continue }
+      entry.doubts.push("{describe(periods[at])} was taken to be a rehearsal.")
+    }
   }
 
   entry
@@ -95,12 +102,11 @@ fn weekly_entry(
   weekday: Int,
 ) -> Entry? {
   days = whole.first.through(whole.last).filter(day => day.weekday() == weekday)
-  middle = calendar.shift(whole.first, time.days_between(whole.first, whole.last) / 2)
   var entry = Entry { last: whole.last }
   entry.check_weekdays(mentions[own], whole)
   for at, mention in mentions {
     if at == own { continue }
-    period = try place(mention, middle)
+    period = try place(mention, whole.middle())
     entry.check_weekdays(mention, period)
     is_out = mention.ruling != :stands or names_a_break(words_beside(mention, line))
     if is_out { entry.ruled_out.push(period) }

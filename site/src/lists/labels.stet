@@ -13,6 +13,8 @@ pub fn names_a_break(label: Str) -> Bool {
 
 pub fn cancels(label: Str) -> Bool { cancellations.any(sign => has_words(label, sign)) }
 
+pub fn is_a_cancellation(words: Str) -> Bool { cancellations.has(words_of(words).join(" ")) }
+
 // As in "last before half term".
 pub fn is_beside_a_break(label: Str) -> Bool {
   break_names.any(name => has_words(label, name) and not is_called(label, name))

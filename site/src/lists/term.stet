@@ -4,7 +4,7 @@ import ../reading/calendar
 import ../reading/calendar { Period }
 import ../reading/tokens { words_of }
 import ../reading/written_dates { DateOrder }
-import ./entries { read_entry }
+import ./entries { Entry, read_entry }
 import ./labels { is_beside_a_break, is_called, names_a_break }
 
 pub data Rehearsal { day: Date, label: Text }
@@ -54,27 +54,55 @@ fn names_in(label: Str, period: Period) -> List<Landmark> {
   names
 }
 
-// A date with no year is taken to be near the one above it, and the first to be near `today`.
 pub fn read_term(text: Str, order: DateOrder, today: Date) -> Term {
-  var term = Term {}, near = calendar.shift(today, 60), ruled_out = List<Period>()
-  for line in text.lines() {
-    if line.is_blank() { continue }
-    entry = read_entry(line, order, near) else {
-      term.problems.push("“{line.trim()}” was left out, since it has no date that can be read.")
+  var term = Term {}, ruled_out = List<Period>()
+  for line in read_lines(text, order, today) {
+    quoted = "“{line.text.trim()}”"
+    entry = line.entry else {
+      term.problems.push("{quoted} was left out, since it has no date that can be read.")
       continue
     }
 
-    term.problems.append(entry.doubts.map(doubt => "Check “{line.trim()}”: {doubt}"))
+    term.problems.append(entry.doubts.map(doubt => "Check {quoted}: {doubt}"))
     for day in entry.days { term.add_rehearsal(day, entry.label) }
     for period in entry.breaks { term.breaks.push(Break { label: entry.label, period }) }
     ruled_out.extend(entry.ruled_out)
-    near = entry.last
   }
 
   term.leave_out(ruled_out)
   term.clear_breaks()
   term.rehearsals.sort_by(rehearsal => rehearsal.day)
   term
+}
+
+data Line { text: Text, entry: Entry? }
+
+// A date with no year is taken to be near the one above it, and the first to be near `today`.
+fn read_lines(text: Str, order: DateOrder, today: Date) -> List<Line> {
+  var lines = List<Line>(), near = calendar.shift(today, 60)
+  for line in text.lines() {
+    if line.is_blank() { continue }
+    entry = read_entry(line, order, near)
+    near = entry?.last else near
+    lines.push(Line { text: line, entry })
+  }
+
+  days = lines.flat_map(line => line.entry?.days else [])
+  lines.map(line => within_season(line, order, days))
+}
+
+// An October half term that's listed under June's rehearsals is the one before them. So a line that
+// only takes dates away, and misses the season, gets the season's year if that finds a rehearsal.
+fn within_season(line: Line, order: DateOrder, days: [Date]) -> Line {
+  entry = line.entry else return line
+  if not entry.days.is_empty() { return line }
+  first = days.min() else return line
+  last = days.max() else return line
+  if entry.gaps().any(gap => gap.first <= last and gap.last >= first) { return line }
+
+  moved = read_entry(line.text, order, Period { first, last }.middle()) else return line
+  gaps = moved.gaps()
+  if days.any(day => is_in_any(gaps, day)) { Line { ..line, entry: moved } } else { line }
 }
 
 fn Term.leave_out(edit self, periods: [Period]) {

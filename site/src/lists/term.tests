@@ -161,3 +161,26 @@ expect listed("Tuesdays, 2 to 16 Mar\nNo rehearsals on Tuesdays 8-20 Mar") == "2
 expect listed("2 Mar\n9 Mar (first after the break, cancelled)") == "2027-03-02"
 expect listed("Not in the hall: 2 Mar") == "2027-03-02_Not_in_the_hall"
 expect listed("Tuesdays, 2 to 16 Mar except 8 Mar - 30 Apr") == "2027-03-02"
+
+test "a break that's listed under a whole season is in that season's year" {
+  season = "Tuesdays, 20 Oct 2026 to 3 Nov 2026\nTuesdays, 9 to 23 Feb\n8 Jun Concert"
+  term =
+    term_of(season + each("\nHalf term 26-30 Oct\nHalf term 15-19 Feb", "\nNot 27 Oct\nNot 16 Feb"))
+  expect calendar.date_list(term.days()) == "20 Oct, 3 Nov, 9, 23 Feb, 8 Jun"
+}
+
+test "a break keeps its year if it has one, is among the rehearsals, or only follows them" {
+  expect listed("27 Oct 2026\n8 Jun 2027\nNot 27 Oct 2027") == "2026-10-27 2027-06-08"
+  expect listed("27 Oct 2026\n8 Jun 2027\nHalf term 25-29 Oct\n2 Nov")
+    == "2026-10-27 2027-06-08 2027-11-02"
+  term = term_of("8 Sep 2026\n29 Jun 2027\nSummer break 6 Jul - 31 Aug")
+  expect term.breaks.map(it => "{it.period.first} {it.period.last}") == ["2027-07-06 2027-08-31"]
+}
+
+expect listed("Tuesdays, 2 to 23 Mar\nTuesdays 8 to 20 Mar cancelled") == "2027-03-02 2027-03-23"
+expect listed("Tuesdays, 2 to 9 Mar unless cancelled") == "2027-03-02 2027-03-09"
+
+test "a date that may have been ruled out doesn't become a rehearsal without a word" {
+  line = each("Excluding 9 Mar", "Apart from 9 Mar", "Not 2 Mar (AGM) or 9 Mar")
+  expect term_of(line).problems == ["Check “{line}”: 9 Mar was taken to be a rehearsal."]
+}

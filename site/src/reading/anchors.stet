@@ -49,10 +49,7 @@ pub fn Context.whole_term(self) -> Period {
   Period { first: @days.first() else @sent, last: @days.last() else @sent }
 }
 
-pub fn Context.middle(self) -> Date {
-  whole = @whole_term()
-  shift(whole.first, time.days_between(whole.first, whole.last) / 2)
-}
+pub fn Context.middle(self) -> Date { @whole_term().middle() }
 
 // The day that a date with no year is taken to be near. The end of a range looks further ahead.
 fn Context.near(self, after: Date?) -> Date {

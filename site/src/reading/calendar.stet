@@ -23,6 +23,8 @@ pub fn Period.has(self, day: Date) -> Bool { @first <= day <= @last }
 
 pub fn Period.is_one_day(self) -> Bool { @first == @last }
 
+pub fn Period.middle(self) -> Date { shift(@first, time.days_between(@first, @last) / 2) }
+
 pub fn shift(day: Date, days: Int) -> Date {
   day.plus_days(days) else panic("the dates that are read are far from the calendar's ends")
 }
