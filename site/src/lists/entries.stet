@@ -2,7 +2,7 @@
 import time
 import time { Date }
 import ../reading/calendar
-import ../reading/calendar { Period, short_date }
+import ../reading/calendar { Period, is_in_any, short_date }
 import ../reading/tokens { words_of }
 import ../reading/written_dates
 import ../reading/written_dates { DateOrder }
@@ -24,9 +24,18 @@ pub fn Entry.gaps(self) -> List<Period> { @breaks + @ruled_out }
 
 // Returns none if the line has no date, or has one that isn't in the calendar.
 pub fn read_entry(line: Str, order: DateOrder, near: Date) -> Entry? {
+  // A date or a range that's right after "not" or "except" is ruled out, on any kind of line.
+  claim if result is some(entry) { heeds_exceptions(entry, read_mentions(line, order).0) }
+
   (mentions, label) = read_mentions(line, order)
   var periods = List<Period>()
-  for mention in mentions { periods.push(try place(mention, near)) }
+  for at, mention in mentions {
+    invariant periods.size == at
+      and every done in 0..at { is_written_as(periods[done], mentions[done]) }
+
+    periods.push(try place(mention, near))
+  }
+
   if mentions.is_empty() { return none }
 
   // A weekly line's own range is the longest that isn't an exception. "No rehearsals on Tuesdays"
@@ -41,6 +50,23 @@ pub fn read_entry(line: Str, order: DateOrder, near: Date) -> Entry? {
     or is_a_cancellation(line[mentions[own].span.end..])
   if weekly_on(line, periods[own].first) is some(weekday) and ranks[own].0 and not is_cancelled {
     return weekly_entry(line, label, mentions, own, periods[own], weekday)
+  }
+
+  plain_entry(label, mentions, periods)
+}
+
+// Each mention has its period at the same position.
+fn plain_entry(label: Str, mentions: [Mention], periods: [Period]) -> Entry {
+  require mentions.size == periods.size
+  claim every at, mention in mentions {
+    if mention.ruling == :excepted { result.ruled_out.has(periods[at]) }
+  }
+
+  // A line that names a break adds no rehearsal, and all of its dates are taken away.
+  claim result.label == label
+  claim if names_a_break(label) {
+    result.days.is_empty()
+      and every period in periods { result.breaks.has(period) or result.ruled_out.has(period) }
   }
 
   var entry = Entry { last: periods[periods.size - 1].last, label }, kept = List<Period>()
@@ -70,7 +96,24 @@ pub fn read_entry(line: Str, order: DateOrder, near: Date) -> Entry? {
   entry
 }
 
+pub spec fn heeds_exceptions(entry: Entry, mentions: [Mention]) -> Bool {
+  every mention in mentions {
+    if mention.ruling == :excepted {
+      any period in entry.ruled_out { is_written_as(period, mention) }
+    }
+  }
+}
+
+spec fn is_written_as(period: Period, mention: Mention) -> Bool {
+  mention.dates.first() is some(first)
+    and first.can_mean(period.first)
+    and mention.dates.last() is some(last)
+    and last.can_mean(period.last)
+}
+
 fn place(mention: Mention, near: Date) -> Period? {
+  claim if result is some(period) { is_written_as(period, mention) }
+
   last = mention.dates[mention.dates.size - 1]
   Period { first: try mention.dates[0].nearest(near), last: try last.nearest(near) }
 }
@@ -101,6 +144,9 @@ fn weekly_entry(
   whole: Period,
   weekday: Int,
 ) -> Entry? {
+  proved require 0 <= own < mentions.size and mentions[own].ruling != :excepted
+  claim if result is some(entry) { heeds_exceptions(entry, mentions) }
+
   days = whole.first.through(whole.last).filter(day => day.weekday() == weekday)
   var entry = Entry { last: whole.last }
   entry.check_weekdays(mentions[own], whole)
@@ -123,7 +169,7 @@ fn weekly_entry(
     entry.doubts.push("“{word}” changed nothing, since a date needs a day and a month.")
   }
 
-  entry.days = days.filter(day => not entry.ruled_out.any(period => period.has(day)))
+  entry.days = days.filter(day => not is_in_any(entry.ruled_out, day))
   entry
 }
 

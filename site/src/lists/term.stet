@@ -1,11 +1,11 @@
 // Reads the pasted list of rehearsals.
 import time { Date }
 import ../reading/calendar
-import ../reading/calendar { Period }
+import ../reading/calendar { Period, covers, is_in_any }
 import ../reading/tokens { words_of }
 import ../reading/written_dates { DateOrder }
-import ./entries { Entry, read_entry }
 import ./labels { is_beside_a_break, is_called, names_a_break }
+import ./lines { Line, read_lines }
 
 pub data Rehearsal { day: Date, label: Text }
 
@@ -55,8 +55,61 @@ fn names_in(label: Str, period: Period) -> List<Landmark> {
 }
 
 pub fn read_term(text: Str, order: DateOrder, today: Date) -> Term {
-  var term = Term {}, ruled_out = List<Period>()
-  for line in read_lines(text, order, today) {
+  spec lines = read_lines(text, order, today)
+
+  // A date that any line rules out is never a rehearsal, and every other listed date is one.
+  claim every day: Date { has_day(result.rehearsals, day) == stands(lines, day) }
+  claim is_in_order(result.rehearsals)
+
+  gather(read_lines(text, order, today))
+}
+
+spec fn stands(lines: [Line], day: Date) -> Bool {
+  (any line in lines { line.lists(day) })
+    and not any line in lines { line.excepts(day) or line.cancels(day) }
+}
+
+spec fn has_day(rehearsals: [Rehearsal], day: Date) -> Bool {
+  any rehearsal in rehearsals { rehearsal.day == day }
+}
+
+pub spec fn is_in_order(rehearsals: [Rehearsal]) -> Bool {
+  every later in 0..rehearsals.size {
+    every earlier in 0..later { rehearsals[earlier].day < rehearsals[later].day }
+  }
+}
+
+spec fn is_distinct(rehearsals: [Rehearsal]) -> Bool {
+  every later in 0..rehearsals.size {
+    every earlier in 0..later { rehearsals[earlier].day != rehearsals[later].day }
+  }
+}
+
+fn gather(lines: [Line]) -> Term {
+  claim every day: Date { has_day(result.rehearsals, day) == stands(lines, day) }
+  claim is_in_order(result.rehearsals)
+
+  var term = all_listed(lines)
+  term.leave_out(exceptions_in(lines))
+  term.clear_breaks(ranges_in(lines))
+  term.rehearsals.sort_by(rehearsal => rehearsal.day)
+  term
+}
+
+fn all_listed(lines: [Line]) -> Term {
+  claim every day: Date {
+    has_day(result.rehearsals, day) == any line in lines { line.lists(day) }
+  }
+
+  claim is_distinct(result.rehearsals)
+
+  var term = Term {}
+  for at, line in lines {
+    invariant is_distinct(term.rehearsals)
+    invariant every day: Date {
+      has_day(term.rehearsals, day) == any done in lines[..at] { done.lists(day) }
+    }
+
     quoted = "“{line.text.trim()}”"
     entry = line.entry else {
       term.problems.push("{quoted} was left out, since it has no date that can be read.")
@@ -64,48 +117,48 @@ pub fn read_term(text: Str, order: DateOrder, today: Date) -> Term {
     }
 
     term.problems.append(entry.doubts.map(doubt => "Check {quoted}: {doubt}"))
-    for day in entry.days { term.add_rehearsal(day, entry.label) }
-    for period in entry.breaks { term.breaks.push(Break { label: entry.label, period }) }
-    ruled_out.extend(entry.ruled_out)
+    term.add_rehearsals(entry.days, entry.label)
   }
 
-  term.leave_out(ruled_out)
-  term.clear_breaks()
-  term.rehearsals.sort_by(rehearsal => rehearsal.day)
   term
 }
 
-data Line { text: Text, entry: Entry? }
-
-// A date with no year is taken to be near the one above it, and the first to be near `today`.
-fn read_lines(text: Str, order: DateOrder, today: Date) -> List<Line> {
-  var lines = List<Line>(), near = calendar.shift(today, 60)
-  for line in text.lines() {
-    if line.is_blank() { continue }
-    entry = read_entry(line, order, near)
-    near = entry?.last else near
-    lines.push(Line { text: line, entry })
+fn exceptions_in(lines: [Line]) -> List<Period> {
+  claim every day: Date {
+    covers(result, day) == any line in lines { line.excepts(day) }
   }
 
-  days = lines.flat_map(line => line.entry?.days else [])
-  lines.map(line => within_season(line, order, days))
+  lines.flat_map(line => line.entry?.ruled_out else [])
 }
 
-// An October half term that's listed under June's rehearsals is the one before them. So a line that
-// only takes dates away, and misses the season, gets the season's year if that finds a rehearsal.
-fn within_season(line: Line, order: DateOrder, days: [Date]) -> Line {
-  entry = line.entry else return line
-  if not entry.days.is_empty() { return line }
-  first = days.min() else return line
-  last = days.max() else return line
-  if entry.gaps().any(gap => gap.first <= last and gap.last >= first) { return line }
+fn ranges_in(lines: [Line]) -> List<Break> {
+  claim every day: Date {
+    is_in_a_break(result, day) == any line in lines { line.cancels(day) }
+  }
 
-  moved = read_entry(line.text, order, Period { first, last }.middle()) else return line
-  gaps = moved.gaps()
-  if days.any(day => is_in_any(gaps, day)) { Line { ..line, entry: moved } } else { line }
+  lines.flat_map(ranges_on)
+}
+
+fn ranges_on(line: Line) -> List<Break> {
+  claim every day: Date { is_in_a_break(result, day) == line.cancels(day) }
+
+  entry = line.entry else return []
+  entry.breaks.map(period => Break { label: entry.label, period })
+}
+
+spec fn is_in_a_break(ranges: [Break], day: Date) -> Bool {
+  any range in ranges {
+    names_a_break(range.label) and range.period.first <= day <= range.period.last
+  }
 }
 
 fn Term.leave_out(edit self, periods: [Period]) {
+  claim every day: Date {
+    has_day(@rehearsals, day) == (has_day(old @rehearsals, day) and not covers(periods, day))
+  }
+
+  claim if is_distinct(old @rehearsals) { is_distinct(@rehearsals) }
+
   for lost in @rehearsals.filter(it => is_in_any(periods, it.day) and it.label != "") {
     day = calendar.short_date(lost.day)
     @problems.push("“{lost.label}” was left out, since the list rules out {day}.")
@@ -114,22 +167,34 @@ fn Term.leave_out(edit self, periods: [Period]) {
   @rehearsals.retain(rehearsal => not is_in_any(periods, rehearsal.day))
 }
 
-fn is_in_any(periods: [Period], day: Date) -> Bool { periods.any(period => period.has(day)) }
-
 // A break cancels any rehearsal in it. But a range that isn't called a break, and has rehearsals in
 // it, is a title such as "Spring term, 12 Jan to 13 Apr".
-fn Term.clear_breaks(edit self) {
+fn Term.clear_breaks(edit self, ranges: [Break]) {
+  claim every day: Date {
+    has_day(@rehearsals, day) == (has_day(old @rehearsals, day) and not is_in_a_break(ranges, day))
+  }
+
+  claim if is_distinct(old @rehearsals) { is_distinct(@rehearsals) }
+
   days = @days()
-  breaks = @breaks.filter(it => names_a_break(it.label) or not days.any(day => it.period.has(day)))
+  breaks = ranges.filter(it => names_a_break(it.label) or not days.any(day => it.period.has(day)))
   @rehearsals.retain(rehearsal => not breaks.any(it => it.period.has(rehearsal.day)))
   @breaks = breaks
 }
 
-fn Term.add_rehearsal(edit self, day: Date, label: Str) {
-  match @rehearsals.find_where(other => other.day == day) {
-    none => @rehearsals.push(Rehearsal { day, label })
-    some(at) if @rehearsals[at].label == "" and label != "" => @rehearsals[at].label = label
-    some(_) => @problems.push("{calendar.short_date(day)} is listed twice, and is counted once.")
+fn Term.add_rehearsals(edit self, days: [Date], label: Str) {
+  claim every day: Date {
+    has_day(@rehearsals, day) == (has_day(old @rehearsals, day) or days.has(day))
+  }
+
+  claim if is_distinct(old @rehearsals) { is_distinct(@rehearsals) }
+
+  for day in days {
+    match @rehearsals.find_where(other => other.day == day) {
+      none => @rehearsals.push(Rehearsal { day, label })
+      some(at) if @rehearsals[at].label == "" and label != "" => @rehearsals[at].label = label
+      some(_) => @problems.push("{calendar.short_date(day)} is listed twice, and is counted once.")
+    }
   }
 }
 

@@ -25,6 +25,16 @@ pub fn Period.is_one_day(self) -> Bool { @first == @last }
 
 pub fn Period.middle(self) -> Date { shift(@first, time.days_between(@first, @last) / 2) }
 
+pub fn is_in_any(periods: [Period], day: Date) -> Bool {
+  claim result == covers(periods, day)
+
+  periods.any(period => period.has(day))
+}
+
+pub spec fn covers(periods: [Period], day: Date) -> Bool {
+  any period in periods { period.first <= day <= period.last }
+}
+
 pub fn shift(day: Date, days: Int) -> Date {
   day.plus_days(days) else panic("the dates that are read are far from the calendar's ends")
 }

@@ -24,10 +24,18 @@ pub fn WrittenDate.is_plainly_a_date(self) -> Bool {
 // The date that was most likely meant, if it's the one nearest to `near`. It's none if no month was
 // written, or if there's no such day.
 pub fn WrittenDate.nearest(self, near: Date) -> Date? {
+  claim if result is some(day) { @can_mean(day) }
+
   month = try @month
   if @year is some(year) { return Date.of(year, month, @day) }
   candidates = [-1, 0, 1].filter_map(offset => Date.of(near.year + offset, month, @day))
   candidates.min_by(day => calendar.days_apart(day, near))
+}
+
+pub spec fn WrittenDate.can_mean(self, day: Date) -> Bool {
+  @day == day.day
+    and @month == some(Int(day.month))
+    and (@year is none or @year == some(Int(day.year)))
 }
 
 pub fn WrittenDate.fits_weekday(self, day: Date) -> Bool {

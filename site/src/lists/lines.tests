@@ -1,0 +1,61 @@
+import ./term { read_term }
+
+// Days are counted from Tuesday 8 September 2026, through a season that ends in July.
+type Day = Int where 0 <= it < 300
+type Weeks = Int where 1 <= it <= 4
+
+type Written =
+  | single(Day)
+  | weekly(Day, Weeks)
+  | weekly_but(Day, Weeks, excepted: u8)
+  | not_on(u8)
+  | half_term(u8)
+
+fn date(day: Int) -> Date { calendar.shift(Date { year: 2026, month: 9, day: 8 }, day) }
+
+fn weekly_line(first: Int, weeks: Int) -> Text {
+  "Weekly, {calendar.with_year(date(first))} to {calendar.with_year(date(first + 7 * weeks))}"
+}
+
+// What's taken away is picked from what's listed, and its year is left for the page to work out.
+test "a season's lines, in any order, give the dates that are listed and not ruled out" (
+  lines: List<Written>,
+) {
+  var listed: List<Int> = [0], ruled_out = List<Int>(), text = ""
+  for line in lines {
+    match line {
+      :single(day) => listed.push(day)
+      :weekly(first, weeks) | :weekly_but(first, weeks, _) => for week in 0..=weeks {
+        listed.push(first + 7 * week)
+      }
+      else => continue
+    }
+  }
+
+  for line in lines {
+    match line {
+      :single(day) => text += calendar.with_year(date(day))
+      :weekly(first, weeks) => text += weekly_line(first, weeks)
+      :weekly_but(first, weeks, pick) => {
+        day = listed[pick % listed.size]
+        text += "{weekly_line(first, weeks)} (not {calendar.with_year(date(day))})"
+        ruled_out.push(day)
+      }
+      :not_on(pick) => {
+        day = listed[pick % listed.size]
+        text += "Not {calendar.short_date(date(day))}"
+        ruled_out.push(day)
+      }
+      :half_term(pick) => {
+        day = listed[pick % listed.size]
+        text += "Half term: {calendar.short_date(date(day - 1))} - {calendar.short_date(date(day + 3))}"
+        for lost in day - 1..=day + 3 { ruled_out.push(lost) }
+      }
+    }
+
+    text += "\n"
+  }
+
+  kept = List.filled_by(365, day => day).filter(day => listed.has(day) and not ruled_out.has(day))
+  expect read_term(text + "8 Sep 2026", :day_first, date(0)).days() == kept.map(date)
+}
