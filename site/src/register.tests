@@ -43,6 +43,12 @@ test "a reply with no date or no certain sender counts for nothing" {
   expect register.turnouts.all(turnout => turnout.total.unknown == 16)
 }
 
+test "nobody else's message decides which of a singer's replies is the later" {
+  other = each("", "5 Jan 20:00, Beth: No to all", "5 Jan 20:00, Zed: Hello")
+  replies = "{other}\n5 Jan, Amara: Yes to all\n5 Jan 10:00, Amara: No to all"
+  expect rows(Sources { ..example, replies })[0] == "NNNNNNNNNNNN amara"
+}
+
 type Position = Int where 0 <= it < 12
 type Choice = Int where 0 <= it < 3
 data Note { singer: Choice, day: Choice, answer: Answer, ends: (Position, Position) }
@@ -73,6 +79,37 @@ test "any run of replies gives the table that a plain model does" (notes: List<N
 
   register = Register(sources)
   for singer in 0..3 { expect register.answers_of(singer) == model[singer] }
+}
+
+// "Lee" could be either singer, and Zed isn't on the roster.
+const senders = ["Ann", "Bo", "Lee", "Zed"]
+const stamps = ["", "5 Jan, ", "5 Jan 10:00, ", "5 Jan 20:00, ", "6 Jan, "]
+
+const bodies = [
+  "Yes to all",
+  "No to all",
+  "Maybe March",
+  "All good",
+  "Not 9 Feb, the rest are fine",
+  "Can't do:\n12 Jan\n19 Jan",
+]
+
+test "a singer's answers are the same without the other messages" (picks: List<(u8, u8, u8)>) {
+  var everything = "", own: List<Text> = ["", ""], set_aside = 0
+  for (who, when, what) in picks {
+    (sender, stamp) = (Int(who) % senders.size, stamps[when % stamps.size])
+    message = "{stamp}{senders[sender]}: {bodies[what % bodies.size]}\n"
+    everything += message
+    if sender < 2 and stamp != "" { own[sender] += message } else { set_aside += 1 }
+  }
+
+  sources = Sources { ..example, roster: "Ann Lee, S\nBo Lee, A", replies: everything }
+  register = Register(sources)
+  expect (register.set_aside.size, register.replies.size) == (set_aside, picks.size - set_aside)
+  for singer, replies in own {
+    expect register.answers_of(singer)
+      == Register(Sources { ..sources, replies }).answers_of(singer)
+  }
 }
 
 const soup: [Str; 58] = [

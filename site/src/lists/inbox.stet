@@ -67,7 +67,8 @@ fn Inbox.read_email_header(edit self, line: Str, start: Int) -> Bool {
   if name is "date" | "sent" {
     words = tokenize(value)
     var cursor = Cursor { tokens: words }
-    @messages[last].sent = @moment_of(read_stamp(edit cursor, @context.order))
+    stamp = read_stamp(edit cursor, @context.order)
+    @messages[last].sent = @moment_of(stamp, @messages[last].singers)
   }
 
   @messages[last].body = Span { start: start + line.size, end: start + line.size }
@@ -75,20 +76,23 @@ fn Inbox.read_email_header(edit self, line: Str, start: Int) -> Bool {
 }
 
 fn Inbox.begin(edit self, heading: Heading, line: Str, start: Int) {
+  singers = @roster.matching(heading.sender.text_in(line))
   @messages.push(Message {
     start,
     sender: heading.sender.shifted(start),
-    singers: @roster.matching(heading.sender.text_in(line)),
-    sent: @moment_of(heading.stamp),
+    sent: @moment_of(heading.stamp, singers),
+    singers,
     body: Span { start: heading.body_start, end: line.size }.shifted(start),
   })
 }
 
-// A reply with no time of day comes after those of the same day that are above it.
-fn Inbox.moment_of(self, written: Stamp?) -> Moment? {
+// A reply with no time of day comes after its sender's replies of the same day that are above it.
+// Anyone else's are passed over, or they could decide which of this singer's is the later.
+fn Inbox.moment_of(self, written: Stamp?, singers: [Int]) -> Moment? {
   stamp = try written
   day = try stamp.date.nearest(calendar.shift(@context.middle(), -30))
   midnight = day.start_of_day()
   if stamp.time is some(since_midnight) { return midnight + since_midnight }
-  @messages.filter_map(it => it.sent).filter(sent => time.date(sent) == day).max() else midnight
+  own = @messages.filter_map(it => if it.singers == singers { it.sent } else { none })
+  own.filter(sent => time.date(sent) == day).max() else midnight
 }
