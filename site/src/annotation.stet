@@ -5,7 +5,8 @@ import time { Date }
 import unicode
 import ./reading/calendar { date_list, short_date }
 import ./reading/tokens { Span }
-import ./register { Register, Reply }
+import ./history { Reply }
+import ./register { Register }
 import ./rules/answers { Answer, last_word }
 import ./rules/statements { Statement }
 

@@ -12,7 +12,8 @@ import ./lists/inbox { Message }
 import ./lists/roster { Part }
 import ./questions { fingerprint, questions_about }
 import ./reading/written_dates { DateOrder }
-import ./register { Register, Reply }
+import ./history { Reply }
+import ./register { Register }
 import ./rules/answers { Answer }
 import ./rules/turnout { Minimum }
 import ./sources { Sources }

@@ -7,7 +7,8 @@ import ./reading/anchors { Snag }
 import ./reading/calendar { date_list, short_date, short_month, weekday_names }
 import ./reading/reading { Doubt }
 import ./reading/tokens { Span }
-import ./register { Register, Reply }
+import ./history { Reply }
+import ./register { Register }
 import ./rules/answers { last_word }
 
 // She can take one of the `fixes`, or else give one answer for all of `days`.

@@ -1,98 +1,95 @@
 // Works the pasted texts into the term's register.
-import time
-import time { Date }
-import ./lists/inbox { Message, read_inbox }
-import ./lists/roster { Roster, read_roster }
-import ./lists/term { Term, read_term }
+import ./history { Reply, are_read_from, are_read_in_turn, are_updates_of, read_replies }
+import ./lists/inbox { Message, by_date, read_inbox }
+import ./lists/roster { Part, Roster, read_roster }
+import ./lists/term { Term, is_in_order, read_term }
 import ./reading/anchors { Context }
-import ./reading/reading { Reading, read_reply }
-import ./reading/tokens { Span }
-import ./rules/answers { Answer, Update, answer_for, last_word }
-import ./rules/turnout { Minimum, Turnout, turnout_on }
+import ./rules/answers { Answer, Update, answer_for }
+import ./rules/turnout { Minimum, Turnout, has_each_part_once, is_turnout, turnout_on }
 import ./sources { Sources }
-
-// `start` is where `text` begins in the pasted replies, and `earlier` has the singer's answers as
-// they stood before this reply.
-pub data Reply {
-  singer: Int,
-  sent: Moment,
-  text: Text,
-  start: Int,
-  earlier: Map<Date, Answer>,
-  reading: Reading,
-}
 
 // `replies` are in the order they were sent, and each has its update at the same position.
 // `set_aside` has the messages that have no date or no certain sender, and so count for nothing.
-pub data Register {
-  roster: Roster,
-  term: Term,
-  minimums: List<Minimum>,
-  replies: List<Reply> = [],
-  updates: List<Update> = [],
-  set_aside: List<Message> = [],
-  turnouts: List<Turnout> = [],
+pub type Register {
+  pub readonly roster: Roster,
+  pub readonly term: Term,
+  pub readonly minimums: List<Minimum>,
+  pub readonly replies: List<Reply>,
+  pub readonly updates: List<Update>,
+  pub readonly set_aside: List<Message>,
+  pub readonly turnouts: List<Turnout>,
 }
+  // The table has a column for each rehearsal, which counts the whole roster, part by part.
+  claim @turnouts.size == @term.rehearsals.size and is_in_order(@term.rehearsals)
+  claim every at, turnout in @turnouts {
+    is_turnout(turnout, @term.rehearsals[at].day, parts_of(@roster), @updates, @minimums)
+  }
+  claim has_each_part_once(@minimums, parts_of(@roster))
+  claim every turnout in @turnouts { turnout.adds_up() }
+  // Nothing is counted but the marks of a reply, for the singer who sent it.
+  claim are_updates_of(@updates, @replies)
+
+pub spec fn parts_of(roster: Roster) -> [Part] { roster.singers.map(singer => singer.part) }
 
 pub fn Register.new(sources: Sources) -> Register {
+  claim result.roster == read_roster(sources.roster)
+  claim result.term == read_term(sources.rehearsals, sources.order, sources.listed_on)
+  claim result.minimums == minimums_for(result.roster, sources.minimums)
+
+  // Each message is either set aside, or read once as its own sender's reply.
+  spec listed = Context(result.term, sources.listed_on, sources.order)
+  spec pasted = by_date(read_inbox(sources.replies, result.roster, listed))
+  claim result.set_aside == pasted.filter(it => not it.counts())
+  claim are_read_from(result.replies, pasted.filter(it => it.counts()), sources.replies)
+  claim are_read_in_turn(result.replies, result.updates, result.roster, listed)
+
   roster = read_roster(sources.roster)
   term = read_term(sources.rehearsals, sources.order, sources.listed_on)
-  var context = Context(term, sources.listed_on, sources.order)
-  messages = read_inbox(sources.replies, roster, context)
+  context = Context(term, sources.listed_on, sources.order)
+  messages = by_date(read_inbox(sources.replies, roster, context))
+  (replies, updates) =
+    read_replies(messages.filter(it => it.counts()), sources.replies, roster, context)
+  set_aside = messages.filter(it => not it.counts())
 
-  var register = Register { minimums: minimums_for(roster, sources.minimums), roster, term }
-  for message in messages.sorted_by(it => it.sent else Moment.epoch()) {
-    if message.singers is [singer] and message.sent is some(sent) {
-      context.sent = time.date(sent)
-      register.add_reply(
-        singer,
-        sent,
-        message.body.trimmed_in(sources.replies),
-        sources.replies,
-        context,
-      )
-    } else {
-      register.set_aside.push(message)
-    }
-  }
-
-  parts = register.roster.singers.map(singer => singer.part)
-  register.turnouts =
-    context.days.map(day => turnout_on(day, parts, register.updates, register.minimums))
-  register
+  minimums = minimums_for(roster, sources.minimums)
+  parts = roster.singers.map(singer => singer.part)
+  turnouts = term.rehearsals.map(it => turnout_on(it.day, parts, updates, minimums))
+  Register { roster, term, minimums, replies, updates, set_aside, turnouts }
 }
 
 // Until the secretary chooses, a part needs at least half of its singers.
 fn minimums_for(roster: Roster, chosen: [Minimum]) -> List<Minimum> {
+  claim has_each_part_once(result, parts_of(roster))
+  claim every minimum in result {
+    spec size = roster.singers.count(singer => singer.part == minimum.part)
+    size > 0
+      and if any it in chosen { it.part == minimum.part } {
+        chosen.has(minimum)
+      } else {
+        size <= 2 * minimum.needed <= size + 1
+      }
+  }
+
   roster.parts().map(part => {
     half = roster.singers.count(singer => singer.part == part).ceil_div(2)
     Minimum { part, needed: chosen.first_where(it => it.part == part)?.needed else half }
   })
 }
 
-fn Register.add_reply(
-  edit self,
-  singer: Int,
-  sent: Moment,
-  body: Span,
-  pasted: Str,
-  context: Context,
-) {
-  var earlier = Map<Date, Answer>()
-  for day in context.days {
-    if last_word(@updates, singer, day) is not none {
-      earlier[day] = answer_for(@updates, singer, day)
+// A singer's answers, in the order of the rehearsals.
+pub fn Register.answers_of(self, singer: Int) -> List<Answer> {
+  claim result.size == @turnouts.size
+  claim every at, answer in result {
+    answer == answer_for(@updates, singer, @term.rehearsals[at].day)
+  }
+
+  // Nobody is put down for anything that one of their own replies doesn't say of that date.
+  claim every at, answer in result {
+    answer == :unknown or any reply in @replies {
+      reply.singer == singer and reply.reading.marks.get(@term.rehearsals[at].day) == answer
     }
   }
 
-  text = body.text_in(pasted)
-  reading = read_reply(text, context, @roster.singers[singer].words, earlier)
-  @updates.push(Update { singer, sent, marks: reading.marks })
-  @replies.push(Reply { singer, sent, text, start: body.start, earlier, reading })
-}
-
-// A singer's answers, in the order of the rehearsals.
-pub fn Register.answers_of(self, singer: Int) -> List<Answer> {
   @turnouts.map(turnout => turnout.answers[singer])
 }
 

@@ -10,6 +10,13 @@ import ./roster { Roster }
 // the sender could be. Any text before the first heading is a message with an empty sender.
 pub data Message { start: Int, sender: Span, singers: List<Int>, sent: Moment?, body: Span }
 
+// A message is set aside unless it has a date, and there's just one singer whom it could be from.
+pub fn Message.counts(self) -> Bool {
+  claim result == (@singers.size == 1 and @sent is not none)
+
+  @singers is [_] and @sent is not none
+}
+
 pub fn read_inbox(text: Str, roster: Roster, context: Context) -> List<Message> {
   var inbox = Inbox { roster, context }, start = 0
   for line in text.split_inclusive('\n') {
@@ -18,6 +25,26 @@ pub fn read_inbox(text: Str, roster: Roster, context: Context) -> List<Message> 
   }
 
   inbox.messages
+}
+
+pub fn by_date(messages: [Message]) -> List<Message> {
+  claim is_permutation(result, messages)
+  claim every later in 0..result.size {
+    every earlier in 0..later {
+      if result[earlier].sent is some(first) and result[later].sent is some(second) {
+        first <= second
+      }
+    }
+  }
+
+  // Those that were sent at the same moment stay as they were pasted.
+  claim keeps_ties(
+    result,
+    messages,
+    (a, b) => (a.sent else Moment.epoch()) < (b.sent else Moment.epoch()),
+  )
+
+  messages.sorted_by(it => it.sent else Moment.epoch())
 }
 
 // `is_in_email_header` is true from an email's "From:" line until its body begins.

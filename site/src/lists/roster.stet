@@ -21,6 +21,8 @@ pub data Roster { singers: List<Singer> = [], problems: List<Text> = [] }
 // A line is "Ann Lee, Soprano", with its cells in any order and perhaps an email address. It can
 // also be "Sopranos: Ann Lee, Bea Cole", or a part by itself, as a heading for the names below.
 pub fn read_roster(text: Str) -> Roster {
+  claim has_nobody_twice(result.singers)
+
   var roster = Roster {}, heading = Part.unassigned
   for line in text.lines() {
     (before, after) = line.cut(':')
@@ -35,11 +37,19 @@ pub fn read_roster(text: Str) -> Roster {
   roster
 }
 
+spec fn has_nobody_twice(singers: [Singer]) -> Bool {
+  every later in 0..singers.size {
+    every earlier in 0..later { singers[earlier].key != singers[later].key }
+  }
+}
+
 const cell_separators = ascii_set(",;\t")
 const field_separators = ascii_set(",;\t:|()<>\"")
 const list_marks = ascii_set("0123456789.-* ")
 
 fn Roster.add(edit self, line: Str, heading: Part) {
+  claim if has_nobody_twice(old @singers) { has_nobody_twice(@singers) }
+
   singer = read_singer(line, heading) else return
   if singer.words.has("name") { return }  // These are a spreadsheet's column titles.
   if @singers.any(other => other.key == singer.key) {
@@ -128,5 +138,15 @@ fn Singer.answers_to(self, written: [Text]) -> Bool {
 
 // The parts that have singers, from the highest down.
 pub fn Roster.parts(self) -> List<Part> {
+  claim every part: Part {
+    result.count(it => it == part) == Int(any singer in @singers { singer.part == part })
+  }
+
+  prove every part: Part { Part.all.count(it => it == part) == 1 } by { cases part }
+  prove every part: Part {
+    Part.all.count(it => it == part and @singers.any(singer => singer.part == it))
+      == Int(any singer in @singers { singer.part == part })
+  }
+
   Part.all.filter(part => @singers.any(singer => singer.part == part))
 }

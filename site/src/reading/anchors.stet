@@ -12,6 +12,8 @@ import ./written_dates { DateOrder, WrittenDate }
 pub data Context { days: List<Date>, landmarks: List<Landmark>, sent: Date, order: DateOrder }
 
 pub fn Context.new(term: Term, sent: Date, order: DateOrder) -> Context {
+  claim result.days == term.rehearsals.map(it => it.day) and result.order == order
+
   var context = Context { days: term.days(), landmarks: term.landmarks(), sent, order }
   for holiday in holidays(context.middle()) {
     // If the rehearsal list says when Easter is, its dates are the ones that singers mean.

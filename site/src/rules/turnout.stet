@@ -14,28 +14,10 @@ pub data Turnout { day: Date, answers: List<Answer>, total: Tally, sections: Lis
 // `parts` has each singer's part, in the roster's order.
 pub fn turnout_on(day: Date, parts: [Part], updates: [Update], minimums: [Minimum]) -> Turnout {
   claim result.total.yes + result.total.no + result.total.maybe + result.total.unknown == parts.size
-  claim every answer: Answer {
-    result.total.of(answer) == result.answers.count(it => it == answer)
-  }
-
-  claim result.day == day and result.answers.size == parts.size
-  claim every singer, answer in result.answers { answer == answer_for(updates, singer, day) }
-
-  // Each part that has a minimum gets a section, with the answers of just its own singers.
-  claim result.sections.size == minimums.size
-  claim every at, section in result.sections {
-    section.part == minimums[at].part
-      and section.needed == minimums[at].needed
-      and section.answers == answers_of_part(section.part, parts, result.answers)
-  }
+  claim is_turnout(result, day, parts, updates, minimums)
 
   // So nobody is left out or counted twice, and the parts add up to the total.
-  claim if has_each_part_once(minimums, parts) {
-    every answer: Answer {
-      result.sections.sum(section => section.answers.count(it => it == answer))
-        == result.total.of(answer)
-    }
-  }
+  claim if has_each_part_once(minimums, parts) { result.adds_up() }
 
   answers = List.filled_by(parts.size, singer => answer_for(updates, singer, day))
   sections = minimums.map(it => Section {
@@ -58,6 +40,35 @@ pub fn turnout_on(day: Date, parts: [Part], updates: [Update], minimums: [Minimu
   }
 
   Turnout { day, total: tally(answers), answers, sections }
+}
+
+// Each singer has their own answer for the day, and the total counts those. Each minimum has a
+// section, with the answers of just that part's singers.
+pub spec fn is_turnout(
+  turnout: Turnout,
+  day: Date,
+  parts: [Part],
+  updates: [Update],
+  minimums: [Minimum],
+) -> Bool {
+  turnout.day == day
+    and turnout.answers.size == parts.size
+    and (every singer, answer in turnout.answers { answer == answer_for(updates, singer, day) })
+    and (every answer: Answer {
+      turnout.total.of(answer) == turnout.answers.count(it => it == answer)
+    })
+    and turnout.sections.size == minimums.size
+    and every at, section in turnout.sections {
+      section.part == minimums[at].part
+        and section.needed == minimums[at].needed
+        and section.answers == answers_of_part(section.part, parts, turnout.answers)
+    }
+}
+
+pub spec fn Turnout.adds_up(self) -> Bool {
+  every answer: Answer {
+    @sections.sum(section => section.answers.count(it => it == answer)) == @total.of(answer)
+  }
 }
 
 pub spec fn has_each_part_once(minimums: [Minimum], parts: [Part]) -> Bool {

@@ -8,7 +8,7 @@ import ../edits { Fix }
 import ../lists/inbox { Message }
 import ../questions { Question }
 import ../reading/tokens { Span }
-import ../register { Reply }
+import ../history { Reply }
 import ../rules/answers { Answer }
 
 pub view Questions(reply: Reply, questions: [Question]) {

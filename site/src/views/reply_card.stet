@@ -5,7 +5,7 @@ import ../annotation
 import ../annotation { Effect }
 import ../desk
 import ../reading/calendar { short_date }
-import ../register { Reply }
+import ../history { Reply }
 import ./asking { Decision, Questions }
 
 pub view ReplyCard(at: Int) {
