@@ -104,3 +104,31 @@ test "a date that's only apologized for doesn't take the approval beside it" {
 }
 
 expect bob.row(["All except 9 Feb", "I'm away all the same"]) == "YYY YNY YYYY !"
+
+test "a word beside an approval isn't an answer for all the other dates" {
+  reply = each(
+    "All good, I think, except 2 March",
+    "Except 2 March, I think, all good",
+    "All good, yes, except 2 March?",
+  )
+  expect bob.row(["All except 9 Feb", reply]).starts_with("YYY YNY NYYY")
+}
+
+expect bob.row(["All except 9 Feb", "No except all good 2 March"]) == "YYY YNY ?YYY !"
+
+const scraps = [
+  "yes", "no", "maybe", "I think", "can't", "away", "if", "except", "but", "and", "or", "thanks",
+  "as before", "blorp", "a couple", ",", "-", ".", "?", "\n", "2 March",
+]
+
+fn jumbled(picks: [u8]) -> Text { picks.map(pick => "{scraps[pick % scraps.size]}").join(" ") }
+
+test "whatever stands around an approval, only the date that's named can change" (
+  before: List<u8>,
+  approval: u8,
+  after: List<u8>,
+) {
+  reply = "{jumbled(before)} {approvals[approval % approvals.size]} {jumbled(after)}"
+  row = bob.row(["Yes to Jan. No to Feb. Maybe 9 and 16 March.", reply])
+  expect (reply, row[..8], row[9..12]) == (reply, "YYY NNN ", "MM?")
+}

@@ -6,9 +6,11 @@ import ./pieces { Piece }
 
 pub fn with_implied_dates(clauses: [Clause], context: Context) -> List<Clause> {
   rest = Phrase { days: context.days_to_come(), breadth: :rest }
+  has_agreement = clauses.any(clause => clause.is_agreement or clause.has_approval())
   var completed = List<Clause>()
   for at, clause in clauses {
-    if not clause.is_agreement and is_rule_without_dates(clauses, at) {
+    // In "all good, I think, except the 9th", the exception is to the agreement.
+    if not has_agreement and is_rule_without_dates(clauses, at) {
       var rule = clause
       if edit rule.pieces.last_where(piece => piece.role.is_cue()) is some(cue) {
         cue.phrase = rest
@@ -33,6 +35,7 @@ fn is_rule_without_dates(clauses: [Clause], at: Int) -> Bool {
 
 // "I can only do the 9th" says no to the rest.
 fn ruled_out_by_only(clause: Clause, rest: Phrase) -> Clause? {
+  if clause.is_agreement { return none }
   only = try clause.pieces.first_where(piece => piece.role == :only)
   if clause.stance() != some(:yes) or (try clause.dates()).snag is not none { return none }
   refusal = Piece { role: :no, span: only.span, phrase: rest }
