@@ -119,6 +119,8 @@ pub fn Clause.has_dates(self) -> Bool { @pieces.any(piece => piece.phrase is not
 
 // Whether it's nothing but dates, as an item in a list is.
 pub fn Clause.is_bare(self) -> Bool {
+  claim if result { @has_no_doubt() }
+
   signs_off = @pieces.last()?.role == some(:greeting)
   said = @pieces[..@pieces.size - if signs_off { 1 } else { 0 }]
   @has_dates() and said.all(piece => piece.role is :dates | :glue)
@@ -129,7 +131,20 @@ pub fn Clause.leads_with_cue(self) -> Bool {
   @pieces.first_where(piece => piece.role.is_cue() or piece.role == :dates)?.role != some(:dates)
 }
 
-pub fn Clause.stance(self) -> Answer? { stance(@pieces.map(piece => piece.role)) }
+pub fn Clause.stance(self) -> Answer? {
+  claim if result == some(:yes) { @has_no_doubt() }
+  claim if @has_cue() { result is not none }
+  claim if result == some(:maybe) { @has(:maybe) }
+
+  stance(@pieces.map(piece => piece.role))
+}
+
+// It has no word that's unknown, negative or doubtful.
+pub spec fn Clause.has_no_doubt(self) -> Bool {
+  every piece in @pieces {
+    piece.role is not :unknown | :vague | :negation | :no | :absent | :maybe
+  }
+}
 
 pub fn Clause.span(self) -> Span {
   Span { start: @pieces[0].span.start, end: @pieces[@pieces.size - 1].span.end }

@@ -10,6 +10,13 @@ pub fn stance(roles: [Role]) -> Answer? {
       role is not :unknown | :vague | :negation | :no | :absent | :maybe
     })
 
+  // Nor is it a no or a maybe without a word that says so.
+  claim if result == some(:no) { roles.has(:no) or roles.has(:absent) or roles.has(:negation) }
+  claim if result == some(:maybe) { roles.has(:maybe) }
+  claim (result is none) == every role in roles {
+    role is not :yes | :unknown | :vague | :negation | :no | :absent | :maybe
+  }
+
   if roles.has(:vague) { return :unknown }
   if roles.has(:unknown) and not only_the_reason_is_unknown(roles) { return :unknown }
   if roles.has(:maybe) { return :maybe }

@@ -2,27 +2,164 @@
 // it's in, and an exception takes the opposite of what it's an exception to.
 import ../rules/answers { Answer }
 import ./clauses { Clause }
+import ./lending { continues_list, has_its_due, share_along_lists }
 
 // `is_lent` says that another clause took its answer from this one.
 pub data Verdict { clause: Clause, answer: Answer, is_exception: Bool, is_lent: Bool = false }
 
 pub fn judge(clauses: [Clause]) -> List<Verdict> {
+  claim are_about(result, clauses)
+
+  // However it came by its answer, a clause with an unknown or doubtful word is never a yes.
+  claim every verdict in result {
+    if verdict.answer == :yes { verdict.clause.has_no_doubt() }
+  }
+
+  // A clause that's no exception has its own answer, or else one that's written for its list. That
+  // can be weakened, but never turned into another.
+  claim every at, verdict in result {
+    verdict.is_exception
+      or verdict.answer == :unknown
+      or has_its_due(clauses, at, verdict.answer)
+      or (verdict.answer == :maybe and has_its_due(clauses, at, :yes))
+  }
+
+  // And it keeps an answer of its own, unless there are strings attached or it's about "the rest".
+  claim every verdict in result {
+    if not verdict.is_exception
+        and verdict.clause.stance() is some(own)
+        and is_firm(verdict.clause, own, clauses) {
+      verdict.answer == own
+    }
+  }
+
+  // Only "except" or "but" makes an exception. One never gets its rule's answer, and after a yes
+  // it's a no.
+  claim every verdict in result {
+    if verdict.is_exception {
+      any clause in clauses { clause.links.has(:except) or clause.links.has(:but) }
+    }
+  }
+
+  claim every at in 1..result.size {
+    if is_plain_exception(result[at].clause, result[at - 1]) {
+      spec (rule, answer) = (result[at - 1].answer, result[at].answer)
+      if rule == :yes { answer == :no } else { answer == :unknown or answer != rule }
+    }
+  }
+
+  var verdicts = own_verdicts(clauses)
+  share_along_lists(edit verdicts, clauses)
+  answer_exceptions(edit verdicts)
+  doubt_denials(edit verdicts)
+  verdicts.map(it => Verdict { ..it, answer: tempered(it, clauses) })
+}
+
+pub spec fn are_about(verdicts: [Verdict], clauses: [Clause]) -> Bool {
+  verdicts.size == clauses.size
+    and every at, verdict in verdicts { identical(verdict.clause, clauses[at]) }
+}
+
+spec fn is_firm(clause: Clause, answer: Answer, clauses: [Clause]) -> Bool {
+  match answer {
+    :yes => clause.dates()?.is_choice != some(true) and has_no_strings(clauses)
+    :no => not clause.links.has(:condition) and clause.dates()?.breadth != some(:rest)
+    else => not clause.links.has(:condition)
+  }
+}
+
+// There's no "or", "if", "maybe" or question in the reply, and it doesn't break off at "except".
+spec fn has_no_strings(clauses: [Clause]) -> Bool {
+  (every clause in clauses {
+    not clause.has(:maybe)
+      and (every link in clause.links { link is not :or_else | :condition })
+      and every link in clause.endings { link is not :or_else | :condition | :question_mark }
+  }) and if clauses.last() is some(last) { not last.endings.has(:except) }
+}
+
+// It has no answer of its own, and comes straight after its rule, in the same sentence.
+spec fn is_plain_exception(clause: Clause, rule: Verdict) -> Bool {
+  clause.links.has(:except)
+    and not clause.links.has(:condition)
+    and clause.stance() is none
+    and rule.clause.sentence == clause.sentence
+    and rule.clause.has_dates()
+    and not rule.is_exception
+    and not rule.clause.is_agreement
+}
+
+spec fn is_reversed(exception: Answer, rule: Answer) -> Bool {
+  match rule {
+    :yes => exception == :no
+    :no => exception is :yes | :unknown
+    else => exception == :unknown
+  }
+}
+
+fn own_verdicts(clauses: [Clause]) -> List<Verdict> {
+  claim are_about(result, clauses)
+  claim every verdict in result { verdict.answer == (verdict.clause.stance() else :unknown) }
+  claim every verdict in result {
+    if verdict.clause.links.has(:except) { verdict.is_exception }
+  }
+
+  claim every verdict in result {
+    if verdict.is_exception {
+      any clause in clauses { clause.links.has(:except) or clause.links.has(:but) }
+    }
+  }
+
   var verdicts = List<Verdict>()
   for clause in clauses {
     is_exception = is_an_exception(clause, verdicts.last())
     verdicts.push(Verdict { clause, answer: clause.stance() else :unknown, is_exception })
   }
 
-  share_along_lists(edit verdicts)
+  verdicts
+}
+
+fn answer_exceptions(edit verdicts: List<Verdict>) {
+  claim are_alike(verdicts, old verdicts)
+  claim every at, verdict in verdicts {
+    if verdict.is_exception {
+      verdict.answer != :yes or verdict.clause.has_no_doubt()
+    } else {
+      verdict.answer == (old verdicts)[at].answer
+    }
+  }
+
+  claim every at in 1..verdicts.size {
+    if verdicts[at].is_exception and is_plain_exception(verdicts[at].clause, verdicts[at - 1]) {
+      is_reversed(verdicts[at].answer, verdicts[at - 1].answer)
+    }
+  }
+
   for at in 0..verdicts.size {
     if verdicts[at].is_exception { verdicts[at].answer = excepted_answer(verdicts, at) }
+  }
+}
+
+fn doubt_denials(edit verdicts: List<Verdict>) {
+  claim are_alike(verdicts, old verdicts)
+  claim every at, verdict in verdicts {
+    verdict.answer == (old verdicts)[at].answer
+      or (verdict.answer == :unknown
+        and verdict.clause.dates()?.breadth == some(:rest)
+        and at > 0
+        and (old verdicts)[at].answer == :no
+        and (old verdicts)[at - 1].answer == :no)
   }
 
   for at in 1..verdicts.size {
     if may_deny_an_absence(verdicts[at], verdicts[at - 1]) { verdicts[at].answer = :unknown }
   }
+}
 
-  verdicts.map(it => Verdict { ..it, answer: tempered(it, clauses) })
+// Only their answers, and whether those were lent, can differ.
+pub spec fn are_alike(verdicts: [Verdict], others: [Verdict]) -> Bool {
+  verdicts.size == others.size and every at, verdict in verdicts {
+    identical(verdict.clause, others[at].clause) and verdict.is_exception == others[at].is_exception
+  }
 }
 
 fn is_an_exception(clause: Clause, previous: Verdict?) -> Bool {
@@ -34,110 +171,12 @@ fn is_an_exception(clause: Clause, previous: Verdict?) -> Bool {
   clause.links.last() == some(:but) or (before.is_exception and continues_list(clause))
 }
 
-fn continues_list(clause: Clause) -> Bool {
-  clause.links.all(link => link is :comma | :colon | :and_also | :or_else | :line_break)
-}
-
-fn share_along_lists(edit verdicts: List<Verdict>) {
-  // This is the clause that heads the current list, as "can't do" heads "March and the concert".
-  var head: Int? = none
-  for at in 0..verdicts.size {
-    clause = copy verdicts[at].clause
-    if not continues_list(clause) { head = none }
-    if verdicts[at].is_exception { continue }
-    if clause.is_agreement {
-      head = none
-    } else if clause.stance() is not none {
-      head = if clause.has_cue() and clause.leads_with_cue() and not verdicts[at].is_lent {
-        at
-      } else {
-        none
-      }
-    } else if clause.has_dates() {
-      borrow_answer(edit verdicts, at, head)
-    }
-  }
-}
-
-fn borrow_answer(edit verdicts: List<Verdict>, at: Int, head: Int?) {
-  clause = copy verdicts[at].clause
-  tail = tail_of_list(verdicts, at)
-  is_own_line = clause.links.has(:line_break) and tail is not none
-  lenders = [if is_own_line { none } else { head }, tail]
-    .filter_map(lender => lender)
-    .filter(lender => may_lend(verdicts, lender, at))
-  offers = lenders.map(lender => offer(verdicts[lender]))
-  for lender in lenders { verdicts[lender].is_lent = true }
-
-  unprompted: Answer = if answers_all(verdicts, at) { :yes } else { :unknown }
-  answer = offers.first() else unprompted
-  is_safe = offers.all(other => other == answer) and (answer != :yes or clause.is_bare())
-  verdicts[at].answer = if is_safe { answer } else { :unknown }
-}
-
-// "The rest" and "all" don't take an answer that was written for other dates, unless they're
-// plainly joined to those, as in "can't do 9 Feb or the rest."
-fn may_lend(verdicts: [Verdict], lender: Int, at: Int) -> Bool {
-  (source, clause) = (verdicts[lender].clause, verdicts[at].clause)
-  dates = clause.dates() else return true
-  if not dates.is_sweeping() { return true }
-  if lender > at {
-    return not source.has_dates() or verdicts[lender].is_exception or source.links == [:and_also]
-  }
-
-  if not source.has_dates() and dates.breadth == :everything { return true }
-  is_joined =
-    clause.links is [:and_also | :or_else] or (clause.links.has(:colon) and not source.has_dates())
-  ends_there = not clause.endings.has(:because)
-    and verdicts.get(at + 1)?.clause.sentence != some(clause.sentence)
-  is_joined and ends_there and clause.is_bare() and clause.pieces[0].role == :dates
-}
-
-// With no other answer in sight, "all of them" answers the question "which can you come to?". It
-// has to open the reply or have an exception, so that "I work late. Every week." isn't a yes.
-fn answers_all(verdicts: [Verdict], at: Int) -> Bool {
-  clause = verdicts[at].clause
-  if not clause.pieces.any(piece => piece.phrase?.breadth == some(:everything)) { return false }
-  if verdicts.get(at + 1) is some(next) {
-    if next.is_exception { return true }
-    is_qualified = next.clause.links.has(:but) or is_hedge(next.clause)
-    is_title = next.clause.has_dates() and not clause.endings.has(:full_stop)
-    if is_title and not is_qualified { return false }
-  }
-
-  opens_reply =
-    verdicts[..at].all(earlier => earlier.is_exception) and not clause.links.has(:and_also)
-  opens_reply and not clause.endings.has(:colon)
-}
-
-// In "all but the 9th are out" the "out" is about all, but in "all but the 9th I'm away" it isn't.
-fn offer(lender: Verdict) -> Answer {
-  if lender.is_exception and lender.answer == :no { :unknown } else { lender.answer }
-}
-
-// Finds the clause that ends a list with its answer, as in "March and the concert are fine".
-fn tail_of_list(verdicts: [Verdict], start: Int) -> Int? {
-  for at in start + 1..verdicts.size {
-    clause = verdicts[at].clause
-    is_all_but = verdicts[at].is_exception and clause.links == [:but]
-    is_cut_off = clause.links.any(link => link.is_strong_link() or link == :condition)
-    if (is_cut_off and not is_all_but) or clause.is_agreement { return none }
-    if clause.dates()?.is_sweeping() == some(true)
-        or clause.endings.has(:colon) and clause.has_cue() {
-      return none
-    }
-
-    if clause.has_cue() {
-      return if clause.has_dates() and clause.leads_with_cue() { none } else { at }
-    }
-
-    if verdicts[at].is_exception or not clause.is_bare() { return none }
-  }
-
-  none
-}
-
 fn excepted_answer(verdicts: [Verdict], at: Int) -> Answer {
+  claim if result == :yes { verdicts[at].clause.has_no_doubt() }
+  claim if at > 0 and is_plain_exception(verdicts[at].clause, verdicts[at - 1]) {
+    is_reversed(result, verdicts[at - 1].answer)
+  }
+
   clause = verdicts[at].clause
   rule = verdicts[rule_for_exception(verdicts, at) else return :unknown]
 
@@ -186,6 +225,18 @@ fn may_deny_an_absence(verdict: Verdict, previous: Verdict) -> Bool {
 
 // A yes isn't firm if it's asked as a question, offers a choice of dates, or has a condition.
 fn tempered(verdict: Verdict, clauses: [Clause]) -> Answer {
+  claim result == verdict.answer
+    or result == :unknown
+    or (result == :maybe and verdict.answer == :yes)
+
+  claim if is_firm(verdict.clause, verdict.answer, clauses) and clauses.has(verdict.clause) {
+    result == verdict.answer
+  }
+
+  claim if verdict.answer != :yes and not verdict.clause.links.has(:condition) {
+    result == verdict.answer
+  }
+
   clause = verdict.clause
   if clause.links.has(:condition) { return :unknown }
   if verdict.answer != :yes { return verdict.answer }
