@@ -150,10 +150,33 @@ pub fn Clause.span(self) -> Span {
   Span { start: @pieces[0].span.start, end: @pieces[@pieces.size - 1].span.end }
 }
 
+pub spec fn Clause.covers(self, day: Date) -> Bool {
+  any piece in @pieces { piece.covers(day) }
+}
+
 // The clause's date phrases taken together. In "all of March", the month narrows "all". Two phrases
 // that narrow each other in any other way, as in "March after the 9th", are too vague to rely on.
 pub fn Clause.dates(self) -> Phrase? {
+  claim (result is none) == not @has_dates()
+  claim if result is some(dates) {
+    every day in dates.days { @covers(day) }
+  }
+
+  // No date that it names is lost, and it's only about the rest if one of its phrases is.
+  claim every piece in @pieces {
+    if piece.phrase is some(phrase) and not phrase.is_sweeping() {
+      result is some(dates) and every day in phrase.days { dates.days.has(day) }
+    }
+  }
+
+  claim (result?.breadth == some(:rest))
+    == any piece in @pieces { piece.phrase?.breadth == some(:rest) }
+
   phrases = @pieces.filter_map(piece => piece.phrase)
+  prove every phrase in phrases {
+    every day in phrase.days { @covers(day) }
+  }
+
   widest = try phrases.max_by(phrase => Int(phrase.breadth))
   particular = phrases.filter(phrase => not phrase.is_sweeping())
   first = particular.first() else return widest
@@ -162,12 +185,16 @@ pub fn Clause.dates(self) -> Phrase? {
   snag: Snag? = if is_tangled { :vague } else { particular.filter_map(it => it.snag).first() }
   Phrase {
     ..first,
-    days: distinct_days(particular.flat_map(phrase => phrase.days)),
+    days: days_of(particular),
     breadth: if widest.breadth == :rest { :rest } else { first.breadth },
     snag,
   }
 }
 
-fn distinct_days(days: [Date]) -> List<Date> {
-  days.sorted().chunks_by(day => day).map(same => same[0])
+fn days_of(phrases: [Phrase]) -> List<Date> {
+  claim every day: Date {
+    result.has(day) == any phrase in phrases { phrase.days.has(day) }
+  }
+
+  Set.of(phrases.flat_map(phrase => phrase.days)).keys().sorted()
 }

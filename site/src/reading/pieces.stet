@@ -1,4 +1,5 @@
 // Turns a reply into pieces: its date phrases, the wording that's known, and the words that aren't.
+import time { Date }
 import ./anchors { Context }
 import ./approval { read_approval }
 import ./phrases { Phrase, read_phrase }
@@ -16,6 +17,10 @@ pub data Piece {
 }
 
 pub fn Piece.is_sweeping(self) -> Bool { @phrase?.is_sweeping() == some(true) }
+
+pub spec fn Piece.covers(self, day: Date) -> Bool {
+  @phrase is some(phrase) and phrase.days.has(day)
+}
 
 // `signature` has the words of the sender's name.
 pub fn read_pieces(

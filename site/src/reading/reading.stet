@@ -5,7 +5,7 @@ import ../rules/statements { Statement, combine }
 import ./agreement { mark_agreements }
 import ./anchors { Context, Snag }
 import ./calendar { days_apart }
-import ./clauses { split_clauses }
+import ./clauses { Clause, split_clauses }
 import ./implied { with_implied_dates }
 import ./pairs { pair_lists }
 import ./phrases { Phrase }
@@ -32,11 +32,51 @@ pub fn read_reply(
   earlier: Map<Date, Answer>,
 ) -> Reading {
   pieces = pair_lists(read_pieces(text, context, signature, is_follow_up: earlier.size > 0), text)
-  clauses = mark_agreements(split_clauses(pieces))
-  verdicts = judge(with_implied_dates(clauses, context))
-  named = verdicts.filter_map(it => it.clause.dates()).filter(dates => not dates.is_sweeping())
-  findings = verdicts.filter_map(it => finding_for(it, named, earlier))
+  read_clauses(mark_agreements(split_clauses(pieces)), context, earlier)
+}
 
+fn read_clauses(clauses: [Clause], context: Context, earlier: Map<Date, Answer>) -> Reading {
+  var reading = read_verdicts(judge(with_implied_dates(clauses, context)), context, earlier)
+
+  // Agreeing with what the secretary has doesn't answer for the dates that she lacks.
+  open = context.days_to_come()
+    .filter(day => not reading.marks.has(day) and (earlier.get(day) else :unknown) == :unknown)
+  if clauses.first_where(it => it.is_agreement) is some(agreement) and not open.is_empty() {
+    reading.doubts.retain(doubt => doubt.span != agreement.span() or doubt.trouble != :aside)
+    reading.doubts.push(Doubt { trouble: :still_unknown, span: agreement.span(), days: open })
+  }
+
+  reading
+}
+
+fn read_verdicts(verdicts: [Verdict], context: Context, earlier: Map<Date, Answer>) -> Reading {
+  spec others = named_in(verdicts)
+
+  // A date is marked just when a clause answers for it, and never with another clause's answer.
+  claim every day: Date {
+    result.marks.has(day) == any verdict in verdicts { answers_for(verdict, day, others, earlier) }
+  }
+
+  claim every day, mark in result.marks {
+    mark == :unknown or any verdict in verdicts {
+      verdict.answer == mark and answers_for(verdict, day, others, earlier)
+    }
+  }
+
+  // If those clauses agree, and their dates are clear, that's its mark, or else she's asked about
+  // it.
+  claim every day, mark in result.marks {
+    every said: Answer {
+      if every verdict in verdicts {
+        not answers_for(verdict, day, others, earlier) or is_clearly(verdict, said)
+      } {
+        mark == said or (said == :yes and not result.doubts.is_empty())
+      }
+    }
+  }
+
+  named = named_in(verdicts)
+  findings = findings_in(verdicts, named, earlier)
   var doubts = List<Doubt>()
   for at in 0..verdicts.size {
     if doubt_about(verdicts, at, named, context) is some(doubt) { doubts.push(doubt) }
@@ -44,16 +84,76 @@ pub fn read_reply(
 
   marks = combine(findings.map(it => it.statement), doubts.flat_map(doubt => doubt.days))
   for edit doubt in doubts { doubt.days.retain(day => marks.get(day) == some(:unknown)) }
+  Reading { marks, findings, doubts }
+}
 
-  // Agreeing with what the secretary has doesn't answer for the dates that she lacks.
-  open = context.days_to_come()
-    .filter(day => not marks.has(day) and (earlier.get(day) else :unknown) == :unknown)
-  if clauses.first_where(it => it.is_agreement) is some(agreement) and not open.is_empty() {
-    doubts.retain(doubt => doubt.span != agreement.span() or doubt.trouble != :aside)
-    doubts.push(Doubt { trouble: :still_unknown, span: agreement.span(), days: open })
+// An agreement answers for no date. "The rest" leaves out any that the reply names, and a yes to
+// the rest leaves out any that an earlier reply had as something else.
+spec fn answers_for(
+  verdict: Verdict,
+  day: Date,
+  named: [Phrase],
+  earlier: Map<Date, Answer>,
+) -> Bool {
+  dates = verdict.clause.dates() else return false
+  if verdict.clause.is_agreement or not dates.days.has(day) { return false }
+  if dates.breadth != :rest { return true }
+  is_left(day, dates, named) and (verdict.answer != :yes or earlier.get(day) is none | some(:yes))
+}
+
+spec fn is_left(day: Date, rest: Phrase, named: [Phrase]) -> Bool {
+  if rest.is_afterwards {
+    (any phrase in named { phrase.days.size > 0 }) and every phrase in named {
+      every other in phrase.days { other < day }
+    }
+  } else {
+    every phrase in named { not phrase.days.has(day) }
+  }
+}
+
+fn named_in(verdicts: [Verdict]) -> List<Phrase> {
+  claim every phrase in result {
+    not phrase.is_sweeping() and any verdict in verdicts { verdict.clause.dates() == phrase }
   }
 
-  Reading { marks, findings, doubts }
+  claim every verdict in verdicts {
+    if verdict.clause.dates() is some(dates) and not dates.is_sweeping() { result.has(dates) }
+  }
+
+  verdicts.filter_map(it => it.clause.dates()).filter(dates => not dates.is_sweeping())
+}
+
+spec fn is_clearly(verdict: Verdict, answer: Answer) -> Bool {
+  verdict.answer == answer and verdict.clause.dates()?.snag is none
+}
+
+spec fn states(
+  statement: Statement,
+  verdict: Verdict,
+  named: [Phrase],
+  earlier: Map<Date, Answer>,
+) -> Bool {
+  (every day: Date {
+    statement.days.has(day) == answers_for(verdict, day, named, earlier)
+  })
+    and (statement.answer == verdict.answer
+      or (statement.answer == :unknown and not is_clearly(verdict, verdict.answer)))
+}
+
+fn findings_in(verdicts: [Verdict], named: [Phrase], earlier: Map<Date, Answer>) -> List<Finding> {
+  claim every finding in result {
+    any verdict in verdicts { states(finding.statement, verdict, named, earlier) }
+  }
+
+  claim every verdict in verdicts {
+    every day: Date {
+      if answers_for(verdict, day, named, earlier) {
+        any finding in result { finding.statement.days.has(day) }
+      }
+    }
+  }
+
+  verdicts.filter_map(it => finding_for(it, named, earlier))
 }
 
 fn dates_answered(verdict: Verdict) -> Phrase? {
@@ -61,6 +161,12 @@ fn dates_answered(verdict: Verdict) -> Phrase? {
 }
 
 fn finding_for(verdict: Verdict, named: [Phrase], earlier: Map<Date, Answer>) -> Finding? {
+  claim if result is some(finding) {
+    states(finding.statement, verdict, named, earlier)
+  } else {
+    every day: Date { not answers_for(verdict, day, named, earlier) }
+  }
+
   dates = try dates_answered(verdict)
   var days = days_meant(dates, named)
 
@@ -81,6 +187,11 @@ fn finding_for(verdict: Verdict, named: [Phrase], earlier: Map<Date, Answer>) ->
 
 // "The rest" leaves out the dates that the reply names.
 fn days_meant(dates: Phrase, named: [Phrase]) -> List<Date> {
+  claim every day: Date {
+    result.has(day)
+      == (dates.days.has(day) and (dates.breadth != :rest or is_left(day, dates, named)))
+  }
+
   if dates.breadth != :rest { return dates.days }
   named_days = named.flat_map(other => other.days)
   last_named = named_days.max()

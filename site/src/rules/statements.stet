@@ -21,6 +21,22 @@ pub fn combine(statements: [Statement], doubted: [Date]) -> Map<Date, Answer> {
     }
   }
 
+  // Nor does a date get any other answer that wasn't said of it.
+  claim every day, answer in result {
+    answer == :unknown
+      or any statement in statements { statement.answer == answer and statement.days.has(day) }
+  }
+
+  // An answer that nothing contradicts is kept, unless it's a yes that's in doubt.
+  claim every day, answer in result {
+    every said: Answer {
+      if (every statement in statements { not statement.days.has(day) or statement.answer == said })
+          and (said != :yes or not doubted.has(day)) {
+        answer == said
+      }
+    }
+  }
+
   var marks = Map<Date, Answer>()
   for day in statements.flat_map(statement => statement.days) {
     answer = answer_on(statements, day)
