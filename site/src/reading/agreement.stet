@@ -1,10 +1,27 @@
 // Finds the clauses that agree with the answers that the secretary already has, such as "all good"
 // and "the rest as before". Those change no date.
+import time { Date }
 import ./clauses { Clause }
 import ./pieces { Piece }
 import ./vocabulary { Role }
 
 pub fn mark_agreements(clauses: [Clause]) -> List<Clause> {
+  claim result.size == clauses.size
+  claim every at, clause in result { says_no_more(clause, clauses[at]) }
+
+  // An approval that picks out no dates is always an agreement, whatever else its clause has.
+  claim every at, clause in clauses {
+    if is_general_approval(clause) { result[at].is_agreement }
+  }
+
+  // And a no or a maybe is never lost by taking its clause for "as before".
+  claim every at, clause in clauses {
+    if result[at].is_agreement and not clause.is_agreement and not clause.has_approval() {
+      (clause.has(:same) or clause.has(:unchanged))
+        and every piece in clause.pieces { piece.role is not :no | :maybe | :negation | :absent }
+    }
+  }
+
   var marked = List<Clause>()
   for at, clause in clauses {
     follows_dates = clauses[..at].any(other => other.has_dates())
@@ -18,6 +35,21 @@ pub fn mark_agreements(clauses: [Clause]) -> List<Clause> {
   }
 
   marked
+}
+
+spec fn is_general_approval(clause: Clause) -> Bool {
+  (any piece in clause.pieces { piece.is_approval }) and every piece in clause.pieces {
+    if piece.phrase is some(phrase) { phrase.breadth == :everything or phrase.is_otherwise }
+  }
+}
+
+// It gains no dates, and no "only" or "except", which can imply some.
+pub spec fn says_no_more(clause: Clause, original: Clause) -> Bool {
+  clause.links == original.links
+    and (every day: Date {
+      if clause.covers(day) { original.covers(day) }
+    })
+    and if clause.has(:only) { original.has(:only) }
 }
 
 // "All good for 9 Feb" and "the rest are all fine" answer for the dates that they name.
@@ -37,6 +69,8 @@ fn leaves_unchanged(clause: Clause, follows_dates: Bool) -> Bool {
 
 // It keeps any dates that it names, since they aren't among "the rest".
 fn as_agreement(clause: Clause) -> Clause {
+  claim result.is_agreement and says_no_more(result, clause)
+
   pieces = clause.pieces.map(it => if it.is_sweeping() {
     Piece { role: :filler, span: it.span }
   } else {
@@ -47,6 +81,8 @@ fn as_agreement(clause: Clause) -> Clause {
 }
 
 fn as_ordinary(clause: Clause) -> Clause {
+  claim result.is_agreement == clause.is_agreement and says_no_more(result, clause)
+
   var ordinary = clause, previous = Role.filler
   for edit piece in ordinary.pieces {
     if piece.role == :same or (piece.role == :unchanged and previous == :negation) {

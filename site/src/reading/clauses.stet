@@ -20,27 +20,99 @@ pub data Clause {
 }
 
 pub fn split_clauses(pieces: [Piece]) -> List<Clause> {
+  // Nothing is made up, and no clause runs across a comma, a full stop or any other link.
+  claim every clause in result { is_made_of(clause, pieces) }
+
+  // No date, answer or unknown word is dropped, unless it's a lone word such as "all".
+  claim keeps_what_matters(result, pieces)
+
   var clauses = List<Clause>(), links = List<Role>(), sentence = 0
-  for run in pieces.chunks_by(piece => piece.role.is_link()) {
-    if not run[0].role.is_link() {
-      clause = Clause { pieces: without_hello(run), sentence, links: copy links }
-      if clause.is_small_talk() { continue }
-      clauses.append(split_run_on(clause).map(without_stray_all))
-      links = []
-      continue
+  runs = pieces.chunks_by(piece => piece.role.is_link())
+  prove every run in runs {
+    run.size > 0 and every piece in run {
+      pieces.has(piece) and piece.role.is_link() == run[0].role.is_link()
     }
+  }
 
-    for link in run {
-      links.push(link.role)
-      if edit clauses.last() is some(last) and last.sentence == sentence {
-        last.endings.push(link.role)
-      }
+  prove every piece in pieces {
+    any run in runs { run.has(piece) }
+  }
 
-      if link.role.ends_sentence() or link.role == :line_break { sentence += 1 }
+  for at, run in runs {
+    invariant every clause in clauses { is_made_of(clause, pieces) }
+    invariant are_among(links, pieces)
+    invariant every done in runs[..at] { keeps_what_matters(clauses, done) }
+
+    if run[0].role.is_link() {
+      for link in run { links.push(link.role) }
+      sentence = add_endings(edit clauses, run, sentence)
+    } else {
+      found = clauses_in(run, sentence, links)
+      if not found.is_empty() { links = [] }
+      clauses.append(found)
     }
   }
 
   clauses
+}
+
+// Returns none of them if the words are only small talk.
+fn clauses_in(words: [Piece], sentence: Int, links: [Role]) -> List<Clause> {
+  claim every clause in result {
+    (clause.links == links or clause.links.is_empty())
+      and every piece in clause.pieces { is_from(piece, words) }
+  }
+
+  claim keeps_what_matters(result, words)
+
+  clause = Clause { pieces: without_hello(words), sentence, links }
+  if clause.is_small_talk() { [] } else { split_run_on(clause).map(without_stray_all) }
+}
+
+// Returns the number of the sentence that follows these links.
+fn add_endings(edit clauses: List<Clause>, links: [Piece], current: Int) -> Int {
+  claim clauses.size == old clauses.size
+  claim every at, clause in clauses {
+    identical(clause.pieces, (old clauses)[at].pieces) and clause.links == (old clauses)[at].links
+  }
+
+  var sentence = current
+  for link in links {
+    if edit clauses.last() is some(last) and last.sentence == sentence {
+      last.endings.push(link.role)
+    }
+
+    if link.role.ends_sentence() or link.role == :line_break { sentence += 1 }
+  }
+
+  sentence
+}
+
+pub spec fn is_made_of(clause: Clause, pieces: [Piece]) -> Bool {
+  are_among(clause.links, pieces)
+    and every piece in clause.pieces { is_from(piece, pieces) and not piece.role.is_link() }
+}
+
+spec fn is_from(piece: Piece, pieces: [Piece]) -> Bool {
+  pieces.has(piece) or (piece.role == :unknown and piece.phrase is none)
+}
+
+spec fn are_among(links: [Role], pieces: [Piece]) -> Bool {
+  every link in links {
+    any piece in pieces { piece.role == link }
+  }
+}
+
+spec fn keeps_what_matters(clauses: [Clause], pieces: [Piece]) -> Bool {
+  every piece in pieces {
+    if matters(piece) {
+      any clause in clauses { clause.pieces.has(piece) }
+    }
+  }
+}
+
+spec fn matters(piece: Piece) -> Bool {
+  (piece.role.is_cue() or piece.role is :dates | :unknown | :vague) and not piece.is_loose
 }
 
 // "Hi Margaret all of them" is a bare list, but "sorry for the 9th" isn't.
@@ -52,8 +124,13 @@ fn without_hello(run: [Piece]) -> List<Piece> {
 // Splits a clause such as "can do the 9th can't do the 23rd", which has no comma where it needs
 // one.
 fn split_run_on(clause: Clause) -> List<Clause> {
+  claim result.flat_map(part => part.pieces) == clause.pieces
+  claim every part in result { part.links == clause.links or part.links.is_empty() }
+
   var parts: List<Clause> = [Clause { ..clause, pieces: [] }]
   for at, piece in clause.pieces {
+    invariant parts.size > 0 and parts.flat_map(it => it.pieces) == clause.pieces[..at]
+
     edit part = parts[parts.size - 1]
     part.pieces.push(piece)
     later = clause.pieces[at + 1..]
@@ -94,6 +171,10 @@ fn approval_stands_apart(part: Clause, later: [Piece]) -> Bool {
 
 // "The kids are all ill" isn't about every rehearsal.
 fn without_stray_all(clause: Clause) -> Clause {
+  claim result.links == clause.links
+    and every piece in result.pieces { is_from(piece, clause.pieces) }
+  claim every piece in clause.pieces { piece.is_loose or result.pieces.has(piece) }
+
   has_answer = clause.pieces.any(piece => piece.role.is_cue() or piece.role.leaves_as_is())
   is_idiom = clause.has(:same) and clause.has_cue()  // As in "I'm away all the same".
   is_meant = not clause.has(:unknown) and not is_idiom and (has_answer or not clause.has(:filler))

@@ -1,10 +1,23 @@
 // Supplies the dates that a reply implies without writing them.
+import time { Date }
 import ./anchors { Context }
 import ./clauses { Clause }
 import ./phrases { Phrase }
 import ./pieces { Piece }
 
 pub fn with_implied_dates(clauses: [Clause], context: Context) -> List<Clause> {
+  claim every clause in result {
+    every day: Date {
+      if not clause.is_agreement and clause.covers(day) { speaks_of(clauses, day, context) }
+    }
+  }
+
+  // A clause that has dates of its own stays as it is.
+  claim result.size >= clauses.size
+  claim every at, clause in clauses {
+    if clause.has_dates() and not clause.links.has(:except) { identical(result[at], clause) }
+  }
+
   rest = Phrase { days: context.days_to_come(), breadth: :rest }
   has_agreement = clauses.any(clause => clause.is_agreement or clause.has_approval())
   var completed = List<Clause>()
@@ -23,6 +36,16 @@ pub fn with_implied_dates(clauses: [Clause], context: Context) -> List<Clause> {
   }
 
   completed + clauses.filter_map(clause => ruled_out_by_only(clause, rest))
+}
+
+// A reply speaks of the dates that it has a phrase for, outside its agreements. With "only" it also
+// speaks of those still to come, and so it does with "except", unless it agrees with something.
+pub spec fn speaks_of(clauses: [Clause], day: Date, context: Context) -> Bool {
+  if any clause in clauses { not clause.is_agreement and clause.covers(day) } { return true }
+  says_only = any clause in clauses { not clause.is_agreement and clause.has(:only) }
+  says_except = any clause in clauses { clause.links.has(:except) }
+  agrees = any clause in clauses { clause.is_agreement }
+  context.days.has(day) and day >= context.sent and (says_only or (says_except and not agrees))
 }
 
 // "Fine, except the 9th" is about all the other dates.

@@ -6,6 +6,13 @@ import ./tokens { Span }
 import ./vocabulary { Role }
 
 pub fn pair_lists(pieces: [Piece], text: Str) -> List<Piece> {
+  // Only commas and line breaks are added, and only an answer can be made unknown.
+  claim every piece in result {
+    pieces.has(piece) or (piece.phrase is none and piece.role is :comma | :line_break | :unknown)
+  }
+
+  claim dates_in(result) == dates_in(pieces)
+
   var pairing = Pairing { pieces, text }
   for run in find_runs(pieces, text) { pairing.read(run.items, is_led: run.is_led) }
 
@@ -23,12 +30,16 @@ pub fn pair_lists(pieces: [Piece], text: Str) -> List<Piece> {
   mended
 }
 
+spec fn dates_in(pieces: [Piece]) -> [Piece] { pieces.filter(piece => piece.role == :dates) }
+
+type AddedLink = Role where it is :comma | :line_break
+
 // These hold positions among the pieces. The links that are `joined` lie inside a pair, and the
 // `doubted` answers can't be given to any date.
 type Pairing {
   pieces: [Piece],
   text: Str,
-  added_links: Map<Int, Role> = Map(),
+  added_links: Map<Int, AddedLink> = Map(),
   joined: Set<Int> = Set(),
   doubted: Set<Int> = Set(),
 }
@@ -141,9 +152,25 @@ fn Pairing.is_regular(self, items: [Item]) -> Bool {
 
 // Pairs a list from its beginning.
 fn Pairing.pair(edit self, items: [Item]) {
+  // Where dates and answers take turns, the first is joined to the second, the third to the fourth
+  // and so on, and each pair is kept apart from the next. A no may be an exception's, and stay
+  // apart.
+  claim if take_turns(items) {
+    every place in @joined { (old @joined).has(place) or is_inside_a_pair(place, items) }
+  }
+
+  claim if take_turns(items) { are_paired(items, @joined, @added_links) }
+
   dates_first = items[0].is_date()
   is_dates_list = dates_first and count_turns(items) > 2
   for at in 1..items.size {
+    invariant if take_turns(items) { items[at - 1].is_date() == (dates_first == (at % 2 == 1)) }
+    invariant if take_turns(items) {
+      every place in @joined { (old @joined).has(place) or is_inside_a_pair(place, items) }
+    }
+
+    invariant if take_turns(items) { are_paired(items[..at], @joined, @added_links) }
+
     (before, item) = (items[at - 1], items[at])
     if before.is_date() and item.is_date() {
       if is_dates_list and @is_unanswered(before, item) { @added_links[item.start] = :line_break }
@@ -154,6 +181,25 @@ fn Pairing.pair(edit self, items: [Item]) {
       if is_dates_list and item.gap == :comma and @has_comma(before) { @doubt_answer(item) }
     } else if item.gap == :space {
       @added_links[item.start] = :comma
+    }
+  }
+}
+
+spec fn take_turns(items: [Item]) -> Bool {
+  every at in 1..items.size { items[at].is_date() != items[at - 1].is_date() }
+}
+
+spec fn is_inside_a_pair(place: Int, items: [Item]) -> Bool {
+  any at in 1..items.size { at % 2 == 1 and items[at - 1].end <= place < items[at].start }
+}
+
+spec fn are_paired(items: [Item], joined: Set<Int>, added: Map<Int, AddedLink>) -> Bool {
+  every at in 1..items.size {
+    if at % 2 == 0 {
+      items[at].gap != :space or added.has(items[at].start)
+    } else {
+      items[at].answer == some(:no)
+        or every place in items[at - 1].end..items[at].start { joined.has(place) }
     }
   }
 }
@@ -170,6 +216,11 @@ fn Pairing.is_unanswered(self, date: Item, next: Item) -> Bool {
 }
 
 fn Pairing.join(edit self, before: Item, item: Item) {
+  claim every place in @joined { (old @joined).has(place) or before.end <= place < item.start }
+  claim every place in old @joined { @joined.has(place) }
+  claim item.answer == some(:no) or every place in before.end..item.start { @joined.has(place) }
+  claim identical(@added_links, old @added_links)
+
   // In "all except 9 Feb (away)" the exception is a no already, and "away" isn't about all.
   opening = @pieces[..before.start].last_where(piece => piece.role != :glue)?.role
   if opening is some(:except | :but) and item.answer == some(:no) { return }

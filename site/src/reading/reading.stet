@@ -6,10 +6,10 @@ import ./agreement { mark_agreements }
 import ./anchors { Context, Snag }
 import ./calendar { days_apart }
 import ./clauses { Clause, split_clauses }
-import ./implied { with_implied_dates }
+import ./implied { speaks_of, with_implied_dates }
 import ./pairs { pair_lists }
 import ./phrases { Phrase }
-import ./pieces { read_pieces }
+import ./pieces { Piece, read_pieces }
 import ./remarks { weigh_remark }
 import ./tokens { Span }
 import ./verdicts { Verdict, judge }
@@ -31,11 +31,51 @@ pub fn read_reply(
   signature: [Text],
   earlier: Map<Date, Answer>,
 ) -> Reading {
-  pieces = pair_lists(read_pieces(text, context, signature, is_follow_up: earlier.size > 0), text)
-  read_clauses(mark_agreements(split_clauses(pieces)), context, earlier)
+  spec words = read_pieces(text, context, signature, is_follow_up: earlier.size > 0)
+  spec verdicts = judge(with_implied_dates(clauses_of(words, text, context), context))
+  claim every day, _ in result.marks { might_speak_of(words, day, context) }
+  claim follows_from(result, verdicts, earlier)
+
+  pieces = read_pieces(text, context, signature, is_follow_up: earlier.size > 0)
+  read_clauses(clauses_of(pieces, text, context), context, earlier)
+}
+
+// One of the reply's phrases covers the date, or it's still to come and "only" or "except" may
+// imply it.
+spec fn might_speak_of(pieces: [Piece], day: Date, context: Context) -> Bool {
+  any piece in pieces {
+    piece.covers(day) or (piece.role is :only | :except and day >= context.sent)
+  }
+}
+
+fn clauses_of(pieces: [Piece], text: Str, context: Context) -> List<Clause> {
+  claim every day: Date {
+    if speaks_of(result, day, context) { might_speak_of(pieces, day, context) }
+  }
+
+  paired = pair_lists(pieces, text)
+  clauses = split_clauses(paired)
+  prove every day: Date {
+    if might_speak_of(paired, day, context) { might_speak_of(pieces, day, context) }
+  }
+
+  prove every clause in clauses {
+    every day: Date {
+      if clause.covers(day)
+          or ((clause.has(:only) or clause.links.has(:except)) and day >= context.sent) {
+        might_speak_of(paired, day, context)
+      }
+    }
+  }
+
+  mark_agreements(clauses)
 }
 
 fn read_clauses(clauses: [Clause], context: Context, earlier: Map<Date, Answer>) -> Reading {
+  // So agreeing changes no date but those that the reply's other clauses speak of.
+  claim every day, _ in result.marks { speaks_of(clauses, day, context) }
+  claim follows_from(result, judge(with_implied_dates(clauses, context)), earlier)
+
   var reading = read_verdicts(judge(with_implied_dates(clauses, context)), context, earlier)
 
   // Agreeing with what the secretary has doesn't answer for the dates that she lacks.
@@ -50,30 +90,7 @@ fn read_clauses(clauses: [Clause], context: Context, earlier: Map<Date, Answer>)
 }
 
 fn read_verdicts(verdicts: [Verdict], context: Context, earlier: Map<Date, Answer>) -> Reading {
-  spec others = named_in(verdicts)
-
-  // A date is marked just when a clause answers for it, and never with another clause's answer.
-  claim every day: Date {
-    result.marks.has(day) == any verdict in verdicts { answers_for(verdict, day, others, earlier) }
-  }
-
-  claim every day, mark in result.marks {
-    mark == :unknown or any verdict in verdicts {
-      verdict.answer == mark and answers_for(verdict, day, others, earlier)
-    }
-  }
-
-  // If those clauses agree, and their dates are clear, that's its mark, or else she's asked about
-  // it.
-  claim every day, mark in result.marks {
-    every said: Answer {
-      if every verdict in verdicts {
-        not answers_for(verdict, day, others, earlier) or is_clearly(verdict, said)
-      } {
-        mark == said or (said == :yes and not result.doubts.is_empty())
-      }
-    }
-  }
+  claim follows_from(result, verdicts, earlier)
 
   named = named_in(verdicts)
   findings = findings_in(verdicts, named, earlier)
@@ -85,6 +102,30 @@ fn read_verdicts(verdicts: [Verdict], context: Context, earlier: Map<Date, Answe
   marks = combine(findings.map(it => it.statement), doubts.flat_map(doubt => doubt.days))
   for edit doubt in doubts { doubt.days.retain(day => marks.get(day) == some(:unknown)) }
   Reading { marks, findings, doubts }
+}
+
+// A date is marked just when some clause answers for it, and never with another clause's answer. If
+// those clauses agree, and their dates are clear, it has their answer, unless it's a yes that's
+// asked about.
+spec fn follows_from(reading: Reading, verdicts: [Verdict], earlier: Map<Date, Answer>) -> Bool {
+  named = named_in(verdicts)
+  (every day: Date {
+    reading.marks.has(day) == any verdict in verdicts { answers_for(verdict, day, named, earlier) }
+  })
+    and (every day, mark in reading.marks {
+      mark == :unknown or any verdict in verdicts {
+        verdict.answer == mark and answers_for(verdict, day, named, earlier)
+      }
+    })
+    and every day, mark in reading.marks {
+      every said: Answer {
+        if every verdict in verdicts {
+          not answers_for(verdict, day, named, earlier) or is_clearly(verdict, said)
+        } {
+          mark == said or (said == :yes and not reading.doubts.is_empty())
+        }
+      }
+    }
 }
 
 // An agreement answers for no date. "The rest" leaves out any that the reply names, and a yes to
