@@ -2,21 +2,19 @@
 import time { Date }
 import ./reading/calendar { date_list }
 import ./register { Register }
-import ./rules/answers { Answer }
+import ./rules/answers { Answer, answer_for }
 
 pub fn draft_for(register: Register, singer: Int, signature: Str) -> Text {
+  // It reads back each answer with the table's dates, and asks about those that are unknown.
+  spec unknown = days_answered(register, singer, :unknown)
+  claim result.contains(read_back(register, singer).join("\n"))
+  claim unknown.is_empty()
+    or result.contains("Could you let me know about {date_list(unknown, between_months: "; ")}?")
+
   first_name = register.roster.singers[singer].name.cut(' ').0
   var paragraphs: List<Text> = ["Hi {first_name},"]
 
-  known = Answer.all.filter_map(answer => {
-    days = days_answered(register, singer, answer)
-    if days.is_empty() {
-      none
-    } else {
-      "{try caption(answer)}: {date_list(days, between_months: "; ")}"
-    }
-  })
-
+  known = read_back(register, singer)
   if not known.is_empty() {
     paragraphs.push("Here’s what I have for you. Please tell me if any of it is wrong.")
     paragraphs.push(known.join("\n"))
@@ -37,6 +35,27 @@ pub fn draft_for(register: Register, singer: Int, signature: Str) -> Text {
   paragraphs.join("\n\n")
 }
 
+// A line for each answer that the singer has given, with just the dates that have it.
+fn read_back(register: Register, singer: Int) -> List<Text> {
+  claim result
+    == line_for("Coming", days_answered(register, singer, :yes))
+      + line_for("Maybe", days_answered(register, singer, :maybe))
+      + line_for("Not coming", days_answered(register, singer, :no))
+
+  Answer.all.filter_map(answer => {
+    days = days_answered(register, singer, answer)
+    if days.is_empty() {
+      none
+    } else {
+      "{try caption(answer)}: {date_list(days, between_months: "; ")}"
+    }
+  })
+}
+
+spec fn line_for(heading: Str, days: [Date]) -> [[u8]] {
+  if days.size == 0 { [] } else { ["{heading}: {date_list(days, between_months: "; ")}".bytes] }
+}
+
 table caption(answer: Answer) -> Str? {
   :yes     => "Coming"
   :maybe   => "Maybe"
@@ -45,5 +64,9 @@ table caption(answer: Answer) -> Str? {
 }
 
 fn days_answered(register: Register, singer: Int, answer: Answer) -> List<Date> {
+  claim result == register.term.rehearsals
+    .map(it => it.day)
+    .filter(day => answer_for(register.updates, singer, day) == answer)
+
   register.turnouts.filter(turnout => turnout.answers[singer] == answer).map(turnout => turnout.day)
 }

@@ -6,32 +6,76 @@ import ./rules/answers { Answer }
 
 pub fn attendance_csv(register: Register) -> Text {
   var writer = csv.Writer.for_people(',')
-  write_row(edit writer, "Singer", "Part", register.turnouts.map(it => with_year(it.day)))
-  for part in register.roster.parts() {
-    for at, singer in register.roster.singers {
-      if singer.part != part { continue }
-      write_row(
-        edit writer,
-        singer.name,
-        part.label,
-        register.answers_of(at).map(it => "{it.label}"),
-      )
-    }
-  }
-
-  for answer in Answer.all {
-    write_row(
-      edit writer,
-      "Total",
-      answer.label,
-      register.turnouts.map(it => "{it.total.of(answer)}"),
-    )
-  }
+  for cells in attendance_rows(register) { writer.write_row(cells) }
 
   // Excel needs this mark to read the file as UTF-8.
   "\u{feff}{writer.take_text()}"
 }
 
-fn write_row(edit writer: csv.Writer, first: Str, second: Str, rest: [Text]) {
-  writer.write_row(["{first}", "{second}"].list() + rest)
+fn attendance_rows(register: Register) -> List<List<Text>> {
+  spec singers = by_part(register)
+  claim result.size == 1 + register.roster.singers.size + Answer.all.size
+  claim is_heading(result[0], register)
+  claim every at, singer in singers { is_row_of(result[1 + at], singer, register) }
+  claim every at, answer in Answer.all {
+    is_total_of(result[1 + singers.size + at], answer, register)
+  }
+
+  [heading(register)].list()
+    + by_part(register).map(singer => singer_row(register, singer))
+    + Answer.all.map(answer => total_row(register, answer))
+}
+
+spec fn is_heading(cells: [Text], register: Register) -> Bool {
+  cells.size == 2 + register.turnouts.size
+    and every at, turnout in register.turnouts { cells[2 + at] == with_year(turnout.day) }
+}
+
+spec fn is_row_of(cells: [Text], singer: Int, register: Register) -> Bool {
+  own = register.roster.singers.get(singer) else return false
+  cells.size == 2 + register.turnouts.size
+    and cells[0] == own.name
+    and cells[1] == own.part.label
+    and every at, turnout in register.turnouts {
+      turnout.answers.get(singer) is some(answer) and cells[2 + at] == answer.label
+    }
+}
+
+spec fn is_total_of(cells: [Text], answer: Answer, register: Register) -> Bool {
+  cells.size == 2 + register.turnouts.size
+    and cells[1] == answer.label
+    and every at, turnout in register.turnouts {
+      cells[2 + at].bytes == signed_decimal(turnout.answers.count(it => it == answer))
+    }
+}
+
+// Every singer's position on the roster, once, from the highest part down.
+fn by_part(register: Register) -> List<Int> {
+  claim is_permutation(result, range_list(0, register.roster.singers.size))
+
+  singers = register.roster.singers[..]
+  List.filled_by(singers.size, at => at).sorted_by(at => Int(singers[at].part))
+}
+
+fn heading(register: Register) -> List<Text> {
+  claim is_heading(result, register)
+
+  row("Singer", "Part", register.turnouts.map(it => with_year(it.day)))
+}
+
+fn singer_row(register: Register, at: Int) -> List<Text> {
+  claim is_row_of(result, at, register)
+
+  singer = register.roster.singers[at]
+  row(singer.name, singer.part.label, register.answers_of(at).map(it => "{it.label}"))
+}
+
+fn total_row(register: Register, answer: Answer) -> List<Text> {
+  claim is_total_of(result, answer, register)
+
+  row("Total", answer.label, register.turnouts.map(it => "{it.total.of(answer)}"))
+}
+
+fn row(first: Str, second: Str, rest: [Text]) -> List<Text> {
+  ["{first}", "{second}"].list() + rest
 }

@@ -7,9 +7,23 @@ import ./rules/turnout { Section, Turnout }
 pub data Warning { day: Date, strength: Strength, shortfall: Text, advice: Text }
 
 pub fn warnings_for(register: Register) -> List<Warning> {
-  register.turnouts.flat_map(
-    turnout => turnout.thin_sections().map(section => warning(register, turnout, section))
-  )
+  // A rehearsal is warned of just when one of its parts has too few yeses.
+  claim every day: Date {
+    (any warning in result { warning.day == day }) == any turnout in register.turnouts { turnout.day == day and is_thin(turnout) }
+  }
+
+  register.turnouts.flat_map(turnout => warnings_on(register, turnout))
+}
+
+spec fn is_thin(turnout: Turnout) -> Bool {
+  any section in turnout.sections { section.answers.count(it => it == :yes) < section.needed }
+}
+
+fn warnings_on(register: Register, turnout: Turnout) -> List<Warning> {
+  claim (result.size > 0) == is_thin(turnout)
+  claim every warning in result { warning.day == turnout.day }
+
+  turnout.thin_sections().map(section => warning(register, turnout, section))
 }
 
 fn warning(register: Register, turnout: Turnout, section: Section) -> Warning {

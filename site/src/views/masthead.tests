@@ -1,3 +1,4 @@
+import csv
 import test_tabs { css, open_tab }
 
 with test_tabs
@@ -24,6 +25,15 @@ test "a secretary starts with her own choir, and downloads the table" {
     "Total,No,0,0,1",
     "Total,Unknown,1,0,1",
   ]
+}
+
+test "the download has every cell that the table shows" {
+  tab = open_tab("/")
+  tab.click("Attendance")
+  tab.click("Spreadsheet")
+  rows = csv.rows(tab.downloads()[0].text(), ',')
+  expect rows[1..17].flat_map(row => row[..1] + row[2..]) == tab.texts(css(".singer > *"))
+  expect rows[17..].flat_map(row => row[1..].list()) == tab.texts(css(".total:not(.whole) > *"))
 }
 
 test "a new term keeps the singers, is asked about first, and can be undone" {

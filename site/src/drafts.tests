@@ -1,0 +1,41 @@
+import ./choir
+import ./choir { Members }
+
+// Reads "2, 9 Feb; 9 Mar" as someone would.
+fn dates_in(list: Str) -> List<Text> {
+  list.split_text("; ").flat_map(month => {
+    (numbers, name) = month.cut_last(' ')
+    numbers.split_text(", ").map(number => "{number} {name else ""}")
+  })
+}
+
+const openings = [
+  ("Coming: ", Answer.yes),
+  ("Maybe: ", :maybe),
+  ("Not coming: ", :no),
+  ("Could you let me know about ", :unknown),
+]
+
+test "a draft gives each date once, with the answer that its singer gave" (members: Members) {
+  register = choir.register_of(members)
+  for at, member in members {
+    draft = draft_for(register, at, "")
+    var read = Map<Text, Answer>()
+    for line in draft.lines() {
+      (opening, answer) = openings.first_where(it => line.starts_with(it.0)) else {
+        expect not line.bytes.any(byte => byte.is_digit())
+        continue
+      }
+
+      for date in dates_in(line[opening.size..].trim_suffix("?")) {
+        expect not read.has(date)
+        read[date] = answer
+      }
+    }
+
+    expect read.size == choir.days.size
+    expect choir.days.filter_map(day => read.get(day)) == member.answers()
+    expect draft.starts_with("Hi {choir.names[at].cut(' ').0},\n")
+    expect draft.contains("I don’t have your dates") == member.said.all(it => it is none)
+  }
+}
