@@ -59,9 +59,18 @@ fn Context.near(self, after: Date?) -> Date {
   max(@middle(), shift(start, 120))
 }
 
-pub fn Context.days_in(self, period: Period) -> List<Date> { @days.filter(day => period.has(day)) }
+pub fn Context.days_in(self, period: Period) -> List<Date> {
+  claim every day: Date { result.has(day) == (@days.has(day) and period.first <= day <= period.last) }
 
-pub fn Context.days_to_come(self) -> List<Date> { @days.filter(day => day >= @sent) }
+  @days.filter(day => period.has(day))
+}
+
+// A rehearsal on the day of the reply is still to come.
+pub fn Context.days_to_come(self) -> List<Date> {
+  claim every day: Date { result.has(day) == (@days.has(day) and not day < @sent) }
+
+  @days.filter(day => day >= @sent)
+}
 
 // Why a phrase can't be pinned to its rehearsals.
 pub type Snag =

@@ -1,0 +1,52 @@
+import ../bob
+
+const days = [
+  "12 Jan", "19 Jan", "26 Jan", "2 Feb", "9 Feb", "23 Feb", "2 Mar", "9 Mar", "16 Mar", "23 Mar",
+]
+
+// Each wording gives one letter to its DATES and another to the others. A dot leaves them as they
+// were, and a small y is a yes that doesn't take back an earlier no or maybe.
+const wordings = [
+  ("I can do DATES", 'Y', '.'),
+  ("Can't do DATES", 'N', '.'),
+  ("DATES might be tricky", 'M', '.'),
+  ("Yes to all except DATES", 'N', 'Y'),
+  ("Apart from DATES, I can do them all", 'N', 'Y'),
+  ("Yes to all except maybe DATES", 'M', 'Y'),
+  ("No to all except DATES", 'Y', 'N'),
+  ("I can only do DATES", 'Y', 'N'),
+  ("Away DATES, the rest are fine", 'N', 'y'),
+  ("The rest are fine. Not sure about DATES", 'M', 'y'),
+  ("I can come, except DATES", 'N', 'y'),
+  ("Yes to DATES, maybe the rest", 'Y', 'M'),
+  ("All good except DATES", 'N', '.'),
+  ("Can't do DATES, the rest as before", 'N', '.'),
+]
+
+test "the named dates get their answer and the others theirs, whichever are named" (
+  is_named: [Bool; 10],
+) {
+  if not is_named.has(true) { return }
+  (wording, own, others) = each(wordings)
+  named = List.filled_by(days.size, at => at).filter(at => is_named[at]).map(at => days[at])
+  reply = wording.replace("DATES", named.join(each(", ", " and ")))
+
+  // Bob's second reply is sent on 10 January, before any rehearsal.
+  var expected = ""
+  for at, was in "YNM?YNM?YN".char_list() {
+    expected.push_char(match if is_named[at] { own } else { others } {
+      '.' => was
+      'y' => if was == '?' { 'Y' } else { was }
+      letter => letter
+    })
+  }
+
+  first = "Yes 12/1, 9/2, 16/3. No 19/1, 23/2, 23/3. Maybe 26/1, 2/3."
+  expect (reply, bob.row([first, reply]).replace(" ", "").trim_suffix("!")) == (reply, expected)
+}
+
+test "words for many dates say nothing about the rehearsals that are over" {
+  late = each("No to all", "Can't do the rest", "No, except 16 Feb", "Away until Easter")
+  row = bob.row(["Yes to all", "Thanks", "Thanks", late], rehearsals: "17, 24, 31 Jan, 16 Feb 2027")
+  expect row.starts_with("YNN ")
+}
