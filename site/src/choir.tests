@@ -22,7 +22,9 @@ pub fn register_of(members: [Member]) -> Register {
   for at, member in members {
     roster += "{names[at]}, {if member.part == :unassigned { "" } else { member.part.label }}\n"
     for day, answer in member.said {
-      if answer is some(said) { replies += "1 Dec, {names[at]}: {said.label} for {days[day]}\n" }
+      if answer is some(said) {
+        replies += "1 Dec, {names[at]}: {said.label} for {days[day]}\n"
+      }
     }
   }
 

@@ -26,6 +26,7 @@ pub spec fn are_updates_of(updates: [Update], replies: [Reply]) -> Bool {
   }
 }
 
+// Each message has one reply, with its sender, its date and its words.
 pub spec fn are_read_from(replies: [Reply], messages: [Message], pasted: Str) -> Bool {
   replies.size == messages.size
     and every at, reply in replies { is_read_from(reply, messages[at], pasted) }
@@ -74,9 +75,7 @@ pub fn read_replies(
   claim are_updates_of(result.1, result.0)
 
   var replies = List<Reply>(), updates = List<Update>()
-  for at, message in messages {
-    invariant are_read_from(replies, messages[..at], pasted)
-    invariant are_read_in_turn(replies, updates, roster, context)
+  for message in messages {
     invariant are_updates_of(updates, replies)
 
     reply = read_message(message, pasted, updates, roster, context)

@@ -9,7 +9,8 @@ pub data Warning { day: Date, strength: Strength, shortfall: Text, advice: Text 
 pub fn warnings_for(register: Register) -> List<Warning> {
   // A rehearsal is warned of just when one of its parts has too few yeses.
   claim every day: Date {
-    (any warning in result { warning.day == day }) == any turnout in register.turnouts { turnout.day == day and is_thin(turnout) }
+    (any warning in result { warning.day == day })
+      == any turnout in register.turnouts { turnout.day == day and is_thin(turnout) }
   }
 
   register.turnouts.flat_map(turnout => warnings_on(register, turnout))

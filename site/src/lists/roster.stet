@@ -142,11 +142,7 @@ pub fn Roster.parts(self) -> List<Part> {
     result.count(it => it == part) == Int(any singer in @singers { singer.part == part })
   }
 
-  prove every part: Part { Part.all.count(it => it == part) == 1 } by { cases part }
-  prove every part: Part {
-    Part.all.count(it => it == part and @singers.any(singer => singer.part == it))
-      == Int(any singer in @singers { singer.part == part })
-  }
+  prove every part: Part { Part.all.count(it => it == part) == 1 }
 
   Part.all.filter(part => @singers.any(singer => singer.part == part))
 }

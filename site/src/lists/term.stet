@@ -104,12 +104,7 @@ fn all_listed(lines: [Line]) -> Term {
   claim is_distinct(result.rehearsals)
 
   var term = Term {}
-  for at, line in lines {
-    invariant is_distinct(term.rehearsals)
-    invariant every day: Date {
-      has_day(term.rehearsals, day) == any done in lines[..at] { done.lists(day) }
-    }
-
+  for line in lines {
     quoted = "“{line.text.trim()}”"
     entry = line.entry else {
       term.problems.push("{quoted} was left out, since it has no date that can be read.")

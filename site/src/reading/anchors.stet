@@ -60,7 +60,9 @@ fn Context.near(self, after: Date?) -> Date {
 }
 
 pub fn Context.days_in(self, period: Period) -> List<Date> {
-  claim every day: Date { result.has(day) == (@days.has(day) and period.first <= day <= period.last) }
+  claim every day: Date {
+    result.has(day) == (@days.has(day) and period.first <= day <= period.last)
+  }
 
   @days.filter(day => period.has(day))
 }

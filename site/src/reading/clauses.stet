@@ -39,6 +39,7 @@ pub fn split_clauses(pieces: [Piece]) -> List<Clause> {
   }
 
   for at, run in runs {
+    // These hold of the runs so far, as the claims do of them all.
     invariant every clause in clauses { is_made_of(clause, pieces) }
     invariant are_among(links, pieces)
     invariant every done in runs[..at] { keeps_what_matters(clauses, done) }
@@ -56,7 +57,7 @@ pub fn split_clauses(pieces: [Piece]) -> List<Clause> {
   clauses
 }
 
-// Returns none of them if the words are only small talk.
+// Words that are only small talk make no clause.
 fn clauses_in(words: [Piece], sentence: Int, links: [Role]) -> List<Clause> {
   claim every clause in result {
     (clause.links == links or clause.links.is_empty())

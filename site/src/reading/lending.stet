@@ -15,8 +15,8 @@ spec fn says_all(clause: Clause) -> Bool {
   any piece in clause.pieces { piece.phrase?.breadth == some(:everything) }
 }
 
-// An answer never crosses a full stop, and "the rest" takes one from earlier dates only if "and" or
-// "or" joins it to them.
+// An answer never crosses a full stop, and "the rest" takes one from dates before it only if "and"
+// or "or" joins it to them.
 spec fn may_borrow(clauses: [Clause], at: Int, lender: Int, answer: Answer) -> Bool {
   0 <= at < clauses.size
     and 0 <= lender < clauses.size

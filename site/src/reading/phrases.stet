@@ -75,7 +75,9 @@ const everything = tokens.phrase_list(words_for_everything)
 
 // These phrases say nothing about the rehearsals that were over when the reply was sent.
 fn read_sweeping(edit cursor: Cursor, context: Context) -> Phrase? {
-  claim if result is some(phrase) { every day in phrase.days { context.days.has(day) and day >= context.sent } }
+  claim if result is some(phrase) {
+    every day in phrase.days { context.days.has(day) and day >= context.sent }
+  }
 
   days = context.days_to_come()
   follows_and = cursor.peek(-1) is "and" | "or"

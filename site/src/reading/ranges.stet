@@ -100,8 +100,15 @@ fn read_link(edit cursor: Cursor) -> Link? {
 fn between(start: Anchor, link: Link, end: Anchor, context: Context) -> Phrase {
   // A range has every rehearsal from its start until its end, and none outside those.
   claim every day in result.days { context.days.has(day) and start.period.first <= day }
-  claim every day in result.days { day < end.period.first or (link != :before and day <= end.period.last) }
-  claim every day in context.days { if start.period.first <= day < end.period.first and end.period.first <= end.period.last { result.days.has(day) } }
+  claim every day in result.days {
+    day < end.period.first or (link != :before and day <= end.period.last)
+  }
+
+  claim every day in context.days {
+    if start.period.first <= day < end.period.first and end.period.first <= end.period.last {
+      result.days.has(day)
+    }
+  }
 
   includes_end = link == :through or (link == :until and end.period.is_one_day())
   last = if includes_end { end.period.last } else { shift(end.period.first, -1) }

@@ -53,22 +53,7 @@ fn clauses_of(pieces: [Piece], text: Str, context: Context) -> List<Clause> {
     if speaks_of(result, day, context) { might_speak_of(pieces, day, context) }
   }
 
-  paired = pair_lists(pieces, text)
-  clauses = split_clauses(paired)
-  prove every day: Date {
-    if might_speak_of(paired, day, context) { might_speak_of(pieces, day, context) }
-  }
-
-  prove every clause in clauses {
-    every day: Date {
-      if clause.covers(day)
-          or ((clause.has(:only) or clause.links.has(:except)) and day >= context.sent) {
-        might_speak_of(paired, day, context)
-      }
-    }
-  }
-
-  mark_agreements(clauses)
+  mark_agreements(split_clauses(pair_lists(pieces, text)))
 }
 
 fn read_clauses(clauses: [Clause], context: Context, earlier: Map<Date, Answer>) -> Reading {

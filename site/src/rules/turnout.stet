@@ -112,12 +112,6 @@ proof fn parts_add_up(
 
   if size > 0 {
     parts_add_up(minimums, answer, parts, answers, size - 1)
-    prove every part: Part {
-      count_in(part, answer, parts, answers, size)
-        == count_in(part, answer, parts, answers, size - 1)
-          + Int(part == parts[size - 1] and answers[size - 1] == answer)
-    }
-
     prove minimums.sum(it => count_in(it.part, answer, parts, answers, size))
       == minimums.sum(it => count_in(it.part, answer, parts, answers, size - 1))
         + minimums.count(it => it.part == parts[size - 1] and answers[size - 1] == answer)
