@@ -8,6 +8,7 @@ import ./vocabulary { Role }
 pub fn mark_agreements(clauses: [Clause]) -> List<Clause> {
   claim result.size == clauses.size
   claim every at, clause in result { says_no_more(clause, clauses[at]) }
+  claim every at, clause in result { clause.is_agreement or keeps_its_words(clause, clauses[at]) }
 
   // An approval that picks out no dates is always an agreement, whatever else its clause has.
   claim every at, clause in clauses {
@@ -52,6 +53,14 @@ pub spec fn says_no_more(clause: Clause, original: Clause) -> Bool {
     and if clause.has(:only) { original.has(:only) }
 }
 
+// It has the same dates and the same words, though a word may have become unknown.
+spec fn keeps_its_words(clause: Clause, original: Clause) -> Bool {
+  clause.pieces.size == original.pieces.size and every at, piece in clause.pieces {
+    piece.phrase == original.pieces[at].phrase
+      and (piece.role == original.pieces[at].role or piece.role == :unknown)
+  }
+}
+
 // "All good for 9 Feb" and "the rest are all fine" answer for the dates that they name.
 fn approves_in_general(clause: Clause) -> Bool {
   phrases = clause.pieces.filter_map(piece => piece.phrase)
@@ -82,6 +91,7 @@ fn as_agreement(clause: Clause) -> Clause {
 
 fn as_ordinary(clause: Clause) -> Clause {
   claim result.is_agreement == clause.is_agreement and says_no_more(result, clause)
+  claim keeps_its_words(result, clause)
 
   var ordinary = clause, previous = Role.filler
   for edit piece in ordinary.pieces {

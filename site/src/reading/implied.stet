@@ -18,6 +18,11 @@ pub fn with_implied_dates(clauses: [Clause], context: Context) -> List<Clause> {
     if clause.has_dates() and not clause.links.has(:except) { identical(result[at], clause) }
   }
 
+  // No yes is implied that a clause didn't say, or said with an unknown word.
+  claim every at, clause in result {
+    if clause.has_no_doubt() { at < clauses.size and clauses[at].has_no_doubt() }
+  }
+
   rest = Phrase { days: context.days_to_come(), breadth: :rest }
   has_agreement = clauses.any(clause => clause.is_agreement or clause.has_approval())
   var completed = List<Clause>()

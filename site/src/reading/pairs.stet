@@ -12,6 +12,9 @@ pub fn pair_lists(pieces: [Piece], text: Str) -> List<Piece> {
   }
 
   claim dates_in(result) == dates_in(pieces)
+  claim every piece in pieces {
+    piece.role.is_link() or piece.role.is_cue() or result.has(piece)
+  }
 
   var pairing = Pairing { pieces, text }
   for run in find_runs(pieces, text) { pairing.read(run.items, is_led: run.is_led) }

@@ -34,7 +34,7 @@ pub fn read_reply(
   spec words = read_pieces(text, context, signature, is_follow_up: earlier.size > 0)
   spec verdicts = judge(with_implied_dates(clauses_of(words, text, context), context))
   claim every day, _ in result.marks { might_speak_of(words, day, context) }
-  claim follows_from(result, verdicts, earlier)
+  claim follows_from(result, verdicts, earlier) and heeds_doubts(result.marks, verdicts, context)
 
   pieces = read_pieces(text, context, signature, is_follow_up: earlier.size > 0)
   read_clauses(clauses_of(pieces, text, context), context, earlier)
@@ -59,7 +59,9 @@ fn clauses_of(pieces: [Piece], text: Str, context: Context) -> List<Clause> {
 fn read_clauses(clauses: [Clause], context: Context, earlier: Map<Date, Answer>) -> Reading {
   // So agreeing changes no date but those that the reply's other clauses speak of.
   claim every day, _ in result.marks { speaks_of(clauses, day, context) }
-  claim follows_from(result, judge(with_implied_dates(clauses, context)), earlier)
+
+  spec verdicts = judge(with_implied_dates(clauses, context))
+  claim follows_from(result, verdicts, earlier) and heeds_doubts(result.marks, verdicts, context)
 
   var reading = read_verdicts(judge(with_implied_dates(clauses, context)), context, earlier)
 
@@ -75,15 +77,11 @@ fn read_clauses(clauses: [Clause], context: Context, earlier: Map<Date, Answer>)
 }
 
 fn read_verdicts(verdicts: [Verdict], context: Context, earlier: Map<Date, Answer>) -> Reading {
-  claim follows_from(result, verdicts, earlier)
+  claim follows_from(result, verdicts, earlier) and heeds_doubts(result.marks, verdicts, context)
 
   named = named_in(verdicts)
   findings = findings_in(verdicts, named, earlier)
-  var doubts = List<Doubt>()
-  for at in 0..verdicts.size {
-    if doubt_about(verdicts, at, named, context) is some(doubt) { doubts.push(doubt) }
-  }
-
+  var doubts = doubts_in(verdicts, named, context)
   marks = combine(findings.map(it => it.statement), doubts.flat_map(doubt => doubt.days))
   for edit doubt in doubts { doubt.days.retain(day => marks.get(day) == some(:unknown)) }
   Reading { marks, findings, doubts }
@@ -111,6 +109,15 @@ spec fn follows_from(reading: Reading, verdicts: [Verdict], earlier: Map<Date, A
         }
       }
     }
+}
+
+// No date that a doubt might be about is a yes.
+spec fn heeds_doubts(marks: Map<Date, Answer>, verdicts: [Verdict], context: Context) -> Bool {
+  every at in 0..verdicts.size {
+    if doubt_about(verdicts, at, named_in(verdicts), context) is some(doubt) {
+      every day in doubt.days { marks.get(day) != some(:yes) }
+    }
+  }
 }
 
 // An agreement answers for no date. "The rest" leaves out any that the reply names, and a yes to
@@ -233,6 +240,19 @@ fn days_meant(dates: Phrase, named: [Phrase]) -> List<Date> {
 // One date that has no rehearsal doesn't spoil the others in its list.
 fn answer_to(verdict: Verdict, dates: Phrase) -> Answer {
   if dates.snag is none | some(:no_rehearsal(_)) { verdict.answer } else { :unknown }
+}
+
+fn doubts_in(verdicts: [Verdict], named: [Phrase], context: Context) -> List<Doubt> {
+  claim every at in 0..verdicts.size {
+    if doubt_about(verdicts, at, named, context) is some(doubt) { result.has(doubt) }
+  }
+
+  var doubts = List<Doubt>()
+  for at in 0..verdicts.size {
+    if doubt_about(verdicts, at, named, context) is some(doubt) { doubts.push(doubt) }
+  }
+
+  doubts
 }
 
 // The doubt's days start as all those that it might be about.
