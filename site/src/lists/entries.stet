@@ -165,6 +165,11 @@ fn weekly_entry(
     }
   }
 
+  if days.is_empty() { entry.doubts.push("it gives no rehearsals, so try writing its years.") }
+  if words_of(label).any(word => word is "other" | "alternate") {
+    entry.doubts.push("it was taken to mean every week.")
+  }
+
   if part_of_a_date(words_of(label)) is some(word) {
     entry.doubts.push("“{word}” changed nothing, since a date needs a day and a month.")
   }

@@ -184,3 +184,12 @@ test "a date that may have been ruled out doesn't become a rehearsal without a w
   line = each("Excluding 9 Mar", "Apart from 9 Mar", "Not 2 Mar (AGM) or 9 Mar")
   expect term_of(line).problems == ["Check “{line}”: 9 Mar was taken to be a rehearsal."]
 }
+
+test "a weekly line that loses its dates, or may gain some, is pointed out" {
+  (line, advice) = each(
+    ("Tuesdays, 8 Sep to 29 Jun", "it gives no rehearsals, so try writing its years."),
+    ("Every other Tuesday, 2 to 16 Mar", "it was taken to mean every week."),
+  )
+  term = read_term(line, :day_first, Date { year: 2026, month: 9, day: 2 })
+  expect term.problems == ["Check “{line}”: {advice}"]
+}
