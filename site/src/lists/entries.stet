@@ -165,7 +165,10 @@ fn weekly_entry(
     }
   }
 
-  if days.is_empty() { entry.doubts.push("it gives no rehearsals, so try writing its years.") }
+  if days.is_empty() {
+    entry.doubts.push("it gives no rehearsals, so try writing its years.")
+  }
+
   if words_of(label).any(word => word is "other" | "alternate") {
     entry.doubts.push("it was taken to mean every week.")
   }
