@@ -196,3 +196,9 @@ test "a date that's named beside an approval is still read" {
 test "an approval doesn't answer for unknown dates, and the page asks about them" {
   expect bob.row(["Away 9 Feb", "Yes all good thanks"]) == "??? ?N? ???? !"
 }
+
+test "a stranger's yes isn't counted for the singer above it" {
+  heading = each("6 Jan, May:", "[06/01/2027, 19:42] Zed 👍:", "12 Jan, Zed -")
+  replies = "5 Jan, Amara: No to all\n{heading} I can do 9 Feb"
+  expect rows(Sources { ..example, replies })[0] == "NNNNNNNNNNNN amara"
+}
