@@ -59,3 +59,25 @@ test "nobody else's words are added to a singer's reply" {
 expect messages("June 5 Jan: Yes") == ["1|2027-01-05T00:00|Yes"]
 expect messages("all of them") == ["|undated|all of them"]
 expect messages("5 Jan 18:00 Ann: Yes\n5 Jan Ann: No")[1] == "0|2027-01-05T18:00|No"
+
+const strangers = ["Zed", "Zed O'Neil", "May Jones", "June Good", "Hope", "Jan Smit"]
+
+// These have a word that's an answer, so only a colon shows that they're names.
+const odd_strangers = ["May", "Can Yilmaz", "Zed Free", "Zed 👍"]
+
+test "a dated heading begins a message, whoever wrote it and on whatever day" {
+  (day, name) = (each(10..20), each(strangers.list() + odd_strangers))
+  heading = each(
+    "{day} Jan, {name}: ",
+    "{name} ({day} Jan): ",
+    "[{day}/01/2027, 09:00] {name}: ",
+    "{day}/01/27, 9:00 am - {name.lower_ascii()}: ",
+    "{day} Jan, {name} - ",
+    "{day} Jan, {name}\n",
+    "{day}/01/2027, 09:00 - {name} left\n",
+  )
+  if odd_strangers.has(name) and not heading.ends_with(": ") { return }
+  found = messages("5 Jan, Ann: No\n{heading}Yes")
+  expect (heading, found.map(it => it.replace("T09", "T00")))
+    == (heading, ["0|2027-01-05T00:00|No", "|2027-01-{day}T00:00|Yes"])
+}
