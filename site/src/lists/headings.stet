@@ -36,20 +36,33 @@ pub fn read_heading(line: Str, roster: Roster, context: Context) -> Heading? {
 // "Update:", "Not 9 Feb:" and "9 Feb Paris" go on with a reply. "Zed:" and "6 Jan, Zed" begin one.
 fn is_from_a_stranger(heading: Heading, line: Str, context: Context) -> Bool {
   name = heading.sender.text_in(line)
-  roles = read_pieces(name, context, []).map(piece => {
-    is_also_a_name = piece.span.text_in(name) is "Will" | "Hope" | "Miss" | "Good"
-    if is_also_a_name { Role.unknown } else { piece.role }
-  })
-
-  if roles.any(role => role.is_cue()) { return false }
-
+  roles = roles_in_name(name, context)
+  has_answer = roles.any(role => role.is_cue())
   has_colon = line[..heading.body_start].ends_with(":")
-  stamp = heading.stamp else return has_colon and roles.has(:unknown)
+  stamp = heading.stamp else return has_colon and roles.has(:unknown) and not has_answer
+
+  // In a chat export, this goes for any name at all, and for a notice such as "Zed left".
+  is_notice = stamp.date.year is not none and roles.has(:unknown)
+  if stamp.time is not none and (has_colon or is_notice) { return true }
+
+  words = tokenize(name).filter(token => token.is_word())
+  is_name = roles.has(:unknown) and not words.is_empty() and words.all(it => it.is_capitalized)
+  if has_colon { return is_name or not has_answer }
+
   is_rehearsal = stamp.date.nearest(context.middle()) is some(day) and context.days.has(day)
-  has_colon
-    or (roles.has(:unknown)
-      and not is_rehearsal
-      and tokenize(name).all(word => word.is_capitalized))
+  is_usual_form = line[..heading.sender.start].trim_end().ends_with(",")
+    and written_dates.month_number(name.lower_ascii()) is none
+  is_name and not has_answer and (is_usual_form or not is_rehearsal)
+}
+
+const words_that_are_names: [Str; 9] = [
+  "Will", "Hope", "Miss", "Good", "Jan", "April", "May", "June", "August",
+]
+
+fn roles_in_name(name: Str, context: Context) -> List<Role> {
+  read_pieces(name, context, []).map(piece => {
+    if words_that_are_names.has(piece.span.text_in(name)) { Role.unknown } else { piece.role }
+  })
 }
 
 // A heading can end at a comma, a dash or a tab as well as at a colon.
