@@ -202,3 +202,9 @@ test "a stranger's yes isn't counted for the singer above it" {
   replies = "5 Jan, Amara: No to all\n{heading} I can do 9 Feb"
   expect rows(Sources { ..example, replies })[0] == "NNNNNNNNNNNN amara"
 }
+
+test "an exception on a line of its own stays with its reply" {
+  line =
+    each("Except 9 Feb: away", "9 Feb rehearsal: no", "NB: can't do 9 Feb", "Exceptions: 9 Feb")
+  expect bob.row(["Yes to all\n{line}"]) == "YYY YNY YYYY"
+}
