@@ -81,3 +81,15 @@ test "a dated heading begins a message, whoever wrote it and on whatever day" {
   expect (heading, found.map(it => it.replace("T09", "T00")))
     == (heading, ["0|2027-01-05T00:00|No", "|2027-01-{day}T00:00|Yes"])
 }
+
+test "a line of rehearsal dates and known words never begins a message" {
+  lead = each("", "Except ", "Also ", "But ", "For ", "Concert ", "* ")
+  dates = each("9 Feb", "2, 9 Feb", "9 Feb, 23 Feb", "9/2 and 23/2", "9-23 Feb", "Feb 2 & 9")
+  body = "Yes\n{lead}{dates}{each("", " (Tue)", " rehearsal", " too")}: no"
+  expect messages("5 Jan, Ann: {body}") == ["0|2027-01-05T00:00|{body}"]
+}
+
+test "an email's other fields don't begin a message" {
+  field = each("To", "Cc", "Bcc", "Reply-To", "Subject", "Importance", "Attachments")
+  expect messages("From: Ann\n{field}: Bob\nDate: 5 Jan\n\nYes") == ["0|2027-01-05T00:00|Yes"]
+}
