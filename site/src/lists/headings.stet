@@ -47,11 +47,16 @@ fn is_from_a_stranger(heading: Heading, line: Str, context: Context) -> Bool {
 
   words = tokenize(name).filter(token => token.is_word())
   is_name = roles.has(:unknown) and not words.is_empty() and words.all(it => it.is_capitalized)
-  if has_colon { return is_name or not has_answer }
-
   is_rehearsal = stamp.date.nearest(context.middle()) is some(day) and context.days.has(day)
   is_usual_form = line[..heading.sender.start].trim_end().ends_with(",")
-    and written_dates.month_number(name.lower_ascii()) is none
+    and tokenize(name)[0].is_capitalized
+    and read_pieces(name, context, []).any(piece => piece.role != :dates)
+  if has_colon {
+    // "Except 9 Feb:" and "2, 9 Feb:" have nobody's name in them, but "9 Feb, Me:" has.
+    is_known = not roles_in_name(line[..heading.body_start], context).has(:unknown)
+    return (is_name or not has_answer) and (is_usual_form or not (is_rehearsal and is_known))
+  }
+
   is_name and not has_answer and (is_usual_form or not is_rehearsal)
 }
 

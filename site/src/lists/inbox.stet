@@ -75,6 +75,10 @@ fn Inbox.heading_of(self, line: Str) -> Heading? {
   if is_signature { none } else { heading }
 }
 
+const email_fields: [Str; 9] = [
+  "date", "sent", "to", "cc", "bcc", "reply-to", "subject", "importance", "attachments",
+]
+
 // Returns false if the line isn't part of an email's header.
 fn Inbox.read_email_header(edit self, line: Str, start: Int) -> Bool {
   (field, some(value)) = line.cut(':') else return false
@@ -86,9 +90,7 @@ fn Inbox.read_email_header(edit self, line: Str, start: Int) -> Bool {
     return true
   }
 
-  if not @is_in_email_header or name is not "date" | "sent" | "to" | "cc" | "subject" {
-    return false
-  }
+  if not @is_in_email_header or not email_fields.has(name) { return false }
 
   last = @messages.size - 1
   if name is "date" | "sent" {

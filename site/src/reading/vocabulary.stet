@@ -75,7 +75,7 @@ table wording(role: Role) -> Str {
   :or_else              => "or"
   :except               => """
     except, except for, apart from, aside from, other than, bar, excluding, with the exception of,
-    instead of, rather than
+    instead of, rather than, exception, exceptions
     """
   :condition            => """
     if, unless, provided, providing, assuming, as long as, so long as, depending, depends,
@@ -100,7 +100,7 @@ table wording(role: Role) -> Str {
     just to confirm, so far, we're all, that's all, you all, if that's ok, hope that's ok,
     hope you're well, hope all is well, no worries, see you soon, see you then, see you there,
     looking forward to it, thanks for organising, thanks for organizing, sorry for the delay,
-    sorry for the late reply, can't wait
+    sorry for the late reply, can't wait, nb, note
     """
   :greeting             => """
     hi, hello, hey, dear, morning, good morning, thanks, thank you, many thanks, cheers, sorry,
