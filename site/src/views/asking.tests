@@ -82,3 +82,25 @@ test "dates that an approval leaves unknown are asked about, and can be settled 
   expect tab.texts(css(".coming b")).join("") == "111101111111"
   expect tab.count(css(".prompt")) == 0
 }
+
+test "a confirmation that's quoted under a reply isn't the secretary's own answer" {
+  tab = open_tab("/")
+  pasted = """
+    3 Jan, Hilary: Yes to all
+
+    From: Hilary Stone
+    Sent: 6 January 2027 10:00
+    To: Kit Brennan
+
+    Hi Kit,
+
+    Here's what I have for you. Please tell me if any of it
+    is wrong.
+
+    Not coming: 2, 9, 23 Feb
+    """
+  tab.type("Pasted replies", pasted)
+  expect tab.texts(css(".coming b")).join("") == "111111111111"
+  expect tab.texts(css(".prompt p"))
+    == ["This is one of your own confirmations, so it isn’t anyone’s answer."]
+}
