@@ -1,5 +1,6 @@
 import ./choir
 import ./choir { Members }
+import ./sources { Sources }
 
 // Reads "2, 9 Feb; 9 Mar" as someone would.
 fn dates_in(list: Str) -> List<Text> {
@@ -37,5 +38,20 @@ test "a draft gives each date once, with the answer that its singer gave" (membe
     expect choir.days.filter_map(day => read.get(day)) == member.answers()
     expect draft.starts_with("Hi {choir.names[at].cut(' ').0},\n")
     expect draft.contains("I don’t have your dates") == member.said.all(it => it is none)
+  }
+}
+
+test "no draft is read as its sender's own reply" (members: Members) {
+  register = choir.register_of(members)
+  for at in 0..members.size {
+    draft = draft_for(register, at, "Meg").replace("\n", each("\n", "\r\n"))
+    pasted = Register(Sources {
+      roster: "Meg Hall, Alto",
+      rehearsals: choir.days.join("\n"),
+      replies: "From: Meg Hall\nSent: 2 Dec\n\n{draft}",
+      listed_on: Date { year: 2026, month: 12, day: 1 },
+    })
+
+    expect (pasted.replies.size, pasted.set_aside.size) == (0, 1)
   }
 }
