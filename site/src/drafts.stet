@@ -1,5 +1,6 @@
 // The message that's drafted for each singer, which reads their answers back to them.
 import time { Date }
+import ./lists/quoted { question_opening, read_back_opening, reminder_opening }
 import ./reading/calendar { date_list }
 import ./register { Register }
 import ./rules/answers { Answer, answer_for }
@@ -16,17 +17,15 @@ pub fn draft_for(register: Register, singer: Int, signature: Str) -> Text {
 
   known = read_back(register, singer)
   if not known.is_empty() {
-    paragraphs.push("Here’s what I have for you. Please tell me if any of it is wrong.")
+    paragraphs.push(read_back_opening)
     paragraphs.push(known.join("\n"))
   }
 
   open = days_answered(register, singer, :unknown)
   if not open.is_empty() {
-    if not register.has_heard_from(singer) {
-      paragraphs.push("I don’t have your dates for this term yet.")
-    }
+    if not register.has_heard_from(singer) { paragraphs.push(reminder_opening) }
 
-    paragraphs.push("Could you let me know about {date_list(open, between_months: "; ")}?")
+    paragraphs.push("{question_opening} {date_list(open, between_months: "; ")}?")
   }
 
   paragraphs.push(

@@ -9,7 +9,7 @@ import ./rules/turnout { Minimum, Turnout, has_each_part_once, is_turnout, turno
 import ./sources { Sources }
 
 // `replies` are in the order they were sent, and each has its update at the same position.
-// `set_aside` has the messages that have no date or no certain sender, and so count for nothing.
+// `set_aside` has the quoted drafts, and the messages with no date or no certain sender.
 pub type Register {
   pub readonly roster: Roster,
   pub readonly term: Term,

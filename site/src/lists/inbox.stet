@@ -4,17 +4,26 @@ import ../reading/anchors { Context }
 import ../reading/calendar
 import ../reading/tokens { Cursor, Span, tokenize }
 import ./headings { Heading, Stamp, read_heading, read_stamp }
+import ./quoted { is_a_draft }
 import ./roster { Roster }
 
 // `start` and the spans are places in the pasted text. `singers` has everyone on the roster whom
 // the sender could be. Any text before the first heading is a message with an empty sender.
-pub data Message { start: Int, sender: Span, singers: List<Int>, sent: Moment?, body: Span }
+pub data Message {
+  start: Int,
+  sender: Span,
+  singers: List<Int>,
+  sent: Moment?,
+  body: Span,
+  is_draft: Bool = false,
+}
 
 // A message is set aside unless it has a date, and there's just one singer whom it could be from.
+// So is a draft, whose dates aren't its sender's.
 pub fn Message.counts(self) -> Bool {
-  claim result == (@singers.size == 1 and @sent is not none)
+  claim result == (@singers.size == 1 and @sent is not none and not @is_draft)
 
-  @singers is [_] and @sent is not none
+  @singers is [_] and @sent is not none and not @is_draft
 }
 
 pub fn read_inbox(text: Str, roster: Roster, context: Context) -> List<Message> {
@@ -24,7 +33,7 @@ pub fn read_inbox(text: Str, roster: Roster, context: Context) -> List<Message> 
     start += line.size
   }
 
-  inbox.messages
+  inbox.messages.map(it => Message { ..it, is_draft: is_a_draft(it.body.text_in(text)) })
 }
 
 pub fn by_date(messages: [Message]) -> List<Message> {

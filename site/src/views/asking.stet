@@ -48,7 +48,9 @@ pub view SetAside(message: Message) {
       <Decision class="ghost end" label="Remove it" on.choose={desk.remove(message)}/>
     </header>
     <p class="quotation">{message.body.text_in(desk.sources.replies).trim()}</p>
-    if name.is_empty() {
+    if message.is_draft {
+      <Prompt text="This is one of your own confirmations, so it isn’t anyone’s answer."></Prompt>
+    } else if name.is_empty() {
       <Prompt text="Begin this with a date and a name, as in “5 Jan, Ann:”."></Prompt>
     } else if message.singers.size != 1 {
       <AskWho message={message} name={name}/>
