@@ -58,3 +58,15 @@ test "a cell's tooltip quotes the reply that decided it" {
   expect tab.attribute(css("tr:nth-child(13) > :nth-child(6) .answer"), "data-tip")
     == "28 Jan: “Change of plan: I'm away from the 9th until Easter.”"
 }
+
+test "a reply that's pasted straight after a correction counts for its own sender" {
+  tab = open_tab("/")
+  tab.click("Attendance")
+  tab.click("Jonah Reyes")
+  tab.click("Yes for 9 Mar")
+  tab.click("Save")
+  tab.click("Replies 2 to check")
+  tab.paste("Pasted replies", "1 Feb, Esme: No to all")
+  tab.click("Attendance")
+  expect jonah(tab) == "YYYYNNNYNNYY"
+}
