@@ -1,4 +1,5 @@
 import ./example { example }
+import ./questions { questions_about }
 import ./register { Register }
 import ./sources { Sources }
 
@@ -26,4 +27,16 @@ test "a note sets just the answers that it was given" (choices: [Answer?; 6]) {
     expect after.answers_of(other)
       == if other == singer { expected } else { before.answers_of(other) }
   }
+}
+
+test "a note neither swallows nor hides what's pasted after it" (answer: Answer) {
+  day = Date { year: 2027, month: 1, day: 12 }
+  before = each("", "3 Jan, Beth: No to all", "3 Jan, Beth: No to all\n\n")
+  noted = with_note(before, "Kit Brennan", day, [(day, answer)])
+  (next, sender, questions) =
+    each(("", "Kit", 0), ("13 Jan, Owen: Not 9 Feb", "Owen", 0), ("9 Feb is blorp", "Kit", 1))
+  register = Register(Sources { ..example, replies: noted + next })
+  last = register.replies.size - 1
+  expect register.roster.singers[register.replies[last].singer].name.cut(' ').0 == sender
+  expect questions_about(register, last, []).size == questions
 }
