@@ -25,5 +25,6 @@ pub fn with_note(replies: Str, name: Str, dated: Date, marks: [(Date, Answer)]) 
     if not days.is_empty() { note += " {answer.label} for {months.join(", ")}." }
   }
 
-  if replies.is_blank() { note } else { "{replies.trim_end()}\n\n{note}" }
+  // Whatever is pasted next has to begin on a line of its own.
+  if replies.is_blank() { "{note}\n" } else { "{replies.trim_end()}\n\n{note}\n" }
 }

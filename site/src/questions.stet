@@ -22,11 +22,17 @@ pub fn fingerprint(register: Register, reply: Reply) -> Text {
 // A question is over once later replies have answered for all of its dates.
 pub fn questions_about(register: Register, at: Int, dismissed: [Text]) -> List<Question> {
   reply = register.replies[at]
-  if reply.text.starts_with(edits.note_prefix) or dismissed.has(fingerprint(register, reply)) {
-    return []
+  if dismissed.has(fingerprint(register, reply)) { return [] }
+
+  // She isn't asked about her own note, which is one line long.
+  note_size = if reply.text.starts_with(edits.note_prefix) {
+    reply.text.cut('\n').0.size
+  } else {
+    0
   }
 
   reply.reading.doubts.filter_map(doubt => {
+    if doubt.span.start < note_size { return none }
     affected = days_in_question(doubt, reply, register.term.days())
     days = affected.filter(day => (last_word(register.updates, reply.singer, day) else at) <= at)
     if days.is_empty() and not affected.is_empty() { return none }
