@@ -208,3 +208,11 @@ test "an exception on a line of its own stays with its reply" {
     each("Except 9 Feb: away", "9 Feb rehearsal: no", "NB: can't do 9 Feb", "Exceptions: 9 Feb")
   expect bob.row(["Yes to all\n{line}"]) == "YYY YNY YYYY"
 }
+
+test "a condition on one date doesn't cancel the others" {
+  expect bob.row(["Yes to all", "I can do 9 Feb only if I get a sitter"]) == "YYY YMY YYYY !"
+}
+
+test "an only that may be about one month is asked about, and leaves the others" {
+  expect bob.row(["Yes to all", "I can only do the first two in March"]) == "YYY YYY YYNN !"
+}
