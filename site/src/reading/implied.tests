@@ -50,3 +50,18 @@ test "words for many dates say nothing about the rehearsals that are over" {
   row = bob.row(["Yes to all", "Thanks", "Thanks", late], rehearsals: "17, 24, 31 Jan, 16 Feb 2027")
   expect row.starts_with("YNN ")
 }
+
+test "only changes no other month unless it plainly speaks for the term" {
+  (before, dates, after) = each(
+    ("", "2 March", " if I find a sitter"),
+    ("", "2 and 9 March", ", unless the trip is off"),
+    ("", "9 March", "?"),
+    ("", "the last one in March", ""),
+    ("", "the first two after 1 March", ""),
+    ("In March, ", "9 March", ""),
+    ("March: ", "2 and 16 March", ""),
+  )
+  reply = before + each("I can only do {dates}", "I can do {dates} only") + after
+  row = bob.row(["Yes to Jan. Maybe 2 Feb. No to 9 Feb.", reply])
+  expect (reply, row[..7], row.ends_with("!")) == (reply, "YYY MN?", true)
+}
