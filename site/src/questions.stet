@@ -42,7 +42,9 @@ pub fn questions_about(register: Register, at: Int, dismissed: [Text]) -> List<Q
 
 fn days_in_question(doubt: Doubt, reply: Reply, rehearsals: [Date]) -> List<Date> {
   if doubt.trouble is :open_end(day) { return [day] }
-  if doubt.trouble == :still_unknown or not reply.reading.findings.is_empty() { return doubt.days }
+  if doubt.trouble is :still_unknown | :only or not reply.reading.findings.is_empty() {
+    return doubt.days
+  }
 
   // A reply such as "Count me in!" is likely to be about the dates that aren't answered yet.
   rehearsals.filter(day => day >= time.date(reply.sent) and not reply.earlier.has(day))
@@ -58,6 +60,7 @@ fn explain(doubt: Doubt, reply: Reply) -> Text {
       "{words} could affect any date, so no yes here is counted yet."
     :loose_end | :aside => "{words} names no date, so it changed nothing."
     :still_unknown => "{words} leaves the answers as they were, and some are still unknown."
+    :only => "{words} may or may not rule out the other dates, so they were left as they were."
   }
 }
 

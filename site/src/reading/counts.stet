@@ -35,14 +35,15 @@ pub fn read_counted(edit cursor: Cursor, context: Context) -> Phrase? {
   stands_alone = says_the and pick is :first(_) | :last(_) | :nth(-2) and cursor.peek(-1) != "1st"
   if is_one_word and not has_noun and not stands_alone { return none }
 
-  period =
-    cursor.attempt(next => read_setting(edit next, context)) else usual_setting(pick, context)
+  setting = cursor.attempt(next => read_setting(edit next, context))
+  period = setting else usual_setting(pick, context)
   days = context.days_in(period).filter(day => weekday is none or weekday == day.weekday())
   chosen = if in_weeks { pick_weeks(days, period, pick) } else { pick_from(days, pick) }
   Phrase {
     days: chosen,
     breadth: :listed,
     snag: if chosen.is_empty() { :no_such_date } else { none },
+    setting: setting.map(part => context.days_in(part)),
   }
 }
 

@@ -4,6 +4,7 @@ import ./anchors { Context }
 import ./clauses { Clause }
 import ./phrases { Phrase }
 import ./pieces { Piece }
+import ./tokens { Span }
 
 pub fn with_implied_dates(clauses: [Clause], context: Context) -> List<Clause> {
   claim every clause in result {
@@ -40,7 +41,7 @@ pub fn with_implied_dates(clauses: [Clause], context: Context) -> List<Clause> {
     }
   }
 
-  completed + clauses.filter_map(clause => ruled_out_by_only(clause, rest))
+  completed + clauses.filter_map(clause => ruled_out_by_only(clause, clauses, rest))
 }
 
 // A reply speaks of the dates that it has a phrase for, outside its agreements. With "only" it also
@@ -62,10 +63,32 @@ fn is_rule_without_dates(clauses: [Clause], at: Int) -> Bool {
 }
 
 // "I can only do the 9th" says no to the rest.
-fn ruled_out_by_only(clause: Clause, rest: Phrase) -> Clause? {
+fn ruled_out_by_only(clause: Clause, clauses: [Clause], rest: Phrase) -> Clause? {
+  only = try only_in(clause)
+  days = rest.days.filter(day => only_reaches(day, clause, clauses))
+  if days.is_empty() { return none }
+  refusal = Piece { role: :no, span: only, phrase: Phrase { ..rest, days } }
+  Clause { pieces: [refusal], sentence: clause.sentence, links: [:full_stop] }
+}
+
+// Finds the "only" in a yes.
+pub fn only_in(clause: Clause) -> Span? {
   if clause.is_agreement { return none }
   only = try clause.pieces.first_where(piece => piece.role == :only)
   if clause.stance() != some(:yes) or (try clause.dates()).snag is not none { return none }
-  refusal = Piece { role: :no, span: only.span, phrase: rest }
-  Clause { pieces: [refusal], sentence: clause.sentence, links: [:full_stop] }
+  only.span
+}
+
+// Whether a clause's "only" is sure to be about this day. "Only if I find a sitter" may be about no
+// other date, and "only the first two in March" or "in March, only the 9th" about none in April.
+pub fn only_reaches(day: Date, clause: Clause, clauses: [Clause]) -> Bool {
+  sentence = clauses.filter(other => other.sentence == clause.sentence)
+  if sentence.any(it => it.endings.has(:condition) or it.endings.has(:question_mark)) {
+    return false
+  }
+
+  dates = clause.dates() else return false
+  titles = sentence.filter(other => other.is_bare()).filter_map(other => other.dates()?.days)
+  wider = titles.filter(days => days.size > dates.days.size and dates.days.any(it => days.has(it)))
+  dates.setting?.has(day) != some(false) and wider.all(days => days.has(day))
 }

@@ -6,7 +6,7 @@ import ./agreement { mark_agreements }
 import ./anchors { Context, Snag }
 import ./calendar { days_apart }
 import ./clauses { Clause, split_clauses }
-import ./implied { speaks_of, with_implied_dates }
+import ./implied { only_in, only_reaches, speaks_of, with_implied_dates }
 import ./pairs { pair_lists }
 import ./phrases { Phrase }
 import ./pieces { Piece, read_pieces }
@@ -17,7 +17,7 @@ import ./verdicts { Verdict, judge }
 // `phrases` are where a statement's dates are written.
 pub data Finding { statement: Statement, phrases: List<Span> }
 
-pub type Trouble = wording | snag(Snag) | open_end(Date) | loose_end | aside | still_unknown
+pub type Trouble = wording | snag(Snag) | open_end(Date) | loose_end | aside | still_unknown | only
 
 // `days` are the rehearsals that the doubt leaves unknown.
 pub data Doubt { trouble: Trouble, span: Span, days: List<Date> }
@@ -73,7 +73,15 @@ fn read_clauses(clauses: [Clause], context: Context, earlier: Map<Date, Answer>)
     reading.doubts.push(Doubt { trouble: :still_unknown, span: agreement.span(), days: open })
   }
 
+  unmarked = context.days_to_come().filter(day => not reading.marks.has(day))
+  reading.doubts.append(clauses.filter_map(clause => doubt_about_only(clause, clauses, unmarked)))
   reading
+}
+
+fn doubt_about_only(clause: Clause, clauses: [Clause], unmarked: [Date]) -> Doubt? {
+  span = try only_in(clause)
+  days = unmarked.filter(day => not only_reaches(day, clause, clauses))
+  if days.is_empty() { none } else { Doubt { trouble: :only, span, days } }
 }
 
 fn read_verdicts(verdicts: [Verdict], context: Context, earlier: Map<Date, Answer>) -> Reading {
