@@ -216,3 +216,7 @@ test "a condition on one date doesn't cancel the others" {
 test "an only that may be about one month is asked about, and leaves the others" {
   expect bob.row(["Yes to all", "I can only do the first two in March"]) == "YYY YYY YYNN !"
 }
+
+test "an absence that follows a yes begins after it" {
+  expect bob.row(["I can do the first two, then I'm away until March"]) == "YYN NNN ????"
+}
