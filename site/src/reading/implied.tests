@@ -65,3 +65,16 @@ test "only changes no other month unless it plainly speaks for the term" {
   row = bob.row(["Yes to Jan. Maybe 2 Feb. No to 9 Feb.", reply])
   expect (reply, row[..7], row.ends_with("!")) == (reply, "YYY MN?", true)
 }
+
+test "a range after then covers just the dates that follow what came before" {
+  (turn, end) = (each(0..4), each(5..7))
+  ((first, own), (second, later)) =
+    each((("I can do", "Y"), ("away", "N")), (("Away", "N"), ("fine", "Y")))
+  is_range = each(false, true)
+  link = each(", then ", " and then ", ". Then ", ", but after that ")
+  reply =
+    "{first} {if is_range { "until " } else { "" }}{days[turn]}{link}{second} until {days[end]}"
+  earlier = if is_range { own } else { "?" }
+  expected = (earlier.repeat(turn) + own + later.repeat(end - turn)).pad_end(10, '?')
+  expect (reply, bob.row([reply]).replace(" ", "").trim_suffix("!")) == (reply, expected)
+}
