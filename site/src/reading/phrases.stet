@@ -18,6 +18,7 @@ pub type Breadth = listed | stretch | everything | rest
 // the last day of a phrase such as "until the 9th", which may or may not be meant to include it.
 // `is_choice` marks a list with "or" in it, and `is_afterwards` a phrase such as "after that".
 // `is_otherwise` marks one such as "otherwise", which means the rest without naming them.
+// `has_no_start` marks a range such as "until March".
 // `setting` has the rehearsals that a phrase such as "the first two in March" picks from.
 pub data Phrase {
   days: List<Date>,
@@ -27,6 +28,7 @@ pub data Phrase {
   is_choice: Bool = false,
   is_afterwards: Bool = false,
   is_otherwise: Bool = false,
+  has_no_start: Bool = false,
   setting: List<Date>? = none,
 }
 

@@ -39,8 +39,12 @@ pub fn read_pieces(
       continue
     }
 
-    piece = cursor.attempt(next => read_within_stretch(edit next, pieces, context))
+    var piece = cursor.attempt(next => read_within_stretch(edit next, pieces, context))
       else read_piece(edit cursor, context)
+    if edit piece.phrase is some(range) and range.has_no_start {
+      start_after_then(edit range, pieces, text)
+    }
+
     pieces.push(if is_signature { Piece { role: :glue, span: piece.span } } else { piece })
   }
 
@@ -59,6 +63,20 @@ fn read_within_stretch(edit cursor: Cursor, before: [Piece], context: Context) -
   phrase = try read_phrase(edit cursor, Context { ..context, days: (try before[at].phrase).days })
   if phrase.breadth != :listed or phrase.snag is not none or phrase.days.is_empty() { return none }
   Piece { role: :dates, span: cursor.span_since(start), phrase }
+}
+
+// In "I can do 12 Jan, then away until March", the absence begins after 12 Jan.
+fn start_after_then(edit range: Phrase, before: [Piece], text: Str) {
+  at = before.find_last_where(piece => piece.role == :dates and not piece.is_sweeping()) else return
+  says_then = before[at..].any(piece => {
+    piece.span.text_in(text).equals_no_case_ascii("then")
+      or piece.phrase?.is_afterwards == some(true)
+  })
+
+  if not says_then { return }
+  last = before[at].phrase?.days.max()
+  later = range.days.filter(day => last is some(named) and day > named)
+  if later.is_empty() { range.snag = :vague } else { range.days = later }
 }
 
 // The sender's name ends the reply or a line of it, and isn't a date even if she's called April.

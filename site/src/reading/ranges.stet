@@ -18,7 +18,7 @@ pub fn read_range(edit cursor: Cursor, context: Context) -> Phrase? {
   if cursor.peek() is "to" | "-" | "," | "and" | "back" { return none }
   (link, end) = try read_end(edit cursor, context, context.sent)
   range = between(Anchor { period: one_day(context.sent) }, link, end, context)
-  Phrase { ..range, open_end: open_end(link, end) }
+  Phrase { ..range, open_end: open_end(link, end), has_no_start: true }
 }
 
 // Two dates can share a month, as in "9-23 Feb".
