@@ -220,3 +220,8 @@ test "an only that may be about one month is asked about, and leaves the others"
 test "an absence that follows a yes begins after it" {
   expect bob.row(["I can do the first two, then I'm away until March"]) == "YYN NNN ????"
 }
+
+test "the one after half term is one rehearsal" {
+  expect bob.row(["I can do the one after half term"]) == "??? ??Y ????"
+  expect bob.row(["All except the rehearsal before 2 March"]) == "YYY YYN YYYY"
+}
