@@ -78,3 +78,21 @@ test "a range after then covers just the dates that follow what came before" {
   expected = (earlier.repeat(turn) + own + later.repeat(end - turn)).pad_end(10, '?')
   expect (reply, bob.row([reply]).replace(" ", "").trim_suffix("!")) == (reply, expected)
 }
+
+test "a yes to a number of rehearsals is for just that many, or none if it doesn't say which" {
+  (words, count) = each(
+    ("the one", 1),
+    ("the rehearsal", 1),
+    ("the Tuesday", 1),
+    ("the two", 2),
+    ("the 3 rehearsals", 3),
+    ("one", 0),
+    ("a rehearsal", 0),
+    ("two", 0),
+  )
+  (at, is_after) = (each(3..7), each(false, true))
+  reply = "I can do {words} {if is_after { "after" } else { "before" }} {days[at]}"
+  letters = "?".repeat(if is_after { at + 1 } else { at - count }) + "Y".repeat(count)
+  expected = letters.pad_end(10, '?') + if count == 0 { "!" } else { "" }
+  expect (reply, bob.row([reply]).replace(" ", "")) == (reply, expected)
+}
