@@ -25,7 +25,8 @@ pub fn small_number(word: Str) -> Int? {
 pub fn read_counted(edit cursor: Cursor, context: Context) -> Phrase? {
   says_the = cursor.skip(["the very", "the"])
   start = cursor.at
-  pick = try read_pick(edit cursor)
+  neighbors = if says_the { cursor.attempt(read_neighbors) } else { none }
+  pick = neighbors else try read_pick(edit cursor)
   is_one_word = cursor.at == start + 1
 
   // "Next week" and "last week" are reckoned from the reply's date, but "the last week" isn't.
@@ -36,6 +37,7 @@ pub fn read_counted(edit cursor: Cursor, context: Context) -> Phrase? {
   if is_one_word and not has_noun and not stands_alone { return none }
 
   setting = cursor.attempt(next => read_setting(edit next, context))
+  if neighbors is not none and setting is none { return none }
   period = setting else usual_setting(pick, context)
   days = context.days_in(period).filter(day => weekday is none or weekday == day.weekday())
   chosen = if in_weeks { pick_weeks(days, period, pick) } else { pick_from(days, pick) }
@@ -61,6 +63,20 @@ fn read_pick(edit cursor: Cursor) -> Pick? {
     :nth(try cursor.next_as(written_dates.day_number))
   } else {
     none
+  }
+}
+
+// "The one after Easter" is the first after it, and "the two rehearsals before" are the last two.
+// This steps over the number, if there is one.
+fn read_neighbors(edit cursor: Cursor) -> Pick? {
+  count = cursor.next_as(small_number)
+  noun = cursor.peek()
+  has_noun = nouns.has(noun) or written_dates.weekday_number(noun.trim_suffix("s")) is not none
+  if count is none and (not has_noun or noun.ends_with("s")) { return none }
+  match cursor.peek(Int(has_noun)) {
+    "after" => :first(count else 1)
+    "before" => :last(count else 1)
+    else => none
   }
 }
 

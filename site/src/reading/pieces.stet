@@ -118,6 +118,8 @@ fn role_in_place(usual: Role, cursor: Cursor) -> Role {
     return :unknown
   }
 
+  if is_any_one(cursor) { return :vague }
+
   // "I can't do all of them" doesn't say which.
   var ahead = Cursor { tokens: cursor.tokens, at: cursor.at }
   ahead.skip(["do", "make", "manage", "attend", "come to", "be at"])
@@ -126,6 +128,14 @@ fn role_in_place(usual: Role, cursor: Cursor) -> Role {
   } else {
     usual
   }
+}
+
+// "One in March" and "a rehearsal in March" don't say which. The cursor is past the "one" or "a".
+fn is_any_one(cursor: Cursor) -> Bool {
+  has_noun = cursor.peek() is "rehearsal" | "date"
+  (cursor.peek(-1) == "one" or (cursor.peek(-1) == "a" and has_noun))
+    and cursor.peek(-2) is not "the" | "only" | "that"
+    and cursor.peek(Int(has_noun)) is "in" | "of" | "during" | "before" | "after"
 }
 
 // Steps over the last word of "Hi all" or "Thanks Margaret".
