@@ -225,3 +225,8 @@ test "the one after half term is one rehearsal" {
   expect bob.row(["I can do the one after half term"]) == "??? ??Y ????"
   expect bob.row(["All except the rehearsal before 2 March"]) == "YYY YYN YYYY"
 }
+
+test "an apology for last Tuesday is about the one that's over" {
+  reply = each("Sorry I missed last Tuesday", "Sorry I missed the last rehearsal")
+  expect bob.row(["Yes to all", "Thanks", reply]) == "NYY YYY YYYY"
+}
