@@ -128,3 +128,18 @@ test "an exception to a stretch of the term is counted within it" {
 
 expect marks("All except Feb. 9 and Mar. 2") == "YYY YNY NYYY YYY"
 expect marks("Not Feb. 9 March is fine") == "... NNN .Y.. ..."
+
+test "what's said in the past tense marks no rehearsal that's still to come" {
+  dates = each("last Tuesday", "the last one", "last rehearsal", "the last two", "the last 3 weeks")
+  text = each(
+    "Sorry I missed {dates}",
+    "I wasn't at {dates}",
+    "I was ill for {dates}",
+    "I didn't make {dates}",
+    "Loved {dates}",
+    "{dates} was fun",
+  )
+  expect (text, marks(text, sent: "2027-01-10")[..16]) == (text, "... ... .... ...")
+  expect (text, marks(text, sent: "2027-01-28")[4..16]) == (text, "... .... ...")
+  expect marks("{text}. I'll miss the last two", sent: "2027-01-28")[13..16] == ".NN"
+}
