@@ -38,13 +38,14 @@ pub fn read_counted(edit cursor: Cursor, context: Context) -> Phrase? {
 
   setting = cursor.attempt(next => read_setting(edit next, context))
   if neighbors is not none and setting is none { return none }
-  period = setting else usual_setting(pick, context)
+  is_past = setting is none and pick is :last(_) and is_in_past_tense(cursor, start)
+  period = setting else usual_setting(pick, context, is_past)
   days = context.days_in(period).filter(day => weekday is none or weekday == day.weekday())
   chosen = if in_weeks { pick_weeks(days, period, pick) } else { pick_from(days, pick) }
   Phrase {
     days: chosen,
     breadth: :listed,
-    snag: if chosen.is_empty() { :no_such_date } else { none },
+    snag: if chosen.is_empty() and not is_past { :no_such_date } else { none },
     setting: setting.map(part => context.days_in(part)),
   }
 }
@@ -97,8 +98,19 @@ fn read_setting(edit cursor: Cursor, context: Context) -> Period? {
   }
 }
 
-fn usual_setting(pick: Pick, context: Context) -> Period {
+// In "sorry I missed the last one" and "last Tuesday was fun", the last is the latest. The cursor
+// is just past the phrase, whose "last" is at `start`.
+fn is_in_past_tense(cursor: Cursor, start: Int) -> Bool {
+  verb = cursor.tokens[..start].last_where(
+    it => it.word is not "the" | "at" | "for" | "to" | "there" | "come" | "make" | "away" | "ill"
+  )
+  cursor.peek() is "was" | "were"
+    or verb?.word is some("missed" | "was" | "wasn't" | "were" | "didn't" | "enjoyed" | "loved")
+}
+
+fn usual_setting(pick: Pick, context: Context, is_past: Bool) -> Period {
   whole = context.whole_term()
+  if is_past { return Period { ..whole, last: shift(context.sent, -1) } }
   if pick is :next(_) { Period { ..whole, first: shift(context.sent, 1) } } else { whole }
 }
 
