@@ -230,3 +230,9 @@ test "an apology for last Tuesday is about the one that's over" {
   reply = each("Sorry I missed last Tuesday", "Sorry I missed the last rehearsal")
   expect bob.row(["Yes to all", "Thanks", reply]) == "NYY YYY YYYY"
 }
+
+test "a yes to Tuesdays is for the Tuesdays" {
+  list = "{bob.weekly}\nSat 13 Mar Workshop"
+  expect bob.row(["I can only do Tuesdays"], rehearsals: list) == "YYY YYY YYNYY"
+  expect bob.row(["I can do Tuesdays in March"], rehearsals: list) == "??? ??? YY?YY"
+}
