@@ -96,3 +96,26 @@ test "a yes to a number of rehearsals is for just that many, or none if it doesn
   expected = letters.pad_end(10, '?') + if count == 0 { "!" } else { "" }
   expect (reply, bob.row([reply]).replace(" ", "")) == (reply, expected)
 }
+
+test "a weekday's answer goes to that weekday, and the rest's to the others" {
+  // Each month has a Tuesday, a Thursday and a Saturday.
+  list = "2, 4, 6 Feb 2027\n2, 4, 6 Mar"
+  (words, places) = each(
+    ("Tuesdays", "#.."),
+    ("every Thursday", ".#."),
+    ("all Saturdays", "..#"),
+    ("Tuesdays and Saturdays", "#.#"),
+  )
+  (wording, february, march) = each(
+    ("I can do DAYS", "Y?", "Y?"),
+    ("I can only do DAYS", "YN", "YN"),
+    ("DAYS are fine, but I can't do the rest", "YN", "YN"),
+    ("Yes to DAYS, maybe the rest", "YM", "YM"),
+    ("I can do DAYS in March", "??", "Y?"),
+    ("I can do DAYS until March", "Y?", "??"),
+    ("Away DAYS in March, otherwise fine", "YY", "NY"),
+  )
+  reply = wording.replace("DAYS", words)
+  months = [february, march].map(it => places.replace("#", it[..1]).replace(".", it[1..]))
+  expect (reply, bob.row([reply], rehearsals: list)) == (reply, months.join(" "))
+}
