@@ -244,13 +244,15 @@ pub fn Clause.dates(self) -> Phrase? {
     every day in dates.days { @covers(day) }
   }
 
-  // No date that it names is lost, and it's only about the rest if one of its phrases is.
+  // No date that it names is lost, except that "Tuesdays in March" has just the Tuesdays.
   claim every piece in @pieces {
     if piece.phrase is some(phrase) and not phrase.is_sweeping() {
-      result is some(dates) and every day in phrase.days { dates.days.has(day) }
+      result is some(dates)
+        and every day in phrase.days { dates.days.has(day) == @allows_weekday(day) }
     }
   }
 
+  // It's only about the rest if one of its phrases is.
   claim (result?.breadth == some(:rest))
     == any piece in @pieces { piece.phrase?.breadth == some(:rest) }
 
@@ -261,16 +263,32 @@ pub fn Clause.dates(self) -> Phrase? {
 
   widest = try phrases.max_by(phrase => Int(phrase.breadth))
   particular = phrases.filter(phrase => not phrase.is_sweeping())
-  first = particular.first() else return widest
+  first = particular.first() else return Phrase {
+    ..widest,
+    days: widest.days.filter(day => @allows_weekday(day)),
+    weekdays: @weekdays(),
+  }
 
   is_tangled = particular.size > 1 and particular.any(phrase => phrase.breadth == :stretch)
   snag: Snag? = if is_tangled { :vague } else { particular.filter_map(it => it.snag).first() }
   Phrase {
     ..first,
-    days: days_of(particular),
+    days: days_of(particular).filter(day => @allows_weekday(day)),
     breadth: if widest.breadth == :rest { :rest } else { first.breadth },
     snag,
+    setting: if @weekdays().is_empty() { first.setting } else { first.days },
   }
+}
+
+// The weekdays that narrow its other dates. A date that's listed by itself needs no narrowing.
+fn Clause.weekdays(self) -> List<Int> {
+  if @pieces.any(piece => piece.phrase?.breadth == some(:listed)) { return [] }
+  @pieces.flat_map(piece => piece.phrase?.weekdays else [])
+}
+
+pub fn Clause.allows_weekday(self, day: Date) -> Bool {
+  weekdays = @weekdays()
+  weekdays.is_empty() or weekdays.has(day.weekday())
 }
 
 fn days_of(phrases: [Phrase]) -> List<Date> {

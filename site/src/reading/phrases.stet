@@ -19,6 +19,7 @@ pub type Breadth = listed | stretch | everything | rest
 // `is_choice` marks a list with "or" in it, and `is_afterwards` a phrase such as "after that".
 // `is_otherwise` marks one such as "otherwise", which means the rest without naming them.
 // `has_no_start` marks a range such as "until March".
+// `weekdays` are those of a phrase such as "Tuesdays and Thursdays".
 // `setting` has the rehearsals that a phrase such as "the first two in March" picks from.
 pub data Phrase {
   days: List<Date>,
@@ -29,10 +30,16 @@ pub data Phrase {
   is_afterwards: Bool = false,
   is_otherwise: Bool = false,
   has_no_start: Bool = false,
+  weekdays: List<Int> = [],
   setting: List<Date>? = none,
 }
 
 pub fn Phrase.is_sweeping(self) -> Bool { @breadth is :everything | :rest }
+
+// Whether "the rest" leaves its dates out.
+pub fn Phrase.names_dates(self) -> Bool {
+  not @is_sweeping() or (@breadth == :everything and not @weekdays.is_empty())
+}
 
 type Form = sweeping | date_list | counted | single | range
 
@@ -104,17 +111,26 @@ fn read_sweeping(edit cursor: Cursor, context: Context) -> Phrase? {
     return Phrase { days, breadth: :everything }
   }
 
-  if cursor.attempt(read_every_weekday) is some(weekday) {
-    return Phrase { days: days.filter(day => day.weekday() == weekday), breadth: :everything }
+  if cursor.attempt(read_every_weekday) is some(weekdays) {
+    chosen = days.filter(day => weekdays.has(day.weekday()))
+    return Phrase { days: chosen, breadth: :everything, weekdays }
   }
 
   if cursor.skip_any(everything) { Phrase { days, breadth: :everything } } else { none }
 }
 
-fn read_every_weekday(edit cursor: Cursor) -> Int? {
+fn read_every_weekday(edit cursor: Cursor) -> List<Int>? {
   if not cursor.skip(["every"]) and not cursor.peek().ends_with("days") { return none }
-  cursor.next_as(word => written_dates.weekday_number(word.trim_suffix("s")))
+  var weekdays: List<Int> = [try cursor.next_as(plural_weekday)]
+  while cursor.peek() is "and" | "&" and cursor.peek(1).ends_with("days") {
+    weekdays.push(plural_weekday(cursor.peek(1)) else break)
+    cursor.at += 2
+  }
+
+  weekdays
 }
+
+fn plural_weekday(word: Str) -> Int? { written_dates.weekday_number(word.trim_suffix("s")) }
 
 fn read_date_list(edit cursor: Cursor, context: Context) -> Phrase? {
   start = cursor.at

@@ -154,14 +154,14 @@ spec fn is_left(day: Date, rest: Phrase, named: [Phrase]) -> Bool {
 
 fn named_in(verdicts: [Verdict]) -> List<Phrase> {
   claim every phrase in result {
-    not phrase.is_sweeping() and any verdict in verdicts { verdict.clause.dates() == phrase }
+    phrase.names_dates() and any verdict in verdicts { verdict.clause.dates() == phrase }
   }
 
   claim every verdict in verdicts {
-    if verdict.clause.dates() is some(dates) and not dates.is_sweeping() { result.has(dates) }
+    if verdict.clause.dates() is some(dates) and dates.names_dates() { result.has(dates) }
   }
 
-  verdicts.filter_map(it => it.clause.dates()).filter(dates => not dates.is_sweeping())
+  verdicts.filter_map(it => it.clause.dates()).filter(dates => dates.names_dates())
 }
 
 spec fn is_clearly(verdict: Verdict, answer: Answer) -> Bool {
