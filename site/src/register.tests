@@ -236,3 +236,8 @@ test "a yes to Tuesdays is for the Tuesdays" {
   expect bob.row(["I can only do Tuesdays"], rehearsals: list) == "YYY YYY YYNYY"
   expect bob.row(["I can do Tuesdays in March"], rehearsals: list) == "??? ??? YY?YY"
 }
+
+test "a reason with all in it doesn't answer for the term" {
+  expect bob.row(["Yes to all", "Can't do 9 Feb, all ill"]) == "YYY YNY YYYY"
+  expect bob.row(["Yes to all", "Can't do 9 Feb, away all week"]) == "YYY YNY YYYY !"
+}
