@@ -143,3 +143,17 @@ test "what's said in the past tense marks no rehearsal that's still to come" {
   expect (text, marks(text, sent: "2027-01-28")[4..16]) == (text, "... .... ...")
   expect marks("{text}. I'll miss the last two", sent: "2027-01-28")[13..16] == ".NN"
 }
+
+test "the reason for one date's no marks no other date" {
+  time = each("day", "evening", "night", "week", "weekend", "month")
+  reason = each(
+    "away all {time}",
+    "I'm busy all that {time}",
+    "working for the rest of the {time}",
+    "all away",
+    "all sick",
+    "can't do anything about it",
+  )
+  text = "Can't do 9 Feb{each(", ", " - ", ". ", "\n", " because ")}{reason}"
+  expect (text, marks(text).trim_suffix(" !")) == (text, "... .N. .... ...")
+}
