@@ -61,7 +61,10 @@ pub fn read_phrase(edit cursor: Cursor, context: Context) -> Phrase? {
 
 fn read_form(edit cursor: Cursor, context: Context, form: Form) -> Phrase? {
   match form {
-    :sweeping => read_sweeping(edit cursor, context)
+    :sweeping => {
+      phrase = try read_sweeping(edit cursor, context)
+      if is_about_something_else(cursor) { none } else { phrase }
+    }
     :counted => counts.read_counted(edit cursor, context)
     :date_list => read_date_list(edit cursor, context)
     :single => phrase_for(try read_anchor(edit cursor, context), context)
@@ -117,6 +120,17 @@ fn read_sweeping(edit cursor: Cursor, context: Context) -> Phrase? {
   }
 
   if cursor.skip_any(everything) { Phrase { days, breadth: :everything } } else { none }
+}
+
+// As in "all week", "all ill", "anything about it" and "the rest of the day". The cursor is past
+// the word that would mean many dates.
+fn is_about_something_else(cursor: Cursor) -> Bool {
+  if cursor.peek(-1) is not "all" | "anything" | "rest" | "remainder" { return false }
+  if cursor.peek() is "about" | "ill" | "sick" | "unwell" { return true }
+  if cursor.peek(-1) == "all" and cursor.peek() is "away" | "abroad" { return true }
+  is_part_of = cursor.peek() == "of" and cursor.peek(1) is "the" | "that"
+  noun = cursor.peek(if is_part_of { 2 } else { Int(cursor.peek() == "that") })
+  noun is "day" | "evening" | "night" | "week" | "weekend" | "month"
 }
 
 fn read_every_weekday(edit cursor: Cursor) -> List<Int>? {
