@@ -241,3 +241,11 @@ test "a reason with all in it doesn't answer for the term" {
   expect bob.row(["Yes to all", "Can't do 9 Feb, all ill"]) == "YYY YNY YYYY"
   expect bob.row(["Yes to all", "Can't do 9 Feb, away all week"]) == "YYY YNY YYYY !"
 }
+
+test "saying when you'll be back takes back no earlier no" {
+  expect bob.row(["All except 16 March", "Away in Feb, see you in March"]) == "YYY NNN YYNY"
+}
+
+test "the weeks before a singer is back aren't a yes" {
+  expect bob.row(["I can do 12 Jan, back on 23 Feb"]) == "??? ??? ???? !"
+}
