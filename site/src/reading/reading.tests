@@ -157,3 +157,18 @@ test "the reason for one date's no marks no other date" {
   text = "Can't do 9 Feb{each(", ", " - ", ". ", "\n", " because ")}{reason}"
   expect (text, marks(text).trim_suffix(" !")) == (text, "... .N. .... ...")
 }
+
+test "a parting word is a yes to no date that it doesn't name" {
+  when = each("in March", "after half term", "after 9 Feb", "in April")
+  text = each(
+    "Away 19 Jan, see you {when}",
+    "Away 19 Jan. See you all {when}!",
+    "I can do 19 Jan, and I'll see you again {when}",
+    "I can do 19 Jan, back {when}",
+    "Yes to 19 Jan and back {when}",
+  )
+  expect (text, marks(text)[2..].has('Y')) == (text, false)
+}
+
+expect marks("See you next week") == "Y.. ... .... ..."
+expect marks("I won't see you in March") == "... ... NNNN ..."
