@@ -18,7 +18,8 @@ pub type Breadth = listed | stretch | everything | rest
 // the last day of a phrase such as "until the 9th", which may or may not be meant to include it.
 // `is_choice` marks a list with "or" in it, and `is_afterwards` a phrase such as "after that".
 // `is_otherwise` marks one such as "otherwise", which means the rest without naming them.
-// `has_no_start` marks a range such as "until March".
+// `has_no_start` marks a range such as "until March", and `is_absence` one such as "9 Feb, back on
+// the 23rd", which can't be what a yes is for.
 // `weekdays` are those of a phrase such as "Tuesdays and Thursdays".
 // `setting` has the rehearsals that a phrase such as "the first two in March" picks from.
 pub data Phrase {
@@ -30,11 +31,14 @@ pub data Phrase {
   is_afterwards: Bool = false,
   is_otherwise: Bool = false,
   has_no_start: Bool = false,
+  is_absence: Bool = false,
   weekdays: List<Int> = [],
   setting: List<Date>? = none,
 }
 
 pub fn Phrase.is_sweeping(self) -> Bool { @breadth is :everything | :rest }
+
+pub fn Phrase.can_take_a_yes(self) -> Bool { not @is_choice and not @is_absence }
 
 // Whether "the rest" leaves its dates out.
 pub fn Phrase.names_dates(self) -> Bool {
@@ -68,7 +72,11 @@ fn read_form(edit cursor: Cursor, context: Context, form: Form) -> Phrase? {
     :counted => counts.read_counted(edit cursor, context)
     :date_list => read_date_list(edit cursor, context)
     :single => phrase_for(try read_anchor(edit cursor, context), context)
-    :range => ranges.read_range(edit cursor, context)
+    :range => {
+      start = cursor.at
+      range = try ranges.read_range(edit cursor, context)
+      Phrase { ..range, is_absence: cursor.tokens[start..cursor.at].any(it => it.word == "back") }
+    }
   }
 }
 

@@ -103,9 +103,24 @@ fn read_piece(edit cursor: Cursor, context: Context) -> Piece {
 
   if cursor.at == start { cursor.at += 1 }
   if role == :greeting { skip_addressee(edit cursor, context) }
+  if role == :yes and cursor.attempt(next => skip_farewell(edit next, start, context)) is not none {
+    return Piece { role: :anticipation, span: cursor.span_since(start) }
+  }
+
   if role == :anticipation { _ = read_phrase(edit cursor, context) }
 
   Piece { role: role_in_place(role, cursor), span: cursor.span_since(start) }
+}
+
+// Steps over the dates in "see you in March", which promises no particular one. The cursor is past
+// the wording, which begins at `start`.
+fn skip_farewell(edit cursor: Cursor, start: Int, context: Context) -> Phrase? {
+  is_denied = cursor.tokens.get(start - 1)?.word is some("won't" | "wont" | "not" | "can't")
+  if cursor.tokens[start].word != "see" or is_denied { return none }
+  cursor.skip(["again"])
+  cursor.skip(["in"])
+  dates = try read_phrase(edit cursor, context)
+  if dates.breadth == :stretch and dates.days.size > 1 { dates } else { none }
 }
 
 // A few words take their meaning from their neighbors. The cursor is just past the word.

@@ -62,7 +62,7 @@ pub spec fn are_about(verdicts: [Verdict], clauses: [Clause]) -> Bool {
 
 spec fn is_firm(clause: Clause, answer: Answer, clauses: [Clause]) -> Bool {
   match answer {
-    :yes => clause.dates()?.is_choice != some(true) and has_no_strings(clauses)
+    :yes => clause.dates()?.can_take_a_yes() != some(false) and has_no_strings(clauses)
     :no => not clause.links.has(:condition) and clause.dates()?.breadth != some(:rest)
     else => not clause.links.has(:condition)
   }
@@ -242,8 +242,8 @@ fn tempered(verdict: Verdict, clauses: [Clause]) -> Answer {
   if verdict.answer != :yes { return verdict.answer }
 
   sentence = clauses.filter(other => other.sentence == clause.sentence)
-  is_choice =
-    (clause.links + clause.endings).has(:or_else) or clause.dates()?.is_choice == some(true)
+  if clause.dates()?.can_take_a_yes() == some(false) { return :unknown }
+  is_choice = (clause.links + clause.endings).has(:or_else)
   if is_choice or sentence.any(other => other.endings.has(:question_mark)) { return :unknown }
   is_cut_short = clauses[clauses.size - 1].endings.any(link => link is :except | :condition)
   if is_cut_short { return :unknown }
