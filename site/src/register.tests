@@ -249,3 +249,8 @@ test "saying when you'll be back takes back no earlier no" {
 test "the weeks before a singer is back aren't a yes" {
   expect bob.row(["I can do 12 Jan, back on 23 Feb"]) == "??? ??? ???? !"
 }
+
+test "a cross or a strange refusal isn't passed over" {
+  expect bob.row(["12/1 ✓, 19/1 X, 26/1 ✓"]) == "Y?Y ??? ???? !"
+  expect bob.row(["Sorry Couldn't come on 9 Feb"]) == "??? ??? ???? !"
+}
