@@ -117,3 +117,18 @@ test "mending a list keeps every word, in its order" (picks: List<u8>) {
   words = pair_lists(pieces, text).filter(piece => not piece.role.is_link())
   expect words.map(it => it.span) == pieces.filter(it => not it.role.is_link()).map(it => it.span)
 }
+
+test "a date that's marked with an x is never a yes" (ticks: [Bool; 4], dates_first: Bool) {
+  var words = List<Text>()
+  for at, is_ticked in ticks {
+    (date, mark) = ("{days[at].0}/{days[at].1}", "{if is_ticked { "✓" } else { "x" }}")
+    words.extend(if dates_first { [date, mark] } else { [mark, date] })
+  }
+
+  reply = laid_out(words, each(" ", " - "), each(" ", ", ", "\n"))
+  row = bob.row([reply]).replace(" ", "")
+  for at, is_ticked in ticks {
+    expect (reply, row[at] == 'Y' and not is_ticked) == (reply, false)
+    expect row[at] == 'Y' or row.ends_with("!")
+  }
+}

@@ -172,3 +172,11 @@ test "a parting word is a yes to no date that it doesn't name" {
 
 expect marks("See you next week") == "Y.. ... .... ..."
 expect marks("I won't see you in March") == "... ... NNNN ..."
+
+test "a greeting doesn't hide the word that turns a yes into something else" {
+  word = each("Couldn't", "Cannnot", "Shan't", "Unabel", "NTO")
+  text = "{each("Sorry", "Hi", "Thanks")} {word} {each("come", "be there", "available")} on 9 Feb"
+  expect (text, marks(text)) == (text, "... .?. .... ... !")
+}
+
+expect marks("Hi Margaret can do 9 Feb x") == "... .Y. .... ..."
