@@ -109,7 +109,7 @@ fn read_piece(edit cursor: Cursor, context: Context) -> Piece {
 
   if role == :anticipation { _ = read_phrase(edit cursor, context) }
 
-  Piece { role: role_in_place(role, cursor), span: cursor.span_since(start) }
+  Piece { role: role_in_place(role, cursor, context), span: cursor.span_since(start) }
 }
 
 // Steps over the dates in "see you in March", which promises no particular one. The cursor is past
@@ -124,7 +124,7 @@ fn skip_farewell(edit cursor: Cursor, start: Int, context: Context) -> Phrase? {
 }
 
 // A few words take their meaning from their neighbors. The cursor is just past the word.
-fn role_in_place(usual: Role, cursor: Cursor) -> Role {
+fn role_in_place(usual: Role, cursor: Cursor, context: Context) -> Role {
   // "Back after Easter" is a promise, but "back on the 9th" may be the day of a flight.
   if cursor.peek(-1) == "back" and cursor.peek() is "from" | "after" { return :yes }
 
@@ -135,6 +135,13 @@ fn role_in_place(usual: Role, cursor: Cursor) -> Role {
 
   if is_any_one(cursor) { return :vague }
 
+  // An "x" that more dates follow isn't a kiss. It may be a cross, or a tick. One that's set
+  // apart at the head of a list leaves it unclear which date each of the other marks is for.
+  if cursor.peek(-1) == "x" and are_dates_next(cursor, context) {
+    heads_list = cursor.peek(-2) is "" | "\n" | "." and cursor.peek() is "-" | ":" | ","
+    return if heads_list { :vague } else { :unknown }
+  }
+
   // "I can't do all of them" doesn't say which.
   var ahead = Cursor { tokens: cursor.tokens, at: cursor.at }
   ahead.skip(["do", "make", "manage", "attend", "come to", "be at"])
@@ -143,6 +150,12 @@ fn role_in_place(usual: Role, cursor: Cursor) -> Role {
   } else {
     usual
   }
+}
+
+fn are_dates_next(cursor: Cursor, context: Context) -> Bool {
+  var ahead = Cursor { tokens: cursor.tokens, at: cursor.at }
+  while ahead.peek() is "," | ":" | "-" | ")" | "\n" { ahead.at += 1 }
+  read_phrase(edit ahead, context) is not none
 }
 
 // "One in March" and "a rehearsal in March" don't say which. The cursor is past the "one" or "a".
@@ -159,5 +172,15 @@ fn skip_addressee(edit cursor: Cursor, context: Context) {
   is_known = read_phrase(edit ahead, context) is not none or read_wording(edit ahead) is not none
   if ahead.at > cursor.at + 1 { return }
   if cursor.skip(["all", "to all", "everyone", "everybody"]) { return }
-  if not is_known and (cursor.tokens.get(cursor.at)?.is_capitalized else false) { cursor.at += 1 }
+
+  // In "Sorry Couldn't come", the word that stands before the verb is no name.
+  is_name = (cursor.tokens.get(cursor.at)?.is_capitalized else false)
+    and not cursor.peek().ends_with("n't")
+    and not words_for_coming.has(cursor.peek(1))
+  if is_name and not is_known { cursor.at += 1 }
 }
+
+const words_for_coming: [Str; 11] = [
+  "come", "coming", "attend", "attending", "be", "able", "available", "free", "do", "make",
+  "manage",
+]
