@@ -254,3 +254,8 @@ test "a cross or a strange refusal isn't passed over" {
   expect bob.row(["12/1 ✓, 19/1 X, 26/1 ✓"]) == "Y?Y ??? ???? !"
   expect bob.row(["Sorry Couldn't come on 9 Feb"]) == "??? ??? ???? !"
 }
+
+test "a misspelled range isn't a yes for the dates inside it" {
+  expect bob.row(["Away 2 Feb untill 2 March, otherwise fine"]) == "YYY ??? ?YYY !"
+  expect bob.row(["Away from 9 Feb for 10 days"]) == "??? ??? ???? !"
+}
