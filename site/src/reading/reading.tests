@@ -180,3 +180,10 @@ test "a greeting doesn't hide the word that turns a yes into something else" {
 }
 
 expect marks("Hi Margaret can do 9 Feb x") == "... .Y. .... ..."
+
+test "an unknown word between two dates leaves all from one to the other unknown" {
+  (first, last) = (each("1 Feb", "2 Feb"), each("2 March", "5 March"))
+  word = each("untill", "→", "returning", "back", "here", "blorp the")
+  text = "{each("Away", "Can't do", "Away in Spain")} {first} {word} {last}, otherwise fine"
+  expect (text, marks(text)[4..9], marks(text).ends_with("!")) == (text, "??? ?", true)
+}
