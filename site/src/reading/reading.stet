@@ -4,13 +4,14 @@ import ../rules/answers { Answer }
 import ../rules/statements { Statement, combine }
 import ./agreement { mark_agreements }
 import ./anchors { Context, Snag }
-import ./calendar { days_apart }
+import ./calendar { Period, days_apart }
 import ./clauses { Clause, split_clauses }
 import ./implied { only_in, only_reaches, speaks_of, with_implied_dates }
 import ./pairs { pair_lists }
 import ./phrases { Phrase }
 import ./pieces { Piece, read_pieces }
 import ./remarks { weigh_remark }
+import ./stance { has_unknown_between_dates }
 import ./tokens { Span }
 import ./verdicts { Verdict, judge }
 
@@ -276,6 +277,11 @@ fn doubt_about(verdicts: [Verdict], at: Int, named: [Phrase], context: Context) 
   }
 
   if verdict.clause.has(:vague) { return Doubt { trouble: :wording, span, days: context.days } }
+  if has_unknown_between_dates(verdict.clause.pieces.map(it => it.role))
+      and not dates.is_sweeping() {
+    return Doubt { trouble: :wording, span, days: days_spanned(dates, context) }
+  }
+
   if dates.snag is some(snag) {
     return Doubt {
       trouble: :snag(snag),
@@ -294,6 +300,13 @@ fn doubt_about(verdicts: [Verdict], at: Int, named: [Phrase], context: Context) 
   } else {
     none
   }
+}
+
+// In "away 1 Feb untill 2 March", the unknown word may make a range of the two dates.
+fn days_spanned(dates: Phrase, context: Context) -> List<Date> {
+  first = dates.days.min() else return context.days
+  last = dates.days.max() else return context.days
+  if dates.snag is none { context.days_in(Period { first, last }) } else { context.days }
 }
 
 fn might_mean(dates: Phrase, snag: Snag, day: Date) -> Bool {

@@ -33,9 +33,17 @@ pub fn stance(roles: [Role]) -> Answer? {
 }
 
 // Once a singer has said "away" or "can't do the 9th", the words that follow say where or why.
+// But a word between two dates, as in "away 9 Feb returning 23 Feb", may be about the second.
 fn only_the_reason_is_unknown(roles: [Role]) -> Bool {
+  if has_unknown_between_dates(roles) { return false }
   known = roles[..roles.find(:unknown) else roles.size]
   known.has(:absent) or (known.find(:negation) is some(at) and known[at..].has(:dates))
+}
+
+pub fn has_unknown_between_dates(roles: [Role]) -> Bool {
+  first = roles.find(:dates) else return false
+  last = roles.find_last_where(role => role == :dates) else return false
+  roles[first..last].has(:unknown)
 }
 
 // "Not free on the 9th" is plain. "Not away on the 9th" and "can't do 9th 16th is fine" aren't.
