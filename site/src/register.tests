@@ -259,3 +259,8 @@ test "a misspelled range isn't a yes for the dates inside it" {
   expect bob.row(["Away 2 Feb untill 2 March, otherwise fine"]) == "YYY ??? ?YYY !"
   expect bob.row(["Away from 9 Feb for 10 days"]) == "??? ??? ???? !"
 }
+
+test "an absence in part of a month is asked about where it isn't clear" {
+  expect bob.row(["All except the start of Feb"]) == "YYY ??Y YYYY !"
+  expect bob.row(["All except the third Tuesday in Feb"]) == "YYY YY? YYYY !"
+}
