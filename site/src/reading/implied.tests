@@ -119,3 +119,24 @@ test "a weekday's answer goes to that weekday, and the rest's to the others" {
   months = [february, march].map(it => places.replace("#", it[..1]).replace(".", it[1..]))
   expect (reply, bob.row([reply], rehearsals: list)) == (reply, months.join(" "))
 }
+
+test "nobody is coming in a part of a month that they ruled out, whichever weeks are listed" (
+  is_listed: [Bool; 5],
+) {
+  listed = [2, 9, 16, 23, 30].filter(day => is_listed[day / 7])
+  if listed.is_empty() { return }
+  (part, first, last) = each(
+    ("the start of", 1, 7),
+    ("the end of", 25, 31),
+    ("the first Tuesday in", 1, 7),
+    ("the third Tuesday of", 15, 21),
+    ("the second week of", 8, 14),
+    ("the last two Tuesdays in", 18, 31),
+  )
+  rehearsals = "{listed.map(day => "{day}").join(", ")} Mar 2027"
+  row = bob.row(["All except {part} March"], rehearsals: rehearsals)
+  for at, day in listed {
+    expected: u8 = if first <= day <= last { 'N' } else { 'Y' }
+    expect row[at] == expected or (row[at] == '?' and row.ends_with("!"))
+  }
+}
