@@ -95,7 +95,16 @@ pub fn worst(snags: [Snag]) -> Snag? {
 
 // `is_date` says that it's written as a particular day, and so ought to be a rehearsal's.
 // `is_end` says that it's "the end of" something, so a range that runs until then includes it.
-pub data Anchor { period: Period, is_date: Bool = false, is_end: Bool = false, snag: Snag? = none }
+// The start or end of something is one day in a range, but by itself it's some of `roughly`.
+pub data Anchor {
+  period: Period,
+  is_date: Bool = false,
+  is_end: Bool = false,
+  roughly: Period? = none,
+  snag: Snag? = none,
+}
+
+const days_at_an_edge = 10
 
 // `after` is the start of the range that this anchor ends, if it ends one.
 pub fn read_anchor(edit cursor: Cursor, context: Context, after: Date? = none) -> Anchor? {
@@ -103,12 +112,16 @@ pub fn read_anchor(edit cursor: Cursor, context: Context, after: Date? = none) -
     next.skip(["the"])
     if next.skip(["end of"]) {
       whole = try read_plain_anchor(edit next, context, after)
-      return Anchor { period: one_day(whole.period.last), is_end: true, snag: whole.snag }
+      (first, last) = (whole.period.first, whole.period.last)
+      roughly = Period { first: max(first, shift(last, 1 - days_at_an_edge)), last }
+      return Anchor { period: one_day(last), is_end: true, roughly, snag: whole.snag }
     }
 
     if next.skip(["start of", "beginning of"]) {
       whole = try read_plain_anchor(edit next, context, after)
-      return Anchor { period: one_day(whole.period.first), snag: whole.snag }
+      (first, last) = (whole.period.first, whole.period.last)
+      roughly = Period { first, last: min(last, shift(first, days_at_an_edge - 1)) }
+      return Anchor { period: one_day(first), roughly, snag: whole.snag }
     }
 
     if next.skip(["week of", "week beginning", "week commencing", "w / c"]) {

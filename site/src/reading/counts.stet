@@ -1,7 +1,7 @@
 // Reads a phrase that counts rehearsals, such as "the last two" or "the first one in March".
 import time { Date }
 import ./anchors { Context, read_anchor }
-import ./calendar { Period, shift }
+import ./calendar { Period, month_of, shift }
 import ./phrases { Phrase }
 import ./tokens { Cursor }
 import ./written_dates
@@ -42,6 +42,16 @@ pub fn read_counted(edit cursor: Cursor, context: Context) -> Phrase? {
   period = setting else usual_setting(pick, context, is_past)
   days = context.days_in(period).filter(day => weekday is none or weekday == day.weekday())
   chosen = if in_weeks { pick_weeks(days, period, pick) } else { pick_from(days, pick) }
+
+  // February's third Tuesday isn't its third rehearsal, if half term has taken one away.
+  if (in_weeks or weekday is not none) and period == month_of(period.first) {
+    by_calendar = days.filter(day => is_picked_in_month(day, pick))
+    if by_calendar != chosen {
+      either = days.filter(day => chosen.has(day) or by_calendar.has(day))
+      return Phrase { days: either, breadth: :listed, snag: :vague }
+    }
+  }
+
   Phrase {
     days: chosen,
     breadth: :listed,
@@ -124,6 +134,12 @@ fn pick_from(days: [Date], pick: Pick) -> List<Date> {
       days.filter(day => day == days.get(index))
     }
   }
+}
+
+fn is_picked_in_month(day: Date, pick: Pick) -> Bool {
+  month = month_of(day)
+  pick_from(month.first.through(month.last).filter(it => it.weekday() == day.weekday()), pick)
+    .has(day)
 }
 
 // A week with no rehearsal in it still counts as one of "the next three weeks".

@@ -202,6 +202,15 @@ fn place_rehearsal(date: WrittenDate, span: Span, context: Context, previous: Da
 }
 
 fn phrase_for(anchor: Anchor, context: Context) -> Phrase {
+  if anchor.roughly is some(period) {
+    days = context.days_in(period)
+    return Phrase {
+      days,
+      breadth: :stretch,
+      snag: if days.is_empty() { anchor.snag } else { :vague },
+    }
+  }
+
   breadth: Breadth = if anchor.period.is_one_day() { :listed } else { :stretch }
   days: List<Date> = match anchor.snag {
     some(:which_month(_, choices)) => context.days.filter(day => choices.has(day))
