@@ -264,3 +264,8 @@ test "an absence in part of a month is asked about where it isn't clear" {
   expect bob.row(["All except the start of Feb"]) == "YYY ??Y YYYY !"
   expect bob.row(["All except the third Tuesday in Feb"]) == "YYY YY? YYYY !"
 }
+
+test "the 9th after a date in March isn't taken for February's" {
+  replies = ["Yes to all", "I can do 2 March but not the 9th"]
+  expect bob.row(replies) == "YYY Y?Y Y?YY !"
+}
