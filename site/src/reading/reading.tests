@@ -187,3 +187,11 @@ test "an unknown word between two dates leaves all from one to the other unknown
   text = "{each("Away", "Can't do", "Away in Spain")} {first} {word} {last}, otherwise fine"
   expect (text, marks(text)[4..9], marks(text).ends_with("!")) == (text, "??? ?", true)
 }
+
+test "a day with no month gets no answer outside the month that was just named" {
+  opening =
+    each("Yes to 16 March. ", "I can do 16 March but ", "March: ", "16/3 yes\n", "In March, ")
+  text = "{opening}{each("can't do", "maybe", "I can do")} the {each("2nd", "9th", "23rd")}"
+  february = marks(text, sent: "2027-01-25")[4..7]
+  expect (text, february.replace("?", ".")) == (text, "...")
+}
