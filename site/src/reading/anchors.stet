@@ -8,8 +8,15 @@ import ./tokens { Cursor, Span }
 import ./written_dates
 import ./written_dates { DateOrder, WrittenDate }
 
-// What a date phrase is read against. `sent` is the date of the reply that it's in.
-pub data Context { days: List<Date>, landmarks: List<Landmark>, sent: Date, order: DateOrder }
+// What a date phrase is read against. `sent` is the date of the reply that it's in, and
+// `last_named` is the latest rehearsal in the phrase before it.
+pub data Context {
+  days: List<Date>,
+  landmarks: List<Landmark>,
+  sent: Date,
+  order: DateOrder,
+  last_named: Date? = none,
+}
 
 pub fn Context.new(term: Term, sent: Date, order: DateOrder) -> Context {
   claim result.days == term.rehearsals.map(it => it.day) and result.order == order

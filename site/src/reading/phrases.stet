@@ -192,11 +192,18 @@ fn read_next_item(edit cursor: Cursor, context: Context) -> (WrittenDate, Span)?
 
 // In a list, "the 9th" is a rehearsal on a 9th. If there are several, it's only clear which when
 // one is the very next 9th after the date before it in the list, or after the reply was sent.
+// Even then it isn't, if the reply has just named another month that has one.
 fn place_rehearsal(date: WrittenDate, span: Span, context: Context, previous: Date?) -> Anchor {
   choices = context.upcoming_numbered(date)
   if date.month is not none or choices.is_empty() { return context.place(date, span) }
   soonest = anchors.next_numbered(date.day, previous else context.sent)
-  if soonest is some(day) and choices.has(day) { return Anchor { period: one_day(day) } }
+  has_rival = previous is none
+    and context.last_named is some(named)
+    and choices.any(it => it != soonest and it.year_month() == named.year_month())
+  if soonest is some(day) and choices.has(day) and not has_rival {
+    return Anchor { period: one_day(day) }
+  }
+
   snag: Snag? = if choices.size > 1 { :which_month(span, choices) } else { none }
   Anchor { period: one_day(choices[0]), snag }
 }

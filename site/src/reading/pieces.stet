@@ -30,7 +30,7 @@ pub fn read_pieces(
   is_follow_up: Bool = false,
 ) -> List<Piece> {
   words = tokenize(text)
-  var cursor = Cursor { tokens: words }, pieces = List<Piece>()
+  var cursor = Cursor { tokens: words }, pieces = List<Piece>(), so_far = copy context
   while not cursor.is_done() {
     is_signature = signs_off(cursor, signature)
     if is_follow_up
@@ -40,7 +40,11 @@ pub fn read_pieces(
     }
 
     var piece = cursor.attempt(next => read_within_stretch(edit next, pieces, context))
-      else read_piece(edit cursor, context)
+      else read_piece(edit cursor, so_far)
+    if piece.phrase is some(named) and not named.is_sweeping() {
+      so_far.last_named = named.days.max()
+    }
+
     if edit piece.phrase is some(range) and range.has_no_start {
       start_after_then(edit range, pieces, text)
     }
