@@ -269,3 +269,8 @@ test "the 9th after a date in March isn't taken for February's" {
   replies = ["Yes to all", "I can do 2 March but not the 9th"]
   expect bob.row(replies) == "YYY Y?Y Y?YY !"
 }
+
+test "a word in brackets that completes a date isn't another date" {
+  expect bob.row(["Yes to all", "Can't do 9 Feb (Tue)"]) == "YYY YNY YYYY"
+  expect bob.row(["Yes to all", "Can't do the 9th (March)"]) == "YYY YYY YNYY"
+}
