@@ -140,3 +140,18 @@ test "nobody is coming in a part of a month that they ruled out, whichever weeks
     expect row[at] == expected or (row[at] == '?' and row.ends_with("!"))
   }
 }
+
+test "one date marks one rehearsal, however its parts are arranged" {
+  at = each(0..10)
+  (day, some(month)) = days[at].cut(' ') else panic("each date has a month")
+  date = each(
+    "Tue {day} {month}",
+    "Tuesday, {month} {day}",
+    "{day} {month} (Tue)",
+    "{month} {day}, 2027 (Tuesday)",
+    "{day} ({month})",
+    "Tuesday {day} ({month})",
+  )
+  row = bob.row(["Yes to all", "Can't do {date}"]).replace(" ", "")
+  expect (date, row) == (date, ("Y".repeat(at) + "N").pad_end(10, 'Y'))
+}
