@@ -85,8 +85,19 @@ pub fn read_date(edit cursor: Cursor, order: DateOrder) -> WrittenDate? {
     weekday = next.next_as(weekday_number)
     if weekday is not none { next.skip([",", "."]) }
     next.skip(["the"])
-    WrittenDate { ..try read_without_weekday(edit next, order), weekday }
+    var date = WrittenDate { ..try read_without_weekday(edit next, order), weekday }
+    if date.month is none { date.month = read_in_brackets(edit next, month_number) }
+    if date.weekday is none { date.weekday = read_in_brackets(edit next, weekday_number) }
+    date
   })
+}
+
+// Reads the end of "the 9th (March)" or "9 Feb (Tue)".
+fn read_in_brackets(edit cursor: Cursor, meaning: fn(Str) -> Int?) -> Int? {
+  if cursor.peek() != "(" or cursor.peek(2) != ")" { return none }
+  number = try meaning(cursor.peek(1))
+  cursor.at += 3
+  number
 }
 
 fn read_without_weekday(edit cursor: Cursor, order: DateOrder) -> WrittenDate? {
