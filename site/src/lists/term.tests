@@ -193,3 +193,12 @@ test "a weekly line that loses its dates, or may gain some, is pointed out" {
   term = read_term(line, :day_first, Date { year: 2026, month: 9, day: 2 })
   expect term.problems == ["Check “{line}”: {advice}"]
 }
+
+test "a weekly line can have two weekdays, or every other week" {
+  (line, days) = each(
+    ("Tuesdays and Thursdays, 12 to 21 Jan", "12, 14, 19, 21 Jan"),
+    ("Tuesdays 12 Jan till 26 Jan", "12, 19, 26 Jan"),
+    ("Every other Tuesday, 2 to 16 Mar", "2, 16 Mar"),
+  )
+  expect calendar.date_list(term_of(line).days()) == days
+}
