@@ -59,3 +59,21 @@ test "a season's lines, in any order, give the dates that are listed and not rul
   kept = List.filled_by(365, day => day).filter(day => listed.has(day) and not ruled_out.has(day))
   expect read_term(text + "8 Sep 2026", :day_first, date(0)).days() == kept.map(date)
 }
+
+test "a repeating line gives each of its weekdays, in each of its weeks" (
+  is_chosen: [Bool; 7],
+  weeks: Weeks,
+) {
+  if not is_chosen.has(true) { return }
+  chosen = List.filled_by(7, at => at).filter(at => is_chosen[at])
+  names = chosen.map(at => "{calendar.weekday_names[at]}s").join(each(", ", " and ", " & ", "/"))
+  (opening, step) = each(("", 1), ("Alternate ", 2), ("Fortnightly on ", 2))
+
+  // Day 6 is a Monday.
+  (first, last) = (calendar.with_year(date(6)), calendar.with_year(date(5 + 7 * weeks)))
+  range = each("{first} to {last}", "{first} through {last}", "between {first} and {last}")
+  term = read_term("{opening}{names}, {range}", :day_first, date(0))
+  kept = List.filled_by(7 * weeks, at => at).filter(at => is_chosen[at % 7] and at / 7 % step == 0)
+  expect term.days() == kept.map(at => date(6 + at))
+  expect term.problems.is_empty()
+}
