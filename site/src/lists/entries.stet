@@ -8,6 +8,7 @@ import ../reading/written_dates
 import ../reading/written_dates { DateOrder }
 import ./labels { cancels, is_a_cancellation, names_a_break }
 import ./mentions { Mention, read_mentions }
+import ./patterns { Pattern, read_pattern }
 
 // `days` are the line's rehearsals, and `last` is the date that the next line is taken to be near.
 // `doubts` has a sentence for each thing that needs another look.
@@ -48,8 +49,8 @@ pub fn read_entry(line: Str, order: DateOrder, near: Date) -> Entry? {
   own = try ranks.find_max_by(rank => rank)
   is_cancelled = (own == 0 and cancels(words_of(line).first_items(2).join(" ")))
     or is_a_cancellation(line[mentions[own].span.end..])
-  if weekly_on(line, periods[own].first) is some(weekday) and ranks[own].0 and not is_cancelled {
-    return weekly_entry(line, label, mentions, own, periods[own], weekday)
+  if read_pattern(line, periods[own].first) is some(pattern) and ranks[own].0 and not is_cancelled {
+    return weekly_entry(line, label, mentions, own, periods[own], pattern)
   }
 
   plain_entry(label, mentions, periods)
@@ -87,6 +88,10 @@ fn plain_entry(label: Str, mentions: [Mention], periods: [Period]) -> Entry {
     entry.breaks = [Period { first: kept[0].first, last: kept[kept.size - 1].last }]
   } else {
     entry.days = kept.flat_map(it => if it.is_one_day() { [it.first] } else { [it.first, it.last] })
+    if entry.days is [only] and read_pattern(label, only) is not none {
+      entry.doubts.push("it gives just one rehearsal, since it has no last date.")
+    }
+
     for at, mention in mentions {
       if mention.ruling != :ruled_out_loosely { continue }
       entry.doubts.push("{describe(periods[at])} was taken to be a rehearsal.")
@@ -126,14 +131,6 @@ fn Entry.check_weekdays(edit self, mention: Mention, period: Period) {
   }
 }
 
-// The weekday of a line such as "Tuesdays, 12 Jan to 23 Mar".
-fn weekly_on(line: Str, first: Date) -> Int? {
-  words = words_of(line)
-  plural = words.filter(word => word.ends_with("days") or words.has("every"))
-  named = plural.filter_map(word => written_dates.weekday_number(word.trim_suffix("s")))
-  if named.is_empty() and words.has("weekly") { first.weekday() } else { named.first() }
-}
-
 // `own` is the mention that gives the line its range, `whole`. Each of the others is pointed out,
 // unless it's plainly an exception that takes a rehearsal away.
 fn weekly_entry(
@@ -142,12 +139,12 @@ fn weekly_entry(
   mentions: [Mention],
   own: Int,
   whole: Period,
-  weekday: Int,
+  pattern: Pattern,
 ) -> Entry? {
   proved require 0 <= own < mentions.size and mentions[own].ruling != :excepted
   claim if result is some(entry) { heeds_exceptions(entry, mentions) }
 
-  days = whole.first.through(whole.last).filter(day => day.weekday() == weekday)
+  days = pattern.days_in(whole)
   var entry = Entry { last: whole.last }
   entry.check_weekdays(mentions[own], whole)
   for at, mention in mentions {
@@ -169,10 +166,7 @@ fn weekly_entry(
     entry.doubts.push("it gives no rehearsals, so try writing its years.")
   }
 
-  if words_of(label).any(word => word is "other" | "alternate") {
-    entry.doubts.push("it was taken to mean every week.")
-  }
-
+  entry.doubts.append(pattern.doubts(label))
   if part_of_a_date(words_of(label)) is some(word) {
     entry.doubts.push("“{word}” changed nothing, since a date needs a day and a month.")
   }

@@ -30,6 +30,6 @@ pub fn is_called(label: Str, name: Str) -> Bool {
   })
 }
 
-fn has_words(label: Str, words: Str) -> Bool {
+pub fn has_words(label: Str, words: Str) -> Bool {
   " {words_of(label).join(" ")} ".contains(" {words} ")
 }

@@ -52,12 +52,15 @@ fn ruling_after(lead: [Text], previous: Ruling) -> Ruling {
   if previous == :stands or not goes_on { :stands } else { :ruled_out_loosely }
 }
 
+const range_links: [Str; 7] = ["-", "to", "until", "till", "til", "through", "thru"]
+
 // Reads "9 Feb", "2, 9 and 23 Feb", "Feb 2, 9" or "15-19 Feb", with each range's ends together.
 fn read_dates(edit cursor: Cursor, order: DateOrder) -> List<List<WrittenDate>>? {
+  says_between = cursor.peek(-1) == "between"
   var dates: List<WrittenDate> = [try read_date(edit cursor, order)]
   var starts: List<Int> = [0]
   loop {
-    has_dash = cursor.peek() is "-" | "to" | "until"
+    has_dash = range_links.has(cursor.peek()) or (says_between and dates.size == 1)
     date = cursor.attempt(next => read_another(edit next, order)) else break
     if not has_dash { starts.push(dates.size) }
     dates.push(date)
@@ -75,7 +78,8 @@ fn read_dates(edit cursor: Cursor, order: DateOrder) -> List<List<WrittenDate>>?
 }
 
 fn read_another(edit cursor: Cursor, order: DateOrder) -> WrittenDate? {
-  if not cursor.skip([", and", ", or", ",", "and", "&", "or", "nor", "-", "to", "until"]) {
+  if not cursor.skip([", and", ", or", ",", "and", "&", "or", "nor"])
+      and not cursor.skip(range_links) {
     return none
   }
 

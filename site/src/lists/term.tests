@@ -188,7 +188,13 @@ test "a date that may have been ruled out doesn't become a rehearsal without a w
 test "a weekly line that loses its dates, or may gain some, is pointed out" {
   (line, advice) = each(
     ("Tuesdays, 8 Sep to 29 Jun", "it gives no rehearsals, so try writing its years."),
-    ("Every other Tuesday, 2 to 16 Mar", "it was taken to mean every week."),
+    ("Every second Tuesday, 2 to 16 Mar", "it was taken to mean every week."),
+    ("First Tuesday of every month, 2 to 16 Mar", "it was taken to mean every week."),
+    ("Tuesdays from 2 Mar", "it gives just one rehearsal, since it has no last date."),
+    (
+      "Tuesdays, 2 to 16 Mar, and Fridays",
+      "“fridays” changed nothing, so give it a line of its own.",
+    ),
   )
   term = read_term(line, :day_first, Date { year: 2026, month: 9, day: 2 })
   expect term.problems == ["Check “{line}”: {advice}"]
