@@ -208,3 +208,11 @@ test "a weekly line can have two weekdays, or every other week" {
   )
   expect calendar.date_list(term_of(line).days()) == days
 }
+
+test "the dates of a season take their years from each other" {
+  days = term_of("Tuesdays, 8 Sep to 29 Jun\n12 Dec Concert").days()
+  expect days.size == 44
+  expect ["{days[0]}", "{days[14]}", "{days[43]}"] == ["2026-09-08", "2026-12-12", "2027-06-29"]
+  expect listed("Tuesdays, 11 Jan to 18 Jan 2028") == "2028-01-11 2028-01-18"
+  expect listed("7 Sep 2027, 14 Sep") == "2027-09-07 2027-09-14"
+}
