@@ -77,3 +77,15 @@ test "a repeating line gives each of its weekdays, in each of its weeks" (
   expect term.days() == kept.map(at => date(6 + at))
   expect term.problems.is_empty()
 }
+
+test "a season reads the same whichever of its years are written" (length: Day, pick: Day) {
+  (last, concert) = (7 + length, pick % (8 + length))
+  today = date(each(-60, 0, last / 2))
+  written = [0, last, concert].map(day => {
+    if each(false, true) { calendar.with_year(date(day)) } else { calendar.short_date(date(day)) }
+  })
+
+  text = "Tuesdays, {written[0]} to {written[1]}\n{written[2]} Concert"
+  kept = List.filled_by(last + 1, day => day).filter(day => day % 7 == 0 or day == concert)
+  expect (text, read_term(text, :day_first, today).days()) == (text, kept.map(date))
+}
