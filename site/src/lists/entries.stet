@@ -5,7 +5,7 @@ import ../reading/calendar
 import ../reading/calendar { Period, is_in_any, short_date }
 import ../reading/tokens { words_of }
 import ../reading/written_dates
-import ../reading/written_dates { DateOrder }
+import ../reading/written_dates { DateOrder, WrittenDate }
 import ./labels { cancels, is_a_cancellation, names_a_break }
 import ./mentions { Mention, read_mentions }
 import ./patterns { Pattern, read_pattern }
@@ -29,12 +29,16 @@ pub fn read_entry(line: Str, order: DateOrder, near: Date) -> Entry? {
   claim if result is some(entry) { heeds_exceptions(entry, read_mentions(line, order).0) }
 
   (mentions, label) = read_mentions(line, order)
+
+  // A year that's written anywhere on the line is the best guide for the dates that have none.
+  dated = mentions.flat_map(it => it.dates).first_where(date => date.year is not none)
+  guide = dated?.nearest(near) else near
   var periods = List<Period>()
   for at, mention in mentions {
     invariant periods.size == at
       and every done in 0..at { is_written_as(periods[done], mentions[done]) }
 
-    periods.push(try place(mention, near))
+    periods.push(try place(mention, periods.last()?.last else guide))
   }
 
   if mentions.is_empty() { return none }
@@ -119,8 +123,29 @@ spec fn is_written_as(period: Period, mention: Mention) -> Bool {
 fn place(mention: Mention, near: Date) -> Period? {
   claim if result is some(period) { is_written_as(period, mention) }
 
-  last = mention.dates[mention.dates.size - 1]
-  Period { first: try mention.dates[0].nearest(near), last: try last.nearest(near) }
+  (first, last) = (mention.dates[0], mention.dates[mention.dates.size - 1])
+  if last.year is not none {
+    end = try last.nearest(near)
+    return Period { first: try first.nearest(calendar.shift(end, -half_a_season)), last: end }
+  }
+
+  // In March, "8 Sep to 29 Jun" is the season that's under way.
+  if run_from(first, last, calendar.shift(near, -half_a_season)) is some(period)
+      and period.has(near) {
+    return period
+  }
+
+  run_from(first, last, near)
+}
+
+// A range's end is looked for this many days after its start, so it can be up to 11 months long.
+const half_a_season = 160
+
+fn run_from(first: WrittenDate, last: WrittenDate, near: Date) -> Period? {
+  claim if result is some(period) { first.can_mean(period.first) and last.can_mean(period.last) }
+
+  start = try first.nearest(near)
+  Period { first: start, last: try last.nearest(calendar.shift(start, half_a_season)) }
 }
 
 fn Entry.check_weekdays(edit self, mention: Mention, period: Period) {

@@ -32,7 +32,7 @@ pub fn read_lines(text: Str, order: DateOrder, today: Date) -> List<Line> {
   var lines = List<Line>(), near = calendar.shift(today, 60)
   for line in text.lines() {
     if line.is_blank() { continue }
-    entry = read_entry(line, order, near)
+    entry = read_entry(line, order, middle_of_season(line, order, lines) else near)
     near = entry?.last else near
     lines.push(Line { text: line, entry })
   }
@@ -40,6 +40,17 @@ pub fn read_lines(text: Str, order: DateOrder, today: Date) -> List<Line> {
   days = lines.flat_map(line => line.entry?.days else [])
   lines.map(line => within_season(line, order, days))
 }
+
+// "12 Dec Concert" belongs to the season of "Tuesdays, 8 Sep to 29 Jun" above it, though the next
+// December is nearer to that line's end.
+fn middle_of_season(text: Str, order: DateOrder, above: [Line]) -> Date? {
+  spans = above.filter_map(line => span_of(line.entry?.days else []))
+  season = try spans.last_where(span => calendar.days_apart(span.first, span.last) > 180)
+  own = try span_of((try read_entry(text, order, season.middle())).days)
+  if season.has(own.first) and season.has(own.last) { season.middle() } else { none }
+}
+
+fn span_of(days: [Date]) -> Period? { Period { first: try days.min(), last: try days.max() } }
 
 // An October half term that's listed under June's rehearsals is the one before them. So a line that
 // only takes dates away, and misses the season, gets the season's year if that finds a rehearsal.

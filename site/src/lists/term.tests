@@ -187,7 +187,7 @@ test "a date that may have been ruled out doesn't become a rehearsal without a w
 
 test "a weekly line that loses its dates, or may gain some, is pointed out" {
   (line, advice) = each(
-    ("Tuesdays, 8 Sep to 29 Jun", "it gives no rehearsals, so try writing its years."),
+    ("Tuesdays, 29 Sep to 8 Sep", "it gives no rehearsals, so try writing its years."),
     ("Every second Tuesday, 2 to 16 Mar", "it was taken to mean every week."),
     ("First Tuesday of every month, 2 to 16 Mar", "it was taken to mean every week."),
     ("Tuesdays from 2 Mar", "it gives just one rehearsal, since it has no last date."),
