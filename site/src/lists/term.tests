@@ -216,3 +216,14 @@ test "the dates of a season take their years from each other" {
   expect listed("Tuesdays, 11 Jan to 18 Jan 2028") == "2028-01-11 2028-01-18"
   expect listed("7 Sep 2027, 14 Sep") == "2027-09-07 2027-09-14"
 }
+
+test "a break takes just its own dates" {
+  (text, days) = each(
+    ("2, 9, 23 Feb (no rehearsal 16 Feb)", "2, 9, 23 Feb"),
+    ("Tuesdays, 2 to 16 Mar\nHalf term 9 Mar, back 16 Mar", "2, 16 Mar"),
+    ("Tuesdays, 2 to 16 Mar\nExcluding 9 Mar", "2, 16 Mar"),
+    ("9 Mar Holiday concert\n13 Mar Workshop with lunch break", "9, 13 Mar"),
+    ("9 Feb (no rehearsal next week)", "9 Feb"),
+  )
+  expect calendar.date_list(term_of(text).days()) == days
+}
