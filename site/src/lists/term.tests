@@ -227,3 +227,24 @@ test "a break takes just its own dates" {
   )
   expect calendar.date_list(term_of(text).days()) == days
 }
+
+test "a line with a date that's on and one that's off keeps just the first" (
+  kept: Week,
+  lost: Week,
+) {
+  if kept == lost { return }
+  name = each("half term", "no rehearsal", "Easter break", "no practice")
+  wording = each(
+    "ON ({name} OFF)",
+    "({name}: OFF) ON",
+    "{name} OFF, back ON",
+    "{name} OFF (we resume on ON)",
+    "OFF ({name}, back on ON)",
+    "OFF cancelled, moved to ON",
+    "ON excluding OFF",
+    "ON\nApart from OFF",
+  )
+  (on, off) = (calendar.short_date(tuesday(kept)), calendar.short_date(tuesday(lost)))
+  line = wording.replace("ON", on).replace("OFF", off)
+  expect (line, term_of("{off}\n{line}").days()) == (line, [tuesday(kept)].list())
+}
