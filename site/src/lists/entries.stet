@@ -67,11 +67,19 @@ fn plain_entry(label: Str, mentions: [Mention], periods: [Period]) -> Entry {
     if mention.ruling == :excepted { result.ruled_out.has(periods[at]) }
   }
 
-  // A line that names a break adds no rehearsal, and all of its dates are taken away.
+  // A line that names a break takes away all its dates but those that it spares, and adds no
+  // others.
   claim result.label == label
   claim if names_a_break(label) {
-    result.days.is_empty()
-      and every period in periods { result.breaks.has(period) or result.ruled_out.has(period) }
+    every at, mention in mentions {
+      mention.is_spared or result.breaks.has(periods[at]) or result.ruled_out.has(periods[at])
+    }
+  }
+
+  claim if names_a_break(label) {
+    every day in result.days {
+      any at, mention in mentions { mention.is_spared and periods[at].first == day }
+    }
   }
 
   var entry = Entry { last: periods[periods.size - 1].last, label }, kept = List<Period>()
@@ -79,16 +87,20 @@ fn plain_entry(label: Str, mentions: [Mention], periods: [Period]) -> Entry {
     entry.check_weekdays(mention, periods[at])
     if mention.ruling == :excepted {
       entry.ruled_out.push(periods[at])
-    } else {
+    } else if not names_a_break(label) {
       kept.push(periods[at])
+    } else if not mention.is_spared {
+      entry.breaks.push(periods[at])
+    } else if not mention.is_range() {
+      entry.days.push(periods[at].first)
     }
   }
 
+  if names_a_break(label) { return entry }
+
   lists =
     mentions.filter(it => it.ruling != :excepted).chunks_by(it => it.span).map(it => it.list())
-  if names_a_break(label) {
-    entry.breaks = kept
-  } else if lists.any(list => list is [only] and only.is_range()) {
+  if lists.any(list => list is [only] and only.is_range()) {
     entry.breaks = [Period { first: kept[0].first, last: kept[kept.size - 1].last }]
   } else {
     entry.days = kept.flat_map(it => if it.is_one_day() { [it.first] } else { [it.first, it.last] })

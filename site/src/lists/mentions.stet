@@ -2,13 +2,15 @@
 import ../reading/tokens { Cursor, Span, tokenize }
 import ../reading/written_dates
 import ../reading/written_dates { DateOrder, WrittenDate, read_date, read_time }
+import ./labels { names_a_break }
 
-// A date is excepted if it's listed right after "not" or "except". It's ruled out loosely if other
-// words come between, as in "except half term (16 Feb)", or if the word is one like "excluding".
+// A date is excepted if it's listed right after "not", "except", "excluding" or "apart from". It's
+// ruled out loosely if other words come between, as in "except half term (16 Feb)".
 pub type Ruling = stands | excepted | ruled_out_loosely
 
-// One date, or the two ends of a range. `span` covers the whole list that it's in.
-pub data Mention { dates: List<WrittenDate>, span: Span, ruling: Ruling }
+// One date, or the two ends of a range. `span` covers the whole list that it's in. `is_spared` says
+// that it's no part of a break that its line names, as in "half term 9 Mar, back 16 Mar".
+pub data Mention { dates: List<WrittenDate>, span: Span, ruling: Ruling, is_spared: Bool }
 
 pub fn Mention.is_range(self) -> Bool { @dates.size == 2 }
 
@@ -23,7 +25,8 @@ pub fn read_mentions(line: Str, order: DateOrder) -> (List<Mention>, Text) {
       cursor.at += 2  // This is the line's number.
     } else if cursor.attempt(next => read_dates(edit next, order)) is some(found) {
       ruling = ruling_after(lead, mentions.last()?.ruling else :stands)
-      mentions.append(found.map(dates => Mention { dates, span: cursor.span_since(start), ruling }))
+      (span, is_spared) = (cursor.span_since(start), not mentions.is_empty() and says_resumes(lead))
+      mentions.append(found.map(dates => Mention { dates, span, ruling, is_spared }))
       lead.clear()
     } else if read_hours(edit cursor) is none {
       lead.push(cursor.peek())
@@ -34,7 +37,27 @@ pub fn read_mentions(line: Str, order: DateOrder) -> (List<Mention>, Text) {
     used.push(cursor.span_since(start))
   }
 
+  if bracketed_break(line) is some(bracket)
+      and mentions.any(it => bracket.has(it.span.start) and not it.is_spared) {
+    for edit mention in mentions {
+      if not bracket.has(mention.span.start) { mention.is_spared = true }
+    }
+  }
+
   (mentions, text_outside(used, line))
+}
+
+fn says_resumes(lead: [Text]) -> Bool {
+  verb = lead.last_where(word => word is not "on" | "to" | ":") else return false
+  verb is "back" | "resume" | "resumes" | "resuming" | "restart" | "restarts" | "moved"
+}
+
+// Finds the bracket in "2, 9 Feb (half term 16 Feb)", if no words outside it name a break.
+fn bracketed_break(line: Str) -> Span? {
+  start = try line.find('(')
+  end = start + try line[start..].find(')')
+  is_alone = not names_a_break("{line[..start]} {line[end..]}")
+  if is_alone and names_a_break(line[start..end]) { Span { start, end } } else { none }
 }
 
 // `lead` has the words since the date before. An exception ends where its bracket closes.
@@ -45,7 +68,11 @@ fn ruling_after(lead: [Text], previous: Ruling) -> Ruling {
 
   others = since.filter(word => word is not "on" | "for" | "the" | ":" | "(")
   if sign is not none {
-    return if others is ["not" | "except"] { :excepted } else { :ruled_out_loosely }
+    return if others is ["not" | "except" | "excluding"] | ["apart", "from"] {
+      :excepted
+    } else {
+      :ruled_out_loosely
+    }
   }
 
   goes_on = others.any(word => word is "and" | "&" | "or" | "nor") or others.last() == some(",")

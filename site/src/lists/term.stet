@@ -112,7 +112,7 @@ fn all_listed(lines: [Line]) -> Term {
     }
 
     term.problems.append(entry.doubts.map(doubt => "Check {quoted}: {doubt}"))
-    term.add_rehearsals(entry.days, entry.label)
+    term.add_rehearsals(entry.days, if names_a_break(entry.label) { "" } else { entry.label[..] })
   }
 
   term

@@ -181,7 +181,7 @@ expect listed("Tuesdays, 2 to 23 Mar\nTuesdays 8 to 20 Mar cancelled") == "2027-
 expect listed("Tuesdays, 2 to 9 Mar unless cancelled") == "2027-03-02 2027-03-09"
 
 test "a date that may have been ruled out doesn't become a rehearsal without a word" {
-  line = each("Excluding 9 Mar", "Apart from 9 Mar", "Not 2 Mar (AGM) or 9 Mar")
+  line = each("Excluding the AGM on 9 Mar", "No tenors 9 Mar", "Not 2 Mar (AGM) or 9 Mar")
   expect term_of(line).problems == ["Check “{line}”: 9 Mar was taken to be a rehearsal."]
 }
 
