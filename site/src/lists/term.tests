@@ -248,3 +248,8 @@ test "a line with a date that's on and one that's off keeps just the first" (
   line = wording.replace("ON", on).replace("OFF", off)
   expect (line, term_of("{off}\n{line}").days()) == (line, [tuesday(kept)].list())
 }
+
+test "a week's number or a house's isn't a rehearsal" {
+  expect listed("Week 1, 12 Jan\n9 Mar, 12 Church Street")
+    == "2027-01-12 2027-03-09_12_Church_Street"
+}
