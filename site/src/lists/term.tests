@@ -253,3 +253,17 @@ test "a week's number or a house's isn't a rehearsal" {
   expect listed("Week 1, 12 Jan\n9 Mar, 12 Church Street")
     == "2027-01-12 2027-03-09_12_Church_Street"
 }
+
+test "a line with one date gives one rehearsal, whatever numbers are beside it" (
+  week: Week,
+  other: Week,
+) {
+  number = other + 1
+  before = each("", "{number}. ", "Week {number}, ", "Week {number} - ", "Wk {number}: ")
+  after = each("", ", {number} High St", " - {number} hours", ", {number}-12", ", 1st sopranos")
+  line = before + calendar.short_date(tuesday(week)) + after
+  expect (line, term_of(line).days()) == (line, [tuesday(week)].list())
+}
+
+expect listed("Week 1 Jan 12\n2 Feb, 9, 16\nWeek 15-19 Feb: half term")
+  == "2027-01-12 2027-02-02 2027-02-09"
