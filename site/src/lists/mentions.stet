@@ -21,8 +21,8 @@ pub fn read_mentions(line: Str, order: DateOrder) -> (List<Mention>, Text) {
   var lead = List<Text>()
   while not cursor.is_done() {
     start = cursor.at
-    if start == 0 and cursor.peek().to_int() is not none and cursor.peek(1) is "." | ")" {
-      cursor.at += 2  // This is the line's number.
+    if start == 0 and is_numbered(cursor, line) {
+      cursor.at += 2
     } else if cursor.attempt(next => read_dates(edit next, order)) is some(found) {
       ruling = ruling_after(lead, mentions.last()?.ruling else :stands)
       (span, is_spared) = (cursor.span_since(start), not mentions.is_empty() and says_resumes(lead))
@@ -45,6 +45,17 @@ pub fn read_mentions(line: Str, order: DateOrder) -> (List<Mention>, Text) {
   }
 
   (mentions, text_outside(used, line))
+}
+
+// Whether the line begins "1.", "1)" or "Week 1". "Week 15-19 Feb" and "Week 15 Feb" don't.
+fn is_numbered(cursor: Cursor, line: Str) -> Bool {
+  if cursor.peek().to_int() is not none { return cursor.peek(1) is "." | ")" }
+  if cursor.peek() is not "week" | "wk" or cursor.peek(1).to_int() is none { return false }
+  if written_dates.month_number(cursor.peek(2)) is not none {
+    return written_dates.day_number(cursor.peek(3)) is not none
+  }
+
+  cursor.peek(2) != "to" and (cursor.peek(2) != "-" or line[cursor.tokens[1].span.end] == ' ')
 }
 
 fn says_resumes(lead: [Text]) -> Bool {
@@ -88,7 +99,8 @@ fn read_dates(edit cursor: Cursor, order: DateOrder) -> List<List<WrittenDate>>?
   var starts: List<Int> = [0]
   loop {
     has_dash = range_links.has(cursor.peek()) or (says_between and dates.size == 1)
-    date = cursor.attempt(next => read_another(edit next, order)) else break
+    previous = copy dates[dates.size - 1]
+    date = cursor.attempt(next => read_another(edit next, order, previous)) else break
     if not has_dash { starts.push(dates.size) }
     dates.push(date)
   }
@@ -104,13 +116,24 @@ fn read_dates(edit cursor: Cursor, order: DateOrder) -> List<List<WrittenDate>>?
   found
 }
 
-fn read_another(edit cursor: Cursor, order: DateOrder) -> WrittenDate? {
+fn read_another(edit cursor: Cursor, order: DateOrder, previous: WrittenDate) -> WrittenDate? {
+  may_be_a_label =
+    cursor.peek() is "," | "-" and previous.month is not none and not previous.leads_with_month
   if not cursor.skip([", and", ", or", ",", "and", "&", "or", "nor"])
       and not cursor.skip(range_links) {
     return none
   }
 
-  if read_hours(edit cursor) is none { read_date(edit cursor, order) } else { none }
+  if read_hours(edit cursor) is not none { return none }
+  date = try read_date(edit cursor, order)
+
+  // "9 Mar, 12 Church Street" and "9 Mar, 7-9" have one date each.
+  ends_there = cursor.peek() is "" | "," | "." | ";" | ")" | "and" | "&" | "or" | "cancelled"
+  if may_be_a_label and date.month is none and date.weekday is none and not ends_there {
+    none
+  } else {
+    date
+  }
 }
 
 // Reads a time, or two such as "7-9pm", whose 7 could be taken for a day.
