@@ -33,3 +33,10 @@ test "a name matches everyone whom it could mean" {
   expect roster.matching("Chris Ng").is_empty()
   expect roster.matching("").is_empty()
 }
+
+test "a line that may be several singers or a heading is pointed out" {
+  expect read_roster("Altos\nAnn Lee, Bea Cole\nTenors & Basses\nBob").problems == [
+    "“Ann Lee, Bea Cole” was taken to be one alto.",
+    "“Tenors & Basses” was taken to be one alto.",
+  ]
+}
