@@ -40,3 +40,11 @@ test "a line that may be several singers or a heading is pointed out" {
     "“Tenors & Basses” was taken to be one alto.",
   ]
 }
+
+test "a roster is pointed out just when it isn't read as it was meant" {
+  heading = each("Tenors", "Tenor section", "The tenors", "Tenors & Basses", "Tenor/Bass")
+  names = ["Tom Bass", "Cy Dee"].join(each("\n", ", ", "; ", " & "))
+  text = "Altos\nAnn Lee\n{heading}\n{names}"
+  is_right = listed(text) == "Ann Lee=alto; Tom Bass=tenor; Cy Dee=tenor"
+  expect (text, read_roster(text).problems.is_empty()) == (text, is_right)
+}
