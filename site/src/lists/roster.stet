@@ -45,6 +45,7 @@ spec fn has_nobody_twice(singers: [Singer]) -> Bool {
 
 const cell_separators = ascii_set(",;\t")
 const field_separators = ascii_set(",;\t:|()<>\"")
+const name_separators = ascii_set(",;&")
 const list_marks = ascii_set("0123456789.-* ")
 
 fn Roster.add(edit self, line: Str, heading: Part) {
@@ -58,7 +59,24 @@ fn Roster.add(edit self, line: Str, heading: Part) {
   }
 
   if singer.part == :unassigned { @problems.push("{singer.name} has no voice part.") }
+  if may_be_misread(singer, line) {
+    @problems.push("“{line.trim()}” was taken to be one {singer.part.singular}.")
+  }
+
   @singers.push(singer)
+}
+
+// The line may be a heading, as "Tenors & Basses" is, or have several names on it. One with no part
+// is pointed out anyway, and Bass is a surname too.
+fn may_be_misread(singer: Singer, line: Str) -> Bool {
+  if singer.part == :unassigned { return false }
+  names_a_part =
+    singer.words.any(word => word.size > 1 and word != "bass" and part_named(word) is not none)
+  sizes = line.split_in(name_separators)
+    .list()
+    .filter(cell => not cell.has('@') and part_named(cell) is none)
+    .map(cell => words_of(cell).size)
+  names_a_part or sizes.count(size => size > 0) > 2 or sizes.count(size => size > 1) > 1
 }
 
 fn read_singer(line: Str, heading: Part) -> Singer? {
@@ -97,7 +115,7 @@ fn read_singer(line: Str, heading: Part) -> Singer? {
 // Divisions such as "Soprano 2" and "Alto I" count toward the whole part.
 fn part_named(cell: Str) -> Part? {
   words = words_of(cell).filter(word => word is not "i" | "ii" | "1st" | "2nd" | "first" | "second")
-  match words.join(" ") {
+  match words.join(" ").trim_prefix("the ").trim_suffix(" section") {
     "s" | "sop" | "sops" => :soprano
     "mezzo soprano" => :mezzo
     "a" | "contralto" | "countertenor" => :alto
