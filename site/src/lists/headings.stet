@@ -36,37 +36,50 @@ pub fn read_heading(line: Str, roster: Roster, context: Context) -> Heading? {
 // "Update:", "Not 9 Feb:" and "9 Feb Paris" go on with a reply. "Zed:" and "6 Jan, Zed" begin one.
 fn is_from_a_stranger(heading: Heading, line: Str, context: Context) -> Bool {
   name = heading.sender.text_in(line)
-  roles = roles_in_name(name, context)
+  roles = roles_in_name(name, context, is_dated: heading.stamp is not none)
   has_answer = roles.any(role => role.is_cue())
   has_colon = line[..heading.body_start].ends_with(":")
   stamp = heading.stamp else return has_colon and roles.has(:unknown) and not has_answer
 
   // In a chat export, this goes for any name at all, and for a notice such as "Zed left".
-  is_notice = stamp.date.year is not none and roles.has(:unknown)
-  if stamp.time is not none and (has_colon or is_notice) { return true }
+  is_notice = roles.has(:unknown) and heading.body_start == line.size
+  if is_from_a_chat(line, stamp) and (has_colon or is_notice) { return true }
 
   words = tokenize(name).filter(token => token.is_word())
   is_name = roles.has(:unknown) and not words.is_empty() and words.all(it => it.is_capitalized)
-  is_rehearsal = stamp.date.nearest(context.middle()) is some(day) and context.days.has(day)
-  is_usual_form = line[..heading.sender.start].trim_end().ends_with(",")
-    and tokenize(name)[0].is_capitalized
-    and read_pieces(name, context, []).any(piece => piece.role != :dates)
-  if has_colon {
-    // "Except 9 Feb:" and "2, 9 Feb:" have nobody's name in them, but "9 Feb, Me:" has.
-    is_known = not roles_in_name(line[..heading.body_start], context).has(:unknown)
-    return (is_name or not has_answer) and (is_usual_form or not (is_rehearsal and is_known))
-  }
 
-  is_name and not has_answer and (is_usual_form or not is_rehearsal)
+  // Beside a rehearsal's date, the words may be about that rehearsal.
+  is_rehearsal = stamp.date.nearest(context.middle()) is some(day) and context.days.has(day)
+  may_be_listed = is_rehearsal and not has_usual_form(heading, line, context)
+  if not has_colon { return is_name and not has_answer and not may_be_listed }
+
+  // "Except 9 Feb:" and "2, 9 Feb:" have nobody's name in them.
+  whole = roles_in_name(line[..heading.body_start], context, is_dated: true)
+  (is_name or not has_answer) and (whole.has(:unknown) or not may_be_listed)
 }
 
-const words_that_are_names: [Str; 9] = [
-  "Will", "Hope", "Miss", "Good", "Jan", "April", "May", "June", "August",
-]
+// As in "[05/01/2027, 19:42]".
+fn is_from_a_chat(line: Str, stamp: Stamp) -> Bool {
+  [date, next, ..] = tokenize(line) else return false
+  stamp.time is not none and date.word.has('/') and next.word == ","
+}
 
-fn roles_in_name(name: Str, context: Context) -> List<Role> {
-  read_pieces(name, context, []).map(piece => {
-    if words_that_are_names.has(piece.span.text_in(name)) { Role.unknown } else { piece.role }
+// As in "9 Feb, Zed" or "9 Feb, Me", but not "9 Feb, Tuesday".
+fn has_usual_form(heading: Heading, line: Str, context: Context) -> Bool {
+  name = heading.sender.text_in(line)
+  line[..heading.sender.start].trim_end().ends_with(",")
+    and tokenize(name)[0].is_capitalized
+    and read_pieces(name, context, []).any(piece => piece.role != :dates)
+}
+
+// A word that's also a name is unknown here. A month is only taken for one beside a date, since
+// "Jan: no" is about January. A time is never one.
+fn roles_in_name(name: Str, context: Context, is_dated: Bool = false) -> List<Role> {
+  read_pieces(name, context, []).map(piece => match piece.span.text_in(name) {
+    "Will" | "Hope" | "Miss" | "Good" => Role.unknown
+    "Jan" | "April" | "May" | "June" | "August" if is_dated => Role.unknown
+    word if written_dates.time_of_day(word) is not none => Role.glue
+    else => piece.role
   })
 }
 

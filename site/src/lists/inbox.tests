@@ -93,3 +93,14 @@ test "an email's other fields don't begin a message" {
   field = each("To", "Cc", "Bcc", "Reply-To", "Subject", "Importance", "Attachments")
   expect messages("From: Ann\n{field}: Bob\nDate: 5 Jan\n\nYes") == ["0|2027-01-05T00:00|Yes"]
 }
+
+test "a month or a time on a reply's own line doesn't make a heading of it" {
+  line = each(
+    "Jan: no",
+    "Jan and Feb: no",
+    "Can't do 9 Feb 7.30pm: dentist",
+    "Concert 17 Apr 7.30pm: no",
+    "Dentist so can't do 9 Feb 2027 7.30pm",
+  )
+  expect messages("5 Jan, Ann: Yes\n{line}") == ["0|2027-01-05T00:00|Yes\n{line}"]
+}

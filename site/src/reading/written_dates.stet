@@ -164,7 +164,7 @@ pub fn read_time(edit cursor: Cursor) -> Duration? {
   })
 }
 
-fn time_of_day(written: Str) -> Duration? {
+pub fn time_of_day(written: Str) -> Duration? {
   clock = written.trim_suffix("am").trim_suffix("pm").replace(".", ":")
   is_twelve_hour = clock.size < written.size
   parts = clock.split(':').list()
