@@ -111,12 +111,14 @@ fn read_setting(edit cursor: Cursor, context: Context) -> Period? {
 // In "sorry I missed the last one" and "last Tuesday was fun", the last is the latest. The cursor
 // is just past the phrase, whose "last" is at `start`.
 fn is_in_past_tense(cursor: Cursor, start: Int) -> Bool {
-  verb = cursor.tokens[..start].last_where(
-    it => it.word is not "the" | "at" | "for" | "to" | "there" | "come" | "make" | "away" | "ill"
-  )
-  cursor.peek() is "was" | "were"
-    or verb?.word is some("missed" | "was" | "wasn't" | "were" | "didn't" | "enjoyed" | "loved")
+  before = cursor.tokens[..start].last_where(it => not words_after_a_verb.has(it.word))?.word
+  if before is none | some("," | "." | "!" | "\n") { return cursor.peek() is "was" | "were" }
+  before is some("missed" | "was" | "wasn't" | "were" | "didn't" | "enjoyed" | "loved")
 }
+
+const words_after_a_verb: [Str; 9] = [
+  "the", "at", "for", "to", "there", "come", "make", "away", "ill",
+]
 
 fn usual_setting(pick: Pick, context: Context, is_past: Bool) -> Period {
   whole = context.whole_term()

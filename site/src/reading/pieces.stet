@@ -2,6 +2,7 @@
 import time { Date }
 import ./anchors { Context }
 import ./approval { read_approval }
+import ./counts { small_number }
 import ./phrases { Phrase, read_phrase }
 import ./tokens { Cursor, Span, tokenize }
 import ./vocabulary { Role, read_wording }
@@ -120,7 +121,7 @@ fn read_piece(edit cursor: Cursor, context: Context) -> Piece {
 // the wording, which begins at `start`.
 fn skip_farewell(edit cursor: Cursor, start: Int, context: Context) -> Phrase? {
   is_denied = cursor.tokens.get(start - 1)?.word is some("won't" | "wont" | "not" | "can't")
-  if cursor.tokens[start].word != "see" or is_denied { return none }
+  if cursor.tokens[start].word != "see" or is_denied or cursor.peek() == "from" { return none }
   cursor.skip(["again"])
   cursor.skip(["in"])
   dates = try read_phrase(edit cursor, context)
@@ -137,7 +138,8 @@ fn role_in_place(usual: Role, cursor: Cursor, context: Context) -> Role {
     return :unknown
   }
 
-  if is_any_one(cursor) { return :vague }
+  is_in_days = cursor.peek(-1) is "days" | "nights" and small_number(cursor.peek(-2)) is not none
+  if is_in_days or is_any_one(cursor) { return :vague }
 
   // An "x" that more dates follow isn't a kiss. It may be a cross, or a tick. One that's set
   // apart at the head of a list leaves it unclear which date each of the other marks is for.
@@ -159,7 +161,9 @@ fn role_in_place(usual: Role, cursor: Cursor, context: Context) -> Role {
 fn are_dates_next(cursor: Cursor, context: Context) -> Bool {
   var ahead = Cursor { tokens: cursor.tokens, at: cursor.at }
   while ahead.peek() is "," | ":" | "-" | ")" | "\n" { ahead.at += 1 }
-  read_phrase(edit ahead, context) is not none
+  var as_wording = Cursor { tokens: ahead.tokens, at: ahead.at }
+  _ = read_wording(edit as_wording)
+  read_phrase(edit ahead, context) is not none and ahead.at > as_wording.at
 }
 
 // "One in March" and "a rehearsal in March" don't say which. The cursor is past the "one" or "a".

@@ -195,3 +195,10 @@ test "a day with no month gets no answer outside the month that was just named" 
   february = marks(text, sent: "2027-01-25")[4..7]
   expect (text, february.replace("?", ".")) == (text, "...")
 }
+
+test "wording that only looks like a cross, a length of time or the past is read as usual" {
+  expect marks("Yes to all x\nAll the best") == "YYY YYY YYYY YYY"
+  expect marks("All except 9 Feb, I'm working nights") == "YYY YNY YYYY YYY"
+  expect marks("Can't do the last two was just told") == "... ... .... .NN"
+  expect marks("See you from 19 Jan") == ".YY YYY YYYY YYY"
+}

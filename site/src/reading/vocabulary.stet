@@ -118,7 +118,7 @@ table wording(role: Role) -> Str {
   :vague                => """
     some, few, couple, several, most, mostly, half, odd, more, another, others, two, three, either,
     sometimes, usually, almost, nearly, week, weeks, fortnight, month, months, every other,
-    alternate, days, nights
+    alternate
     """
   :unknown              => "can i"
   :line_break or :dates => ""
