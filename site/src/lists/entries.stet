@@ -29,16 +29,12 @@ pub fn read_entry(line: Str, order: DateOrder, near: Date) -> Entry? {
   claim if result is some(entry) { heeds_exceptions(entry, read_mentions(line, order).0) }
 
   (mentions, label) = read_mentions(line, order)
-
-  // A year that's written anywhere on the line is the best guide for the dates that have none.
-  dated = mentions.flat_map(it => it.dates).first_where(date => date.year is not none)
-  guide = dated?.nearest(near) else near
   var periods = List<Period>()
   for at, mention in mentions {
     invariant periods.size == at
       and every done in 0..at { is_written_as(periods[done], mentions[done]) }
 
-    periods.push(try place(mention, periods.last()?.last else guide))
+    periods.push(try place(mention, guide_for(mentions, at, near) else near))
   }
 
   if mentions.is_empty() { return none }
@@ -130,6 +126,15 @@ spec fn is_written_as(period: Period, mention: Mention) -> Bool {
     and first.can_mean(period.first)
     and mention.dates.last() is some(last)
     and last.can_mean(period.last)
+}
+
+// If another date on the line has its year, this returns a day that the mention is near. A list is
+// taken to run forwards, but an exception can be on either side.
+fn guide_for(mentions: [Mention], at: Int, near: Date) -> Date? {
+  dated = try mentions.find_where(it => it.dates.any(date => date.year is not none))
+  day = (try place(mentions[dated], near)).middle()
+  if mentions[at].ruling != :stands { return day }
+  calendar.shift(day, if at < dated { -120 } else { 120 })
 }
 
 fn place(mention: Mention, near: Date) -> Period? {

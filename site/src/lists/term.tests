@@ -267,3 +267,6 @@ test "a line with one date gives one rehearsal, whatever numbers are beside it" 
 
 expect listed("Week 1 Jan 12\n2 Feb, 9, 16\nWeek 15-19 Feb: half term")
   == "2027-01-12 2027-02-02 2027-02-09"
+
+expect listed("15 Sep, 12 Jan, 15 Jun 2027") == "2026-09-15 2027-01-12 2027-06-15"
+expect listed("15 Sep and 15 Jun") == "2026-09-15 2027-06-15"
