@@ -89,6 +89,9 @@ fn plain_entry(label: Str, mentions: [Mention], periods: [Period]) -> Entry {
       entry.breaks.push(periods[at])
     } else if not mention.is_range() {
       entry.days.push(periods[at].first)
+      if not entry.breaks.is_empty() {
+        entry.doubts.push("{describe(periods[at])} was taken to be a rehearsal.")
+      }
     }
   }
 

@@ -19,11 +19,16 @@ pub fn read_mentions(line: Str, order: DateOrder) -> (List<Mention>, Text) {
   words = tokenize(line)
   var cursor = Cursor { tokens: words }, mentions = List<Mention>(), used = List<Span>()
   var lead = List<Text>()
+
+  // On a break's line, a number that could be a date is one, or a rehearsal might be left in.
+  has_other_numbers = not names_a_break(line)
   while not cursor.is_done() {
     start = cursor.at
-    if start == 0 and is_numbered(cursor, line) {
+    if start == 0
+        and (is_numbered(cursor) or (has_other_numbers and has_week_number(cursor, line))) {
       cursor.at += 2
-    } else if cursor.attempt(next => read_dates(edit next, order)) is some(found) {
+    } else if cursor.attempt(next => read_dates(edit next, order, has_other_numbers))
+        is some(found) {
       ruling = ruling_after(lead, mentions.last()?.ruling else :stands)
       (span, is_spared) = (cursor.span_since(start), not mentions.is_empty() and says_resumes(lead))
       mentions.append(found.map(dates => Mention { dates, span, ruling, is_spared }))
@@ -47,9 +52,13 @@ pub fn read_mentions(line: Str, order: DateOrder) -> (List<Mention>, Text) {
   (mentions, text_outside(used, line))
 }
 
-// Whether the line begins "1.", "1)" or "Week 1". "Week 15-19 Feb" and "Week 15 Feb" don't.
-fn is_numbered(cursor: Cursor, line: Str) -> Bool {
-  if cursor.peek().to_int() is not none { return cursor.peek(1) is "." | ")" }
+// As in "1." or "1)".
+fn is_numbered(cursor: Cursor) -> Bool {
+  cursor.peek().to_int() is not none and cursor.peek(1) is "." | ")"
+}
+
+// As in "Week 1, 12 Jan", but not "Week 15-19 Feb" or "Week 15 Feb".
+fn has_week_number(cursor: Cursor, line: Str) -> Bool {
   if cursor.peek() is not "week" | "wk" or cursor.peek(1).to_int() is none { return false }
   if written_dates.month_number(cursor.peek(2)) is not none {
     return written_dates.day_number(cursor.peek(3)) is not none
@@ -67,8 +76,12 @@ fn says_resumes(lead: [Text]) -> Bool {
 fn bracketed_break(line: Str) -> Span? {
   start = try line.find('(')
   end = start + try line[start..].find(')')
-  is_alone = not names_a_break("{line[..start]} {line[end..]}")
-  if is_alone and names_a_break(line[start..end]) { Span { start, end } } else { none }
+  if names_a_break("{line[..start]} {line[end..]}") { return none }
+
+  // In "9 Mar (cancelled, as is 16 Mar)", the word has no date beside it, and so is about 9 Mar.
+  phrase = line[start..end].cut(',').0
+  has_date = phrase.bytes.any(byte => byte.is_digit())
+  if has_date and names_a_break(phrase) { Span { start, end } } else { none }
 }
 
 // `lead` has the words since the date before. An exception ends where its bracket closes.
@@ -93,14 +106,18 @@ fn ruling_after(lead: [Text], previous: Ruling) -> Ruling {
 const range_links: [Str; 7] = ["-", "to", "until", "till", "til", "through", "thru"]
 
 // Reads "9 Feb", "2, 9 and 23 Feb", "Feb 2, 9" or "15-19 Feb", with each range's ends together.
-fn read_dates(edit cursor: Cursor, order: DateOrder) -> List<List<WrittenDate>>? {
+fn read_dates(
+  edit cursor: Cursor,
+  order: DateOrder,
+  has_other_numbers: Bool,
+) -> List<List<WrittenDate>>? {
   says_between = cursor.peek(-1) == "between"
   var dates: List<WrittenDate> = [try read_date(edit cursor, order)]
   var starts: List<Int> = [0]
   loop {
     has_dash = range_links.has(cursor.peek()) or (says_between and dates.size == 1)
-    previous = copy dates[dates.size - 1]
-    date = cursor.attempt(next => read_another(edit next, order, previous)) else break
+    if has_other_numbers and is_label_next(cursor, dates[dates.size - 1]) { break }
+    date = cursor.attempt(next => read_another(edit next, order)) else break
     if not has_dash { starts.push(dates.size) }
     dates.push(date)
   }
@@ -116,24 +133,21 @@ fn read_dates(edit cursor: Cursor, order: DateOrder) -> List<List<WrittenDate>>?
   found
 }
 
-fn read_another(edit cursor: Cursor, order: DateOrder, previous: WrittenDate) -> WrittenDate? {
-  may_be_a_label =
-    cursor.peek() is "," | "-" and previous.month is not none and not previous.leads_with_month
-  if not cursor.skip([", and", ", or", ",", "and", "&", "or", "nor"])
-      and not cursor.skip(range_links) {
-    return none
-  }
+// Whether a number after a whole date begins the label, as in "9 Mar, 12 Church Street".
+fn is_label_next(cursor: Cursor, previous: WrittenDate) -> Bool {
+  if previous.month is none or previous.leads_with_month { return false }
+  after = cursor.peek(2)
+  cursor.peek() is "," | "-"
+    and written_dates.day_number(cursor.peek(1)) is not none
+    and written_dates.month_number(after) is none
+    and after is not "" | "," | "." | ";" | "(" | ")" | "and" | "&" | "or" | "of"
+    and not (range_links.has(after) and written_dates.month_number(cursor.peek(4)) is not none)
+}
 
-  if read_hours(edit cursor) is not none { return none }
-  date = try read_date(edit cursor, order)
-
-  // "9 Mar, 12 Church Street" and "9 Mar, 7-9" have one date each.
-  ends_there = cursor.peek() is "" | "," | "." | ";" | ")" | "and" | "&" | "or" | "cancelled"
-  if may_be_a_label and date.month is none and date.weekday is none and not ends_there {
-    none
-  } else {
-    date
-  }
+fn read_another(edit cursor: Cursor, order: DateOrder) -> WrittenDate? {
+  is_linked =
+    cursor.skip([", and", ", or", ",", "and", "&", "or", "nor"]) or cursor.skip(range_links)
+  if is_linked and read_hours(edit cursor) is none { read_date(edit cursor, order) } else { none }
 }
 
 // Reads a time, or two such as "7-9pm", whose 7 could be taken for a day.

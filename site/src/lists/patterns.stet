@@ -12,7 +12,9 @@ const fortnightly: [Str; 4] = ["every other", "alternate", "fortnightly", "every
 
 // Returns none for a line that doesn't repeat. "Weekly" means the weekday of `first`.
 pub fn read_pattern(line: Str, first: Date) -> Pattern? {
-  is_fortnightly = fortnightly.any(words => has_words(line, words))
+  // After the dates, "every other week" may be about something else, such as sectionals.
+  opening = line[..line.bytes.find_where(byte => byte.is_digit()) else line.size]
+  is_fortnightly = fortnightly.any(words => has_words(opening, words))
   repeats = is_fortnightly or has_words(line, "weekly")
   var weekdays = weekdays_in(line, may_be_singular: has_words(line, "every"))
   if weekdays.is_empty() and repeats { weekdays.push(first.weekday()) }
@@ -52,10 +54,9 @@ pub fn Pattern.days_in(self, period: Period) -> List<Date> {
 pub fn Pattern.doubts(self, label: Str) -> List<Text> {
   words = words_of(label)
   var doubts = List<Text>()
-  if not @is_fortnightly
-      and words.any(word => word is "second" | "third" | "weeks" | "month" | "monthly") {
-    doubts.push("it was taken to mean every week.")
-  }
+  skips_weeks = fortnightly.any(phrase => has_words(label, phrase))
+    or words.any(word => word is "second" | "third" | "weeks" | "month" | "monthly")
+  if skips_weeks and not @is_fortnightly { doubts.push("it was taken to mean every week.") }
 
   for word in words {
     if weekday_number(word.trim_suffix("s")) is some(weekday) and not @weekdays.has(weekday) {

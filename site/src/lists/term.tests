@@ -270,3 +270,27 @@ expect listed("Week 1 Jan 12\n2 Feb, 9, 16\nWeek 15-19 Feb: half term")
 
 expect listed("15 Sep, 12 Jan, 15 Jun 2027") == "2026-09-15 2027-01-12 2027-06-15"
 expect listed("15 Sep and 15 Jun") == "2026-09-15 2027-06-15"
+
+test "a break keeps the dates that look like other numbers" {
+  line = each(
+    "No rehearsal 9 Mar, 16th (hall booked)",
+    "8 Mar - 19 half term",
+    "Week 8 - 19 Mar half term",
+    "9 Mar (cancelled, as is 16 Mar)",
+    "Not 9 Mar, 15-19 Mar",
+  )
+  expect listed("Tuesdays, 2 to 23 Mar\n{line}") == "2027-03-02 2027-03-23"
+}
+
+test "a day back from a break, and a fortnight that's only mentioned, are pointed out" {
+  (line, days, advice) = each(
+    ("Half term 8-12 Mar, back Mon 15 Mar", "15 Mar", "15 Mar was taken to be a rehearsal."),
+    (
+      "Tuesdays, 2 to 16 Mar, sectionals every other week",
+      "2, 9, 16 Mar",
+      "it was taken to mean every week.",
+    ),
+  )
+  expect calendar.date_list(term_of(line).days()) == days
+  expect term_of(line).problems == ["Check “{line}”: {advice}"]
+}
