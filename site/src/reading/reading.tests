@@ -202,3 +202,7 @@ test "wording that only looks like a cross, a length of time or the past is read
   expect marks("Can't do the last two was just told") == "... ... .... .NN"
   expect marks("See you from 19 Jan") == ".YY YYY YYYY YYY"
 }
+
+test "a change of mind about a month" {
+  expect marks("Can't do March. Actually I can do March") == "... ... YYYY ..."
+}
