@@ -206,3 +206,10 @@ test "wording that only looks like a cross, a length of time or the past is read
 test "a change of mind about a month" {
   expect marks("Can't do March. Actually I can do March") == "... ... YYYY ..."
 }
+
+test "a phrase that's answered twice has its second answer" {
+  answers = ["I can do", "I can't do", "I might do"]
+  dates = each("9 Feb", "the last two", "March", "9-23 Feb", "after Easter")
+  second = "{each(answers)} {dates}"
+  expect marks("{each(answers)} {dates}. Actually {second}") == marks(second)
+}
