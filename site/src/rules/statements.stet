@@ -74,7 +74,8 @@ fn answer_on(statements: [Statement], day: Date) -> Answer {
 // a no, and so does "Not the 9th. The 9th is Gran's birthday."
 fn Statement.replaces(self, earlier: Statement) -> Bool {
   is_narrower = @days.size < earlier.days.size and @days.all(day => earlier.days.has(day))
-  is_specific = not @is_sweeping or is_narrower
+  is_restated = earlier.is_sweeping and @days == earlier.days
+  is_specific = not @is_sweeping or is_narrower or is_restated
   match @answer {
     :yes => is_specific
     :maybe => is_specific or earlier.answer != :no
