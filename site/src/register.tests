@@ -274,3 +274,7 @@ test "a word in brackets that completes a date isn't another date" {
   expect bob.row(["Yes to all", "Can't do 9 Feb (Tue)"]) == "YYY YNY YYYY"
   expect bob.row(["Yes to all", "Can't do the 9th (March)"]) == "YYY YYY YNYY"
 }
+
+test "asking whether there's a rehearsal isn't a no" {
+  expect bob.row(["Yes to all", "No rehearsal on 9 Feb?"]) == "YYY Y?Y YYYY !"
+}
