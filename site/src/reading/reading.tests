@@ -213,3 +213,9 @@ test "a phrase that's answered twice has its second answer" {
   second = "{each(answers)} {dates}"
   expect marks("{each(answers)} {dates}. Actually {second}") == marks(second)
 }
+
+test "a remark about the schedule is never taken for an answer" {
+  opening = each("No", "So no", "Is there", "Is there no", "There is no", "I think there is no")
+  text = "{opening} {each("rehearsal", "rehearsals", "choir")} on 9 Feb{each("?", "")}"
+  expect (text, marks(text)) == (text, "... .?. .... ... !")
+}
