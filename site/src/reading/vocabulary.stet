@@ -120,7 +120,7 @@ table wording(role: Role) -> Str {
     sometimes, usually, almost, nearly, week, weeks, fortnight, month, months, every other,
     alternate
     """
-  :unknown              => "can i"
+  :unknown              => "can i, no rehearsal, no rehearsals, no choir"
   :line_break or :dates => ""
 }
 
