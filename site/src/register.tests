@@ -278,3 +278,8 @@ test "a word in brackets that completes a date isn't another date" {
 test "asking whether there's a rehearsal isn't a no" {
   expect bob.row(["Yes to all", "No rehearsal on 9 Feb?"]) == "YYY Y?Y YYYY !"
 }
+
+test "a heading with a colon after its date counts for its own singer" {
+  replies = "5 Jan, Amara: No to all\n6 Jan: Beth: I can do 9 Feb"
+  expect rows(Sources { ..example, replies })[..2] == ["NNNNNNNNNNNN amara", "UUUUYUUUUUUU beth"]
+}
