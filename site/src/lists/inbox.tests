@@ -104,3 +104,10 @@ test "a month or a time on a reply's own line doesn't make a heading of it" {
   )
   expect messages("5 Jan, Ann: Yes\n{line}") == ["0|2027-01-05T00:00|Yes\n{line}"]
 }
+
+test "a date, a singer's name and a colon are a heading, whatever is between them" {
+  date = each("12 Jan", "Tue 12/1", "January 12, 2027")
+  heading = date + each(" ", ", ", ": ", " - ", " | ", ". ", "\t") + each("Bob", "Bob Ray")
+  expect messages("5 Jan, Ann: No\n{heading}: Yes")
+    == ["0|2027-01-05T00:00|No", "2|2027-01-12T00:00|Yes"]
+}
