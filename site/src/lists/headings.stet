@@ -17,7 +17,7 @@ pub data Heading { sender: Span, stamp: Stamp?, body_start: Int }
 // above, and taken for that singer's.
 pub fn read_heading(line: Str, roster: Roster, context: Context) -> Heading? {
   words = tokenize(line)
-  colon = words.find_where(token => token.word == ":") else words.size
+  colon = closing_colon(words, line, roster, context.order)
   candidates = possible_ends(words[..colon], line).flat_map(end => {
     found = headings_in(words[..end], body_start(words, end, line), context.order)
 
@@ -31,6 +31,17 @@ pub fn read_heading(line: Str, roster: Roster, context: Context) -> Heading? {
   }
 
   named[named.find_where(it => it.stamp is not none) else 0]
+}
+
+// A heading ends by the first colon, unless it's like "6 Jan: Bob:".
+fn closing_colon(words: [Token], line: Str, roster: Roster, order: DateOrder) -> Int {
+  first = words.find_where(token => token.word == ":") else return words.size
+  var cursor = Cursor { tokens: words[..first] }
+  if read_stamp(edit cursor, order) is none or not cursor.is_done() { return first }
+  after = words[first + 1..]
+  second = after.find_where(token => token.word == ":") else return first
+  name = name_in(after[..second]) else return first
+  if roster.matching(name.text_in(line)).is_empty() { first } else { first + 1 + second }
 }
 
 // "Update:", "Not 9 Feb:" and "9 Feb Paris" go on with a reply. "Zed:" and "6 Jan, Zed" begin one.
@@ -132,7 +143,8 @@ pub fn read_stamp(edit cursor: Cursor, order: DateOrder) -> Stamp? {
 }
 
 fn name_in(words: [Token]) -> Span? {
-  kept =
-    words.filter(it => it.word is not "on" | "from" | "wrote" | "," | "." | "-" | "|" | "(" | ")")
+  kept = words.filter(
+    it => it.word is not "on" | "from" | "wrote" | ":" | "," | "." | "-" | "|" | "(" | ")"
+  )
   Span { start: (try kept.first()).span.start, end: (try kept.last()).span.end }
 }
