@@ -37,3 +37,10 @@ test "a list keeps its year when it's edited months later" {
   sources.set_rehearsals("7 Sep", spring)
   expect sources.listed_on == spring
 }
+
+test "a weekly line that replaces last year's is in the year to come" {
+  listed_on = Date { year: 2027, month: 1, day: 2 }
+  var sources = Sources { listed_on, rehearsals: "Tuesdays, 12 Jan to 23 Mar" }
+  sources.set_rehearsals("Tuesdays, 11 Jan to 21 Mar", Date { year: 2027, month: 12, day: 18 })
+  expect "{read_term(sources.rehearsals, :day_first, sources.listed_on).days()[0]}" == "2028-01-11"
+}
