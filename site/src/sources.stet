@@ -44,3 +44,12 @@ test "a weekly line that replaces last year's is in the year to come" {
   sources.set_rehearsals("Tuesdays, 11 Jan to 21 Mar", Date { year: 2027, month: 12, day: 18 })
   expect "{read_term(sources.rehearsals, :day_first, sources.listed_on).days()[0]}" == "2028-01-11"
 }
+
+test "a list that replaces a finished one reads as it would on a fresh page" {
+  today = Date { year: 2027, month: each(8..13), day: 1 }
+  finished = each("Tuesdays, 12 Jan to 23 Mar", "12 Jan\n17 Apr", "Tuesdays, 8 Sep to 29 Jun")
+  next = each("Tuesdays, 11 Jan to 21 Mar", "11 Jan\n17 Apr", "Tuesdays, 7 Sep to 27 Jun")
+  var sources = Sources { listed_on: Date { year: 2027, month: 1, day: 2 }, rehearsals: finished }
+  sources.set_rehearsals(next, today)
+  expect read_term(next, :day_first, sources.listed_on) == read_term(next, :day_first, today)
+}
