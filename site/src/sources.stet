@@ -25,7 +25,11 @@ pub Sources is Json
 pub fn Sources.set_rehearsals(edit self, text: Str, today: Date) {
   before = read_term(@rehearsals, @order, @listed_on).days()
   is_new = not read_term(text, @order, @listed_on).days().any(day => before.has(day))
-  if is_new { @listed_on = today }
+
+  // Next year's weekly line would share this year's Tuesdays, if it were read in this year.
+  is_over = before.last() is some(last) and last < today
+  is_rewritten = text.trim().cut('\n').0 != @rehearsals.trim().cut('\n').0
+  if is_new or (is_over and is_rewritten) { @listed_on = today }
   @rehearsals = text
 }
 
