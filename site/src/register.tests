@@ -112,12 +112,14 @@ test "a singer's answers are the same without the other messages" (picks: List<(
   }
 }
 
-const soup: [Str; 58] = [
+const soup: [Str; 74] = [
   "yes", "can", "can't", "no", "away", "maybe", "all", "the rest", "except", "but", "and", "or",
   ",", ".", "?", ":", "-", "\n", "if", "only", "from", "until", "after", "between", "back", "the",
   "9th", "31", "Feb", "May", "9 Feb", "30/2", "last", "next", "two", "0", "weeks", "Tuesday",
   "Easter", "half term", "end of", "in", "Hi", "Amara", "é", "]", "7pm", "From:",
   "all good", "otherwise", "as before", "the same", "not", "Tuesdays", "12 Jan", "23 Mar", "(", ")",
+  "then", "x", "one", "before", "missed", "see you", "days", "Week", "every other", "Thursdays",
+  "excluding", "cancelled", "start of", "12/01/2027", "19:42", "Zed",
 ]
 
 test "no jumble of words, in any of the three boxes, loses a singer" (picks: List<u8>) {

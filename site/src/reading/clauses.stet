@@ -287,6 +287,13 @@ fn Clause.weekdays(self) -> List<Int> {
 }
 
 pub fn Clause.allows_weekday(self, day: Date) -> Bool {
+  // A day is only left out if the clause names some weekdays, and not that day's.
+  claim result
+    or ((any piece in @pieces { piece.phrase is some(phrase) and phrase.weekdays.size > 0 })
+      and every piece in @pieces {
+        if piece.phrase is some(phrase) { not phrase.weekdays.has(day.weekday()) }
+      })
+
   weekdays = @weekdays()
   weekdays.is_empty() or weekdays.has(day.weekday())
 }
