@@ -79,7 +79,7 @@ fn is_from_a_chat(line: Str, stamp: Stamp) -> Bool {
 fn has_usual_form(heading: Heading, line: Str, context: Context) -> Bool {
   name = heading.sender.text_in(line)
   line[..heading.sender.start].trim_end().ends_with(",")
-    and tokenize(name)[0].is_capitalized
+    and tokenize(name).first()?.is_capitalized == some(true)
     and read_pieces(name, context, []).any(piece => piece.role != :dates)
 }
 

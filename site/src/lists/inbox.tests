@@ -111,3 +111,5 @@ test "a date, a singer's name and a colon are a heading, whatever is between the
   expect messages("5 Jan, Ann: No\n{heading}: Yes")
     == ["0|2027-01-05T00:00|No", "2|2027-01-12T00:00|Yes"]
 }
+
+expect messages("5 Jan, Ann: No\n19 Jan, >") == ["0|2027-01-05T00:00|No\n19 Jan, >"]
