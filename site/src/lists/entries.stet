@@ -78,12 +78,13 @@ fn plain_entry(label: Str, mentions: [Mention], periods: [Period]) -> Entry {
     }
   }
 
+  is_a_break = names_a_break(label)
   var entry = Entry { last: periods[periods.size - 1].last, label }, kept = List<Period>()
   for at, mention in mentions {
     entry.check_weekdays(mention, periods[at])
     if mention.ruling == :excepted {
       entry.ruled_out.push(periods[at])
-    } else if not names_a_break(label) {
+    } else if not is_a_break {
       kept.push(periods[at])
     } else if not mention.is_spared {
       entry.breaks.push(periods[at])
@@ -95,7 +96,7 @@ fn plain_entry(label: Str, mentions: [Mention], periods: [Period]) -> Entry {
     }
   }
 
-  if names_a_break(label) { return entry }
+  if is_a_break { return entry }
 
   lists =
     mentions.filter(it => it.ruling != :excepted).chunks_by(it => it.span).map(it => it.list())

@@ -39,7 +39,7 @@ const lookalikes: [Str; 7] = [
 fn has_sign(label: Str, sign: Str) -> Bool {
   var words = words_of(label).join(" ")
   for lookalike in lookalikes { words = words.replace(lookalike, "") }
-  has_words(words, sign)
+  " {words} ".contains(" {sign} ")
 }
 
 pub fn has_words(label: Str, words: Str) -> Bool {
