@@ -1,3 +1,4 @@
+import ./ann
 import ./bob
 import ./example { example }
 
@@ -284,4 +285,15 @@ test "asking whether there's a rehearsal isn't a no" {
 test "a heading with a colon after its date counts for its own singer" {
   replies = "5 Jan, Amara: No to all\n6 Jan: Beth: I can do 9 Feb"
   expect rows(Sources { ..example, replies })[..2] == ["NNNNNNNNNNNN amara", "UUUUYUUUUUUU beth"]
+}
+
+test "a listed absence that's taken for a heading isn't a yes" {
+  heading = each("3 Jan, Ann: ", "From: Ann Lee\nDate: 3 Jan 2027\n\n")
+  expect ann.row("{heading}All except\n26 Jan\n9 Feb, Paris") == "YYN Y?Y YYYY YYY ! 9 Feb"
+}
+
+test "a stranger's reply on a rehearsal's date leaves the singer above it alone" {
+  replies = "3 Jan, Ann: Yes to all\n9 Feb, Zed: Can't do March"
+  expect ann.row(replies) == "YYY YYY YYYY YYY"
+  expect ann.register(replies).set_aside.map(it => it.sender.text_in(replies)) == ["Zed"]
 }
