@@ -8,12 +8,13 @@ import ./reading/reading { Reading, read_reply }
 import ./rules/answers { Answer, Update, answer_for, last_word }
 
 // `start` is where `text` begins in the pasted replies, and `earlier` has the singer's answers as
-// they stood before this reply.
+// they stood before this reply. `cut_off` has the dates on any lines that it may have lost.
 pub data Reply {
   singer: Int,
   sent: Moment,
   text: Text,
   start: Int,
+  cut_off: List<Date>,
   earlier: Map<Date, Answer>,
   reading: Reading,
 }
@@ -36,6 +37,7 @@ spec fn is_read_from(reply: Reply, message: Message, pasted: Str) -> Bool {
   message.singers == [reply.singer]
     and message.sent == reply.sent
     and reply.text == message.body.trimmed_in(pasted).text_in(pasted)
+    and reply.cut_off == message.cut_off
 }
 
 // Each reply is read as of the day it was sent, against its own sender's answers until then.
@@ -59,6 +61,7 @@ spec fn is_read_after(reply: Reply, before: [Update], roster: Roster, context: C
         Context { ..context, sent: time.date(reply.sent) },
         roster.singers[reply.singer].words,
         reply.earlier,
+        reply.cut_off,
       ),
     )
 }
@@ -103,8 +106,8 @@ fn read_message(
   text = body.text_in(pasted)
   earlier = answers_so_far(before, singer, context.days)
   that_day = Context { ..context, sent: time.date(sent) }
-  reading = read_reply(text, that_day, roster.singers[singer].words, earlier)
-  Reply { singer, sent, text, start: body.start, earlier, reading }
+  reading = read_reply(text, that_day, roster.singers[singer].words, earlier, message.cut_off)
+  Reply { singer, sent, text, start: body.start, cut_off: message.cut_off, earlier, reading }
 }
 
 fn answers_so_far(updates: [Update], singer: Int, days: [Date]) -> Map<Date, Answer> {

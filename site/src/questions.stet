@@ -16,7 +16,8 @@ pub data Question { text: Text, fixes: List<Fix>, days: List<Date> }
 
 // Identifies a reply among those that she has dismissed. If it's edited, its questions come back.
 pub fn fingerprint(register: Register, reply: Reply) -> Text {
-  edits.heading(register.roster.singers[reply.singer].name, time.date(reply.sent)) + reply.text
+  heading = edits.heading(register.roster.singers[reply.singer].name, time.date(reply.sent))
+  heading + reply.text + date_list(reply.cut_off)
 }
 
 // A question is over once later replies have answered for all of its dates.
@@ -61,6 +62,8 @@ fn explain(doubt: Doubt, reply: Reply) -> Text {
     :loose_end | :aside => "{words} names no date, so it changed nothing."
     :still_unknown => "{words} leaves the answers as they were, and some are still unknown."
     :only => "{words} may or may not rule out the other dates, so they were left as they were."
+    :cut_off =>
+      "What follows this reply was taken for someone else’s, but may be about {date_list(doubt.days)}."
   }
 }
 

@@ -1,5 +1,5 @@
 import ../ann
-import ../questions { questions_about }
+import ../questions { fingerprint, questions_about }
 import ../rules/answers { Answer }
 
 type Line = left_out | plain | with_place | with_remark | with_time | as_a_sentence
@@ -59,4 +59,10 @@ test "a heading that can't be a line of a list leaves the reply above it alone" 
     "09/02/2027, 09:00 - Zed left",
   )
   expect (other, ann.row("3 Jan, Ann: Yes to all\n{other}")) == (other, "YYY YYY YYYY YYY")
+}
+
+test "a line that's cut off is asked about, though its reply was dismissed before it was pasted" {
+  replies = "3 Jan, Ann: Yes to all. Loved the Fauré!"
+  (before, after) = (ann.register(replies), ann.register("{replies}\n9 Feb, Paris"))
+  expect not questions_about(after, 0, [fingerprint(before, before.replies[0])]).is_empty()
 }

@@ -1,4 +1,5 @@
 // Recognizes the line that begins a reply, which says who sent it and when.
+import time { Date }
 import ../reading/anchors { Context }
 import ../reading/pieces { read_pieces }
 import ../reading/tokens { Cursor, Span, Token, tokenize }
@@ -31,6 +32,14 @@ pub fn read_heading(line: Str, roster: Roster, context: Context) -> Heading? {
   }
 
   named[named.find_where(it => it.stamp is not none) else 0]
+}
+
+// With no colon, a heading such as "9 Feb, Paris" could be a line of a list. This returns the date
+// that the line would be about.
+pub fn Heading.list_date(self, line: Str, context: Context) -> Date? {
+  stamp = try @stamp
+  if line[..@body_start].ends_with(":") or is_from_a_chat(line, stamp) { return none }
+  stamp.date.nearest(context.middle())
 }
 
 // A heading ends by the first colon, unless it's like "6 Jan: Bob:".

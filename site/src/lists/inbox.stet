@@ -1,14 +1,18 @@
 // Splits the pasted replies into messages.
 import time
+import time { Date }
 import ../reading/anchors { Context }
 import ../reading/calendar
 import ../reading/tokens { Cursor, Span, tokenize }
+import ./cuts { days_cut_off }
 import ./headings { Heading, Stamp, read_heading, read_stamp }
 import ./quoted { is_a_draft }
 import ./roster { Roster }
 
 // `start` and the spans are places in the pasted text. `singers` has everyone on the roster whom
 // the sender could be. Any text before the first heading is a message with an empty sender.
+// It has a `list_date` if its heading may really be a line of the message above, and `cut_off` has
+// the rehearsals on any such lines below it.
 pub data Message {
   start: Int,
   sender: Span,
@@ -16,6 +20,8 @@ pub data Message {
   sent: Moment?,
   body: Span,
   is_draft: Bool = false,
+  list_date: Date? = none,
+  cut_off: List<Date> = [],
 }
 
 // A message is set aside unless it has a date, and there's just one singer whom it could be from.
@@ -33,7 +39,16 @@ pub fn read_inbox(text: Str, roster: Roster, context: Context) -> List<Message> 
     start += line.size
   }
 
-  inbox.messages.map(it => Message { ..it, is_draft: is_a_draft(it.body.text_in(text)) })
+  var messages = take inbox.messages, that_day = copy context
+  for at in 0..messages.size {
+    messages[at].is_draft = is_a_draft(messages[at].body.text_in(text))
+    if messages[at].counts() and messages[at].sent is some(sent) {
+      that_day.sent = time.date(sent)
+      messages[at].cut_off = days_cut_off(messages[at + 1..], text, that_day)
+    }
+  }
+
+  messages
 }
 
 pub fn by_date(messages: [Message]) -> List<Message> {
@@ -121,6 +136,7 @@ fn Inbox.begin(edit self, heading: Heading, line: Str, start: Int) {
     sent: @moment_of(heading.stamp, singers),
     singers,
     body: Span { start: heading.body_start, end: line.size }.shifted(start),
+    list_date: heading.list_date(line, @context),
   })
 }
 

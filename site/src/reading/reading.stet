@@ -18,7 +18,15 @@ import ./verdicts { Verdict, judge }
 // `phrases` are where a statement's dates are written.
 pub data Finding { statement: Statement, phrases: List<Span> }
 
-pub type Trouble = wording | snag(Snag) | open_end(Date) | loose_end | aside | still_unknown | only
+pub type Trouble =
+  | wording
+  | snag(Snag)
+  | open_end(Date)
+  | loose_end
+  | aside
+  | still_unknown
+  | only
+  | cut_off
 
 // `days` are the rehearsals that the doubt leaves unknown.
 pub data Doubt { trouble: Trouble, span: Span, days: List<Date> }
@@ -26,19 +34,31 @@ pub data Doubt { trouble: Trouble, span: Span, days: List<Date> }
 pub data Reading { marks: Map<Date, Answer>, findings: List<Finding>, doubts: List<Doubt> }
 
 // `earlier` has the sender's answers before this reply, and `signature` the words of their name.
+// `cut_off` has the dates on any lines below that were taken for headings, but may be its own.
 pub fn read_reply(
   text: Str,
   context: Context,
   signature: [Text],
   earlier: Map<Date, Answer>,
+  cut_off: [Date],
 ) -> Reading {
   spec words = read_pieces(text, context, signature, is_follow_up: earlier.size > 0)
   spec verdicts = judge(with_implied_dates(clauses_of(words, text, context), context))
   claim every day, _ in result.marks { might_speak_of(words, day, context) }
   claim follows_from(result, verdicts, earlier) and heeds_doubts(result.marks, verdicts, context)
+  claim every day in cut_off { result.marks.get(day) != some(:yes) }
 
   pieces = read_pieces(text, context, signature, is_follow_up: earlier.size > 0)
-  read_clauses(clauses_of(pieces, text, context), context, earlier)
+  var reading = read_clauses(clauses_of(pieces, text, context), context, earlier)
+  reading.doubt_cut_off(cut_off, Span { start: text.size, end: text.size })
+  reading
+}
+
+fn Reading.doubt_cut_off(edit self, cut_off: [Date], span: Span) {
+  days = cut_off.filter(day => @marks.get(day) == some(:yes))
+  if days.is_empty() { return }
+  for day in days { @marks[day] = :unknown }
+  @doubts.push(Doubt { trouble: :cut_off, span, days })
 }
 
 // One of the reply's phrases covers the date, or it's still to come and "only" or "except" may

@@ -8,7 +8,7 @@ import ./spring
 // that the reply has a doubt for the secretary to look at.
 fn marks(text: Str, sent: Str = "2027-01-10", earlier: Map<Date, Answer> = Map()) -> Text {
   context = spring.context(sent)
-  reading = read_reply(text, context, ["ann", "lee"], earlier)
+  reading = read_reply(text, context, ["ann", "lee"], earlier, [])
   months = context.days.chunks_by(day => day.month)
   letters = months.map(month => month.map(day => letter(reading.marks.get(day))).join(""))
   letters.join(" ") + if reading.doubts.is_empty() { "" } else { " !" }

@@ -104,3 +104,16 @@ test "a confirmation that's quoted under a reply isn't the secretary's own answe
   expect tab.texts(css(".prompt p"))
     == ["This is one of your own confirmations, so it isn’t anyone’s answer."]
 }
+
+test "a date on a line that was taken for a heading is asked about, and can be settled" {
+  tab = open_tab("/")
+  tab.type("Pasted replies", "3 Jan, Owen: All except\n26 Jan\n9 Feb, Paris")
+  expect tab.texts(css(".prompt p")) == [
+    "Nobody on the roster is called Paris.",
+    "What follows this reply was taken for someone else’s, but may be about 9 Feb.",
+  ]
+  expect tab.texts(css(".coming b")).join("") == "110101111111"
+  tab.click("No")
+  expect tab.texts(css(".prompt p")) == ["Nobody on the roster is called Paris."]
+  expect tab.texts(css(".coming b")).join("") == "110101111111"
+}

@@ -1,0 +1,45 @@
+// A line such as "9 Feb, Paris" is taken for a heading, though it may belong to a list in the reply
+// above. This finds the dates that a reply may have lost in that way.
+import time { Date }
+import ../reading/anchors { Context }
+import ../reading/pieces { Piece, read_pieces }
+import ./inbox { Message }
+
+// `below` has the messages that follow the reply in `text`, and `context` is the reply's own.
+pub fn days_cut_off(below: [Message], text: Str, context: Context) -> List<Date> {
+  var days = List<Date>()
+  for message in below {
+    day = message.list_date else break
+    body = message.body.text_in(text)
+
+    // A singer's name with nothing after it may be a place's, as in "9 Feb, Florence".
+    if not message.singers.is_empty() and not body.is_blank() { break }
+
+    // "6 Jan, Zed" is no rehearsal's line, unless the list plainly goes on around it.
+    pieces = read_pieces(body, context, [])
+    if not context.days.has(day) and days.is_empty() and not pieces.all(is_in_a_list) { break }
+
+    days.push(day)
+    for line in pieces.split_where(piece => piece.role == :line_break) {
+      days.append(days_on(line, body))
+    }
+  }
+
+  context.days.filter(day => days.has(day))
+}
+
+fn is_in_a_list(piece: Piece) -> Bool {
+  piece.role is :dates | :glue | :comma | :and_also | :line_break and not piece.is_sweeping()
+}
+
+// A line such as "Can't do March" has no rehearsal's date, and reads as a stranger's own answer.
+fn days_on(line: [Piece], text: Str) -> List<Date> {
+  has_answer = line.any(piece => piece.role.is_cue())
+  named = line.filter(piece => {
+    has_number = piece.span.text_in(text).bytes.any(byte => byte.is_digit())
+    has_date = has_number or piece.phrase?.breadth == some(:listed)
+    not piece.is_sweeping() and (has_date or not has_answer)
+  })
+
+  named.flat_map(piece => piece.phrase?.days else [])
+}
