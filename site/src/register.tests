@@ -297,3 +297,23 @@ test "a stranger's reply on a rehearsal's date leaves the singer above it alone"
   expect ann.row(replies) == "YYY YYY YYYY YYY"
   expect ann.register(replies).set_aside.map(it => it.sender.text_in(replies)) == ["Zed"]
 }
+
+const not_in_march = "3 Jan, Ann: All except 2 March and 9 March"
+
+test "coming back leaves an earlier no standing, and asks about it" {
+  back = "20 Jan, Ann: Away 2 Feb and 9 Feb, back after half term"
+  expect ann.row("{not_in_march}\n{back}") == "YYY NNY NNYY YYY ! 2, 9 Mar"
+  expect ann.row(back) == "??? NNY YYYY YYY"
+  expect ann.row("{not_in_march}\n20 Jan, Ann: Fine from 2 March") == "YYY YYY YNYY YYY ! 9 Mar"
+}
+
+test "an approval that says now asks about the noes that it leaves" {
+  expect ann.row("{not_in_march}\n20 Jan, Ann: All of them are fine now")
+    == "YYY YYY NNYY YYY ! 2, 9 Mar"
+  expect ann.row("{not_in_march}\n20 Jan, Ann: All good") == "YYY YYY NNYY YYY"
+}
+
+test "a yes to every week, or to a month, takes a no back" {
+  reply = each("Every week is fine", "I can do March now")
+  expect ann.row("{not_in_march}\n20 Jan, Ann: {reply}") == "YYY YYY YYYY YYY"
+}
