@@ -3,6 +3,7 @@
 import time { Date }
 import ./clauses { Clause }
 import ./pieces { Piece }
+import ./tokens { Span, tokenize }
 import ./vocabulary { Role }
 
 pub fn mark_agreements(clauses: [Clause]) -> List<Clause> {
@@ -74,6 +75,25 @@ fn leaves_unchanged(clause: Clause, follows_dates: Bool) -> Bool {
   if clause.pieces.any(piece => piece.role.is_cue() and piece.role != :yes) { return false }
   dates = clause.dates() else return clause.has(:unchanged) and not follows_dates
   (clause.has(:same) and dates.is_sweeping()) or (clause.has(:unchanged) and not clause.has(:yes))
+}
+
+// Finds an approval that may be a change of mind, as in "all of them are fine now" or "all good,
+// after all". Those words can be in the small talk beside it, as far as its sentence goes.
+pub fn change_of_mind(clauses: [Clause], text: Str) -> Span? {
+  for at, clause in clauses {
+    if not clause.is_agreement or not clause.has_approval() { continue }
+    start = if at == 0 { 0 } else { clauses[at - 1].span().end }
+    words = tokenize(text[start..clauses.get(at + 1)?.span().start else text.size])
+    for sentence in words.split_where(token => token.word is "." | "!" | "?" | ";" | "\n") {
+      is_own = sentence.any(token => clause.span().has(start + token.span.start))
+      said = " {sentence.map(token => token.word).join(" ")} "
+      if is_own and (said.contains(" now ") or said.contains(" after all ")) {
+        return clause.span()
+      }
+    }
+  }
+
+  none
 }
 
 // It keeps any dates that it names, since they aren't among "the rest".

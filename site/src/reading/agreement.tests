@@ -60,13 +60,15 @@ test "approval leaves every answer as it was, but for the dates that it names" (
     reply += closings[picks[2] % closings.size]
   }
 
-  expected = letters.join("") + if letters.has("?") { "!" } else { "" }
+  may_take_back = reply.ends_with(" now") and (letters.has("N") or letters.has("M"))
+  expected = letters.join("") + if letters.has("?") or may_take_back { "!" } else { "" }
   expect (reply, bob.row([first, reply]).replace(" ", "")) == (reply, expected)
 }
 
 test "every way to word an approval keeps a yes, a no and a maybe" {
   reply = "{each(openings)}{each(approvals)}{each(closings)}"
-  expect bob.row(["Not 9 Feb. Maybe 2 March. The rest are fine", reply]) == "YYY YNY MYYY"
+  expect bob.row(["Not 9 Feb. Maybe 2 March. The rest are fine", reply])
+    == "YYY YNY MYYY" + if reply.ends_with(" now") { " !" } else { "" }
 }
 
 const away = "Away 9 Feb"

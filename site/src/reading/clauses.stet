@@ -276,6 +276,7 @@ pub fn Clause.dates(self) -> Phrase? {
     days: days_of(particular).filter(day => @allows_weekday(day)),
     breadth: if widest.breadth == :rest { :rest } else { first.breadth },
     snag,
+    is_resumption: particular.any(phrase => phrase.is_resumption),
     setting: if @weekdays().is_empty() { first.setting } else { first.days },
   }
 }

@@ -20,6 +20,8 @@ pub type Breadth = listed | stretch | everything | rest
 // `is_otherwise` marks one such as "otherwise", which means the rest without naming them.
 // `has_no_start` marks a range such as "until March", and `is_absence` one such as "9 Feb, back on
 // the 23rd", which can't be what a yes is for.
+// `is_resumption` marks one such as "from 2 March" or "back in March", which has no end, and
+// `named_start` is a range's first day, if it names one.
 // `weekdays` are those of a phrase such as "Tuesdays and Thursdays".
 // `setting` has the rehearsals that a phrase such as "the first two in March" picks from.
 pub data Phrase {
@@ -32,6 +34,8 @@ pub data Phrase {
   is_otherwise: Bool = false,
   has_no_start: Bool = false,
   is_absence: Bool = false,
+  is_resumption: Bool = false,
+  named_start: Date? = none,
   weekdays: List<Int> = [],
   setting: List<Date>? = none,
 }
@@ -39,6 +43,8 @@ pub data Phrase {
 pub fn Phrase.is_sweeping(self) -> Bool { @breadth is :everything | :rest }
 
 pub fn Phrase.can_take_a_yes(self) -> Bool { not @is_choice and not @is_absence }
+
+pub fn Phrase.may_be_a_return(self) -> Bool { @is_resumption or @is_afterwards or @is_absence }
 
 // Whether "the rest" leaves its dates out.
 pub fn Phrase.names_dates(self) -> Bool {
@@ -71,7 +77,11 @@ fn read_form(edit cursor: Cursor, context: Context, form: Form) -> Phrase? {
     }
     :counted => counts.read_counted(edit cursor, context)
     :date_list => read_date_list(edit cursor, context)
-    :single => phrase_for(try read_anchor(edit cursor, context), context)
+    :single => {
+      says_back = cursor.peek(-2) is "back" | "return" | "returning" or cursor.peek(-1) == "back"
+      phrase = phrase_for(try read_anchor(edit cursor, context), context)
+      Phrase { ..phrase, is_resumption: says_back and phrase.breadth == :stretch }
+    }
     :range => {
       start = cursor.at
       range = try ranges.read_range(edit cursor, context)

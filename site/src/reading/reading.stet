@@ -2,7 +2,7 @@
 import time { Date }
 import ../rules/answers { Answer }
 import ../rules/statements { Statement, combine }
-import ./agreement { mark_agreements }
+import ./agreement { change_of_mind, mark_agreements }
 import ./anchors { Context, Snag }
 import ./calendar { Period, days_apart }
 import ./clauses { Clause, split_clauses }
@@ -11,6 +11,7 @@ import ./pairs { pair_lists }
 import ./phrases { Phrase }
 import ./pieces { Piece, read_pieces }
 import ./remarks { weigh_remark }
+import ./returns { leave_standing, may_stand, spares_the_unnamed, was_no_or_maybe }
 import ./stance { has_unknown_between_dates }
 import ./tokens { Span }
 import ./verdicts { Verdict, judge }
@@ -27,8 +28,9 @@ pub type Trouble =
   | still_unknown
   | only
   | cut_off
+  | left_standing
 
-// `days` are the rehearsals that the doubt leaves unknown.
+// `days` are the rehearsals that the doubt leaves unknown, or leaves as they were.
 pub data Doubt { trouble: Trouble, span: Span, days: List<Date> }
 
 pub data Reading { marks: Map<Date, Answer>, findings: List<Finding>, doubts: List<Doubt> }
@@ -46,10 +48,11 @@ pub fn read_reply(
   spec verdicts = judge(with_implied_dates(clauses_of(words, text, context), context))
   claim every day, _ in result.marks { might_speak_of(words, day, context) }
   claim follows_from(result, verdicts, earlier) and heeds_doubts(result.marks, verdicts, context)
+  claim spares_the_unnamed(result.marks, verdicts, earlier)
   claim every day in cut_off { result.marks.get(day) != some(:yes) }
 
   pieces = read_pieces(text, context, signature, is_follow_up: earlier.size > 0)
-  var reading = read_clauses(clauses_of(pieces, text, context), context, earlier)
+  var reading = read_clauses(clauses_of(pieces, text, context), text, context, earlier)
   reading.doubt_cut_off(cut_off, Span { start: text.size, end: text.size })
   reading
 }
@@ -77,14 +80,22 @@ fn clauses_of(pieces: [Piece], text: Str, context: Context) -> List<Clause> {
   mark_agreements(split_clauses(pair_lists(pieces, text)))
 }
 
-fn read_clauses(clauses: [Clause], context: Context, earlier: Map<Date, Answer>) -> Reading {
+fn read_clauses(
+  clauses: [Clause],
+  text: Str,
+  context: Context,
+  earlier: Map<Date, Answer>,
+) -> Reading {
   // So agreeing changes no date but those that the reply's other clauses speak of.
   claim every day, _ in result.marks { speaks_of(clauses, day, context) }
 
   spec verdicts = judge(with_implied_dates(clauses, context))
   claim follows_from(result, verdicts, earlier) and heeds_doubts(result.marks, verdicts, context)
+  claim spares_the_unnamed(result.marks, verdicts, earlier)
 
-  var reading = read_verdicts(judge(with_implied_dates(clauses, context)), context, earlier)
+  judged = judge(with_implied_dates(clauses, context))
+  var reading = read_verdicts(judged, context, earlier)
+  leave_standing(edit reading, judged, earlier)
 
   // Agreeing with what the secretary has doesn't answer for the dates that she lacks.
   open = context.days_to_come()
@@ -96,6 +107,12 @@ fn read_clauses(clauses: [Clause], context: Context, earlier: Map<Date, Answer>)
 
   unmarked = context.days_to_come().filter(day => not reading.marks.has(day))
   reading.doubts.append(clauses.filter_map(clause => doubt_about_only(clause, clauses, unmarked)))
+
+  standing = unmarked.filter(day => was_no_or_maybe(earlier, day))
+  if not standing.is_empty() and change_of_mind(clauses, text) is some(span) {
+    reading.doubts.push(Doubt { trouble: :left_standing, span, days: standing })
+  }
+
   reading
 }
 
@@ -116,13 +133,15 @@ fn read_verdicts(verdicts: [Verdict], context: Context, earlier: Map<Date, Answe
   Reading { marks, findings, doubts }
 }
 
-// A date is marked just when some clause answers for it, and never with another clause's answer. If
-// those clauses agree, and their dates are clear, it has their answer, unless it's a yes that's
-// asked about.
+// A date is marked just when some clause answers for it, unless a return leaves it standing, and
+// never with another clause's answer. If those clauses agree, and their dates are clear, it has
+// their answer, unless it's a yes that's asked about.
 spec fn follows_from(reading: Reading, verdicts: [Verdict], earlier: Map<Date, Answer>) -> Bool {
   named = named_in(verdicts)
   (every day: Date {
-    reading.marks.has(day) == any verdict in verdicts { answers_for(verdict, day, named, earlier) }
+    reading.marks.has(day)
+        == (any verdict in verdicts { answers_for(verdict, day, named, earlier) })
+      or (not reading.marks.has(day) and may_stand(day, verdicts, earlier))
   })
     and (every day, mark in reading.marks {
       mark == :unknown or any verdict in verdicts {
@@ -151,7 +170,7 @@ spec fn heeds_doubts(marks: Map<Date, Answer>, verdicts: [Verdict], context: Con
 
 // An agreement answers for no date. "The rest" leaves out any that the reply names, and a yes to
 // the rest leaves out any that an earlier reply had as something else.
-spec fn answers_for(
+pub spec fn answers_for(
   verdict: Verdict,
   day: Date,
   named: [Phrase],
@@ -173,7 +192,7 @@ spec fn is_left(day: Date, rest: Phrase, named: [Phrase]) -> Bool {
   }
 }
 
-fn named_in(verdicts: [Verdict]) -> List<Phrase> {
+pub fn named_in(verdicts: [Verdict]) -> List<Phrase> {
   claim every phrase in result {
     phrase.names_dates() and any verdict in verdicts { verdict.clause.dates() == phrase }
   }
@@ -222,7 +241,7 @@ fn dates_answered(verdict: Verdict) -> Phrase? {
   if verdict.clause.is_agreement { none } else { verdict.clause.dates() }
 }
 
-fn finding_for(verdict: Verdict, named: [Phrase], earlier: Map<Date, Answer>) -> Finding? {
+pub fn finding_for(verdict: Verdict, named: [Phrase], earlier: Map<Date, Answer>) -> Finding? {
   claim if result is some(finding) {
     states(finding.statement, verdict, named, earlier)
   } else {
@@ -248,7 +267,7 @@ fn finding_for(verdict: Verdict, named: [Phrase], earlier: Map<Date, Answer>) ->
 }
 
 // "The rest" leaves out the dates that the reply names.
-fn days_meant(dates: Phrase, named: [Phrase]) -> List<Date> {
+pub fn days_meant(dates: Phrase, named: [Phrase]) -> List<Date> {
   claim every day: Date {
     result.has(day)
       == (dates.days.has(day) and (dates.breadth != :rest or is_left(day, dates, named)))

@@ -83,6 +83,19 @@ test "dates that an approval leaves unknown are asked about, and can be settled 
   expect tab.count(css(".prompt")) == 0
 }
 
+test "a no that a return leaves standing is asked about, and can be taken back" {
+  tab = open_tab("/")
+  tab.type("Pasted replies", "3 Jan, Owen: All except 2 March\n20 Jan, Owen: Back after half term")
+  expect tab.texts(css(".prompt p")) == [
+    "“Back after half term” may or may not take back an earlier no or maybe, so that still stands.",
+  ]
+  expect tab.is_visible("Count 2 Mar as")
+  expect tab.texts(css(".coming b")).join("") == "111111011111"
+  tab.click("Yes")
+  expect tab.texts(css(".coming b")).join("") == "111111111111"
+  expect tab.count(css(".prompt")) == 0
+}
+
 test "a confirmation that's quoted under a reply isn't the secretary's own answer" {
   tab = open_tab("/")
   pasted = """
