@@ -317,3 +317,12 @@ test "a yes to every week, or to a month, takes a no back" {
   reply = each("Every week is fine", "I can do March now")
   expect ann.row("{not_in_march}\n20 Jan, Ann: {reply}") == "YYY YYY YYYY YYY"
 }
+
+test "a last date with an answer of its own doesn't take its neighbor's" {
+  expect ann.row("3 Jan, Ann: All except 9 Feb, 2 March is fine") == "YYY YNY ?YYY YYY ! 2 Mar"
+  expect ann.row("3 Jan, Ann: None in Feb, all in March") == "??? NNN ???? ??? ! 2, 9, 16, 23 Mar"
+}
+
+test "dates that are joined by and share their answer" {
+  expect ann.row("3 Jan, Ann: Everything except 9 Feb and 2 March is fine") == "YYY YNY NYYY YYY"
+}
