@@ -10,13 +10,14 @@ import ./vocabulary { Role }
 
 // `links` are the marks and conjunctions between this clause and the one before, and `endings` are
 // those that follow it in its sentence. A new line counts as a new sentence. An agreement leaves
-// answers as they were.
+// answers as they were, and a disputed clause has an answer that may not be for its dates.
 pub data Clause {
   pieces: List<Piece>,
   sentence: Int,
   links: List<Role>,
   endings: List<Role> = [],
   is_agreement: Bool = false,
+  is_disputed: Bool = false,
 }
 
 pub fn split_clauses(pieces: [Piece]) -> List<Clause> {

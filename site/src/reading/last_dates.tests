@@ -13,6 +13,8 @@ const openings = [
   ("All except January, ", Answer.no),
   ("All except\n12 Jan\n", Answer.no),
   ("None except ", Answer.yes),
+  ("No to all except ", Answer.yes),
+  ("Away until Easter, apart from ", Answer.yes),
   ("Can't do ", Answer.no),
   ("Away in January, ", Answer.no),
   ("Can't do:\n12 Jan\n", Answer.no),

@@ -23,6 +23,7 @@ pub type Breadth = listed | stretch | everything | rest
 // `is_resumption` marks one such as "from 2 March" or "back in March", which has no end, and
 // `named_start` is a range's first day, if it names one.
 // `weekdays` are those of a phrase such as "Tuesdays and Thursdays".
+// `last_comma` is set if a comma alone joins the last date of a list to the others.
 // `setting` has the rehearsals that a phrase such as "the first two in March" picks from.
 pub data Phrase {
   days: List<Date>,
@@ -38,7 +39,10 @@ pub data Phrase {
   named_start: Date? = none,
   weekdays: List<Int> = [],
   setting: List<Date>? = none,
+  last_comma: Comma? = none,
 }
+
+pub data Comma { span: Span, days_after: List<Date> }
 
 pub fn Phrase.is_sweeping(self) -> Bool { @breadth is :everything | :rest }
 
@@ -166,24 +170,29 @@ fn plural_weekday(word: Str) -> Int? { written_dates.weekday_number(word.trim_su
 
 fn read_date_list(edit cursor: Cursor, context: Context) -> Phrase? {
   start = cursor.at
-  var items = [try read_item(edit cursor, context)].list()
-  while cursor.attempt(next => read_next_item(edit next, context)) is some(item) {
-    items.push(item)
+  var items = [try read_item(edit cursor, context)].list(), comma: Span? = none
+  loop {
+    is_comma_alone = cursor.peek() == "," and cursor.peek(1) is not "and" | "or"
+    link = cursor.at
+    items.push(cursor.attempt(next => read_next_item(edit next, context)) else break)
+    comma = if is_comma_alone { cursor.tokens[link].span } else { none }
   }
 
   dates = written_dates.share_months(items.map(item => item.0))
   if not dates[dates.size - 1].is_plainly_a_date() { return none }
 
-  var named = List<Date>(), snags = List<Snag>()
+  var named = List<Date>(), snags = List<Snag>(), days_after = List<Date>()
   for at, date in dates {
     found = phrase_for(place_rehearsal(date, items[at].1, context, named.last()), context)
+    days_after = found.days
     named.append(found.days)
     if found.snag is some(snag) { snags.push(snag) }
   }
 
   is_choice = cursor.tokens[start..cursor.at].any(token => token.word == "or")
   days = context.days.filter(day => named.has(day))
-  Phrase { days, breadth: :listed, snag: anchors.worst(snags), is_choice }
+  last_comma = comma.map(span => Comma { span, days_after })
+  Phrase { days, breadth: :listed, snag: anchors.worst(snags), is_choice, last_comma }
 }
 
 pub fn read_item(edit cursor: Cursor, context: Context) -> (WrittenDate, Span)? {

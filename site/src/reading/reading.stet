@@ -7,6 +7,7 @@ import ./anchors { Context, Snag }
 import ./calendar { Period, days_apart }
 import ./clauses { Clause, split_clauses }
 import ./implied { only_in, only_reaches, speaks_of, with_implied_dates }
+import ./last_dates { doubt_last_dates }
 import ./pairs { pair_lists }
 import ./phrases { Phrase }
 import ./pieces { Piece, read_pieces }
@@ -77,7 +78,7 @@ fn clauses_of(pieces: [Piece], text: Str, context: Context) -> List<Clause> {
     if speaks_of(result, day, context) { might_speak_of(pieces, day, context) }
   }
 
-  mark_agreements(split_clauses(pair_lists(pieces, text)))
+  doubt_last_dates(mark_agreements(split_clauses(pair_lists(pieces, text))), text, context)
 }
 
 fn read_clauses(
@@ -261,6 +262,7 @@ pub fn finding_for(verdict: Verdict, named: [Phrase], earlier: Map<Date, Answer>
       answer: answer_to(verdict, dates),
       days,
       is_sweeping: dates.breadth != :listed,
+      is_disputed: verdict.clause.is_disputed,
     },
     phrases: verdict.clause.pieces.filter(it => it.phrase is not none).map(it => it.span),
   }

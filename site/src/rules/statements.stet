@@ -3,8 +3,8 @@ import time { Date }
 import ./answers { Answer }
 
 // `is_sweeping` says that it covers a run of dates, as "all of them" and "March" do, and doesn't
-// name each one.
-pub data Statement { answer: Answer, days: List<Date>, is_sweeping: Bool }
+// name each one. `is_disputed` says that it's unknown because it could be either of two answers.
+pub data Statement { answer: Answer, days: List<Date>, is_sweeping: Bool, is_disputed: Bool = false }
 
 // `doubted` has the dates that some unclear part of the reply might be about.
 pub fn combine(statements: [Statement], doubted: [Date]) -> Map<Date, Answer> {
@@ -79,7 +79,7 @@ fn Statement.replaces(self, earlier: Statement) -> Bool {
   match @answer {
     :yes => is_specific
     :maybe => is_specific or earlier.answer != :no
-    :unknown => earlier.answer != :no
+    :unknown => earlier.answer != :no or (@is_disputed and is_specific)
     :no => true
   }
 }
