@@ -1,3 +1,5 @@
+import ../ann
+
 fn term_of(text: Str) -> Term {
   read_term(text, :day_first, Date { year: 2026, month: 11, day: 20 })
 }
@@ -293,4 +295,20 @@ test "a day back from a break, and a fortnight that's only mentioned, are pointe
   )
   expect calendar.date_list(term_of(line).days()) == days
   expect term_of(line).problems == ["Check “{line}”: {advice}"]
+}
+
+// The rehearsals in March, once a line is added to the term.
+fn march_with(line: Str) -> Text {
+  days = term_of("{ann.term}\n{line}").days()
+  expect days.count(day => day.month != 3) == 9
+  calendar.date_list(days.filter(day => day.month == 3))
+}
+
+test march_with {
+  "No rehearsal next week (9 Mar)" => "2, 16, 23 Mar"
+  "9 Mar OFF"                      => "2, 16, 23 Mar"
+  "9 Mar postponed"                => "2, 16, 23 Mar"
+  "9 Mar moved to 11 Mar"          => "2, 11, 16, 23 Mar"
+  "9 Mar, off book"                => "2, 9, 16, 23 Mar"
+  "9 Mar moved to St Mary's"       => "2, 9, 16, 23 Mar"
 }
