@@ -312,3 +312,66 @@ test march_with {
   "9 Mar, off book"                => "2, 9, 16, 23 Mar"
   "9 Mar moved to St Mary's"       => "2, 9, 16, 23 Mar"
 }
+
+const callings_off = [
+  "DATE off", "DATE - OFF", "DATE: postponed", "DATE (off)", "DATE 7.30pm, postponed.",
+  "Rehearsal DATE off (hall booked)", "DATE postponed - snow", "No rehearsal next week (DATE)",
+  "No choir next week, DATE", "No practice next week: DATE",
+]
+
+test "a date that's called off is no rehearsal, wherever the list says so, and no other is lost" (
+  week: Week,
+  pick: u8,
+) {
+  date = each(calendar.short_date(tuesday(week)), "Tue {calendar.with_year(tuesday(week))}")
+  line = callings_off[pick % callings_off.size].replace("DATE", date)
+  weekly = "Tuesdays, 12 Jan 2027 to 23 Mar 2027"
+  text = each("{weekly}\n{line}", "{line}\n{weekly}", "{weekly}, {line}", "{weekly} ({line})")
+  term = term_of(text)
+  expect (text, term.days())
+    == (text, List.filled_by(11, tuesday).filter(day => day != tuesday(week)))
+  expect (text, term.problems.size) == (text, 0)
+}
+
+test "a date that's moved gives way to the new one, in its own season" (week: Week, days: Week) {
+  (from, to) = (tuesday(week), calendar.shift(tuesday(week), days - 5))
+  link = each(" moved to ", ": moved to ", " 7pm - MOVED TO the ")
+  line = "Gala {calendar.short_date(from)}{link}{calendar.short_date(to)}"
+  term = term_of("{calendar.with_year(from)}\n{each("", "5 Oct 2027\n")}{line}")
+  expect (line, term.days().filter(day => day.month != 10)) == (line, [to].list())
+  if from != to {
+    expect term.landmarks() == [landmark("Gala", calendar.one_day(to))]
+  }
+}
+
+test "a line can call some dates off and keep others" {
+  line = each(
+    "9 and 16 Mar off",
+    "8-19 Mar off",
+    "9 Mar off, 16 Mar postponed",
+    "2 Mar (no rehearsal next week, 9 Mar), 16 Mar off",
+    "2 Mar - no rehearsal next week (9 Mar)\nHalf term 15-19 Mar off, back 23 Mar",
+  )
+  expect (line, march_with(line)) == (line, "2, 23 Mar")
+}
+
+test "words that only look like calling a date off leave it in" {
+  line = each(
+    "9 Mar off-site",
+    "9 Mar, 7pm kick off",
+    "9 Mar off?",
+    "9 Mar, postponed AGM",
+    "9 Mar moved to 8pm",
+    "9 Mar (no rehearsal next week)",
+    "(No rehearsal next week) 9 Mar",
+    "2 Mar, no rehearsal next week, 9 Mar",
+  )
+  expect (line, march_with(line)) == (line, "2, 9, 16, 23 Mar")
+}
+
+test "a stretch that's off keeps its name" {
+  name = each("Half term", "Reading week")
+  term = term_of("9, 16 Feb\n{name} 15-19 Feb off")
+  expect calendar.date_list(term.days()) == "9 Feb"
+  expect term.breaks.map(it => "{it.label} {it.period.first}") == ["{name} 2027-02-15"]
+}
