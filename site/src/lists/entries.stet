@@ -11,7 +11,8 @@ import ./mentions { Mention, read_mentions }
 import ./patterns { Pattern, read_pattern }
 
 // `days` are the line's rehearsals, and `last` is the date that the next line is taken to be near.
-// `doubts` has a sentence for each thing that needs another look.
+// `doubts` has a sentence for each thing that needs another look. `calls_off` marks a line such as
+// "9 Mar moved to 11 Mar".
 pub data Entry {
   last: Date,
   label: Text = "",
@@ -19,13 +20,15 @@ pub data Entry {
   breaks: List<Period> = [],
   ruled_out: List<Period> = [],
   doubts: List<Text> = [],
+  calls_off: Bool = false,
 }
 
 pub fn Entry.gaps(self) -> List<Period> { @breaks + @ruled_out }
 
 // Returns none if the line has no date, or has one that isn't in the calendar.
 pub fn read_entry(line: Str, order: DateOrder, near: Date) -> Entry? {
-  // A date or a range that's right after "not" or "except" is ruled out, on any kind of line.
+  // A date or a range that's called off, or right after "not" or "except", is ruled out on any kind
+  // of line.
   claim if result is some(entry) { heeds_exceptions(entry, read_mentions(line, order).0) }
 
   (mentions, label) = read_mentions(line, order)
@@ -84,6 +87,13 @@ fn plain_entry(label: Str, mentions: [Mention], periods: [Period]) -> Entry {
     entry.check_weekdays(mention, periods[at])
     if mention.ruling == :excepted {
       entry.ruled_out.push(periods[at])
+      if mention.is_called_off {
+        entry.calls_off = true
+
+        // Singers can still name "Reading week 15-19 Feb off".
+        is_named = is_a_break or (mention.is_range() and mentions.size == 1)
+        if is_named { entry.breaks.push(periods[at]) }
+      }
     } else if not is_a_break {
       kept.push(periods[at])
     } else if not mention.is_spared {

@@ -53,13 +53,15 @@ fn middle_of_season(text: Str, order: DateOrder, above: [Line]) -> Date? {
 fn span_of(days: [Date]) -> Period? { Period { first: try days.min(), last: try days.max() } }
 
 // An October half term that's listed under June's rehearsals is the one before them. So a line that
-// only takes dates away, and misses the season, gets the season's year if that finds a rehearsal.
-fn within_season(line: Line, order: DateOrder, days: [Date]) -> Line {
+// only takes dates away or moves them, and misses the season, gets the season's year if that finds
+// a rehearsal.
+fn within_season(line: Line, order: DateOrder, listed: [Date]) -> Line {
   claim result.text == line.text
   claim if line.heeds_exceptions(order) { result.heeds_exceptions(order) }
 
   entry = line.entry else return line
-  if not entry.days.is_empty() { return line }
+  if not entry.days.is_empty() and not entry.calls_off { return line }
+  days = listed.filter(day => not entry.days.has(day))
   first = days.min() else return line
   last = days.max() else return line
   if entry.gaps().any(gap => gap.first <= last and gap.last >= first) { return line }

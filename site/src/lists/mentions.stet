@@ -4,21 +4,24 @@ import ../reading/written_dates
 import ../reading/written_dates { DateOrder, WrittenDate, read_date, read_time }
 import ./labels { names_a_break }
 
-// A date is excepted if it's listed right after "not", "except", "excluding" or "apart from". It's
-// ruled out loosely if other words come between, as in "except half term (16 Feb)".
+// A date is excepted if it's called off, or listed right after "not", "except", "excluding" or
+// "apart from". It's ruled out loosely if other words come between, as in "except half term (16
+// Feb)".
 pub type Ruling = stands | excepted | ruled_out_loosely
 
 // One date, or the two ends of a range. `span` covers the whole list that it's in. `is_spared` says
 // that it's no part of a break that its line names, as in "half term 9 Mar, back 16 Mar".
-pub data Mention { dates: List<WrittenDate>, span: Span, ruling: Ruling, is_spared: Bool }
+// `is_called_off` marks one such as "9 Mar postponed" or "no rehearsal next week (9 Mar)".
+pub data Mention { dates: List<WrittenDate>, span: Span, ruling: Ruling, is_spared: Bool, is_called_off: Bool }
 
 pub fn Mention.is_range(self) -> Bool { @dates.size == 2 }
 
-// Also returns the line's label, which is whatever isn't a date or a time.
+// Also returns the line's label, which is whatever isn't a date, a time or the words that call a
+// date off.
 pub fn read_mentions(line: Str, order: DateOrder) -> (List<Mention>, Text) {
   words = tokenize(line)
   var cursor = Cursor { tokens: words }, mentions = List<Mention>(), used = List<Span>()
-  var lead = List<Text>()
+  var lead = List<Text>(), calling_off: Span? = none
 
   // On a break's line, a number that could be a date is one, or a rehearsal might be left in.
   has_other_numbers = not names_a_break(line)
@@ -29,14 +32,23 @@ pub fn read_mentions(line: Str, order: DateOrder) -> (List<Mention>, Text) {
       cursor.at += 2
     } else if cursor.attempt(next => read_dates(edit next, order, has_other_numbers))
         is some(found) {
-      ruling = ruling_after(lead, mentions.last()?.ruling else :stands)
+      previous = if mentions.last() is some(last) and not last.is_called_off { last.ruling } else { Ruling.stands }
       (span, is_spared) = (cursor.span_since(start), not mentions.is_empty() and says_resumes(lead))
-      mentions.append(found.map(dates => Mention { dates, span, ruling, is_spared }))
+      calling_off = calling_off_after(cursor, found[found.size - 1][0], order)
+      is_off = calling_off is not none or says_none_next_week(lead, is_first: mentions.is_empty())
+      for dates in found {
+        // In "Tuesdays, 12 Jan to 23 Mar, 9 Mar off", the range is the line's own.
+        is_own = mentions.is_empty() and not lead.is_empty() and found.size > 1 and dates.size == 2
+        is_called_off = is_off and not is_own
+        ruling = if is_called_off { Ruling.excepted } else { ruling_after(lead, previous) }
+        mentions.push(Mention { dates, span, ruling, is_spared, is_called_off })
+      }
+
       lead.clear()
     } else if read_hours(edit cursor) is none {
       lead.push(cursor.peek())
       cursor.at += 1
-      continue
+      if calling_off?.has(words[start].span.start) != some(true) { continue }
     }
 
     used.push(cursor.span_since(start))
@@ -70,6 +82,33 @@ fn has_week_number(cursor: Cursor, line: Str) -> Bool {
 fn says_resumes(lead: [Text]) -> Bool {
   verb = lead.last_where(word => word is not "on" | "to" | ":") else return false
   verb is "back" | "resume" | "resumes" | "resuming" | "restart" | "restarts" | "moved"
+}
+
+// Finds an "off" or a "postponed" that's all that its phrase says, unlike "off book", or a "moved
+// to" with another date after it. The cursor is just past `date`.
+fn calling_off_after(cursor: Cursor, date: WrittenDate, order: DateOrder) -> Span? {
+  var ahead = Cursor { tokens: cursor.tokens, at: cursor.at }
+  while ahead.skip([",", ":", "-", "("]) or read_hours(edit ahead) is not none { continue }
+
+  start = ahead.at
+  if not ahead.skip(["off", "postponed", "moved to"]) { return none }
+  span = ahead.span_since(start)
+  if ahead.peek(-1) != "to" {
+    has_dash = ahead.peek() == "-" and ahead.tokens[ahead.at].span.start > span.end
+    ends_phrase = has_dash or ahead.peek() is "" | "," | "." | ";" | "!" | "(" | ")"
+    return if ends_phrase { span } else { none }
+  }
+
+  other = (try read_dates(edit ahead, order, true))[0][0]
+  if (other.day, other.month) == (date.day, date.month) { none } else { span }
+}
+
+// Whether the next date says when next week is, as in "no rehearsal next week (9 Mar)". In "2 Mar,
+// no rehearsal next week, 16 Mar" it only goes on with the list.
+fn says_none_next_week(lead: [Text], is_first: Bool = false) -> Bool {
+  end = (lead.find_last_where(word => word is not "(" | ":" | "-" | "," | "on") else return false) + 1
+  lead[..end].last_items(4) is ["no", "rehearsal" | "choir" | "practice", "next", "week"]
+    and (is_first or lead.has("(") or not lead[end..].has(","))
 }
 
 // Finds the bracket in "2, 9 Feb (half term 16 Feb)", if no words outside it name a break.

@@ -330,18 +330,19 @@ test "a date that's called off is no rehearsal, wherever the list says so, and n
   term = term_of(text)
   expect (text, term.days())
     == (text, List.filled_by(11, tuesday).filter(day => day != tuesday(week)))
-  expect (text, term.problems.size) == (text, 0)
+
+  // After a weekly line's range and a comma, this may go on with a list, so it's pointed out too.
+  expect (text, term.problems.size) == (text, Int(text.contains("2027, No choir next week,")))
 }
 
 test "a date that's moved gives way to the new one, in its own season" (week: Week, days: Week) {
   (from, to) = (tuesday(week), calendar.shift(tuesday(week), days - 5))
+  if from == to { return }
   link = each(" moved to ", ": moved to ", " 7pm - MOVED TO the ")
   line = "Gala {calendar.short_date(from)}{link}{calendar.short_date(to)}"
   term = term_of("{calendar.with_year(from)}\n{each("", "5 Oct 2027\n")}{line}")
   expect (line, term.days().filter(day => day.month != 10)) == (line, [to].list())
-  if from != to {
-    expect term.landmarks() == [landmark("Gala", calendar.one_day(to))]
-  }
+  expect term.landmarks() == [landmark("Gala", calendar.one_day(to))]
 }
 
 test "a line can call some dates off and keep others" {
@@ -362,6 +363,7 @@ test "words that only look like calling a date off leave it in" {
     "9 Mar off?",
     "9 Mar, postponed AGM",
     "9 Mar moved to 8pm",
+    "9 Mar 7pm moved to 9 Mar 8pm",
     "9 Mar (no rehearsal next week)",
     "(No rehearsal next week) 9 Mar",
     "2 Mar, no rehearsal next week, 9 Mar",
