@@ -377,3 +377,11 @@ test "a stretch that's off keeps its name" {
   expect calendar.date_list(term.days()) == "9 Feb"
   expect term.breaks.map(it => "{it.label} {it.period.first}") == ["{name} 2027-02-15"]
 }
+
+test "a weekend's workshop is two rehearsals, and a closed hall is pointed out" {
+  expect march_with("Weekend workshop 6-7 March") == "2, 6, 7, 9, 16, 23 Mar"
+  expect march_with("No rehearsal 8-10 March") == "2, 16, 23 Mar"
+  expect march_with("Hall closed 5-7 March") == "2, 9, 16, 23 Mar"
+  expect term_of("{ann.term}\nHall closed 5-7 March").problems
+    == ["Check “Hall closed 5-7 March”: 5 Mar to 7 Mar adds no rehearsal, so list any that it has."]
+}
