@@ -385,3 +385,41 @@ test "a weekend's workshop is two rehearsals, and a closed hall is pointed out" 
   expect term_of("{ann.term}\nHall closed 5-7 March").problems
     == ["Check “Hall closed 5-7 March”: 5 Mar to 7 Mar adds no rehearsal, so list any that it has."]
 }
+
+table Heading | words: Str           | is_rehearsal: Bool | is_break: Bool {
+  workshop    | "Weekend workshop"   | true               | false
+  rehearsals  | "Extra rehearsals"   | true               | false
+  concert     | "Concert tour"       | true               | false
+  at_easter   | "Easter workshop"    | true               | false
+  cancelled   | "Workshop cancelled" | false              | true
+  no_choir    | "No rehearsal"       | false              | true
+  half_term   | "Half term concert"  | false              | true
+  easter      | "Easter weekend"     | false              | true
+  closed      | "Hall closed"        | false              | false
+  nameless    | ""                   | false              | false
+}
+
+test "a range of two or three days is a rehearsal on each, or a break, or else is pointed out" (
+  heading: Heading,
+  start: Week,
+) {
+  size = each(2, 3, 4)
+  days =
+    List.filled_by(size, at => calendar.shift(Date { year: 2027, month: 2, day: 20 }, start + at))
+  range = "{calendar.short_date(days[0])}{each(" - ", " to ")}{calendar.short_date(days[size - 1])}"
+  line = each("{heading.words} {range}", "{range}, {heading.words}")
+  term = term_of(line)
+  is_short = size < 4
+  expect (line, term.days()) == (line, if is_short and heading.is_rehearsal { days } else { [] })
+  expect (line, term.problems.size)
+    == (line, Int(is_short and not heading.is_rehearsal and not heading.is_break))
+}
+
+test "a short range has each of its days among a line's other dates too" {
+  line = each("Workshops 5-7 Mar and 13 Mar", "13 Mar concert, workshop 5-7 Mar")
+  expect march_with(line) == "2, 5, 6, 7, 9, 13, 16, 23 Mar"
+  expect march_with("Workshops 6-7 Mar and 13-14 Mar") == "2, 6, 7, 9, 13, 14, 16, 23 Mar"
+  expect march_with("Workshop 6-7 Mar moved to 13-14 Mar") == "2, 9, 13, 14, 16, 23 Mar"
+  expect march_with("Workshop 6-7 Mar postponed") == "2, 9, 16, 23 Mar"
+  expect term_of("Tour 5-7 Mar and 13 Mar").problems.size == 1
+}
