@@ -6,7 +6,7 @@ import ../reading/calendar { Period, is_in_any, short_date }
 import ../reading/tokens { words_of }
 import ../reading/written_dates
 import ../reading/written_dates { DateOrder, WrittenDate }
-import ./labels { cancels, is_a_cancellation, names_a_break }
+import ./labels { cancels, has_words, is_a_cancellation, names_a_break, names_an_event }
 import ./mentions { Mention, read_mentions }
 import ./patterns { Pattern, read_pattern }
 
@@ -82,7 +82,9 @@ fn plain_entry(label: Str, mentions: [Mention], periods: [Period]) -> Entry {
   }
 
   is_a_break = names_a_break(label)
-  var entry = Entry { last: periods[periods.size - 1].last, label }, kept = List<Period>()
+  (is_an_event, is_at_easter) = (names_an_event(label), has_words(label, "easter"))
+  var entry = Entry { last: periods[periods.size - 1].last, label }
+  var kept = List<Period>(), kept_mentions = List<Mention>()
   for at, mention in mentions {
     entry.check_weekdays(mention, periods[at])
     if mention.ruling == :excepted {
@@ -95,7 +97,17 @@ fn plain_entry(label: Str, mentions: [Mention], periods: [Period]) -> Entry {
         if is_named { entry.breaks.push(periods[at]) }
       }
     } else if not is_a_break {
+      is_short = time.days_between(periods[at].first, periods[at].last) is 1 | 2
+      if is_short and is_an_event {
+        entry.days.append(periods[at].first.through(periods[at].last))
+        continue
+      }
+
       kept.push(periods[at])
+      kept_mentions.push(mention)
+      if is_short and not is_at_easter {
+        entry.doubts.push("{describe(periods[at])} isn’t called a workshop, rehearsal, concert or break.")
+      }
     } else if not mention.is_spared {
       entry.breaks.push(periods[at])
     } else if not mention.is_range() {
@@ -108,12 +120,11 @@ fn plain_entry(label: Str, mentions: [Mention], periods: [Period]) -> Entry {
 
   if is_a_break { return entry }
 
-  lists =
-    mentions.filter(it => it.ruling != :excepted).chunks_by(it => it.span).map(it => it.list())
+  lists = kept_mentions.chunks_by(it => it.span).map(it => it.list())
   if lists.any(list => list is [only] and only.is_range()) {
     entry.breaks = [Period { first: kept[0].first, last: kept[kept.size - 1].last }]
   } else {
-    entry.days = kept.flat_map(it => if it.is_one_day() { [it.first] } else { [it.first, it.last] })
+    entry.days += kept.flat_map(it => if it.is_one_day() { [it.first] } else { [it.first, it.last] })
     if entry.days is [only] and read_pattern(label, only) is not none {
       entry.doubts.push("it gives just one rehearsal, since it has no last date.")
     }

@@ -15,6 +15,10 @@ pub fn cancels(label: Str) -> Bool { cancellations.any(sign => has_sign(label, s
 
 pub fn is_a_cancellation(words: Str) -> Bool { cancellations.has(words_of(words).join(" ")) }
 
+pub fn names_an_event(label: Str) -> Bool {
+  words_of(label).any(word => word.trim_suffix("s") is "workshop" | "rehearsal" | "concert")
+}
+
 // As in "last before half term".
 pub fn is_beside_a_break(label: Str) -> Bool {
   break_names.any(name => has_sign(label, name) and not is_called(label, name))

@@ -382,8 +382,9 @@ test "a weekend's workshop is two rehearsals, and a closed hall is pointed out" 
   expect march_with("Weekend workshop 6-7 March") == "2, 6, 7, 9, 16, 23 Mar"
   expect march_with("No rehearsal 8-10 March") == "2, 16, 23 Mar"
   expect march_with("Hall closed 5-7 March") == "2, 9, 16, 23 Mar"
-  expect term_of("{ann.term}\nHall closed 5-7 March").problems
-    == ["Check “Hall closed 5-7 March”: 5 Mar to 7 Mar adds no rehearsal, so list any that it has."]
+  expect term_of("{ann.term}\nHall closed 5-7 March").problems == [
+    "Check “Hall closed 5-7 March”: 5 Mar to 7 Mar isn’t called a workshop, rehearsal, concert or break.",
+  ]
 }
 
 table Heading | words: Str           | is_rehearsal: Bool | is_break: Bool {
