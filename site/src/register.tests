@@ -326,3 +326,9 @@ test "a last date with an answer of its own doesn't take its neighbor's" {
 test "dates that are joined by and share their answer" {
   expect ann.row("3 Jan, Ann: Everything except 9 Feb and 2 March is fine") == "YYY YNY NYYY YYY"
 }
+
+test "a reply at the end of a long season overrides one from its start" {
+  replies = "1 Sep, Ann: Yes to all\n16 Jul, Ann: Can't do 20 July"
+  register = ann.register(replies, rehearsals: "Tuesdays, 8 Sep 2026 to 20 Jul 2027")
+  expect register.answers_of(0) == List.filled(45, Answer.yes) + [Answer.no]
+}
