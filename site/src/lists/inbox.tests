@@ -1,5 +1,7 @@
+import time { Date }
 import ../reading/spring
 import ./roster { read_roster }
+import ./term { read_term }
 
 // Each message as "singers|when|body".
 fn messages(text: Str) -> List<Text> {
@@ -113,3 +115,25 @@ test "a date, a singer's name and a colon are a heading, whatever is between the
 }
 
 expect messages("5 Jan, Ann: No\n19 Jan, >") == ["0|2027-01-05T00:00|No\n19 Jan, >"]
+
+type DayOfYear = Int where 0 <= it < 365
+type Length = Int where 0 <= it < 500
+
+test "a reply with no year is in the season, if just one year puts it there" (
+  start: DayOfYear,
+  length: Length,
+  pick: Length,
+) {
+  first = calendar.shift(Date { year: 2027, month: 1, day: 1 }, start)
+  last = calendar.shift(first, length)
+  day = calendar.shift(first, each(0, pick % (length + 1), length))
+  if first.through(last).count(it => (it.month, it.day) == (day.month, day.day)) > 1 { return }
+
+  context = Context(read_term("{first}\n{last}", :day_first, first), first, :day_first)
+  date = calendar.short_date(day)
+  text = each("{date}, Ann: Yes", "Ann ({date}) - Yes", "From: Ann\nDate: {date}\n\nYes")
+  expect read_inbox(text, read_roster("Ann Lee, S"), context)[0].sent == day.start_of_day()
+}
+
+expect messages("20 Apr 2026, Ann: Yes\n9 Feb 2026, Ann: No")
+  == ["0|2026-04-20T00:00|Yes", "0|2026-02-09T00:00|No"]
