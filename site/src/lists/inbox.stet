@@ -4,6 +4,7 @@ import time { Date }
 import ../reading/anchors { Context }
 import ../reading/calendar
 import ../reading/tokens { Cursor, Span, tokenize }
+import ../reading/written_dates { WrittenDate }
 import ./cuts { days_cut_off }
 import ./headings { Heading, Stamp, read_heading, read_stamp }
 import ./quoted { is_a_draft }
@@ -144,9 +145,20 @@ fn Inbox.begin(edit self, heading: Heading, line: Str, start: Int) {
 // Anyone else's are passed over, or they could decide which of this singer's is the later.
 fn Inbox.moment_of(self, written: Stamp?, singers: [Int]) -> Moment? {
   stamp = try written
-  day = try stamp.date.nearest(calendar.shift(@context.middle(), -30))
+  day = try day_sent(stamp.date, @context)
   midnight = day.start_of_day()
   if stamp.time is some(since_midnight) { return midnight + since_midnight }
   own = @messages.filter_map(it => if it.singers == singers { it.sent } else { none })
   own.filter(sent => time.date(sent) == day).max() else midnight
+}
+
+// A reply with no year is within the season, if just one year puts it there. Otherwise it's more
+// likely to be early than late.
+fn day_sent(date: WrittenDate, context: Context) -> Date? {
+  season = context.whole_term()
+  years = List.filled_by(season.last.year - season.first.year + 1, at => season.first.year + at)
+  month = try date.month
+  within = years.filter_map(year => Date.of(year, month, date.day)).filter(day => season.has(day))
+  if date.year is none and within is [only] { return only }
+  date.nearest(calendar.shift(context.middle(), -30))
 }
