@@ -43,7 +43,8 @@ pub fn questions_about(register: Register, at: Int, dismissed: [Text]) -> List<Q
 
 fn days_in_question(doubt: Doubt, reply: Reply, rehearsals: [Date]) -> List<Date> {
   if doubt.trouble is :open_end(day) { return [day] }
-  if doubt.trouble is :still_unknown | :only | :left_standing or not reply.reading.findings.is_empty() {
+  if doubt.trouble is :still_unknown | :only | :left_standing
+      or not reply.reading.findings.is_empty() {
     return doubt.days
   }
 
@@ -62,9 +63,9 @@ fn explain(doubt: Doubt, reply: Reply) -> Text {
     :loose_end | :aside => "{words} names no date, so it changed nothing."
     :still_unknown => "{words} leaves the answers as they were, and some are still unknown."
     :only => "{words} may or may not rule out the other dates, so they were left as they were."
-    :left_standing => "{words} may or may not take back an earlier no or maybe, so that still stands."
-    :cut_off =>
-      "What follows this reply was taken for someone else’s, but may be about {date_list(doubt.days)}."
+    :left_standing =>
+      "{words} may or may not take back an earlier no or maybe, so that still stands."
+    :cut_off => "What follows this reply was taken for someone else’s, but may be about {date_list(doubt.days)}."
   }
 }
 

@@ -106,7 +106,9 @@ fn plain_entry(label: Str, mentions: [Mention], periods: [Period]) -> Entry {
       kept.push(periods[at])
       kept_mentions.push(mention)
       if is_short and not is_at_easter {
-        entry.doubts.push("{describe(periods[at])} isn’t called a workshop, rehearsal, concert or break.")
+        entry.doubts.push(
+          "{describe(periods[at])} isn’t called a workshop, rehearsal, concert or break."
+        )
       }
     } else if not mention.is_spared {
       entry.breaks.push(periods[at])
@@ -124,7 +126,12 @@ fn plain_entry(label: Str, mentions: [Mention], periods: [Period]) -> Entry {
   if lists.any(list => list is [only] and only.is_range()) {
     entry.breaks = [Period { first: kept[0].first, last: kept[kept.size - 1].last }]
   } else {
-    entry.days += kept.flat_map(it => if it.is_one_day() { [it.first] } else { [it.first, it.last] })
+    entry.days += kept.flat_map(it => if it.is_one_day() {
+      [it.first]
+    } else {
+      [it.first, it.last]
+    })
+
     if entry.days is [only] and read_pattern(label, only) is not none {
       entry.doubts.push("it gives just one rehearsal, since it has no last date.")
     }

@@ -12,7 +12,13 @@ pub type Ruling = stands | excepted | ruled_out_loosely
 // One date, or the two ends of a range. `span` covers the whole list that it's in. `is_spared` says
 // that it's no part of a break that its line names, as in "half term 9 Mar, back 16 Mar".
 // `is_called_off` marks one such as "9 Mar postponed" or "no rehearsal next week (9 Mar)".
-pub data Mention { dates: List<WrittenDate>, span: Span, ruling: Ruling, is_spared: Bool, is_called_off: Bool }
+pub data Mention {
+  dates: List<WrittenDate>,
+  span: Span,
+  ruling: Ruling,
+  is_spared: Bool,
+  is_called_off: Bool,
+}
 
 pub fn Mention.is_range(self) -> Bool { @dates.size == 2 }
 
@@ -32,7 +38,12 @@ pub fn read_mentions(line: Str, order: DateOrder) -> (List<Mention>, Text) {
       cursor.at += 2
     } else if cursor.attempt(next => read_dates(edit next, order, has_other_numbers))
         is some(found) {
-      previous = if mentions.last() is some(last) and not last.is_called_off { last.ruling } else { Ruling.stands }
+      previous = if mentions.last() is some(last) and not last.is_called_off {
+        last.ruling
+      } else {
+        Ruling.stands
+      }
+
       (span, is_spared) = (cursor.span_since(start), not mentions.is_empty() and says_resumes(lead))
       calling_off = calling_off_after(cursor, found[found.size - 1][0], order)
       is_off = calling_off is not none or says_none_next_week(lead, is_first: mentions.is_empty())
@@ -106,7 +117,8 @@ fn calling_off_after(cursor: Cursor, date: WrittenDate, order: DateOrder) -> Spa
 // Whether the next date says when next week is, as in "no rehearsal next week (9 Mar)". In "2 Mar,
 // no rehearsal next week, 16 Mar" it only goes on with the list.
 fn says_none_next_week(lead: [Text], is_first: Bool = false) -> Bool {
-  end = (lead.find_last_where(word => word is not "(" | ":" | "-" | "," | "on") else return false) + 1
+  end = (lead.find_last_where(word => word is not "(" | ":" | "-" | "," | "on") else return false)
+    + 1
   lead[..end].last_items(4) is ["no", "rehearsal" | "choir" | "practice", "next", "week"]
     and (is_first or lead.has("(") or not lead[end..].has(","))
 }

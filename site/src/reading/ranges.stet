@@ -64,7 +64,11 @@ fn read_with_start(edit cursor: Cursor, context: Context) -> Phrase? {
   if not (cursor.skip(["onwards", "onward"]) or says_from or says_after) { return none }
   last = max(first, context.whole_term().last)
   range = between(start, :through, Anchor { period: one_day(last) }, context)
-  Phrase { ..range, is_resumption: true, named_start: if says_after { none } else { range.named_start } }
+  Phrase {
+    ..range,
+    is_resumption: true,
+    named_start: if says_after { none } else { range.named_start },
+  }
 }
 
 fn read_weeks(edit cursor: Cursor) -> Int? {
@@ -115,7 +119,11 @@ fn between(start: Anchor, link: Link, end: Anchor, context: Context) -> Phrase {
     breadth: :stretch,
     snag: [start.snag, end.snag, backwards].filter_map(snag => snag).first(),
     open_end: if end.is_date { none } else { open_end(link, end) },
-    named_start: if start.period.is_one_day() and start.roughly is none { start.period.first } else { none },
+    named_start: if start.period.is_one_day() and start.roughly is none {
+      start.period.first
+    } else {
+      none
+    },
   }
 }
 
