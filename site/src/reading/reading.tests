@@ -219,3 +219,8 @@ test "a remark about the schedule is never taken for an answer" {
   text = "{opening} {each("rehearsal", "rehearsals", "choir")} on 9 Feb{each("?", "")}"
   expect (text, marks(text)) == (text, "... .?. .... ... !")
 }
+
+test "a later maybe about a stretch weakens a yes, and leaves a no" {
+  expect marks("I can do 9 Feb. Actually, February is doubtful") == "... MMM .... ..."
+  expect marks("Can't do 9 Feb. February is doubtful") == "... MNM .... ..."
+}

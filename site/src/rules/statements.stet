@@ -4,7 +4,12 @@ import ./answers { Answer }
 
 // `is_sweeping` says that it covers a run of dates, as "all of them" and "March" do, and doesn't
 // name each one. `is_disputed` says that it's unknown because it could be either of two answers.
-pub data Statement { answer: Answer, days: List<Date>, is_sweeping: Bool, is_disputed: Bool = false }
+pub data Statement {
+  answer: Answer,
+  days: List<Date>,
+  is_sweeping: Bool,
+  is_disputed: Bool = false,
+}
 
 // `doubted` has the dates that some unclear part of the reply might be about.
 pub fn combine(statements: [Statement], doubted: [Date]) -> Map<Date, Answer> {
@@ -37,6 +42,8 @@ pub fn combine(statements: [Statement], doubted: [Date]) -> Map<Date, Answer> {
     }
   }
 
+  claim every day, answer in result { heeds_a_later_maybe(answer, statements, day) }
+
   var marks = Map<Date, Answer>()
   for day in statements.flat_map(statement => statement.days) {
     answer = answer_on(statements, day)
@@ -44,6 +51,27 @@ pub fn combine(statements: [Statement], doubted: [Date]) -> Map<Date, Answer> {
   }
 
   marks
+}
+
+// A last maybe weakens any yes. A no outlasts the maybes that follow it, if each is about a stretch
+// that goes beyond the no's own dates.
+spec fn heeds_a_later_maybe(answer: Answer, statements: [Statement], day: Date) -> Bool {
+  every at, statement in statements {
+    is_last = every after, later in statements { after <= at or not later.days.has(day) }
+    has_no = any other in statements { other.answer == :no and other.days.has(day) }
+    is_only_doubted = every after, later in statements {
+      after <= at
+        or not later.days.has(day)
+        or (later.answer == :maybe
+          and later.is_sweeping
+          and any other in later.days { not statement.days.has(other) })
+    }
+
+    if statement.days.has(day) {
+      (if statement.answer == :maybe and is_last and not has_no { answer == :maybe })
+        and if statement.answer == :no and is_only_doubted { answer == :no }
+    }
+  }
 }
 
 fn answer_on(statements: [Statement], day: Date) -> Answer {
@@ -60,8 +88,27 @@ fn answer_on(statements: [Statement], day: Date) -> Answer {
     }
   }
 
+  claim heeds_a_later_maybe(result, statements, day)
+
   var standing: Size? = none
   for at, statement in statements {
+    invariant if standing is some(best) {
+      best < at and statements[best].days.has(day) and every after in best + 1..at {
+        not statements[after].days.has(day) or not statements[after].replaces(statements[best])
+      }
+    } else {
+      every done in 0..at { not statements[done].days.has(day) }
+    }
+
+    invariant every done in 0..at {
+      if statements[done].days.has(day) and statements[done].answer == :no {
+        standing == some(done)
+          or (standing is some(best) and done < best and any after in done + 1..at {
+            statements[after].days.has(day) and statements[after].replaces(statements[done])
+          })
+      }
+    }
+
     if not statement.days.has(day) { continue }
     if standing is some(earlier) and not statement.replaces(statements[earlier]) { continue }
     standing = at
