@@ -17,6 +17,14 @@ pub fn doubt_last_dates(clauses: [Clause], text: Str, context: Context) -> List<
 
   var mended = List<Clause>()
   for at, clause in clauses {
+    invariant every part in mended {
+      any whole in clauses { is_part_of(part, whole) }
+    }
+
+    invariant every done in clauses[..at] {
+      not done.is_agreement or any part in mended { part.is_agreement }
+    }
+
     own = own_answer(clauses, at, text)
     mended.append(
       if own is some(said) { mend(clause, said, mended, text, context) } else { [clause] }
@@ -24,6 +32,16 @@ pub fn doubt_last_dates(clauses: [Clause], text: Str, context: Context) -> List<
   }
 
   mended
+}
+
+// It has no dates that the whole lacks, and no "only" or "except", which can imply some.
+spec fn is_part_of(part: Clause, whole: Clause) -> Bool {
+  part.is_agreement == whole.is_agreement
+    and (every day: Date {
+      if part.covers(day) { whole.covers(day) }
+    })
+    and (if part.has(:only) { whole.has(:only) })
+    and if part.links.has(:except) { whole.links.has(:except) }
 }
 
 // `before` has the reply's clauses so far.
@@ -34,6 +52,8 @@ fn mend(
   text: Str,
   context: Context,
 ) -> List<Clause> {
+  claim result.size > 0 and every part in result { is_part_of(part, clause) }
+
   (others, last) = split_last_date(clause, text) else {
     if not follows_a_list(clause, before, text) { return [clause] }
     answer = last_verdict(before, context).answer
@@ -82,6 +102,10 @@ fn says_all_in(clause: Clause, previous: Clause, text: Str) -> Bool {
 // Splits "9 Feb, 2 March is fine" at its last comma. But in "2, 9 Feb are fine", the answer is
 // plainly for both.
 fn split_last_date(clause: Clause, text: Str) -> (Clause, Clause)? {
+  claim if result is some((others, last)) {
+    is_part_of(others, clause) and is_part_of(last, clause)
+  }
+
   at = try clause.pieces.find_where(piece => piece.role == :dates)
   piece = clause.pieces[at]
   phrase = try piece.phrase
@@ -141,6 +165,8 @@ fn last_verdict(clauses: [Clause], context: Context) -> Verdict {
 
 // No answer counts once an unknown word has come before it.
 fn disputed(clause: Clause) -> Clause {
+  claim is_part_of(result, clause)
+
   start = clause.span().start
   unknown = Piece { role: :unknown, span: Span { start, end: start } }
   Clause { ..clause, pieces: [unknown] + clause.pieces, is_disputed: true }

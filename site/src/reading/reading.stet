@@ -12,7 +12,7 @@ import ./pairs { pair_lists }
 import ./phrases { Phrase }
 import ./pieces { Piece, read_pieces }
 import ./remarks { weigh_remark }
-import ./returns { leave_standing, may_stand, spares_the_unnamed, was_no_or_maybe }
+import ./returns { leave_standing, may_stand, spares_the_unnamed }
 import ./stance { has_unknown_between_dates }
 import ./tokens { Span }
 import ./verdicts { Verdict, judge }
@@ -49,20 +49,11 @@ pub fn read_reply(
   spec verdicts = judge(with_implied_dates(clauses_of(words, text, context), context))
   claim every day, _ in result.marks { might_speak_of(words, day, context) }
   claim follows_from(result, verdicts, earlier) and heeds_doubts(result.marks, verdicts, context)
-  claim spares_the_unnamed(result.marks, verdicts, earlier)
+  claim spares_the_unnamed(result.marks, verdicts, named_in(verdicts), earlier)
   claim every day in cut_off { result.marks.get(day) != some(:yes) }
 
   pieces = read_pieces(text, context, signature, is_follow_up: earlier.size > 0)
-  var reading = read_clauses(clauses_of(pieces, text, context), text, context, earlier)
-  reading.doubt_cut_off(cut_off, Span { start: text.size, end: text.size })
-  reading
-}
-
-fn Reading.doubt_cut_off(edit self, cut_off: [Date], span: Span) {
-  days = cut_off.filter(day => @marks.get(day) == some(:yes))
-  if days.is_empty() { return }
-  for day in days { @marks[day] = :unknown }
-  @doubts.push(Doubt { trouble: :cut_off, span, days })
+  read_clauses(clauses_of(pieces, text, context), text, context, earlier, cut_off)
 }
 
 // One of the reply's phrases covers the date, or it's still to come and "only" or "except" may
@@ -86,17 +77,18 @@ fn read_clauses(
   text: Str,
   context: Context,
   earlier: Map<Date, Answer>,
+  cut_off: [Date],
 ) -> Reading {
   // So agreeing changes no date but those that the reply's other clauses speak of.
   claim every day, _ in result.marks { speaks_of(clauses, day, context) }
 
   spec verdicts = judge(with_implied_dates(clauses, context))
   claim follows_from(result, verdicts, earlier) and heeds_doubts(result.marks, verdicts, context)
-  claim spares_the_unnamed(result.marks, verdicts, earlier)
+  claim spares_the_unnamed(result.marks, verdicts, named_in(verdicts), earlier)
+  claim every day in cut_off { result.marks.get(day) != some(:yes) }
 
   judged = judge(with_implied_dates(clauses, context))
   var reading = read_verdicts(judged, context, earlier)
-  leave_standing(edit reading, judged, earlier)
 
   // Agreeing with what the secretary has doesn't answer for the dates that she lacks.
   open = context.days_to_come()
@@ -109,12 +101,61 @@ fn read_clauses(
   unmarked = context.days_to_come().filter(day => not reading.marks.has(day))
   reading.doubts.append(clauses.filter_map(clause => doubt_about_only(clause, clauses, unmarked)))
 
-  standing = unmarked.filter(day => was_no_or_maybe(earlier, day))
+  standing = unmarked.filter(day => earlier.get(day) is some(:no | :maybe))
   if not standing.is_empty() and change_of_mind(clauses, text) is some(span) {
     reading.doubts.push(Doubt { trouble: :left_standing, span, days: standing })
   }
 
+  reading.hold_back(judged, cut_off, text, context, earlier)
   reading
+}
+
+// Takes out the marks that a return only implies, and the yeses that a lost line may deny.
+fn Reading.hold_back(
+  edit self,
+  verdicts: [Verdict],
+  cut_off: [Date],
+  text: Str,
+  context: Context,
+  earlier: Map<Date, Answer>,
+) {
+  proved require follows_from(self, verdicts, earlier) and heeds_doubts(@marks, verdicts, context)
+  claim every day, _ in @marks { (old @marks).has(day) }
+  claim follows_from(self, verdicts, earlier) and heeds_doubts(@marks, verdicts, context)
+  claim spares_the_unnamed(@marks, verdicts, named_in(verdicts), earlier)
+  claim every day in cut_off { @marks.get(day) != some(:yes) }
+
+  leave_standing(edit self, verdicts, named_in(verdicts), earlier)
+  @doubt_cut_off(cut_off, Span { start: text.size, end: text.size })
+  prove every day, mark in @marks {
+    (old @marks).get(day) == mark
+      or ((old @marks).get(day) == some(:yes) and mark == :unknown and not @doubts.is_empty())
+  }
+}
+
+fn Reading.doubt_cut_off(edit self, cut_off: [Date], span: Span) {
+  claim @doubts.size >= old @doubts.size
+  claim every day: Date {
+    spec was = (old @marks).get(day)
+    if was == some(:yes) and cut_off.has(day) {
+      @marks.get(day) == some(:unknown) and not @doubts.is_empty()
+    } else {
+      @marks.get(day) == was
+    }
+  }
+
+  days = cut_off.filter(day => @marks.get(day) == some(:yes))
+  if days.is_empty() { return }
+  for at, day in days {
+    invariant every other: Date {
+      @marks.get(other)
+        == if days[..at].has(other) { some(Answer.unknown) } else { (old @marks).get(other) }
+    }
+
+    @marks[day] = :unknown
+  }
+
+  @doubts.push(Doubt { trouble: :cut_off, span, days })
 }
 
 fn doubt_about_only(clause: Clause, clauses: [Clause], unmarked: [Date]) -> Doubt? {
@@ -130,6 +171,12 @@ fn read_verdicts(verdicts: [Verdict], context: Context, earlier: Map<Date, Answe
   findings = findings_in(verdicts, named, earlier)
   var doubts = doubts_in(verdicts, named, context)
   marks = combine(findings.map(it => it.statement), doubts.flat_map(doubt => doubt.days))
+  prove every doubt in doubts {
+    every day in doubt.days { marks.get(day) != some(:yes) }
+  }
+
+  prove heeds_doubts(marks, verdicts, context)
+
   for edit doubt in doubts { doubt.days.retain(day => marks.get(day) == some(:unknown)) }
   Reading { marks, findings, doubts }
 }
@@ -142,7 +189,7 @@ spec fn follows_from(reading: Reading, verdicts: [Verdict], earlier: Map<Date, A
   (every day: Date {
     reading.marks.has(day)
         == (any verdict in verdicts { answers_for(verdict, day, named, earlier) })
-      or (not reading.marks.has(day) and may_stand(day, verdicts, earlier))
+      or (not reading.marks.has(day) and may_stand(day, verdicts, named, earlier))
   })
     and (every day, mark in reading.marks {
       mark == :unknown or any verdict in verdicts {
@@ -183,7 +230,7 @@ pub spec fn answers_for(
   is_left(day, dates, named) and (verdict.answer != :yes or earlier.get(day) is none | some(:yes))
 }
 
-spec fn is_left(day: Date, rest: Phrase, named: [Phrase]) -> Bool {
+pub spec fn is_left(day: Date, rest: Phrase, named: [Phrase]) -> Bool {
   if rest.is_afterwards {
     (any phrase in named { phrase.days.size > 0 }) and every phrase in named {
       every other in phrase.days { other < day }
@@ -193,7 +240,7 @@ spec fn is_left(day: Date, rest: Phrase, named: [Phrase]) -> Bool {
   }
 }
 
-pub fn named_in(verdicts: [Verdict]) -> List<Phrase> {
+fn named_in(verdicts: [Verdict]) -> List<Phrase> {
   claim every phrase in result {
     phrase.names_dates() and any verdict in verdicts { verdict.clause.dates() == phrase }
   }
