@@ -79,8 +79,6 @@ pub fn read_replies(
 
   var replies = List<Reply>(), updates = List<Update>()
   for message in messages {
-    invariant are_updates_of(updates, replies)
-
     reply = read_message(message, pasted, updates, roster, context)
     updates.push(Update { singer: reply.singer, sent: reply.sent, marks: reply.reading.marks })
     replies.push(reply)

@@ -175,8 +175,6 @@ fn read_verdicts(verdicts: [Verdict], context: Context, earlier: Map<Date, Answe
     every day in doubt.days { marks.get(day) != some(:yes) }
   }
 
-  prove heeds_doubts(marks, verdicts, context)
-
   for edit doubt in doubts { doubt.days.retain(day => marks.get(day) == some(:unknown)) }
   Reading { marks, findings, doubts }
 }

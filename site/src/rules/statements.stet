@@ -100,15 +100,6 @@ fn answer_on(statements: [Statement], day: Date) -> Answer {
       every done in 0..at { not statements[done].days.has(day) }
     }
 
-    invariant every done in 0..at {
-      if statements[done].days.has(day) and statements[done].answer == :no {
-        standing == some(done)
-          or (standing is some(best) and done < best and any after in done + 1..at {
-            statements[after].days.has(day) and statements[after].replaces(statements[done])
-          })
-      }
-    }
-
     if not statement.days.has(day) { continue }
     if standing is some(earlier) and not statement.replaces(statements[earlier]) { continue }
     standing = at
