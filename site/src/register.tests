@@ -113,7 +113,7 @@ test "a singer's answers are the same without the other messages" (picks: List<(
   }
 }
 
-const soup: [Str; 74] = [
+const soup: [Str; 82] = [
   "yes", "can", "can't", "no", "away", "maybe", "all", "the rest", "except", "but", "and", "or",
   ",", ".", "?", ":", "-", "\n", "if", "only", "from", "until", "after", "between", "back", "the",
   "9th", "31", "Feb", "May", "9 Feb", "30/2", "last", "next", "two", "0", "weeks", "Tuesday",
@@ -121,6 +121,7 @@ const soup: [Str; 74] = [
   "all good", "otherwise", "as before", "the same", "not", "Tuesdays", "12 Jan", "23 Mar", "(", ")",
   "then", "x", "one", "before", "missed", "see you", "days", "Week", "every other", "Thursdays",
   "excluding", "cancelled", "start of", "12/01/2027", "19:42", "Zed",
+  "off", "moved to", "no rehearsal next week", "workshop", "6-7 March", "onwards", "now", "none",
 ]
 
 test "no jumble of words, in any of the three boxes, loses a singer" (picks: List<u8>) {
