@@ -23,7 +23,7 @@ view Page() {
   <main class="page">
     <Masthead on.start={@screen = :lists}/>
     if desk.register.is_ready() {
-      <Score turnouts={desk.register.turnouts} rehearsals={desk.register.term.rehearsals}/>
+      <Score register={desk.register} today={desk.today}/>
     }
     <tabs.Tabs
       id="screens"

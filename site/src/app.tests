@@ -4,7 +4,7 @@ with test_tabs
 
 test "the score draws each singer's answer, and shades the parts that are thin" {
   tab = open_tab("/")
-  expect tab.texts(css("#headline")) == ["5 of 12 rehearsals look thin"]
+  expect tab.texts(css("#headline")) == ["4 of 7 rehearsals to come look thin"]
   expect tab.texts(css(".coming b")).join(" ") == "11 12 11 11 11 11 9 10 11 10 12 13"
 
   // The seventh bar is 2 March.

@@ -8,6 +8,8 @@ import ./sources { Sources }
 // They cross a new year, and two months have one on the same day.
 pub const days = ["22 Dec", "29 Dec", "5 Jan", "2 Feb", "9 Feb", "9 Mar"]
 
+pub type Position = Int where 0 <= it < 6
+
 // An answer is none for a date that the singer says nothing about.
 pub data Member { part: Part, said: [Answer?; 6] }
 pub type Members = List<Member> where it.size <= 6

@@ -1,13 +1,13 @@
 // The page's state. What the secretary has entered is saved in her browser, and the register
 // follows it.
-import locale
 import storage
 import time
 import time { Date }
 import widgets/toasts
+import ./browser_day
 import ./edits
 import ./edits { Fix }
-import ./example { example }
+import ./example { example, example_day }
 import ./lists/inbox { Message }
 import ./lists/roster { Part }
 import ./questions { fingerprint, questions_about }
@@ -24,20 +24,23 @@ pub live sources = @saved.value
 pub live is_example = @sources == example
 pub live register = Register(@sources)
 
+// The example's term stands still, so that it looks the same whenever it's visited.
+pub live is_day_fixed = @sources.rehearsals == example.rehearsals
+pub live today = if @is_day_fixed { example_day } else { browser_day.date }
+pub live is_term_over = @register.to_come(@today).is_empty()
+
 // The open questions about each reply, by its position.
 pub live open_questions =
   List.filled_by(@register.replies.size, at => questions_about(@register, at, @sources.dismissed))
 
 pub live count_to_check = @register.set_aside.size + @open_questions.count(it => not it.is_empty())
 
-pub fn today() -> Date { locale.local_date(Clock.now()) else time.date(Clock.now()) }
-
 pub fn set_replies(text: Str) { @saved.change(it => it.replies = text) }
 
 pub fn set_roster(text: Str) { @saved.change(it => it.roster = text) }
 
 pub fn set_rehearsals(text: Str) {
-  now = today()
+  now = browser_day.date
   @saved.change(it => it.set_rehearsals(text, now))
 }
 
@@ -53,7 +56,12 @@ pub fn set_minimum(part: Part, needed: Size) {
 }
 
 pub fn start_term(keeps_roster: Bool = false) {
-  var fresh = Sources { listed_on: today(), order: @sources.order, signature: @sources.signature }
+  var fresh = Sources {
+    listed_on: browser_day.date,
+    order: @sources.order,
+    signature: @sources.signature,
+  }
+
   if keeps_roster {
     (fresh.roster, fresh.minimums) = (@sources.roster, @sources.minimums)
   }
@@ -84,7 +92,7 @@ pub fn add_note(singer: Int, dated: Date, marks: [(Date, Answer)]) {
 // stands.
 pub fn correct(singer: Int, marks: [(Date, Answer)]) {
   replied_on = @register.updates.filter(it => it.singer == singer).map(it => time.date(it.sent))
-  add_note(singer, max(today(), replied_on.max() else today()), marks)
+  add_note(singer, max(@today, replied_on.max() else @today), marks)
 }
 
 pub fn dismiss(reply: Reply) {

@@ -1,27 +1,27 @@
-// The message that's drafted for each singer, which reads their answers back to them.
+// The message that's drafted for each singer, which reads back their answers for the dates to come.
 import time { Date }
 import ./lists/quoted { question_opening, read_back_opening, reminder_opening }
 import ./reading/calendar { date_list }
 import ./register { Register }
 import ./rules/answers { Answer, answer_for }
 
-pub fn draft_for(register: Register, singer: Int, signature: Str) -> Text {
+pub fn draft_for(register: Register, singer: Int, signature: Str, today: Date) -> Text {
   // It reads back each answer with the table's dates, and asks about those that are unknown.
-  spec unknown = days_answered(register, singer, :unknown)
-  claim result.contains(read_back(register, singer).join("\n"))
+  spec unknown = days_answered(register, singer, :unknown, today)
+  claim result.contains(read_back(register, singer, today).join("\n"))
   claim unknown.is_empty()
     or result.contains("Could you let me know about {date_list(unknown, between_months: "; ")}?")
 
   first_name = register.roster.singers[singer].name.cut(' ').0
   var paragraphs: List<Text> = ["Hi {first_name},"]
 
-  known = read_back(register, singer)
+  known = read_back(register, singer, today)
   if not known.is_empty() {
     paragraphs.push(read_back_opening)
     paragraphs.push(known.join("\n"))
   }
 
-  open = days_answered(register, singer, :unknown)
+  open = days_answered(register, singer, :unknown, today)
   if not open.is_empty() {
     if not register.has_heard_from(singer) { paragraphs.push(reminder_opening) }
 
@@ -35,14 +35,14 @@ pub fn draft_for(register: Register, singer: Int, signature: Str) -> Text {
 }
 
 // A line for each answer that the singer has given, with just the dates that have it.
-fn read_back(register: Register, singer: Int) -> List<Text> {
+fn read_back(register: Register, singer: Int, today: Date) -> List<Text> {
   claim result
-    == line_for("Coming", days_answered(register, singer, :yes))
-      + line_for("Maybe", days_answered(register, singer, :maybe))
-      + line_for("Not coming", days_answered(register, singer, :no))
+    == line_for("Coming", days_answered(register, singer, :yes, today))
+      + line_for("Maybe", days_answered(register, singer, :maybe, today))
+      + line_for("Not coming", days_answered(register, singer, :no, today))
 
   Answer.all.filter_map(answer => {
-    days = days_answered(register, singer, answer)
+    days = days_answered(register, singer, answer, today)
     if days.is_empty() {
       none
     } else {
@@ -62,10 +62,12 @@ table caption(answer: Answer) -> Str? {
   :unknown => none
 }
 
-fn days_answered(register: Register, singer: Int, answer: Answer) -> List<Date> {
+pub fn days_answered(register: Register, singer: Int, answer: Answer, today: Date) -> List<Date> {
   claim result == register.term.rehearsals
     .map(it => it.day)
-    .filter(day => answer_for(register.updates, singer, day) == answer)
+    .filter(day => day >= today and answer_for(register.updates, singer, day) == answer)
 
-  register.turnouts.filter(turnout => turnout.answers[singer] == answer).map(turnout => turnout.day)
+  register.to_come(today)
+    .filter(turnout => turnout.answers[singer] == answer)
+    .map(turnout => turnout.day)
 }

@@ -17,10 +17,14 @@ const openings = [
   ("Could you let me know about ", :unknown),
 ]
 
-test "a draft gives each date once, with the answer that its singer gave" (members: Members) {
+test "a draft gives each date to come once, with the answer that its singer gave" (
+  members: Members,
+  over: choir.Position,
+) {
   register = choir.register_of(members)
+  today = register.turnouts[over].day
   for at, member in members {
-    draft = draft_for(register, at, "")
+    draft = draft_for(register, at, "", today)
     var read = Map<Text, Answer>()
     for line in draft.lines() {
       (opening, answer) = openings.first_where(it => line.starts_with(it.0)) else {
@@ -34,17 +38,18 @@ test "a draft gives each date once, with the answer that its singer gave" (membe
       }
     }
 
-    expect read.size == choir.days.size
-    expect choir.days.filter_map(day => read.get(day)) == member.answers()
+    expect read.size == choir.days.size - over
+    expect choir.days.filter_map(day => read.get(day)) == member.answers()[over..]
     expect draft.starts_with("Hi {choir.names[at].cut(' ').0},\n")
     expect draft.contains("I don’t have your dates") == member.said.all(it => it is none)
   }
 }
 
-test "no draft is read as its sender's own reply" (members: Members) {
+test "no draft is read as its sender's own reply" (members: Members, over: choir.Position) {
   register = choir.register_of(members)
+  today = register.turnouts[over].day
   for at in 0..members.size {
-    draft = draft_for(register, at, "Meg").replace("\n", each("\n", "\r\n"))
+    draft = draft_for(register, at, "Meg", today).replace("\n", each("\n", "\r\n"))
     pasted = Register(Sources {
       roster: "Meg Hall, Alto",
       rehearsals: choir.days.join("\n"),

@@ -9,6 +9,9 @@ pub const example = Sources {
   listed_on: Date { year: 2027, month: 1, day: 2 },
 }
 
+// It's always this day in the example's term.
+pub const example_day = Date { year: 2027, month: 2, day: 23 }
+
 const roster = """
   Sopranos
   Amara Okafor, amara@example.org

@@ -1,9 +1,11 @@
 // Works the pasted texts into the term's register.
+import time { Date }
 import ./history { Reply, are_read_from, are_read_in_turn, are_updates_of, read_replies }
 import ./lists/inbox { Message, by_date, read_inbox }
 import ./lists/roster { Part, Roster, read_roster }
 import ./lists/term { Term, is_in_order, read_term }
 import ./reading/anchors { Context }
+import ./reading/calendar { is_over }
 import ./rules/answers { Answer, Update, answer_for }
 import ./rules/turnout { Minimum, Turnout, has_each_part_once, is_turnout, turnout_on }
 import ./sources { Sources }
@@ -91,6 +93,13 @@ pub fn Register.answers_of(self, singer: Int) -> List<Answer> {
   }
 
   @turnouts.map(turnout => turnout.answers[singer])
+}
+
+// The rehearsals that aren't over.
+pub fn Register.to_come(self, today: Date) -> List<Turnout> {
+  claim result == @turnouts.filter(turnout => turnout.day >= today)
+
+  @turnouts.filter(turnout => not is_over(turnout.day, today))
 }
 
 pub fn Register.has_heard_from(self, singer: Int) -> Bool {

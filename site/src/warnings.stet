@@ -6,14 +6,15 @@ import ./rules/turnout { Section, Turnout }
 
 pub data Warning { day: Date, strength: Strength, shortfall: Text, advice: Text }
 
-pub fn warnings_for(register: Register) -> List<Warning> {
-  // A rehearsal is warned of just when one of its parts has too few yeses.
+pub fn warnings_for(register: Register, today: Date) -> List<Warning> {
+  // A rehearsal is warned of just when it isn't over, and one of its parts has too few yeses.
   claim every day: Date {
     (any warning in result { warning.day == day })
-      == any turnout in register.turnouts { turnout.day == day and is_thin(turnout) }
+      == (day >= today
+        and any turnout in register.turnouts { turnout.day == day and is_thin(turnout) })
   }
 
-  register.turnouts.flat_map(turnout => warnings_on(register, turnout))
+  register.to_come(today).flat_map(turnout => warnings_on(register, turnout))
 }
 
 spec fn is_thin(turnout: Turnout) -> Bool {

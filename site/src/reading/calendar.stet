@@ -35,6 +35,9 @@ pub spec fn covers(periods: [Period], day: Date) -> Bool {
   any period in periods { period.first <= day <= period.last }
 }
 
+// Today's rehearsal isn't over until tomorrow.
+pub fn is_over(day: Date, today: Date) -> Bool { day < today }
+
 pub fn shift(day: Date, days: Int) -> Date {
   day.plus_days(days) else panic("the dates that are read are far from the calendar's ends")
 }

@@ -95,7 +95,7 @@ view AskWho(message: Message, name: Str) {
 view AskWhen(message: Message, name: Str) {
   fn date_today() {
     span = Span { start: message.start, end: message.body.start }
-    desk.apply(Fix { label: "today", span, replacement: edits.heading(name, desk.today()) })
+    desk.apply(Fix { label: "today", span, replacement: edits.heading(name, desk.today) })
   }
 
   <Prompt text="This has no date that can be read, so it can’t be put in order.">

@@ -12,12 +12,14 @@ pub view Attendance() {
 }
 
 view ThinRehearsals() {
-  warnings = warnings_for(desk.register)
+  warnings = warnings_for(desk.register, desk.today)
 
   <section class="sheet stack">
     <h2>"Thin rehearsals"</h2>
-    if warnings.is_empty() {
-      <p class="muted">"None. Every part has enough firm yeses on every date."</p>
+    if desk.is_term_over {
+      <p class="muted">"None, since the term is over."</p>
+    } else if warnings.is_empty() {
+      <p class="muted">"None. Every part has enough firm yeses on every date to come."</p>
     }
     <ul class="bare" id="warnings">
       for at, warning in warnings key at {

@@ -28,17 +28,21 @@ test "the warnings say whom to ask, and follow the minimums" {
   tab = open_tab("/")
   tab.click("Attendance")
   expect tab.texts(css("#warnings li")) == [
-    "Tue 26 Jan 2 sopranos coming, 3 needed. Ask Esme Hartley.",
     "Tue 2 Mar 1 tenor coming, 2 needed. Ask Kit Brennan.",
     "Tue 9 Mar 1 tenor coming, 2 needed. There’s nobody left to ask.",
     "Tue 16 Mar 1 tenor coming, 2 needed. There’s nobody left to ask.",
     "Tue 23 Mar 1 tenor coming, 2 needed. Ask Kit Brennan.",
   ]
   tab.type("Tenor minimum", "1")
+  tab.type("Alto minimum", "3")
   tab.press("enter")
-  expect tab.texts(css("#headline")) == ["1 of 12 rehearsals looks thin"]
+  expect tab.texts(css("#headline")) == ["2 of 7 rehearsals to come look thin"]
+  tab.type("Alto minimum", "2")
+  tab.type("Soprano minimum", "4")
+  tab.press("enter")
+  expect tab.texts(css("#headline")) == ["1 of 7 rehearsals to come looks thin"]
   tab.type("Soprano minimum", "2")
   tab.press("enter")
   tab.reload()
-  expect tab.texts(css("#headline")) == ["Every rehearsal has enough voices"]
+  expect tab.texts(css("#headline")) == ["Every rehearsal to come has enough voices"]
 }

@@ -4,8 +4,8 @@ import extra/data_table
 import ../annotation { source_of }
 import ../desk
 import ../lists/roster { Part }
-import ../reading/calendar { short_date }
-import ../rules/answers { Answer }
+import ../reading/calendar { is_over, short_date }
+import ../rules/answers { Answer, Strength }
 import ./singer_dialog { SingerDialog }
 
 // This is the name of the singer whose dialog is open.
@@ -89,9 +89,8 @@ view PartRow(at: Int, part: Part) {
     <th scope="row">{part.label}</th>
     for turnout in desk.register.turnouts key turnout.day {
       section = turnout.sections[at]
-      <td class="strength-{section.strength().name}">
-        "{section.tally().yes} of {section.answers.size}"
-      </td>
+      strength = if is_over(turnout.day, desk.today) { Strength.enough } else { section.strength() }
+      <td class="strength-{strength.name}">"{section.tally().yes} of {section.answers.size}"</td>
     }
   </tr>
 }

@@ -3,15 +3,24 @@ import avatar { Avatar }
 import icons { Icon }
 import widgets/toasts
 import ../desk
-import ../drafts { draft_for }
+import ../drafts { days_answered, draft_for }
 import ../lists/roster { Singer }
 
 pub view Confirmations() {
+  if desk.is_term_over {
+    <p class="empty">"The term is over, so there’s nothing left to confirm."</p>
+  } else {
+    <Drafts/>
+  }
+}
+
+view Drafts() {
   var only_gaps = false
 
   register = desk.register
   everyone = List.filled_by(register.roster.singers.size, at => at)
-  with_gaps = everyone.filter(at => register.answers_of(at).has(:unknown))
+  with_gaps =
+    everyone.filter(at => not days_answered(register, at, :unknown, desk.today).is_empty())
   shown = if @only_gaps { with_gaps } else { everyone }
 
   <div class="stack">
@@ -29,12 +38,14 @@ pub view Confirmations() {
         "Only those with unknown dates ({with_gaps.size})"
       </label>
     </div>
-    if shown.is_empty() { <p class="empty">"Everyone has answered for every date."</p> }
+    if shown.is_empty() {
+      <p class="empty">"Everyone has answered for every date to come."</p>
+    }
     <div class="drafts">
       for at in shown {
         <Draft
           singer={register.roster.singers[at]}
-          text={draft_for(register, at, desk.sources.signature)}
+          text={draft_for(register, at, desk.sources.signature, desk.today)}
         />
       }
     </div>

@@ -13,11 +13,11 @@ test "a draft reads back each answer, and asks about the rest" {
 
     Here’s what I have for you. Please tell me if any of it is wrong.
 
-    Coming: 12, 19, 26 Jan; 6 Apr
+    Coming: 6 Apr
     Maybe: 2, 9, 16, 23 Mar
     Not coming: 13 Apr
 
-    Could you let me know about 2, 9, 23 Feb?
+    Could you let me know about 23 Feb?
 
     Thank you!
     Margaret
@@ -33,9 +33,9 @@ test "someone who hasn't replied gets a reminder, and isn't put down for anythin
   tab = open_tab("/")
   tab.click("Confirmations")
   expect tab.count(css(".draft")) == 16
-  tab.click("Only those with unknown dates (6)")
+  tab.click("Only those with unknown dates (5)")
   expect tab.texts(css(".drafts b")).join(", ")
-    == "Esme Hartley, Hilary Stone, Imogen Achebe, Nikhil Rao, Owen Tudor, Piotr Zielinski"
+    == "Esme Hartley, Hilary Stone, Nikhil Rao, Owen Tudor, Piotr Zielinski"
   reminder = tab.texts(css(".draft"))[0]
   expect reminder.contains("I don’t have your dates for this term yet.")
     and not reminder.contains("Coming")

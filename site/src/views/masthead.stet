@@ -3,6 +3,7 @@ import browser
 import icons { Icon }
 import widgets/dialog
 import ../desk
+import ../reading/calendar { with_year }
 import ../spreadsheet { attendance_csv }
 
 pub view Masthead(on.start) {
@@ -24,6 +25,12 @@ pub view Masthead(on.start) {
     <p class="muted screen-only">
       "Paste your singers’ replies, and see who’s coming to each rehearsal."
       if desk.is_example { " "<b>"This choir is an example."</b> }
+      if desk.is_day_fixed {
+        " "
+        <span id="fixed-day">
+          "With the example’s dates, today is always {with_year(desk.today)}."
+        </span>
+      }
     </p>
     <div class="row screen-only">
       <button class="ghost" disabled={not desk.register.is_ready()} on.click={download()}>

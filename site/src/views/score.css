@@ -24,6 +24,8 @@
 }
 
 .bar { grid-template-columns: 100%; align-items: stretch; padding: 0; text-align: center; outline-offset: -2px }
+.over .line > * { opacity: 0.45 }
+.over .day { color: var(--muted-foreground) }
 .day { padding-block: 0.25rem; font: 600 1rem var(--font-heading) }
 .coming { padding-block: 0.25rem; font-size: 0.78rem; color: var(--muted-foreground) }
 .marking { overflow: hidden; font: italic 0.82rem var(--font-heading); text-overflow: ellipsis; white-space: nowrap }

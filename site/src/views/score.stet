@@ -1,17 +1,17 @@
 // The term drawn as a score, with a bar for each rehearsal, a line for each part, and a note for
 // each singer.
-import ../lists/term { Rehearsal }
-import ../reading/calendar { short_date }
-import ../rules/answers { Answer, Tally }
+import time { Date }
+import ../reading/calendar { is_over, short_date }
+import ../register { Register }
+import ../rules/answers { Answer, Strength, Tally }
 import ../rules/turnout { Turnout }
 
-pub view Score(turnouts: [Turnout], rehearsals: [Rehearsal]) {
-  first = turnouts.first() else return
-  thin = turnouts.count(turnout => turnout.strength() != :enough)
+pub view Score(register: Register, today: Date) {
+  first = register.turnouts.first() else return
 
   <section class="sheet stack" aria-label="The term at a glance">
     <header class="row">
-      <h2 id="headline">{headline(thin, turnouts.size)}</h2>
+      <h2 id="headline">{headline(register.to_come(today))}</h2>
       <ul class="bare legend">
         for answer in Answer.all { <li><Note answer={answer}/>{answer.label}</li> }
         <li><span class="swatch strength-at_risk"></span>"Too few so far"</li>
@@ -23,28 +23,35 @@ pub view Score(turnouts: [Turnout], rehearsals: [Rehearsal]) {
         <span></span>
         for section in first.sections key section.part { <span>{section.part.label}</span> }
       </div>
-      for at, turnout in turnouts key turnout.day {
-        <Bar turnout={turnout} label={rehearsals[at].label}/>
+      for at, turnout in register.turnouts key turnout.day {
+        <Bar
+          turnout={turnout}
+          label={register.term.rehearsals[at].label}
+          is_past={is_over(turnout.day, today)}
+        />
       }
     </div>
   </section>
 }
 
-fn headline(thin: Int, total: Int) -> Text {
-  if thin == 0 { return "Every rehearsal has enough voices" }
-  "{thin} of {total.with_noun("rehearsal", "rehearsals")} {if thin == 1 { "looks" } else { "look" }} thin"
+fn headline(to_come: [Turnout]) -> Text {
+  if to_come.is_empty() { return "The term is over" }
+  thin = to_come.count(turnout => turnout.strength() != :enough)
+  if thin == 0 { return "Every rehearsal to come has enough voices" }
+  "{thin} of {to_come.size.with_noun("rehearsal", "rehearsals")} to come {if thin == 1 { "looks" } else { "look" }} thin"
 }
 
 // A part with more singers than this is too crowded for a note each.
 const most_notes = 10
 
-view Bar(turnout: Turnout, label: Str) {
+view Bar(turnout: Turnout, label: Str, is_past: Bool) {
   is_crowded = turnout.sections.any(section => section.answers.size > most_notes)
 
-  <div class="bar">
+  <div class="bar" class.over={is_past}>
     <span class="day">{short_date(turnout.day)}</span>
     for section in turnout.sections key section.part {
-      <span class="line strength-{section.strength().name}">
+      strength = if is_past { Strength.enough } else { section.strength() }
+      <span class="line strength-{strength.name}">
         if is_crowded {
           <Meter tally={section.tally()}/>
         } else {

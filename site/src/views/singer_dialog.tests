@@ -17,7 +17,7 @@ test "a correction changes just its date, and a later reply overrides it" {
   tab.click("Unknown for 12 Jan")
   tab.click("Save")
   expect jonah(tab) == "UYYYNNNYNNYY"
-  expect tab.texts(css("#headline")) == ["4 of 12 rehearsals look thin"]
+  expect tab.texts(css("#headline")) == ["3 of 7 rehearsals to come look thin"]
 
   tab.click("Replies 2 to check")
   tab.paste("Pasted replies", "\n1 Mar, Jonah: 9 March is iffy\n")

@@ -1,0 +1,36 @@
+// A choir with one singer to a part, for the tests that follow a term on the page. A test's browser
+// begins on Monday 1 March 2027, when six of the thirteen dates are over.
+import json
+import test_tabs { BrowserTab, css, open_blank_tab }
+import ./ann
+
+pub const roster = "Ann Lee, Soprano\nBob Ray, Bass\nCy Dunn, Tenor\nDee Fox, Alto"
+
+pub const replies = """
+  3 Jan, Ann: Yes to all
+  3 Jan, Bob: All except 9 Feb, 2 March and 9 March
+  3 Jan, Cy: Yes to all
+  20 Feb, Cy: Maybe 16 March and 23 March
+  """
+
+// The term is stored as the page saved it before there were rolls.
+pub fn open(zone: Str = "UTC") -> BrowserTab {
+  saved = json.fill(
+    `{"roster":?,"rehearsals":?,"replies":?,"listed_on":"2027-01-02","order":"day_first","minimums":[],"dismissed":[],"signature":""}`,
+    roster,
+    ann.term,
+    replies,
+  )
+
+  tab = open_blank_tab()
+  tab.set_time_zone(zone)
+  tab.store(:local, "roll-call", saved)
+  tab.visit("/")
+  tab
+}
+
+// The singers are numbered as on the roster, from 0.
+pub fn draft(tab: BrowserTab, singer: Int) -> Text {
+  tab.click("Confirmations")
+  tab.texts(css(".draft"))[singer]
+}
