@@ -8,12 +8,14 @@ import ./views/confirmations { Confirmations }
 import ./views/lists { Lists }
 import ./views/masthead { Masthead }
 import ./views/replies { Replies }
+import ./views/roll { RollCall }
 import ./views/score { Score }
 
 table Screen    | label: Str {
   lists         | "Roster & dates"
   replies       | "Replies"
   attendance    | "Attendance"
+  roll          | "Roll"
   confirmations | "Confirmations"
 }
 
@@ -46,6 +48,7 @@ view Page() {
         _ if not desk.register.is_ready() => <NotReady/>
         :replies => <Replies/>
         :attendance => <Attendance/>
+        :roll => <RollCall/>
         :confirmations => <Confirmations/>
       }
     </tabs.Panel>

@@ -9,12 +9,14 @@ import ./edits
 import ./edits { Fix }
 import ./example { example, example_day }
 import ./lists/inbox { Message }
-import ./lists/roster { Part }
+import ./lists/roster { Part, Singer }
 import ./questions { fingerprint, questions_about }
 import ./reading/written_dates { DateOrder }
 import ./history { Reply }
 import ./register { Register }
+import ./rolls { rolls_for, singers_to_fill }
 import ./rules/answers { Answer }
+import ./rules/book { Book, Presence }
 import ./rules/turnout { Minimum }
 import ./sources { Sources }
 
@@ -22,7 +24,12 @@ live saved = storage.slot("roll-call", example)
 
 pub live sources = @saved.value
 pub live is_example = @sources == example
-pub live register = Register(@sources)
+
+// The register never sees the book. So an entry can't change an answer, and calling the roll
+// doesn't read every reply again.
+live pasted = Sources { ..@sources, book: Book {} }
+pub live register = Register(@pasted)
+pub live rolls = rolls_for(@register, @sources.book)
 
 // The example's term stands still, so that it looks the same whenever it's visited.
 pub live is_day_fixed = @sources.rehearsals == example.rehearsals
@@ -31,7 +38,7 @@ pub live is_term_over = @register.to_come(@today).is_empty()
 
 // The open questions about each reply, by its position.
 pub live open_questions =
-  List.filled_by(@register.replies.size, at => questions_about(@register, at, @sources.dismissed))
+  List.filled_by(@register.replies.size, at => questions_about(@register, at, @pasted.dismissed))
 
 pub live count_to_check = @register.set_aside.size + @open_questions.count(it => not it.is_empty())
 
@@ -98,6 +105,22 @@ pub fn correct(singer: Int, marks: [(Date, Answer)]) {
 pub fn dismiss(reply: Reply) {
   dismissed = @sources.dismissed + [fingerprint(@register, reply)]
   change_with_undo(Sources { ..@sources, dismissed }, "Left as it was read.")
+}
+
+pub fn enter(singer: Singer, day: Date, entry: Presence?) {
+  @saved.change(it => it.book.enter(singer, day, entry))
+}
+
+// Undo blanks just the entries that this made, so she can go on calling the roll meanwhile.
+pub action fill_blanks(day: Date, presence: Presence) {
+  overlap if running
+
+  singers = singers_to_fill(@register, day, presence)
+  filled = @saved.change(it => it.book.change(singers, day, none, presence))
+  notice = "Entered {filled.size.with_noun("singer", "singers")} as {presence.name}."
+  if await toasts.show_with_button(notice, "Undo") {
+    _ = @saved.change(it => it.book.change(filled, day, presence, none))
+  }
 }
 
 fn change_replies(replies: Text, notice: Text) {

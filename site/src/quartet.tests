@@ -34,3 +34,16 @@ pub fn draft(tab: BrowserTab, singer: Int) -> Text {
   tab.click("Confirmations")
   tab.texts(css(".draft"))[singer]
 }
+
+pub fn add_reply(tab: BrowserTab, reply: Str) {
+  tab.click(css("[role=tab]:nth-child(2)"))
+  tab.paste("Pasted replies", "\n{reply}")
+}
+
+pub fn open_roll(tab: BrowserTab, day: Str) {
+  tab.click("Roll")
+  tab.type("Roll for", day)
+}
+
+// The entries on the roll that's open, by part, so for Ann, Dee, Cy and Bob.
+pub fn entries(tab: BrowserTab) -> Text { tab.texts(css(".roll [aria-pressed=true]")).join(" ") }

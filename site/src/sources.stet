@@ -3,6 +3,7 @@ import json { Json }
 import time { Date }
 import ./lists/term { read_term }
 import ./reading/written_dates { DateOrder }
+import ./rules/book { Book }
 import ./rules/turnout { Minimum }
 
 // `listed_on` is when the rehearsals were entered, which gives a year to those that have none.
@@ -16,6 +17,7 @@ pub data Sources {
   minimums: List<Minimum> = [],
   dismissed: List<Text> = [],
   signature: Text = "",
+  book: Book = Book {},
 }
 
 pub Sources is Json

@@ -46,7 +46,9 @@ pub view Masthead(on.start) {
       <dialog.Dialog aria-label="Start again" on.close={@is_asking = false}>
         <div class="stack">
           <h2>"Start again?"</h2>
-          <p>"This clears the rehearsals and the replies, which are kept only in this browser."</p>
+          <p>
+            "This clears the rehearsals, the replies and the rolls, which are kept only in this browser."
+          </p>
           <button on.click={start(keeps_roster: true)}>"New term, same singers"</button>
           <button on.click={start()}>"Clear the roster too"</button>
           <button on.click={show_example()}>"Replace it all with the example"</button>

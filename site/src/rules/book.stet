@@ -1,0 +1,58 @@
+// The secretary's own record of who came. It's kept by name and date, and not by position, so that
+// it outlasts any change to the roster or the list.
+import time { Date }
+import ../lists/roster { Singer }
+
+pub table Presence | label: Str {
+  present          | "Present"
+  absent           | "Absent"
+}
+
+// A date that isn't in `entries` is blank.
+pub data Card { name: Text, entries: Map<Date, Presence> = Map() }
+
+// A singer's card is under their name's key.
+pub data Book { cards: Map<Text, Card> = Map() }
+
+pub fn Book.entry(self, key: Str, day: Date) -> Presence? {
+  card = try @cards.get(key)
+  card.entries.get(day)
+}
+
+pub fn Book.enter(edit self, singer: Singer, day: Date, entry: Presence?) {
+  claim every key: Text {
+    every date: Date {
+      @entry(key, date)
+        == if key == singer.key and date == day { entry } else { old @entry(key, date) }
+    }
+  }
+
+  edit card = @cards.get_or_insert(singer.key, Card { name: singer.name })
+  match entry {
+    some(presence) => card.entries[day] = presence
+    none => _ = card.entries.swap_remove(day)
+  }
+}
+
+// Gives a new entry to those of `singers` who have `from`, and returns them.
+pub fn Book.change(
+  edit self,
+  singers: [Singer],
+  day: Date,
+  from: Presence?,
+  to: Presence?,
+) -> List<Singer> {
+  claim result == singers.filter(singer => old @entry(singer.key, day) == from)
+  claim every key: Text {
+    every date: Date {
+      spec is_changed = date == day
+        and old @entry(key, date) == from
+        and any singer in singers { singer.key == key }
+      @entry(key, date) == if is_changed { to } else { old @entry(key, date) }
+    }
+  }
+
+  changed = singers.filter(singer => @entry(singer.key, day) == from)
+  for singer in changed { @enter(singer, day, to) }
+  changed
+}
