@@ -3,6 +3,7 @@ import time { Date }
 import ./lists/roster { Part }
 import ./register { Register }
 import ./rules/answers { Answer }
+import ./rules/book { Book, Presence }
 import ./sources { Sources }
 
 // They cross a new year, and two months have one on the same day.
@@ -11,7 +12,7 @@ pub const days = ["22 Dec", "29 Dec", "5 Jan", "2 Feb", "9 Feb", "9 Mar"]
 pub type Position = Int where 0 <= it < 6
 
 // An answer is none for a date that the singer says nothing about.
-pub data Member { part: Part, said: [Answer?; 6] }
+pub data Member { part: Part, said: [Answer?; 6], entries: [Presence?; 6] }
 pub type Members = List<Member> where it.size <= 6
 
 // One has an accent, one an apostrophe, and one would be a formula to a spreadsheet.
@@ -32,4 +33,15 @@ pub fn register_of(members: [Member]) -> Register {
 
   listed_on = Date { year: 2026, month: 12, day: 1 }
   Register(Sources { roster, rehearsals: days.join("\n"), replies, listed_on })
+}
+
+pub fn book_of(members: [Member], register: Register) -> Book {
+  var book = Book {}
+  for at, member in members {
+    for day, entry in member.entries {
+      book.enter(register.roster.singers[at], register.turnouts[day].day, entry)
+    }
+  }
+
+  book
 }

@@ -2,14 +2,54 @@
 import csv
 import ./reading/calendar { with_year }
 import ./register { Register }
+import ./rolls { Roll }
 import ./rules/answers { Answer }
 
-pub fn attendance_csv(register: Register) -> Text {
+pub fn attendance_csv(register: Register, rolls: [Roll]) -> Text {
   var writer = csv.Writer.for_people(',')
-  for cells in attendance_rows(register) { writer.write_row(cells) }
+  for cells in rows_with(register, roll_columns(rolls)) { writer.write_row(cells) }
 
   // Excel needs this mark to read the file as UTF-8.
   "\u{feff}{writer.take_text()}"
+}
+
+// A column that follows the answers. It has a cell for each singer, in the roster's order.
+data Column { heading: Text, cells: List<Text> }
+
+// The answers keep their columns, and the totals have nothing under the added ones.
+fn rows_with(register: Register, added: [Column]) -> List<List<Text>> {
+  spec answers = attendance_rows(register)
+  claim result.size == answers.size
+  claim result[0] == answers[0] + added.map(it => it.heading)
+  claim every at, singer in by_part(register) {
+    result[1 + at] == answers[1 + at] + added.map(it => it.cells[singer])
+  }
+
+  claim every at in 1 + register.roster.singers.size..result.size {
+    result[at] == answers[at] + added.map(_ => "")
+  }
+
+  (rows, singers) = (attendance_rows(register), by_part(register))
+  List.filled_by(rows.size, at => {
+    if at == 0 { return rows[at] + added.map(it => it.heading) }
+    singer = singers.get(at - 1) else return rows[at] + added.map(_ => "")
+    rows[at] + added.map(it => it.cells[singer])
+  })
+}
+
+fn roll_columns(rolls: [Roll]) -> List<Column> {
+  spec called = rolls.filter(roll => roll.entries.any(entry => entry is not none))
+  claim result.size == called.size
+  claim every at, roll in called {
+    result[at].heading == "Roll {with_year(roll.day)}"
+      and result[at].cells.size == roll.entries.size
+      and every singer, entry in roll.entries { result[at].cells[singer] == (entry?.label else "") }
+  }
+
+  rolls.filter(roll => roll.entries.any(entry => entry is not none)).map(roll => Column {
+    heading: "Roll {with_year(roll.day)}",
+    cells: roll.entries.map(entry => "{entry?.label else ""}"),
+  })
 }
 
 fn attendance_rows(register: Register) -> List<List<Text>> {

@@ -1,4 +1,5 @@
 import test_tabs { css, open_tab, wait }
+import ../quartet
 
 with test_tabs
 
@@ -45,4 +46,19 @@ test "the warnings say whom to ask, and follow the minimums" {
   tab.press("enter")
   tab.reload()
   expect tab.texts(css("#headline")) == ["Every rehearsal to come has enough voices"]
+}
+
+test "an entry is shown beside its answer, and the totals still count answers" {
+  tab = quartet.open()
+  quartet.open_roll(tab, "Tue 9 Feb")
+  tab.click("Absent: Cy Dunn")
+  tab.click("Present: Bob Ray")
+  tab.click("Attendance")
+
+  // The sixth column is 9 Feb, and Cy and Bob are the sixth and eighth rows.
+  expect tab.texts(css(".singer > :nth-child(6)")) == ["Yes", "Unknown", "Yes", "No"]
+  expect tab.count(css(".singer .tick")) == 2
+  expect tab.name_of(css("tr:nth-child(6) > :nth-child(6) .tick")) == "Absent"
+  expect tab.name_of(css("tr:nth-child(8) > :nth-child(6) .tick")) == "Present"
+  expect tab.texts(css(".total > :nth-child(6)")) == ["2", "0", "1", "1", "4"]
 }

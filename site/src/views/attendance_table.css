@@ -2,6 +2,11 @@
 .attendance :global(:is(td, th):first-child) { padding-inline: 0.5rem; text-align: left }
 .attendance :global(thead th) { padding-block: 0.4rem }
 
+.cell, .key { display: flex; gap: 2px; align-items: center }
+.tick { display: inline-flex; flex: none; padding: 1px; border-radius: 50%; color: var(--card); font-size: 0.75rem; print-color-adjust: exact }
+.tick.present { background: var(--success) }
+.tick.absent { background: var(--destructive) }
+
 .answer {
   display: block;
   width: 100%;

@@ -1,11 +1,14 @@
-// Every singer's answer for every rehearsal, grouped by voice part, with the totals underneath.
+// Every singer's answer and entry for every rehearsal, grouped by voice part, with the totals
+// underneath.
 import fields
+import icons { Icon }
 import extra/data_table
 import ../annotation { source_of }
 import ../desk
 import ../lists/roster { Part }
 import ../reading/calendar { is_over, short_date }
 import ../rules/answers { Answer, Strength }
+import ../rules/book { Presence }
 import ./singer_dialog { SingerDialog }
 
 // This is the name of the singer whose dialog is open.
@@ -25,7 +28,7 @@ pub view AttendanceTable() {
     data_table.column(
       "{at}",
       short_date(desk.register.turnouts[at].day),
-      width: 80,
+      width: 88,
       has_data: false,
     )
   })
@@ -39,6 +42,11 @@ pub view AttendanceTable() {
       <small class="muted screen-only">
         "Choose a singer to see their replies or change an answer."
       </small>
+      for presence in Presence.all {
+        <small class="key muted" aria-hidden="true">
+          <Tick presence={presence}/>{presence.label}
+        </small>
+      }
       <div class="row end screen-only">
         <data_table.Search table={@table} label="Find a singer"/>
       </div>
@@ -71,17 +79,26 @@ view Cell(line: Line, field: Text) {
     turnout = desk.register.turnouts.get(at) else return
     answer = turnout.answers.get(line.singer) else return
     // The keyboard reaches the same dialog by the singer's name, so the cells aren't tab stops.
-    <button
-      class="plain answer is-{answer.name}"
-      tabindex="-1"
-      data-tip={source_of(desk.register, line.singer, turnout.day)}
-      on.click={@opened = line.name}
-    >
-      {answer.label}
-    </button>
+    <div class="cell">
+      <button
+        class="plain answer is-{answer.name}"
+        tabindex="-1"
+        data-tip={source_of(desk.register, line.singer, turnout.day)}
+        on.click={@opened = line.name}
+      >
+        {answer.label}
+      </button>
+      if desk.rolls[at].entries[line.singer] is some(presence) { <Tick presence={presence}/> }
+    </div>
   } else {
     <button class="link" on.click={@opened = line.name}>{line.name}</button>
   }
+}
+
+view Tick(presence: Presence) {
+  <span class="tick {presence.name}" role="img" aria-label={presence.label}>
+    <Icon name={if presence == :present { icons.check } else { icons.x }}/>
+  </span>
 }
 
 view PartRow(at: Int, part: Part) {
