@@ -1,5 +1,5 @@
-// The secretary's own record of who came. It's kept by name and date, and not by position, so that
-// it outlasts any change to the roster or the list.
+// The secretary's own record of who came, and her choices for the concert. It's kept by name and
+// date, and not by position, so that it outlasts any change to the roster or the list.
 import time { Date }
 import ../lists/roster { Singer }
 
@@ -9,10 +9,15 @@ pub table Presence | label: Str {
 }
 
 // A date that isn't in `entries` is blank.
-pub data Card { name: Text, entries: Map<Date, Presence> = Map() }
+pub data Card { name: Text, entries: Map<Date, Presence> = Map(), is_excused: Bool = false }
 
-// A singer's card is under their name's key.
-pub data Book { cards: Map<Text, Card> = Map() }
+// A singer's card is under their name's key. `needed` is none until she chooses a number.
+pub data Book {
+  cards: Map<Text, Card> = Map(),
+  concert: Date? = none,
+  needed: Size? = none,
+  compulsory: List<Date> = [],
+}
 
 pub fn Book.entry(self, key: Str, day: Date) -> Presence? {
   card = try @cards.get(key)
@@ -20,6 +25,7 @@ pub fn Book.entry(self, key: Str, day: Date) -> Presence? {
 }
 
 pub fn Book.enter(edit self, singer: Singer, day: Date, entry: Presence?) {
+  claim has_same_choices(self, old self)
   claim every key: Text {
     every date: Date {
       @entry(key, date)
@@ -42,6 +48,7 @@ pub fn Book.change(
   from: Presence?,
   to: Presence?,
 ) -> List<Singer> {
+  claim has_same_choices(self, old self)
   claim result == singers.filter(singer => old @entry(singer.key, day) == from)
   claim every key: Text {
     every date: Date {
@@ -55,4 +62,25 @@ pub fn Book.change(
   changed = singers.filter(singer => @entry(singer.key, day) == from)
   for singer in changed { @enter(singer, day, to) }
   changed
+}
+
+spec fn has_same_choices(a: Book, b: Book) -> Bool {
+  (a.concert, a.needed) == (b.concert, b.needed)
+    and a.compulsory == b.compulsory
+    and every key: Text { a.excuses(key) == b.excuses(key) }
+}
+
+pub fn Book.excuses(self, key: Str) -> Bool { @cards.get(key)?.is_excused else false }
+
+pub fn Book.set_excused(edit self, singer: Singer, is_excused: Bool) {
+  claim every key: Text {
+    @excuses(key) == if key == singer.key { is_excused } else { old @excuses(key) }
+  }
+
+  claim every key: Text {
+    every day: Date { @entry(key, day) == old @entry(key, day) }
+  }
+
+  edit card = @cards.get_or_insert(singer.key, Card { name: singer.name })
+  card.is_excused = is_excused
 }
