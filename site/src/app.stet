@@ -4,6 +4,7 @@ import widgets/toasts
 import widgets/tooltips
 import ./desk
 import ./views/attendance { Attendance }
+import ./views/concert { ConcertScreen }
 import ./views/confirmations { Confirmations }
 import ./views/lists { Lists }
 import ./views/masthead { Masthead }
@@ -16,6 +17,7 @@ table Screen    | label: Str {
   replies       | "Replies"
   attendance    | "Attendance"
   roll          | "Roll"
+  concert       | "Concert"
   confirmations | "Confirmations"
 }
 
@@ -49,6 +51,7 @@ view Page() {
         :replies => <Replies/>
         :attendance => <Attendance/>
         :roll => <RollCall/>
+        :concert => <ConcertScreen/>
         :confirmations => <Confirmations/>
       }
     </tabs.Panel>

@@ -66,7 +66,9 @@ test "every screen fits a phone" {
   set_time_limit(120s)
   tab = open_tab("/")
   tab.resize(375, 800)
-  for screen in ["Roster & dates", "Replies 2 to check", "Attendance", "Roll", "Confirmations"] {
+  for screen in [
+    "Roster & dates", "Replies 2 to check", "Attendance", "Roll", "Concert", "Confirmations",
+  ] {
     tab.click(screen)
     expect not tab.overflows_horizontally(css("html"))
   }
@@ -75,6 +77,8 @@ test "every screen fits a phone" {
 test "clicking and typing at random breaks nothing" {
   set_time_limit(120s)
   tab = open_tab("/")
-  tab.click(each("Roster & dates", "Replies 2 to check", "Attendance", "Roll", "Confirmations"))
+  tab.click(
+    each("Roster & dates", "Replies 2 to check", "Attendance", "Roll", "Concert", "Confirmations")
+  )
   tab.run_random_steps(60)
 }

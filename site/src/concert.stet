@@ -147,3 +147,36 @@ pub fn Prospect.count(self, outcome: Outcome) -> Size {
 
   @sessions.count(it => it.outcome == outcome)
 }
+
+pub fn Prospect.days_with(self, outcome: Outcome) -> List<Date> {
+  @sessions.filter(it => it.outcome == outcome).map(it => it.day)
+}
+
+// The most dates that the singer could still come to.
+pub fn Prospect.most(self) -> Size {
+  claim result == @sessions.count(it => it.outcome != :missed)
+
+  @sessions.count(it => it.outcome != :missed)
+}
+
+pub fn Concert.is_out_of_reach(self) -> Bool {
+  claim result == every prospect in @prospects {
+    prospect.sessions.count(it => it.outcome != :missed) < @needed
+  }
+
+  @prospects.all(prospect => prospect.most() < @needed)
+}
+
+pub fn Concert.counted_on(self, part: Part) -> Size {
+  claim result == @prospects.count(
+    it => it.part == part
+      and it.answer == :yes
+      and it.standing is not :not_singing | :at_risk | :short
+  )
+
+  @prospects.count(
+    it => it.part == part
+      and it.answer == :yes
+      and it.standing is :excused | :qualified | :on_course
+  )
+}

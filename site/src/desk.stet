@@ -5,6 +5,7 @@ import time
 import time { Date }
 import widgets/toasts
 import ./browser_day
+import ./concert { concert_for }
 import ./edits
 import ./edits { Fix }
 import ./example { example, example_day }
@@ -35,6 +36,7 @@ pub live rolls = rolls_for(@register, @sources.book)
 pub live is_day_fixed = @sources.rehearsals == example.rehearsals
 pub live today = if @is_day_fixed { example_day } else { browser_day.date }
 pub live is_term_over = @register.to_come(@today).is_empty()
+pub live concert = concert_for(@register, @sources.book, @today)
 
 // The open questions about each reply, by its position.
 pub live open_questions =
@@ -121,6 +123,21 @@ pub action fill_blanks(day: Date, presence: Presence) {
   if await toasts.show_with_button(notice, "Undo") {
     _ = @saved.change(it => it.book.change(filled, day, presence, none))
   }
+}
+
+pub fn set_concert(day: Date?) { @saved.change(it => it.book.concert = day) }
+
+pub fn set_needed(needed: Size?) { @saved.change(it => it.book.needed = needed) }
+
+pub fn set_compulsory(day: Date, is_compulsory: Bool) {
+  @saved.change(it => {
+    it.book.compulsory.retain(other => other != day)
+    if is_compulsory { it.book.compulsory.push(day) }
+  })
+}
+
+pub fn set_excused(singer: Singer, is_excused: Bool) {
+  @saved.change(it => it.book.set_excused(singer, is_excused))
 }
 
 fn change_replies(replies: Text, notice: Text) {

@@ -47,3 +47,38 @@ pub fn open_roll(tab: BrowserTab, day: Str) {
 
 // The entries on the roll that's open, by part, so for Ann, Dee, Cy and Bob.
 pub fn entries(tab: BrowserTab) -> Text { tab.texts(css(".roll [aria-pressed=true]")).join(" ") }
+
+pub fn set_needed(tab: BrowserTab, needed: Str) {
+  tab.type("Dates needed", needed)
+  tab.press("enter")
+}
+
+pub fn choose_concert(tab: BrowserTab) {
+  tab.click("Concert")
+  tab.type("Concert date", "Sat 17 Apr, Concert")
+  tab.click("13 Apr")
+}
+
+// The concert is chosen with its dress rehearsal compulsory, and the six rolls are filled in.
+pub fn open_mid_term() -> BrowserTab {
+  tab = open()
+  for day in ann.days[..6] {
+    open_roll(tab, "Tue {day}")
+    if day is "9 Feb" | "23 Feb" {
+      tab.click("Absent: Cy Dunn")
+      tab.click("Present: Dee Fox")
+    }
+
+    tab.click("Mark blanks who said yes present")
+    if tab.is_enabled("Mark all blanks absent") { tab.click("Mark all blanks absent") }
+  }
+
+  choose_concert(tab)
+  tab
+}
+
+// Each row has a name, a standing, the attended, promised, open and missed dates, and any details.
+pub fn standings(tab: BrowserTab) -> List<Text> {
+  tab.click("Concert")
+  tab.texts(css(".singer > :not(:last-child)")).chunks(7).map(cells => "{cells.join(" ").trim()}")
+}

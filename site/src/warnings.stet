@@ -1,8 +1,11 @@
-// The warnings about thin rehearsals, in words.
+// The warnings about thin rehearsals and the concert, in words.
 import time { Date }
+import ./concert { Concert, Prospect }
+import ./lists/roster { Part }
+import ./reading/calendar { date_list, is_over }
 import ./register { Register }
 import ./rules/answers { Strength }
-import ./rules/turnout { Section, Turnout }
+import ./rules/turnout { Minimum, Section, Turnout }
 
 pub data Warning { day: Date, strength: Strength, shortfall: Text, advice: Text }
 
@@ -52,4 +55,58 @@ fn advice(strength: Strength, undecided: [Text]) -> Text {
   others = if undecided.size > most_names { " and {undecided.size - most_names} more" } else { "" }
   names = undecided.first_items(most_names).join(", ") + others
   if strength == :short { "Too few even with {names}." } else { "Ask {names}." }
+}
+
+pub data ConcertWarning { part: Part, text: Text }
+
+pub fn concert_warnings(
+  concert: Concert,
+  minimums: [Minimum],
+  today: Date,
+) -> List<ConcertWarning> {
+  claim every part: Part {
+    (any warning in result { warning.part == part })
+      == (concert.day >= today
+        and any it in minimums { it.part == part and concert.counted_on(part) < it.needed })
+  }
+
+  if is_over(concert.day, today) { return [] }
+  minimums.filter(it => concert.counted_on(it.part) < it.needed).map(it => {
+    singers = concert.counted_on(it.part).with_noun(it.part.singular, it.part.plural)
+    ConcertWarning { part: it.part, text: "{singers} can be counted on, {it.needed} needed." }
+  })
+}
+
+pub fn number_warning(concert: Concert) -> Text? {
+  if not concert.is_out_of_reach() { return none }
+  cause = if concert.needed > concert.days.size {
+    "the concert has only {concert.days.size.with_noun("date", "dates")} before it"
+  } else {
+    "everyone misses too many"
+  }
+
+  "Nobody could reach {concert.needed}, since {cause}."
+}
+
+// What's still open for a singer who's at risk, and why one is short.
+pub fn explain_standing(prospect: Prospect, needed: Size) -> Text {
+  if prospect.standing == :at_risk {
+    return "Open: {date_list(prospect.days_with(:open), between_months: "; ")}"
+  }
+
+  if prospect.standing != :short { return "" }
+  var causes = List<Text>()
+  if prospect.most() < needed {
+    causes.push("Can reach only {prospect.most()} of the {needed} needed.")
+  }
+
+  lost =
+    prospect.sessions.filter(it => it.is_compulsory and it.outcome == :missed).map(it => it.day)
+  if not lost.is_empty() {
+    causes.push(
+      "Misses {date_list(lost, between_months: "; ")}, which {if lost.size == 1 { "is" } else { "are" }} compulsory."
+    )
+  }
+
+  causes.join(" ")
 }
