@@ -69,6 +69,7 @@ pub fn start_term(keeps_roster: Bool = false) {
     listed_on: browser_day.date,
     order: @sources.order,
     signature: @sources.signature,
+    book: Book {},
   }
 
   if keeps_roster {

@@ -1,16 +1,28 @@
 // The message that's drafted for each singer, which reads back their answers for the dates to come.
 import time { Date }
-import ./lists/quoted { question_opening, read_back_opening, reminder_opening }
-import ./reading/calendar { date_list }
+import ./concert { Concert }
+import ./lists/quoted { question_opening, read_back_opening, reminder_opening, standing_opening }
+import ./reading/calendar { date_list, is_over }
 import ./register { Register }
 import ./rules/answers { Answer, answer_for }
+import ./rules/standing { Standing }
 
-pub fn draft_for(register: Register, singer: Int, signature: Str, today: Date) -> Text {
+pub fn draft_for(
+  register: Register,
+  concert: Concert?,
+  singer: Int,
+  signature: Str,
+  today: Date,
+) -> Text {
   // It reads back each answer with the table's dates, and asks about those that are unknown.
   spec unknown = days_answered(register, singer, :unknown, today)
   claim result.contains(read_back(register, singer, today).join("\n"))
   claim unknown.is_empty()
     or result.contains("Could you let me know about {date_list(unknown, between_months: "; ")}?")
+  claim if concert is some(chosen)
+      and standing_paragraph(chosen, singer, today) is some(paragraph) {
+    result.contains(paragraph)
+  }
 
   first_name = register.roster.singers[singer].name.cut(' ').0
   var paragraphs: List<Text> = ["Hi {first_name},"]
@@ -28,10 +40,48 @@ pub fn draft_for(register: Register, singer: Int, signature: Str, today: Date) -
     paragraphs.push("{question_opening} {date_list(open, between_months: "; ")}?")
   }
 
+  if concert is some(chosen) and standing_paragraph(chosen, singer, today) is some(paragraph) {
+    paragraphs.push(paragraph)
+  }
+
   paragraphs.push(
     if signature.is_blank() { "Thank you!" } else { "Thank you!\n{signature.trim()}" }
   )
   paragraphs.join("\n\n")
+}
+
+// It has no colon, or a line of it could be taken for a heading when the draft is quoted back.
+fn standing_paragraph(concert: Concert, singer: Int, today: Date) -> Text? {
+  claim (result is none)
+    == (concert.day < today or concert.prospects[singer].standing is :excused | :not_singing)
+  claim if result is some(paragraph) {
+    kind_words(concert.prospects[singer].standing) is some(words) and paragraph.contains(words)
+  }
+
+  if is_over(concert.day, today) { return none }
+  prospect = concert.prospects[singer]
+  attended = prospect.count(:attended).with_noun("rehearsal", "rehearsals")
+  var lines: List<Text> = [
+    standing_opening,
+    try kind_words(prospect.standing),
+    "You’ve attended {attended} and promised {prospect.count(:promised)}, and need {concert.needed} in all.",
+  ]
+
+  to_come = concert.compulsory.filter(day => not is_over(day, today))
+  if not to_come.is_empty() {
+    verb = if to_come.size == 1 { "is" } else { "are" }
+    lines.push("Please note that {date_list(to_come, between_months: "; ")} {verb} compulsory.")
+  }
+
+  lines.join("\n")
+}
+
+table kind_words(standing: Standing) -> Str? {
+  :qualified               => "You’ve qualified, and it’s lovely to have you with us."
+  :on_course               => "You’re on course, which is good to see."
+  :at_risk                 => "Your place is at risk for now, but it’s still within reach."
+  :short                   => "I’m sorry to say you’re short of what’s needed, so do have a word with me."
+  :excused or :not_singing => none
 }
 
 // A line for each answer that the singer has given, with just the dates that have it.

@@ -1,5 +1,8 @@
+import ./ann
 import ./choir
 import ./choir { Members }
+import ./concert { concert_for }
+import ./rules/book { Book }
 import ./sources { Sources }
 
 // Reads "2, 9 Feb; 9 Mar" as someone would.
@@ -24,7 +27,7 @@ test "a draft gives each date to come once, with the answer that its singer gave
   register = choir.register_of(members)
   today = register.turnouts[over].day
   for at, member in members {
-    draft = draft_for(register, at, "", today)
+    draft = draft_for(register, none, at, "", today)
     var read = Map<Text, Answer>()
     for line in draft.lines() {
       (opening, answer) = openings.first_where(it => line.starts_with(it.0)) else {
@@ -45,11 +48,19 @@ test "a draft gives each date to come once, with the answer that its singer gave
   }
 }
 
-test "no draft is read as its sender's own reply" (members: Members, over: choir.Position) {
+test "no draft is read as its sender's own reply" (
+  members: Members,
+  over: choir.Position,
+  has_concert: Bool,
+) {
   register = choir.register_of(members)
   today = register.turnouts[over].day
+  days = register.term.days()
+  book = Book { ..choir.book_of(members, register), concert: days[5], compulsory: days[3..] }
+  concert = if has_concert { concert_for(register, book, today) } else { none }
+  line_end = each("\n", "\r\n")
   for at in 0..members.size {
-    draft = draft_for(register, at, "Meg", today).replace("\n", each("\n", "\r\n"))
+    draft = draft_for(register, concert, at, "Meg", today).replace("\n", line_end)
     pasted = Register(Sources {
       roster: "Meg Hall, Alto",
       rehearsals: choir.days.join("\n"),
@@ -59,4 +70,14 @@ test "no draft is read as its sender's own reply" (members: Members, over: choir
 
     expect (pasted.replies.size, pasted.set_aside.size) == (0, 1)
   }
+}
+
+test "a draft that goes from its question straight to a standing isn't counted either" {
+  register = ann.register("3 Jan, Bob: Yes to 12 Jan")
+  today = Date { year: 2027, month: 3, day: 1 }
+  concert = concert_for(register, Book { concert: register.term.days().last() }, today)
+  draft = draft_for(register, concert, 1, "Ann", today)
+  expect draft.contains("Apr?\n\n{standing_opening}") and not draft.contains(read_back_opening)
+  expect ann.row("3 Jan, Ann: Yes to all\nOn 28 Feb 2027, Ann wrote:\n{draft}")
+    == "YYY YYY YYYY YYY"
 }

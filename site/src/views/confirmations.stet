@@ -45,7 +45,7 @@ view Drafts() {
       for at in shown {
         <Draft
           singer={register.roster.singers[at]}
-          text={draft_for(register, at, desk.sources.signature, desk.today)}
+          text={draft_for(register, desk.concert, at, desk.sources.signature, desk.today)}
         />
       }
     </div>

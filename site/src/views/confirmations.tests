@@ -1,4 +1,5 @@
-import test_tabs { css, open_tab }
+import test_tabs { css, open_tab, wait }
+import ../quartet
 
 with test_tabs
 
@@ -39,4 +40,57 @@ test "someone who hasn't replied gets a reminder, and isn't put down for anythin
   reminder = tab.texts(css(".draft"))[0]
   expect reminder.contains("I don’t have your dates for this term yet.")
     and not reminder.contains("Coming")
+}
+
+// The part of a singer's draft that's about the concert.
+fn standing_in(draft: Str) -> Text {
+  paragraph = draft.cut_text("Here’s how things stand for the concert. ").1 else ""
+  paragraph.trim_suffix(" Thank you!")
+}
+
+test "a draft gives the singer's standing, their counts and the compulsory dates to come" {
+  tab = quartet.open_mid_term()
+  tab.click("19 Jan")
+  note = "Please note that 13 Apr is compulsory."
+  expect standing_in(quartet.draft(tab, 1))
+    == "You’re on course, which is good to see. You’ve attended 5 rehearsals and promised 4, and need 9 in all. {note}"
+  expect standing_in(quartet.draft(tab, 2))
+    == "Your place is at risk for now, but it’s still within reach. You’ve attended 4 rehearsals and promised 4, and need 9 in all. {note}"
+  expect standing_in(quartet.draft(tab, 3))
+    == "I’m sorry to say you’re short of what’s needed, so do have a word with me. You’ve attended 2 rehearsals and promised 0, and need 9 in all. {note}"
+
+  tab.click("Concert")
+  tab.click("13 Apr")
+  quartet.set_needed(tab, "6")
+  expect standing_in(quartet.draft(tab, 0))
+    == "You’ve qualified, and it’s lovely to have you with us. You’ve attended 6 rehearsals and promised 6, and need 6 in all."
+}
+
+test "a draft has no standing for a singer who's excused or not singing, or after the concert" {
+  tab = quartet.open_mid_term()
+  tab.type("Concert date", "Tue 2 Mar")
+  tab.click("Excuse Dee Fox")
+  wait(24h)
+  expect [0, 1, 2, 3].map(at => quartet.draft(tab, at).contains("concert"))
+    == [true, false, true, false]
+  wait(24h)
+  expect [0, 1, 2, 3].all(at => not quartet.draft(tab, at).contains("concert"))
+}
+
+test "a draft with a standing changes nothing when it's quoted under an email" {
+  (before_heading, before_line) = each(("", ""), ("", "> "), ("> ", "> "))
+  tab = quartet.open_mid_term()
+  standings = quartet.standings(tab)
+  tab.click("Spreadsheet")
+  tab.click("Confirmations")
+  tab.type("Sign them as", "Margaret")
+  tab.click("Copy for Bob Ray")
+  quoted = (tab.copied() else "").lines().map(line => "{before_line}{line}").join("\n")
+  heading = "{before_heading}On Sun, 28 Feb 2027 at 10:00, Margaret wrote:"
+  quartet.add_reply(tab, "From: Bob Ray\nDate: 1 March 2027\n\nAll good\n\n{heading}\n{quoted}")
+  expect tab.texts(css("#readings article:not(.needs-look) .quotation"))[0].starts_with("All good")
+
+  expect quartet.standings(tab) == standings
+  tab.click("Spreadsheet")
+  expect tab.downloads()[1].text() == tab.downloads()[0].text()
 }
