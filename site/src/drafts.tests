@@ -81,3 +81,37 @@ test "a draft that goes from its question straight to a standing isn't counted e
   expect ann.row("3 Jan, Ann: Yes to all\nOn 28 Feb 2027, Ann wrote:\n{draft}")
     == "YYY YYY YYYY YYY"
 }
+
+// Breaks the lines as a mail program would.
+fn wrapped(text: Str, width: Int) -> Text {
+  var lines = List<Text>()
+  for line in text.lines() {
+    lines.push("")
+    for word in line.words() {
+      if lines[lines.size - 1].size + word.size > width { lines.push("") }
+      lines[lines.size - 1] += "{word} "
+    }
+  }
+
+  lines.join("\n")
+}
+
+test "a quoted draft changes no answer, whatever heading it has and however it's wrapped" {
+  heading = each(
+    "On Sun, 28 Feb 2027 at 10:00, Margaret wrote:",
+    "On Sun, 28 Feb 2027 at 10:00, Margaret Hall <margaret@example.org>\nwrote:",
+    "On Sun, 28 Feb 2027 at 10:00, Ann wrote:",
+    "-----Original Message-----",
+    "",
+  )
+
+  first = "3 Jan, Ann: All except 9 Feb, 2 March and 9 March"
+  (register, today) = (ann.register(first), Date { year: 2027, month: 3, day: 1 })
+  days = register.term.days()
+  concert =
+    concert_for(register, Book { concert: days.last(), compulsory: [days[8], days[11]] }, today)
+  draft = wrapped(draft_for(register, each(none, concert), 0, "Margaret", today), each(200, 72, 40))
+  after = ann.register("{first}\n1 Mar, Ann: All good\n\n{heading}\n{draft}")
+  expect after.answers_of(0) == register.answers_of(0)
+  expect after.replies.size == 2 and after.set_aside.count(it => it.is_draft) == 1
+}

@@ -40,9 +40,8 @@ pub fn read_inbox(text: Str, roster: Roster, context: Context) -> List<Message> 
     start += line.size
   }
 
-  var messages = take inbox.messages, that_day = copy context
+  var messages = inbox.messages.flat_map(it => split_off_draft(it, text)), that_day = copy context
   for at in 0..messages.size {
-    messages[at].is_draft = is_a_draft(messages[at].body.text_in(text))
     if messages[at].counts() and messages[at].sent is some(sent) {
       that_day.sent = time.date(sent)
       messages[at].cut_off = days_cut_off(messages[at + 1..], text, that_day)
@@ -50,6 +49,35 @@ pub fn read_inbox(text: Str, roster: Roster, context: Context) -> List<Message> 
   }
 
   messages
+}
+
+// A draft may be quoted under a heading that can't be read, or under none. It's then a message of
+// its own, with no sender.
+fn split_off_draft(message: Message, text: Str) -> List<Message> {
+  (first, end) = (message.body.start, message.body.end)
+  if is_a_draft(text[first..end]) { return [Message { ..message, is_draft: true }] }
+
+  var start = first
+  for line in text[first..end].split_inclusive('\n') {
+    if is_a_draft(text[start..end]) {
+      nobody = Span { start, end: start }
+      return [
+        Message { ..message, body: Span { start: first, end: start } },
+        Message {
+          start,
+          sender: nobody,
+          singers: [],
+          sent: none,
+          body: Span { start, end },
+          is_draft: true,
+        },
+      ]
+    }
+
+    start += line.size
+  }
+
+  [message]
 }
 
 pub fn by_date(messages: [Message]) -> List<Message> {
