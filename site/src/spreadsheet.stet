@@ -1,13 +1,16 @@
 // The attendance table as a CSV file.
 import csv
+import ./concert { Concert }
 import ./reading/calendar { with_year }
 import ./register { Register }
 import ./rolls { Roll }
 import ./rules/answers { Answer }
+import ./rules/standing { Outcome }
 
-pub fn attendance_csv(register: Register, rolls: [Roll]) -> Text {
+pub fn attendance_csv(register: Register, rolls: [Roll], concert: Concert?) -> Text {
+  added = roll_columns(rolls) + (concert.map(it => concert_columns(it)) else [])
   var writer = csv.Writer.for_people(',')
-  for cells in rows_with(register, roll_columns(rolls)) { writer.write_row(cells) }
+  for cells in rows_with(register, added) { writer.write_row(cells) }
 
   // Excel needs this mark to read the file as UTF-8.
   "\u{feff}{writer.take_text()}"
@@ -50,6 +53,25 @@ fn roll_columns(rolls: [Roll]) -> List<Column> {
     heading: "Roll {with_year(roll.day)}",
     cells: roll.entries.map(entry => "{entry?.label else ""}"),
   })
+}
+
+fn concert_columns(concert: Concert) -> List<Column> {
+  claim result.size == 5 and every column in result { column.cells.size == concert.prospects.size }
+  claim every singer, prospect in concert.prospects {
+    result[4].cells[singer] == prospect.standing.label
+      and every at, outcome in [Outcome.attended, :promised, :open, :missed] {
+        result[at].heading == outcome.label
+          and result[at].cells[singer].bytes == signed_decimal(prospect.count(outcome))
+      }
+  }
+
+  counts = Outcome.all.map(outcome => Column {
+    heading: outcome.label,
+    cells: concert.prospects.map(it => "{it.count(outcome)}"),
+  })
+
+  counts
+    + [Column { heading: "Standing", cells: concert.prospects.map(it => "{it.standing.label}") }]
 }
 
 fn attendance_rows(register: Register) -> List<List<Text>> {

@@ -28,8 +28,10 @@ test "the file reads back as each singer's answers and entries, by part, with it
   }
 
   register = choir.register_of(members)
-  rows =
-    csv.rows(attendance_csv(register, rolls_for(register, choir.book_of(members, register))), ',')
+  rows = csv.rows(
+    attendance_csv(register, rolls_for(register, choir.book_of(members, register)), none),
+    ',',
+  )
   expect rows.all(cells => not cells[0].starts_with("="))
   expect rows.map(cells => cells.map(cell => csv.unescape_formula(cell)).join("|")) == expected
 }

@@ -60,5 +60,5 @@ pub view Masthead(on.start) {
 }
 
 fn download() {
-  Files.download(File([attendance_csv(desk.register, desk.rolls)], "attendance.csv"))
+  Files.download(File([attendance_csv(desk.register, desk.rolls, desk.concert)], "attendance.csv"))
 }

@@ -1,5 +1,6 @@
 import csv
 import test_tabs { css, open_tab }
+import ../quartet
 
 with test_tabs
 
@@ -50,4 +51,21 @@ test "a new term keeps the singers, is asked about first, and can be undone" {
   tab.click("Start again")
   tab.click("Replace it all with the example")
   expect tab.is_visible("This choir is an example.")
+}
+
+test "the download has the answers, then the rolls, then the counts and the standing" {
+  tab = quartet.open_mid_term()
+  tab.click("Spreadsheet")
+  rows = csv.rows(tab.downloads()[0].text(), ',')
+  expect rows[0][14..].join(",")
+    == "17 Apr 2027,Roll 12 Jan 2027,Roll 19 Jan 2027,Roll 26 Jan 2027,Roll 2 Feb 2027,Roll 9 Feb 2027,Roll 23 Feb 2027,Attended,Promised,Open,Missed,Standing"
+  expect rows[4].join(",")
+    == "Bob Ray,Bass,Yes,Yes,Yes,Yes,No,Yes,No,No,Yes,Yes,Yes,Yes,Yes,Present,Present,Present,Present,Absent,Present,5,4,0,3,On course"
+  expect rows[5].join(",") == "Total,Yes,3,3,3,3,2,3,2,2,2,2,3,3,3,,,,,,,,,,,"
+
+  // Everyone's standing is the one that the page shows.
+  for at, shown in quartet.standings(tab) {
+    row = rows[1 + at]
+    expect shown.starts_with("{row[0]} {row[25]} {row[21..25].join(" ")}")
+  }
 }
