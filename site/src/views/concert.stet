@@ -5,9 +5,11 @@ import ../reading/calendar { is_over, short_date, with_weekday }
 import ../rules/standing { Standing }
 import ../warnings { concert_warnings, number_warning }
 import ./standings_table { StandingsTable }
+import ./strays { Strays }
 
 pub view ConcertScreen() {
   <div class="stack">
+    <Strays/>
     <div class="columns">
       <section class="sheet stack">
         <h2>"The concert"</h2>

@@ -2,10 +2,12 @@
 import ../desk
 import ../lists/term { Break }
 import ../reading/calendar { short_date, with_weekday }
+import ./strays { Strays }
 
 pub view Lists(on.done) {
   <div class="stack">
     <div class="columns"><RosterBox/><RehearsalsBox/></div>
+    <Strays/>
     <div class="row">
       <small class="muted">"All of this is saved in your browser, and isn’t sent anywhere."</small>
       <button class="primary end" disabled={not desk.register.is_ready()} on.click={on.done()}>

@@ -6,6 +6,7 @@ import ../reading/calendar { with_weekday }
 import ../rolls { days_to_call, singers_to_fill }
 import ../rules/answers { Answer }
 import ../rules/book { Presence }
+import ./strays { Strays }
 
 pub view RollCall() {
   var chosen: Date? = none
@@ -27,6 +28,7 @@ pub view RollCall() {
     } else {
       <p class="empty">"There’s no roll to call until the day of the first rehearsal."</p>
     }
+    <Strays/>
   </section>
 }
 

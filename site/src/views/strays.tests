@@ -1,0 +1,89 @@
+import test_tabs { BrowserTab, css }
+import ../ann
+import ../quartet
+import ../quartet { standings }
+
+with test_tabs
+
+fn set_list(tab: BrowserTab, list: Str, text: Str) {
+  tab.click("Roster & dates")
+  tab.type(list, text)
+}
+
+fn strays(tab: BrowserTab) -> List<Text> { tab.texts(css("#strays p")) }
+
+test "a singer's entries are pointed out while they're off the roster, and come back with them" {
+  tab = quartet.open_mid_term()
+  before = standings(tab)
+  others = quartet.roster.replace("Bob Ray, Bass\n", "")
+  set_list(tab, "Roster", others)
+  for screen in ["Roster & dates", "Roll", "Concert"] {
+    tab.click(screen)
+    expect strays(tab)
+      == ["Not on the roster, so what you entered for them isn’t counted: Bob Ray."]
+  }
+
+  expect standings(tab) == before[..3]
+  tab.reload()
+  name = each("Bob Ray", "BOB RAY")
+  set_list(tab, "Roster", "{name}, Tenor\n{others}")
+  expect strays(tab) == []
+  expect standings(tab) == [before[0], before[1], "{name} On course 5 4 0 3", before[2]]
+}
+
+test "an excuse is pointed out too, but not an entry that was made blank again" {
+  tab = quartet.open()
+  quartet.choose_concert(tab)
+  tab.click("Excuse Dee Fox")
+  tab.click("Roll")
+  tab.click("Present: Cy Dunn")
+  tab.click("Blank: Cy Dunn")
+  set_list(tab, "Roster", "Ann Lee, Soprano")
+  expect strays(tab) == ["Not on the roster, so what you entered for them isn’t counted: Dee Fox."]
+}
+
+test "a roll stops counting while its date is off the list" {
+  tab = quartet.open_mid_term()
+  before = standings(tab)
+  set_list(tab, "Rehearsals", "{ann.term}\n26 Jan OFF")
+  expect strays(tab) == ["Not on the list, so the roll isn’t counted: 26 Jan 2027."]
+  expect standings(tab)[3] == "Bob Ray Short 4 4 0 3 Can reach only 8 of the 9 needed."
+  set_list(tab, "Rehearsals", ann.term)
+  expect standings(tab) == before and strays(tab) == []
+}
+
+test "the concert and a compulsory date stop counting while they're off the list" {
+  tab = quartet.open_mid_term()
+  before = standings(tab)
+  set_list(tab, "Rehearsals", "{ann.term}\n17 Apr OFF")
+  tab.reload()
+  expect standings(tab) == []
+  expect strays(tab)
+    == ["Not on the list, so there’s no concert and nobody has a standing: 17 Apr 2027."]
+  expect not quartet.draft(tab, 1).contains("concert")
+
+  set_list(tab, "Rehearsals", "{ann.term}\n13 Apr OFF")
+  expect strays(tab) == ["Not on the list, so not compulsory: 13 Apr 2027."]
+  expect standings(tab)[0] == "Ann Lee On course 6 5 0 0"
+
+  set_list(tab, "Rehearsals", ann.term)
+  tab.reload()
+  expect standings(tab) == before and tab.is_checked("13 Apr")
+}
+
+test "a new term has blank rolls and no concert, even with the same singers and dates" {
+  tab = quartet.open_mid_term()
+  tab.click("Excuse Dee Fox")
+  quartet.set_needed(tab, "6")
+  tab.click("Start again")
+  tab.click("New term, same singers")
+  expect strays(tab) == []
+  tab.paste("Rehearsals", ann.term)
+  tab.click("Attendance")
+  expect tab.count(css(".singer .answer")) == 4 * 13 and tab.count(css(".singer .tick")) == 0
+  expect standings(tab) == [] and tab.value("Concert date") == ""
+
+  tab.type("Concert date", "Sat 17 Apr, Concert")
+  expect tab.value("Dates needed") == "9"
+  expect not tab.is_checked("13 Apr") and not tab.is_checked("Excuse Dee Fox")
+}
