@@ -48,10 +48,10 @@ pub fn open_roll(tab: BrowserTab, day: Str) {
 // The entries on the roll that's open, by part, so for Ann, Dee, Cy and Bob.
 pub fn entries(tab: BrowserTab) -> Text { tab.texts(css(".roll [aria-pressed=true]")).join(" ") }
 
-pub fn set_needed(tab: BrowserTab, needed: Str) {
-  tab.type("Dates needed", needed)
-  tab.press("enter")
-}
+pub fn set_needed(tab: BrowserTab, number: Str) { tab.type("Dates needed", number) }
+
+// The number that's needed, and how many dates there are.
+pub fn needed(tab: BrowserTab) -> Text { tab.texts(css("#needed-hint"))[0].cut_text(" before").0 }
 
 pub fn choose_concert(tab: BrowserTab) {
   tab.click("Concert")

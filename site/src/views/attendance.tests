@@ -62,3 +62,12 @@ test "an entry is shown beside its answer, and the totals still count answers" {
   expect tab.name_of(css("tr:nth-child(8) > :nth-child(6) .tick")) == "Present"
   expect tab.texts(css(".total > :nth-child(6)")) == ["2", "0", "1", "1", "4"]
 }
+
+test "an entry fits in its cell, even beside the longest answer" {
+  tab = quartet.open()
+  tab.click("Roll")
+  tab.click("Present: Dee Fox")
+  tab.click("Attendance")
+  (cell, tick) = (tab.bounding_box(css("td:has(.tick)")), tab.bounding_box(css("td .tick")))
+  expect tick.width > 10.0 and tick.x + tick.width <= cell.x + cell.width
+}

@@ -9,7 +9,8 @@
 
 .answer {
   display: block;
-  width: 100%;
+  flex: 1;
+  min-width: 0;
   padding-block: 0.25rem;
   border-radius: 4px;
   background: var(--wash);

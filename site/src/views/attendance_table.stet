@@ -28,7 +28,7 @@ pub view AttendanceTable() {
     data_table.column(
       "{at}",
       short_date(desk.register.turnouts[at].day),
-      width: 88,
+      width: 84,
       has_data: false,
     )
   })

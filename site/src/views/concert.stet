@@ -31,6 +31,9 @@ view ConcertDate() {
     "Concert date"
     <select value={desk.sources.book.concert} on.change={desk.set_concert(value)}>
       <option value="">"No concert"</option>
+      if desk.concert is none and desk.sources.book.concert is some(day) {
+        <option value="{day}">"{with_weekday(day)}, which isn’t on the list"</option>
+      }
       for it in desk.register.term.rehearsals key it.day {
         <option value="{it.day}">
           {with_weekday(it.day) + if it.label == "" { "" } else { ", {it.label}" }}
@@ -40,6 +43,8 @@ view ConcertDate() {
   </label>
 }
 
+// The number is taken at each key. If it waited for her next click, a warning could move the page
+// under that click.
 view Rule(concert: Concert) {
   <label>
     "Dates needed"
@@ -47,11 +52,12 @@ view Rule(concert: Concert) {
       type="number"
       min="0"
       aria-label="Dates needed"
-      value={some(concert.needed)}
-      on.change={desk.set_needed(value)}
+      placeholder="{concert.needed}"
+      value={desk.sources.book.needed}
+      on.input={desk.set_needed(value)}
     />
     <small id="needed-hint">
-      "Of the {concert.days.size} before it. Empty the box for three quarters of them."
+      "{concert.needed} of the {concert.days.size} before it. Leave this empty for three quarters of them."
     </small>
   </label>
   if number_warning(concert) is some(warning) {

@@ -12,7 +12,7 @@ test "with no entries, a yes that's over is open, and everyone is at risk" {
   tab = quartet.open()
   expect standings(tab) == []
   quartet.choose_concert(tab)
-  expect tab.value("Dates needed") == "9" and tab.has_text(css("#needed-hint"), "Of the 12 ")
+  expect quartet.needed(tab) == "9 of the 12"
   expect standings(tab) == [
     "Ann Lee At risk 0 6 6 0 Open: 12, 19, 26 Jan; 2, 9, 23 Feb",
     "Dee Fox At risk 0 0 12 0 Open: 12, 19, 26 Jan; 2, 9, 23 Feb; 2, 9, 16, 23 Mar; 6, 13 Apr",
@@ -39,9 +39,9 @@ test "a number that nobody could reach is pointed out, and an empty box is three
   expect tab.texts(css("#out-of-reach"))
     == ["Nobody could reach 12, since everyone misses too many."]
   set_needed(tab, "")
-  expect tab.value("Dates needed") == "9"
+  expect quartet.needed(tab) == "9 of the 12"
   tab.type("Concert date", "Tue 16 Mar")
-  expect tab.value("Dates needed") == "6"
+  expect quartet.needed(tab) == "6 of the 8"
 }
 
 test "with the rolls called, each singer has their standing, and the thin parts are warned of" {
@@ -108,4 +108,15 @@ test "the concert is warned of on its day, and not after it" {
   wait(24h)
   expect thin_parts(tab) == "" and tab.is_visible("The concert is over.")
   expect standings(tab).size == 4
+}
+
+test "a click that follows a typed number lands, though the number is warned of" {
+  tab = quartet.open()
+  quartet.choose_concert(tab)
+  tab.resize(375, 800)
+  set_needed(tab, "9000000000000000")
+  tab.click("Excuse Dee Fox")
+  expect tab.is_checked("Excuse Dee Fox") and tab.is_visible(css("#out-of-reach"))
+  expect tab.texts(css(".part")) == ["Soprano", "Alto", "Tenor", "Bass"]
+  expect not tab.overflows_horizontally(css("html"))
 }

@@ -29,9 +29,9 @@ pub view StandingsTable(concert: Concert) {
     data_table.column("name", "Singer"),
     data_table.column("standing", "Standing", cell_class: "card-top"),
   ].list()
-    + Outcome.all.map(outcome => data_table.column(outcome.name, outcome.label))
+    + Outcome.all.map(outcome => data_table.column(outcome.name, outcome.label, width: 96))
     + [
-      data_table.column("reason", "Details", sortable: false, cell_class: "wrap"),
+      data_table.column("reason", "Details", sortable: false, width: 340, cell_class: "wrap"),
       data_table.column("is_excused", "Excused", sortable: false),
     ]
   live table = data_table.table(@lines, line => line.name, @columns, is_paged: false)
@@ -42,7 +42,7 @@ pub view StandingsTable(concert: Concert) {
       view body() {
         rows = @table.page
         for part in desk.register.roster.parts() {
-          <tr class="part"><th scope="rowgroup" colspan={@columns.size}>{part.label}</th></tr>
+          <tr class="part"><td colspan={@columns.size}><h3>{part.label}</h3></td></tr>
           for index, row in rows if row.record.part == part key row.id {
             <data_table.TableRow table={@table} index={index} row={row} class="singer">
               view cell(line, field) {

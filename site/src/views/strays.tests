@@ -84,6 +84,6 @@ test "a new term has blank rolls and no concert, even with the same singers and 
   expect standings(tab) == [] and tab.value("Concert date") == ""
 
   tab.type("Concert date", "Sat 17 Apr, Concert")
-  expect tab.value("Dates needed") == "9"
+  expect quartet.needed(tab) == "9 of the 12"
   expect not tab.is_checked("13 Apr") and not tab.is_checked("Excuse Dee Fox")
 }
