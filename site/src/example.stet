@@ -1,18 +1,24 @@
 // The made-up choir that a first visit shows.
 import time { Date }
+import ./lists/roster { read_roster }
+import ./lists/term { read_term }
+import ./rules/book { Book, Presence }
 import ./sources { Sources }
 
 pub const example = Sources {
-  roster,
+  roster: singers,
   rehearsals,
   replies,
-  listed_on: Date { year: 2027, month: 1, day: 2 },
+  listed_on,
+  book: example_book(),
 }
+
+const listed_on = Date { year: 2027, month: 1, day: 2 }
 
 // It's always this day in the example's term.
 pub const example_day = Date { year: 2027, month: 2, day: 23 }
 
-const roster = """
+const singers = """
   Sopranos
   Amara Okafor, amara@example.org
   Beth Lindqvist
@@ -50,8 +56,8 @@ const rehearsals = """
   Tue 9 Mar
   Tue 16 Mar
   Tue 23 Mar
-  Tue 6 Apr
-  Tue 13 Apr, Dress rehearsal
+  Tue 6 Apr, Dress rehearsal
+  Tue 13 Apr, Concert
   """
 
 const replies = """
@@ -83,7 +89,29 @@ const replies = """
 
   7 Jan, Imogen: Yes from 19 Jan onwards.
 
-  24 Jan, Amara: Our trip has moved, so I can do the dress after all.
+  24 Jan, Amara: Our trip has moved, so I can do the concert after all.
 
   28 Jan, Jonah: Change of plan: I'm away from the 9th until Easter.
   """
+
+// Each singer was present or absent at the first five rehearsals. Tonight's roll is still to call.
+const rolls = [
+  "PPPPP", "PPAPP", "AAAAA", "PPPPP", "PAPAP",
+  "PPPPP", "AAAPP", "PPPAP", "APPPP",
+  "PPPPA", "PPPPP", "PPPAP",
+  "PPPPP", "PPPPP", "PAPPP", "AAPAA",
+]
+
+fn example_book() -> Book {
+  days = read_term(rehearsals, :day_first, listed_on).days()
+  var book = Book { concert: days.last(), compulsory: [days[days.size - 2]] }
+  for at, singer in read_roster(singers).singers {
+    for day, letter in rolls[at].bytes {
+      book.enter(singer, days[day], if letter == 'P' { Presence.present } else { :absent })
+    }
+
+    if singer.name == "Clara Moreau" { book.set_excused(singer, true) }
+  }
+
+  book
+}

@@ -1,4 +1,4 @@
-import test_tabs { BrowserTab, css, wait }
+import test_tabs { BrowserTab, css, open_tab, wait }
 import ../quartet
 import ../quartet { add_reply, set_needed, standings }
 
@@ -119,4 +119,27 @@ test "a click that follows a typed number lands, though the number is warned of"
   expect tab.is_checked("Excuse Dee Fox") and tab.is_visible(css("#out-of-reach"))
   expect tab.texts(css(".part")) == ["Soprano", "Alto", "Tenor", "Bass"]
   expect not tab.overflows_horizontally(css("html"))
+}
+
+test "the example has rolls and a concert, as they were worked out by hand" {
+  tab = open_tab("/")
+  expect standings(tab) == [
+    "Amara Okafor Short 5 5 0 1 Misses 6 Apr, which is compulsory.",
+    "Beth Lindqvist On course 4 6 0 1",
+    "Clara Moreau Excused 0 6 0 5",
+    "Dilys Pugh On course 5 6 0 0",
+    "Esme Hartley At risk 3 0 6 2 Open: 23 Feb; 2, 9, 16, 23 Mar; 6 Apr",
+    "Farah Siddiqui On course 5 4 0 2",
+    "Greta Novak Short 2 6 0 3 Can reach only 8 of the 9 needed.",
+    "Hilary Stone At risk 4 1 5 1 Open: 23 Feb; 2, 9, 16, 23 Mar",
+    "Imogen Achebe On course 4 6 0 1",
+    "Jonah Reyes Short 4 1 0 6 Can reach only 5 of the 9 needed.",
+    "Kit Brennan At risk 5 1 3 2 Open: 2, 23 Mar; 6 Apr",
+    "Luca Bianchi On course 4 6 0 1",
+    "Marcus Webb On course 5 6 0 0",
+    "Nikhil Rao On course 5 4 2 0",
+    "Owen Tudor On course 4 5 1 1",
+    "Piotr Zielinski Short 1 0 6 4 Can reach only 7 of the 9 needed.",
+  ]
+  expect tab.texts(css(".thin-part")) == ["1 tenor can be counted on, 2 needed."]
 }

@@ -5,7 +5,7 @@ with test_tabs
 
 test "a draft reads back each answer, and asks about the rest" {
   tab = open_tab("/")
-  tab.type("Pasted replies", "5 Jan, Amara: Yes to Jan and 6 April. Maybe March. Not the dress.")
+  tab.type("Pasted replies", "5 Jan, Amara: Yes to Jan and 6 April. Maybe March. Not the concert.")
   tab.click("Confirmations")
   tab.type("Sign them as", "Margaret")
   tab.click("Copy for Amara Okafor")

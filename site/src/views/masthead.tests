@@ -33,8 +33,12 @@ test "the download has every cell that the table shows" {
   tab.click("Attendance")
   tab.click("Spreadsheet")
   rows = csv.rows(tab.downloads()[0].text(), ',')
-  expect rows[1..17].flat_map(row => row[..1] + row[2..]) == tab.texts(css(".singer > *"))
-  expect rows[17..].flat_map(row => row[1..].list()) == tab.texts(css(".total:not(.whole) > *"))
+  expect rows[1..17].flat_map(row => row[..1] + row[2..14]) == tab.texts(css(".singer > *"))
+  expect rows[17..].flat_map(row => row[1..14].list()) == tab.texts(css(".total:not(.whole) > *"))
+  entries = rows[1..17].flat_map(row => row[14..19].list())
+  for (label, tick) in [("Present", ".present"), ("Absent", ".absent")] {
+    expect entries.count(it => it == label) == tab.count(css(".singer {tick}"))
+  }
 }
 
 test "a new term keeps the singers, is asked about first, and can be undone" {
