@@ -3,17 +3,18 @@
 .attendance :global(thead th) { padding-block: 0.4rem }
 
 .cell, .key { display: flex; gap: 2px; align-items: center }
-.tick { display: inline-flex; flex: none; padding: 1px; border-radius: 50%; color: var(--card); font-size: 0.75rem; print-color-adjust: exact }
+.cell { border-radius: 4px; background: var(--wash) }
+.tick { flex: none; width: 1rem; margin-right: 2px; border-radius: 50%; color: var(--card); font: 700 0.7rem/1rem var(--font-sans); text-align: center; print-color-adjust: exact }
 .tick.present { background: var(--success) }
 .tick.absent { background: var(--destructive) }
+.tick.present::before { content: "✓" }
+.tick.absent::before { content: "✕" }
 
 .answer {
   display: block;
   flex: 1;
   min-width: 0;
   padding-block: 0.25rem;
-  border-radius: 4px;
-  background: var(--wash);
   color: var(--ink);
   font-size: 0.8rem;
   text-align: center;

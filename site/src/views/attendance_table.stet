@@ -1,7 +1,6 @@
 // Every singer's answer and entry for every rehearsal, grouped by voice part, with the totals
 // underneath.
 import fields
-import icons { Icon }
 import extra/data_table
 import ../annotation { source_of }
 import ../desk
@@ -79,7 +78,7 @@ view Cell(line: Line, field: Text) {
     turnout = desk.register.turnouts.get(at) else return
     answer = turnout.answers.get(line.singer) else return
     // The keyboard reaches the same dialog by the singer's name, so the cells aren't tab stops.
-    <div class="cell">
+    <div class="cell is-{answer.name}">
       <button
         class="plain answer is-{answer.name}"
         tabindex="-1"
@@ -95,10 +94,9 @@ view Cell(line: Line, field: Text) {
   }
 }
 
+// The style sheet draws its mark, since thousands of icons would slow a large choir's table.
 view Tick(presence: Presence) {
-  <span class="tick {presence.name}" role="img" aria-label={presence.label}>
-    <Icon name={if presence == :present { icons.check } else { icons.x }}/>
-  </span>
+  <span class="tick {presence.name}" role="img" aria-label={presence.label}></span>
 }
 
 view PartRow(at: Int, part: Part) {

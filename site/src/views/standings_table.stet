@@ -29,7 +29,7 @@ pub view StandingsTable(concert: Concert) {
     data_table.column("name", "Singer"),
     data_table.column("standing", "Standing", cell_class: "card-top"),
   ].list()
-    + Outcome.all.map(outcome => data_table.column(outcome.name, outcome.label, width: 96))
+    + Outcome.all.map(outcome => data_table.column(outcome.name, outcome.label, width: 112))
     + [
       data_table.column("reason", "Details", sortable: false, width: 340, cell_class: "wrap"),
       data_table.column("is_excused", "Excused", sortable: false),
