@@ -143,8 +143,6 @@ spec fn is_outcome(outcome: Outcome, entry: Presence?, answer: Answer, is_past: 
 }
 
 pub fn Prospect.count(self, outcome: Outcome) -> Size {
-  claim result == @sessions.count(it => it.outcome == outcome)
-
   @sessions.count(it => it.outcome == outcome)
 }
 
@@ -153,11 +151,7 @@ pub fn Prospect.days_with(self, outcome: Outcome) -> List<Date> {
 }
 
 // The most dates that the singer could still come to.
-pub fn Prospect.most(self) -> Size {
-  claim result == @sessions.count(it => it.outcome != :missed)
-
-  @sessions.count(it => it.outcome != :missed)
-}
+pub fn Prospect.most(self) -> Size { @sessions.count(it => it.outcome != :missed) }
 
 pub fn Concert.is_out_of_reach(self) -> Bool {
   claim result == every prospect in @prospects {

@@ -15,7 +15,7 @@ pub fn draft_for(
   today: Date,
 ) -> Text {
   // It reads back each answer with the table's dates, and asks about those that are unknown.
-  spec unknown = days_answered(register, singer, :unknown, today)
+  spec unknown = days_to_come(register, singer, :unknown, today)
   claim result.contains(read_back(register, singer, today).join("\n"))
   claim unknown.is_empty()
     or result.contains("Could you let me know about {date_list(unknown, between_months: "; ")}?")
@@ -33,7 +33,7 @@ pub fn draft_for(
     paragraphs.push(known.join("\n"))
   }
 
-  open = days_answered(register, singer, :unknown, today)
+  open = days_to_come(register, singer, :unknown, today)
   if not open.is_empty() {
     if not register.has_heard_from(singer) { paragraphs.push(reminder_opening) }
 
@@ -87,12 +87,12 @@ table kind_words(standing: Standing) -> Str? {
 // A line for each answer that the singer has given, with just the dates that have it.
 fn read_back(register: Register, singer: Int, today: Date) -> List<Text> {
   claim result
-    == line_for("Coming", days_answered(register, singer, :yes, today))
-      + line_for("Maybe", days_answered(register, singer, :maybe, today))
-      + line_for("Not coming", days_answered(register, singer, :no, today))
+    == line_for("Coming", days_to_come(register, singer, :yes, today))
+      + line_for("Maybe", days_to_come(register, singer, :maybe, today))
+      + line_for("Not coming", days_to_come(register, singer, :no, today))
 
   Answer.all.filter_map(answer => {
-    days = days_answered(register, singer, answer, today)
+    days = days_to_come(register, singer, answer, today)
     if days.is_empty() {
       none
     } else {
@@ -112,12 +112,16 @@ table caption(answer: Answer) -> Str? {
   :unknown => none
 }
 
-pub fn days_answered(register: Register, singer: Int, answer: Answer, today: Date) -> List<Date> {
+pub fn days_to_come(register: Register, singer: Int, answer: Answer, today: Date) -> List<Date> {
+  claim result == days_answered(register, singer, answer).filter(day => day >= today)
+
+  days_answered(register, singer, answer).filter(day => not is_over(day, today))
+}
+
+fn days_answered(register: Register, singer: Int, answer: Answer) -> List<Date> {
   claim result == register.term.rehearsals
     .map(it => it.day)
-    .filter(day => day >= today and answer_for(register.updates, singer, day) == answer)
+    .filter(day => answer_for(register.updates, singer, day) == answer)
 
-  register.to_come(today)
-    .filter(turnout => turnout.answers[singer] == answer)
-    .map(turnout => turnout.day)
+  register.turnouts.filter(turnout => turnout.answers[singer] == answer).map(turnout => turnout.day)
 }

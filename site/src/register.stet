@@ -7,6 +7,7 @@ import ./lists/term { Term, is_in_order, read_term }
 import ./reading/anchors { Context }
 import ./reading/calendar { is_over }
 import ./rules/answers { Answer, Update, answer_for }
+import ./rules/book { Book }
 import ./rules/turnout { Minimum, Turnout, has_each_part_once, is_turnout, turnout_on }
 import ./sources { Sources }
 
@@ -57,6 +58,11 @@ pub fn Register.new(sources: Sources) -> Register {
   parts = roster.singers.map(singer => singer.part)
   turnouts = term.rehearsals.map(it => turnout_on(it.day, parts, updates, minimums))
   Register { roster, term, minimums, replies, updates, set_aside, turnouts }
+}
+
+// No entry, and no choice about the concert, changes an answer.
+pub proof fn ignores_the_book(sources: Sources, book: Book) {
+  claim identical(Register(Sources { ..sources, book }).updates, Register(sources).updates)
 }
 
 // Until the secretary chooses, a part needs at least half of its singers.

@@ -33,11 +33,11 @@ pub fn days_to_call(register: Register, today: Date) -> List<Date> {
 
 // Those whom a button would enter, if they're blank. Only a yes is taken to be present.
 pub fn singers_to_fill(register: Register, day: Date, presence: Presence) -> List<Singer> {
-  spec everyone = range_list(0, register.roster.singers.size)
-  claim result
-    == everyone
-      .filter(at => presence == :absent or answer_for(register.updates, at, day) == :yes)
-      .map(at => register.roster.singers[at])
+  claim every singer: Singer {
+    result.has(singer) == any at, other in register.roster.singers {
+      other == singer and (presence == :absent or answer_for(register.updates, at, day) == :yes)
+    }
+  }
 
   List
     .filled_by(register.roster.singers.size, at => at)

@@ -17,17 +17,18 @@ pub fn warnings_for(register: Register, today: Date) -> List<Warning> {
         and any turnout in register.turnouts { turnout.day == day and is_thin(turnout) })
   }
 
-  register.to_come(today).flat_map(turnout => warnings_on(register, turnout))
+  register.turnouts.flat_map(turnout => warnings_on(register, turnout, today))
 }
 
 spec fn is_thin(turnout: Turnout) -> Bool {
   any section in turnout.sections { section.answers.count(it => it == :yes) < section.needed }
 }
 
-fn warnings_on(register: Register, turnout: Turnout) -> List<Warning> {
-  claim (result.size > 0) == is_thin(turnout)
+fn warnings_on(register: Register, turnout: Turnout, today: Date) -> List<Warning> {
+  claim (result.size > 0) == (turnout.day >= today and is_thin(turnout))
   claim every warning in result { warning.day == turnout.day }
 
+  if is_over(turnout.day, today) { return [] }
   turnout.thin_sections().map(section => warning(register, turnout, section))
 }
 

@@ -60,7 +60,21 @@ pub fn Book.change(
   }
 
   changed = singers.filter(singer => @entry(singer.key, day) == from)
-  for singer in changed { @enter(singer, day, to) }
+  for at, singer in changed {
+    invariant every key: Text {
+      every date: Date {
+        @entry(key, date)
+          == if date == day and any done in changed[..at] { done.key == key } {
+            to
+          } else {
+            old @entry(key, date)
+          }
+      }
+    }
+
+    @enter(singer, day, to)
+  }
+
   changed
 }
 

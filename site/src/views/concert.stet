@@ -46,6 +46,15 @@ view ConcertDate() {
 // The number is taken at each key. If it waited for her next click, a warning could move the page
 // under that click.
 view Rule(concert: Concert) {
+  var typed = desk.sources.book.needed
+
+  // Another tab, or Undo, may change the number.
+  task follow_the_book {
+    restart on desk.sources.book.needed
+
+    @typed = desk.sources.book.needed
+  }
+
   <label>
     "Dates needed"
     <input
@@ -53,8 +62,8 @@ view Rule(concert: Concert) {
       min="0"
       aria-label="Dates needed"
       placeholder="{concert.needed}"
-      value={desk.sources.book.needed}
-      on.input={desk.set_needed(value)}
+      value={edit @typed}
+      on.input={desk.set_needed(@typed)}
     />
     <small id="needed-hint">
       "{concert.needed} of the {concert.days.size} before it. Leave this empty for three quarters of them."

@@ -143,3 +143,11 @@ test "the example has rolls and a concert, as they were worked out by hand" {
   ]
   expect tab.texts(css(".thin-part")) == ["1 tenor can be counted on, 2 needed."]
 }
+
+test "the number's box follows another tab" {
+  (tab, other) = (open_tab("/"), open_tab("/"))
+  tab.click("Concert")
+  other.click("Concert")
+  set_needed(other, "10")
+  expect tab.value("Dates needed") == "10" and quartet.needed(tab) == "10 of the 11"
+}

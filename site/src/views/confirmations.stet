@@ -3,7 +3,7 @@ import avatar { Avatar }
 import icons { Icon }
 import widgets/toasts
 import ../desk
-import ../drafts { days_answered, draft_for }
+import ../drafts { days_to_come, draft_for }
 import ../lists/roster { Singer }
 
 pub view Confirmations() {
@@ -19,8 +19,7 @@ view Drafts() {
 
   register = desk.register
   everyone = List.filled_by(register.roster.singers.size, at => at)
-  with_gaps =
-    everyone.filter(at => not days_answered(register, at, :unknown, desk.today).is_empty())
+  with_gaps = everyone.filter(at => not days_to_come(register, at, :unknown, desk.today).is_empty())
   shown = if @only_gaps { with_gaps } else { everyone }
 
   <div class="stack">
