@@ -35,7 +35,7 @@ pub type Register {
 pub spec fn parts_of(roster: Roster) -> [Part] { roster.singers.map(singer => singer.part) }
 
 pub fn Register.new(sources: Sources) -> Register {
-  claim result.roster == read_roster(sources.roster)
+  claim result.roster == Roster { ..read_roster(sources.roster), senders: sources.senders }
   claim result.term == read_term(sources.rehearsals, sources.order, sources.listed_on)
   claim result.minimums == minimums_for(result.roster, sources.minimums)
 
@@ -46,7 +46,7 @@ pub fn Register.new(sources: Sources) -> Register {
   claim are_read_from(result.replies, pasted.filter(it => it.counts()), sources.replies)
   claim are_read_in_turn(result.replies, result.updates, result.roster, listed)
 
-  roster = read_roster(sources.roster)
+  roster = Roster { ..read_roster(sources.roster), senders: sources.senders }
   term = read_term(sources.rehearsals, sources.order, sources.listed_on)
   context = Context(term, sources.listed_on, sources.order)
   messages = by_date(read_inbox(sources.replies, roster, context))

@@ -1,6 +1,7 @@
 // All that the secretary has pasted or chosen. Everything else on the page is worked out from this.
 import json { Json }
 import time { Date }
+import ./lists/senders { Senders }
 import ./lists/term { read_term }
 import ./reading/written_dates { DateOrder }
 import ./rules/book { Book }
@@ -18,6 +19,7 @@ pub data Sources {
   dismissed: List<Text> = [],
   signature: Text = "",
   book: Book = Book {},
+  senders: Senders = Senders {},
 }
 
 pub Sources is Json

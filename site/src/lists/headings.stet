@@ -26,7 +26,7 @@ pub fn read_heading(line: Str, roster: Roster, context: Context) -> Heading? {
     found.filter(it => it.stamp is not none or words.get(end)?.word != some(","))
   })
 
-  named = candidates.filter(it => not roster.matching(it.sender.text_in(line)).is_empty())
+  named = candidates.filter(it => roster.knows(it.sender.text_in(line)))
   if named.is_empty() {
     return candidates.first_where(it => is_from_a_stranger(it, line, context))
   }
@@ -50,7 +50,7 @@ fn closing_colon(words: [Token], line: Str, roster: Roster, order: DateOrder) ->
   after = words[first + 1..]
   second = after.find_where(token => token.word == ":") else return first
   name = name_in(after[..second]) else return first
-  if roster.matching(name.text_in(line)).is_empty() { first } else { first + 1 + second }
+  if roster.knows(name.text_in(line)) { first + 1 + second } else { first }
 }
 
 // "Update:", "Not 9 Feb:" and "9 Feb Paris" go on with a reply. "Zed:" and "6 Jan, Zed" begin one.

@@ -123,8 +123,13 @@ fn Inbox.read_line(edit self, line: Str, start: Int) {
 fn Inbox.heading_of(self, line: Str) -> Heading? {
   heading = try read_heading(line, @roster, @context)
   is_name_alone = heading.stamp is none and heading.body_start == line.size and not line.has(':')
-  sender = @messages.last()?.singers else []
-  is_signature = is_name_alone and @roster.matching(line).any(singer => sender.has(singer))
+  if not is_name_alone { return heading }
+  above = @messages.last()?.singers else return heading
+
+  // Chris Cole can still sign as "Chris" when that sender is remembered as another singer.
+  name = heading.sender.text_in(line)
+  is_signature = @roster.called(line).any(singer => above.has(singer))
+    or (@roster.remembered(name) is not none and @roster.matching(name) == above)
   if is_signature { none } else { heading }
 }
 

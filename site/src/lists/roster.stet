@@ -1,6 +1,7 @@
 // Reads the pasted roster, and finds who a reply is from.
 import unicode
 import ../reading/tokens { words_of }
+import ./senders { Sender, Senders }
 
 pub table Part | label: Str | singular: Str         | plural: Str {
   soprano      | "Soprano"  | "soprano"             | "sopranos"
@@ -16,7 +17,11 @@ pub table Part | label: Str | singular: Str         | plural: Str {
 pub data Singer { name: Text, part: Part, email: Text?, key: Text, words: List<Text> }
 
 // `problems` has a sentence for each line that wasn't taken just as it was written.
-pub data Roster { singers: List<Singer> = [], problems: List<Text> = [] }
+pub data Roster {
+  singers: List<Singer> = [],
+  problems: List<Text> = [],
+  senders: Senders = Senders {},
+}
 
 // A line is "Ann Lee, Soprano", with its cells in any order and perhaps an email address. It can
 // also be "Sopranos: Ann Lee, Bea Cole", or a part by itself, as a heading for the names below.
@@ -125,11 +130,35 @@ fn part_named(cell: Str) -> Part? {
   }
 }
 
-// Returns the position of everyone whom a name could mean. A full name or an email address is best,
-// and otherwise "Ann", "Lee", "Ann L" and "Ann (alto)" could each be Ann Lee.
+// Returns the position of everyone whom a sender could be. One that's remembered is their singer,
+// and is nobody while that singer is off the roster.
 pub fn Roster.matching(self, name: Str) -> List<Int> {
-  key = unicode.name_key(name)
-  if @singers.find_where(singer => singer.key == key) is some(at) { return [at] }
+  sender = @remembered(name) else return @called(name)
+  if @position_of(sender.singer) is some(at) { [at] } else { [] }
+}
+
+// A sender whose singer has left is still known, or their words could join the reply above.
+pub fn Roster.knows(self, name: Str) -> Bool {
+  not @called(name).is_empty() or @remembered(name) is not none
+}
+
+// A singer's full name is always their own, since the secretary's corrections are written under it.
+pub fn Roster.remembered(self, name: Str) -> Sender? {
+  if @position_of(name) is not none { return none }
+  if @senders.get(name) is some(sender) { return sender }
+  sender = try @senders.resembling(name)
+  if @called(name).is_empty() { sender } else { none }
+}
+
+pub fn Roster.position_of(self, full_name: Str) -> Int? {
+  key = unicode.name_key(full_name)
+  @singers.find_where(singer => singer.key == key)
+}
+
+// Everyone whom a name could mean, by the roster alone. A full name or an email address is best,
+// and otherwise "Ann", "Lee", "Ann L" and "Ann (alto)" could each be Ann Lee.
+pub fn Roster.called(self, name: Str) -> List<Int> {
+  if @position_of(name) is some(at) { return [at] }
 
   written = words_of(name.cut('<').0)
   var exact = List<Int>(), partial = List<Int>()
