@@ -85,6 +85,12 @@ pub fn apply(fix: Fix) {
   change_replies(fix.applied_to(@sources.replies), "Taken as {fix.label}.")
 }
 
+pub fn remember(sender: Str, singer: Str) {
+  var next = copy @sources
+  next.senders.remember(sender, singer)
+  change_with_undo(next, "{sender} is remembered as {singer}.")
+}
+
 pub fn remove(message: Message) {
   replies = @sources.replies
   change_replies(

@@ -13,13 +13,13 @@ pub const replies = """
   20 Feb, Cy: Maybe 16 March and 23 March
   """
 
-// The term is stored as the page saved it before there were rolls.
-pub fn open(zone: Str = "UTC") -> BrowserTab {
+// The term is stored as the page saved it before there were rolls or remembered senders.
+pub fn open(zone: Str = "UTC", pasted: Str = replies) -> BrowserTab {
   saved = json.fill(
     `{"roster":?,"rehearsals":?,"replies":?,"listed_on":"2027-01-02","order":"day_first","minimums":[],"dismissed":[],"signature":""}`,
     roster,
     ann.term,
-    replies,
+    pasted,
   )
 
   tab = open_blank_tab()
@@ -35,8 +35,11 @@ pub fn draft(tab: BrowserTab, singer: Int) -> Text {
   tab.texts(css(".draft"))[singer]
 }
 
+// The tab's label changes with the number to check.
+pub fn open_replies(tab: BrowserTab) { tab.click(css("[role=tab]:nth-child(2)")) }
+
 pub fn add_reply(tab: BrowserTab, reply: Str) {
-  tab.click(css("[role=tab]:nth-child(2)"))
+  open_replies(tab)
   tab.paste("Pasted replies", "\n{reply}")
 }
 

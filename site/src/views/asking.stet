@@ -63,14 +63,15 @@ pub view SetAside(message: Message) {
 view AskWho(message: Message, name: Str) {
   var chosen = ""
 
-  fn rename(singer: Str) {
-    desk.apply(Fix { label: singer, span: message.sender, replacement: singer })
+  singers = desk.register.roster.singers
+  reason = if desk.register.roster.remembered(name) is some(sender) {
+    "{name} is remembered as {sender.singer}, who isn’t on the roster."
+  } else {
+    "Nobody on the roster is called {name}."
   }
 
-  singers = desk.register.roster.singers
-
   if message.singers.is_empty() {
-    <Prompt text="Nobody on the roster is called {name}.">
+    <Prompt text={reason}>
       <select aria-label="Who {name} is" value={edit @chosen}>
         <option value="">"Who is it?"</option>
         for singer in singers key singer.name { <option value={singer.name}>{singer.name}</option> }
@@ -78,7 +79,7 @@ view AskWho(message: Message, name: Str) {
       <button
         class="small"
         disabled={@chosen.is_empty()}
-        on.click={rename(replace(edit @chosen, ""))}
+        on.click={desk.remember(name, replace(edit @chosen, ""))}
       >
         "Use this singer"
       </button>
@@ -86,7 +87,7 @@ view AskWho(message: Message, name: Str) {
   } else {
     <Prompt text="Which {name} is this?">
       for at in message.singers {
-        <Decision label={singers[at].name} on.choose={rename(singers[at].name)}/>
+        <Decision label={singers[at].name} on.choose={desk.remember(name, singers[at].name)}/>
       }
     </Prompt>
   }

@@ -1,0 +1,99 @@
+import test_tabs { BrowserTab, css }
+import ../quartet
+
+with test_tabs
+
+const replies = """
+  3 Jan, Ann: Yes to all
+  3 Jan, Bobby: All except 9 Feb
+  20 Feb, Bobby: Can't do 2 March
+  25 Feb, Bobby: Maybe 16 March
+  """
+
+const who_is_bobby = "Nobody on the roster is called Bobby."
+const as_bobby_said = "YYYYNYNYMYYYY"
+const all_unknown = "UUUUUUUUUUUUU"
+
+// Answers the question on one of the messages that aren't counted, which are numbered from 1.
+fn choose(tab: BrowserTab, singer: Str, card: Int = 1) {
+  quartet.open_replies(tab)
+  tab.type(css("#readings article:nth-child({card}) select"), singer)
+  tab.click(css("#readings article:nth-child({card}) .prompt button"))
+}
+
+fn open_with_bob_chosen() -> BrowserTab {
+  tab = quartet.open(pasted: replies)
+  choose(tab, "Bob Ray")
+  tab
+}
+
+fn asked(tab: BrowserTab) -> List<Text> {
+  quartet.open_replies(tab)
+  tab.texts(css(".prompt p"))
+}
+
+// A letter for each of the singer's answers in the table.
+fn answers(tab: BrowserTab, singer: Str) -> Text {
+  tab.click("Attendance")
+  row = tab.texts(css(".singer > *")).chunks(14).first_where(cells => cells[0] == singer)
+  (row else panic("the table has every singer"))[1..].map(cell => "{cell[..1]}").join("")
+}
+
+test "choosing a singer on any one message counts them all, and can be undone" {
+  tab = quartet.open(pasted: replies)
+  expect asked(tab) == [who_is_bobby; 3]
+  choose(tab, "Bob Ray", card: each(1, 2, 3))
+  expect asked(tab).is_empty() and tab.texts(css("[role=tab]:nth-child(2)")) == ["Replies"]
+  expect tab.value("Pasted replies") == replies
+  expect answers(tab, "Bob Ray") == as_bobby_said
+  tab.click("Undo")
+  expect answers(tab, "Bob Ray") == all_unknown
+  expect asked(tab) == [who_is_bobby; 3]
+}
+
+test "a sender is still known after a reload, in any capitals, but a longer name isn't" {
+  tab = open_with_bob_chosen()
+  tab.reload()
+  quartet.add_reply(tab, "26 Feb, BOBBY: Can't do 9 March\n22 Feb, Bob: I can do 2 March after all")
+  expect asked(tab).is_empty()
+  expect answers(tab, "Bob Ray") == "YYYYNYYNMYYYY"
+
+  quartet.add_reply(tab, "Bobby: Can't do 6 April")
+  when = "This has no date that can be read, so it can’t be put in order."
+  expect asked(tab) == [when]
+  quartet.add_reply(tab, "27 Feb, Bobby K: Can't do 6 April")
+  expect asked(tab) == [when, "Nobody on the roster is called Bobby K."]
+  expect answers(tab, "Bob Ray") == "YYYYNYYNMYYYY"
+}
+
+test "a phone number is remembered, and another number is still asked about" {
+  tab = open_with_bob_chosen()
+  quartet.add_reply(tab, "[04/01/2027, 08:00:00] +44 7700 900123: Yes to all")
+  quartet.add_reply(tab, "[05/01/2027, 08:00:00] +44 7700 900456: Can't do 9 March")
+  quartet.add_reply(tab, "[26/02/2027, 08:00:00] +44 7700 900123: Can't do 23 March")
+  choose(tab, "Cy Dunn")
+  expect answers(tab, "Cy Dunn") == "YYYYYYYYYNYYY"
+  expect asked(tab) == ["Nobody on the roster is called +44 7700 900456."]
+}
+
+test "an email address is remembered" {
+  tab = open_with_bob_chosen()
+  quartet.add_reply(tab, "From: df77@example.org\nDate: Mon, 4 Jan 2027 10:00\n\nYes to all")
+  choose(tab, "Dee Fox")
+  sender = each("df77@example.org", "Home <DF77@example.org>")
+  quartet.add_reply(tab, "From: {sender}\nDate: Fri, 26 Feb 2027 10:00\n\nCan't do 6 April")
+  expect answers(tab, "Dee Fox") == "YYYYYYYYYYNYY"
+  expect asked(tab).is_empty()
+}
+
+test "a singer's senders are asked about while they're off the roster" {
+  tab = open_with_bob_chosen()
+  others = quartet.roster.replace("Bob Ray, Bass\n", "")
+  tab.click("Roster & dates")
+  tab.type("Roster", others)
+  expect asked(tab) == ["Bobby is remembered as Bob Ray, who isn’t on the roster."; 3]
+  expect answers(tab, "Cy Dunn") == all_unknown
+  tab.click("Roster & dates")
+  tab.type("Roster", "Bob Ray, Bass\n{others}")
+  expect answers(tab, "Bob Ray") == as_bobby_said
+}
