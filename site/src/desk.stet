@@ -74,6 +74,7 @@ pub fn start_term(keeps_roster: Bool = false) {
 
   if keeps_roster {
     (fresh.roster, fresh.minimums) = (@sources.roster, @sources.minimums)
+    fresh.senders = @sources.senders
   }
 
   change_with_undo(fresh, "Started a new term.")
@@ -89,6 +90,12 @@ pub fn remember(sender: Str, singer: Str) {
   var next = copy @sources
   next.senders.remember(sender, singer)
   change_with_undo(next, "{sender} is remembered as {singer}.")
+}
+
+pub fn forget(sender: Str) {
+  var next = copy @sources
+  next.senders.forget(sender)
+  change_with_undo(next, "Forgot {sender}.")
 }
 
 pub fn remove(message: Message) {

@@ -2,6 +2,7 @@
 import ../desk
 import ../lists/term { Break }
 import ../reading/calendar { short_date, with_weekday }
+import ./senders { RememberedSenders }
 import ./strays { Strays }
 
 pub view Lists(on.done) {
@@ -42,6 +43,7 @@ view RosterBox() {
         </li>
       }
     </ul>
+    if not roster.senders.by_key.is_empty() { <RememberedSenders roster={roster}/> }
   </section>
 }
 

@@ -1,4 +1,5 @@
 import test_tabs { BrowserTab, css }
+import ../ann
 import ../quartet
 
 with test_tabs
@@ -32,6 +33,11 @@ fn asked(tab: BrowserTab) -> List<Text> {
   tab.texts(css(".prompt p"))
 }
 
+fn remembered(tab: BrowserTab) -> List<Text> {
+  tab.click("Roster & dates")
+  tab.texts(css("#senders tbody tr > *")).chunks(3).map(cells => "{cells[0]}: {cells[1]}")
+}
+
 // A letter for each of the singer's answers in the table.
 fn answers(tab: BrowserTab, singer: Str) -> Text {
   tab.click("Attendance")
@@ -41,12 +47,14 @@ fn answers(tab: BrowserTab, singer: Str) -> Text {
 
 test "choosing a singer on any one message counts them all, and can be undone" {
   tab = quartet.open(pasted: replies)
-  expect asked(tab) == [who_is_bobby; 3]
+  expect remembered(tab).is_empty() and asked(tab) == [who_is_bobby; 3]
   choose(tab, "Bob Ray", card: each(1, 2, 3))
   expect asked(tab).is_empty() and tab.texts(css("[role=tab]:nth-child(2)")) == ["Replies"]
   expect tab.value("Pasted replies") == replies
   expect answers(tab, "Bob Ray") == as_bobby_said
+  expect remembered(tab) == ["Bobby: Bob Ray"]
   tab.click("Undo")
+  expect remembered(tab).is_empty()
   expect answers(tab, "Bob Ray") == all_unknown
   expect asked(tab) == [who_is_bobby; 3]
 }
@@ -91,9 +99,74 @@ test "a singer's senders are asked about while they're off the roster" {
   others = quartet.roster.replace("Bob Ray, Bass\n", "")
   tab.click("Roster & dates")
   tab.type("Roster", others)
+  expect remembered(tab) == ["Bobby: Bob Ray (not on the roster)"]
   expect asked(tab) == ["Bobby is remembered as Bob Ray, who isn’t on the roster."; 3]
   expect answers(tab, "Cy Dunn") == all_unknown
   tab.click("Roster & dates")
   tab.type("Roster", "Bob Ray, Bass\n{others}")
   expect answers(tab, "Bob Ray") == as_bobby_said
+}
+
+test "a sender that has become a singer's full name is shown as unused" {
+  tab = open_with_bob_chosen()
+  tab.click("Roster & dates")
+  tab.type("Roster", "{quartet.roster}\nBobby, Tenor")
+  expect remembered(tab) == ["Bobby: Bob Ray (not used, since Bobby is on the roster)"]
+  expect (answers(tab, "Bobby"), answers(tab, "Bob Ray")) == (as_bobby_said, all_unknown)
+}
+
+test "a forgotten sender's answers can go to another singer, and the entries stay" {
+  tab = open_with_bob_chosen()
+  quartet.open_roll(tab, "Tue 12 Jan")
+  tab.click("Present: Bob Ray")
+  tab.click("Roster & dates")
+  tab.click("Forget Bobby")
+  expect remembered(tab).is_empty()
+  expect answers(tab, "Bob Ray") == all_unknown
+  expect asked(tab) == [who_is_bobby; 3]
+
+  choose(tab, "Cy Dunn", card: 2)
+  expect (answers(tab, "Cy Dunn"), answers(tab, "Bob Ray")) == (as_bobby_said, all_unknown)
+  quartet.open_roll(tab, "Tue 12 Jan")
+  expect tab.attribute("Present: Bob Ray", "aria-pressed") == "true"
+  expect tab.attribute("Blank: Cy Dunn", "aria-pressed") == "true"
+}
+
+test "Forget takes just its own sender, even on a double click, and can be undone" {
+  tab = open_with_bob_chosen()
+  quartet.add_reply(tab, "4 Jan, Dizzy: Yes to all")
+  choose(tab, "Dee Fox")
+  tab.reload()
+  tab.click("Roster & dates")
+  tab.double_click("Forget Bobby")
+  expect remembered(tab) == ["Dizzy: Dee Fox"]
+  tab.click("Undo")
+  expect remembered(tab) == ["Bobby: Bob Ray", "Dizzy: Dee Fox"]
+}
+
+test "a new term keeps the senders just if it keeps the roster" {
+  keeps_roster = each(true, false)
+  tab = open_with_bob_chosen()
+  tab.click("Start again")
+  tab.click(if keeps_roster { "New term, same singers" } else { "Clear the roster too" })
+  if not keeps_roster { tab.type("Roster", quartet.roster) }
+  tab.type("Rehearsals", ann.term)
+  quartet.add_reply(tab, "26 Feb, Bobby: Can't do 9 March")
+  if keeps_roster {
+    expect asked(tab).is_empty() and answers(tab, "Bob Ray") == "UUUUUUUNUUUUU"
+  } else {
+    expect asked(tab) == [who_is_bobby] and answers(tab, "Bob Ray") == all_unknown
+  }
+}
+
+test "a long sender fits a phone" {
+  tab = open_with_bob_chosen()
+  sender = "Home <dee.fox.and.family.at.home.1977@mail.example.org>"
+  quartet.add_reply(tab, "From: {sender}\nDate: 4 Jan 2027\n\nYes to all")
+  choose(tab, "Dee Fox")
+  tab.resize(375, 800)
+  expect remembered(tab) == ["Bobby: Bob Ray", "{sender}: Dee Fox"]
+  expect not tab.overflows_horizontally(css("html"))
+  button = tab.bounding_box("Forget {sender}")
+  expect button.x + button.width <= 375.0
 }
