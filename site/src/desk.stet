@@ -12,6 +12,7 @@ import ./example { example, example_day }
 import ./lists/inbox { Message }
 import ./lists/roster { Part, Singer }
 import ./questions { fingerprint, questions_about }
+import ./reading/anchors { Context }
 import ./reading/written_dates { DateOrder }
 import ./history { Reply }
 import ./register { Register }
@@ -106,16 +107,30 @@ pub fn remove(message: Message) {
   )
 }
 
-pub fn add_note(singer: Int, dated: Date, marks: [(Date, Answer)]) {
-  name = @register.roster.singers[singer].name
-  change_replies(edits.with_note(@sources.replies, name, dated, marks), "Added a note for {name}.")
+pub fn heading_for(sender: Str, day: Date) -> Text {
+  context = Context(@register.term, @sources.listed_on, @sources.order)
+  edits.sender_heading(sender, day, @register.roster, context)
+}
+
+// The note says what a reply meant, so it gets that reply's date. It gets a remembered sender too,
+// so that it's set aside with the reply if they're forgotten.
+pub fn settle(reply: Reply, marks: [(Date, Answer)]) {
+  name = @register.roster.singers[reply.singer].name
+  sender = reply.sender.text_in(@sources.replies)
+  author = if @register.roster.remembered(sender) is none { name } else { sender }
+  add_note(name, heading_for(author, time.date(reply.sent)), marks)
 }
 
 // A correction is dated today, or with the singer's latest reply if that's later, so that it
 // stands.
 pub fn correct(singer: Int, marks: [(Date, Answer)]) {
   replied_on = @register.updates.filter(it => it.singer == singer).map(it => time.date(it.sent))
-  add_note(singer, max(@today, replied_on.max() else @today), marks)
+  name = @register.roster.singers[singer].name
+  add_note(name, edits.heading(name, max(@today, replied_on.max() else @today)), marks)
+}
+
+fn add_note(name: Str, heading: Str, marks: [(Date, Answer)]) {
+  change_replies(edits.with_note(@sources.replies, heading, marks), "Added a note for {name}.")
 }
 
 pub fn dismiss(reply: Reply) {

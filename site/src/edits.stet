@@ -1,6 +1,10 @@
 // The secretary's own decisions are written into the pasted replies. That way she can see them and
 // take them back, and a singer's later reply overrides them as it would any other.
 import time { Date }
+import ./lists/headings { read_heading }
+import ./lists/roster { Roster }
+import ./lists/senders { Senders }
+import ./reading/anchors { Context }
 import ./reading/calendar { date_list, with_year }
 import ./reading/tokens { Span }
 import ./rules/answers { Answer }
@@ -16,9 +20,21 @@ pub const note_prefix = "Noted by hand:"
 
 pub fn heading(name: Str, day: Date) -> Text { "{with_year(day)}, {name}: " }
 
-// Adds a reply in the singer's name that gives just these answers, whose dates are in order.
-pub fn with_note(replies: Str, name: Str, dated: Date, marks: [(Date, Answer)]) -> Text {
-  var note = heading(name, dated) + note_prefix
+// A remembered sender can be any text, and has to read back whole even once it's forgotten, or its
+// words would count for someone else. Where the usual heading wouldn't do that, an email's does.
+pub fn sender_heading(sender: Str, day: Date, roster: Roster, context: Context) -> Text {
+  usual = heading(sender, day)
+  if roster.remembered(sender) is none { return usual }
+  reads_back = [roster, Roster { ..roster, senders: Senders {} }].all(known => {
+    read_heading(usual, known, context) is some(found) and found.sender.text_in(usual) == sender
+  })
+
+  if reads_back { usual } else { "From: {sender}\nDate: {with_year(day)}\n" }
+}
+
+// Adds a reply that gives just these answers, whose dates are in order.
+pub fn with_note(replies: Str, opening: Str, marks: [(Date, Answer)]) -> Text {
+  var note = "{opening}{note_prefix}"
   for answer in Answer.all {
     days = marks.filter(mark => mark.1 == answer).map(mark => mark.0)
     months = days.chunks_by(day => (day.year, day.month)).map(it => "{date_list(it)} {it[0].year}")

@@ -5,12 +5,15 @@ import ./lists/inbox { Message }
 import ./lists/roster { Roster }
 import ./reading/anchors { Context }
 import ./reading/reading { Reading, read_reply }
+import ./reading/tokens { Span }
 import ./rules/answers { Answer, Update, answer_for, last_word }
 
-// `start` is where `text` begins in the pasted replies, and `earlier` has the singer's answers as
-// they stood before this reply. `cut_off` has the dates on any lines that it may have lost.
+// `sender` and `start`, where `text` begins, are places in the pasted replies. `earlier` has the
+// singer's answers as they stood before this reply, and `cut_off` has the dates on any lines that
+// it may have lost.
 pub data Reply {
   singer: Int,
+  sender: Span,
   sent: Moment,
   text: Text,
   start: Int,
@@ -35,6 +38,7 @@ pub spec fn are_read_from(replies: [Reply], messages: [Message], pasted: Str) ->
 
 spec fn is_read_from(reply: Reply, message: Message, pasted: Str) -> Bool {
   message.singers == [reply.singer]
+    and message.sender == reply.sender
     and message.sent == reply.sent
     and reply.text == message.body.trimmed_in(pasted).text_in(pasted)
     and reply.cut_off == message.cut_off
@@ -105,7 +109,7 @@ fn read_message(
   earlier = answers_so_far(before, singer, context.days)
   that_day = Context { ..context, sent: time.date(sent) }
   reading = read_reply(text, that_day, roster.singers[singer].words, earlier, message.cut_off)
-  Reply { singer, sent, text, start: body.start, cut_off: message.cut_off, earlier, reading }
+  Reply { singer, sender: message.sender, sent, text, start: body.start, cut_off: message.cut_off, earlier, reading }
 }
 
 fn answers_so_far(updates: [Update], singer: Int, days: [Date]) -> Map<Date, Answer> {

@@ -1,9 +1,7 @@
 // The questions about a reply, and the messages that couldn't be used, with buttons that settle
 // them.
 import icons { Icon }
-import time
 import ../desk
-import ../edits
 import ../edits { Fix }
 import ../lists/inbox { Message }
 import ../questions { Question }
@@ -24,11 +22,8 @@ pub view Questions(reply: Reply, questions: [Question]) {
   }
 }
 
-// The note gets the reply's own date, since it says what that reply meant.
 view AnswerButtons(reply: Reply, question: Question) {
-  fn settle(answer: Answer) {
-    desk.add_note(reply.singer, time.date(reply.sent), question.days.map(day => (day, answer)))
-  }
+  fn settle(answer: Answer) { desk.settle(reply, question.days.map(day => (day, answer))) }
 
   <span>"Count {desk.register.term.summarize(question.days)} as"</span>
   for answer in [Answer.yes, :maybe, :no] {
@@ -96,7 +91,7 @@ view AskWho(message: Message, name: Str) {
 view AskWhen(message: Message, name: Str) {
   fn date_today() {
     span = Span { start: message.start, end: message.body.start }
-    desk.apply(Fix { label: "today", span, replacement: edits.heading(name, desk.today) })
+    desk.apply(Fix { label: "today", span, replacement: desk.heading_for(name, desk.today) })
   }
 
   <Prompt text="This has no date that can be read, so it can’t be put in order.">

@@ -144,6 +144,33 @@ test "Forget takes just its own sender, even on a double click, and can be undon
   expect remembered(tab) == ["Bobby: Bob Ray", "Dizzy: Dee Fox"]
 }
 
+test "a settled question goes with its sender, and a correction stays with its singer" {
+  tab = open_with_bob_chosen()
+  quartet.add_reply(tab, "26 Feb, Bobby: 2 March is a doddle")
+  tab.click("Yes")
+  expect asked(tab).is_empty() and answers(tab, "Bob Ray") == "YYYYNYYYMYYYY"
+  tab.click(css(".singer button", text: "Bob Ray"))
+  tab.click("No for 6 Apr")
+  tab.click("Save")
+
+  tab.click("Roster & dates")
+  tab.click("Forget Bobby")
+  expect answers(tab, "Bob Ray") == "UUUUUUUUUUNUU"
+  choose(tab, "Cy Dunn")
+  expect asked(tab).is_empty() and answers(tab, "Cy Dunn") == "YYYYNYYYMYYYY"
+}
+
+test "a message that's given today's date keeps its sender, and is forgotten with them" {
+  sender = each("Bobby", "\"Lee, Bobby\" <b@example.org>")
+  tab = quartet.open(pasted: "3 Jan, Ann: Yes to all\nFrom: {sender}\n\nCan't do 6 April")
+  choose(tab, "Bob Ray")
+  tab.click("It came today")
+  expect (answers(tab, "Ann Lee"), answers(tab, "Bob Ray")) == ("YYYYYYYYYYYYY", "UUUUUUUUUUNUU")
+  tab.click("Roster & dates")
+  tab.click("Forget {sender}")
+  expect (answers(tab, "Ann Lee"), answers(tab, "Bob Ray")) == ("YYYYYYYYYYYYY", all_unknown)
+}
+
 test "a new term keeps the senders just if it keeps the roster" {
   keeps_roster = each(true, false)
   tab = open_with_bob_chosen()
