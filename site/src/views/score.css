@@ -10,6 +10,10 @@
   overflow-x: auto;
 }
 
+/* The padding clears the parts' names, which stay in front of the bars. */
+.snapping { scroll-snap-type: x mandatory; scroll-padding-left: 5rem }
+:is(.parts, .over) + .bar:not(.over) { scroll-snap-align: start }
+
 .parts, .bar { display: grid; grid-row: 1 / -1; grid-template-rows: subgrid; gap: 0 }
 
 .parts {

@@ -1,12 +1,29 @@
 // The term drawn as a score, with a bar for each rehearsal, a line for each part, and a note for
 // each singer.
 import time { Date }
+import viewport
 import ../reading/calendar { is_over, short_date }
 import ../register { Register }
 import ../rules/answers { Answer, Strength, Tally }
 import ../rules/turnout { Turnout }
 
 pub view Score(register: Register, today: Date) {
+  var is_snapping = false
+
+  live next = register.turnouts.find_where(turnout => not is_over(turnout.day, today))
+
+  // For a moment, any scroll snaps to the next rehearsal's bar. Scrolling that bar into view would
+  // move the page too, while she's typing the list below.
+  task show_next {
+    restart on @next, viewport.width
+
+    @is_snapping = true
+    await next_draw()
+    Window.scroll("score", 0, 0)
+    await next_draw()
+    @is_snapping = false
+  }
+
   first = register.turnouts.first() else return
 
   <section class="sheet stack" aria-label="The term at a glance">
@@ -18,7 +35,12 @@ pub view Score(register: Register, today: Date) {
         <li><span class="swatch strength-short"></span>"Too few for certain"</li>
       </ul>
     </header>
-    <div class="score" style.grid-template-rows="repeat({first.sections.size + 3}, auto)">
+    <div
+      id="score"
+      class="score"
+      class.snapping={@is_snapping}
+      style.grid-template-rows="repeat({first.sections.size + 3}, auto)"
+    >
       <div class="parts" aria-hidden="true">
         <span></span>
         for section in first.sections key section.part { <span>{section.part.label}</span> }
