@@ -150,6 +150,10 @@ pub fn Prospect.days_with(self, outcome: Outcome) -> List<Date> {
   @sessions.filter(it => it.outcome == outcome).map(it => it.day)
 }
 
+pub fn Prospect.compulsory_missed(self) -> List<Date> {
+  @sessions.filter(it => it.is_compulsory and it.outcome == :missed).map(it => it.day)
+}
+
 // The most dates that the singer could still come to.
 pub fn Prospect.most(self) -> Size { @sessions.count(it => it.outcome != :missed) }
 

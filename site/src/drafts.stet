@@ -67,6 +67,9 @@ fn standing_paragraph(concert: Concert, singer: Int, today: Date) -> Text? {
     "You’ve attended {attended} and promised {prospect.count(:promised)}, and need {concert.needed} in all.",
   ]
 
+  missed = prospect.compulsory_missed().filter(day => is_over(day, today))
+  if not missed.is_empty() { lines.push(reason_for(missed)) }
+
   to_come = concert.compulsory.filter(day => not is_over(day, today))
   if not to_come.is_empty() {
     verb = if to_come.size == 1 { "is" } else { "are" }
@@ -74,6 +77,11 @@ fn standing_paragraph(concert: Concert, singer: Int, today: Date) -> Text? {
   }
 
   lines.join("\n")
+}
+
+fn reason_for(missed: [Date]) -> Text {
+  verb = if missed.size == 1 { "was" } else { "were" }
+  "You’re short because you missed {date_list(missed, between_months: "; ")}, which {verb} compulsory."
 }
 
 table kind_words(standing: Standing) -> Str? {

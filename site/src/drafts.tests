@@ -108,10 +108,42 @@ test "a quoted draft changes no answer, whatever heading it has and however it's
   first = "3 Jan, Ann: All except 9 Feb, 2 March and 9 March"
   (register, today) = (ann.register(first), Date { year: 2027, month: 3, day: 1 })
   days = register.term.days()
-  concert =
-    concert_for(register, Book { concert: days.last(), compulsory: [days[8], days[11]] }, today)
+
+  // She missed 9 Feb, so a draft names it if it's compulsory.
+  compulsory = [days[8], days[11], days[each(4, 11)]].list()
+  concert = concert_for(register, Book { concert: days.last(), compulsory }, today)
   draft = wrapped(draft_for(register, each(none, concert), 0, "Margaret", today), each(200, 72, 40))
   after = ann.register("{first}\n1 Mar, Ann: All good\n\n{heading}\n{draft}")
   expect after.answers_of(0) == register.answers_of(0)
   expect after.replies.size == 2 and after.set_aside.count(it => it.is_draft) == 1
+}
+
+test "a draft names just the compulsory dates that are over and were missed" (
+  members: Members,
+  over: choir.Position,
+  is_compulsory: [Bool; 5],
+) {
+  register = choir.register_of(members)
+  days = register.term.days()
+  var book = Book { ..choir.book_of(members, register), concert: days[5] }
+  for at in 0..5 {
+    if is_compulsory[at] { book.compulsory.push(days[at]) }
+  }
+
+  concert = concert_for(register, book, days[over])
+  for singer, member in members {
+    var due = List<Text>()
+    for at in 0..over {
+      stayed_away = member.entries[at] is none and member.said[at] == some(:no)
+      if is_compulsory[at] and (stayed_away or member.entries[at] == some(:absent)) {
+        due.push(choir.days[at])
+      }
+    }
+
+    draft = draft_for(register, concert, singer, "", days[over])
+    reason = draft.cut_text("because you missed ").1
+    named = if reason is some(rest) { dates_in(rest.cut_text(", which").0) } else { [] }
+    expect named == if member.said[5] == some(:no) { [] } else { due }
+    expect named.is_empty() or draft.contains("you’re short of what’s needed")
+  }
 }

@@ -101,8 +101,7 @@ pub fn explain_standing(prospect: Prospect, needed: Size) -> Text {
     causes.push("Can reach only {prospect.most()} of the {needed} needed.")
   }
 
-  lost =
-    prospect.sessions.filter(it => it.is_compulsory and it.outcome == :missed).map(it => it.day)
+  lost = prospect.compulsory_missed()
   if not lost.is_empty() {
     causes.push(
       "Misses {date_list(lost, between_months: "; ")}, which {if lost.size == 1 { "is" } else { "are" }} compulsory."

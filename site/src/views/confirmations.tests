@@ -1,4 +1,5 @@
 import test_tabs { css, open_tab, wait }
+import ../ann
 import ../quartet
 
 with test_tabs
@@ -57,7 +58,7 @@ test "a draft gives the singer's standing, their counts and the compulsory dates
   expect standing_in(quartet.draft(tab, 2))
     == "Your place is at risk for now, but it’s still within reach. You’ve attended 4 rehearsals and promised 4, and need 9 in all. {note}"
   expect standing_in(quartet.draft(tab, 3))
-    == "I’m sorry to say you’re short of what’s needed, so do have a word with me. You’ve attended 2 rehearsals and promised 0, and need 9 in all. {note}"
+    == "I’m sorry to say you’re short of what’s needed, so do have a word with me. You’ve attended 2 rehearsals and promised 0, and need 9 in all. You’re short because you missed 19 Jan, which was compulsory. {note}"
 
   tab.click("Concert")
   tab.click("13 Apr")
@@ -93,4 +94,30 @@ test "a draft with a standing changes nothing when it's quoted under an email" {
   expect quartet.standings(tab) == standings
   tab.click("Spreadsheet")
   expect tab.downloads()[1].text() == tab.downloads()[0].text()
+}
+
+test "a draft names a missed compulsory date as the reason, and changes nothing when it's quoted" {
+  tab = quartet.open()
+  for day in ann.days[..6] {
+    quartet.open_roll(tab, "Tue {day}")
+    tab.click(if day == "19 Jan" { "Absent: Ann Lee" } else { "Present: Ann Lee" })
+  }
+
+  tab.click("Concert")
+  tab.type("Concert date", "Sat 17 Apr, Concert")
+  tab.click("19 Jan")
+  draft = quartet.draft(tab, 0)
+  expect standing_in(draft)
+    == "I’m sorry to say you’re short of what’s needed, so do have a word with me. You’ve attended 5 rehearsals and promised 6, and need 9 in all. You’re short because you missed 19 Jan, which was compulsory."
+
+  tab.click("Spreadsheet")
+  tab.click("Copy for Ann Lee")
+  mark = each("", "> ")
+  quoted = (tab.copied() else "").lines().map(line => "{mark}{line}").join("\n")
+  heading = "On Mon, 1 Mar 2027 at 09:00, Margaret wrote:"
+  quartet.add_reply(tab, "From: Ann Lee\nDate: 1 March 2027\n\nAll good\n\n{heading}\n{quoted}")
+  expect tab.texts(css("#readings article:not(.needs-look) .quotation"))[0] == "All good"
+  tab.click("Spreadsheet")
+  expect tab.downloads()[1].text() == tab.downloads()[0].text()
+  expect quartet.draft(tab, 0) == draft
 }
