@@ -88,15 +88,13 @@ pub fn apply(fix: Fix) {
 }
 
 pub fn remember(sender: Str, singer: Str) {
-  var next = copy @sources
-  next.senders.remember(sender, singer)
-  change_with_undo(next, "{sender} is remembered as {singer}.")
+  senders = @sources.senders.remembering(sender, singer)
+  change_with_undo(Sources { ..@sources, senders }, "{sender} is remembered as {singer}.")
 }
 
 pub fn forget(sender: Str) {
-  var next = copy @sources
-  next.senders.forget(sender)
-  change_with_undo(next, "Forgot {sender}.")
+  senders = @sources.senders.forgetting(sender)
+  change_with_undo(Sources { ..@sources, senders }, "Forgot {sender}.")
 }
 
 pub fn remove(message: Message) {

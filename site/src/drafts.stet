@@ -1,6 +1,6 @@
 // The message that's drafted for each singer, which reads back their answers for the dates to come.
 import time { Date }
-import ./concert { Concert }
+import ./concert { Concert, Prospect }
 import ./lists/quoted { question_opening, read_back_opening, reminder_opening, standing_opening }
 import ./reading/calendar { date_list, is_over }
 import ./register { Register }
@@ -58,6 +58,11 @@ fn standing_paragraph(concert: Concert, singer: Int, today: Date) -> Text? {
     kind_words(concert.prospects[singer].standing) is some(words) and paragraph.contains(words)
   }
 
+  claim if result is some(paragraph)
+      and reason_for(concert.prospects[singer], today) is some(reason) {
+    paragraph.contains(reason)
+  }
+
   if is_over(concert.day, today) { return none }
   prospect = concert.prospects[singer]
   attended = prospect.count(:attended).with_noun("rehearsal", "rehearsals")
@@ -67,8 +72,7 @@ fn standing_paragraph(concert: Concert, singer: Int, today: Date) -> Text? {
     "You’ve attended {attended} and promised {prospect.count(:promised)}, and need {concert.needed} in all.",
   ]
 
-  missed = prospect.compulsory_missed().filter(day => is_over(day, today))
-  if not missed.is_empty() { lines.push(reason_for(missed)) }
+  if reason_for(prospect, today) is some(reason) { lines.push(reason) }
 
   to_come = concert.compulsory.filter(day => not is_over(day, today))
   if not to_come.is_empty() {
@@ -76,10 +80,25 @@ fn standing_paragraph(concert: Concert, singer: Int, today: Date) -> Text? {
     lines.push("Please note that {date_list(to_come, between_months: "; ")} {verb} compulsory.")
   }
 
+  prove kind_words(prospect.standing) == some(lines[1][..])
+  prove lines.join("\n").contains(lines[1])
   lines.join("\n")
 }
 
-fn reason_for(missed: [Date]) -> Text {
+// Names the compulsory dates that are over and were missed, which the counts don't show.
+fn reason_for(prospect: Prospect, today: Date) -> Text? {
+  spec lost = prospect.sessions
+    .filter(it => it.is_compulsory and it.outcome == :missed)
+    .map(it => it.day)
+    .filter(day => day < today)
+  claim (result is none) == lost.is_empty()
+  claim if result is some(reason) {
+    reason.starts_with("You’re short because you missed {date_list(lost, between_months: "; ")},")
+  }
+
+  missed = prospect.compulsory_missed().filter(day => is_over(day, today))
+  prove missed == lost
+  if missed.is_empty() { return none }
   verb = if missed.size == 1 { "was" } else { "were" }
   "You’re short because you missed {date_list(missed, between_months: "; ")}, which {verb} compulsory."
 }

@@ -64,14 +64,13 @@ test "a note under a remembered sender counts for their singer, and for nobody o
   // The 12th is a rehearsal, beside which fewer words are taken for a name.
   day = Date { year: 2027, month: 1, day: each(6, 12) }
   var sources = Sources { ..example, roster: "Ann Lee\nBob Ray", rehearsals: ann.term }
-  sources.senders.remember("Zed", "Ann Lee")
-  sources.senders.remember(sender, "Bob Ray")
+  sources.senders = sources.senders.remembering("Zed", "Ann Lee").remembering(sender, "Bob Ray")
   before = Register(sources)
   opening = sender_heading(sender, day, before.roster, Context(before.term, day, :day_first))
   sources.replies = with_note("3 Jan, Ann: No to all", opening, [(before.term.days()[6], :yes)])
 
   for is_remembered in [true, false] {
-    if not is_remembered { sources.senders.forget(sender) }
+    if not is_remembered { sources.senders = sources.senders.forgetting(sender) }
     after = Register(sources)
     bob = List.filled_by(13, at => if at == 6 and is_remembered { Answer.yes } else { :unknown })
     expect (opening, after.answers_of(0), after.answers_of(1))

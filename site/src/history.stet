@@ -109,7 +109,16 @@ fn read_message(
   earlier = answers_so_far(before, singer, context.days)
   that_day = Context { ..context, sent: time.date(sent) }
   reading = read_reply(text, that_day, roster.singers[singer].words, earlier, message.cut_off)
-  Reply { singer, sender: message.sender, sent, text, start: body.start, cut_off: message.cut_off, earlier, reading }
+  Reply {
+    singer,
+    sender: message.sender,
+    sent,
+    text,
+    start: body.start,
+    cut_off: message.cut_off,
+    earlier,
+    reading,
+  }
 }
 
 fn answers_so_far(updates: [Update], singer: Int, days: [Date]) -> Map<Date, Answer> {

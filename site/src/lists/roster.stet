@@ -133,6 +133,27 @@ fn part_named(cell: Str) -> Part? {
 // Returns the position of everyone whom a sender could be. One that's remembered is their singer,
 // and is nobody while that singer is off the roster.
 pub fn Roster.matching(self, name: Str) -> List<Int> {
+  spec is_full_name = any singer in @singers { singer.key == unicode.name_key(name) }
+  claim if not is_full_name and @senders.by_key.get(unicode.name_key(name)) is some(sender) {
+    if any singer in @singers { singer.key == unicode.name_key(sender.singer) } {
+      result == @called(sender.singer)
+        and result is [at]
+        and @singers[at].key == unicode.name_key(sender.singer)
+    } else {
+      result.is_empty()
+    }
+  }
+
+  // Nothing that's remembered takes a singer's full name from them.
+  claim if is_full_name {
+    result is [at] and @singers[at].key == unicode.name_key(name)
+  }
+
+  // Nor does it change whom the roster knows by any other heading.
+  claim if not @senders.by_key.has(unicode.name_key(name)) and not @called(name).is_empty() {
+    result == @called(name)
+  }
+
   sender = @remembered(name) else return @called(name)
   if @position_of(sender.singer) is some(at) { [at] } else { [] }
 }

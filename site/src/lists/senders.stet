@@ -4,16 +4,49 @@ import unicode
 // `name` is as it stood in the heading, and `singer` is the singer's full name.
 pub data Sender { name: Text, singer: Text }
 
-// Each is under its name's key. Nothing here depends on their order.
+// Each is under its name's key.
 pub data Senders { by_key: Map<Text, Sender> = Map() }
 
 pub fn Senders.get(self, name: Str) -> Sender? { @by_key.get(unicode.name_key(name)) }
 
-pub fn Senders.remember(edit self, name: Str, singer: Str) {
-  @by_key[unicode.name_key(name)] = Sender { name, singer }
+pub fn Senders.remembering(self, name: Str, singer: Str) -> Senders {
+  claim every key: Text {
+    result.by_key.get(key)
+      == if key == unicode.name_key(name) {
+        some(Sender { name, singer })
+      } else {
+        @by_key.get(key)
+      }
+  }
+
+  var by_key = @by_key
+  by_key[unicode.name_key(name)] = Sender { name, singer }
+  Senders { by_key }
 }
 
-pub fn Senders.forget(edit self, name: Str) { _ = @by_key.swap_remove(unicode.name_key(name)) }
+pub fn Senders.forgetting(self, name: Str) -> Senders {
+  claim every key: Text {
+    result.by_key.get(key) == if key == unicode.name_key(name) { none } else { @by_key.get(key) }
+  }
+
+  forgotten = unicode.name_key(name)
+  var by_key = @by_key
+  by_key.retain((key, _) => key != forgotten)
+  Senders { by_key }
+}
+
+// Forgetting a sender undoes each choice for them and no other. So after any run of choices, it
+// leaves just what the others would have.
+pub proof fn forgetting_leaves_no_trace(senders: Senders, name: Str, other: Str, singer: Str) {
+  spec without = senders.forgetting(name)
+  claim if senders.get(name) is none { without == senders }
+  claim senders.remembering(other, singer).forgetting(name)
+    == if unicode.name_key(other) == unicode.name_key(name) {
+      without
+    } else {
+      without.remembering(other, singer)
+    }
+}
 
 // Finds "Bobby <bob@example.org>" by its name alone or its address alone, or the other way round.
 // It's none if that could be more than one singer.

@@ -9,7 +9,7 @@ const singers = "Ann Lee, S\nBob Ray, B\nChris Cole, T, cole@example.org\nChris 
 
 fn senders_of(choices: [(Str, Str)]) -> Senders {
   var senders = Senders {}
-  for (name, singer) in choices { senders.remember(name, singer) }
+  for (name, singer) in choices { senders = senders.remembering(name, singer) }
   senders
 }
 
@@ -140,8 +140,7 @@ test "forgetting a sender leaves the answers as if they'd never been remembered"
 ) {
   alias = aliases[pick % aliases.size]
   made = choices.map(it => (aliases[it.0 % aliases.size], if it.1 { "Bob Ray" } else { "Ann Lee" }))
-  var senders = senders_of(made)
-  senders.forget(alias.upper_ascii())
+  senders = senders_of(made).forgetting(alias.upper_ascii())
   never_remembered = senders_of(made.filter(it => it.0 != alias))
   replies = pasted(posts, alias) + pasted(posts, aliases[0])
   expect table_of(register_of(replies, senders)) == table_of(register_of(replies, never_remembered))
