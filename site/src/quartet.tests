@@ -13,13 +13,19 @@ pub const replies = """
   20 Feb, Cy: Maybe 16 March and 23 March
   """
 
-// The term is stored as the page saved it before there were rolls or remembered senders.
-pub fn open(zone: Str = "UTC", pasted: Str = replies) -> BrowserTab {
+// The term is stored as the page saved it before there were rolls, senders or a starting day.
+pub fn open(
+  zone: Str = "UTC",
+  pasted: Str = replies,
+  rehearsals: Str = ann.term,
+  listed_on: Str = "2027-01-02",
+) -> BrowserTab {
   saved = json.fill(
-    `{"roster":?,"rehearsals":?,"replies":?,"listed_on":"2027-01-02","order":"day_first","minimums":[],"dismissed":[],"signature":""}`,
+    `{"roster":?,"rehearsals":?,"replies":?,"listed_on":?,"order":"day_first","minimums":[],"dismissed":[],"signature":""}`,
     roster,
-    ann.term,
+    rehearsals,
     pasted,
+    listed_on,
   )
 
   tab = open_blank_tab()
@@ -41,6 +47,18 @@ pub fn open_replies(tab: BrowserTab) { tab.click(css("[role=tab]:nth-child(2)"))
 pub fn add_reply(tab: BrowserTab, reply: Str) {
   open_replies(tab)
   tab.paste("Pasted replies", "\n{reply}")
+}
+
+pub fn asked(tab: BrowserTab) -> List<Text> {
+  open_replies(tab)
+  tab.texts(css(".prompt p"))
+}
+
+// A letter for each of the singer's answers in the table.
+pub fn answers(tab: BrowserTab, singer: Str) -> Text {
+  tab.click("Attendance")
+  row = tab.texts(css(".singer > *")).chunks(14).first_where(cells => cells[0] == singer)
+  (row else panic("the table has every singer"))[1..].map(cell => "{cell[..1]}").join("")
 }
 
 pub fn open_roll(tab: BrowserTab, day: Str) {

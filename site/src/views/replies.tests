@@ -1,4 +1,7 @@
-import test_tabs { css, open_tab }
+import test_tabs { BrowserTab, css, open_tab }
+import ../ann
+import ../quartet
+import ../quartet { answers, asked }
 
 with test_tabs
 
@@ -33,4 +36,76 @@ test "each date in a list is underlined with its own answer" {
   expect tab.texts(css("u.is-yes")) == ["12/1", "26/1"]
   expect tab.texts(css("u.is-no")) == ["19/1"]
   expect tab.texts(css(".prompt p")) == ["“2/2” isn’t a clear yes, no or maybe."]
+}
+
+const whole_chat = """
+  [01/09/2026, 08:00:00] Ann Lee: Yes to all
+  [02/09/2026, 08:00:00] Bob Ray: Can't do the concert
+  [03/09/2026, 08:00:00] Zed: Hello
+  [14/12/2026, 20:00:00] Cy Dunn: I can do March
+  [15/12/2026, 08:00:00] Dee Fox: All except 9 Feb
+  [04/01/2027, 08:00:00] Ann Lee: Can't do 9 March
+  """
+
+const all_unknown = "UUUUUUUUUUUUU"
+
+// The starting day, and what the page says is from before it.
+fn starting_day(tab: BrowserTab) -> (Text, Text) {
+  quartet.open_replies(tab)
+  (tab.value("Count replies from"), tab.texts(css("#too-early")).join(""))
+}
+
+fn set_starting_day(tab: BrowserTab, day: Str) {
+  quartet.open_replies(tab)
+  tab.type("Count replies from", day)
+  tab.press("tab")
+}
+
+test "last term's messages aren't counted or asked about, and the page says how many there are" {
+  tab = quartet.open(pasted: whole_chat)
+  expect ["Ann Lee", "Bob Ray", "Cy Dunn", "Dee Fox"].map(singer => answers(tab, singer))
+    == ["UUUUUUUNUUUUU", all_unknown, all_unknown, "YYYYNYYYYYYYY"]
+  expect asked(tab).is_empty() and tab.texts(css("[role=tab]:nth-child(2)")) == ["Replies"]
+  expect starting_day(tab)
+    == ("2026-12-15", "4 messages are from before this day, and not counted.")
+}
+
+test "the starting day can be changed, is saved, and is cleared by a new term" {
+  tab = quartet.open(pasted: whole_chat)
+  set_starting_day(tab, "2026-12-14")
+  tab.reload()
+  expect starting_day(tab)
+    == ("2026-12-14", "3 messages are from before this day, and not counted.")
+  expect answers(tab, "Cy Dunn") == "UUUUUUYYYYUUU"
+
+  set_starting_day(tab, "2027-01-01")
+  expect starting_day(tab)
+    == ("2027-01-01", "5 messages are from before this day, and not counted.")
+  expect [answers(tab, "Cy Dunn"), answers(tab, "Dee Fox")] == [all_unknown; 2]
+
+  tab.click("Start again")
+  tab.click("New term, same singers")
+  tab.type("Rehearsals", ann.term)
+  expect starting_day(tab) == ("2026-12-15", "")
+}
+
+test "a term that was saved with no starting day counts from when its list was entered" {
+  tab = quartet.open(
+    pasted: "16 Jul 2026, Ann: Yes to all\n9 Jul 2026, Bob: Yes to all",
+    rehearsals: "Tuesdays, 8 Sep 2026 to 15 Dec 2026",
+    listed_on: "2026-07-10",
+  )
+
+  expect starting_day(tab) == ("2026-07-10", "1 message is from before this day, and not counted.")
+  expect tab.texts(css(".coming b")) == ["1"; 15]
+}
+
+test "a correction counts even if the starting day is still to come" {
+  tab = quartet.open()
+  set_starting_day(tab, "2027-03-10")
+  tab.click("Attendance")
+  tab.click(css(".singer button", text: "Ann Lee"))
+  tab.click("No for 6 Apr")
+  tab.click("Save")
+  expect answers(tab, "Ann Lee") == "UUUUUUUUUUNUU"
 }

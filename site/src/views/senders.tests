@@ -1,6 +1,7 @@
 import test_tabs { BrowserTab, css }
 import ../ann
 import ../quartet
+import ../quartet { answers, asked }
 
 with test_tabs
 
@@ -28,21 +29,9 @@ fn open_with_bob_chosen() -> BrowserTab {
   tab
 }
 
-fn asked(tab: BrowserTab) -> List<Text> {
-  quartet.open_replies(tab)
-  tab.texts(css(".prompt p"))
-}
-
 fn remembered(tab: BrowserTab) -> List<Text> {
   tab.click("Roster & dates")
   tab.texts(css("#senders tbody tr > *")).chunks(3).map(cells => "{cells[0]}: {cells[1]}")
-}
-
-// A letter for each of the singer's answers in the table.
-fn answers(tab: BrowserTab, singer: Str) -> Text {
-  tab.click("Attendance")
-  row = tab.texts(css(".singer > *")).chunks(14).first_where(cells => cells[0] == singer)
-  (row else panic("the table has every singer"))[1..].map(cell => "{cell[..1]}").join("")
 }
 
 test "choosing a singer on any one message counts them all, and can be undone" {
