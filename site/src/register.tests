@@ -1,6 +1,8 @@
 import ./ann
 import ./bob
-import ./example { example }
+import ./drafts { draft_for }
+import ./example { example, example_day }
+import ./questions { questions_about }
 
 // Each singer's answers, as a letter for each rehearsal.
 fn rows(sources: Sources) -> List<Text> {
@@ -111,6 +113,47 @@ test "a singer's answers are the same without the other messages" (picks: List<(
     expect register.answers_of(singer)
       == Register(Sources { ..sources, replies }).answers_of(singer)
   }
+}
+
+const dated_headings = [
+  "DATE, WHO: ", "DATE, WHO\n", "WHO (DATE) - ", "[DATE, 23:59:59] WHO: ",
+  "From: WHO\nDate: DATE 23:59\n\n", "On DATE at 08:00, WHO wrote:\n",
+]
+
+// All that the page makes of some replies: the answers, the questions, the drafts and what's set
+// aside.
+fn outcome(replies: Str) -> (List<Text>, List<Text>, Int) {
+  sources = Sources { ..example, roster: "Ann Lee, S\nBo Lee, A", replies }
+  register = Register(sources)
+  var said = [0, 1].map(singer => draft_for(register, none, singer, "", example_day))
+  for at in 0..register.replies.size {
+    said.append(questions_about(register, at, []).map(question => question.text))
+  }
+
+  (rows(sources), said, register.set_aside.size)
+}
+
+data Post { who: u8, heading: u8, body: u8, days_early: u8? }
+type Posts = List<Post> where it.size <= 10
+
+test "a message from before the starting day leaves all as if it had never been pasted" (
+  posts: Posts,
+) {
+  starting_day = Date { year: 2026, month: 12, day: 15 }
+  draft = draft_for(Register(example), none, 0, "Meg", example_day)
+  var everything = "", this_term = ""
+  for post in posts {
+    day = starting_day.plus_days(post.days_early.map(days => -1 - Int(days)) else 0) else return
+    heading = dated_headings[post.heading % dated_headings.size]
+      .replace("DATE", "{day.day}/{day.month}/{day.year}")
+      .replace("WHO", senders[post.who % senders.size])
+    words = bodies.map(it => "{it}") + ["9 March", "Thanks\n{draft}"]
+    message = "{heading}{words[post.body % words.size]}\n"
+    everything += message
+    if post.days_early is none { this_term += message }
+  }
+
+  expect (everything, outcome(everything)) == (everything, outcome(this_term))
 }
 
 const soup: [Str; 82] = [
