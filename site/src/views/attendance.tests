@@ -48,6 +48,15 @@ test "the warnings say whom to ask, and follow the minimums" {
   expect tab.texts(css("#headline")) == ["Every rehearsal to come has enough voices"]
 }
 
+test "a minimum counts as it's typed, so the table doesn't move under the next click" {
+  tab = open_tab("/")
+  tab.click("Attendance")
+  tab.type("Tenor minimum", "9000000000000000")
+  expect tab.texts(css("#headline")) == ["7 of 7 rehearsals to come look thin"]
+  tab.click("Esme Hartley")
+  expect tab.is_visible("No reply yet.")
+}
+
 test "an entry is shown beside its answer, and the totals still count answers" {
   tab = quartet.open()
   quartet.open_roll(tab, "Tue 9 Feb")
