@@ -51,7 +51,7 @@ view Minimums() {
             min="0"
             aria-label="{minimum.part.label} minimum"
             value={minimum.needed}
-            on.change={desk.set_minimum(minimum.part, value)}
+            on.input={desk.set_minimum(minimum.part, value)}
           />
         </label>
       }
