@@ -49,12 +49,12 @@ test "a choir of 120 is counted in full, whether she pauses or moves straight on
   tab.paste("Rehearsals", "Tuesdays, 2 Mar 2027 to 16 Mar 2027")
   tab.click("Replies")
   reply = "All except the last one, sorry! See you soon.\n"
-  tab.paste("Pasted replies", List.filled_by(101, n => "5 Jan, Singer {n}: {reply}").join(""))
+  tab.paste("Pasted replies", List.filled_by(101, n => "5 Feb, Singer {n}: {reply}").join(""))
   wait(1s)
   expect tab.texts(css(".coming b")) == ["101", "101", "0"]
   expect tab.texts(css(".bar:nth-child(2) .meter b")) == ["26", "25", "25", "25"]
 
-  tab.paste("Pasted replies", "6 Jan, Singer 119: Yes to all\n")
+  tab.paste("Pasted replies", "6 Feb, Singer 119: Yes to all\n")
   tab.click("Attendance")
   expect tab.count(css("tr.singer")) == 120
   expect tab.texts(css(".total > :last-child")) == ["1", "0", "101", "18", "120"]

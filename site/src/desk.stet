@@ -54,6 +54,8 @@ pub fn set_rehearsals(text: Str) {
   @saved.change(it => it.set_rehearsals(text, now))
 }
 
+pub fn set_starting_day(day: Date) { @saved.change(it => it.chosen_start = day) }
+
 pub fn set_signature(name: Str) { @saved.change(it => it.signature = name) }
 
 pub fn set_order(order: DateOrder) { @saved.change(it => it.order = order) }
@@ -119,12 +121,13 @@ pub fn settle(reply: Reply, marks: [(Date, Answer)]) {
   add_note(name, heading_for(author, time.date(reply.sent)), marks)
 }
 
-// A correction is dated today, or with the singer's latest reply if that's later, so that it
-// stands.
+// A correction is dated today, or with the starting day or the singer's latest reply if that's
+// later, so that it stands.
 pub fn correct(singer: Int, marks: [(Date, Answer)]) {
   replied_on = @register.updates.filter(it => it.singer == singer).map(it => time.date(it.sent))
   name = @register.roster.singers[singer].name
-  add_note(name, edits.heading(name, max(@today, replied_on.max() else @today)), marks)
+  day = max(@today, replied_on.max() else @register.starting_day)
+  add_note(name, edits.heading(name, day), marks)
 }
 
 fn add_note(name: Str, heading: Str, marks: [(Date, Answer)]) {

@@ -1,4 +1,5 @@
 // Works the pasted texts into the term's register.
+import time
 import time { Date }
 import ./history { Reply, are_read_from, are_read_in_turn, are_updates_of, read_replies }
 import ./lists/inbox { Message, by_date, read_inbox }
@@ -13,10 +14,13 @@ import ./sources { Sources }
 
 // `replies` are in the order they were sent, and each has its update at the same position.
 // `set_aside` has the quoted drafts, and the messages with no date or no certain sender.
+// `too_early` is how many messages are from before the starting day, and so in neither list.
 pub type Register {
   pub readonly roster: Roster,
   pub readonly term: Term,
   pub readonly minimums: List<Minimum>,
+  pub readonly starting_day: Date,
+  pub readonly too_early: Int,
   pub readonly replies: List<Reply>,
   pub readonly updates: List<Update>,
   pub readonly set_aside: List<Message>,
@@ -31,6 +35,9 @@ pub type Register {
   claim every turnout in @turnouts { turnout.adds_up() }
   // Nothing is counted but the marks of a reply, for the singer who sent it.
   claim are_updates_of(@updates, @replies)
+  // Nothing from before the starting day is counted or asked about.
+  claim every reply in @replies { time.date(reply.sent) >= @starting_day }
+  claim every message in @set_aside { not message.is_before(@starting_day) }
 
 pub spec fn parts_of(roster: Roster) -> [Part] { roster.singers.map(singer => singer.part) }
 
@@ -38,10 +45,13 @@ pub fn Register.new(sources: Sources) -> Register {
   claim result.roster == Roster { ..read_roster(sources.roster), senders: sources.senders }
   claim result.term == read_term(sources.rehearsals, sources.order, sources.listed_on)
   claim result.minimums == minimums_for(result.roster, sources.minimums)
+  claim result.starting_day == sources.starting_day(result.term)
 
-  // Each message is either set aside, or read once as its own sender's reply.
+  // Each message is either too early, set aside, or read once as its own sender's reply.
   spec listed = Context(result.term, sources.listed_on, sources.order)
-  spec pasted = by_date(read_inbox(sources.replies, result.roster, listed))
+  spec whole = read_inbox(sources.replies, result.roster, listed, result.starting_day)
+  spec pasted = by_date(whole.filter(it => not it.is_before(result.starting_day)))
+  claim result.too_early == whole.count(it => it.is_before(result.starting_day))
   claim result.set_aside == pasted.filter(it => not it.counts())
   claim are_read_from(result.replies, pasted.filter(it => it.counts()), sources.replies)
   claim are_read_in_turn(result.replies, result.updates, result.roster, listed)
@@ -49,7 +59,10 @@ pub fn Register.new(sources: Sources) -> Register {
   roster = Roster { ..read_roster(sources.roster), senders: sources.senders }
   term = read_term(sources.rehearsals, sources.order, sources.listed_on)
   context = Context(term, sources.listed_on, sources.order)
-  messages = by_date(read_inbox(sources.replies, roster, context))
+  starting_day = sources.starting_day(term)
+  inbox = read_inbox(sources.replies, roster, context, starting_day)
+  too_early = inbox.count(it => it.is_before(starting_day))
+  messages = by_date(inbox.filter(it => not it.is_before(starting_day)))
   (replies, updates) =
     read_replies(messages.filter(it => it.counts()), sources.replies, roster, context)
   set_aside = messages.filter(it => not it.counts())
@@ -57,7 +70,17 @@ pub fn Register.new(sources: Sources) -> Register {
   minimums = minimums_for(roster, sources.minimums)
   parts = roster.singers.map(singer => singer.part)
   turnouts = term.rehearsals.map(it => turnout_on(it.day, parts, updates, minimums))
-  Register { roster, term, minimums, replies, updates, set_aside, turnouts }
+  Register {
+    roster,
+    term,
+    minimums,
+    starting_day,
+    too_early,
+    replies,
+    updates,
+    set_aside,
+    turnouts,
+  }
 }
 
 // No entry, and no choice about the concert, changes an answer.

@@ -1,14 +1,17 @@
 // All that the secretary has pasted or chosen. Everything else on the page is worked out from this.
 import json { Json }
+import time
 import time { Date }
 import ./lists/senders { Senders }
-import ./lists/term { read_term }
+import ./lists/term { Term, read_term }
+import ./reading/calendar { shift }
 import ./reading/written_dates { DateOrder }
 import ./rules/book { Book }
 import ./rules/turnout { Minimum }
 
 // `listed_on` is when the rehearsals were entered, which gives a year to those that have none.
 // `dismissed` has the fingerprints of the replies that she doesn't want to be asked about again.
+// `chosen_start` is the starting day, once she has changed it.
 pub data Sources {
   roster: Text = "",
   rehearsals: Text = "",
@@ -20,9 +23,25 @@ pub data Sources {
   signature: Text = "",
   book: Book = Book {},
   senders: Senders = Senders {},
+  chosen_start: Date? = none,
 }
 
 pub Sources is Json
+
+const days_of_notice = 28
+
+// No message says which term it means, so replies count from this day on.
+pub fn Sources.starting_day(self, term: Term) -> Date {
+  claim if @chosen_start is some(chosen) { result == chosen }
+  claim if @chosen_start is none and term.rehearsals.first() is some(first) {
+    spec notice = time.days_between(result, first.day)
+    result <= @listed_on and notice >= 28 and (result == @listed_on or notice == 28)
+  }
+
+  if @chosen_start is some(chosen) { return chosen }
+  first = term.rehearsals.first() else return @listed_on
+  min(@listed_on, shift(first.day, -days_of_notice))
+}
 
 // Only a wholly new list takes its year from today, so an edit late in the season doesn't move the
 // term.

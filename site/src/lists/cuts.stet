@@ -6,9 +6,17 @@ import ../reading/pieces { Piece, read_pieces }
 import ./inbox { Message }
 
 // `below` has the messages that follow the reply in `text`, and `context` is the reply's own.
-pub fn days_cut_off(below: [Message], text: Str, context: Context) -> List<Date> {
+pub fn days_cut_off(
+  below: [Message],
+  text: Str,
+  context: Context,
+  starting_day: Date,
+) -> List<Date> {
   var days = List<Date>()
   for message in below {
+    // A line that's dated within the term may be the reply's own, whatever the starting day is.
+    if message.is_before(min(starting_day, context.whole_term().first)) { continue }
+
     day = message.list_date else break
     body = message.body.text_in(text)
 

@@ -1,6 +1,8 @@
 import ../ann
 import ../questions { fingerprint, questions_about }
+import ../register { Register }
 import ../rules/answers { Answer }
+import ../sources { Sources }
 
 type Line = left_out | plain | with_place | with_remark | with_time | as_a_sentence
 
@@ -65,4 +67,18 @@ test "a line that's cut off is asked about, though its reply was dismissed befor
   replies = "3 Jan, Ann: Yes to all. Loved the Fauré!"
   (before, after) = (ann.register(replies), ann.register("{replies}\n9 Feb, Paris"))
   expect not questions_about(after, 0, [fingerprint(before, before.replies[0])]).is_empty()
+}
+
+test "a line that's cut from a list isn't a yes, though its date is before the starting day" {
+  day = Date { year: 2027, month: 3, day: 1 }
+  register = Register(Sources {
+    roster: "Ann Lee, Soprano",
+    rehearsals: ann.term,
+    replies: "1 Mar, Ann: All except\n26 Jan\n9 Feb, Paris\n9 March",
+    listed_on: day,
+    chosen_start: day,
+  })
+
+  expect register.answers_of(0)[6..9] == [Answer.yes, :unknown, :yes]
+  expect questions_about(register, 0, []).flat_map(it => it.days) == [register.turnouts[7].day]
 }

@@ -33,18 +33,34 @@ pub fn Message.counts(self) -> Bool {
   @singers is [_] and @sent is not none and not @is_draft
 }
 
-pub fn read_inbox(text: Str, roster: Roster, context: Context) -> List<Message> {
+pub fn Message.is_before(self, day: Date) -> Bool {
+  claim result == (@sent is some(sent) and time.date(sent) < day)
+
+  @sent.map(sent => time.date(sent) < day) else false
+}
+
+// The messages from before `starting_day` are there too, but only to be counted up.
+pub fn read_inbox(
+  text: Str,
+  roster: Roster,
+  context: Context,
+  starting_day: Date,
+) -> List<Message> {
   var inbox = Inbox { roster, context }, start = 0
   for line in text.split_inclusive('\n') {
     inbox.read_line(line.trim_end(), start)
     start += line.size
   }
 
-  var messages = inbox.messages.flat_map(it => split_off_draft(it, text)), that_day = copy context
+  var that_day = copy context
+  var messages = inbox.messages.flat_map(message => {
+    if message.is_before(starting_day) { [message] } else { split_off_draft(message, text) }
+  })
+
   for at in 0..messages.size {
     if messages[at].counts() and messages[at].sent is some(sent) {
       that_day.sent = time.date(sent)
-      messages[at].cut_off = days_cut_off(messages[at + 1..], text, that_day)
+      messages[at].cut_off = days_cut_off(messages[at + 1..], text, that_day, starting_day)
     }
   }
 

@@ -14,6 +14,7 @@ pub view Replies() {
   <div class="replies">
     <section class="sheet stack paste">
       <h2>"Paste the replies"</h2>
+      <StartingDay/>
       <PasteBox/>
       <small class="muted">
         "Begin each with a date and a name. You can also paste a WhatsApp export, or emails with their From and Date lines."
@@ -26,6 +27,21 @@ pub view Replies() {
       }
       for at in order { <ReplyCard at={at}/> }
     </section>
+  </div>
+}
+
+view StartingDay() {
+  register = desk.register
+  messages = register.too_early.with_noun("message is", "messages are")
+
+  <div class="row starting-day">
+    <label>
+      "Count replies from"
+      <input type="date" value={register.starting_day} on.change={desk.set_starting_day(value)}/>
+    </label>
+    if register.too_early > 0 {
+      <p id="too-early">"{messages} from before this day, and not counted."</p>
+    }
   </div>
 }
 

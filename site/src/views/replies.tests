@@ -58,7 +58,7 @@ fn starting_day(tab: BrowserTab) -> (Text, Text) {
 fn set_starting_day(tab: BrowserTab, day: Str) {
   quartet.open_replies(tab)
   tab.type("Count replies from", day)
-  tab.press("tab")
+  tab.focus("Pasted replies")
 }
 
 test "last term's messages aren't counted or asked about, and the page says how many there are" {
