@@ -1,0 +1,1 @@
+// Finds the words that limit "all", where punctuation sets them apart from it.
