@@ -1,4 +1,5 @@
 import ../ann
+import ../questions { questions_about }
 
 fn row(reply: Str) -> Text { ann.row("3 Jan, Ann: {reply}") }
 
@@ -18,4 +19,71 @@ test "a limited yes takes back no earlier no outside its limit" {
 test "an addition or an exception is no limit" {
   expect row("Yes to all, including the concert") == "YYY YYY YYYY YYY"
   expect row("Yes to all (not 9 Feb)") == "YYY YNY YYYY YYY"
+}
+
+const ways_to_say_all = [
+  "Yes to all", "All", "All of them", "All fine", "I can do every week", "Yes to everything",
+  "I'll be there all term", "Maybe all of them", "No to all",
+]
+
+// Each has the first and the last of the dates that are inside it.
+const limits = [
+  ("until Easter", 0, 9),
+  ("up to half term", 0, 4),
+  ("before March", 0, 5),
+  ("from 2 March", 6, 12),
+  ("starting 23 Feb", 5, 12),
+  ("after Easter", 10, 12),
+  ("9 March onwards", 7, 12),
+  ("from 2 Feb to 9 March", 3, 7),
+  ("in March", 6, 9),
+  ("for Feb and March", 3, 9),
+]
+
+const plain_layouts = [
+  "ALL (LIMIT)", "ALL, LIMIT", "ALL - LIMIT", "ALL: LIMIT", "ALL, LIMIT, thanks!",
+  "Hi Margaret,\nALL (LIMIT)\nAnn", "LIMIT: ALL", "LIMIT - ALL", "LIMIT, ALL", "LIMIT:\nALL",
+]
+
+test "a limit that's set apart reads as it does with no punctuation" {
+  (all, limit) = (each(ways_to_say_all), each(limits).0)
+  reply = each(plain_layouts).replace("ALL", all).replace("LIMIT", limit)
+  earlier = each("", "2 Jan, Ann: Can't do 12 Jan, 9 March or the concert\n")
+  expect (reply, ann.row("{earlier}3 Jan, Ann: {reply}"))
+    == (reply, ann.row("{earlier}3 Jan, Ann: {all} {limit}"))
+}
+
+const other_layouts = [
+  "ALL, but only LIMIT",
+  "ALL (LIMIT only)",
+  "ALL. LIMIT.",
+  "ALL\nLIMIT",
+  "ALL, thanks. Only LIMIT.",
+  "ALL, at least LIMIT",
+  "ALL, that is LIMIT",
+  "ALL, but just LIMIT",
+  "ALL, LIMIT, I think",
+  "ALL (LIMIT), hopefully",
+  "LIMIT? ALL",
+  "LIMIT\nALL",
+  "LIMIT. ALL",
+  "As for dates LIMIT: ALL",
+  "Regarding the ones LIMIT, ALL",
+  "Away 19 Jan\nLIMIT: ALL",
+]
+
+test "however a limit is put, no date outside it is a yes, and any inside that's unknown is asked" {
+  (limit, first, last) = each(limits)
+  reply = each(other_layouts).replace("ALL", each(ways_to_say_all)).replace("LIMIT", limit)
+  register = ann.register("3 Jan, Ann: {reply}")
+  asked = questions_about(register, 0, []).flat_map(question => question.days)
+  for at, turnout in register.turnouts {
+    is_right = if first <= at <= last {
+      turnout.answers[0] != :unknown or asked.has(turnout.day)
+    } else {
+      turnout.answers[0] != :yes
+    }
+
+    expect (reply, at, is_right) == (reply, at, true)
+  }
 }
