@@ -21,6 +21,42 @@ test "an addition or an exception is no limit" {
   expect row("Yes to all (not 9 Feb)") == "YYY YNY YYYY YYY"
 }
 
+test "a limit can have several months, a weekday or an exception, and can limit the rest" {
+  expect row(each("Feb and March: yes to all", "Yes to all (Feb and March)")) == "??? YYY YYYY ???"
+  expect row("Jan: no, Feb: yes to all, March: maybe") == "NNN YYY MMMM ???"
+  expect row("Yes to all, Tuesdays only") == "YYY YYY YYYY YYN"
+  expect row("March: {each("all", "yes to all")} except the last two") == "??? ??? YYNN ???"
+  expect row("Away 9 Feb, otherwise fine (until Easter)") == "YYY YNY YYYY ???"
+}
+
+test "words that may or may not limit all are asked about, and give no yes" {
+  reply = each(
+    "Yes to all, but from 2 March",
+    "Yes to all, beginning 2 March",
+    "Yes to all, from 2 March, until Easter",
+    "All except 9 Feb (until Easter)",
+    "Yes to all: 2, 9, 16 March",
+    "Yes to all, I'm free until Easter",
+    "Yes to all, hopefully from 2 March",
+    "Yes to all. Until the baby comes.",
+    "Can't do Jan, March - all fine",
+  )
+  expect (reply, row(reply).has('Y'), row(reply).has('!')) == (reply, false, true)
+}
+
+test "dates beside all that have an answer of their own, or are excepted, keep that" {
+  reply = each(
+    "Yes to all\nApril: no",
+    "Yes to all. After Easter, I'm away",
+    "Yes to all. Can't do:\nafter Easter",
+    "Yes to all, but not after Easter",
+    "All but the ones after Easter",
+    "All except:\n6 April\nafter 6 April",
+    "Apart from April, yes to all",
+  )
+  expect (reply, row(reply)) == (reply, "YYY YYY YYYY NNN")
+}
+
 const ways_to_say_all = [
   "Yes to all", "All", "All of them", "All fine", "I can do every week", "Yes to everything",
   "I'll be there all term", "Maybe all of them", "No to all",
@@ -37,7 +73,7 @@ const limits = [
   ("9 March onwards", 7, 12),
   ("from 2 Feb to 9 March", 3, 7),
   ("in March", 6, 9),
-  ("for Feb and March", 3, 9),
+  ("for February", 3, 5),
 ]
 
 const plain_layouts = [
@@ -64,6 +100,7 @@ const other_layouts = [
   "ALL, but just LIMIT",
   "ALL, LIMIT, I think",
   "ALL (LIMIT), hopefully",
+  "LIMIT - yes, ALL",
   "LIMIT? ALL",
   "LIMIT\nALL",
   "LIMIT. ALL",

@@ -8,6 +8,7 @@ import ./calendar { Period, days_apart }
 import ./clauses { Clause, split_clauses }
 import ./implied { only_in, only_reaches, speaks_of, with_implied_dates }
 import ./last_dates { doubt_last_dates }
+import ./limits { apply_limits }
 import ./pairs { pair_lists }
 import ./phrases { Phrase }
 import ./pieces { Piece, read_pieces }
@@ -69,7 +70,8 @@ fn clauses_of(pieces: [Piece], text: Str, context: Context) -> List<Clause> {
     if speaks_of(result, day, context) { might_speak_of(pieces, day, context) }
   }
 
-  doubt_last_dates(mark_agreements(split_clauses(pair_lists(pieces, text))), text, context)
+  paired = pair_lists(apply_limits(pieces, text), text)
+  doubt_last_dates(mark_agreements(split_clauses(paired)), text, context)
 }
 
 fn read_clauses(
