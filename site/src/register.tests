@@ -202,6 +202,15 @@ test "each date in a list has the answer that was written for it" {
   expect bob.row([reply]) == "YNY ??? ????"
 }
 
+test "a line that begins with its answer keeps all of its dates" {
+  expect ann.row("3 Jan, Ann: Not coming: 2, 9 Mar; 6 Apr\nComing: 16, 23 Mar")
+    == "??? ??? NNYY N??"
+  expect ann.row("3 Jan, Ann: No: 12, 19 Jan; 2, 9 Feb\nYes: 26 Jan") == "NNY NN? ???? ???"
+  lines = "Coming: 2, 9 Mar; 6, 17 Apr\nMaybe: 16 Mar; 13 Apr\nNot coming: 23 Mar"
+  expect ann.row("3 Jan, Ann: Yes to all\n1 Mar, Ann: {lines}") == "YYY YYY YYMN YMY"
+  expect ann.row("3 Jan, Ann: 12 Jan yes; 19 Jan no; 26 Jan yes") == "YNY ??? ???? ???"
+}
+
 const first_reply = "Can't do 9 Feb, otherwise fine"
 
 test "one no doesn't spread to the rest" {
