@@ -2,6 +2,8 @@ import ./ann
 import ./choir
 import ./choir { Members }
 import ./concert { concert_for }
+import ./edits
+import ./questions { questions_about }
 import ./rules/book { Book }
 import ./sources { Sources }
 
@@ -94,6 +96,36 @@ fn wrapped(text: Str, width: Int) -> Text {
   }
 
   lines.join("\n")
+}
+
+// Five months, which cross a new year and end in one that's also a verb.
+const long_term = "15, 22 Dec 2026\n5, 12, 19 Jan\n2, 9 Feb\n9 Mar\n4, 11 May"
+
+test "a draft's lines of answers, sent as the singer's own reply, give just those answers" (
+  said: [Answer; 10],
+  is_sent: [Bool; 3],
+  is_reversed: Bool,
+) {
+  days = ann.register("", rehearsals: long_term).term.days()
+  marks = List.filled_by(10, at => (days[at], said[at]))
+  noted = ann.register(edits.with_note("", "1 Dec, Ann: ", marks), rehearsals: long_term)
+  draft = draft_for(noted, none, 0, "", days[0])
+
+  var lines = List<Text>(), sent = List<Answer>()
+  for at, (opening, answer) in openings[..3] {
+    line = draft.lines().first_where(it => it.starts_with(opening)) else continue
+    if not is_sent[at] { continue }
+    lines.insert(if is_reversed { 0 } else { lines.size }, line)
+    sent.push(answer)
+  }
+
+  (earlier, was) = each(("", Answer.unknown), ("1 Dec, Ann: Maybe all of them\n", Answer.maybe))
+  heading = each("2 Dec, Ann: ", "From: Ann Lee\r\nDate: 2 Dec 2026\r\n\r\nHi Margaret,\r\n")
+  reply = lines.join(each("\n", "\r\n", "\n\n"))
+  register = ann.register(earlier + heading + reply, rehearsals: long_term)
+  expect (reply, register.answers_of(0))
+    == (reply, said.map(answer => if sent.has(answer) { answer } else { was }))
+  expect questions_about(register, register.replies.size - 1, []).is_empty()
 }
 
 test "a quoted draft changes no answer, whatever heading it has and however it's wrapped" {

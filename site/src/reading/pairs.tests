@@ -132,3 +132,26 @@ test "a date that's marked with an x is never a yes" (ticks: [Bool; 4], dates_fi
     expect row[at] == 'Y' or row.ends_with("!")
   }
 }
+
+test "a date on a line that begins with an answer gets no other line's" (
+  lines: List<(Line, u8)>,
+  has_colon: Bool,
+) {
+  between = each("; ", ", ", " and ", ". ", " ", " / ", ";\n", " (sorry); ", "! Also ")
+  var written = List<Text>(), due = ""
+  for (line, count) in lines {
+    dates = days[due.size..].first_items(1 + count % 3).map(day => "{day.0}/{day.1}")
+    if dates.is_empty() { break }
+    written.push(
+      "{line.said.wordings[line.style]}{if has_colon { ":" } else { "" }} {dates.join(between)}"
+    )
+    due += line.said.letter.repeat(dates.size)
+  }
+
+  reply = written.join("\n")
+  row = bob.row([reply]).replace(" ", "")
+  may_ask = between is not "; " | ", " | " and " | ";\n" and row.ends_with("!")
+  for at in 0..due.size {
+    expect (reply, row[at] == due[at] or (may_ask and row[at] == '?')) == (reply, true)
+  }
+}
