@@ -14,6 +14,7 @@ import ./phrases { Phrase }
 import ./pieces { Piece, read_pieces }
 import ./remarks { weigh_remark }
 import ./returns { leave_standing, may_stand, spares_the_unnamed }
+import ./separators { join_lists }
 import ./stance { has_unknown_between_dates }
 import ./tokens { Span }
 import ./verdicts { Verdict, judge }
@@ -70,7 +71,7 @@ fn clauses_of(pieces: [Piece], text: Str, context: Context) -> List<Clause> {
     if speaks_of(result, day, context) { might_speak_of(pieces, day, context) }
   }
 
-  paired = pair_lists(apply_limits(pieces, text), text)
+  paired = pair_lists(apply_limits(join_lists(pieces, text), text), text)
   doubt_last_dates(mark_agreements(split_clauses(paired)), text, context)
 }
 

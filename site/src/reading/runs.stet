@@ -24,7 +24,8 @@ pub fn find_runs(pieces: [Piece], text: Str) -> List<Run> {
     end = item.end
     if edit runs.last() is some(run) {
       previous = copy run.items[run.items.size - 1]
-      if gap_between(previous, item, pieces, text) is some(gap) {
+      if gap_between(previous, item, pieces, text) is some(gap)
+          and not starts_its_own_line(item, run, pieces) {
         run.items.push(Item { ..item, gap })
         continue
       }
@@ -36,6 +37,19 @@ pub fn find_runs(pieces: [Piece], text: Str) -> List<Run> {
   }
 
   runs
+}
+
+// Whether an answer begins a line, and isn't for the dates above. It has a colon and dates of its
+// own, or else they're on a line that began with another answer, as in "No 9 Feb! Also 2 March".
+fn starts_its_own_line(item: Item, run: Run, pieces: [Piece]) -> Bool {
+  last = run.items[run.items.size - 1]
+  if item.is_date() or pieces[last.end..item.start].all(it => it.role != :line_break) { return false }
+  if pieces[item.end..].first_items(2).map(piece => piece.role) is [:colon, :dates] { return true }
+
+  above = pieces[..last.start]
+  line = above[above.find_last_where(piece => piece.role == :line_break) else 0..]
+  opening = line.first_where(piece => piece.role.is_cue() or piece.role == :dates)
+  run.items.all(other => other.is_date()) and opening?.role.is_cue() == some(true)
 }
 
 // Small talk is passed over, and so is a remark that's set apart, such as "(wedding)".
