@@ -57,16 +57,23 @@ pub fn read_pieces(
   pieces
 }
 
-// In "March, except the last two", "March: all but the 2nd" and "March but not the 2nd", those dates
-// are in March.
-fn read_within_stretch(edit cursor: Cursor, before: [Piece], text: Str, context: Context) -> Piece? {
+// In "March, except the last two", "March: all but the 2nd" and "March but not the 2nd", those
+// dates are in March.
+fn read_within_stretch(
+  edit cursor: Cursor,
+  before: [Piece],
+  text: Str,
+  context: Context,
+) -> Piece? {
   at = try before.find_last_where(piece => piece.phrase?.breadth == some(:stretch))
   between = before[at + 1..].map(piece => piece.role).filter(role => role is not :glue | :filler)
   is_exception =
     between.last() is some(:except | :but) or between.last_items(2) is [:but | :comma, :negation]
   if not is_exception { return none }
   others = between.count(role => role == :dates)
-  if others > 1 or (others == 1 and not is_title(before[at].span.start, before, text)) { return none }
+  if others > 1 or (others == 1 and not is_title(before[at].span.start, before, text)) {
+    return none
+  }
 
   start = cursor.at
   phrase = try read_phrase(edit cursor, Context { ..context, days: (try before[at].phrase).days })

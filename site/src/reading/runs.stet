@@ -43,7 +43,10 @@ pub fn find_runs(pieces: [Piece], text: Str) -> List<Run> {
 // own, or else they're on a line that began with another answer, as in "No 9 Feb! Also 2 March".
 fn starts_its_own_line(item: Item, run: Run, pieces: [Piece]) -> Bool {
   last = run.items[run.items.size - 1]
-  if item.is_date() or pieces[last.end..item.start].all(it => it.role != :line_break) { return false }
+  if item.is_date() or pieces[last.end..item.start].all(it => it.role != :line_break) {
+    return false
+  }
+
   if pieces[item.end..].first_items(2).map(piece => piece.role) is [:colon, :dates] { return true }
 
   above = pieces[..last.start]
