@@ -4,7 +4,7 @@
 import time { Date }
 import ./clauses { Clause, split_clauses }
 import ./pieces { Piece }
-import ./tokens { Span, words_of }
+import ./tokens { Span }
 import ./vocabulary { Role }
 
 // `all` and `limit` are positions among the clauses.
@@ -41,7 +41,7 @@ fn joined(pieces: [Piece], all: Clause, limit: Clause) -> List<Piece> {
     // With a word for yes between them, a title and "all" would look like two dates in a list. With
     // no such word, "all" is only a yes if its clause is nothing but dates.
     is_in_the_way = if all.has_cue() {
-      is_title and is_every_date(piece) and all.span().has(piece.span.start)
+      is_title and piece.is_every_date() and all.span().has(piece.span.start)
     } else {
       piece.role == :only and limit.span().has(piece.span.start)
     }
@@ -158,7 +158,7 @@ fn sequel_at(clauses: [Clause], at: Int, all: Int, is_narrowed: Bool, text: Str)
   }
 
   gap = marks_between(clauses[all], sequel, text)
-  is_whole = clauses[all].pieces.all(it => it.phrase is none or is_every_date(it))
+  is_whole = clauses[all].pieces.all(it => it.phrase is none or it.is_every_date())
   if not is_edge {
     is_prose = sequel.has(:unknown) or sequel.pieces[0].role == :greeting
     if is_prose or is_one_date(sequel) or sequel.links.has(:but) { return none }
@@ -183,7 +183,7 @@ fn sequel_at(clauses: [Clause], at: Int, all: Int, is_narrowed: Bool, text: Str)
 fn may_restate(sequel: Clause, all: Clause, text: Str) -> Bool {
   cues = sequel.pieces.filter(piece => piece.role.is_cue())
   is_hopeful = cues.all(cue => {
-    cue.role == :yes or wording(cue, text) is "hopefully" | "hope" | "probably" | "think"
+    cue.role == :yes or cue.wording(text) is "hopefully" | "hope" | "probably" | "think"
   })
 
   not cues.is_empty()
@@ -199,7 +199,7 @@ fn may_restate(sequel: Clause, all: Clause, text: Str) -> Bool {
 fn adds_or_excepts(clause: Clause, text: Str) -> Bool {
   opens_with_edge = edge_words.has(first_word(clause.pieces[0], text))
   clause.links.any(link => link is :and_also | :or_else | :except | :condition)
-    or clause.pieces.any(piece => wording(piece, text) is "too" | "also" | "as well")
+    or clause.pieces.any(piece => piece.wording(text) is "too" | "also" | "as well")
     or (clause.links == [:but] and not opens_with_edge)
 }
 
@@ -237,10 +237,6 @@ fn marks_an_edge(clause: Clause, text: Str) -> Bool {
 
 fn is_all(piece: Piece) -> Bool { piece.is_sweeping() or piece.is_approval }
 
-fn is_every_date(piece: Piece) -> Bool {
-  piece.phrase is some(phrase) and phrase.breadth == :everything and phrase.weekdays.is_empty()
-}
-
 fn says_all(clause: Clause) -> Bool { clause.pieces.any(is_all) and not clause.has(:unknown) }
 
 fn names_dates(clause: Clause) -> Bool { clause.dates()?.is_sweeping() == some(false) }
@@ -248,7 +244,7 @@ fn names_dates(clause: Clause) -> Bool { clause.dates()?.is_sweeping() == some(f
 // It has some dates or weekdays, and no answer for them.
 fn may_be_a_limit(clause: Clause) -> Bool {
   clause.dates()?.names_dates() == some(true) and clause.pieces.all(piece => {
-    not piece.role.is_cue() and not piece.role.leaves_as_is() and not is_every_date(piece)
+    not piece.role.is_cue() and not piece.role.leaves_as_is() and not piece.is_every_date()
   })
 }
 
@@ -271,9 +267,7 @@ fn is_punctuation(link: Role) -> Bool {
   link is :comma | :colon | :line_break or link.ends_sentence()
 }
 
-fn wording(piece: Piece, text: Str) -> Text { words_of(piece.span.text_in(text)).join(" ") }
-
-fn first_word(piece: Piece, text: Str) -> Text { wording(piece, text).cut(' ').0 }
+fn first_word(piece: Piece, text: Str) -> Text { piece.wording(text).cut(' ').0 }
 
 fn gap_between(a: Clause, b: Clause) -> Span {
   Span { start: min(a.span().end, b.span().end), end: max(a.span().start, b.span().start) }

@@ -4,8 +4,9 @@ import ./anchors { Context }
 import ./approval { read_approval }
 import ./counts { small_number }
 import ./limits { is_title }
+import ./other_alls { without_other_alls }
 import ./phrases { Phrase, read_phrase }
-import ./tokens { Cursor, Span, tokenize }
+import ./tokens { Cursor, Span, tokenize, words_of }
 import ./vocabulary { Role, read_wording }
 
 // A piece has a phrase if its role is dates. `is_loose` marks a lone word such as "all" or "any",
@@ -19,6 +20,13 @@ pub data Piece {
 }
 
 pub fn Piece.is_sweeping(self) -> Bool { @phrase?.is_sweeping() == some(true) }
+
+pub fn Piece.is_every_date(self) -> Bool {
+  @phrase is some(phrase) and phrase.breadth == :everything and phrase.weekdays.is_empty()
+}
+
+// Its words as they're compared, with a space between them.
+pub fn Piece.wording(self, text: Str) -> Text { words_of(@span.text_in(text)).join(" ") }
 
 pub spec fn Piece.covers(self, day: Date) -> Bool {
   @phrase is some(phrase) and phrase.days.has(day)
@@ -54,7 +62,7 @@ pub fn read_pieces(
     pieces.push(if is_signature { Piece { role: :glue, span: piece.span } } else { piece })
   }
 
-  pieces
+  without_other_alls(pieces, text, is_follow_up)
 }
 
 // In "March, except the last two", "March: all but the 2nd" and "March but not the 2nd", those
