@@ -33,3 +33,60 @@ test "words below a marked quotation are the email's own sender's" {
 test "a quotation with no marks is still its own writer's" {
   expect rows(register_of("{dee_wrote}I can do 16 March")) == ["dee UUUUUUUUYUUUU"]
 }
+
+const attributions = [
+  "On Tue, 23 Feb 2027 at 18:00, WHO <who@example.org> wrote:\n",
+  "On 23/02/2027 18:00, WHO wrote:\n\n",
+  "On Feb 23, 2027, at 6:00 PM, WHO wrote:\r\n",
+  "On Tue, 23 Feb 2027 at 18:00, WHO <who@example.org>\nwrote:\n",
+  "On Tue, 23 Feb 2027 at 18:00, WHO <\r\nwho@example.org> wrote:\r\n\r\n",
+  "On Tue, 23 Feb 2027 at 18:00, WHO, Alto wrote:\n",
+  "WHO wrote:\n",
+  "WHO <who@example.org> writes:\n",
+  "WHO wrote on 23/02/2027 18:00:\n",
+  "",
+]
+
+const quoted_lines = [
+  "> Who can come in March?\n",
+  "> Yes to all\n>\n> Dee\n",
+  "> 3 Jan, Bob: No to all\n\n>> Away\n",
+]
+
+const own_lines = [
+  "Can't do 9 March", "Yes to all", "except 16 March", "The rest are fine", "Maybe April",
+  "but I'll miss a couple", "Thanks",
+]
+
+data Quotation { attribution: u8, who: u8, lines: u8 }
+type Lines = List<(Quotation?, u8)> where 1 <= it.size <= 4
+
+fn Quotation.text(self) -> Text {
+  who = ["Dee Fox", "Margaret Hall", "Ann Lee"][@who % 3]
+  attributions[@attribution % attributions.size].replace("WHO", who)
+    + quoted_lines[@lines % quoted_lines.size]
+}
+
+test "marked quotations above or among an email's lines change nobody's answers" (lines: Lines) {
+  var plain = a_yes + each(email, "1 Mar, Ann:\n", "On 1 Mar 2027 at 08:00, Ann wrote:\n")
+  var quoting = copy plain
+  for (quotation, pick) in lines {
+    if quotation is some(quoted) { quoting += quoted.text() }
+    quoting += "{own_lines[pick % own_lines.size]}\n"
+    plain += "{own_lines[pick % own_lines.size]}\n"
+  }
+
+  register = register_of(quoting)
+  expect (quoting, rows(register), register.set_aside.size)
+    == (quoting, rows(register_of(plain)), 0)
+}
+
+test "words below a marked quotation are asked about if it isn't clear whose email they're in" {
+  (above, rows_above) =
+    each(("", 0), (a_yes, 1), ("{email}On 28 Feb 2027 at 20:00, Bob wrote:\nI can do March\n", 1))
+  replies = "{above}{dee_wrote}> Who can come in March?\n\nCan't do 9 March"
+  register = register_of(replies)
+  expect rows(register) == rows(register_of(above)) and rows(register).size == rows_above
+  expect register.set_aside is [unsigned] and unsigned.singers.is_empty()
+  expect register.set_aside[0].body.text_in(replies).ends_with("Can't do 9 March")
+}
