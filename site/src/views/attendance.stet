@@ -1,6 +1,7 @@
 // The attendance table, and the warnings that come from it.
 import ../desk
 import ../reading/calendar { with_weekday }
+import ../rules/turnout { Minimum }
 import ../warnings { warnings_for }
 import ./attendance_table { AttendanceTable }
 
@@ -43,18 +44,31 @@ view Minimums() {
     <h2>"How many do you need?"</h2>
     <p class="muted">"Only a yes counts toward these. Each starts at half of its part."</p>
     <div class="minimums">
-      for minimum in desk.register.minimums key minimum.part {
-        <label>
-          {minimum.part.label}
-          <input
-            type="number"
-            min="0"
-            aria-label="{minimum.part.label} minimum"
-            value={minimum.needed}
-            on.input={desk.set_minimum(minimum.part, value)}
-          />
-        </label>
-      }
+      for minimum in desk.register.minimums key minimum.part { <MinimumField minimum={minimum}/> }
     </div>
   </section>
+}
+
+// The number is taken at each key. If it waited for her next click, a warning could move the table
+// under that click.
+view MinimumField(minimum: Minimum) {
+  var typed: Size = minimum.needed
+
+  // Another tab, or Undo, may change the number.
+  task follow_the_register {
+    restart on minimum.needed
+
+    @typed = minimum.needed
+  }
+
+  <label>
+    {minimum.part.label}
+    <input
+      type="number"
+      min="0"
+      aria-label="{minimum.part.label} minimum"
+      value={edit @typed}
+      on.input={desk.set_minimum(minimum.part, @typed)}
+    />
+  </label>
 }
