@@ -72,5 +72,5 @@ pub fn changed_later(register: Register, at: Int) -> List<Date> {
 pub fn source_of(register: Register, singer: Int, day: Date) -> Text {
   last = last_word(register.updates, singer, day) else return "Nothing said about this date"
   reply = register.replies[last]
-  "{short_date(time.date(reply.sent))}: “{unicode.truncate(reply.text.replace("\n", " "), 160)}”"
+  "{short_date(time.date(reply.sent))}: “{unicode.truncate(reply.text.words().list().join(" "), 160)}”"
 }

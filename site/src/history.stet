@@ -40,7 +40,7 @@ spec fn is_read_from(reply: Reply, message: Message, pasted: Str) -> Bool {
   message.singers == [reply.singer]
     and message.sender == reply.sender
     and message.sent == reply.sent
-    and reply.text == message.body.trimmed_in(pasted).text_in(pasted)
+    and reply.text == message.words_in(pasted).trim()
     and reply.cut_off == message.cut_off
 }
 
@@ -104,8 +104,8 @@ fn read_message(
 
   singer = message.singers[0]
   sent = message.sent else panic("a message that counts has a date")
-  body = message.body.trimmed_in(pasted)
-  text = body.text_in(pasted)
+  words = message.words_in(pasted)
+  text: Text = words.trim()
   earlier = answers_so_far(before, singer, context.days)
   that_day = Context { ..context, sent: time.date(sent) }
   reading = read_reply(text, that_day, roster.singers[singer].words, earlier, message.cut_off)
@@ -114,7 +114,7 @@ fn read_message(
     sender: message.sender,
     sent,
     text,
-    start: body.start,
+    start: message.body.end - words.trim_start().size,
     cut_off: message.cut_off,
     earlier,
     reading,

@@ -7,13 +7,13 @@ import ../reading/tokens { Cursor, Span, tokenize }
 import ../reading/written_dates { WrittenDate }
 import ./cuts { days_cut_off }
 import ./headings { Heading, Stamp, read_heading, read_stamp }
-import ./quoted { is_a_draft }
+import ./quoted { is_a_draft, read_quotation, says_wrote }
 import ./roster { Roster }
 
 // `start` and the spans are places in the pasted text. `singers` has everyone on the roster whom
 // the sender could be. Any text before the first heading is a message with an empty sender.
 // It has a `list_date` if its heading may really be a line of the message above, and `cut_off` has
-// the rehearsals on any such lines below it.
+// the rehearsals on any such lines below it. `quotations` are someone else's words in its body.
 pub data Message {
   start: Int,
   sender: Span,
@@ -23,6 +23,18 @@ pub data Message {
   is_draft: Bool = false,
   list_date: Date? = none,
   cut_off: List<Date> = [],
+  quotations: List<Span> = [],
+}
+
+// Its body, with spaces in place of its quotations, so that each word keeps its place.
+pub fn Message.words_in(self, pasted: Str) -> Text {
+  var words = "", start = @body.start
+  for quotation in @quotations.filter(it => @body.has(it.start)) {
+    words += "{pasted[start..quotation.start]}{" ".repeat(quotation.end - quotation.start)}"
+    start = quotation.end
+  }
+
+  words + pasted[start..@body.end]
 }
 
 // A message is set aside unless it has a date, and there's just one singer whom it could be from.
@@ -46,10 +58,16 @@ pub fn read_inbox(
   context: Context,
   starting_day: Date,
 ) -> List<Message> {
-  var inbox = Inbox { roster, context }, start = 0
-  for line in text.split_inclusive('\n') {
-    inbox.read_line(line.trim_end(), start)
-    start += line.size
+  var inbox = Inbox { text, roster, context }, start = 0
+  while start < text.size {
+    if read_quotation(text[start..], roster, context) is some(quotation) {
+      inbox.add_quotation(Span { start, end: start + quotation.size }, quotation.stamp)
+      start += quotation.size
+    } else {
+      line = text[start..].cut('\n').0
+      inbox.read_line(line.trim_end(), start)
+      start += line.size + 1
+    }
   }
 
   var that_day = copy context
@@ -118,6 +136,7 @@ pub fn by_date(messages: [Message]) -> List<Message> {
 
 // `is_in_email_header` is true from an email's "From:" line until its body begins.
 type Inbox {
+  text: Str,
   roster: read Roster,
   context: read Context,
   messages: List<Message> = [],
@@ -132,8 +151,36 @@ fn Inbox.read_line(edit self, line: Str, start: Int) {
   } else if edit @messages.last() is some(message) {
     message.body.end = start + line.size
   } else {
-    @begin(Heading { sender: Span { start: 0, end: 0 }, stamp: none, body_start: 0 }, line, start)
+    @begin(no_heading, line, start)
   }
+}
+
+const no_heading = Heading { sender: Span { start: 0, end: 0 }, stamp: none, body_start: 0 }
+
+// The email that has a marked quotation in it goes on below that. If there's no telling whose email
+// that is, it has no sender.
+fn Inbox.add_quotation(edit self, span: Span, stamp: Stamp?) {
+  @is_in_email_header = false
+  written = stamp.map(it => day_sent(it.date, @context)) else none
+  if not may_quote(@messages.last(), written) or is_quoted(@messages, @text) {
+    @begin(no_heading, "", span.start)
+  }
+
+  edit email = @messages[@messages.size - 1]
+  email.quotations.push(span)
+  email.body.end = span.end
+}
+
+// Nobody quotes what hasn't been written yet.
+fn may_quote(above: read Message?, written: Date?) -> Bool {
+  email = above else return false
+  not (written is some(day) and email.is_before(day))
+}
+
+// Whether the last message may itself be quoted, with no marks, in the one above it.
+fn is_quoted(messages: [Message], text: Str) -> Bool {
+  [.., above, last] = messages else return false
+  says_wrote(text[last.start..last.body.start]) and may_quote(above, last.sent.map(time.date))
 }
 
 fn Inbox.heading_of(self, line: Str) -> Heading? {

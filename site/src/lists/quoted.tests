@@ -58,17 +58,17 @@ const own_lines = [
   "but I'll miss a couple", "Thanks",
 ]
 
-data Quotation { attribution: u8, who: u8, lines: u8 }
-type Lines = List<(Quotation?, u8)> where 1 <= it.size <= 4
+data Quoted { attribution: u8, who: u8, lines: u8 }
+type Lines = List<(Quoted?, u8)> where 1 <= it.size <= 4
 
-fn Quotation.text(self) -> Text {
+fn Quoted.text(self) -> Text {
   who = ["Dee Fox", "Margaret Hall", "Ann Lee"][@who % 3]
   attributions[@attribution % attributions.size].replace("WHO", who)
     + quoted_lines[@lines % quoted_lines.size]
 }
 
 test "marked quotations above or among an email's lines change nobody's answers" (lines: Lines) {
-  var plain = a_yes + each(email, "1 Mar, Ann:\n", "On 1 Mar 2027 at 08:00, Ann wrote:\n")
+  var plain = a_yes + each(email, "1 Mar, Ann:\n", "On 1 Mar 2027 at 08:00, Ann wrote:\nHi\n")
   var quoting = copy plain
   for (quotation, pick) in lines {
     if quotation is some(quoted) { quoting += quoted.text() }

@@ -119,6 +119,15 @@ test "a confirmation that's quoted under a reply isn't the secretary's own answe
     == ["This is one of your own confirmations, so it isn’t anyone’s answer."]
 }
 
+test "a month is written in at the right place in a reply that's below a quotation" {
+  tab = open_tab("/")
+  email = "From: Kit\nDate: 5 Jan\n\nOn 4 Jan, Zoë wrote:\n> Who’s coming?\n\nAll but the 23rd"
+  tab.type("Pasted replies", email)
+  expect tab.texts(css(".quotation")) == ["All but the 23rd"]
+  tab.click(css(".prompt button", text: "23 Mar"))
+  expect tab.value("Pasted replies") == "{email} [Mar]"
+}
+
 test "a date on a line that was taken for a heading is asked about, and can be settled" {
   tab = open_tab("/")
   tab.type("Pasted replies", "3 Jan, Owen: All except\n26 Jan\n9 Feb, Paris")
