@@ -1,6 +1,7 @@
-import test_tabs { css, open_tab, wait }
+import test_tabs { BrowserTab, css, open_tab, wait }
 import ../ann
 import ../quartet
+import ../quartet { answers, asked }
 
 with test_tabs
 
@@ -120,4 +121,40 @@ test "a draft names a missed compulsory date as the reason, and changes nothing 
   tab.click("Spreadsheet")
   expect tab.downloads()[1].text() == tab.downloads()[0].text()
   expect quartet.draft(tab, 0) == draft
+}
+
+// Ann sends her draft back, and writes below it.
+fn open_with_words_below(heading: Str, mark: Str) -> BrowserTab {
+  tab = quartet.open(pasted: "3 Jan, Ann: Yes to all")
+  tab.click("Confirmations")
+  tab.type("Sign them as", "Margaret")
+  tab.click("Copy for Ann Lee")
+  quoted = (tab.copied() else "").lines().map(line => "{mark}{line}").join("\n")
+  email = "From: Ann Lee <ann@example.org>\nDate: Mon, 1 Mar 2027 08:00\n\n"
+  quartet.add_reply(tab, "{email}{heading}{quoted}\n\nSorry, I can't do 9 March now")
+  tab
+}
+
+const draft_headings = ["", "On Sun, 28 Feb 2027 at 18:00, Margaret wrote:\n"]
+
+test "words below a draft's signature are asked about, and can be counted as the singer's" {
+  tab = open_with_words_below(each(draft_headings), "")
+  own = "This is one of your own confirmations, so it isn’t anyone’s answer."
+  expect asked(tab) == [
+    "This is one of your own confirmations, but “Sorry, I can't do 9 March now” is written below it.",
+  ]
+  expect answers(tab, "Ann Lee") == "YYYYYYYYYYYYY"
+
+  quartet.open_replies(tab)
+  tab.click("Count that as Ann Lee’s")
+  expect asked(tab) == [own] and answers(tab, "Ann Lee") == "YYYYYYYNYYYYY"
+
+  quartet.open_replies(tab)
+  tab.click("Remove it")
+  expect asked(tab).is_empty() and answers(tab, "Ann Lee") == "YYYYYYYNYYYYY"
+}
+
+test "words below a marked draft count with no choice needed" {
+  tab = open_with_words_below(each(draft_headings), "> ")
+  expect asked(tab).is_empty() and answers(tab, "Ann Lee") == "YYYYYYYNYYYYY"
 }
