@@ -1,7 +1,9 @@
 // The message that's drafted for each singer, which reads back their answers for the dates to come.
 import time { Date }
 import ./concert { Concert, Prospect }
-import ./lists/quoted { question_opening, read_back_opening, reminder_opening, standing_opening }
+import ./lists/quoted {
+  question_opening, read_back_opening, reminder_opening, standing_opening, thanks,
+}
 import ./reading/calendar { date_list, is_over }
 import ./register { Register }
 import ./rules/answers { Answer, answer_for }
@@ -44,9 +46,7 @@ pub fn draft_for(
     paragraphs.push(paragraph)
   }
 
-  paragraphs.push(
-    if signature.is_blank() { "Thank you!" } else { "Thank you!\n{signature.trim()}" }
-  )
+  paragraphs.push(if signature.is_blank() { thanks } else { "{thanks}\n{signature.trim()}" })
   paragraphs.join("\n\n")
 }
 

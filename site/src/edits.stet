@@ -1,5 +1,6 @@
 // The secretary's own decisions are written into the pasted replies. That way she can see them and
 // take them back, and a singer's later reply overrides them as it would any other.
+import time
 import time { Date }
 import ./lists/headings { read_heading }
 import ./lists/roster { Roster }
@@ -30,6 +31,12 @@ pub fn sender_heading(sender: Str, day: Date, roster: Roster, context: Context) 
   })
 
   if reads_back { usual } else { "From: {sender}\nDate: {with_year(day)}\n" }
+}
+
+// Makes an email of the words that begin at `start`, which keeps its place among that day's replies.
+pub fn as_an_email(start: Int, sender: Str, sent: Moment?) -> Fix {
+  date = sent.map(it => "Date: {with_year(time.date(it))} {time.time_of_day(it)}\n") else ""
+  Fix { label: "{sender}’s", span: Span { start, end: start }, replacement: "\nFrom: {sender}\n{date}\n" }
 }
 
 // Adds a reply that gives just these answers, whose dates are in order.

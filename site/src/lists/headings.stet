@@ -94,7 +94,7 @@ fn has_usual_form(heading: Heading, line: Str, context: Context) -> Bool {
 
 // A word that's also a name is unknown here. A month is only taken for one beside a date, since
 // "Jan: no" is about January. A time is never one.
-fn roles_in_name(name: Str, context: Context, is_dated: Bool = false) -> List<Role> {
+pub fn roles_in_name(name: Str, context: Context, is_dated: Bool = false) -> List<Role> {
   read_pieces(name, context, []).map(piece => match piece.span.text_in(name) {
     "Will" | "Hope" | "Miss" | "Good" => Role.unknown
     "Jan" | "April" | "May" | "June" | "August" if is_dated => Role.unknown

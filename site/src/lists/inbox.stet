@@ -7,13 +7,14 @@ import ../reading/tokens { Cursor, Span, tokenize }
 import ../reading/written_dates { WrittenDate }
 import ./cuts { days_cut_off }
 import ./headings { Heading, Stamp, read_heading, read_stamp }
-import ./quoted { is_a_draft, read_quotation, says_wrote }
+import ./quoted { find_draft, greeted_in, read_quotation, says_wrote, signs_a_draft, words_below }
 import ./roster { Roster }
 
 // `start` and the spans are places in the pasted text. `singers` has everyone on the roster whom
 // the sender could be. Any text before the first heading is a message with an empty sender.
 // It has a `list_date` if its heading may really be a line of the message above, and `cut_off` has
 // the rehearsals on any such lines below it. `quotations` are someone else's words in its body.
+// A draft that has `words_below` its signature has the sender and the date of those words.
 pub data Message {
   start: Int,
   sender: Span,
@@ -24,6 +25,7 @@ pub data Message {
   list_date: Date? = none,
   cut_off: List<Date> = [],
   quotations: List<Span> = [],
+  words_below: Span? = none,
 }
 
 // Its body, with spaces in place of its quotations, so that each word keeps its place.
@@ -70,10 +72,16 @@ pub fn read_inbox(
     }
   }
 
-  var that_day = copy context
-  var messages = inbox.messages.flat_map(message => {
-    if message.is_before(starting_day) { [message] } else { split_off_draft(message, text) }
-  })
+  var messages = List<Message>(), that_day = copy context
+  for at, message in inbox.messages {
+    parts = inbox.split_off_draft(at)
+    has_later_words = parts.any(it => it.words_below is not none and not it.is_before(starting_day))
+    if message.is_before(starting_day) and not has_later_words {
+      messages.push(message)
+    } else {
+      messages.append(parts)
+    }
+  }
 
   for at in 0..messages.size {
     if messages[at].counts() and messages[at].sent is some(sent) {
@@ -87,31 +95,47 @@ pub fn read_inbox(
 
 // A draft may be quoted under a heading that can't be read, or under none. It's then a message of
 // its own, with no sender.
-fn split_off_draft(message: Message, text: Str) -> List<Message> {
-  (first, end) = (message.body.start, message.body.end)
-  if is_a_draft(text[first..end]) { return [Message { ..message, is_draft: true }] }
-
-  var start = first
-  for line in text[first..end].split_inclusive('\n') {
-    if is_a_draft(text[start..end]) {
-      nobody = Span { start, end: start }
-      return [
-        Message { ..message, body: Span { start: first, end: start } },
-        Message {
-          start,
-          sender: nobody,
-          singers: [],
-          sent: none,
-          body: Span { start, end },
-          is_draft: true,
-        },
-      ]
-    }
-
-    start += line.size
+fn Inbox.split_off_draft(self, at: Int) -> List<Message> {
+  message = @messages[at]
+  start = message.body.start + (find_draft(message.body.text_in(@text)) else return [message])
+  if start == message.body.start {
+    return [@with_words_below(Message { ..message, is_draft: true }, at)]
   }
 
-  [message]
+  draft = Message {
+    start,
+    sender: Span { start, end: start },
+    singers: [],
+    sent: none,
+    body: Span { start, end: message.body.end },
+    is_draft: true,
+    quotations: message.quotations,
+  }
+
+  [Message { ..message, body: Span { ..message.body, end: start } }, @with_words_below(draft, at)]
+}
+
+// The words below a draft are from the singer whom it greets. The draft is in the message at `at`,
+// and that may be her email, or be quoted by her email above.
+fn Inbox.with_words_below(self, draft: Message, at: Int) -> Message {
+  words = draft.words_in(@text)
+  below = words_below(words, @context) else return draft
+  name = greeted_in(words).shifted(draft.body.start)
+  greeted = @roster.called(name.text_in(@text))
+
+  own = @messages[at]
+  email = @messages[..at + 1].last_items(2).last_where(it => {
+    it.singers.any(singer => greeted.has(singer)) and may_quote(it, own.sent.map(time.date))
+  })
+
+  sender = email?.sender else name
+  Message {
+    ..draft,
+    sender,
+    singers: @roster.matching(sender.text_in(@text)),
+    sent: if email is some(found) { found.sent } else { own.sent },
+    words_below: below.shifted(draft.body.start),
+  }
 }
 
 pub fn by_date(messages: [Message]) -> List<Message> {
@@ -185,6 +209,12 @@ fn is_quoted(messages: [Message], text: Str) -> Bool {
 
 fn Inbox.heading_of(self, line: Str) -> Heading? {
   heading = try read_heading(line, @roster, @context)
+  if heading.stamp is none
+      and @messages.last() is some(last)
+      and signs_a_draft(line, last.body.text_in(@text), @context) {
+    return none
+  }
+
   is_name_alone = heading.stamp is none and heading.body_start == line.size and not line.has(':')
   if not is_name_alone { return heading }
   above = @messages.last()?.singers else return heading

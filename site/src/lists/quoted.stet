@@ -1,8 +1,8 @@
 // Knows what's quoted in a singer's email: lines that are marked with ">", and the page's own
 // drafts.
 import ../reading/anchors { Context }
-import ../reading/tokens { words_of }
-import ./headings { Stamp, read_heading }
+import ../reading/tokens { Span, tokenize, words_of }
+import ./headings { Stamp, read_heading, roles_in_name }
 import ./roster { Roster }
 
 // `size` is how many bytes it takes up, and `stamp` is when the quoted words were written.
@@ -52,10 +52,53 @@ pub const read_back_opening = "Here’s what I have for you. Please tell me if a
 pub const reminder_opening = "I don’t have your dates for this term yet."
 pub const question_opening = "Could you let me know about"
 pub const standing_opening = "Here’s how things stand for the concert."
+pub const thanks = "Thank you!"
+
+// Returns the start of the line on which a draft begins.
+pub fn find_draft(body: Str) -> Int? {
+  var start = 0
+  for line in body.split_inclusive('\n') {
+    if is_a_draft(body[start..]) { return start }
+    start += line.size
+  }
+
+  none
+}
+
+// The first name in a draft's greeting.
+pub fn greeted_in(draft: Str) -> Span {
+  greeting = draft.size - draft.trim_start().size
+  end = greeting + draft[greeting..].cut('\n').0.trim_end().trim_suffix(",").size
+  Span { start: greeting + "Hi".size, end }.trimmed_in(draft)
+}
+
+// Finds any words that follow a draft's thanks and its signature.
+pub fn words_below(draft: Str, context: Context) -> Span? {
+  rest = (try draft.cut_text(thanks).1).trim_start()
+  (line, below) = rest.cut('\n')
+  words = if may_be_a_signature(line, context) { below else "" } else { rest }
+  if tokenize(words).all(token => token.word == "\n") { return none }
+  Span { start: draft.size - words.size, end: draft.size }.trimmed_in(draft)
+}
+
+// Whether this line comes right after a draft's thanks, and is its signature.
+pub fn signs_a_draft(line: Str, above: Str, context: Context) -> Bool {
+  above.ends_with(thanks) and find_draft(above) is not none and may_be_a_signature(line, context)
+}
+
+// The secretary may have signed the draft in any way, or not at all. So it's a name that says
+// nothing about coming, such as "Margaret - secretary" or "Meg, Tuesday Choir".
+fn may_be_a_signature(line: Str, context: Context) -> Bool {
+  roles = roles_in_name(line, context, is_dated: true)
+  is_a_title = tokenize(line).all(token => token.is_capitalized or token.word is "," | "-")
+  roles.first() == some(:unknown)
+    and roles.all(role => not role.is_cue())
+    and (is_a_title or not roles.has(:dates))
+}
 
 // A draft has a greeting on a line of its own, and then one of the openings. A singer could ask
 // that question too, so it only counts if the draft's standing or its thanks comes next.
-pub fn is_a_draft(body: Str) -> Bool {
+fn is_a_draft(body: Str) -> Bool {
   (greeting, some(rest)) = body.trim_start().cut('\n') else return false
   if not greeting.starts_with("Hi ") { return false }
   after_question = rest.cut('?').1 else ""

@@ -1,5 +1,7 @@
 import time { Date }
 import ../ann
+import ../drafts { draft_for }
+import ../edits { as_an_email }
 import ../quartet
 import ../register { Register }
 import ../sources { Sources }
@@ -89,4 +91,52 @@ test "words below a marked quotation are asked about if it isn't clear whose ema
   expect rows(register) == rows(register_of(above)) and rows(register).size == rows_above
   expect register.set_aside is [unsigned] and unsigned.singers.is_empty()
   expect register.set_aside[0].body.text_in(replies).ends_with("Can't do 9 March")
+}
+
+const ways_to_quote = [
+  "",
+  "Hi Margaret, see below\n\n",
+  "On Sun, 28 Feb 2027 at 18:00, Margaret Hall wrote:\n",
+  "On Sun, 28 Feb 2027 at 18:00, Margaret Hall <margaret@example.org>\nwrote:\n",
+  "On Tue, 1 Dec 2026 at 18:00, Margaret Hall wrote:\n",
+  "On Tue, 1 Dec 2026 at 18:00, Margaret Hall <margaret@example.org>\nwrote:\n",
+  "From: Margaret Hall\nSent: 28 February 2027 18:00\nTo: Ann Lee\n\n",
+]
+
+const signatures = ["", "Margaret", "Margaret Hall - secretary", "Jan", "Meg, Tuesday Choir"]
+
+test "however a draft is quoted and signed, the words below it can count as if sent alone" (
+  picks: [u8; 4],
+  does_she_sing: Bool,
+  is_double_spaced: Bool,
+) {
+  words = ["Can't do 9 March", "March", "Yes to all\nbut not the concert\n\nAnn x", "No to all"]
+  (below, sender) = (words[picks[0] % 4], ["Ann Lee", "Ann <ann@example.org>"][picks[1] % 2])
+  first = "3 Jan, Ann: Maybe all of them\n1 Mar 07:00, Ann: Yes to March\n"
+  later = "\n1 Mar 09:00, Ann: Maybe 23 March"
+  header = "From: {sender}\nDate: 1 Mar 2027 08:00\n\n"
+  signature = signatures[picks[2] % signatures.size]
+  draft = draft_for(ann.register(first), none, 0, signature, Date { year: 2027, month: 3, day: 1 })
+  quoted = ways_to_quote[picks[3] % ways_to_quote.size]
+    + draft.replace("\n", if is_double_spaced { "\r\n\r\n" } else { "\n" })
+
+  roster = quartet.roster + if does_she_sing { "\nMargaret Hall, Alto" } else { "" }
+  pasted = "{first}{header}{quoted}\n{below}{later}"
+  asked =
+    register_of(pasted, roster: roster).set_aside.first_where(it => it.words_below is not none)
+  message = asked else panic("the words are asked about")
+  span = message.words_below else return
+  expect span.text_in(pasted) == below
+
+  counted = as_an_email(span.start, message.sender.text_in(pasted), message.sent).applied_to(pasted)
+  expect (counted, rows(register_of(counted, roster: roster)))
+    == (counted, rows(register_of("{first}{header}{below}{later}")))
+}
+
+test "a draft with nothing below its signature has no words to ask about" {
+  today = Date { year: 2027, month: 3, day: 1 }
+  draft = draft_for(ann.register(a_yes), none, 0, each(signatures), today)
+  ending = each("", "\n\n", "\n> Who can come?", "\n\n{dee_wrote}> Who can come?")
+  register = register_of("{email}{draft}{ending}", roster: "{quartet.roster}\nMargaret Hall, Alto")
+  expect register.set_aside.map(it => (it.is_draft, it.words_below)) == [(true, none)]
 }

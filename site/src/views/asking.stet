@@ -2,7 +2,7 @@
 // them.
 import icons { Icon }
 import ../desk
-import ../edits { Fix }
+import ../edits { Fix, as_an_email }
 import ../lists/inbox { Message }
 import ../questions { Question }
 import ../reading/tokens { Span }
@@ -43,7 +43,9 @@ pub view SetAside(message: Message) {
       <Decision class="ghost end" label="Remove it" on.choose={desk.remove(message)}/>
     </header>
     <p class="quotation">{message.body.text_in(desk.sources.replies).trim()}</p>
-    if message.is_draft {
+    if message.words_below is some(words) {
+      <AskAboutWords message={message} words={words} name={name}/>
+    } else if message.is_draft {
       <Prompt text="This is one of your own confirmations, so it isn’t anyone’s answer."></Prompt>
     } else if name.is_empty() {
       <Prompt text="Begin this with a date and a name, as in “5 Jan, Ann:”."></Prompt>
@@ -53,6 +55,18 @@ pub view SetAside(message: Message) {
       <AskWhen message={message} name={name}/>
     }
   </article>
+}
+
+view AskAboutWords(message: Message, words: Span, name: Str) {
+  said = words.text_in(desk.sources.replies)
+  singer = if message.singers is [at] { desk.register.roster.singers[at].name[..] } else { name }
+
+  <Prompt text="This is one of your own confirmations, but “{said}” is written below it.">
+    <Decision
+      label="Count that as {singer}’s"
+      on.choose={desk.apply(as_an_email(words.start, name, message.sent))}
+    />
+  </Prompt>
 }
 
 view AskWho(message: Message, name: Str) {

@@ -1,7 +1,5 @@
 import test_tabs { BrowserTab, css, open_tab, wait }
-import time { Date }
 import ../ann
-import ../drafts { draft_for }
 import ../quartet
 import ../quartet { answers, asked }
 
@@ -159,47 +157,4 @@ test "words below a draft's signature are asked about, and can be counted as the
 test "words below a marked draft count with no choice needed" {
   tab = open_with_words_below(each(draft_headings), "> ")
   expect asked(tab).is_empty() and answers(tab, "Ann Lee") == "YYYYYYYNYYYYY"
-}
-
-const ways_to_quote = [
-  "",
-  "Hi Margaret, see below\n\n",
-  "On Sun, 28 Feb 2027 at 18:00, Margaret Hall wrote:\n",
-  "On Sun, 28 Feb 2027 at 18:00, Margaret Hall <margaret@example.org>\nwrote:\n",
-  "On Tue, 1 Dec 2026 at 18:00, Margaret Hall wrote:\n",
-  "From: Margaret Hall\nSent: 28 February 2027 18:00\nTo: Ann Lee\n\n",
-]
-
-const signatures = ["", "Margaret", "Margaret Hall - secretary", "Jan", "Meg, Tuesday Choir"]
-
-test "however a draft is quoted and signed, the words below it can count as if sent alone" (
-  picks: [u8; 4],
-  does_she_sing: Bool,
-  is_double_spaced: Bool,
-) {
-  words = ["Can't do 9 March", "March", "Yes to all\nbut not the concert\n\nAnn x", "No to all"]
-  (below, sender) = (words[picks[0] % 4], ["Ann Lee", "Ann <ann@example.org>"][picks[1] % 2])
-  first = "3 Jan, Ann: Maybe all of them\n1 Mar 07:00, Ann: Yes to March\n"
-  later = "\n1 Mar 09:00, Ann: Maybe 23 March"
-  email = "From: {sender}\nDate: 1 Mar 2027 08:00\n\n"
-  signature = signatures[picks[2] % signatures.size]
-  draft = draft_for(ann.register(first), none, 0, signature, Date { year: 2027, month: 3, day: 1 })
-  quoted = ways_to_quote[picks[3] % ways_to_quote.size]
-    + draft.replace("\n", if is_double_spaced { "\r\n\r\n" } else { "\n" })
-
-  tab = quartet.open(pasted: "{first}{email}{quoted}\n{below}{later}")
-  if does_she_sing {
-    tab.click("Roster & dates")
-    tab.type("Roster", "{quartet.roster}\nMargaret Hall, Alto")
-  }
-
-  quartet.open_replies(tab)
-  tab.click("Count that as Ann Lee’s")
-  expect tab.texts(css("#readings .quotation")).has(below.words().list().join(" "))
-  counted = answers(tab, "Ann Lee")
-  if does_she_sing { expect answers(tab, "Margaret Hall") == "UUUUUUUUUUUUU" }
-
-  quartet.open_replies(tab)
-  tab.type("Pasted replies", "{first}{email}{below}{later}")
-  expect counted == answers(tab, "Ann Lee")
 }
