@@ -175,6 +175,41 @@ test "a new term keeps the senders just if it keeps the roster" {
   }
 }
 
+const with_two_called_chris = "{quartet.roster}\nChris Cole, Alto\nChris Webb, Bass"
+
+fn set_roster(tab: BrowserTab, roster: Str) {
+  tab.click("Roster & dates")
+  tab.type("Roster", roster)
+}
+
+// Chooses among the singers whom a sender fits, on one of the messages that aren't counted.
+fn pick(tab: BrowserTab, singer: Str, card: Int = 1) {
+  quartet.open_replies(tab)
+  tab.click(css("#readings article:nth-child({card}) .prompt button", text: singer))
+}
+
+test "a name that two singers share is settled for one message at a time" {
+  tab = quartet.open(pasted: "3 Jan, Chris: Yes to all\n4 Jan, Chris: Can't do 9 March")
+  set_roster(tab, with_two_called_chris)
+  pick(tab, "Chris Webb")
+  expect answers(tab, "Chris Webb") == "YYYYYYYYYYYYY" and asked(tab) == ["Which Chris is this?"]
+  pick(tab, "Chris Cole")
+  expect (answers(tab, "Chris Webb"), answers(tab, "Chris Cole"))
+    == ("YYYYYYYYYYYYY", "UUUUUUUNUUUUU")
+  expect asked(tab).is_empty() and remembered(tab).is_empty()
+}
+
+test "a remembered sender is asked about while another singer has that name" {
+  tab = quartet.open(pasted: "27 Feb, Bobby: Can't do 23 March")
+  choose(tab, "Bob Ray")
+  set_roster(tab, "{quartet.roster}\nBobby Shaw, Tenor")
+  expect asked(tab) == ["Which Bobby is this?"]
+  expect [answers(tab, "Bob Ray"), answers(tab, "Bobby Shaw")] == [all_unknown; 2]
+  expect remembered(tab) == ["Bobby: Bob Ray (asked about, since it fits another singer too)"]
+  set_roster(tab, quartet.roster)
+  expect answers(tab, "Bob Ray") == "UUUUUUUUUNUUU"
+}
+
 test "a long sender fits a phone" {
   tab = open_with_bob_chosen()
   sender = "Home <dee.fox.and.family.at.home.1977@mail.example.org>"
