@@ -144,6 +144,11 @@ pub fn Roster.matching(self, name: Str) -> List<Int> {
     }
   }
 
+  // A sender is never taken for one singer if the roster says that they could be another.
+  claim if result is [only] {
+    every at in @called(name) { at == only }
+  }
+
   // Nothing that's remembered takes a singer's full name from them.
   claim if is_full_name {
     result is [at] and @singers[at].key == unicode.name_key(name)
