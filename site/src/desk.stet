@@ -117,7 +117,7 @@ pub fn heading_for(sender: Str, day: Date) -> Text {
 pub fn settle(reply: Reply, marks: [(Date, Answer)]) {
   name = @register.roster.singers[reply.singer].name
   sender = reply.sender.text_in(@sources.replies)
-  author = if @register.roster.remembered(sender) is none { name } else { sender }
+  author = if @register.roster.remembered(sender).is_empty() { name } else { sender }
   add_note(name, heading_for(author, time.date(reply.sent)), marks)
 }
 

@@ -25,7 +25,7 @@ pub fn heading(name: Str, day: Date) -> Text { "{with_year(day)}, {name}: " }
 // words would count for someone else. Where the usual heading wouldn't do that, an email's does.
 pub fn sender_heading(sender: Str, day: Date, roster: Roster, context: Context) -> Text {
   usual = heading(sender, day)
-  if roster.remembered(sender) is none { return usual }
+  if roster.remembered(sender).is_empty() { return usual }
   reads_back = [roster, Roster { ..roster, senders: Senders {} }].all(known => {
     read_heading(usual, known, context) is some(found) and found.sender.text_in(usual) == sender
   })
@@ -33,10 +33,20 @@ pub fn sender_heading(sender: Str, day: Date, roster: Roster, context: Context) 
   if reads_back { usual } else { "From: {sender}\nDate: {with_year(day)}\n" }
 }
 
-// Makes an email of the words that begin at `start`, which keeps its place among that day's replies.
+// Says whose one message is, where its sender fits more than one singer.
+pub fn with_full_name(sender: Span, singer: Str) -> Fix {
+  Fix { label: singer, span: sender, replacement: singer }
+}
+
+// Makes an email of the words that begin at `start`, which keeps its place among that day's
+// replies.
 pub fn as_an_email(start: Int, sender: Str, sent: Moment?) -> Fix {
   date = sent.map(it => "Date: {with_year(time.date(it))} {time.time_of_day(it)}\n") else ""
-  Fix { label: "{sender}’s", span: Span { start, end: start }, replacement: "\nFrom: {sender}\n{date}\n" }
+  Fix {
+    label: "{sender}’s",
+    span: Span { start, end: start },
+    replacement: "\nFrom: {sender}\n{date}\n",
+  }
 }
 
 // Adds a reply that gives just these answers, whose dates are in order.

@@ -219,10 +219,12 @@ fn Inbox.heading_of(self, line: Str) -> Heading? {
   if not is_name_alone { return heading }
   above = @messages.last()?.singers else return heading
 
-  // Chris Cole can still sign as "Chris" when that sender is remembered as another singer.
+  // A singer can sign with any name that could be theirs, whoever else it fits.
   name = heading.sender.text_in(line)
+  fits = @roster.matching(name)
   is_signature = @roster.called(line).any(singer => above.has(singer))
-    or (@roster.remembered(name) is not none and @roster.matching(name) == above)
+    or (not @roster.remembered(name).is_empty()
+      and (fits == above or fits.any(singer => above.has(singer))))
   if is_signature { none } else { heading }
 }
 

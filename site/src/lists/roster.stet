@@ -130,23 +130,30 @@ fn part_named(cell: Str) -> Part? {
   }
 }
 
-// Returns the position of everyone whom a sender could be. One that's remembered is their singer,
-// and is nobody while that singer is off the roster.
+// Returns the position of everyone whom a sender could be, by the roster or by what's remembered.
+// One that's remembered is no other singer's while their own is off the roster.
 pub fn Roster.matching(self, name: Str) -> List<Int> {
   spec is_full_name = any singer in @singers { singer.key == unicode.name_key(name) }
   claim if not is_full_name and @senders.by_key.get(unicode.name_key(name)) is some(sender) {
-    if any singer in @singers { singer.key == unicode.name_key(sender.singer) } {
-      result == @called(sender.singer)
-        and result is [at]
-        and @singers[at].key == unicode.name_key(sender.singer)
+    if @position_of(sender.singer) is some(own) {
+      result.has(own) and @singers[own].key == unicode.name_key(sender.singer)
     } else {
-      result.is_empty()
+      result.size != 1
     }
   }
 
-  // A sender is never taken for one singer if the roster says that they could be another.
+  // A sender is never taken for one singer if they could be another.
   claim if result is [only] {
-    every at in @called(name) { at == only }
+    (every at in @called(name) { at == only })
+      and every sender in @remembered(name) { @position_of(sender.singer) == only }
+  }
+
+  // And they're that singer's if they could be no other.
+  claim if @remembered(name).first() is some(first) and @position_of(first.singer) is some(own) {
+    if (@called(name).is_empty() or @called(name) == [own])
+        and every sender in @remembered(name) { @position_of(sender.singer) == own } {
+      result == [own]
+    }
   }
 
   // Nothing that's remembered takes a singer's full name from them.
@@ -154,26 +161,40 @@ pub fn Roster.matching(self, name: Str) -> List<Int> {
     result is [at] and @singers[at].key == unicode.name_key(name)
   }
 
-  // Nor does it change whom the roster knows by any other heading.
-  claim if not @senders.by_key.has(unicode.name_key(name)) and not @called(name).is_empty() {
+  // Nor does it change whom the roster knows by a heading that it has nothing to do with.
+  claim if not @senders.by_key.has(unicode.name_key(name))
+      and @senders.resembling(name).is_empty() {
     result == @called(name)
   }
 
-  sender = @remembered(name) else return @called(name)
-  if @position_of(sender.singer) is some(at) { [at] } else { [] }
+  var fits = @called(name), has_left = false
+  for sender in @remembered(name) {
+    match @position_of(sender.singer) {
+      some(at) => if not fits.has(at) { fits.push(at) }
+      none => has_left = true
+    }
+  }
+
+  if has_left and fits.size == 1 { [] } else { fits }
 }
 
 // A sender whose singer has left is still known, or their words could join the reply above.
 pub fn Roster.knows(self, name: Str) -> Bool {
-  not @called(name).is_empty() or @remembered(name) is not none
+  not @called(name).is_empty() or not @remembered(name).is_empty()
 }
 
-// A singer's full name is always their own, since the secretary's corrections are written under it.
-pub fn Roster.remembered(self, name: Str) -> Sender? {
-  if @position_of(name) is not none { return none }
-  if @senders.get(name) is some(sender) { return sender }
-  sender = try @senders.resembling(name)
-  if @called(name).is_empty() { sender } else { none }
+// What's remembered of this very sender, and then of any that it resembles. A singer's full name is
+// always their own, since the secretary's corrections are written under it.
+pub fn Roster.remembered(self, name: Str) -> List<Sender> {
+  if @position_of(name) is not none { return [] }
+  alike = @senders.resembling(name)
+  if @senders.get(name) is some(sender) {
+    return [sender].list() + alike.filter(other => @position_of(other.singer) is not none)
+  }
+
+  if alike.is_empty() { return [] }
+  written = words_of(name.cut('<').0)
+  if @singers.any(singer => singer.is_exactly(written, name)) { [] } else { alike }
 }
 
 pub fn Roster.position_of(self, full_name: Str) -> Int? {
@@ -189,14 +210,16 @@ pub fn Roster.called(self, name: Str) -> List<Int> {
   written = words_of(name.cut('<').0)
   var exact = List<Int>(), partial = List<Int>()
   for at, singer in @singers {
-    if singer.words == written or singer.has_address_in(name) { exact.push(at) }
+    if singer.is_exactly(written, name) { exact.push(at) }
     if singer.answers_to(written) { partial.push(at) }
   }
 
   if exact.is_empty() { partial } else { exact }
 }
 
-fn Singer.has_address_in(self, name: Str) -> Bool {
+// Whether a heading, whose name has these words, has the singer's whole name or their address.
+fn Singer.is_exactly(self, written: [Text], name: Str) -> Bool {
+  if @words == written { return true }
   address = @email else return false
   name.split_in(field_separators).any(field => field.trim().equals_no_case_ascii(address))
 }

@@ -49,17 +49,11 @@ pub proof fn forgetting_leaves_no_trace(senders: Senders, name: Str, other: Str,
 }
 
 // Finds "Bobby <bob@example.org>" by its name alone or its address alone, or the other way round.
-// It's none if that could be more than one singer.
-pub fn Senders.resembling(self, name: Str) -> Sender? {
+pub fn Senders.resembling(self, name: Str) -> List<Sender> {
   key = unicode.name_key(name)
-  var found: Sender? = none
+  var found = List<Sender>()
   for other, sender in @by_key {
-    if not are_alike(key, other) { continue }
-    if found is some(first) and unicode.name_key(first.singer) != unicode.name_key(sender.singer) {
-      return none
-    }
-
-    found = sender
+    if other != key and are_alike(key, other) { found.push(sender) }
   }
 
   found

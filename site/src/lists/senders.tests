@@ -1,5 +1,6 @@
 import time { Date }
 import ../ann
+import ../edits { with_full_name }
 import ../register { Register }
 import ../rules/answers { Answer }
 import ../sources { Sources }
@@ -46,20 +47,25 @@ test "an email's sender is known by its name alone or its address alone" {
 test "a name or an address that people share isn't guessed at" {
   home = ("Bobby <home@example.org>", "Bob Ray")
   expect who(each("Annie <home@example.org>", "Bobby <work@example.org>"), [home]) == ""
-  expect who("home@example.org", [home, ("Annie <home@example.org>", "Ann Lee")]) == ""
-  expect who("Ann <home@example.org>", [("home@example.org", "Bob Ray")]) == "Ann Lee"
+  expect who("home@example.org", [home, ("Annie <home@example.org>", "Ann Lee")])
+    == "Bob Ray, Ann Lee"
+  expect who("Ann <home@example.org>", [("home@example.org", "Bob Ray")]) == "Ann Lee, Bob Ray"
+  expect who("Ann Lee <home@example.org>", [("home@example.org", "Bob Ray")]) == "Ann Lee"
   expect who("Chris <cole@example.org>", [("Chris", "Chris Webb")]) == "Chris Cole"
 }
 
 test "a sender whose singer has left is nobody's, though another singer has that first name" {
   choices = [("Chris", "Chris Webb")]
-  expect who("Chris", choices) == "Chris Webb"
+  expect who("Chris", choices) == "Chris Cole, Chris Webb"
+  expect who("Chris", choices, listed: "Chris Webb, B") == "Chris Webb"
   expect who("Chris", choices, listed: "Chris Cole, T") == ""
 }
 
 test "a newcomer takes a remembered sender only if it's their full name" {
   choices = [("Bobby", "Bob Ray")]
-  expect who("Bobby", choices, listed: "Bob Ray, B\nBobby Tan, T") == "Bob Ray"
+  expect who("Bobby", choices, listed: "Bob Ray, B\nBobby Tan, T") == "Bobby Tan, Bob Ray"
+  expect who("Bobby <b@example.org>", choices, listed: "Bob Ray, B\nBobby Tan, T")
+    == "Bobby Tan, Bob Ray"
   expect who("Bobby", choices, listed: "Bob Ray, B\nBobby, T") == "Bobby"
 }
 
@@ -72,7 +78,7 @@ test "a signature begins no message, whoever it's remembered as and whether or n
 }
 
 const aliases = [
-  "Bobby", "bobby k", "Chris", "May", "Zed 👍", "+44 7700 900123", "+1 (555) 010-0123",
+  "Bobby", "bobby k", "Ray", "May", "Zed 👍", "+44 7700 900123", "+1 (555) 010-0123",
   "br77@example.org", "Bobby <b@example.org>",
 ]
 
@@ -144,4 +150,42 @@ test "forgetting a sender leaves the answers as if they'd never been remembered"
   never_remembered = senders_of(made.filter(it => it.0 != alias))
   replies = pasted(posts, alias) + pasted(posts, aliases[0])
   expect table_of(register_of(replies, senders)) == table_of(register_of(replies, never_remembered))
+}
+
+// Where each message's sender is written, with the singers whom it could be from, in that order.
+fn owners(replies: Str, senders: Senders) -> List<(Int, List<Int>)> {
+  register = register_of(replies, senders)
+  counted = register.replies.map(it => (it.sender.start, [it.singer].list()))
+  (counted + register.set_aside.map(it => (it.sender.start, it.singers))).sorted_by(it => it.0)
+}
+
+test "choosing the singer for a sender that fits two changes whose no other message is" (
+  posts: Posts,
+  pick: u8,
+  is_second: Bool,
+) {
+  home = [("Bo <home@example.org>", "Bob Ray"), ("Annie <home@example.org>", "Ann Lee")]
+  senders = senders_of(home.list() + [("Webb", "Bob Ray")])
+  alias = each("Chris", "Chris <c@example.org>", "Webb", "home@example.org")
+  replies = pasted(posts, alias)
+  in_doubt = register_of(replies, senders).set_aside.filter(it => it.singers.size > 1)
+  if in_doubt.is_empty() { return }
+
+  message = in_doubt[pick % in_doubt.size]
+  singer = message.singers[Int(is_second)]
+  fix = with_full_name(message.sender, read_roster(singers).singers[singer].name)
+  expected = owners(replies, senders)
+    .map(it => if it.0 == message.sender.start { [singer].list() } else { it.1 })
+
+  // The other singer's name, alone on one of its own lines, is no longer a signature.
+  own_lines = message.body.shifted(fix.replacement.size - (fix.span.end - fix.span.start))
+  found = owners(fix.applied_to(replies), senders).filter(it => not own_lines.has(it.0))
+  expect (replies, found.map(it => it.1)) == (replies, expected)
+}
+
+test "a sender that fits two singers counts for neither, under any heading" (posts: Posts) {
+  (alias, singer) = each(("Chris", "Chris Webb"), ("Chris", "Bob Ray"), ("Webb", "Bob Ray"))
+  replies = pasted(posts, alias)
+  register = register_of(replies, senders_of([(alias, singer)]))
+  expect register.replies.all(reply => reply.sender.text_in(replies) != alias)
 }

@@ -2,7 +2,7 @@
 // them.
 import icons { Icon }
 import ../desk
-import ../edits { Fix, as_an_email }
+import ../edits { Fix, as_an_email, with_full_name }
 import ../lists/inbox { Message }
 import ../questions { Question }
 import ../reading/tokens { Span }
@@ -72,8 +72,10 @@ view AskAboutWords(message: Message, words: Span, name: Str) {
 view AskWho(message: Message, name: Str) {
   var chosen = ""
 
-  singers = desk.register.roster.singers
-  reason = if desk.register.roster.remembered(name) is some(sender) {
+  roster = desk.register.roster
+  singers = roster.singers
+  gone = roster.remembered(name).filter(sender => roster.position_of(sender.singer) is none)
+  reason = if gone.first() is some(sender) {
     "{name} is remembered as {sender.singer}, who isn’t on the roster."
   } else {
     "Nobody on the roster is called {name}."
@@ -96,7 +98,10 @@ view AskWho(message: Message, name: Str) {
   } else {
     <Prompt text="Which {name} is this?">
       for at in message.singers {
-        <Decision label={singers[at].name} on.choose={desk.remember(name, singers[at].name)}/>
+        <Decision
+          label={singers[at].name}
+          on.choose={desk.apply(with_full_name(message.sender, singers[at].name))}
+        />
       }
     </Prompt>
   }

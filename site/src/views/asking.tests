@@ -60,7 +60,7 @@ test "a first name that two singers share is asked about" {
   tab.click(css("[role=tab]:nth-child(2)"))
   expect tab.count(css(".bar .is-yes")) == 0
   tab.click("Chris Webb")
-  expect tab.value("Pasted replies") == "5 Jan, Chris: Yes to all"
+  expect tab.value("Pasted replies") == "5 Jan, Chris Webb: Yes to all"
   expect tab.texts(css("#readings header b")) == ["Chris Webb"]
   expect tab.count(css(".bar .is-yes")) == 12
 }

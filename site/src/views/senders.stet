@@ -49,6 +49,8 @@ fn line_for(sender: Sender, roster: Roster) -> Line {
     " (not used, since {sender.name} is on the roster)"
   } else if roster.position_of(sender.singer) is none {
     " (not on the roster)"
+  } else if roster.matching(sender.name).size > 1 {
+    " (asked about, since it fits another singer too)"
   } else {
     ""
   }
