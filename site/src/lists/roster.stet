@@ -167,8 +167,23 @@ pub fn Roster.matching(self, name: Str) -> List<Int> {
     result == @called(name)
   }
 
-  var fits = @called(name), has_left = false
-  for sender in @remembered(name) {
+  (called, senders) = (@called(name), @remembered(name))
+  var fits = copy called, has_left = false
+  for done, sender in senders {
+    invariant has_left == any other in senders[..done] { @position_of(other.singer) is none }
+    invariant every at in called { fits.has(at) }
+    invariant every other in senders[..done] {
+      if @position_of(other.singer) is some(at) { fits.has(at) }
+    }
+
+    invariant if done == 0 { fits == called }
+    invariant if done > 0 and @position_of(senders[0].singer) is some(own) {
+      if (called.is_empty() or called == [own])
+          and every other in senders[..done] { @position_of(other.singer) == own } {
+        fits == [own]
+      }
+    }
+
     match @position_of(sender.singer) {
       some(at) => if not fits.has(at) { fits.push(at) }
       none => has_left = true
@@ -186,6 +201,15 @@ pub fn Roster.knows(self, name: Str) -> Bool {
 // What's remembered of this very sender, and then of any that it resembles. A singer's full name is
 // always their own, since the secretary's corrections are written under it.
 pub fn Roster.remembered(self, name: Str) -> List<Sender> {
+  claim if @position_of(name) is not none { result.is_empty() }
+  claim every sender in result {
+    @senders.get(name) == sender or @senders.resembling(name).has(sender)
+  }
+
+  claim if @position_of(name) is none and @senders.get(name) is some(own) {
+    result.first() == own and every other in result[1..] { @position_of(other.singer) is not none }
+  }
+
   if @position_of(name) is not none { return [] }
   alike = @senders.resembling(name)
   if @senders.get(name) is some(sender) {
