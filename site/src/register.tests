@@ -2,6 +2,7 @@ import ./ann
 import ./bob
 import ./drafts { draft_for }
 import ./example { example, example_day }
+import ./lists/quoted { reminder_opening }
 import ./questions { questions_about }
 
 // Each singer's answers, as a letter for each rehearsal.
@@ -156,7 +157,7 @@ test "a message from before the starting day leaves all as if it had never been 
   expect (everything, outcome(everything)) == (everything, outcome(this_term))
 }
 
-const soup: [Str; 82] = [
+const soup: [Str; 92] = [
   "yes", "can", "can't", "no", "away", "maybe", "all", "the rest", "except", "but", "and", "or",
   ",", ".", "?", ":", "-", "\n", "if", "only", "from", "until", "after", "between", "back", "the",
   "9th", "31", "Feb", "May", "9 Feb", "30/2", "last", "next", "two", "0", "weeks", "Tuesday",
@@ -165,6 +166,8 @@ const soup: [Str; 82] = [
   "then", "x", "one", "before", "missed", "see you", "days", "Week", "every other", "Thursdays",
   "excluding", "cancelled", "start of", "12/01/2027", "19:42", "Zed",
   "off", "moved to", "no rehearsal next week", "workshop", "6-7 March", "onwards", "now", "none",
+  ";", "that", "as above", "\n>", "\nOn 2 Jan", "wrote:\n", "\nThank you!", "\nHi Bo,\n", "\nHi",
+  reminder_opening,
 ]
 
 test "no jumble of words, in any of the three boxes, loses a singer" (picks: List<u8>) {

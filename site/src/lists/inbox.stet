@@ -97,7 +97,7 @@ pub fn read_inbox(
 // its own, with no sender.
 fn Inbox.split_off_draft(self, at: Int) -> List<Message> {
   message = @messages[at]
-  start = message.body.start + (find_draft(message.body.text_in(@text)) else return [message])
+  start = message.body.start + (find_draft(message.words_in(@text)) else return [message])
   if start == message.body.start {
     return [@with_words_below(Message { ..message, is_draft: true }, at)]
   }
@@ -124,7 +124,7 @@ fn Inbox.with_words_below(self, draft: Message, at: Int) -> Message {
   greeted = @roster.called(name.text_in(@text))
 
   own = @messages[at]
-  email = @messages[..at + 1].last_items(2).last_where(it => {
+  email: read Message? = @messages[..at + 1].last_items(2).last_where(it => {
     it.singers.any(singer => greeted.has(singer)) and may_quote(it, own.sent.map(time.date))
   })
 

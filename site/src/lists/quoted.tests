@@ -133,6 +133,12 @@ test "however a draft is quoted and signed, the words below it can count as if s
     == (counted, rows(register_of("{first}{header}{below}{later}")))
 }
 
+test "a quotation's heading is never a draft's greeting" {
+  heading = each("Hi there Bob wrote:", "On 2 Jan at 10:00,\nHi Bob wrote:")
+  register = register_of("{email}{heading}\n> Who?\n{reminder_opening}\n{thanks}\nNo to all")
+  expect register.replies.size == 1 and register.set_aside.is_empty()
+}
+
 test "a draft with nothing below its signature has no words to ask about" {
   today = Date { year: 2027, month: 3, day: 1 }
   draft = draft_for(ann.register(a_yes), none, 0, each(signatures), today)

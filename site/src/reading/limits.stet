@@ -29,7 +29,7 @@ pub fn apply_limits(pieces: [Piece], text: Str) -> List<Piece> {
   mended
 }
 
-pub spec fn adds_nothing(piece: Piece, original: Piece) -> Bool {
+spec fn adds_nothing(piece: Piece, original: Piece) -> Bool {
   (if piece.role is :only | :except { piece.role == original.role }) and every day: Date {
     if piece.covers(day) { original.covers(day) }
   }

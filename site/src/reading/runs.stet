@@ -51,8 +51,8 @@ fn starts_its_own_line(item: Item, run: Run, pieces: [Piece]) -> Bool {
 
   above = pieces[..last.start]
   line = above[above.find_last_where(piece => piece.role == :line_break) else 0..]
-  opening = line.first_where(piece => piece.role.is_cue() or piece.role == :dates)
-  run.items.all(other => other.is_date()) and opening?.role.is_cue() == some(true)
+  opening = line.first_where(piece => piece.role.is_cue() or piece.role == :dates)?.role
+  run.items.all(other => other.is_date()) and opening is not none | some(:dates)
 }
 
 // Small talk is passed over, and so is a remark that's set apart, such as "(wedding)".
