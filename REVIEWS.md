@@ -1,5 +1,7 @@
 # Reviews
 
+Bugs 1, 2, 14, 17 and 18 have been fixed since, and so have the limits about two singers called Chris and about words below a draft. The other findings are open.
+
 ## 9 Jan 2027, of e493769
 
 I read the spec, README.md and the code, and tried about 400 replies, headings, lists and rosters. They included chat exports, emails inside emails, remembered senders and the limits that README.md names. I also tried corrections, Undo, full storage, the spreadsheet, the email link, a phone's screen and 150 random steps. Nothing panicked, and the counts and standings that I checked were right. A chat of 2,000 messages opened in Chromium within 10 seconds.
