@@ -1,6 +1,6 @@
 import csv
 import test_tabs { BrowserTab, css, open_tab, wait }
-import ./quartet
+import ./testing/page_steps
 
 with test_tabs
 
@@ -10,7 +10,7 @@ fn warned_days(tab: BrowserTab) -> Text {
 }
 
 test "the warnings and the thin parts are only for the dates to come" {
-  tab = quartet.open()
+  tab = page_steps.open()
   tab.click("Attendance")
   (altos, basses, tenors) = (
     "0 altos coming, 1 needed. Ask Dee Fox.",
@@ -30,7 +30,7 @@ test "the warnings and the thin parts are only for the dates to come" {
 }
 
 test "the table and the spreadsheet keep the dates that are over" {
-  tab = quartet.open()
+  tab = page_steps.open()
   tab.click("Attendance")
   expect tab.texts(css(".total.is-yes td")).join(" ") == "3 3 3 3 2 3 2 2 2 2 3 3 3"
   tab.click("Spreadsheet")
@@ -39,16 +39,16 @@ test "the table and the spreadsheet keep the dates that are over" {
 }
 
 test "a draft names no date that's over" {
-  tab = quartet.open()
-  expect quartet.draft(tab, 1)
+  tab = page_steps.open()
+  expect page_steps.draft(tab, 1)
     == "Hi Bob, Here’s what I have for you. Please tell me if any of it is wrong. Coming: 16, 23 Mar; 6, 13, 17 Apr Not coming: 2, 9 Mar Thank you!"
-  expect quartet.draft(tab, 3)
+  expect page_steps.draft(tab, 3)
     == "Hi Dee, I don’t have your dates for this term yet. Could you let me know about 2, 9, 16, 23 Mar; 6, 13, 17 Apr? Thank you!"
 }
 
 test "a page that stays open drops a date at the browser's own midnight" {
   // The test begins at 09:00 UTC, which is 18:00 in Tokyo.
-  tab = quartet.open(zone: "Asia/Tokyo")
+  tab = page_steps.open(zone: "Asia/Tokyo")
   wait(29h + 59m)
   expect warned_days(tab).starts_with("Tue 2 Mar")
   wait(1m)
@@ -57,7 +57,7 @@ test "a page that stays open drops a date at the browser's own midnight" {
 
 test "once every date is over, the page says so, with no warnings or drafts" {
   set_time_limit(120s)
-  tab = quartet.open()
+  tab = page_steps.open()
   wait(24h * 47)
   expect warned_days(tab) == "Sat 17 Apr"
   wait(24h)

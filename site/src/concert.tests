@@ -1,5 +1,5 @@
-import ./choir
-import ./choir { Member, Members, Position }
+import ./testing/drawn_choir
+import ./testing/drawn_choir { Member, Members, Position }
 
 type Number = Int where 0 <= it <= 7
 data Choices { concert: Position, needed: Number?, compulsory: [Bool; 6], excused: [Bool; 6] }
@@ -38,9 +38,9 @@ test "the counts and standings are as they'd be worked out by hand" (
   choices: Choices,
   today: Position,
 ) {
-  register = choir.register_of(members)
+  register = drawn_choir.register_of(members)
   days = register.term.days()
-  var book = choir.book_of(members, register)
+  var book = drawn_choir.book_of(members, register)
   (book.concert, book.needed) = (days[choices.concert], choices.needed.map(it => Size(it)))
   for at, day in days {
     if choices.compulsory[at] { book.compulsory.push(day) }
@@ -58,6 +58,6 @@ test "the counts and standings are as they'd be worked out by hand" (
 }
 
 test "there's no concert until one is chosen from the list" {
-  (register, today) = (choir.register_of([]), Date { year: 2027, month: 1, day: 1 })
+  (register, today) = (drawn_choir.register_of([]), Date { year: 2027, month: 1, day: 1 })
   expect concert_for(register, Book { concert: each(none, some(today)) }, today) is none
 }

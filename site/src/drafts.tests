@@ -1,11 +1,12 @@
-import ./ann
-import ./choir
-import ./choir { Members }
 import ./concert { concert_for }
 import ./edits
 import ./questions { questions_about }
 import ./rules/book { Book }
 import ./sources { Sources }
+import ./testing/drawn_choir
+import ./testing/drawn_choir { Members }
+import ./testing/letters
+import ./testing/spring_term
 
 // Reads "2, 9 Feb; 9 Mar" as someone would.
 fn dates_in(list: Str) -> List<Text> {
@@ -24,9 +25,9 @@ const openings = [
 
 test "a draft gives each date to come once, with the answer that its singer gave" (
   members: Members,
-  over: choir.Position,
+  over: drawn_choir.Position,
 ) {
-  register = choir.register_of(members)
+  register = drawn_choir.register_of(members)
   today = register.turnouts[over].day
   for at, member in members {
     draft = draft_for(register, none, at, "", today)
@@ -43,29 +44,29 @@ test "a draft gives each date to come once, with the answer that its singer gave
       }
     }
 
-    expect read.size == choir.days.size - over
-    expect choir.days.filter_map(day => read.get(day)) == member.answers()[over..]
-    expect draft.starts_with("Hi {choir.names[at].cut(' ').0},\n")
+    expect read.size == drawn_choir.days.size - over
+    expect drawn_choir.days.filter_map(day => read.get(day)) == member.answers()[over..]
+    expect draft.starts_with("Hi {drawn_choir.names[at].cut(' ').0},\n")
     expect draft.contains("I don’t have your dates") == member.said.all(it => it is none)
   }
 }
 
 test "no draft is read as its sender's own reply" (
   members: Members,
-  over: choir.Position,
+  over: drawn_choir.Position,
   has_concert: Bool,
 ) {
-  register = choir.register_of(members)
+  register = drawn_choir.register_of(members)
   today = register.turnouts[over].day
   days = register.term.days()
-  book = Book { ..choir.book_of(members, register), concert: days[5], compulsory: days[3..] }
+  book = Book { ..drawn_choir.book_of(members, register), concert: days[5], compulsory: days[3..] }
   concert = if has_concert { concert_for(register, book, today) } else { none }
   line_end = each("\n", "\r\n")
   for at in 0..members.size {
     draft = draft_for(register, concert, at, "Meg", today).replace("\n", line_end)
     pasted = Register(Sources {
       roster: "Meg Hall, Alto",
-      rehearsals: choir.days.join("\n"),
+      rehearsals: drawn_choir.days.join("\n"),
       replies: "From: Meg Hall\nSent: 2 Dec\n\n{draft}",
       listed_on: Date { year: 2026, month: 12, day: 1 },
     })
@@ -75,12 +76,12 @@ test "no draft is read as its sender's own reply" (
 }
 
 test "a draft that goes from its question straight to a standing isn't counted either" {
-  register = ann.register("3 Jan, Bob: Yes to 12 Jan")
+  register = spring_term.register("3 Jan, Bob: Yes to 12 Jan")
   today = Date { year: 2027, month: 3, day: 1 }
   concert = concert_for(register, Book { concert: register.term.days().last() }, today)
   draft = draft_for(register, concert, 1, "Ann", today)
   expect draft.contains("Apr?\n\n{standing_opening}") and not draft.contains(read_back_opening)
-  expect ann.row("3 Jan, Ann: Yes to all\nOn 28 Feb 2027, Ann wrote:\n{draft}")
+  expect letters.row("3 Jan, Ann: Yes to all\nOn 28 Feb 2027, Ann wrote:\n{draft}")
     == "YYY YYY YYYY YYY"
 }
 
@@ -106,9 +107,9 @@ test "a draft's lines of answers, sent as the singer's own reply, give just thos
   is_sent: [Bool; 3],
   is_reversed: Bool,
 ) {
-  days = ann.register("", rehearsals: long_term).term.days()
+  days = spring_term.register("", rehearsals: long_term).term.days()
   marks = List.filled_by(10, at => (days[at], said[at]))
-  noted = ann.register(edits.with_note("", "1 Dec, Ann: ", marks), rehearsals: long_term)
+  noted = spring_term.register(edits.with_note("", "1 Dec, Ann: ", marks), rehearsals: long_term)
   draft = draft_for(noted, none, 0, "", days[0])
 
   var lines = List<Text>(), sent = List<Answer>()
@@ -122,7 +123,7 @@ test "a draft's lines of answers, sent as the singer's own reply, give just thos
   (earlier, was) = each(("", Answer.unknown), ("1 Dec, Ann: Maybe all of them\n", Answer.maybe))
   heading = each("2 Dec, Ann: ", "From: Ann Lee\r\nDate: 2 Dec 2026\r\n\r\nHi Margaret,\r\n")
   reply = lines.join(each("\n", "\r\n", "\n\n"))
-  register = ann.register(earlier + heading + reply, rehearsals: long_term)
+  register = spring_term.register(earlier + heading + reply, rehearsals: long_term)
   expect (reply, register.answers_of(0))
     == (reply, said.map(answer => if sent.has(answer) { answer } else { was }))
   expect questions_about(register, register.replies.size - 1, []).is_empty()
@@ -138,26 +139,26 @@ test "a quoted draft changes no answer, whatever heading it has and however it's
   )
 
   first = "3 Jan, Ann: All except 9 Feb, 2 March and 9 March"
-  (register, today) = (ann.register(first), Date { year: 2027, month: 3, day: 1 })
+  (register, today) = (spring_term.register(first), Date { year: 2027, month: 3, day: 1 })
   days = register.term.days()
 
   // She missed 9 Feb, so a draft names it if it's compulsory.
   compulsory = [days[8], days[11], days[each(4, 11)]].list()
   concert = concert_for(register, Book { concert: days.last(), compulsory }, today)
   draft = wrapped(draft_for(register, each(none, concert), 0, "Margaret", today), each(200, 72, 40))
-  after = ann.register("{first}\n1 Mar, Ann: All good\n\n{heading}\n{draft}")
+  after = spring_term.register("{first}\n1 Mar, Ann: All good\n\n{heading}\n{draft}")
   expect after.answers_of(0) == register.answers_of(0)
   expect after.replies.size == 2 and after.set_aside.count(it => it.is_draft) == 1
 }
 
 test "a draft names just the compulsory dates that are over and were missed" (
   members: Members,
-  over: choir.Position,
+  over: drawn_choir.Position,
   is_compulsory: [Bool; 5],
 ) {
-  register = choir.register_of(members)
+  register = drawn_choir.register_of(members)
   days = register.term.days()
-  var book = Book { ..choir.book_of(members, register), concert: days[5] }
+  var book = Book { ..drawn_choir.book_of(members, register), concert: days[5] }
   for at in 0..5 {
     if is_compulsory[at] { book.compulsory.push(days[at]) }
   }
@@ -168,7 +169,7 @@ test "a draft names just the compulsory dates that are over and were missed" (
     for at in 0..over {
       stayed_away = member.entries[at] is none and member.said[at] == some(:no)
       if is_compulsory[at] and (stayed_away or member.entries[at] == some(:absent)) {
-        due.push(choir.days[at])
+        due.push(drawn_choir.days[at])
       }
     }
 

@@ -1,8 +1,8 @@
-import ./ann
 import ./example { example }
 import ./questions { questions_about }
 import ./register { Register }
 import ./sources { Sources }
+import ./testing/spring_term
 
 test "a note sets just the answers that it was given" (choices: [Answer?; 6]) {
   singer = each(0..4)
@@ -63,7 +63,7 @@ test "a note under a remembered sender counts for their singer, and for nobody o
 
   // The 12th is a rehearsal, beside which fewer words are taken for a name.
   day = Date { year: 2027, month: 1, day: each(6, 12) }
-  var sources = Sources { ..example, roster: "Ann Lee\nBob Ray", rehearsals: ann.term }
+  var sources = Sources { ..example, roster: "Ann Lee\nBob Ray", rehearsals: spring_term.list }
   sources.senders = sources.senders.remembering("Zed", "Ann Lee").remembering(sender, "Bob Ray")
   before = Register(sources)
   opening = sender_heading(sender, day, before.roster, Context(before.term, day, :day_first))

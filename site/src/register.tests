@@ -1,9 +1,10 @@
-import ./ann
 import ./bob
 import ./drafts { draft_for }
 import ./example { example, example_day }
 import ./lists/quoted { reminder_opening }
 import ./questions { questions_about }
+import ./testing/letters
+import ./testing/spring_term
 
 // Each singer's answers, as a letter for each rehearsal.
 fn rows(sources: Sources) -> List<Text> {
@@ -206,12 +207,12 @@ test "each date in a list has the answer that was written for it" {
 }
 
 test "a line that begins with its answer keeps all of its dates" {
-  expect ann.row("3 Jan, Ann: Not coming: 2, 9 Mar; 6 Apr\nComing: 16, 23 Mar")
+  expect letters.row("3 Jan, Ann: Not coming: 2, 9 Mar; 6 Apr\nComing: 16, 23 Mar")
     == "??? ??? NNYY N??"
-  expect ann.row("3 Jan, Ann: No: 12, 19 Jan; 2, 9 Feb\nYes: 26 Jan") == "NNY NN? ???? ???"
+  expect letters.row("3 Jan, Ann: No: 12, 19 Jan; 2, 9 Feb\nYes: 26 Jan") == "NNY NN? ???? ???"
   lines = "Coming: 2, 9 Mar; 6, 17 Apr\nMaybe: 16 Mar; 13 Apr\nNot coming: 23 Mar"
-  expect ann.row("3 Jan, Ann: Yes to all\n1 Mar, Ann: {lines}") == "YYY YYY YYMN YMY"
-  expect ann.row("3 Jan, Ann: 12 Jan yes; 19 Jan no; 26 Jan yes") == "YNY ??? ???? ???"
+  expect letters.row("3 Jan, Ann: Yes to all\n1 Mar, Ann: {lines}") == "YYY YYY YYMN YMY"
+  expect letters.row("3 Jan, Ann: 12 Jan yes; 19 Jan no; 26 Jan yes") == "YNY ??? ???? ???"
 }
 
 const first_reply = "Can't do 9 Feb, otherwise fine"
@@ -345,46 +346,48 @@ test "a heading with a colon after its date counts for its own singer" {
 
 test "a listed absence that's taken for a heading isn't a yes" {
   heading = each("3 Jan, Ann: ", "From: Ann Lee\nDate: 3 Jan 2027\n\n")
-  expect ann.row("{heading}All except\n26 Jan\n9 Feb, Paris") == "YYN Y?Y YYYY YYY ! 9 Feb"
+  expect letters.row("{heading}All except\n26 Jan\n9 Feb, Paris") == "YYN Y?Y YYYY YYY ! 9 Feb"
 }
 
 test "a stranger's reply on a rehearsal's date leaves the singer above it alone" {
   replies = "3 Jan, Ann: Yes to all\n9 Feb, Zed: Can't do March"
-  expect ann.row(replies) == "YYY YYY YYYY YYY"
-  expect ann.register(replies).set_aside.map(it => it.sender.text_in(replies)) == ["Zed"]
+  expect letters.row(replies) == "YYY YYY YYYY YYY"
+  expect spring_term.register(replies).set_aside.map(it => it.sender.text_in(replies)) == ["Zed"]
 }
 
 const not_in_march = "3 Jan, Ann: All except 2 March and 9 March"
 
 test "coming back leaves an earlier no standing, and asks about it" {
   back = "20 Jan, Ann: Away 2 Feb and 9 Feb, back after half term"
-  expect ann.row("{not_in_march}\n{back}") == "YYY NNY NNYY YYY ! 2, 9 Mar"
-  expect ann.row(back) == "??? NNY YYYY YYY"
-  expect ann.row("{not_in_march}\n20 Jan, Ann: Fine from 2 March") == "YYY YYY YNYY YYY ! 9 Mar"
+  expect letters.row("{not_in_march}\n{back}") == "YYY NNY NNYY YYY ! 2, 9 Mar"
+  expect letters.row(back) == "??? NNY YYYY YYY"
+  expect letters.row("{not_in_march}\n20 Jan, Ann: Fine from 2 March") == "YYY YYY YNYY YYY ! 9 Mar"
 }
 
 test "an approval that says now asks about the noes that it leaves" {
-  expect ann.row("{not_in_march}\n20 Jan, Ann: All of them are fine now")
+  expect letters.row("{not_in_march}\n20 Jan, Ann: All of them are fine now")
     == "YYY YYY NNYY YYY ! 2, 9 Mar"
-  expect ann.row("{not_in_march}\n20 Jan, Ann: All good") == "YYY YYY NNYY YYY"
+  expect letters.row("{not_in_march}\n20 Jan, Ann: All good") == "YYY YYY NNYY YYY"
 }
 
 test "a yes to every week, or to a month, takes a no back" {
   reply = each("Every week is fine", "I can do March now")
-  expect ann.row("{not_in_march}\n20 Jan, Ann: {reply}") == "YYY YYY YYYY YYY"
+  expect letters.row("{not_in_march}\n20 Jan, Ann: {reply}") == "YYY YYY YYYY YYY"
 }
 
 test "a last date with an answer of its own doesn't take its neighbor's" {
-  expect ann.row("3 Jan, Ann: All except 9 Feb, 2 March is fine") == "YYY YNY ?YYY YYY ! 2 Mar"
-  expect ann.row("3 Jan, Ann: None in Feb, all in March") == "??? NNN ???? ??? ! 2, 9, 16, 23 Mar"
+  expect letters.row("3 Jan, Ann: All except 9 Feb, 2 March is fine") == "YYY YNY ?YYY YYY ! 2 Mar"
+  expect letters.row("3 Jan, Ann: None in Feb, all in March")
+    == "??? NNN ???? ??? ! 2, 9, 16, 23 Mar"
 }
 
 test "dates that are joined by and share their answer" {
-  expect ann.row("3 Jan, Ann: Everything except 9 Feb and 2 March is fine") == "YYY YNY NYYY YYY"
+  expect letters.row("3 Jan, Ann: Everything except 9 Feb and 2 March is fine")
+    == "YYY YNY NYYY YYY"
 }
 
 test "a reply at the end of a long season overrides one from its start" {
   replies = "1 Sep, Ann: Yes to all\n16 Jul, Ann: Can't do 20 July"
-  register = ann.register(replies, rehearsals: "Tuesdays, 8 Sep 2026 to 20 Jul 2027")
+  register = spring_term.register(replies, rehearsals: "Tuesdays, 8 Sep 2026 to 20 Jul 2027")
   expect register.answers_of(0) == List.filled(45, Answer.yes) + [Answer.no]
 }

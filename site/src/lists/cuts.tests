@@ -1,8 +1,9 @@
-import ../ann
 import ../questions { fingerprint, questions_about }
 import ../register { Register }
 import ../rules/answers { Answer }
 import ../sources { Sources }
+import ../testing/letters
+import ../testing/spring_term
 
 type Line = left_out | plain | with_place | with_remark | with_time | as_a_sentence
 
@@ -20,9 +21,11 @@ test "no absence in a list is a yes, wherever the list is cut, and the other dat
 ) {
   opening = each("3 Jan, Ann: All except", "From: Ann\nDate: 3 Jan\n\nYes to all but not")
   var replies = "{opening}\n12 Jan\n"
-  for at, line in lines { replies += wording(line).replace("DATE", ann.days[at + 1]) }
+  for at, line in lines {
+    replies += wording(line).replace("DATE", spring_term.days[at + 1])
+  }
 
-  register = ann.register(replies)
+  register = spring_term.register(replies)
   asked = questions_about(register, 0, []).flat_map(question => question.days)
   for at, line in lines {
     turnout = register.turnouts[at + 1]
@@ -34,21 +37,21 @@ test "no absence in a list is a yes, wherever the list is cut, and the other dat
 
 test "a list that's cut at a singer's name, or at a day with no rehearsal, still loses no absence" {
   cut = each("9 Feb, Bob", "16 Feb, Paris\n9 Feb", "16 Feb, Paris\n9 Feb, Rome")
-  expect ann.row("3 Jan, Ann: All except\n26 Jan\n{cut}") == "YYN Y?Y YYYY YYY ! 9 Feb"
+  expect letters.row("3 Jan, Ann: All except\n26 Jan\n{cut}") == "YYN Y?Y YYYY YYY ! 9 Feb"
 }
 
 test "a month or a range that's cut from a list isn't a yes either" {
   line = each("March", "2-23 March", "Away 2-23 March")
-  expect ann.row("3 Jan, Ann: All except\n26 Jan\n9 Feb, Paris\n{line}")
+  expect letters.row("3 Jan, Ann: All except\n26 Jan\n9 Feb, Paris\n{line}")
     == "YYN Y?Y ???? YYY ! 9 Feb, 2, 9, 16, 23 Mar"
 }
 
 test "a line that's cut off changes nothing but a yes in the reply above it" {
   cut = each("9 Feb, Zed", "9 Feb, Zed - Can't do March", "9 Feb, Zed\nYes to all")
-  expect ann.row("3 Jan, Ann: Yes to all\n{cut}") == "YYY Y?Y YYYY YYY ! 9 Feb"
-  expect ann.row("3 Jan, Ann: No to Feb\n{cut}") == "??? NNN ???? ???"
-  expect ann.row("3 Jan, Ann: Maybe Feb\n{cut}") == "??? MMM ???? ???"
-  expect ann.row("3 Jan, Ann: Yes to all\n4 Jan, Bob: Yes to all\n{cut}") == "YYY YYY YYYY YYY"
+  expect letters.row("3 Jan, Ann: Yes to all\n{cut}") == "YYY Y?Y YYYY YYY ! 9 Feb"
+  expect letters.row("3 Jan, Ann: No to Feb\n{cut}") == "??? NNN ???? ???"
+  expect letters.row("3 Jan, Ann: Maybe Feb\n{cut}") == "??? MMM ???? ???"
+  expect letters.row("3 Jan, Ann: Yes to all\n4 Jan, Bob: Yes to all\n{cut}") == "YYY YYY YYYY YYY"
 }
 
 test "a heading that can't be a line of a list leaves the reply above it alone" {
@@ -60,12 +63,12 @@ test "a heading that can't be a line of a list leaves the reply above it alone" 
     "6 Jan, Zed\nAll except\n2 March",
     "09/02/2027, 09:00 - Zed left",
   )
-  expect (other, ann.row("3 Jan, Ann: Yes to all\n{other}")) == (other, "YYY YYY YYYY YYY")
+  expect (other, letters.row("3 Jan, Ann: Yes to all\n{other}")) == (other, "YYY YYY YYYY YYY")
 }
 
 test "a line that's cut off is asked about, though its reply was dismissed before it was pasted" {
   replies = "3 Jan, Ann: Yes to all. Loved the Fauré!"
-  (before, after) = (ann.register(replies), ann.register("{replies}\n9 Feb, Paris"))
+  (before, after) = (spring_term.register(replies), spring_term.register("{replies}\n9 Feb, Paris"))
   expect not questions_about(after, 0, [fingerprint(before, before.replies[0])]).is_empty()
 }
 
@@ -73,7 +76,7 @@ test "a line that's cut from a list isn't a yes, though its date is before the s
   day = Date { year: 2027, month: 3, day: 1 }
   register = Register(Sources {
     roster: "Ann Lee, Soprano",
-    rehearsals: ann.term,
+    rehearsals: spring_term.list,
     replies: "1 Mar, Ann: All except\n26 Jan\n9 Feb, Paris\n9 March",
     listed_on: day,
     chosen_start: day,

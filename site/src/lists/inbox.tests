@@ -1,15 +1,16 @@
 import time { Date }
-import ../reading/spring
+import ../testing/spring_term
 import ./roster { read_roster }
 import ./term { read_term }
 
 // Each message as "singers|when|body".
 fn messages(text: Str) -> List<Text> {
   roster = read_roster("Ann Lee, S, ann@example.org\nJune Park, A\nBob Ray, B")
-  read_inbox(text, roster, spring.context("2027-01-10"), spring.day("2026-12-15")).map(message => {
-    sent = message.sent.map(moment => "{"{moment}"[..16]}") else "undated"
-    "{message.singers.map(at => "{at}").join(",")}|{sent}|{message.body.text_in(text).trim()}"
-  })
+  read_inbox(text, roster, spring_term.context("2027-01-10"), spring_term.day("2026-12-15"))
+    .map(message => {
+      sent = message.sent.map(moment => "{"{moment}"[..16]}") else "undated"
+      "{message.singers.map(at => "{at}").join(",")}|{sent}|{message.body.text_in(text).trim()}"
+    })
 }
 
 test "a heading can be written in many ways" {

@@ -1,15 +1,8 @@
 import time { Date }
-import ../ann
 import ../drafts { draft_for }
 import ../edits { as_an_email }
-import ../quartet
 import ../register { Register }
-import ../sources { Sources }
-
-fn register_of(replies: Str, roster: Str = quartet.roster) -> Register {
-  listed_on = Date { year: 2027, month: 1, day: 2 }
-  Register(Sources { roster, rehearsals: ann.term, replies, listed_on })
-}
+import ../testing/spring_term
 
 // A letter for each answer, for each singer who has given any.
 fn rows(register: Register) -> List<Text> {
@@ -28,12 +21,13 @@ const dee_wrote = "On Sun, 28 Feb 2027 at 18:00, Dee Fox <dee@example.org> wrote
 
 test "words below a marked quotation are the email's own sender's" {
   heading = each(dee_wrote, "On Sun, 28 Feb 2027 at 18:00, Margaret <m@example.org> wrote:\n")
-  register = register_of("{a_yes}{email}{heading}> Who can come in March?\n\nCan't do 9 March")
+  register =
+    spring_term.register("{a_yes}{email}{heading}> Who can come in March?\n\nCan't do 9 March")
   expect rows(register) == ["ann YYYYYYYNYYYYY"] and register.set_aside.is_empty()
 }
 
 test "a quotation with no marks is still its own writer's" {
-  expect rows(register_of("{dee_wrote}I can do 16 March")) == ["dee UUUUUUUUYUUUU"]
+  expect rows(spring_term.register("{dee_wrote}I can do 16 March")) == ["dee UUUUUUUUYUUUU"]
 }
 
 const attributions = [
@@ -78,17 +72,17 @@ test "marked quotations above or among an email's lines change nobody's answers"
     plain += "{own_lines[pick % own_lines.size]}\n"
   }
 
-  register = register_of(quoting)
+  register = spring_term.register(quoting)
   expect (quoting, rows(register), register.set_aside.size)
-    == (quoting, rows(register_of(plain)), 0)
+    == (quoting, rows(spring_term.register(plain)), 0)
 }
 
 test "words below a marked quotation are asked about if it isn't clear whose email they're in" {
   (above, rows_above) =
     each(("", 0), (a_yes, 1), ("{email}On 28 Feb 2027 at 20:00, Bob wrote:\nI can do March\n", 1))
   replies = "{above}{dee_wrote}> Who can come in March?\n\nCan't do 9 March"
-  register = register_of(replies)
-  expect rows(register) == rows(register_of(above)) and rows(register).size == rows_above
+  register = spring_term.register(replies)
+  expect rows(register) == rows(spring_term.register(above)) and rows(register).size == rows_above
   expect register.set_aside is [unsigned] and unsigned.singers.is_empty()
   expect register.set_aside[0].body.text_in(replies).ends_with("Can't do 9 March")
 }
@@ -116,33 +110,42 @@ test "however a draft is quoted and signed, the words below it can count as if s
   later = "\n1 Mar 09:00, Ann: Maybe 23 March"
   header = "From: {sender}\nDate: 1 Mar 2027 08:00\n\n"
   signature = signatures[picks[2] % signatures.size]
-  draft = draft_for(ann.register(first), none, 0, signature, Date { year: 2027, month: 3, day: 1 })
+  draft = draft_for(spring_term.register(first), none, 0, signature, Date {
+    year: 2027,
+    month: 3,
+    day: 1,
+  })
+
   quoted = ways_to_quote[picks[3] % ways_to_quote.size]
     + draft.replace("\n", if is_double_spaced { "\r\n\r\n" } else { "\n" })
 
-  roster = quartet.roster + if does_she_sing { "\nMargaret Hall, Alto" } else { "" }
+  roster = spring_term.quartet + if does_she_sing { "\nMargaret Hall, Alto" } else { "" }
   pasted = "{first}{header}{quoted}\n{below}{later}"
-  asked =
-    register_of(pasted, roster: roster).set_aside.first_where(it => it.words_below is not none)
+  asked = spring_term.register(pasted, roster: roster).set_aside
+    .first_where(it => it.words_below is not none)
   message = asked else panic("the words are asked about")
   span = message.words_below else return
   expect span.text_in(pasted) == below
 
   counted = as_an_email(span.start, message.sender.text_in(pasted), message.sent).applied_to(pasted)
-  expect (counted, rows(register_of(counted, roster: roster)))
-    == (counted, rows(register_of("{first}{header}{below}{later}")))
+  expect (counted, rows(spring_term.register(counted, roster: roster)))
+    == (counted, rows(spring_term.register("{first}{header}{below}{later}")))
 }
 
 test "a quotation's heading is never a draft's greeting" {
   heading = each("Hi there Bob wrote:", "On 2 Jan at 10:00,\nHi Bob wrote:")
-  register = register_of("{email}{heading}\n> Who?\n{reminder_opening}\n{thanks}\nNo to all")
+  register =
+    spring_term.register("{email}{heading}\n> Who?\n{reminder_opening}\n{thanks}\nNo to all")
   expect register.replies.size == 1 and register.set_aside.is_empty()
 }
 
 test "a draft with nothing below its signature has no words to ask about" {
   today = Date { year: 2027, month: 3, day: 1 }
-  draft = draft_for(ann.register(a_yes), none, 0, each(signatures), today)
+  draft = draft_for(spring_term.register(a_yes), none, 0, each(signatures), today)
   ending = each("", "\n\n", "\n> Who can come?", "\n\n{dee_wrote}> Who can come?")
-  register = register_of("{email}{draft}{ending}", roster: "{quartet.roster}\nMargaret Hall, Alto")
+  register = spring_term.register(
+    "{email}{draft}{ending}",
+    roster: "{spring_term.quartet}\nMargaret Hall, Alto",
+  )
   expect register.set_aside.map(it => (it.is_draft, it.words_below)) == [(true, none)]
 }

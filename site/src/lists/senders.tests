@@ -1,9 +1,7 @@
-import time { Date }
-import ../ann
 import ../edits { with_full_name }
 import ../register { Register }
 import ../rules/answers { Answer }
-import ../sources { Sources }
+import ../testing/spring_term
 import ./roster { Roster, read_roster }
 
 const singers = "Ann Lee, S\nBob Ray, B\nChris Cole, T, cole@example.org\nChris Webb, B"
@@ -20,9 +18,8 @@ fn who(name: Str, choices: [(Str, Str)], listed: Str = singers) -> Text {
   roster.matching(name).map(at => roster.singers[at].name).join(", ")
 }
 
-fn register_of(replies: Str, senders: Senders, roster: Str = singers) -> Register {
-  listed_on = Date { year: 2027, month: 1, day: 2 }
-  Register(Sources { roster, rehearsals: ann.term, replies, listed_on, senders })
+fn register_with(replies: Str, senders: Senders) -> Register {
+  spring_term.register(replies, roster: singers, senders: senders)
 }
 
 fn table_of(register: Register) -> List<List<Answer>> {
@@ -73,7 +70,11 @@ test "a signature begins no message, whoever it's remembered as and whether or n
   senders = senders_of([("Bobby", "Bob Ray"), ("Chris", "Chris Webb")])
   (sender, signature) = each(("Bobby", "Bobby"), ("Bob", "- Bobby"), ("Chris Cole", "Chris"))
   roster = each(singers, "Chris Cole, T")
-  register = register_of("3 Jan, {sender}: Yes to all\n{signature}", senders, roster: roster)
+  register = spring_term.register(
+    "3 Jan, {sender}: Yes to all\n{signature}",
+    roster: roster,
+    senders: senders,
+  )
   expect register.replies.size + register.set_aside.size == 1
 }
 
@@ -124,8 +125,8 @@ test "a remembered sender's messages give everyone the answers that the full nam
   posts: Posts,
 ) {
   alias = aliases[each(0..aliases.size)]
-  remembered = register_of(pasted(posts, alias), senders_of([(alias.upper_ascii(), "Bob Ray")]))
-  in_full = register_of(pasted(posts, "Bob Ray"), Senders {})
+  remembered = register_with(pasted(posts, alias), senders_of([(alias.upper_ascii(), "Bob Ray")]))
+  in_full = register_with(pasted(posts, "Bob Ray"), Senders {})
   expect (pasted(posts, alias), table_of(remembered)) == (pasted(posts, alias), table_of(in_full))
   expect remembered.set_aside.size == in_full.set_aside.size
 }
@@ -134,7 +135,8 @@ test "a sender whose singer has left is asked about, and adds nothing to the rep
   (alias, heading) = (aliases[each(0..aliases.size)], headings[each(0..headings.size)])
   replies =
     "3 Jan, Ann: No to all\n{heading.replace("DATE", "6 Jan").replace("WHO", alias)}I can do March"
-  register = register_of(replies, senders_of([(alias, "Bob Ray")]), roster: "Ann Lee\nChris Cole")
+  senders = senders_of([(alias, "Bob Ray")])
+  register = spring_term.register(replies, roster: "Ann Lee\nChris Cole", senders: senders)
   expect (replies, register.replies.map(it => it.text)) == (replies, ["No to all"])
   expect register.set_aside.map(it => (it.sender.text_in(replies), it.singers)) == [(alias, [])]
 }
@@ -149,12 +151,13 @@ test "forgetting a sender leaves the answers as if they'd never been remembered"
   senders = senders_of(made).forgetting(alias.upper_ascii())
   never_remembered = senders_of(made.filter(it => it.0 != alias))
   replies = pasted(posts, alias) + pasted(posts, aliases[0])
-  expect table_of(register_of(replies, senders)) == table_of(register_of(replies, never_remembered))
+  expect table_of(register_with(replies, senders))
+    == table_of(register_with(replies, never_remembered))
 }
 
 // Where each message's sender is written, with the singers whom it could be from, in that order.
 fn owners(replies: Str, senders: Senders) -> List<(Int, List<Int>)> {
-  register = register_of(replies, senders)
+  register = register_with(replies, senders)
   counted = register.replies.map(it => (it.sender.start, [it.singer].list()))
   (counted + register.set_aside.map(it => (it.sender.start, it.singers))).sorted_by(it => it.0)
 }
@@ -168,7 +171,7 @@ test "choosing the singer for a sender that fits two changes whose no other mess
   senders = senders_of(home.list() + [("Webb", "Bob Ray")])
   alias = each("Chris", "Chris <c@example.org>", "Webb", "home@example.org")
   replies = pasted(posts, alias)
-  in_doubt = register_of(replies, senders).set_aside.filter(it => it.singers.size > 1)
+  in_doubt = register_with(replies, senders).set_aside.filter(it => it.singers.size > 1)
   if in_doubt.is_empty() { return }
 
   message = in_doubt[pick % in_doubt.size]
@@ -186,6 +189,6 @@ test "choosing the singer for a sender that fits two changes whose no other mess
 test "a sender that fits two singers counts for neither, under any heading" (posts: Posts) {
   (alias, singer) = each(("Chris", "Chris Webb"), ("Chris", "Bob Ray"), ("Webb", "Bob Ray"))
   replies = pasted(posts, alias)
-  register = register_of(replies, senders_of([(alias, singer)]))
+  register = register_with(replies, senders_of([(alias, singer)]))
   expect register.replies.all(reply => reply.sender.text_in(replies) != alias)
 }

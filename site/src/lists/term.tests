@@ -1,4 +1,4 @@
-import ../ann
+import ../testing/spring_term
 
 fn term_of(text: Str) -> Term {
   read_term(text, :day_first, Date { year: 2026, month: 11, day: 20 })
@@ -299,7 +299,7 @@ test "a day back from a break, and a fortnight that's only mentioned, are pointe
 
 // The rehearsals in March, once a line is added to the term.
 fn march_with(line: Str) -> Text {
-  days = term_of("{ann.term}\n{line}").days()
+  days = term_of("{spring_term.list}\n{line}").days()
   expect days.count(day => day.month != 3) == 9
   calendar.date_list(days.filter(day => day.month == 3))
 }
@@ -382,7 +382,7 @@ test "a weekend's workshop is two rehearsals, and a closed hall is pointed out" 
   expect march_with("Weekend workshop 6-7 March") == "2, 6, 7, 9, 16, 23 Mar"
   expect march_with("No rehearsal 8-10 March") == "2, 16, 23 Mar"
   expect march_with("Hall closed 5-7 March") == "2, 9, 16, 23 Mar"
-  expect term_of("{ann.term}\nHall closed 5-7 March").problems == [
+  expect term_of("{spring_term.list}\nHall closed 5-7 March").problems == [
     "Check “Hall closed 5-7 March”: 5 Mar to 7 Mar isn’t called a workshop, rehearsal, concert or break.",
   ]
 }

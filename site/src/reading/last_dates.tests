@@ -1,6 +1,7 @@
-import ../ann
 import ../questions { questions_about }
 import ../rules/answers { Answer }
+import ../testing/letters
+import ../testing/spring_term
 
 // Each begins a list, and gives it an answer.
 const openings = [
@@ -43,9 +44,9 @@ test "a last date with a different answer is asked about, and those before it ne
   (ending, own) = endings[picks[1] % endings.size]
   if listed.is_empty() or own == shared { return }
 
-  reply = "{opening}{listed.map(at => "{ann.days[at]}").join(", ")}, 9 Mar{ending}"
+  reply = "{opening}{listed.map(at => "{spring_term.days[at]}").join(", ")}, 9 Mar{ending}"
   earlier = if is_follow_up { "2 Jan, Ann: Maybe 6 Apr\n" } else { "" }
-  register = ann.register("{earlier}3 Jan, Ann: {reply}")
+  register = spring_term.register("{earlier}3 Jan, Ann: {reply}")
   asked = questions_about(register, Int(is_follow_up), []).flat_map(question => question.days)
   for at in listed + [7] {
     (day, answer) = (register.turnouts[at].day, register.turnouts[at].answers[0])
@@ -54,7 +55,7 @@ test "a last date with a different answer is asked about, and those before it ne
   }
 }
 
-fn row(reply: Str) -> Text { ann.row("3 Jan, Ann: {reply}") }
+fn row(reply: Str) -> Text { letters.row("3 Jan, Ann: {reply}") }
 
 test "the dates before the last in an exception are still a no, and the others a yes" {
   opening = each("All except", "All but", "Yes to all except", "Fine, apart from")

@@ -1,7 +1,8 @@
-import ../ann
 import ../questions { questions_about }
+import ../testing/letters
+import ../testing/spring_term
 
-fn row(reply: Str) -> Text { ann.row("3 Jan, Ann: {reply}") }
+fn row(reply: Str) -> Text { letters.row("3 Jan, Ann: {reply}") }
 
 test "a yes to all is a yes just inside its limit" {
   expect row(each("Yes to all (until Easter)", "Yes to all, until Easter")) == "YYY YYY YYYY ???"
@@ -12,7 +13,7 @@ test "a yes to all is a yes just inside its limit" {
 }
 
 test "a limited yes takes back no earlier no outside its limit" {
-  expect ann.row("3 Jan, Ann: Can't do 6 April\n4 Jan, Ann: Yes to all (until Easter)")
+  expect letters.row("3 Jan, Ann: Can't do 6 April\n4 Jan, Ann: Yes to all (until Easter)")
     == "YYY YYY YYYY N??"
 }
 
@@ -85,8 +86,8 @@ test "a limit that's set apart reads as it does with no punctuation" {
   (all, limit) = (each(ways_to_say_all), each(limits).0)
   reply = each(plain_layouts).replace("ALL", all).replace("LIMIT", limit)
   earlier = each("", "2 Jan, Ann: Can't do 12 Jan, 9 March or the concert\n")
-  expect (reply, ann.row("{earlier}3 Jan, Ann: {reply}"))
-    == (reply, ann.row("{earlier}3 Jan, Ann: {all} {limit}"))
+  expect (reply, letters.row("{earlier}3 Jan, Ann: {reply}"))
+    == (reply, letters.row("{earlier}3 Jan, Ann: {all} {limit}"))
 }
 
 const other_layouts = [
@@ -112,7 +113,7 @@ const other_layouts = [
 test "however a limit is put, no date outside it is a yes, and any inside that's unknown is asked" {
   (limit, first, last) = each(limits)
   reply = each(other_layouts).replace("ALL", each(ways_to_say_all)).replace("LIMIT", limit)
-  register = ann.register("3 Jan, Ann: {reply}")
+  register = spring_term.register("3 Jan, Ann: {reply}")
   asked = questions_about(register, 0, []).flat_map(question => question.days)
   for at, turnout in register.turnouts {
     is_right = if first <= at <= last {

@@ -1,6 +1,6 @@
 import ../bob
+import ../testing/spring_term
 import ./pieces { read_pieces }
-import ./spring
 
 table Said | letter: Str | wordings: List<Text> {
   yes      | "Y"         | ["yes", "✅", "can do", "OK"]
@@ -113,7 +113,7 @@ const scraps = [
 
 test "mending a list keeps every word, in its order" (picks: List<u8>) {
   text = picks.map(pick => "{scraps[pick % scraps.size]}").join(" ")
-  pieces = read_pieces(text, spring.context("2027-01-03"), [], is_follow_up: true)
+  pieces = read_pieces(text, spring_term.context("2027-01-03"), [], is_follow_up: true)
   words = pair_lists(pieces, text).filter(piece => not piece.role.is_link())
   expect words.map(it => it.span) == pieces.filter(it => not it.role.is_link()).map(it => it.span)
 }

@@ -1,12 +1,12 @@
+import ../testing/spring_term
 import ./calendar { date_list }
-import ./spring
 import ./tokens { tokenize }
 
 // The rehearsals that a phrase covers, with a question mark if it has a snag.
 fn covers(text: Str, sent: Str = "2027-01-10") -> Text {
   words = tokenize(text)
   var cursor = Cursor { tokens: words }
-  phrase = read_phrase(edit cursor, spring.context(sent)) else return "nothing"
+  phrase = read_phrase(edit cursor, spring_term.context(sent)) else return "nothing"
   if not cursor.is_done() { return "stopped at {cursor.peek()}" }
   date_list(phrase.days) + if phrase.snag is none { "" } else { "?" }
 }
@@ -34,7 +34,7 @@ test "counted rehearsals" {
   expect covers("the last one before Easter") == "23 Mar"
   expect covers("the next two", sent: "2027-02-03") == "9, 23 Feb"
   expect covers("the next two weeks", sent: "2027-02-03") == "9 Feb"
-  expect covers("the first 99") == date_list(spring.context("2027-01-10").days)
+  expect covers("the first 99") == date_list(spring_term.context("2027-01-10").days)
 }
 
 test "ranges" {

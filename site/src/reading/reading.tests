@@ -1,4 +1,4 @@
-import ./spring
+import ../testing/spring_term
 
 // A letter for each rehearsal, with a space between the months:
 //
@@ -7,7 +7,7 @@ import ./spring
 // A dot is a date that the reply doesn't mention, and ? one that it leaves unknown. A final ! says
 // that the reply has a doubt for the secretary to look at.
 fn marks(text: Str, sent: Str = "2027-01-10", earlier: Map<Date, Answer> = Map()) -> Text {
-  context = spring.context(sent)
+  context = spring_term.context(sent)
   reading = read_reply(text, context, ["ann", "lee"], earlier, [])
   months = context.days.chunks_by(day => day.month)
   letters = months.map(month => month.map(day => letter(reading.marks.get(day))).join(""))
@@ -45,7 +45,7 @@ test "a change of mind within a reply" {
 }
 
 test "a follow-up doesn't take back an earlier no unless it says so" {
-  earlier = Map.of([spring.day("2027-01-19")], day => (day, Answer.no))
+  earlier = Map.of([spring_term.day("2027-01-19")], day => (day, Answer.no))
   expect marks("Not 9 Feb, the rest are fine", earlier: earlier) == "Y.Y YNY YYYY YYY"
   expect marks("All good, thanks!", earlier: earlier) == "... ... .... ... !"
   expect marks("I can do all of them now", earlier: earlier) == "YYY YYY YYYY YYY"

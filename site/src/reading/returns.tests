@@ -1,12 +1,13 @@
-import ../ann
 import ../questions { questions_about }
 import ../rules/answers { Answer }
+import ../testing/letters
+import ../testing/spring_term
 
 // Ann's first reply. She says nothing of a date whose answer is unknown.
 fn first_reply(answers: [Answer]) -> Text {
   var text = "3 Jan, Ann: Yes to 12 Jan."
   for at, answer in answers {
-    if answer != :unknown { text += " {answer.label} to {ann.days[at + 5]}." }
+    if answer != :unknown { text += " {answer.label} to {spring_term.days[at + 5]}." }
   }
 
   text
@@ -37,7 +38,7 @@ test "a return changes no earlier no or maybe that it doesn't name, and asks abo
   answers: [Answer; 8],
 ) {
   (words, first, is_named, said) = each(returns)
-  register = ann.register("{first_reply(answers)}\n20 Jan, Ann: {words}")
+  register = spring_term.register("{first_reply(answers)}\n20 Jan, Ann: {words}")
   asked = questions_about(register, 1, []).flat_map(question => question.days)
   for at in first..8 {
     turnout = register.turnouts[at + 5]
@@ -50,24 +51,25 @@ test "a return changes no earlier no or maybe that it doesn't name, and asks abo
 const mixed = "3 Jan, Ann: Yes to all except 9 Feb and 9 March. Maybe 16 March\n20 Jan, Ann: "
 
 test "the other ways to say when you'll be back leave a no and a maybe too" {
-  expect ann.row("{mixed}Away 23 Feb, fine after that") == "YYY YNN YNMY YYY ! 9, 16 Mar"
-  expect ann.row("{mixed}Back for March") == "YYY YNY YNMY YYY ! 9, 16 Mar"
-  expect ann.row("{mixed}Back in March") == "YYY YNY ?NM? YYY ! 2, 23 Mar ! 9, 16 Mar"
-  expect ann.row("{mixed}I can do 2 Feb, back in March") == "YYY ?N? YNMY YYY ! 2, 23 Feb ! 9 Feb"
+  expect letters.row("{mixed}Away 23 Feb, fine after that") == "YYY YNN YNMY YYY ! 9, 16 Mar"
+  expect letters.row("{mixed}Back for March") == "YYY YNY YNMY YYY ! 9, 16 Mar"
+  expect letters.row("{mixed}Back in March") == "YYY YNY ?NM? YYY ! 2, 23 Mar ! 9, 16 Mar"
+  expect letters.row("{mixed}I can do 2 Feb, back in March")
+    == "YYY ?N? YNMY YYY ! 2, 23 Feb ! 9 Feb"
 }
 
 test "a date that the reply answers for in other words gets that answer" {
   words = each("I can do 9 March", "I can do 2-9 March")
   reply = each("{words}. Back after half term", "Back after half term. {words}")
-  expect ann.row(mixed + reply) == "YYY YNY YYMY YYY ! 16 Mar"
-  expect ann.row("{mixed}Yes to all. Fine from March") == "YYY YYY YYYY YYY"
-  expect ann.row("{mixed}Can't do 16 March. Fine from March") == "YYY YNY YNNY YYY ! 9 Mar"
+  expect letters.row(mixed + reply) == "YYY YNY YYMY YYY ! 16 Mar"
+  expect letters.row("{mixed}Yes to all. Fine from March") == "YYY YYY YYYY YYY"
+  expect letters.row("{mixed}Can't do 16 March. Fine from March") == "YYY YNY YNNY YYY ! 9 Mar"
 }
 
 test "a range with an end, and a no or a plain maybe without one, override what they cover" {
-  expect ann.row("{mixed}Fine from 2 March until Easter") == "YYY YNY YYYY YYY"
-  expect ann.row("{mixed}Away from 2 March") == "YYY YNY NNNN NNN"
-  expect ann.row("{mixed}Not sure about 2 March onwards") == "YYY YNY MMMM MMM"
+  expect letters.row("{mixed}Fine from 2 March until Easter") == "YYY YNY YYYY YYY"
+  expect letters.row("{mixed}Away from 2 March") == "YYY YNY NNNN NNN"
+  expect letters.row("{mixed}Not sure about 2 March onwards") == "YYY YNY MMMM MMM"
 }
 
 test "an approval that says now or after all asks about each no and maybe that's still to come" (
@@ -81,7 +83,7 @@ test "an approval that says now or after all asks about each no and maybe that's
     "All good, after all",
     "Everything is ok now that I'm free",
   )
-  register = ann.register("{first_reply(answers)}\n3 Mar, Ann: {words}")
+  register = spring_term.register("{first_reply(answers)}\n3 Mar, Ann: {words}")
   asked = questions_about(register, 1, []).flat_map(question => question.days)
   for at, was in answers {
     turnout = register.turnouts[at + 5]
@@ -96,5 +98,5 @@ test "a now that isn't the approval's asks nothing" {
     "Can't do 2 March now, all good",
     "All good. Now, I can't do 2 March",
   )
-  expect ann.row(mixed + reply) == "YYY YNY NNMY YYY"
+  expect letters.row(mixed + reply) == "YYY YNY NNMY YYY"
 }

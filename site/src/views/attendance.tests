@@ -1,5 +1,5 @@
 import test_tabs { css, open_tab, wait }
-import ../quartet
+import ../testing/page_steps
 
 with test_tabs
 
@@ -58,8 +58,8 @@ test "a minimum counts as it's typed, so the table doesn't move under the next c
 }
 
 test "an entry is shown beside its answer, and the totals still count answers" {
-  tab = quartet.open()
-  quartet.open_roll(tab, "Tue 9 Feb")
+  tab = page_steps.open()
+  page_steps.open_roll(tab, "Tue 9 Feb")
   tab.click("Absent: Cy Dunn")
   tab.click("Present: Bob Ray")
   tab.click("Attendance")
@@ -73,7 +73,7 @@ test "an entry is shown beside its answer, and the totals still count answers" {
 }
 
 test "an entry fits in its cell, even beside the longest answer" {
-  tab = quartet.open()
+  tab = page_steps.open()
   tab.click("Roll")
   tab.click("Present: Dee Fox")
   tab.click("Attendance")

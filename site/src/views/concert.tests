@@ -1,6 +1,6 @@
 import test_tabs { BrowserTab, css, open_tab, wait }
-import ../quartet
-import ../quartet { add_reply, set_needed, standings }
+import ../testing/page_steps
+import ../testing/page_steps { add_reply, set_needed, standings }
 
 with test_tabs
 
@@ -9,10 +9,10 @@ fn thin_parts(tab: BrowserTab) -> Text {
 }
 
 test "with no entries, a yes that's over is open, and everyone is at risk" {
-  tab = quartet.open()
+  tab = page_steps.open()
   expect standings(tab) == []
-  quartet.choose_concert(tab)
-  expect quartet.needed(tab) == "9 of the 12"
+  page_steps.choose_concert(tab)
+  expect page_steps.needed(tab) == "9 of the 12"
   expect standings(tab) == [
     "Ann Lee At risk 0 6 6 0 Open: 12, 19, 26 Jan; 2, 9, 23 Feb",
     "Dee Fox At risk 0 0 12 0 Open: 12, 19, 26 Jan; 2, 9, 23 Feb; 2, 9, 16, 23 Mar; 6, 13 Apr",
@@ -24,8 +24,8 @@ test "with no entries, a yes that's over is open, and everyone is at risk" {
 }
 
 test "a number that nobody could reach is pointed out, and an empty box is three quarters again" {
-  tab = quartet.open()
-  quartet.choose_concert(tab)
+  tab = page_steps.open()
+  page_steps.choose_concert(tab)
   set_needed(tab, "13")
   expect tab.texts(css("#out-of-reach"))
     == ["Nobody could reach 13, since the concert has only 12 dates before it."]
@@ -39,13 +39,13 @@ test "a number that nobody could reach is pointed out, and an empty box is three
   expect tab.texts(css("#out-of-reach"))
     == ["Nobody could reach 12, since everyone misses too many."]
   set_needed(tab, "")
-  expect quartet.needed(tab) == "9 of the 12"
+  expect page_steps.needed(tab) == "9 of the 12"
   tab.type("Concert date", "Tue 16 Mar")
-  expect quartet.needed(tab) == "6 of the 8"
+  expect page_steps.needed(tab) == "6 of the 8"
 }
 
 test "with the rolls called, each singer has their standing, and the thin parts are warned of" {
-  tab = quartet.open_mid_term()
+  tab = page_steps.open_mid_term()
   expect standings(tab) == [
     "Ann Lee On course 6 6 0 0",
     "Dee Fox Short 2 0 6 4 Can reach only 8 of the 9 needed.",
@@ -64,7 +64,7 @@ test "a reply about a compulsory date or the concert changes a standing" {
     ("Maybe 13 April", "At risk 6 5 1 0 Open: 13 Apr"),
     ("Can't do the concert", "Not singing 6 6 0 0"),
   )
-  tab = quartet.open_mid_term()
+  tab = page_steps.open_mid_term()
   add_reply(tab, "28 Feb, Ann: {reply}")
   expect standings(tab)[0] == "Ann Lee {expected}"
   tab.click("Excuse Ann Lee")
@@ -73,7 +73,7 @@ test "a reply about a compulsory date or the concert changes a standing" {
 }
 
 test "an excused singer is counted on only with a yes, and she can take the excuse back" {
-  tab = quartet.open_mid_term()
+  tab = page_steps.open_mid_term()
   tab.click("Excuse Cy Dunn")
   tab.click("Excuse Dee Fox")
   tab.reload()
@@ -84,11 +84,11 @@ test "an excused singer is counted on only with a yes, and she can take the excu
 }
 
 test "only entries qualify a singer, whatever they answered" {
-  tab = quartet.open_mid_term()
+  tab = page_steps.open_mid_term()
   set_needed(tab, "6")
   tab.click("13 Apr")
   expect tab.texts(css(".singer .badge")) == ["Qualified", "At risk", "On course", "On course"]
-  quartet.open_roll(tab, "Tue 12 Jan")
+  page_steps.open_roll(tab, "Tue 12 Jan")
   tab.click("Blank: Ann Lee")
   expect standings(tab)[0] == "Ann Lee On course 5 6 1 0"
 
@@ -100,7 +100,7 @@ test "only entries qualify a singer, whatever they answered" {
 }
 
 test "the concert is warned of on its day, and not after it" {
-  tab = quartet.open()
+  tab = page_steps.open()
   tab.click("Concert")
   tab.type("Concert date", "Tue 2 Mar")
   wait(24h)
@@ -111,8 +111,8 @@ test "the concert is warned of on its day, and not after it" {
 }
 
 test "a click that follows a typed number lands, though the number is warned of" {
-  tab = quartet.open()
-  quartet.choose_concert(tab)
+  tab = page_steps.open()
+  page_steps.choose_concert(tab)
   tab.resize(375, 800)
   set_needed(tab, "9000000000000000")
   tab.click("Excuse Dee Fox")
@@ -149,5 +149,5 @@ test "the number's box follows another tab" {
   tab.click("Concert")
   other.click("Concert")
   set_needed(other, "10")
-  expect tab.value("Dates needed") == "10" and quartet.needed(tab) == "10 of the 11"
+  expect tab.value("Dates needed") == "10" and page_steps.needed(tab) == "10 of the 11"
 }

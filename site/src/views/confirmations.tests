@@ -1,7 +1,7 @@
 import test_tabs { BrowserTab, css, open_tab, wait }
-import ../ann
-import ../quartet
-import ../quartet { answers, asked }
+import ../testing/page_steps
+import ../testing/page_steps { answers, asked }
+import ../testing/spring_term
 
 with test_tabs
 
@@ -51,63 +51,63 @@ fn standing_in(draft: Str) -> Text {
 }
 
 test "a draft gives the singer's standing, their counts and the compulsory dates to come" {
-  tab = quartet.open_mid_term()
+  tab = page_steps.open_mid_term()
   tab.click("19 Jan")
   note = "Please note that 13 Apr is compulsory."
-  expect standing_in(quartet.draft(tab, 1))
+  expect standing_in(page_steps.draft(tab, 1))
     == "You’re on course, which is good to see. You’ve attended 5 rehearsals and promised 4, and need 9 in all. {note}"
-  expect standing_in(quartet.draft(tab, 2))
+  expect standing_in(page_steps.draft(tab, 2))
     == "Your place is at risk for now, but it’s still within reach. You’ve attended 4 rehearsals and promised 4, and need 9 in all. {note}"
-  expect standing_in(quartet.draft(tab, 3))
+  expect standing_in(page_steps.draft(tab, 3))
     == "I’m sorry to say you’re short of what’s needed, so do have a word with me. You’ve attended 2 rehearsals and promised 0, and need 9 in all. You’re short because you missed 19 Jan, which was compulsory. {note}"
 
   tab.click("Concert")
   tab.click("13 Apr")
-  quartet.set_needed(tab, "6")
-  expect standing_in(quartet.draft(tab, 0))
+  page_steps.set_needed(tab, "6")
+  expect standing_in(page_steps.draft(tab, 0))
     == "You’ve qualified, and it’s lovely to have you with us. You’ve attended 6 rehearsals and promised 6, and need 6 in all."
 }
 
 test "a draft has no standing for a singer who's excused or not singing, or after the concert" {
-  tab = quartet.open_mid_term()
+  tab = page_steps.open_mid_term()
   tab.type("Concert date", "Tue 2 Mar")
   tab.click("Excuse Dee Fox")
   wait(24h)
-  expect [0, 1, 2, 3].map(at => quartet.draft(tab, at).contains("concert"))
+  expect [0, 1, 2, 3].map(at => page_steps.draft(tab, at).contains("concert"))
     == [true, false, true, false]
   wait(24h)
-  expect [0, 1, 2, 3].all(at => not quartet.draft(tab, at).contains("concert"))
+  expect [0, 1, 2, 3].all(at => not page_steps.draft(tab, at).contains("concert"))
 }
 
 test "a draft with a standing changes nothing when it's quoted under an email" {
   (before_heading, before_line) = each(("", ""), ("", "> "), ("> ", "> "))
-  tab = quartet.open_mid_term()
-  standings = quartet.standings(tab)
+  tab = page_steps.open_mid_term()
+  standings = page_steps.standings(tab)
   tab.click("Spreadsheet")
   tab.click("Confirmations")
   tab.type("Sign them as", "Margaret")
   tab.click("Copy for Bob Ray")
   quoted = (tab.copied() else "").lines().map(line => "{before_line}{line}").join("\n")
   heading = "{before_heading}On Sun, 28 Feb 2027 at 10:00, Margaret wrote:"
-  quartet.add_reply(tab, "From: Bob Ray\nDate: 1 March 2027\n\nAll good\n\n{heading}\n{quoted}")
+  page_steps.add_reply(tab, "From: Bob Ray\nDate: 1 March 2027\n\nAll good\n\n{heading}\n{quoted}")
   expect tab.texts(css("#readings article:not(.needs-look) .quotation"))[0].starts_with("All good")
 
-  expect quartet.standings(tab) == standings
+  expect page_steps.standings(tab) == standings
   tab.click("Spreadsheet")
   expect tab.downloads()[1].text() == tab.downloads()[0].text()
 }
 
 test "a draft names a missed compulsory date as the reason, and changes nothing when it's quoted" {
-  tab = quartet.open()
-  for day in ann.days[..6] {
-    quartet.open_roll(tab, "Tue {day}")
+  tab = page_steps.open()
+  for day in spring_term.days[..6] {
+    page_steps.open_roll(tab, "Tue {day}")
     tab.click(if day == "19 Jan" { "Absent: Ann Lee" } else { "Present: Ann Lee" })
   }
 
   tab.click("Concert")
   tab.type("Concert date", "Sat 17 Apr, Concert")
   tab.click("19 Jan")
-  draft = quartet.draft(tab, 0)
+  draft = page_steps.draft(tab, 0)
   expect standing_in(draft)
     == "I’m sorry to say you’re short of what’s needed, so do have a word with me. You’ve attended 5 rehearsals and promised 6, and need 9 in all. You’re short because you missed 19 Jan, which was compulsory."
 
@@ -116,22 +116,22 @@ test "a draft names a missed compulsory date as the reason, and changes nothing 
   mark = each("", "> ")
   quoted = (tab.copied() else "").lines().map(line => "{mark}{line}").join("\n")
   heading = "On Mon, 1 Mar 2027 at 09:00, Margaret wrote:"
-  quartet.add_reply(tab, "From: Ann Lee\nDate: 1 March 2027\n\nAll good\n\n{heading}\n{quoted}")
+  page_steps.add_reply(tab, "From: Ann Lee\nDate: 1 March 2027\n\nAll good\n\n{heading}\n{quoted}")
   expect tab.texts(css("#readings article:not(.needs-look) .quotation"))[0] == "All good"
   tab.click("Spreadsheet")
   expect tab.downloads()[1].text() == tab.downloads()[0].text()
-  expect quartet.draft(tab, 0) == draft
+  expect page_steps.draft(tab, 0) == draft
 }
 
 // Ann sends her draft back, and writes below it.
 fn open_with_words_below(heading: Str, mark: Str) -> BrowserTab {
-  tab = quartet.open(pasted: "3 Jan, Ann: Yes to all")
+  tab = page_steps.open(pasted: "3 Jan, Ann: Yes to all")
   tab.click("Confirmations")
   tab.type("Sign them as", "Margaret")
   tab.click("Copy for Ann Lee")
   quoted = (tab.copied() else "").lines().map(line => "{mark}{line}").join("\n")
   email = "From: Ann Lee <ann@example.org>\nDate: Mon, 1 Mar 2027 08:00\n\n"
-  quartet.add_reply(tab, "{email}{heading}{quoted}\n\nSorry, I can't do 9 March now")
+  page_steps.add_reply(tab, "{email}{heading}{quoted}\n\nSorry, I can't do 9 March now")
   tab
 }
 
@@ -145,11 +145,11 @@ test "words below a draft's signature are asked about, and can be counted as the
   ]
   expect answers(tab, "Ann Lee") == "YYYYYYYYYYYYY"
 
-  quartet.open_replies(tab)
+  page_steps.open_replies(tab)
   tab.click("Count that as Ann Lee’s")
   expect asked(tab) == [own] and answers(tab, "Ann Lee") == "YYYYYYYNYYYYY"
 
-  quartet.open_replies(tab)
+  page_steps.open_replies(tab)
   tab.click("Remove it")
   expect asked(tab).is_empty() and answers(tab, "Ann Lee") == "YYYYYYYNYYYYY"
 }

@@ -1,6 +1,6 @@
 import csv
 import test_tabs { css, open_tab }
-import ../quartet
+import ../testing/page_steps
 
 with test_tabs
 
@@ -58,7 +58,7 @@ test "a new term keeps the singers, is asked about first, and can be undone" {
 }
 
 test "the download has the answers, then the rolls, then the counts and the standing" {
-  tab = quartet.open_mid_term()
+  tab = page_steps.open_mid_term()
   tab.click("Spreadsheet")
   rows = csv.rows(tab.downloads()[0].text(), ',')
   expect rows[0][14..].join(",")
@@ -68,7 +68,7 @@ test "the download has the answers, then the rolls, then the counts and the stan
   expect rows[5].join(",") == "Total,Yes,3,3,3,3,2,3,2,2,2,2,3,3,3,,,,,,,,,,,"
 
   // Everyone's standing is the one that the page shows.
-  for at, shown in quartet.standings(tab) {
+  for at, shown in page_steps.standings(tab) {
     row = rows[1 + at]
     expect shown.starts_with("{row[0]} {row[25]} {row[21..25].join(" ")}")
   }

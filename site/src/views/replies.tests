@@ -1,7 +1,7 @@
 import test_tabs { BrowserTab, css, open_tab }
-import ../ann
-import ../quartet
-import ../quartet { answers, asked }
+import ../testing/page_steps
+import ../testing/page_steps { answers, asked }
+import ../testing/spring_term
 
 with test_tabs
 
@@ -51,18 +51,18 @@ const all_unknown = "UUUUUUUUUUUUU"
 
 // The starting day, and what the page says is from before it.
 fn starting_day(tab: BrowserTab) -> (Text, Text) {
-  quartet.open_replies(tab)
+  page_steps.open_replies(tab)
   (tab.value("Count replies from"), tab.texts(css("#too-early")).join(""))
 }
 
 fn set_starting_day(tab: BrowserTab, day: Str) {
-  quartet.open_replies(tab)
+  page_steps.open_replies(tab)
   tab.type("Count replies from", day)
   tab.focus("Pasted replies")
 }
 
 test "last term's messages aren't counted or asked about, and the page says how many there are" {
-  tab = quartet.open(pasted: whole_chat)
+  tab = page_steps.open(pasted: whole_chat)
   expect ["Ann Lee", "Bob Ray", "Cy Dunn", "Dee Fox"].map(singer => answers(tab, singer))
     == ["UUUUUUUNUUUUU", all_unknown, all_unknown, "YYYYNYYYYYYYY"]
   expect asked(tab).is_empty() and tab.texts(css("[role=tab]:nth-child(2)")) == ["Replies"]
@@ -71,7 +71,7 @@ test "last term's messages aren't counted or asked about, and the page says how 
 }
 
 test "the starting day can be changed, is saved, and is cleared by a new term" {
-  tab = quartet.open(pasted: whole_chat)
+  tab = page_steps.open(pasted: whole_chat)
   set_starting_day(tab, "2026-12-14")
   tab.reload()
   expect starting_day(tab)
@@ -85,12 +85,12 @@ test "the starting day can be changed, is saved, and is cleared by a new term" {
 
   tab.click("Start again")
   tab.click("New term, same singers")
-  tab.type("Rehearsals", ann.term)
+  tab.type("Rehearsals", spring_term.list)
   expect starting_day(tab) == ("2026-12-15", "")
 }
 
 test "a term that was saved with no starting day counts from when its list was entered" {
-  tab = quartet.open(
+  tab = page_steps.open(
     pasted: "16 Jul 2026, Ann: Yes to all\n9 Jul 2026, Bob: Yes to all",
     rehearsals: "Tuesdays, 8 Sep 2026 to 15 Dec 2026",
     listed_on: "2026-07-10",
@@ -101,7 +101,7 @@ test "a term that was saved with no starting day counts from when its list was e
 }
 
 test "a correction counts even if the starting day is still to come" {
-  tab = quartet.open()
+  tab = page_steps.open()
   set_starting_day(tab, "2027-03-10")
   tab.click("Attendance")
   tab.click(css(".singer button", text: "Ann Lee"))

@@ -1,6 +1,6 @@
 import test_tabs { css, open_tab, wait }
-import ../quartet
-import ../quartet { entries, open_roll }
+import ../testing/page_steps
+import ../testing/page_steps { entries, open_roll }
 
 with test_tabs
 
@@ -8,7 +8,7 @@ const fill_present = "Mark blanks who said yes present"
 const fill_absent = "Mark all blanks absent"
 
 test "the buttons fill only blanks, and entries and answers leave each other alone" {
-  tab = quartet.open()
+  tab = page_steps.open()
   open_roll(tab, "Tue 9 Feb")
   tab.click("Absent: Cy Dunn")
   tab.click(fill_present)
@@ -20,7 +20,7 @@ test "the buttons fill only blanks, and entries and answers leave each other alo
   tab.click("Attendance")
   expect tab.texts(css(".total > :nth-child(6)")) == ["2", "0", "1", "1", "4"]
 
-  quartet.add_reply(tab, "8 Feb, Ann: Can't do 9 Feb")
+  page_steps.add_reply(tab, "8 Feb, Ann: Can't do 9 Feb")
   tab.reload()
   open_roll(tab, "Tue 9 Feb")
   expect tab.texts(css(".who small")) == ["No", "Unknown", "Yes", "No"]
@@ -30,15 +30,15 @@ test "the buttons fill only blanks, and entries and answers leave each other alo
 }
 
 test "a maybe isn't taken to be present" {
-  tab = quartet.open()
-  quartet.add_reply(tab, "21 Feb, Cy: Maybe 23 Feb")
+  tab = page_steps.open()
+  page_steps.add_reply(tab, "21 Feb, Cy: Maybe 23 Feb")
   tab.click("Roll")
   tab.click(fill_present)
   expect entries(tab) == "Present Blank Blank Present"
 }
 
 test "each button can be undone, and what she entered by hand stays" {
-  tab = quartet.open()
+  tab = page_steps.open()
   tab.click("Roll")
   tab.click("Present: Cy Dunn")
   tab.click(fill_present)
@@ -54,7 +54,7 @@ test "each button can be undone, and what she entered by hand stays" {
 }
 
 test "a roll can't be called before its day, and the latest is shown first" {
-  tab = quartet.open()
+  tab = page_steps.open()
   tab.click("Roll")
   expect tab.texts(css(".roll option")).join(", ")
     == "Tue 23 Feb, Tue 9 Feb, Tue 2 Feb, Tue 26 Jan, Tue 19 Jan, Tue 12 Jan"
@@ -69,7 +69,7 @@ test "a roll can't be called before its day, and the latest is shown first" {
 }
 
 test "two tabs can call one roll, and neither's Undo loses the other's entries" {
-  tab = quartet.open()
+  tab = page_steps.open()
   other = open_tab("/")
   tab.click("Roll")
   other.click("Roll")

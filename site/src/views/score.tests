@@ -1,5 +1,5 @@
 import test_tabs { BrowserTab, css, open_tab, wait }
-import ../quartet
+import ../testing/page_steps
 
 with test_tabs
 
@@ -17,13 +17,13 @@ fn in_view(tab: BrowserTab) -> List<Text> {
 }
 
 test "on a phone the chart opens at the next rehearsal, and stays where she scrolls it" {
-  tab = quartet.open()
+  tab = page_steps.open()
   tab.resize(390, 800)
   tab.reload()
   expect in_view(tab).first() == "2 Mar"
   tab.scroll_by(css(".score"), -2000.0, 0.0)
   expect in_view(tab).first() == "12 Jan"
-  quartet.add_reply(tab, "26 Feb, Dee: Yes to all")
+  page_steps.add_reply(tab, "26 Feb, Dee: Yes to all")
   wait(2m)
   expect in_view(tab).first() == "12 Jan"
 }
@@ -44,7 +44,7 @@ test "the chart follows a new list, without moving the page" {
     ("Tuesdays, 5 Jan 2027 to 23 Feb 2027", "5 Jan"),
   )
 
-  tab = quartet.open()
+  tab = page_steps.open()
   tab.resize(390, 800)
   tab.click("Roster & dates")
   tab.click("Rehearsals")

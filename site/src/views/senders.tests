@@ -1,7 +1,7 @@
 import test_tabs { BrowserTab, css }
-import ../ann
-import ../quartet
-import ../quartet { answers, asked }
+import ../testing/page_steps
+import ../testing/page_steps { answers, asked }
+import ../testing/spring_term
 
 with test_tabs
 
@@ -18,13 +18,13 @@ const all_unknown = "UUUUUUUUUUUUU"
 
 // Answers the question on one of the messages that aren't counted, which are numbered from 1.
 fn choose(tab: BrowserTab, singer: Str, card: Int = 1) {
-  quartet.open_replies(tab)
+  page_steps.open_replies(tab)
   tab.type(css("#readings article:nth-child({card}) select"), singer)
   tab.click(css("#readings article:nth-child({card}) .prompt button"))
 }
 
 fn open_with_bob_chosen() -> BrowserTab {
-  tab = quartet.open(pasted: replies)
+  tab = page_steps.open(pasted: replies)
   choose(tab, "Bob Ray")
   tab
 }
@@ -35,7 +35,7 @@ fn remembered(tab: BrowserTab) -> List<Text> {
 }
 
 test "choosing a singer on any one message counts them all, and can be undone" {
-  tab = quartet.open(pasted: replies)
+  tab = page_steps.open(pasted: replies)
   expect remembered(tab).is_empty() and asked(tab) == [who_is_bobby; 3]
   choose(tab, "Bob Ray", card: each(1, 2, 3))
   expect asked(tab).is_empty() and tab.texts(css("[role=tab]:nth-child(2)")) == ["Replies"]
@@ -51,23 +51,26 @@ test "choosing a singer on any one message counts them all, and can be undone" {
 test "a sender is still known after a reload, in any capitals, but a longer name isn't" {
   tab = open_with_bob_chosen()
   tab.reload()
-  quartet.add_reply(tab, "26 Feb, BOBBY: Can't do 9 March\n22 Feb, Bob: I can do 2 March after all")
+  page_steps.add_reply(
+    tab,
+    "26 Feb, BOBBY: Can't do 9 March\n22 Feb, Bob: I can do 2 March after all",
+  )
   expect asked(tab).is_empty()
   expect answers(tab, "Bob Ray") == "YYYYNYYNMYYYY"
 
-  quartet.add_reply(tab, "Bobby: Can't do 6 April")
+  page_steps.add_reply(tab, "Bobby: Can't do 6 April")
   when = "This has no date that can be read, so it can’t be put in order."
   expect asked(tab) == [when]
-  quartet.add_reply(tab, "27 Feb, Bobby K: Can't do 6 April")
+  page_steps.add_reply(tab, "27 Feb, Bobby K: Can't do 6 April")
   expect asked(tab) == [when, "Nobody on the roster is called Bobby K."]
   expect answers(tab, "Bob Ray") == "YYYYNYYNMYYYY"
 }
 
 test "a phone number is remembered, and another number is still asked about" {
   tab = open_with_bob_chosen()
-  quartet.add_reply(tab, "[04/01/2027, 08:00:00] +44 7700 900123: Yes to all")
-  quartet.add_reply(tab, "[05/01/2027, 08:00:00] +44 7700 900456: Can't do 9 March")
-  quartet.add_reply(tab, "[26/02/2027, 08:00:00] +44 7700 900123: Can't do 23 March")
+  page_steps.add_reply(tab, "[04/01/2027, 08:00:00] +44 7700 900123: Yes to all")
+  page_steps.add_reply(tab, "[05/01/2027, 08:00:00] +44 7700 900456: Can't do 9 March")
+  page_steps.add_reply(tab, "[26/02/2027, 08:00:00] +44 7700 900123: Can't do 23 March")
   choose(tab, "Cy Dunn")
   expect answers(tab, "Cy Dunn") == "YYYYYYYYYNYYY"
   expect asked(tab) == ["Nobody on the roster is called +44 7700 900456."]
@@ -75,17 +78,17 @@ test "a phone number is remembered, and another number is still asked about" {
 
 test "an email address is remembered" {
   tab = open_with_bob_chosen()
-  quartet.add_reply(tab, "From: df77@example.org\nDate: Mon, 4 Jan 2027 10:00\n\nYes to all")
+  page_steps.add_reply(tab, "From: df77@example.org\nDate: Mon, 4 Jan 2027 10:00\n\nYes to all")
   choose(tab, "Dee Fox")
   sender = each("df77@example.org", "Home <DF77@example.org>")
-  quartet.add_reply(tab, "From: {sender}\nDate: Fri, 26 Feb 2027 10:00\n\nCan't do 6 April")
+  page_steps.add_reply(tab, "From: {sender}\nDate: Fri, 26 Feb 2027 10:00\n\nCan't do 6 April")
   expect answers(tab, "Dee Fox") == "YYYYYYYYYYNYY"
   expect asked(tab).is_empty()
 }
 
 test "a singer's senders are asked about while they're off the roster" {
   tab = open_with_bob_chosen()
-  others = quartet.roster.replace("Bob Ray, Bass\n", "")
+  others = spring_term.quartet.replace("Bob Ray, Bass\n", "")
   tab.click("Roster & dates")
   tab.type("Roster", others)
   expect remembered(tab) == ["Bobby: Bob Ray (not on the roster)"]
@@ -99,14 +102,14 @@ test "a singer's senders are asked about while they're off the roster" {
 test "a sender that has become a singer's full name is shown as unused" {
   tab = open_with_bob_chosen()
   tab.click("Roster & dates")
-  tab.type("Roster", "{quartet.roster}\nBobby, Tenor")
+  tab.type("Roster", "{spring_term.quartet}\nBobby, Tenor")
   expect remembered(tab) == ["Bobby: Bob Ray (not used, since Bobby is on the roster)"]
   expect (answers(tab, "Bobby"), answers(tab, "Bob Ray")) == (as_bobby_said, all_unknown)
 }
 
 test "a forgotten sender's answers can go to another singer, and the entries stay" {
   tab = open_with_bob_chosen()
-  quartet.open_roll(tab, "Tue 12 Jan")
+  page_steps.open_roll(tab, "Tue 12 Jan")
   tab.click("Present: Bob Ray")
   tab.click("Roster & dates")
   tab.click("Forget Bobby")
@@ -116,14 +119,14 @@ test "a forgotten sender's answers can go to another singer, and the entries sta
 
   choose(tab, "Cy Dunn", card: 2)
   expect (answers(tab, "Cy Dunn"), answers(tab, "Bob Ray")) == (as_bobby_said, all_unknown)
-  quartet.open_roll(tab, "Tue 12 Jan")
+  page_steps.open_roll(tab, "Tue 12 Jan")
   expect tab.attribute("Present: Bob Ray", "aria-pressed") == "true"
   expect tab.attribute("Blank: Cy Dunn", "aria-pressed") == "true"
 }
 
 test "Forget takes just its own sender, even on a double click, and can be undone" {
   tab = open_with_bob_chosen()
-  quartet.add_reply(tab, "4 Jan, Dizzy: Yes to all")
+  page_steps.add_reply(tab, "4 Jan, Dizzy: Yes to all")
   choose(tab, "Dee Fox")
   tab.reload()
   tab.click("Roster & dates")
@@ -135,7 +138,7 @@ test "Forget takes just its own sender, even on a double click, and can be undon
 
 test "a settled question goes with its sender, and a correction stays with its singer" {
   tab = open_with_bob_chosen()
-  quartet.add_reply(tab, "26 Feb, Bobby: 2 March is a doddle")
+  page_steps.add_reply(tab, "26 Feb, Bobby: 2 March is a doddle")
   tab.click("Yes")
   expect asked(tab).is_empty() and answers(tab, "Bob Ray") == "YYYYNYYYMYYYY"
   tab.click(css(".singer button", text: "Bob Ray"))
@@ -151,7 +154,7 @@ test "a settled question goes with its sender, and a correction stays with its s
 
 test "a message that's given today's date keeps its sender, and is forgotten with them" {
   sender = each("Bobby", "\"Lee, Bobby\" <b@example.org>")
-  tab = quartet.open(pasted: "3 Jan, Ann: Yes to all\nFrom: {sender}\n\nCan't do 6 April")
+  tab = page_steps.open(pasted: "3 Jan, Ann: Yes to all\nFrom: {sender}\n\nCan't do 6 April")
   choose(tab, "Bob Ray")
   tab.click("It came today")
   expect (answers(tab, "Ann Lee"), answers(tab, "Bob Ray")) == ("YYYYYYYYYYYYY", "UUUUUUUUUUNUU")
@@ -165,9 +168,9 @@ test "a new term keeps the senders just if it keeps the roster" {
   tab = open_with_bob_chosen()
   tab.click("Start again")
   tab.click(if keeps_roster { "New term, same singers" } else { "Clear the roster too" })
-  if not keeps_roster { tab.type("Roster", quartet.roster) }
-  tab.type("Rehearsals", ann.term)
-  quartet.add_reply(tab, "26 Feb, Bobby: Can't do 9 March")
+  if not keeps_roster { tab.type("Roster", spring_term.quartet) }
+  tab.type("Rehearsals", spring_term.list)
+  page_steps.add_reply(tab, "26 Feb, Bobby: Can't do 9 March")
   if keeps_roster {
     expect asked(tab).is_empty() and answers(tab, "Bob Ray") == "UUUUUUUNUUUUU"
   } else {
@@ -175,7 +178,7 @@ test "a new term keeps the senders just if it keeps the roster" {
   }
 }
 
-const with_two_called_chris = "{quartet.roster}\nChris Cole, Alto\nChris Webb, Bass"
+const with_two_called_chris = "{spring_term.quartet}\nChris Cole, Alto\nChris Webb, Bass"
 
 fn set_roster(tab: BrowserTab, roster: Str) {
   tab.click("Roster & dates")
@@ -184,12 +187,12 @@ fn set_roster(tab: BrowserTab, roster: Str) {
 
 // Chooses among the singers whom a sender fits, on one of the messages that aren't counted.
 fn pick(tab: BrowserTab, singer: Str, card: Int = 1) {
-  quartet.open_replies(tab)
+  page_steps.open_replies(tab)
   tab.click(css("#readings article:nth-child({card}) .prompt button", text: singer))
 }
 
 test "a name that two singers share is settled for one message at a time" {
-  tab = quartet.open(pasted: "3 Jan, Chris: Yes to all\n4 Jan, Chris: Can't do 9 March")
+  tab = page_steps.open(pasted: "3 Jan, Chris: Yes to all\n4 Jan, Chris: Can't do 9 March")
   set_roster(tab, with_two_called_chris)
   pick(tab, "Chris Webb")
   expect answers(tab, "Chris Webb") == "YYYYYYYYYYYYY" and asked(tab) == ["Which Chris is this?"]
@@ -200,20 +203,20 @@ test "a name that two singers share is settled for one message at a time" {
 }
 
 test "a remembered sender is asked about while another singer has that name" {
-  tab = quartet.open(pasted: "27 Feb, Bobby: Can't do 23 March")
+  tab = page_steps.open(pasted: "27 Feb, Bobby: Can't do 23 March")
   choose(tab, "Bob Ray")
-  set_roster(tab, "{quartet.roster}\nBobby Shaw, Tenor")
+  set_roster(tab, "{spring_term.quartet}\nBobby Shaw, Tenor")
   expect asked(tab) == ["Which Bobby is this?"]
   expect [answers(tab, "Bob Ray"), answers(tab, "Bobby Shaw")] == [all_unknown; 2]
   expect remembered(tab) == ["Bobby: Bob Ray (asked about, since it fits another singer too)"]
-  set_roster(tab, quartet.roster)
+  set_roster(tab, spring_term.quartet)
   expect answers(tab, "Bob Ray") == "UUUUUUUUUNUUU"
 }
 
 test "a long sender fits a phone" {
   tab = open_with_bob_chosen()
   sender = "Home <dee.fox.and.family.at.home.1977@mail.example.org>"
-  quartet.add_reply(tab, "From: {sender}\nDate: 4 Jan 2027\n\nYes to all")
+  page_steps.add_reply(tab, "From: {sender}\nDate: 4 Jan 2027\n\nYes to all")
   choose(tab, "Dee Fox")
   tab.resize(375, 800)
   expect remembered(tab) == ["Bobby: Bob Ray", "{sender}: Dee Fox"]

@@ -1,7 +1,7 @@
 import test_tabs { BrowserTab, css }
-import ../ann
-import ../quartet
-import ../quartet { standings }
+import ../testing/page_steps
+import ../testing/page_steps { standings }
+import ../testing/spring_term
 
 with test_tabs
 
@@ -13,9 +13,9 @@ fn set_list(tab: BrowserTab, list: Str, text: Str) {
 fn strays(tab: BrowserTab) -> List<Text> { tab.texts(css("#strays p")) }
 
 test "a singer's entries are pointed out while they're off the roster, and come back with them" {
-  tab = quartet.open_mid_term()
+  tab = page_steps.open_mid_term()
   before = standings(tab)
-  others = quartet.roster.replace("Bob Ray, Bass\n", "")
+  others = spring_term.quartet.replace("Bob Ray, Bass\n", "")
   set_list(tab, "Roster", others)
   for screen in ["Roster & dates", "Roll", "Concert"] {
     tab.click(screen)
@@ -32,8 +32,8 @@ test "a singer's entries are pointed out while they're off the roster, and come 
 }
 
 test "an excuse is pointed out too, but not an entry that was made blank again" {
-  tab = quartet.open()
-  quartet.choose_concert(tab)
+  tab = page_steps.open()
+  page_steps.choose_concert(tab)
   tab.click("Excuse Dee Fox")
   tab.click("Roll")
   tab.click("Present: Cy Dunn")
@@ -43,47 +43,47 @@ test "an excuse is pointed out too, but not an entry that was made blank again" 
 }
 
 test "a roll stops counting while its date is off the list" {
-  tab = quartet.open_mid_term()
+  tab = page_steps.open_mid_term()
   before = standings(tab)
-  set_list(tab, "Rehearsals", "{ann.term}\n26 Jan OFF")
+  set_list(tab, "Rehearsals", "{spring_term.list}\n26 Jan OFF")
   expect strays(tab) == ["Not on the list, so the roll isn’t counted: 26 Jan 2027."]
   expect standings(tab)[3] == "Bob Ray Short 4 4 0 3 Can reach only 8 of the 9 needed."
-  set_list(tab, "Rehearsals", ann.term)
+  set_list(tab, "Rehearsals", spring_term.list)
   expect standings(tab) == before and strays(tab) == []
 }
 
 test "the concert and a compulsory date stop counting while they're off the list" {
-  tab = quartet.open_mid_term()
+  tab = page_steps.open_mid_term()
   before = standings(tab)
-  set_list(tab, "Rehearsals", "{ann.term}\n17 Apr OFF")
+  set_list(tab, "Rehearsals", "{spring_term.list}\n17 Apr OFF")
   tab.reload()
   expect standings(tab) == []
   expect strays(tab)
     == ["Not on the list, so there’s no concert and nobody has a standing: 17 Apr 2027."]
-  expect not quartet.draft(tab, 1).contains("concert")
+  expect not page_steps.draft(tab, 1).contains("concert")
 
-  set_list(tab, "Rehearsals", "{ann.term}\n13 Apr OFF")
+  set_list(tab, "Rehearsals", "{spring_term.list}\n13 Apr OFF")
   expect strays(tab) == ["Not on the list, so not compulsory: 13 Apr 2027."]
   expect standings(tab)[0] == "Ann Lee On course 6 5 0 0"
 
-  set_list(tab, "Rehearsals", ann.term)
+  set_list(tab, "Rehearsals", spring_term.list)
   tab.reload()
   expect standings(tab) == before and tab.is_checked("13 Apr")
 }
 
 test "a new term has blank rolls and no concert, even with the same singers and dates" {
-  tab = quartet.open_mid_term()
+  tab = page_steps.open_mid_term()
   tab.click("Excuse Dee Fox")
-  quartet.set_needed(tab, "6")
+  page_steps.set_needed(tab, "6")
   tab.click("Start again")
   tab.click("New term, same singers")
   expect strays(tab) == []
-  tab.paste("Rehearsals", ann.term)
+  tab.paste("Rehearsals", spring_term.list)
   tab.click("Attendance")
   expect tab.count(css(".singer .answer")) == 4 * 13 and tab.count(css(".singer .tick")) == 0
   expect standings(tab) == [] and tab.value("Concert date") == ""
 
   tab.type("Concert date", "Sat 17 Apr, Concert")
-  expect quartet.needed(tab) == "9 of the 12"
+  expect page_steps.needed(tab) == "9 of the 12"
   expect not tab.is_checked("13 Apr") and not tab.is_checked("Excuse Dee Fox")
 }

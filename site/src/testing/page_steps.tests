@@ -1,10 +1,8 @@
-// A choir with one singer to a part, for the tests that follow a term on the page. A test's browser
+// Steps and questions for the tests that follow the spring term on the page. A test's browser
 // begins on Monday 1 March 2027, when six of the thirteen dates are over.
 import json
 import test_tabs { BrowserTab, css, open_blank_tab }
-import ./ann
-
-pub const roster = "Ann Lee, Soprano\nBob Ray, Bass\nCy Dunn, Tenor\nDee Fox, Alto"
+import ./spring_term
 
 pub const replies = """
   3 Jan, Ann: Yes to all
@@ -17,12 +15,12 @@ pub const replies = """
 pub fn open(
   zone: Str = "UTC",
   pasted: Str = replies,
-  rehearsals: Str = ann.term,
+  rehearsals: Str = spring_term.list,
   listed_on: Str = "2027-01-02",
 ) -> BrowserTab {
   saved = json.fill(
     `{"roster":?,"rehearsals":?,"replies":?,"listed_on":?,"order":"day_first","minimums":[],"dismissed":[],"signature":""}`,
-    roster,
+    spring_term.quartet,
     rehearsals,
     pasted,
     listed_on,
@@ -83,7 +81,7 @@ pub fn choose_concert(tab: BrowserTab) {
 // The concert is chosen with its dress rehearsal compulsory, and the six rolls are filled in.
 pub fn open_mid_term() -> BrowserTab {
   tab = open()
-  for day in ann.days[..6] {
+  for day in spring_term.days[..6] {
     open_roll(tab, "Tue {day}")
     if day is "9 Feb" | "23 Feb" {
       tab.click("Absent: Cy Dunn")

@@ -1,10 +1,10 @@
 // A drawn choir, for the tests that compare what leaves the page with what each singer said.
 import time { Date }
-import ./lists/roster { Part }
-import ./register { Register }
-import ./rules/answers { Answer }
-import ./rules/book { Book, Presence }
-import ./sources { Sources }
+import ../lists/roster { Part }
+import ../register { Register }
+import ../rules/answers { Answer }
+import ../rules/book { Book, Presence }
+import ../sources { Sources }
 
 // They cross a new year, and two months have one on the same day.
 pub const days = ["22 Dec", "29 Dec", "5 Jan", "2 Feb", "9 Feb", "9 Mar"]
