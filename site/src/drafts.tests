@@ -5,7 +5,7 @@ import ./rules/book { Book }
 import ./sources { Sources }
 import ./testing/drawn_choir
 import ./testing/drawn_choir { Members }
-import ./testing/letters
+import ./testing/letters { row }
 import ./testing/spring_term
 
 // Reads "2, 9 Feb; 9 Mar" as someone would.
@@ -81,8 +81,7 @@ test "a draft that goes from its question straight to a standing isn't counted e
   concert = concert_for(register, Book { concert: register.term.days().last() }, today)
   draft = draft_for(register, concert, 1, "Ann", today)
   expect draft.contains("Apr?\n\n{standing_opening}") and not draft.contains(read_back_opening)
-  expect letters.row("3 Jan, Ann: Yes to all\nOn 28 Feb 2027, Ann wrote:\n{draft}")
-    == "YYY YYY YYYY YYY"
+  expect row("3 Jan, Ann: Yes to all\nOn 28 Feb 2027, Ann wrote:\n{draft}") == "YYY YYY YYYY YYY"
 }
 
 // Breaks the lines as a mail program would.

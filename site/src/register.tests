@@ -3,42 +3,33 @@ import ./drafts { draft_for }
 import ./example { example, example_day }
 import ./lists/quoted { reminder_opening }
 import ./questions { questions_about }
-import ./testing/letters
+import ./testing/letters { row, rows }
 import ./testing/spring_term
 
-// Each singer's answers, as a letter for each rehearsal.
-fn rows(sources: Sources) -> List<Text> {
-  register = Register(sources)
-  List.filled_by(register.roster.singers.size, singer => {
-    letters = register.answers_of(singer).map(answer => "{answer.label[..1]}")
-    "{letters.join("")} {register.roster.singers[singer].words[0]}"
-  })
-}
-
 test "the example reads as it was worked out by hand" {
-  expect rows(example) == [
-    "YYYYYYYYYYNY amara",
-    "YYNYYYYYYYYY beth",
-    "NNNNNYYYYYYY clara",
-    "YYYYYYYYYYYY dilys",
-    "UUUUUUUUUUUU esme",
-    "YYYYYYNNYYYY farah",
-    "NNNYYYYYYYYY greta",
-    "YYYUUUMMMMYY hilary",
-    "UYYYYYYYYYYY imogen",
-    "YYYYNNNNNNYY jonah",
-    "YYYYYYMNNMMM kit",
-    "YYYNYYYYYYYY luca",
-    "YYYYYYYYYYYY marcus",
-    "YYYYYUYYYUYY nikhil",
-    "YYYYYYUYYYYY owen",
-    "UUUUUUUUUUUU piotr",
+  expect rows(Register(example)) == [
+    "YYY YYY YYYY NY amara",
+    "YYN YYY YYYY YY beth",
+    "NNN NNY YYYY YY clara",
+    "YYY YYY YYYY YY dilys",
+    "??? ??? ???? ?? esme",
+    "YYY YYY NNYY YY farah",
+    "NNN YYY YYYY YY greta",
+    "YYY ??? MMMM YY hilary",
+    "?YY YYY YYYY YY imogen",
+    "YYY YNN NNNN YY jonah",
+    "YYY YYY MNNM MM kit",
+    "YYY NYY YYYY YY luca",
+    "YYY YYY YYYY YY marcus",
+    "YYY YY? YYY? YY nikhil",
+    "YYY YYY ?YYY YY owen",
+    "??? ??? ???? ?? piotr",
   ]
 }
 
 test "replies are applied by their dates, and not as they were pasted" {
   backwards = example.replies.lines().reversed().map(line => "{line}").join("\n")
-  expect rows(Sources { ..example, replies: backwards }) == rows(example)
+  expect rows(Register(Sources { ..example, replies: backwards })) == rows(Register(example))
 }
 
 test "a reply with no date or no certain sender counts for nothing" {
@@ -51,7 +42,7 @@ test "a reply with no date or no certain sender counts for nothing" {
 test "nobody else's message decides which of a singer's replies is the later" {
   other = each("", "5 Jan 20:00, Beth: No to all", "5 Jan 20:00, Zed: Hello")
   replies = "{other}\n5 Jan, Amara: Yes to all\n5 Jan 10:00, Amara: No to all"
-  expect rows(Sources { ..example, replies })[0] == "NNNNNNNNNNNN amara"
+  expect rows(Register(Sources { ..example, replies }))[0] == "NNN NNN NNNN NN amara"
 }
 
 type Position = Int where 0 <= it < 12
@@ -132,7 +123,7 @@ fn outcome(replies: Str) -> (List<Text>, List<Text>, Int) {
     said.append(questions_about(register, at, []).map(question => question.text))
   }
 
-  (rows(sources), said, register.set_aside.size)
+  (rows(register), said, register.set_aside.size)
 }
 
 data Post { who: u8, heading: u8, body: u8, days_early: u8? }
@@ -207,12 +198,11 @@ test "each date in a list has the answer that was written for it" {
 }
 
 test "a line that begins with its answer keeps all of its dates" {
-  expect letters.row("3 Jan, Ann: Not coming: 2, 9 Mar; 6 Apr\nComing: 16, 23 Mar")
-    == "??? ??? NNYY N??"
-  expect letters.row("3 Jan, Ann: No: 12, 19 Jan; 2, 9 Feb\nYes: 26 Jan") == "NNY NN? ???? ???"
+  expect row("3 Jan, Ann: Not coming: 2, 9 Mar; 6 Apr\nComing: 16, 23 Mar") == "??? ??? NNYY N??"
+  expect row("3 Jan, Ann: No: 12, 19 Jan; 2, 9 Feb\nYes: 26 Jan") == "NNY NN? ???? ???"
   lines = "Coming: 2, 9 Mar; 6, 17 Apr\nMaybe: 16 Mar; 13 Apr\nNot coming: 23 Mar"
-  expect letters.row("3 Jan, Ann: Yes to all\n1 Mar, Ann: {lines}") == "YYY YYY YYMN YMY"
-  expect letters.row("3 Jan, Ann: 12 Jan yes; 19 Jan no; 26 Jan yes") == "YNY ??? ???? ???"
+  expect row("3 Jan, Ann: Yes to all\n1 Mar, Ann: {lines}") == "YYY YYY YYMN YMY"
+  expect row("3 Jan, Ann: 12 Jan yes; 19 Jan no; 26 Jan yes") == "YNY ??? ???? ???"
 }
 
 const first_reply = "Can't do 9 Feb, otherwise fine"
@@ -260,7 +250,7 @@ test "an approval doesn't answer for unknown dates, and the page asks about them
 test "a stranger's yes isn't counted for the singer above it" {
   heading = each("6 Jan, May:", "[06/01/2027, 19:42] Zed 👍:", "12 Jan, Zed -")
   replies = "5 Jan, Amara: No to all\n{heading} I can do 9 Feb"
-  expect rows(Sources { ..example, replies })[0] == "NNNNNNNNNNNN amara"
+  expect rows(Register(Sources { ..example, replies }))[0] == "NNN NNN NNNN NN amara"
 }
 
 test "an exception on a line of its own stays with its reply" {
@@ -341,17 +331,18 @@ test "asking whether there's a rehearsal isn't a no" {
 
 test "a heading with a colon after its date counts for its own singer" {
   replies = "5 Jan, Amara: No to all\n6 Jan: Beth: I can do 9 Feb"
-  expect rows(Sources { ..example, replies })[..2] == ["NNNNNNNNNNNN amara", "UUUUYUUUUUUU beth"]
+  expect rows(Register(Sources { ..example, replies }))[..2]
+    == ["NNN NNN NNNN NN amara", "??? ?Y? ???? ?? beth"]
 }
 
 test "a listed absence that's taken for a heading isn't a yes" {
   heading = each("3 Jan, Ann: ", "From: Ann Lee\nDate: 3 Jan 2027\n\n")
-  expect letters.row("{heading}All except\n26 Jan\n9 Feb, Paris") == "YYN Y?Y YYYY YYY ! 9 Feb"
+  expect row("{heading}All except\n26 Jan\n9 Feb, Paris") == "YYN Y?Y YYYY YYY ! 9 Feb"
 }
 
 test "a stranger's reply on a rehearsal's date leaves the singer above it alone" {
   replies = "3 Jan, Ann: Yes to all\n9 Feb, Zed: Can't do March"
-  expect letters.row(replies) == "YYY YYY YYYY YYY"
+  expect row(replies) == "YYY YYY YYYY YYY"
   expect spring_term.register(replies).set_aside.map(it => it.sender.text_in(replies)) == ["Zed"]
 }
 
@@ -359,31 +350,29 @@ const not_in_march = "3 Jan, Ann: All except 2 March and 9 March"
 
 test "coming back leaves an earlier no standing, and asks about it" {
   back = "20 Jan, Ann: Away 2 Feb and 9 Feb, back after half term"
-  expect letters.row("{not_in_march}\n{back}") == "YYY NNY NNYY YYY ! 2, 9 Mar"
-  expect letters.row(back) == "??? NNY YYYY YYY"
-  expect letters.row("{not_in_march}\n20 Jan, Ann: Fine from 2 March") == "YYY YYY YNYY YYY ! 9 Mar"
+  expect row("{not_in_march}\n{back}") == "YYY NNY NNYY YYY ! 2, 9 Mar"
+  expect row(back) == "??? NNY YYYY YYY"
+  expect row("{not_in_march}\n20 Jan, Ann: Fine from 2 March") == "YYY YYY YNYY YYY ! 9 Mar"
 }
 
 test "an approval that says now asks about the noes that it leaves" {
-  expect letters.row("{not_in_march}\n20 Jan, Ann: All of them are fine now")
+  expect row("{not_in_march}\n20 Jan, Ann: All of them are fine now")
     == "YYY YYY NNYY YYY ! 2, 9 Mar"
-  expect letters.row("{not_in_march}\n20 Jan, Ann: All good") == "YYY YYY NNYY YYY"
+  expect row("{not_in_march}\n20 Jan, Ann: All good") == "YYY YYY NNYY YYY"
 }
 
 test "a yes to every week, or to a month, takes a no back" {
   reply = each("Every week is fine", "I can do March now")
-  expect letters.row("{not_in_march}\n20 Jan, Ann: {reply}") == "YYY YYY YYYY YYY"
+  expect row("{not_in_march}\n20 Jan, Ann: {reply}") == "YYY YYY YYYY YYY"
 }
 
 test "a last date with an answer of its own doesn't take its neighbor's" {
-  expect letters.row("3 Jan, Ann: All except 9 Feb, 2 March is fine") == "YYY YNY ?YYY YYY ! 2 Mar"
-  expect letters.row("3 Jan, Ann: None in Feb, all in March")
-    == "??? NNN ???? ??? ! 2, 9, 16, 23 Mar"
+  expect row("3 Jan, Ann: All except 9 Feb, 2 March is fine") == "YYY YNY ?YYY YYY ! 2 Mar"
+  expect row("3 Jan, Ann: None in Feb, all in March") == "??? NNN ???? ??? ! 2, 9, 16, 23 Mar"
 }
 
 test "dates that are joined by and share their answer" {
-  expect letters.row("3 Jan, Ann: Everything except 9 Feb and 2 March is fine")
-    == "YYY YNY NYYY YYY"
+  expect row("3 Jan, Ann: Everything except 9 Feb and 2 March is fine") == "YYY YNY NYYY YYY"
 }
 
 test "a reply at the end of a long season overrides one from its start" {

@@ -2,7 +2,7 @@ import ../questions { fingerprint, questions_about }
 import ../register { Register }
 import ../rules/answers { Answer }
 import ../sources { Sources }
-import ../testing/letters
+import ../testing/letters { row }
 import ../testing/spring_term
 
 type Line = left_out | plain | with_place | with_remark | with_time | as_a_sentence
@@ -37,21 +37,21 @@ test "no absence in a list is a yes, wherever the list is cut, and the other dat
 
 test "a list that's cut at a singer's name, or at a day with no rehearsal, still loses no absence" {
   cut = each("9 Feb, Bob", "16 Feb, Paris\n9 Feb", "16 Feb, Paris\n9 Feb, Rome")
-  expect letters.row("3 Jan, Ann: All except\n26 Jan\n{cut}") == "YYN Y?Y YYYY YYY ! 9 Feb"
+  expect row("3 Jan, Ann: All except\n26 Jan\n{cut}") == "YYN Y?Y YYYY YYY ! 9 Feb"
 }
 
 test "a month or a range that's cut from a list isn't a yes either" {
   line = each("March", "2-23 March", "Away 2-23 March")
-  expect letters.row("3 Jan, Ann: All except\n26 Jan\n9 Feb, Paris\n{line}")
+  expect row("3 Jan, Ann: All except\n26 Jan\n9 Feb, Paris\n{line}")
     == "YYN Y?Y ???? YYY ! 9 Feb, 2, 9, 16, 23 Mar"
 }
 
 test "a line that's cut off changes nothing but a yes in the reply above it" {
   cut = each("9 Feb, Zed", "9 Feb, Zed - Can't do March", "9 Feb, Zed\nYes to all")
-  expect letters.row("3 Jan, Ann: Yes to all\n{cut}") == "YYY Y?Y YYYY YYY ! 9 Feb"
-  expect letters.row("3 Jan, Ann: No to Feb\n{cut}") == "??? NNN ???? ???"
-  expect letters.row("3 Jan, Ann: Maybe Feb\n{cut}") == "??? MMM ???? ???"
-  expect letters.row("3 Jan, Ann: Yes to all\n4 Jan, Bob: Yes to all\n{cut}") == "YYY YYY YYYY YYY"
+  expect row("3 Jan, Ann: Yes to all\n{cut}") == "YYY Y?Y YYYY YYY ! 9 Feb"
+  expect row("3 Jan, Ann: No to Feb\n{cut}") == "??? NNN ???? ???"
+  expect row("3 Jan, Ann: Maybe Feb\n{cut}") == "??? MMM ???? ???"
+  expect row("3 Jan, Ann: Yes to all\n4 Jan, Bob: Yes to all\n{cut}") == "YYY YYY YYYY YYY"
 }
 
 test "a heading that can't be a line of a list leaves the reply above it alone" {
@@ -63,7 +63,7 @@ test "a heading that can't be a line of a list leaves the reply above it alone" 
     "6 Jan, Zed\nAll except\n2 March",
     "09/02/2027, 09:00 - Zed left",
   )
-  expect (other, letters.row("3 Jan, Ann: Yes to all\n{other}")) == (other, "YYY YYY YYYY YYY")
+  expect (other, row("3 Jan, Ann: Yes to all\n{other}")) == (other, "YYY YYY YYYY YYY")
 }
 
 test "a line that's cut off is asked about, though its reply was dismissed before it was pasted" {

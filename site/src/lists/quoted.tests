@@ -2,17 +2,12 @@ import time { Date }
 import ../drafts { draft_for }
 import ../edits { as_an_email }
 import ../register { Register }
+import ../testing/letters
 import ../testing/spring_term
 
-// A letter for each answer, for each singer who has given any.
+// The rows of the singers who have given any answer.
 fn rows(register: Register) -> List<Text> {
-  var found = List<Text>()
-  for at, singer in register.roster.singers {
-    letters = register.answers_of(at).map(answer => "{answer.label[..1]}").join("")
-    if letters != "U".repeat(13) { found.push("{singer.words[0]} {letters}") }
-  }
-
-  found
+  letters.rows(register).filter(row => not row.starts_with(letters.all_unknown))
 }
 
 const a_yes = "3 Jan, Ann: Yes to all\n"
@@ -23,11 +18,11 @@ test "words below a marked quotation are the email's own sender's" {
   heading = each(dee_wrote, "On Sun, 28 Feb 2027 at 18:00, Margaret <m@example.org> wrote:\n")
   register =
     spring_term.register("{a_yes}{email}{heading}> Who can come in March?\n\nCan't do 9 March")
-  expect rows(register) == ["ann YYYYYYYNYYYYY"] and register.set_aside.is_empty()
+  expect rows(register) == ["YYY YYY YNYY YYY ann"] and register.set_aside.is_empty()
 }
 
 test "a quotation with no marks is still its own writer's" {
-  expect rows(spring_term.register("{dee_wrote}I can do 16 March")) == ["dee UUUUUUUUYUUUU"]
+  expect rows(spring_term.register("{dee_wrote}I can do 16 March")) == ["??? ??? ??Y? ??? dee"]
 }
 
 const attributions = [

@@ -1,6 +1,6 @@
 import ../edits { with_full_name }
 import ../register { Register }
-import ../rules/answers { Answer }
+import ../testing/letters { rows }
 import ../testing/spring_term
 import ./roster { Roster, read_roster }
 
@@ -20,10 +20,6 @@ fn who(name: Str, choices: [(Str, Str)], listed: Str = singers) -> Text {
 
 fn register_with(replies: Str, senders: Senders) -> Register {
   spring_term.register(replies, roster: singers, senders: senders)
-}
-
-fn table_of(register: Register) -> List<List<Answer>> {
-  List.filled_by(register.roster.singers.size, singer => register.answers_of(singer))
 }
 
 test "a sender is remembered in any capitals, and nobody else is taken for them" {
@@ -127,7 +123,7 @@ test "a remembered sender's messages give everyone the answers that the full nam
   alias = aliases[each(0..aliases.size)]
   remembered = register_with(pasted(posts, alias), senders_of([(alias.upper_ascii(), "Bob Ray")]))
   in_full = register_with(pasted(posts, "Bob Ray"), Senders {})
-  expect (pasted(posts, alias), table_of(remembered)) == (pasted(posts, alias), table_of(in_full))
+  expect (pasted(posts, alias), rows(remembered)) == (pasted(posts, alias), rows(in_full))
   expect remembered.set_aside.size == in_full.set_aside.size
 }
 
@@ -151,8 +147,7 @@ test "forgetting a sender leaves the answers as if they'd never been remembered"
   senders = senders_of(made).forgetting(alias.upper_ascii())
   never_remembered = senders_of(made.filter(it => it.0 != alias))
   replies = pasted(posts, alias) + pasted(posts, aliases[0])
-  expect table_of(register_with(replies, senders))
-    == table_of(register_with(replies, never_remembered))
+  expect rows(register_with(replies, senders)) == rows(register_with(replies, never_remembered))
 }
 
 // Where each message's sender is written, with the singers whom it could be from, in that order.

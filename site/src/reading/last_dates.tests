@@ -1,6 +1,6 @@
 import ../questions { questions_about }
 import ../rules/answers { Answer }
-import ../testing/letters
+import ../testing/letters { first_row }
 import ../testing/spring_term
 
 // Each begins a list, and gives it an answer.
@@ -55,37 +55,36 @@ test "a last date with a different answer is asked about, and those before it ne
   }
 }
 
-fn row(reply: Str) -> Text { letters.row("3 Jan, Ann: {reply}") }
-
 test "the dates before the last in an exception are still a no, and the others a yes" {
   opening = each("All except", "All but", "Yes to all except", "Fine, apart from")
   dates = each("26 Jan, 9 Feb, 2 March", "26 Jan and 9 Feb, 2 March", "26/1, 9/2, 2/3")
-  expect row("{opening} {dates} {each("is fine", "is a maybe")}") == "YYN YNY ?YYY YYY ! 2 Mar"
+  expect first_row("{opening} {dates} {each("is fine", "is a maybe")}")
+    == "YYN YNY ?YYY YYY ! 2 Mar"
 }
 
 test "a last month or name is asked about, as a last date is" {
-  expect row("All except 9 Feb, April is fine") == "YYY YNY YYYY ??? ! 6, 13, 17 Apr"
-  expect row("All except Jan, the concert is fine") == "NNN YYY YYYY YY? ! 17 Apr"
-  expect row("All except Jan, all in April") == "NNN YYY YYYY ??? ! 6, 13, 17 Apr"
+  expect first_row("All except 9 Feb, April is fine") == "YYY YNY YYYY ??? ! 6, 13, 17 Apr"
+  expect first_row("All except Jan, the concert is fine") == "NNN YYY YYYY YY? ! 17 Apr"
+  expect first_row("All except Jan, all in April") == "NNN YYY YYYY ??? ! 6, 13, 17 Apr"
   reply = each("None in Jan, all of April", "Away in Jan, everything in April")
-  expect row(reply) == "NNN ??? ???? ??? ! 6, 13, 17 Apr"
+  expect first_row(reply) == "NNN ??? ???? ??? ! 6, 13, 17 Apr"
 }
 
 test "a last date that has the list's answer, or shares one, is read with the list" {
-  expect row("All except 9 Feb, 2 March") == "YYY YNY NYYY YYY"
-  expect row("All except 9 Feb, {each("and", "or")} 2 March is fine") == "YYY YNY NYYY YYY"
-  expect row("None except 9 Feb, 2 March is fine") == "NNN NYN YNNN NNN"
-  expect row("9 Feb, 2 March is fine") == "??? ?Y? Y??? ???"
-  expect row("Away in Jan, 2, 9 Feb are fine") == "NNN YY? ???? ???"
-  expect row("Away 9 Feb, all of March") == "??? ?N? NNNN ???"
-  expect row("Yes to Jan, all in March") == "YYY ??? YYYY ???"
-  expect row("Yes to all, but 2, 9 March might be tricky") == "YYY YYY MMYY YYY"
-  expect not row("All except 9 Feb, 2 March I think").contains("Y")
+  expect first_row("All except 9 Feb, 2 March") == "YYY YNY NYYY YYY"
+  expect first_row("All except 9 Feb, {each("and", "or")} 2 March is fine") == "YYY YNY NYYY YYY"
+  expect first_row("None except 9 Feb, 2 March is fine") == "NNN NYN YNNN NNN"
+  expect first_row("9 Feb, 2 March is fine") == "??? ?Y? Y??? ???"
+  expect first_row("Away in Jan, 2, 9 Feb are fine") == "NNN YY? ???? ???"
+  expect first_row("Away 9 Feb, all of March") == "??? ?N? NNNN ???"
+  expect first_row("Yes to Jan, all in March") == "YYY ??? YYYY ???"
+  expect first_row("Yes to all, but 2, 9 March might be tricky") == "YYY YYY MMYY YYY"
+  expect not first_row("All except 9 Feb, 2 March I think").contains("Y")
 }
 
 test "dates that plainly have their own answers keep them" {
-  expect row("Away in Feb, March is fine") == "??? NNN YYYY ???"
-  expect row("Can't do 26 Jan\n2, 9 Feb - yes") == "??N YY? ???? ???"
-  expect row("12 Jan no, 19, 26 Jan yes") == "NYY ??? ???? ???"
-  expect row("Yes to Jan\nApart from 9 March, March is fine") == "YYY ??? YNYY ???"
+  expect first_row("Away in Feb, March is fine") == "??? NNN YYYY ???"
+  expect first_row("Can't do 26 Jan\n2, 9 Feb - yes") == "??N YY? ???? ???"
+  expect first_row("12 Jan no, 19, 26 Jan yes") == "NYY ??? ???? ???"
+  expect first_row("Yes to Jan\nApart from 9 March, March is fine") == "YYY ??? YNYY ???"
 }

@@ -1,33 +1,33 @@
 import ../questions { questions_about }
-import ../testing/letters
+import ../testing/letters { first_row, row }
 import ../testing/spring_term
 
-fn row(reply: Str) -> Text { letters.row("3 Jan, Ann: {reply}") }
-
 test "a yes to all is a yes just inside its limit" {
-  expect row(each("Yes to all (until Easter)", "Yes to all, until Easter")) == "YYY YYY YYYY ???"
-  expect row("Yes to all, but only until Easter") == "YYY YYY YYYY NNN"
-  expect row(each("I can do every week, starting 2 March", "Yes to all, from 2 March"))
+  expect first_row(each("Yes to all (until Easter)", "Yes to all, until Easter"))
+    == "YYY YYY YYYY ???"
+  expect first_row("Yes to all, but only until Easter") == "YYY YYY YYYY NNN"
+  expect first_row(each("I can do every week, starting 2 March", "Yes to all, from 2 March"))
     == "??? ??? YYYY YYY"
-  expect row(each("March: yes to all", "March - all fine")) == "??? ??? YYYY ???"
+  expect first_row(each("March: yes to all", "March - all fine")) == "??? ??? YYYY ???"
 }
 
 test "a limited yes takes back no earlier no outside its limit" {
-  expect letters.row("3 Jan, Ann: Can't do 6 April\n4 Jan, Ann: Yes to all (until Easter)")
+  expect row("3 Jan, Ann: Can't do 6 April\n4 Jan, Ann: Yes to all (until Easter)")
     == "YYY YYY YYYY N??"
 }
 
 test "an addition or an exception is no limit" {
-  expect row("Yes to all, including the concert") == "YYY YYY YYYY YYY"
-  expect row("Yes to all (not 9 Feb)") == "YYY YNY YYYY YYY"
+  expect first_row("Yes to all, including the concert") == "YYY YYY YYYY YYY"
+  expect first_row("Yes to all (not 9 Feb)") == "YYY YNY YYYY YYY"
 }
 
 test "a limit can have several months, a weekday or an exception, and can limit the rest" {
-  expect row(each("Feb and March: yes to all", "Yes to all (Feb and March)")) == "??? YYY YYYY ???"
-  expect row("Jan: no, Feb: yes to all, March: maybe") == "NNN YYY MMMM ???"
-  expect row("Yes to all, Tuesdays only") == "YYY YYY YYYY YYN"
-  expect row("March: {each("all", "yes to all")} except the last two") == "??? ??? YYNN ???"
-  expect row("Away 9 Feb, otherwise fine (until Easter)") == "YYY YNY YYYY ???"
+  expect first_row(each("Feb and March: yes to all", "Yes to all (Feb and March)"))
+    == "??? YYY YYYY ???"
+  expect first_row("Jan: no, Feb: yes to all, March: maybe") == "NNN YYY MMMM ???"
+  expect first_row("Yes to all, Tuesdays only") == "YYY YYY YYYY YYN"
+  expect first_row("March: {each("all", "yes to all")} except the last two") == "??? ??? YYNN ???"
+  expect first_row("Away 9 Feb, otherwise fine (until Easter)") == "YYY YNY YYYY ???"
 }
 
 test "words that may or may not limit all are asked about, and give no yes" {
@@ -42,7 +42,7 @@ test "words that may or may not limit all are asked about, and give no yes" {
     "Yes to all. Until the baby comes.",
     "Can't do Jan, March - all fine",
   )
-  expect (reply, row(reply).has('Y'), row(reply).has('!')) == (reply, false, true)
+  expect (reply, first_row(reply).has('Y'), first_row(reply).has('!')) == (reply, false, true)
 }
 
 test "dates beside all that have an answer of their own, or are excepted, keep that" {
@@ -55,7 +55,7 @@ test "dates beside all that have an answer of their own, or are excepted, keep t
     "All except:\n6 April\nafter 6 April",
     "Apart from April, yes to all",
   )
-  expect (reply, row(reply)) == (reply, "YYY YYY YYYY NNN")
+  expect (reply, first_row(reply)) == (reply, "YYY YYY YYYY NNN")
 }
 
 const ways_to_say_all = [
@@ -86,8 +86,8 @@ test "a limit that's set apart reads as it does with no punctuation" {
   (all, limit) = (each(ways_to_say_all), each(limits).0)
   reply = each(plain_layouts).replace("ALL", all).replace("LIMIT", limit)
   earlier = each("", "2 Jan, Ann: Can't do 12 Jan, 9 March or the concert\n")
-  expect (reply, letters.row("{earlier}3 Jan, Ann: {reply}"))
-    == (reply, letters.row("{earlier}3 Jan, Ann: {all} {limit}"))
+  expect (reply, row("{earlier}3 Jan, Ann: {reply}"))
+    == (reply, row("{earlier}3 Jan, Ann: {all} {limit}"))
 }
 
 const other_layouts = [

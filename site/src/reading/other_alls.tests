@@ -1,9 +1,9 @@
-import ../testing/letters
+import ../testing/letters { row }
 
 const three_noes = "3 Jan, Ann: All except 2 and 9 March and the concert\n24 Feb, Ann: "
 
 // Her answers, without what's asked.
-fn answers(replies: Str) -> Text { letters.row(replies)[..16] }
+fn answers(replies: Str) -> Text { row(replies)[..16] }
 
 test "a remark to everyone, or about an earlier message, takes back no no" {
   remark =
@@ -12,12 +12,12 @@ test "a remark to everyone, or about an earlier message, takes back no no" {
 }
 
 test "a yes to all the dates still takes a no back" {
-  expect letters.row(three_noes + each("Yes to all", "I can do all of them")) == "YYY YYY YYYY YYY"
+  expect row(three_noes + each("Yes to all", "I can do all of them")) == "YYY YYY YYYY YYY"
 }
 
 test "as a first reply, a remark to everyone is no yes, but all by itself is" {
   expect answers("3 Jan, Ann: {each("Good rehearsal all!", "Ok all")}") == "??? ??? ???? ???"
-  expect letters.row("3 Jan, Ann: {each("All", "All of them", "All good")}") == "YYY YYY YYYY YYY"
+  expect row("3 Jan, Ann: {each("All", "All of them", "All good")}") == "YYY YYY YYYY YYY"
 }
 
 const small_talk = [
@@ -68,6 +68,5 @@ test "an all that can only be the dates answers for them, in a first reply or a 
     "Thanks all, yes to all",
     "Yes to all this term",
   )
-  expect (reply, letters.row("{each("", some_of_each)}4 Jan, Ann: {reply}"))
-    == (reply, "YYY YYY YYYY YYY")
+  expect (reply, row("{each("", some_of_each)}4 Jan, Ann: {reply}")) == (reply, "YYY YYY YYYY YYY")
 }

@@ -1,25 +1,12 @@
+import ../testing/letters
 import ../testing/spring_term
 
-// A letter for each rehearsal, with a space between the months:
-//
-//     Jan 12 19 26   Feb 2 9 23   Mar 2 9 16 23   Apr 6 13 17
-//
-// A dot is a date that the reply doesn't mention, and ? one that it leaves unknown. A final ! says
-// that the reply has a doubt for the secretary to look at.
+// One reply's marks, in letters. A final ! says that it has a doubt for the secretary to look at.
 fn marks(text: Str, sent: Str = "2027-01-10", earlier: Map<Date, Answer> = Map()) -> Text {
   context = spring_term.context(sent)
   reading = read_reply(text, context, ["ann", "lee"], earlier, [])
-  months = context.days.chunks_by(day => day.month)
-  letters = months.map(month => month.map(day => letter(reading.marks.get(day))).join(""))
-  letters.join(" ") + if reading.doubts.is_empty() { "" } else { " !" }
-}
-
-table letter(mark: Answer?) -> Text {
-  some(:yes)     => "Y"
-  some(:maybe)   => "M"
-  some(:no)      => "N"
-  some(:unknown) => "?"
-  none           => "."
+  row = letters.written(context.days.map(day => (day.month, reading.marks.get(day))))
+  row + if reading.doubts.is_empty() { "" } else { " !" }
 }
 
 test "the brief's own examples" {

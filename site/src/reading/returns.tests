@@ -1,6 +1,6 @@
 import ../questions { questions_about }
 import ../rules/answers { Answer }
-import ../testing/letters
+import ../testing/letters { row }
 import ../testing/spring_term
 
 // Ann's first reply. She says nothing of a date whose answer is unknown.
@@ -51,25 +51,24 @@ test "a return changes no earlier no or maybe that it doesn't name, and asks abo
 const mixed = "3 Jan, Ann: Yes to all except 9 Feb and 9 March. Maybe 16 March\n20 Jan, Ann: "
 
 test "the other ways to say when you'll be back leave a no and a maybe too" {
-  expect letters.row("{mixed}Away 23 Feb, fine after that") == "YYY YNN YNMY YYY ! 9, 16 Mar"
-  expect letters.row("{mixed}Back for March") == "YYY YNY YNMY YYY ! 9, 16 Mar"
-  expect letters.row("{mixed}Back in March") == "YYY YNY ?NM? YYY ! 2, 23 Mar ! 9, 16 Mar"
-  expect letters.row("{mixed}I can do 2 Feb, back in March")
-    == "YYY ?N? YNMY YYY ! 2, 23 Feb ! 9 Feb"
+  expect row("{mixed}Away 23 Feb, fine after that") == "YYY YNN YNMY YYY ! 9, 16 Mar"
+  expect row("{mixed}Back for March") == "YYY YNY YNMY YYY ! 9, 16 Mar"
+  expect row("{mixed}Back in March") == "YYY YNY ?NM? YYY ! 2, 23 Mar ! 9, 16 Mar"
+  expect row("{mixed}I can do 2 Feb, back in March") == "YYY ?N? YNMY YYY ! 2, 23 Feb ! 9 Feb"
 }
 
 test "a date that the reply answers for in other words gets that answer" {
   words = each("I can do 9 March", "I can do 2-9 March")
   reply = each("{words}. Back after half term", "Back after half term. {words}")
-  expect letters.row(mixed + reply) == "YYY YNY YYMY YYY ! 16 Mar"
-  expect letters.row("{mixed}Yes to all. Fine from March") == "YYY YYY YYYY YYY"
-  expect letters.row("{mixed}Can't do 16 March. Fine from March") == "YYY YNY YNNY YYY ! 9 Mar"
+  expect row(mixed + reply) == "YYY YNY YYMY YYY ! 16 Mar"
+  expect row("{mixed}Yes to all. Fine from March") == "YYY YYY YYYY YYY"
+  expect row("{mixed}Can't do 16 March. Fine from March") == "YYY YNY YNNY YYY ! 9 Mar"
 }
 
 test "a range with an end, and a no or a plain maybe without one, override what they cover" {
-  expect letters.row("{mixed}Fine from 2 March until Easter") == "YYY YNY YYYY YYY"
-  expect letters.row("{mixed}Away from 2 March") == "YYY YNY NNNN NNN"
-  expect letters.row("{mixed}Not sure about 2 March onwards") == "YYY YNY MMMM MMM"
+  expect row("{mixed}Fine from 2 March until Easter") == "YYY YNY YYYY YYY"
+  expect row("{mixed}Away from 2 March") == "YYY YNY NNNN NNN"
+  expect row("{mixed}Not sure about 2 March onwards") == "YYY YNY MMMM MMM"
 }
 
 test "an approval that says now or after all asks about each no and maybe that's still to come" (
@@ -98,5 +97,5 @@ test "a now that isn't the approval's asks nothing" {
     "Can't do 2 March now, all good",
     "All good. Now, I can't do 2 March",
   )
-  expect letters.row(mixed + reply) == "YYY YNY NNMY YYY"
+  expect row(mixed + reply) == "YYY YNY NNMY YYY"
 }

@@ -2,6 +2,9 @@
 // begins on Monday 1 March 2027, when six of the thirteen dates are over.
 import json
 import test_tabs { BrowserTab, css, open_blank_tab }
+import ../reading/written_dates { month_number }
+import ../rules/answers { Answer }
+import ./letters
 import ./spring_term
 
 pub const replies = """
@@ -52,11 +55,19 @@ pub fn asked(tab: BrowserTab) -> List<Text> {
   tab.texts(css(".prompt p"))
 }
 
-// A letter for each of the singer's answers in the table.
+// The singer's row in the table, in letters.
 pub fn answers(tab: BrowserTab, singer: Str) -> Text {
   tab.click("Attendance")
-  row = tab.texts(css(".singer > *")).chunks(14).first_where(cells => cells[0] == singer)
-  (row else panic("the table has every singer"))[1..].map(cell => "{cell[..1]}").join("")
+  headings = tab.texts(css("thead th"))
+  row = tab.texts(css(".singer > *")).chunks(headings.size).first_where(cells => cells[0] == singer)
+  cells = row else panic("the table has every singer")
+  letters.written(List.filled_by(cells.size - 1, at => {
+    month = month_number(headings[at + 1].cut_last(' ').1?.lower_ascii() else "")
+    (
+      month else panic("each column is a date"),
+      Answer.all.first_where(it => it.label == cells[at + 1]),
+    )
+  }))
 }
 
 pub fn open_roll(tab: BrowserTab, day: Str) {

@@ -143,18 +143,18 @@ test "words below a draft's signature are asked about, and can be counted as the
   expect asked(tab) == [
     "This is one of your own confirmations, but “Sorry, I can't do 9 March now” is written below it.",
   ]
-  expect answers(tab, "Ann Lee") == "YYYYYYYYYYYYY"
+  expect answers(tab, "Ann Lee") == "YYY YYY YYYY YYY"
 
   page_steps.open_replies(tab)
   tab.click("Count that as Ann Lee’s")
-  expect asked(tab) == [own] and answers(tab, "Ann Lee") == "YYYYYYYNYYYYY"
+  expect asked(tab) == [own] and answers(tab, "Ann Lee") == "YYY YYY YNYY YYY"
 
   page_steps.open_replies(tab)
   tab.click("Remove it")
-  expect asked(tab).is_empty() and answers(tab, "Ann Lee") == "YYYYYYYNYYYYY"
+  expect asked(tab).is_empty() and answers(tab, "Ann Lee") == "YYY YYY YNYY YYY"
 }
 
 test "words below a marked draft count with no choice needed" {
   tab = open_with_words_below(each(draft_headings), "> ")
-  expect asked(tab).is_empty() and answers(tab, "Ann Lee") == "YYYYYYYNYYYYY"
+  expect asked(tab).is_empty() and answers(tab, "Ann Lee") == "YYY YYY YNYY YYY"
 }

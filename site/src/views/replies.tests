@@ -1,4 +1,5 @@
 import test_tabs { BrowserTab, css, open_tab }
+import ../testing/letters { all_unknown }
 import ../testing/page_steps
 import ../testing/page_steps { answers, asked }
 import ../testing/spring_term
@@ -47,8 +48,6 @@ const whole_chat = """
   [04/01/2027, 08:00:00] Ann Lee: Can't do 9 March
   """
 
-const all_unknown = "UUUUUUUUUUUUU"
-
 // The starting day, and what the page says is from before it.
 fn starting_day(tab: BrowserTab) -> (Text, Text) {
   page_steps.open_replies(tab)
@@ -64,7 +63,7 @@ fn set_starting_day(tab: BrowserTab, day: Str) {
 test "last term's messages aren't counted or asked about, and the page says how many there are" {
   tab = page_steps.open(pasted: whole_chat)
   expect ["Ann Lee", "Bob Ray", "Cy Dunn", "Dee Fox"].map(singer => answers(tab, singer))
-    == ["UUUUUUUNUUUUU", all_unknown, all_unknown, "YYYYNYYYYYYYY"]
+    == ["??? ??? ?N?? ???", all_unknown, all_unknown, "YYY YNY YYYY YYY"]
   expect asked(tab).is_empty() and tab.texts(css("[role=tab]:nth-child(2)")) == ["Replies"]
   expect starting_day(tab)
     == ("2026-12-15", "4 messages are from before this day, and not counted.")
@@ -76,7 +75,7 @@ test "the starting day can be changed, is saved, and is cleared by a new term" {
   tab.reload()
   expect starting_day(tab)
     == ("2026-12-14", "3 messages are from before this day, and not counted.")
-  expect answers(tab, "Cy Dunn") == "UUUUUUYYYYUUU"
+  expect answers(tab, "Cy Dunn") == "??? ??? YYYY ???"
 
   set_starting_day(tab, "2027-01-01")
   expect starting_day(tab)
@@ -107,5 +106,5 @@ test "a correction counts even if the starting day is still to come" {
   tab.click(css(".singer button", text: "Ann Lee"))
   tab.click("No for 6 Apr")
   tab.click("Save")
-  expect answers(tab, "Ann Lee") == "UUUUUUUUUUNUU"
+  expect answers(tab, "Ann Lee") == "??? ??? ???? N??"
 }

@@ -1,4 +1,5 @@
 import test_tabs { BrowserTab, css }
+import ../testing/letters { all_unknown }
 import ../testing/page_steps
 import ../testing/page_steps { answers, asked }
 import ../testing/spring_term
@@ -13,8 +14,7 @@ const replies = """
   """
 
 const who_is_bobby = "Nobody on the roster is called Bobby."
-const as_bobby_said = "YYYYNYNYMYYYY"
-const all_unknown = "UUUUUUUUUUUUU"
+const as_bobby_said = "YYY YNY NYMY YYY"
 
 // Answers the question on one of the messages that aren't counted, which are numbered from 1.
 fn choose(tab: BrowserTab, singer: Str, card: Int = 1) {
@@ -56,14 +56,14 @@ test "a sender is still known after a reload, in any capitals, but a longer name
     "26 Feb, BOBBY: Can't do 9 March\n22 Feb, Bob: I can do 2 March after all",
   )
   expect asked(tab).is_empty()
-  expect answers(tab, "Bob Ray") == "YYYYNYYNMYYYY"
+  expect answers(tab, "Bob Ray") == "YYY YNY YNMY YYY"
 
   page_steps.add_reply(tab, "Bobby: Can't do 6 April")
   when = "This has no date that can be read, so it can’t be put in order."
   expect asked(tab) == [when]
   page_steps.add_reply(tab, "27 Feb, Bobby K: Can't do 6 April")
   expect asked(tab) == [when, "Nobody on the roster is called Bobby K."]
-  expect answers(tab, "Bob Ray") == "YYYYNYYNMYYYY"
+  expect answers(tab, "Bob Ray") == "YYY YNY YNMY YYY"
 }
 
 test "a phone number is remembered, and another number is still asked about" {
@@ -72,7 +72,7 @@ test "a phone number is remembered, and another number is still asked about" {
   page_steps.add_reply(tab, "[05/01/2027, 08:00:00] +44 7700 900456: Can't do 9 March")
   page_steps.add_reply(tab, "[26/02/2027, 08:00:00] +44 7700 900123: Can't do 23 March")
   choose(tab, "Cy Dunn")
-  expect answers(tab, "Cy Dunn") == "YYYYYYYYYNYYY"
+  expect answers(tab, "Cy Dunn") == "YYY YYY YYYN YYY"
   expect asked(tab) == ["Nobody on the roster is called +44 7700 900456."]
 }
 
@@ -82,7 +82,7 @@ test "an email address is remembered" {
   choose(tab, "Dee Fox")
   sender = each("df77@example.org", "Home <DF77@example.org>")
   page_steps.add_reply(tab, "From: {sender}\nDate: Fri, 26 Feb 2027 10:00\n\nCan't do 6 April")
-  expect answers(tab, "Dee Fox") == "YYYYYYYYYYNYY"
+  expect answers(tab, "Dee Fox") == "YYY YYY YYYY NYY"
   expect asked(tab).is_empty()
 }
 
@@ -140,16 +140,16 @@ test "a settled question goes with its sender, and a correction stays with its s
   tab = open_with_bob_chosen()
   page_steps.add_reply(tab, "26 Feb, Bobby: 2 March is a doddle")
   tab.click("Yes")
-  expect asked(tab).is_empty() and answers(tab, "Bob Ray") == "YYYYNYYYMYYYY"
+  expect asked(tab).is_empty() and answers(tab, "Bob Ray") == "YYY YNY YYMY YYY"
   tab.click(css(".singer button", text: "Bob Ray"))
   tab.click("No for 6 Apr")
   tab.click("Save")
 
   tab.click("Roster & dates")
   tab.click("Forget Bobby")
-  expect answers(tab, "Bob Ray") == "UUUUUUUUUUNUU"
+  expect answers(tab, "Bob Ray") == "??? ??? ???? N??"
   choose(tab, "Cy Dunn")
-  expect asked(tab).is_empty() and answers(tab, "Cy Dunn") == "YYYYNYYYMYYYY"
+  expect asked(tab).is_empty() and answers(tab, "Cy Dunn") == "YYY YNY YYMY YYY"
 }
 
 test "a message that's given today's date keeps its sender, and is forgotten with them" {
@@ -157,10 +157,11 @@ test "a message that's given today's date keeps its sender, and is forgotten wit
   tab = page_steps.open(pasted: "3 Jan, Ann: Yes to all\nFrom: {sender}\n\nCan't do 6 April")
   choose(tab, "Bob Ray")
   tab.click("It came today")
-  expect (answers(tab, "Ann Lee"), answers(tab, "Bob Ray")) == ("YYYYYYYYYYYYY", "UUUUUUUUUUNUU")
+  expect (answers(tab, "Ann Lee"), answers(tab, "Bob Ray"))
+    == ("YYY YYY YYYY YYY", "??? ??? ???? N??")
   tab.click("Roster & dates")
   tab.click("Forget {sender}")
-  expect (answers(tab, "Ann Lee"), answers(tab, "Bob Ray")) == ("YYYYYYYYYYYYY", all_unknown)
+  expect (answers(tab, "Ann Lee"), answers(tab, "Bob Ray")) == ("YYY YYY YYYY YYY", all_unknown)
 }
 
 test "a new term keeps the senders just if it keeps the roster" {
@@ -172,7 +173,7 @@ test "a new term keeps the senders just if it keeps the roster" {
   tab.type("Rehearsals", spring_term.list)
   page_steps.add_reply(tab, "26 Feb, Bobby: Can't do 9 March")
   if keeps_roster {
-    expect asked(tab).is_empty() and answers(tab, "Bob Ray") == "UUUUUUUNUUUUU"
+    expect asked(tab).is_empty() and answers(tab, "Bob Ray") == "??? ??? ?N?? ???"
   } else {
     expect asked(tab) == [who_is_bobby] and answers(tab, "Bob Ray") == all_unknown
   }
@@ -195,10 +196,10 @@ test "a name that two singers share is settled for one message at a time" {
   tab = page_steps.open(pasted: "3 Jan, Chris: Yes to all\n4 Jan, Chris: Can't do 9 March")
   set_roster(tab, with_two_called_chris)
   pick(tab, "Chris Webb")
-  expect answers(tab, "Chris Webb") == "YYYYYYYYYYYYY" and asked(tab) == ["Which Chris is this?"]
+  expect answers(tab, "Chris Webb") == "YYY YYY YYYY YYY" and asked(tab) == ["Which Chris is this?"]
   pick(tab, "Chris Cole")
   expect (answers(tab, "Chris Webb"), answers(tab, "Chris Cole"))
-    == ("YYYYYYYYYYYYY", "UUUUUUUNUUUUU")
+    == ("YYY YYY YYYY YYY", "??? ??? ?N?? ???")
   expect asked(tab).is_empty() and remembered(tab).is_empty()
 }
 
@@ -210,7 +211,7 @@ test "a remembered sender is asked about while another singer has that name" {
   expect [answers(tab, "Bob Ray"), answers(tab, "Bobby Shaw")] == [all_unknown; 2]
   expect remembered(tab) == ["Bobby: Bob Ray (asked about, since it fits another singer too)"]
   set_roster(tab, spring_term.quartet)
-  expect answers(tab, "Bob Ray") == "UUUUUUUUUNUUU"
+  expect answers(tab, "Bob Ray") == "??? ??? ???N ???"
 }
 
 test "a long sender fits a phone" {

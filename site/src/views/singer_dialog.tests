@@ -1,11 +1,7 @@
 import test_tabs { BrowserTab, css, open_tab }
+import ../testing/page_steps { answers }
 
 with test_tabs
-
-// Jonah is the first tenor, after nine singers and three headings.
-fn jonah(tab: BrowserTab) -> Text {
-  tab.texts(css("tr.singer:nth-child(13) .answer")).map(label => "{label[..1]}").join("")
-}
 
 test "a correction changes just its date, and a later reply overrides it" {
   tab = open_tab("/")
@@ -16,13 +12,13 @@ test "a correction changes just its date, and a later reply overrides it" {
   tab.click("Yes for 9 Mar")
   tab.click("Unknown for 12 Jan")
   tab.click("Save")
-  expect jonah(tab) == "UYYYNNNYNNYY"
+  expect answers(tab, "Jonah Reyes") == "?YY YNN NYNN YY"
   expect tab.texts(css("#headline")) == ["3 of 7 rehearsals to come look thin"]
 
   tab.click("Replies 2 to check")
   tab.paste("Pasted replies", "\n1 Mar, Jonah: 9 March is iffy\n")
   tab.click("Attendance")
-  expect jonah(tab) == "UYYYNNNMNNYY"
+  expect answers(tab, "Jonah Reyes") == "?YY YNN NMNN YY"
 }
 
 test "choices that weren't saved are forgotten, and there's nothing to save without a change" {
@@ -31,7 +27,7 @@ test "choices that weren't saved are forgotten, and there's nothing to save with
   tab.click("Jonah Reyes")
   tab.click("Yes for 9 Mar")
   tab.click("Cancel")
-  expect jonah(tab) == "YYYYNNNNNNYY"
+  expect answers(tab, "Jonah Reyes") == "YYY YNN NNNN YY"
   tab.click("Esme Hartley")
   expect tab.is_visible("No reply yet.") and tab.is_disabled("Save")
   tab.click("No for 9 Mar")
@@ -68,5 +64,5 @@ test "a reply that's pasted straight after a correction counts for its own sende
   tab.click("Replies 2 to check")
   tab.paste("Pasted replies", "1 Feb, Esme: No to all")
   tab.click("Attendance")
-  expect jonah(tab) == "YYYYNNNYNNYY"
+  expect answers(tab, "Jonah Reyes") == "YYY YNN NYNN YY"
 }
