@@ -1,9 +1,8 @@
-import ./bob
 import ./drafts { draft_for }
 import ./example { example, example_day }
 import ./lists/quoted { reminder_opening }
 import ./questions { questions_about }
-import ./testing/letters { row, rows }
+import ./testing/letters { row, row_after, rows }
 import ./testing/spring_term
 
 test "the example reads as it was worked out by hand" {
@@ -183,7 +182,7 @@ test "the rehearsals on either side of half term aren't half term" {
     Half term: 15-19 Feb
     23 Feb (first after half term)
     """
-  expect bob.row(["I can only do the ones after half term"], rehearsals: list) == "N NY"
+  expect row_after(["I can only do the ones after half term"], rehearsals: list) == "N NY"
 }
 
 test "each date in a list has the answer that was written for it" {
@@ -194,7 +193,7 @@ test "each date in a list has the answer that was written for it" {
     "yes 12 Jan no 19 Jan yes 26 Jan",
     "12 Jan\nyes\n19 Jan\nno\n26 Jan\nyes",
   )
-  expect bob.row([reply]) == "YNY ??? ????"
+  expect row_after([reply]) == "YNY ??? ???? ???"
 }
 
 test "a line that begins with its answer keeps all of its dates" {
@@ -208,10 +207,10 @@ test "a line that begins with its answer keeps all of its dates" {
 const first_reply = "Can't do 9 Feb, otherwise fine"
 
 test "one no doesn't spread to the rest" {
-  expect bob.row(["Away 9 Feb, in for the rest"]) == "YYY YNY YYYY"
-  expect bob.row(["Away 9 Feb, there for the rest"]) == "YYY YNY YYYY"
-  expect bob.row(["Can't do 9 Feb, the rest as usual"]) == "??? ?N? ???? !"
-  expect bob.row(["I can do 12 Jan, but not the rest"]) == "YNN NNN NNNN"
+  expect row_after(["Away 9 Feb, in for the rest"]) == "YYY YNY YYYY YYY"
+  expect row_after(["Away 9 Feb, there for the rest"]) == "YYY YNY YYYY YYY"
+  expect row_after(["Can't do 9 Feb, the rest as usual"]) == "??? ?N? ???? ??? !"
+  expect row_after(["I can do 12 Jan, but not the rest"]) == "YNN NNN NNNN NNN"
 }
 
 test "the rest can be left as they were" {
@@ -220,7 +219,7 @@ test "the rest can be left as they were" {
     "Can't do 2 March, otherwise no change",
     "Can't do 2 March, the rest are the same",
   )
-  expect bob.row([first_reply, reply]) == "YYY YNY NYYY"
+  expect row_after([first_reply, reply]) == "YYY YNY NYYY YYY"
 }
 
 test "agreeing with a confirmation keeps a no" {
@@ -230,21 +229,22 @@ test "agreeing with a confirmation keeps a no" {
     "👍 all good",
     "Thanks, all fine. See you on Tuesday",
   )
-  expect bob.row([first_reply, reply]) == "YYY YNY YYYY"
+  expect row_after([first_reply, reply]) == "YYY YNY YYYY YYY"
 }
 
 test "saying yes to every date takes a no back" {
-  expect bob.row([first_reply, each("I can do all of them now", "Yes to all")]) == "YYY YYY YYYY"
+  expect row_after([first_reply, each("I can do all of them now", "Yes to all")])
+    == "YYY YYY YYYY YYY"
 }
 
 test "a date that's named beside an approval is still read" {
   reply = each("All good except 2 March", "Yes all fine but I can't do 2 March now")
-  expect bob.row([first_reply, reply]) == "YYY YNY NYYY"
-  expect bob.row(["All good except 2 March"]) == "YYY YYY NYYY"
+  expect row_after([first_reply, reply]) == "YYY YNY NYYY YYY"
+  expect row_after(["All good except 2 March"]) == "YYY YYY NYYY YYY"
 }
 
 test "an approval doesn't answer for unknown dates, and the page asks about them" {
-  expect bob.row(["Away 9 Feb", "Yes all good thanks"]) == "??? ?N? ???? !"
+  expect row_after(["Away 9 Feb", "Yes all good thanks"]) == "??? ?N? ???? ??? !"
 }
 
 test "a stranger's yes isn't counted for the singer above it" {
@@ -256,77 +256,77 @@ test "a stranger's yes isn't counted for the singer above it" {
 test "an exception on a line of its own stays with its reply" {
   line =
     each("Except 9 Feb: away", "9 Feb rehearsal: no", "NB: can't do 9 Feb", "Exceptions: 9 Feb")
-  expect bob.row(["Yes to all\n{line}"]) == "YYY YNY YYYY"
+  expect row_after(["Yes to all\n{line}"]) == "YYY YNY YYYY YYY"
 }
 
 test "a condition on one date doesn't cancel the others" {
-  expect bob.row(["Yes to all", "I can do 9 Feb only if I get a sitter"]) == "YYY YMY YYYY !"
+  expect row_after(["Yes to all", "I can do 9 Feb only if I get a sitter"]) == "YYY YMY YYYY YYY !"
 }
 
 test "an only that may be about one month is asked about, and leaves the others" {
-  expect bob.row(["Yes to all", "I can only do the first two in March"]) == "YYY YYY YYNN !"
+  expect row_after(["Yes to all", "I can only do the first two in March"]) == "YYY YYY YYNN YYY !"
 }
 
 test "an absence that follows a yes begins after it" {
-  expect bob.row(["I can do the first two, then I'm away until March"]) == "YYN NNN ????"
+  expect row_after(["I can do the first two, then I'm away until March"]) == "YYN NNN ???? ???"
 }
 
 test "the one after half term is one rehearsal" {
-  expect bob.row(["I can do the one after half term"]) == "??? ??Y ????"
-  expect bob.row(["All except the rehearsal before 2 March"]) == "YYY YYN YYYY"
+  expect row_after(["I can do the one after half term"]) == "??? ??Y ???? ???"
+  expect row_after(["All except the rehearsal before 2 March"]) == "YYY YYN YYYY YYY"
 }
 
 test "an apology for last Tuesday is about the one that's over" {
   reply = each("Sorry I missed last Tuesday", "Sorry I missed the last rehearsal")
-  expect bob.row(["Yes to all", "Thanks", reply]) == "NYY YYY YYYY"
+  expect row_after(["Yes to all", "Thanks", reply]) == "NYY YYY YYYY YYY"
 }
 
 test "a yes to Tuesdays is for the Tuesdays" {
-  list = "{bob.weekly}\nSat 13 Mar Workshop"
-  expect bob.row(["I can only do Tuesdays"], rehearsals: list) == "YYY YYY YYNYY"
-  expect bob.row(["I can do Tuesdays in March"], rehearsals: list) == "??? ??? YY?YY"
+  list = "{spring_term.list}\nSat 13 Mar Workshop"
+  expect row_after(["I can only do Tuesdays"], rehearsals: list) == "YYY YYY YYNYY YYN"
+  expect row_after(["I can do Tuesdays in March"], rehearsals: list) == "??? ??? YY?YY ???"
 }
 
 test "a reason with all in it doesn't answer for the term" {
-  expect bob.row(["Yes to all", "Can't do 9 Feb, all ill"]) == "YYY YNY YYYY"
-  expect bob.row(["Yes to all", "Can't do 9 Feb, away all week"]) == "YYY YNY YYYY !"
+  expect row_after(["Yes to all", "Can't do 9 Feb, all ill"]) == "YYY YNY YYYY YYY"
+  expect row_after(["Yes to all", "Can't do 9 Feb, away all week"]) == "YYY YNY YYYY YYY !"
 }
 
 test "saying when you'll be back takes back no earlier no" {
-  expect bob.row(["All except 16 March", "Away in Feb, see you in March"]) == "YYY NNN YYNY"
+  expect row_after(["All except 16 March", "Away in Feb, see you in March"]) == "YYY NNN YYNY YYY"
 }
 
 test "the weeks before a singer is back aren't a yes" {
-  expect bob.row(["I can do 12 Jan, back on 23 Feb"]) == "??? ??? ???? !"
+  expect row_after(["I can do 12 Jan, back on 23 Feb"]) == "??? ??? ???? ??? !"
 }
 
 test "a cross or a strange refusal isn't passed over" {
-  expect bob.row(["12/1 ✓, 19/1 X, 26/1 ✓"]) == "Y?Y ??? ???? !"
-  expect bob.row(["Sorry Couldn't come on 9 Feb"]) == "??? ??? ???? !"
+  expect row_after(["12/1 ✓, 19/1 X, 26/1 ✓"]) == "Y?Y ??? ???? ??? !"
+  expect row_after(["Sorry Couldn't come on 9 Feb"]) == "??? ??? ???? ??? !"
 }
 
 test "a misspelled range isn't a yes for the dates inside it" {
-  expect bob.row(["Away 2 Feb untill 2 March, otherwise fine"]) == "YYY ??? ?YYY !"
-  expect bob.row(["Away from 9 Feb for 10 days"]) == "??? ??? ???? !"
+  expect row_after(["Away 2 Feb untill 2 March, otherwise fine"]) == "YYY ??? ?YYY YYY !"
+  expect row_after(["Away from 9 Feb for 10 days"]) == "??? ??? ???? ??? !"
 }
 
 test "an absence in part of a month is asked about where it isn't clear" {
-  expect bob.row(["All except the start of Feb"]) == "YYY ??Y YYYY !"
-  expect bob.row(["All except the third Tuesday in Feb"]) == "YYY YY? YYYY !"
+  expect row_after(["All except the start of Feb"]) == "YYY ??Y YYYY YYY !"
+  expect row_after(["All except the third Tuesday in Feb"]) == "YYY YY? YYYY YYY !"
 }
 
 test "the 9th after a date in March isn't taken for February's" {
   replies = ["Yes to all", "I can do 2 March but not the 9th"]
-  expect bob.row(replies) == "YYY Y?Y Y?YY !"
+  expect row_after(replies) == "YYY Y?Y Y?YY YYY !"
 }
 
 test "a word in brackets that completes a date isn't another date" {
-  expect bob.row(["Yes to all", "Can't do 9 Feb (Tue)"]) == "YYY YNY YYYY"
-  expect bob.row(["Yes to all", "Can't do the 9th (March)"]) == "YYY YYY YNYY"
+  expect row_after(["Yes to all", "Can't do 9 Feb (Tue)"]) == "YYY YNY YYYY YYY"
+  expect row_after(["Yes to all", "Can't do the 9th (March)"]) == "YYY YYY YNYY YYY"
 }
 
 test "asking whether there's a rehearsal isn't a no" {
-  expect bob.row(["Yes to all", "No rehearsal on 9 Feb?"]) == "YYY Y?Y YYYY !"
+  expect row_after(["Yes to all", "No rehearsal on 9 Feb?"]) == "YYY Y?Y YYYY YYY !"
 }
 
 test "a heading with a colon after its date counts for its own singer" {

@@ -1,13 +1,6 @@
-import ../bob
-
-table Said | letter: Str | word: Str {
-  yes      | "Y"         | "Yes"
-  no       | "N"         | "No"
-  maybe    | "M"         | "Maybe"
-  nothing  | "?"         | ""
-}
-
-const days = ["12/1", "19/1", "26/1", "2/2", "9/2", "23/2", "2/3", "9/3", "16/3", "23/3"]
+import ../rules/answers { Answer }
+import ../testing/letters { letter, row_after }
+import ../testing/spring_term { days_in_figures }
 
 const openings = [
   "", "Yes ", "Yep, ", "👍 ", "OK ", "Thanks ", "Hi Margaret\n", "Yes that's ", "It's ",
@@ -40,35 +33,35 @@ const additions = [
 ]
 
 test "approval leaves every answer as it was, but for the dates that it names" (
-  answers: [Said; 10],
+  answers: [Answer; 13],
   picks: [u8; 3],
   addition: u8?,
 ) {
-  if answers.all(said => said == :nothing) { return }
+  if answers.all(said => said == :unknown) { return }
   var first = ""
   for at, said in answers {
-    if said != :nothing { first += "{said.word} to {days[at]}. " }
+    if said != :unknown { first += "{said.label} to {days_in_figures[at]}. " }
   }
 
   var reply = "{openings[picks[0] % openings.size]}{approvals[picks[1] % approvals.size]}"
-  var letters = answers.map(said => "{said.letter}")
+  var letters = answers.map(said => letter(said))
   if addition is some(pick) {
-    (words, letter) = additions[pick % additions.size]
+    (words, own) = additions[pick % additions.size]
     reply += words
-    letters[6] = letter
+    letters[6] = own
   } else {
     reply += closings[picks[2] % closings.size]
   }
 
   may_take_back = reply.ends_with(" now") and (letters.has("N") or letters.has("M"))
   expected = letters.join("") + if letters.has("?") or may_take_back { "!" } else { "" }
-  expect (reply, bob.row([first, reply]).replace(" ", "")) == (reply, expected)
+  expect (reply, row_after([first, reply]).replace(" ", "")) == (reply, expected)
 }
 
 test "every way to word an approval keeps a yes, a no and a maybe" {
   reply = "{each(openings)}{each(approvals)}{each(closings)}"
-  expect bob.row(["Not 9 Feb. Maybe 2 March. The rest are fine", reply])
-    == "YYY YNY MYYY" + if reply.ends_with(" now") { " !" } else { "" }
+  expect row_after(["Not 9 Feb. Maybe 2 March. The rest are fine", reply])
+    == "YYY YNY MYYY YYY" + if reply.ends_with(" now") { " !" } else { "" }
 }
 
 const away = "Away 9 Feb"
@@ -83,29 +76,29 @@ test "approval is the same whichever side of a named date it's on, and with or w
     "Fine, except 2 March",
     "Looks good except 2 March",
   )
-  expect bob.row([away, reply]) == "??? ?N? N??? !"
+  expect row_after([away, reply]) == "??? ?N? N??? ??? !"
 }
 
 test "approval that's in doubt changes nothing either, and is pointed out" {
   reply = each("All good?", "I think it's all good", "All should be fine", "No all good")
-  expect bob.row(["All except 9 Feb", reply]) == "YYY YNY YYYY !"
+  expect row_after(["All except 9 Feb", reply]) == "YYY YNY YYYY YYY !"
 }
 
 test "words of approval do answer for the dates that they're said of" {
-  expect bob.row([away, "All good for 9 Feb now"]) == "??? ?Y? ????"
-  expect bob.row([away, "All good except I can now do 9 Feb"]) == "??? ?Y? ???? !"
-  expect bob.row([away, "The rest are all fine"]) == "YYY YNY YYYY"
-  expect bob.row([away, "All good I can do all of them now"]) == "YYY YYY YYYY"
-  expect bob.row([away, "Yes to all 👍"]) == "YYY YYY YYYY"
-  expect bob.row(["Yes all good thanks"]) == "YYY YYY YYYY"
+  expect row_after([away, "All good for 9 Feb now"]) == "??? ?Y? ???? ???"
+  expect row_after([away, "All good except I can now do 9 Feb"]) == "??? ?Y? ???? ??? !"
+  expect row_after([away, "The rest are all fine"]) == "YYY YNY YYYY YYY"
+  expect row_after([away, "All good I can do all of them now"]) == "YYY YYY YYYY YYY"
+  expect row_after([away, "Yes to all 👍"]) == "YYY YYY YYYY YYY"
+  expect row_after(["Yes all good thanks"]) == "YYY YYY YYYY YYY"
 }
 
 test "a date that's only apologized for doesn't take the approval beside it" {
   reply = each("Yes all good thanks sorry about 9 Feb", "Sorry about 9 Feb all good")
-  expect bob.row(["All except 9 Feb", reply]) == "YYY Y?Y YYYY !"
+  expect row_after(["All except 9 Feb", reply]) == "YYY Y?Y YYYY YYY !"
 }
 
-expect bob.row(["All except 9 Feb", "I'm away all the same"]) == "YYY YNY YYYY !"
+expect row_after(["All except 9 Feb", "I'm away all the same"]) == "YYY YNY YYYY YYY !"
 
 test "a word beside an approval isn't an answer for all the other dates" {
   reply = each(
@@ -113,10 +106,10 @@ test "a word beside an approval isn't an answer for all the other dates" {
     "Except 2 March, I think, all good",
     "All good, yes, except 2 March?",
   )
-  expect bob.row(["All except 9 Feb", reply]).starts_with("YYY YNY NYYY")
+  expect row_after(["All except 9 Feb", reply]).starts_with("YYY YNY NYYY YYY")
 }
 
-expect bob.row(["All except 9 Feb", "No except all good 2 March"]) == "YYY YNY ?YYY !"
+expect row_after(["All except 9 Feb", "No except all good 2 March"]) == "YYY YNY ?YYY YYY !"
 
 const scraps = [
   "yes", "no", "maybe", "I think", "can't", "away", "if", "except", "but", "and", "or", "thanks",
@@ -131,6 +124,6 @@ test "whatever stands around an approval, only the date that's named can change"
   after: List<u8>,
 ) {
   reply = "{jumbled(before)} {approvals[approval % approvals.size]} {jumbled(after)}"
-  row = bob.row(["Yes to Jan. No to Feb. Maybe 9 and 16 March.", reply])
+  row = row_after(["Yes to Jan. No to Feb. Maybe 9 and 16 March.", reply])
   expect (reply, row[..8], row[9..12]) == (reply, "YYY NNN ", "MM?")
 }

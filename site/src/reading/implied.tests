@@ -1,8 +1,5 @@
-import ../bob
-
-const days = [
-  "12 Jan", "19 Jan", "26 Jan", "2 Feb", "9 Feb", "23 Feb", "2 Mar", "9 Mar", "16 Mar", "23 Mar",
-]
+import ../testing/letters { row_after }
+import ../testing/spring_term { days }
 
 // Each wording gives one letter to its DATES and another to the others. A dot leaves them as they
 // were, and a small y is a yes that doesn't take back an earlier no or maybe.
@@ -24,16 +21,16 @@ const wordings = [
 ]
 
 test "the named dates get their answer and the others theirs, whichever are named" (
-  is_named: [Bool; 10],
+  is_named: [Bool; 13],
 ) {
   if not is_named.has(true) { return }
   (wording, own, others) = each(wordings)
   named = List.filled_by(days.size, at => at).filter(at => is_named[at]).map(at => days[at])
   reply = wording.replace("DATES", named.join(each(", ", " and ")))
 
-  // Bob's second reply is sent on 10 January, before any rehearsal.
+  // Ann's second reply is sent on 10 January, before any rehearsal.
   var expected = ""
-  for at, was in "YNM?YNM?YN".char_list() {
+  for at, was in "YNM?YNM?YNM?Y".char_list() {
     expected.push_char(match if is_named[at] { own } else { others } {
       '.' => was
       'y' => if was == '?' { 'Y' } else { was }
@@ -41,13 +38,16 @@ test "the named dates get their answer and the others theirs, whichever are name
     })
   }
 
-  first = "Yes 12/1, 9/2, 16/3. No 19/1, 23/2, 23/3. Maybe 26/1, 2/3."
-  expect (reply, bob.row([first, reply]).replace(" ", "").trim_suffix("!")) == (reply, expected)
+  first = "Yes 12/1, 9/2, 16/3, 17/4. No 19/1, 23/2, 23/3. Maybe 26/1, 2/3, 6/4."
+  expect (reply, row_after([first, reply]).replace(" ", "").trim_suffix("!")) == (reply, expected)
 }
 
 test "words for many dates say nothing about the rehearsals that are over" {
   late = each("No to all", "Can't do the rest", "No, except 16 Feb", "Away until Easter")
-  row = bob.row(["Yes to all", "Thanks", "Thanks", late], rehearsals: "17, 24, 31 Jan, 16 Feb 2027")
+  row = row_after(
+    ["Yes to all", "Thanks", "Thanks", late],
+    rehearsals: "17, 24, 31 Jan, 16 Feb 2027",
+  )
   expect row.starts_with("YNN ")
 }
 
@@ -62,7 +62,7 @@ test "only changes no other month unless it plainly speaks for the term" {
     ("March: ", "2 and 16 March", ""),
   )
   reply = before + each("I can only do {dates}", "I can do {dates} only") + after
-  row = bob.row(["Yes to Jan. Maybe 2 Feb. No to 9 Feb.", reply])
+  row = row_after(["Yes to Jan. Maybe 2 Feb. No to 9 Feb.", reply])
   expect (reply, row[..7], row.ends_with("!")) == (reply, "YYY MN?", true)
 }
 
@@ -75,8 +75,8 @@ test "a range after then covers just the dates that follow what came before" {
   reply =
     "{first} {if is_range { "until " } else { "" }}{days[turn]}{link}{second} until {days[end]}"
   earlier = if is_range { own } else { "?" }
-  expected = (earlier.repeat(turn) + own + later.repeat(end - turn)).pad_end(10, '?')
-  expect (reply, bob.row([reply]).replace(" ", "").trim_suffix("!")) == (reply, expected)
+  expected = (earlier.repeat(turn) + own + later.repeat(end - turn)).pad_end(days.size, '?')
+  expect (reply, row_after([reply]).replace(" ", "").trim_suffix("!")) == (reply, expected)
 }
 
 test "a yes to a number of rehearsals is for just that many, or none if it doesn't say which" {
@@ -93,8 +93,8 @@ test "a yes to a number of rehearsals is for just that many, or none if it doesn
   (at, is_after) = (each(3..7), each(false, true))
   reply = "I can do {words} {if is_after { "after" } else { "before" }} {days[at]}"
   letters = "?".repeat(if is_after { at + 1 } else { at - count }) + "Y".repeat(count)
-  expected = letters.pad_end(10, '?') + if count == 0 { "!" } else { "" }
-  expect (reply, bob.row([reply]).replace(" ", "")) == (reply, expected)
+  expected = letters.pad_end(days.size, '?') + if count == 0 { "!" } else { "" }
+  expect (reply, row_after([reply]).replace(" ", "")) == (reply, expected)
 }
 
 test "a weekday's answer goes to that weekday, and the rest's to the others" {
@@ -117,7 +117,7 @@ test "a weekday's answer goes to that weekday, and the rest's to the others" {
   )
   reply = wording.replace("DAYS", words)
   months = [february, march].map(it => places.replace("#", it[..1]).replace(".", it[1..]))
-  expect (reply, bob.row([reply], rehearsals: list)) == (reply, months.join(" "))
+  expect (reply, row_after([reply], rehearsals: list)) == (reply, months.join(" "))
 }
 
 test "nobody is coming in a part of a month that they ruled out, whichever weeks are listed" (
@@ -134,7 +134,7 @@ test "nobody is coming in a part of a month that they ruled out, whichever weeks
     ("the last two Tuesdays in", 18, 31),
   )
   rehearsals = "{listed.map(day => "{day}").join(", ")} Mar 2027"
-  row = bob.row(["All except {part} March"], rehearsals: rehearsals)
+  row = row_after(["All except {part} March"], rehearsals: rehearsals)
   for at, day in listed {
     expected: u8 = if first <= day <= last { 'N' } else { 'Y' }
     expect row[at] == expected or (row[at] == '?' and row.ends_with("!"))
@@ -142,7 +142,7 @@ test "nobody is coming in a part of a month that they ruled out, whichever weeks
 }
 
 test "one date marks one rehearsal, however its parts are arranged" {
-  at = each(0..10)
+  at = each(0..12)  // These are the Tuesdays.
   (day, some(month)) = days[at].cut(' ') else panic("each date has a month")
   date = each(
     "Tue {day} {month}",
@@ -152,6 +152,6 @@ test "one date marks one rehearsal, however its parts are arranged" {
     "{day} ({month})",
     "Tuesday {day} ({month})",
   )
-  row = bob.row(["Yes to all", "Can't do {date}"]).replace(" ", "")
-  expect (date, row) == (date, ("Y".repeat(at) + "N").pad_end(10, 'Y'))
+  row = row_after(["Yes to all", "Can't do {date}"]).replace(" ", "")
+  expect (date, row) == (date, ("Y".repeat(at) + "N").pad_end(days.size, 'Y'))
 }

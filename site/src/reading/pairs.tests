@@ -1,26 +1,25 @@
-import ../bob
+import ../rules/answers { Answer }
+import ../testing/letters { letter, row_after }
 import ../testing/spring_term
+import ../testing/spring_term { days, days_in_figures }
 import ./pieces { read_pieces }
 
-table Said | letter: Str | wordings: List<Text> {
-  yes      | "Y"         | ["yes", "✅", "can do", "OK"]
-  no       | "N"         | ["no", "❌", "can't do", "away"]
-  maybe    | "M"         | ["maybe", "🤞", "not sure", "probably"]
+table Said | answer: Answer | wordings: List<Text> {
+  yes      | :yes           | ["yes", "✅", "can do", "OK"]
+  no       | :no            | ["no", "❌", "can't do", "away"]
+  maybe    | :maybe         | ["maybe", "🤞", "not sure", "probably"]
 }
 
 type Style = Int where 0 <= it < 4
 data Line { said: Said, style: Style }
 type Lines = List<Line> where 3 <= it.size <= 10
 
-const days = [(12, 1), (19, 1), (26, 1), (2, 2), (9, 2), (23, 2), (2, 3), (9, 3), (16, 3), (23, 3)]
-
 // The dates and the answers in turn, for the first few rehearsals.
 fn words_for(lines: [Line], dates_first: Bool) -> List<Text> {
   var words = List<Text>()
   for at, line in lines {
-    (day, month) = days[at]
-    name = ["Jan", "Feb", "Mar"][month - 1]
-    date = ["{day} {name}", "{day}/{month}", "{name} {day}", "Tue {day} {name}"][line.style]
+    (day, some(month)) = days[at].cut(' ') else panic("each date has a month")
+    date = ["{days[at]}", "{days_in_figures[at]}", "{month} {day}", "Tue {days[at]}"][line.style]
     answer = line.said.wordings[line.style]
     words.extend(if dates_first { [date, answer] } else { [answer, date] })
   }
@@ -33,14 +32,14 @@ fn laid_out(words: [Text], within: Str, between: Str) -> Text {
 }
 
 fn letters_for(lines: [Line]) -> Text {
-  lines.map(line => "{line.said.letter}").join("").pad_end(days.size, '?')
+  lines.map(line => letter(line.said.answer)).join("").pad_end(days.size, '?')
 }
 
 test "an alternating list reads back as it was written" (lines: Lines, dates_first: Bool) {
   within = each(" ", " - ", ": ", ", ", "\n")
   between = each(" ", " - ", ", ", "\n")
   reply = laid_out(words_for(lines, dates_first), within, between)
-  expect bob.row([reply]).replace(" ", "") == letters_for(lines)
+  expect row_after([reply]).replace(" ", "") == letters_for(lines)
 }
 
 test "a list that has lost an answer gives no date another's, and is asked about" (
@@ -50,7 +49,7 @@ test "a list that has lost an answer gives no date another's, and is asked about
   gap = Int(lost) % lines.size
   var words = words_for(lines, dates_first: true)
   words.remove(2 * gap + 1)
-  row = bob.row([words.join(each(" ", "\n"))]).replace(" ", "")
+  row = row_after([words.join(each(" ", "\n"))]).replace(" ", "")
   expect row[gap] == '?' and row.ends_with("!")
   for at in 0..days.size { expect row[at] == '?' or row[at] == letters_for(lines)[at] }
 }
@@ -60,13 +59,13 @@ test "a word before a list doesn't shift its answers along" (lines: Lines) {
   separator = each(" ", " - ", ", ", "\n")
   reply =
     ([opening[..]].map(word => "{word}") + words_for(lines, dates_first: true)).join(separator)
-  row = bob.row([reply]).replace(" ", "")
+  row = row_after([reply]).replace(" ", "")
   for at in 0..days.size {
     expect row[at] == letters_for(lines)[at] or (row[at] == '?' and row.ends_with("!"))
   }
 }
 
-fn january(reply: Str) -> Text { bob.row([reply]).replace(" ??? ????", "") }
+fn january(reply: Str) -> Text { row_after([reply]).replace(" ??? ???? ???", "") }
 
 test "where a list doesn't pair up, the dates in doubt are unknown" {
   expect january("12 Jan - yes 19 Jan - no 26 Jan") == "YN? !"
@@ -88,8 +87,8 @@ test "a list can have reasons, groups of dates and the rest in it" {
   expect january("12 and 19 Jan yes 26 Jan no") == "YYN"
   expect january("12 Jan all good 19 Jan no 26 Jan all good") == "YNY"
   expect january("Can't do 26 Jan\n12 Jan yes 19 Jan no") == "YNN"
-  expect bob.row(["12 Jan yes 19 Jan no otherwise fine"]) == "YNY YYY YYYY"
-  expect bob.row(["Jan yes Feb no March maybe"]) == "YYY NNN MMMM"
+  expect row_after(["12 Jan yes 19 Jan no otherwise fine"]) == "YNY YYY YYYY YYY"
+  expect row_after(["Jan yes Feb no March maybe"]) == "YYY NNN MMMM ???"
 }
 
 test "headings and sentences aren't taken for pairs" {
@@ -102,8 +101,8 @@ test "headings and sentences aren't taken for pairs" {
   expect january("This term I can't do 19 Jan") == "?N?"
   expect january("January - can't do 19 Jan, away") == "?N? !"
   expect january("All of them. I'm away for a bit") == "??? !"
-  expect bob.row(["All except 9 Feb (away), 2 March (away)"]) == "YYY YNY NYYY"
-  expect bob.row(["All except 9 Feb, maybe 2 March"]) == "YYY YNY MYYY"
+  expect row_after(["All except 9 Feb (away), 2 March (away)"]) == "YYY YNY NYYY YYY"
+  expect row_after(["All except 9 Feb, maybe 2 March"]) == "YYY YNY MYYY YYY"
 }
 
 const scraps = [
@@ -121,12 +120,12 @@ test "mending a list keeps every word, in its order" (picks: List<u8>) {
 test "a date that's marked with an x is never a yes" (ticks: [Bool; 4], dates_first: Bool) {
   var words = List<Text>()
   for at, is_ticked in ticks {
-    (date, mark) = ("{days[at].0}/{days[at].1}", "{if is_ticked { "✓" } else { "x" }}")
+    (date, mark) = ("{days_in_figures[at]}", "{if is_ticked { "✓" } else { "x" }}")
     words.extend(if dates_first { [date, mark] } else { [mark, date] })
   }
 
   reply = laid_out(words, each(" ", " - "), each(" ", ", ", "\n"))
-  row = bob.row([reply]).replace(" ", "")
+  row = row_after([reply]).replace(" ", "")
   for at, is_ticked in ticks {
     expect (reply, row[at] == 'Y' and not is_ticked) == (reply, false)
     expect row[at] == 'Y' or row.ends_with("!")
@@ -140,16 +139,16 @@ test "a date on a line that begins with an answer gets no other line's" (
   between = each("; ", ", ", " and ", ". ", " ", " / ", ";\n", " (sorry); ", "! Also ")
   var written = List<Text>(), due = ""
   for (line, count) in lines {
-    dates = days[due.size..].first_items(1 + count % 3).map(day => "{day.0}/{day.1}")
+    dates = days_in_figures[due.size..].first_items(1 + count % 3)
     if dates.is_empty() { break }
     written.push(
       "{line.said.wordings[line.style]}{if has_colon { ":" } else { "" }} {dates.join(between)}"
     )
-    due += line.said.letter.repeat(dates.size)
+    due += letter(line.said.answer).repeat(dates.size)
   }
 
   reply = written.join("\n")
-  row = bob.row([reply]).replace(" ", "")
+  row = row_after([reply]).replace(" ", "")
   may_ask = between is not "; " | ", " | " and " | ";\n" and row.ends_with("!")
   for at in 0..due.size {
     expect (reply, row[at] == due[at] or (may_ask and row[at] == '?')) == (reply, true)

@@ -1,4 +1,4 @@
-import ../bob
+import ../testing/letters { row_after }
 
 // An earlier reply with every kind of answer in it.
 const mixed = "Yes to Jan. No to 9 Feb. Maybe 23 Feb."
@@ -21,21 +21,21 @@ test "the rest get what's said of them, and never the answer for the date beside
   rest = each("the rest", "everything else", "all the others")
   reply = named + link + meaning.wordings[wording].replace("REST", rest)
   expected = match meaning {
-    :accepts => "YYY YNM {letter}YYY"
-    :refuses => "NNN NNN {letter}NNN"
-    :leaves => "YYY ?NM {letter}??? !"
-    :is_unclear => "??? ??? {letter}??? !"
+    :accepts => "YYY YNM {letter}YYY YYY"
+    :refuses => "NNN NNN {letter}NNN NNN"
+    :leaves => "YYY ?NM {letter}??? ??? !"
+    :is_unclear => "??? ??? {letter}??? ??? !"
   }
 
-  expect bob.row([mixed, reply]) == expected
+  expect row_after([mixed, reply]) == expected
 }
 
 test "the rest share an answer only where they're plainly joined to it" {
-  expect bob.row(["Can't do 9 Feb or any of the others, sorry"]) == "NNN NNN NNNN"
-  expect bob.row(["I can do 12 Jan and the rest"]) == "YYY YYY YYYY"
-  expect bob.row(["Can do: 12 Jan. Can't do: the rest"]) == "YNN NNN NNNN"
-  expect bob.row(["Away 9 Feb and the rest of term"]) == "??? ?NN NNNN"
-  expect bob.row(["Away 9 Feb in for the rest"]) == "YYY YNY YYYY"
+  expect row_after(["Can't do 9 Feb or any of the others, sorry"]) == "NNN NNN NNNN NNN"
+  expect row_after(["I can do 12 Jan and the rest"]) == "YYY YYY YYYY YYY"
+  expect row_after(["Can do: 12 Jan. Can't do: the rest"]) == "YNN NNN NNNN NNN"
+  expect row_after(["Away 9 Feb and the rest of term"]) == "??? ?NN NNNN NNN"
+  expect row_after(["Away 9 Feb in for the rest"]) == "YYY YNY YYYY YYY"
 }
 
 test "wording that may or may not refuse the rest is asked about" {
@@ -48,14 +48,14 @@ test "wording that may or may not refuse the rest is asked about" {
     "Away 9 Feb, the rest not as before",
     "Otherwise, 9 Feb is out",
   )
-  expect bob.row([reply]) == "??? ?N? ???? !"
+  expect row_after([reply]) == "??? ?N? ???? ??? !"
 }
 
 test "as before leaves dates alone, unless they have an answer of their own" {
-  expect bob.row([mixed, "9 Feb unchanged"]) == "YYY ?NM ???? !"
-  expect bob.row([mixed, "12 Jan as before, can't do the rest"]) == "YNN NNN NNNN"
-  expect bob.row([mixed, "No change except I can now do 9 Feb"]) == "YYY ?YM ???? !"
-  expect bob.row([mixed, "Can't do the rest, as before"]) == "NNN NNN NNNN"
-  expect bob.row([mixed, "Can't do 19 Jan, same for 26 Jan"]) == "YN? ?NM ???? !"
-  expect bob.row(["Yes to all, as before, except 2 March"]) == "YYY YYY NYYY"
+  expect row_after([mixed, "9 Feb unchanged"]) == "YYY ?NM ???? ??? !"
+  expect row_after([mixed, "12 Jan as before, can't do the rest"]) == "YNN NNN NNNN NNN"
+  expect row_after([mixed, "No change except I can now do 9 Feb"]) == "YYY ?YM ???? ??? !"
+  expect row_after([mixed, "Can't do the rest, as before"]) == "NNN NNN NNNN NNN"
+  expect row_after([mixed, "Can't do 19 Jan, same for 26 Jan"]) == "YN? ?NM ???? ??? !"
+  expect row_after(["Yes to all, as before, except 2 March"]) == "YYY YYY NYYY YYY"
 }

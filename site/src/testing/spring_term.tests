@@ -22,6 +22,11 @@ pub const days = [
   "6 Apr", "13 Apr", "17 Apr",
 ]
 
+// The same, as they're written in figures.
+pub const days_in_figures = [
+  "12/1", "19/1", "26/1", "2/2", "9/2", "23/2", "2/3", "9/3", "16/3", "23/3", "6/4", "13/4", "17/4",
+]
+
 pub fn day(text: Str) -> Date { Date.parse(text) else panic("that isn't a date") }
 
 // What a reply of that day is read against.
