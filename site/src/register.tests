@@ -1,9 +1,9 @@
+// Tests of the register as a whole. Those of wording are beside the rules that read it.
 import ./drafts { draft_for }
 import ./example { example, example_day }
 import ./lists/quoted { reminder_opening }
 import ./questions { questions_about }
-import ./testing/letters { row, row_after, rows }
-import ./testing/spring_term
+import ./testing/letters { rows }
 
 test "the example reads as it was worked out by hand" {
   expect rows(Register(example)) == [
@@ -173,210 +173,4 @@ test "no jumble of words, in any of the three boxes, loses a singer" (picks: Lis
   for turnout in register.turnouts {
     expect Answer.all.sum(answer => turnout.total.of(answer)) == register.roster.singers.size
   }
-}
-
-test "the rehearsals on either side of half term aren't half term" {
-  list = """
-    12 Jan 2027
-    9 Feb (last before half term)
-    Half term: 15-19 Feb
-    23 Feb (first after half term)
-    """
-  expect row_after(["I can only do the ones after half term"], rehearsals: list) == "N NY"
-}
-
-test "each date in a list has the answer that was written for it" {
-  reply = each(
-    "12/1 ✅ 19/1 ❌ 26/1 ✅",
-    "12 Jan yes 19 Jan no 26 Jan yes",
-    "12 Jan - yes 19 Jan - no 26 Jan - yes",
-    "yes 12 Jan no 19 Jan yes 26 Jan",
-    "12 Jan\nyes\n19 Jan\nno\n26 Jan\nyes",
-  )
-  expect row_after([reply]) == "YNY ??? ???? ???"
-}
-
-test "a line that begins with its answer keeps all of its dates" {
-  expect row("3 Jan, Ann: Not coming: 2, 9 Mar; 6 Apr\nComing: 16, 23 Mar") == "??? ??? NNYY N??"
-  expect row("3 Jan, Ann: No: 12, 19 Jan; 2, 9 Feb\nYes: 26 Jan") == "NNY NN? ???? ???"
-  lines = "Coming: 2, 9 Mar; 6, 17 Apr\nMaybe: 16 Mar; 13 Apr\nNot coming: 23 Mar"
-  expect row("3 Jan, Ann: Yes to all\n1 Mar, Ann: {lines}") == "YYY YYY YYMN YMY"
-  expect row("3 Jan, Ann: 12 Jan yes; 19 Jan no; 26 Jan yes") == "YNY ??? ???? ???"
-}
-
-const first_reply = "Can't do 9 Feb, otherwise fine"
-
-test "one no doesn't spread to the rest" {
-  expect row_after(["Away 9 Feb, in for the rest"]) == "YYY YNY YYYY YYY"
-  expect row_after(["Away 9 Feb, there for the rest"]) == "YYY YNY YYYY YYY"
-  expect row_after(["Can't do 9 Feb, the rest as usual"]) == "??? ?N? ???? ??? !"
-  expect row_after(["I can do 12 Jan, but not the rest"]) == "YNN NNN NNNN NNN"
-}
-
-test "the rest can be left as they were" {
-  reply = each(
-    "Can't do 2 March, everything else as before",
-    "Can't do 2 March, otherwise no change",
-    "Can't do 2 March, the rest are the same",
-  )
-  expect row_after([first_reply, reply]) == "YYY YNY NYYY YYY"
-}
-
-test "agreeing with a confirmation keeps a no" {
-  reply = each(
-    "Yes all good thanks",
-    "Yep all fine",
-    "👍 all good",
-    "Thanks, all fine. See you on Tuesday",
-  )
-  expect row_after([first_reply, reply]) == "YYY YNY YYYY YYY"
-}
-
-test "saying yes to every date takes a no back" {
-  expect row_after([first_reply, each("I can do all of them now", "Yes to all")])
-    == "YYY YYY YYYY YYY"
-}
-
-test "a date that's named beside an approval is still read" {
-  reply = each("All good except 2 March", "Yes all fine but I can't do 2 March now")
-  expect row_after([first_reply, reply]) == "YYY YNY NYYY YYY"
-  expect row_after(["All good except 2 March"]) == "YYY YYY NYYY YYY"
-}
-
-test "an approval doesn't answer for unknown dates, and the page asks about them" {
-  expect row_after(["Away 9 Feb", "Yes all good thanks"]) == "??? ?N? ???? ??? !"
-}
-
-test "a stranger's yes isn't counted for the singer above it" {
-  heading = each("6 Jan, May:", "[06/01/2027, 19:42] Zed 👍:", "12 Jan, Zed -")
-  replies = "5 Jan, Amara: No to all\n{heading} I can do 9 Feb"
-  expect rows(Register(Sources { ..example, replies }))[0] == "NNN NNN NNNN NN amara"
-}
-
-test "an exception on a line of its own stays with its reply" {
-  line =
-    each("Except 9 Feb: away", "9 Feb rehearsal: no", "NB: can't do 9 Feb", "Exceptions: 9 Feb")
-  expect row_after(["Yes to all\n{line}"]) == "YYY YNY YYYY YYY"
-}
-
-test "a condition on one date doesn't cancel the others" {
-  expect row_after(["Yes to all", "I can do 9 Feb only if I get a sitter"]) == "YYY YMY YYYY YYY !"
-}
-
-test "an only that may be about one month is asked about, and leaves the others" {
-  expect row_after(["Yes to all", "I can only do the first two in March"]) == "YYY YYY YYNN YYY !"
-}
-
-test "an absence that follows a yes begins after it" {
-  expect row_after(["I can do the first two, then I'm away until March"]) == "YYN NNN ???? ???"
-}
-
-test "the one after half term is one rehearsal" {
-  expect row_after(["I can do the one after half term"]) == "??? ??Y ???? ???"
-  expect row_after(["All except the rehearsal before 2 March"]) == "YYY YYN YYYY YYY"
-}
-
-test "an apology for last Tuesday is about the one that's over" {
-  reply = each("Sorry I missed last Tuesday", "Sorry I missed the last rehearsal")
-  expect row_after(["Yes to all", "Thanks", reply]) == "NYY YYY YYYY YYY"
-}
-
-test "a yes to Tuesdays is for the Tuesdays" {
-  list = "{spring_term.list}\nSat 13 Mar Workshop"
-  expect row_after(["I can only do Tuesdays"], rehearsals: list) == "YYY YYY YYNYY YYN"
-  expect row_after(["I can do Tuesdays in March"], rehearsals: list) == "??? ??? YY?YY ???"
-}
-
-test "a reason with all in it doesn't answer for the term" {
-  expect row_after(["Yes to all", "Can't do 9 Feb, all ill"]) == "YYY YNY YYYY YYY"
-  expect row_after(["Yes to all", "Can't do 9 Feb, away all week"]) == "YYY YNY YYYY YYY !"
-}
-
-test "saying when you'll be back takes back no earlier no" {
-  expect row_after(["All except 16 March", "Away in Feb, see you in March"]) == "YYY NNN YYNY YYY"
-}
-
-test "the weeks before a singer is back aren't a yes" {
-  expect row_after(["I can do 12 Jan, back on 23 Feb"]) == "??? ??? ???? ??? !"
-}
-
-test "a cross or a strange refusal isn't passed over" {
-  expect row_after(["12/1 ✓, 19/1 X, 26/1 ✓"]) == "Y?Y ??? ???? ??? !"
-  expect row_after(["Sorry Couldn't come on 9 Feb"]) == "??? ??? ???? ??? !"
-}
-
-test "a misspelled range isn't a yes for the dates inside it" {
-  expect row_after(["Away 2 Feb untill 2 March, otherwise fine"]) == "YYY ??? ?YYY YYY !"
-  expect row_after(["Away from 9 Feb for 10 days"]) == "??? ??? ???? ??? !"
-}
-
-test "an absence in part of a month is asked about where it isn't clear" {
-  expect row_after(["All except the start of Feb"]) == "YYY ??Y YYYY YYY !"
-  expect row_after(["All except the third Tuesday in Feb"]) == "YYY YY? YYYY YYY !"
-}
-
-test "the 9th after a date in March isn't taken for February's" {
-  replies = ["Yes to all", "I can do 2 March but not the 9th"]
-  expect row_after(replies) == "YYY Y?Y Y?YY YYY !"
-}
-
-test "a word in brackets that completes a date isn't another date" {
-  expect row_after(["Yes to all", "Can't do 9 Feb (Tue)"]) == "YYY YNY YYYY YYY"
-  expect row_after(["Yes to all", "Can't do the 9th (March)"]) == "YYY YYY YNYY YYY"
-}
-
-test "asking whether there's a rehearsal isn't a no" {
-  expect row_after(["Yes to all", "No rehearsal on 9 Feb?"]) == "YYY Y?Y YYYY YYY !"
-}
-
-test "a heading with a colon after its date counts for its own singer" {
-  replies = "5 Jan, Amara: No to all\n6 Jan: Beth: I can do 9 Feb"
-  expect rows(Register(Sources { ..example, replies }))[..2]
-    == ["NNN NNN NNNN NN amara", "??? ?Y? ???? ?? beth"]
-}
-
-test "a listed absence that's taken for a heading isn't a yes" {
-  heading = each("3 Jan, Ann: ", "From: Ann Lee\nDate: 3 Jan 2027\n\n")
-  expect row("{heading}All except\n26 Jan\n9 Feb, Paris") == "YYN Y?Y YYYY YYY ! 9 Feb"
-}
-
-test "a stranger's reply on a rehearsal's date leaves the singer above it alone" {
-  replies = "3 Jan, Ann: Yes to all\n9 Feb, Zed: Can't do March"
-  expect row(replies) == "YYY YYY YYYY YYY"
-  expect spring_term.register(replies).set_aside.map(it => it.sender.text_in(replies)) == ["Zed"]
-}
-
-const not_in_march = "3 Jan, Ann: All except 2 March and 9 March"
-
-test "coming back leaves an earlier no standing, and asks about it" {
-  back = "20 Jan, Ann: Away 2 Feb and 9 Feb, back after half term"
-  expect row("{not_in_march}\n{back}") == "YYY NNY NNYY YYY ! 2, 9 Mar"
-  expect row(back) == "??? NNY YYYY YYY"
-  expect row("{not_in_march}\n20 Jan, Ann: Fine from 2 March") == "YYY YYY YNYY YYY ! 9 Mar"
-}
-
-test "an approval that says now asks about the noes that it leaves" {
-  expect row("{not_in_march}\n20 Jan, Ann: All of them are fine now")
-    == "YYY YYY NNYY YYY ! 2, 9 Mar"
-  expect row("{not_in_march}\n20 Jan, Ann: All good") == "YYY YYY NNYY YYY"
-}
-
-test "a yes to every week, or to a month, takes a no back" {
-  reply = each("Every week is fine", "I can do March now")
-  expect row("{not_in_march}\n20 Jan, Ann: {reply}") == "YYY YYY YYYY YYY"
-}
-
-test "a last date with an answer of its own doesn't take its neighbor's" {
-  expect row("3 Jan, Ann: All except 9 Feb, 2 March is fine") == "YYY YNY ?YYY YYY ! 2 Mar"
-  expect row("3 Jan, Ann: None in Feb, all in March") == "??? NNN ???? ??? ! 2, 9, 16, 23 Mar"
-}
-
-test "dates that are joined by and share their answer" {
-  expect row("3 Jan, Ann: Everything except 9 Feb and 2 March is fine") == "YYY YNY NYYY YYY"
-}
-
-test "a reply at the end of a long season overrides one from its start" {
-  replies = "1 Sep, Ann: Yes to all\n16 Jul, Ann: Can't do 20 July"
-  register = spring_term.register(replies, rehearsals: "Tuesdays, 8 Sep 2026 to 20 Jul 2027")
-  expect register.answers_of(0) == List.filled(45, Answer.yes) + [Answer.no]
 }

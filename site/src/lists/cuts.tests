@@ -5,6 +5,17 @@ import ../sources { Sources }
 import ../testing/letters { row }
 import ../testing/spring_term
 
+test "a listed absence that's taken for a heading isn't a yes" {
+  heading = each("3 Jan, Ann: ", "From: Ann Lee\nDate: 3 Jan 2027\n\n")
+  expect row("{heading}All except\n26 Jan\n9 Feb, Paris") == "YYN Y?Y YYYY YYY ! 9 Feb"
+}
+
+test "a stranger's reply on a rehearsal's date leaves the singer above it alone" {
+  replies = "3 Jan, Ann: Yes to all\n9 Feb, Zed: Can't do March"
+  expect row(replies) == "YYY YYY YYYY YYY"
+  expect spring_term.register(replies).set_aside.map(it => it.sender.text_in(replies)) == ["Zed"]
+}
+
 type Line = left_out | plain | with_place | with_remark | with_time | as_a_sentence
 
 table wording(line: Line) -> Str {

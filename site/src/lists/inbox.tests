@@ -1,4 +1,6 @@
 import time { Date }
+import ../rules/answers { Answer }
+import ../testing/letters { row_after, row_of, rows }
 import ../testing/spring_term
 import ./roster { read_roster }
 import ./term { read_term }
@@ -40,6 +42,12 @@ test "a reply runs on through its lists and its signature" {
   expect messages("28 Dec, Ann: {body}") == ["0|2026-12-28T00:00|{body}"]
 }
 
+test "an exception on a line of its own stays with its reply" {
+  line =
+    each("Except 9 Feb: away", "9 Feb rehearsal: no", "NB: can't do 9 Feb", "Exceptions: 9 Feb")
+  expect row_after(["Yes to all\n{line}"]) == "YYY YNY YYYY YYY"
+}
+
 test "nobody else's words are added to a singer's reply" {
   other = each(
     "Bob: Yes",
@@ -57,6 +65,12 @@ test "nobody else's words are added to a singer's reply" {
   )
   found = messages("5 Jan, Ann: No\n{other}")
   expect found.size == 2 and found[0] == "0|2027-01-05T00:00|No"
+}
+
+test "a stranger's yes isn't counted for the singer above it" {
+  heading = each("6 Jan, May:", "[06/01/2027, 19:42] Zed 👍:", "12 Jan, Zed -")
+  register = spring_term.register("5 Jan, Ann: No to all\n{heading} I can do 9 Feb")
+  expect row_of(register, 0) == "NNN NNN NNNN NNN"
 }
 
 expect messages("June 5 Jan: Yes") == ["1|2027-01-05T00:00|Yes"]
@@ -108,6 +122,11 @@ test "a month or a time on a reply's own line doesn't make a heading of it" {
   expect messages("5 Jan, Ann: Yes\n{line}") == ["0|2027-01-05T00:00|Yes\n{line}"]
 }
 
+test "a heading with a colon after its date counts for its own singer" {
+  register = spring_term.register("5 Jan, Ann: No to all\n6 Jan: Bob: I can do 9 Feb")
+  expect rows(register)[..2] == ["NNN NNN NNNN NNN ann", "??? ?Y? ???? ??? bob"]
+}
+
 test "a date, a singer's name and a colon are a heading, whatever is between them" {
   date = each("12 Jan", "Tue 12/1", "January 12, 2027")
   heading = date + each(" ", ", ", ": ", " - ", " | ", ". ", "\t") + each("Bob", "Bob Ray")
@@ -116,6 +135,12 @@ test "a date, a singer's name and a colon are a heading, whatever is between the
 }
 
 expect messages("5 Jan, Ann: No\n19 Jan, >") == ["0|2027-01-05T00:00|No\n19 Jan, >"]
+
+test "a reply at the end of a long season overrides one from its start" {
+  replies = "1 Sep, Ann: Yes to all\n16 Jul, Ann: Can't do 20 July"
+  register = spring_term.register(replies, rehearsals: "Tuesdays, 8 Sep 2026 to 20 Jul 2027")
+  expect register.answers_of(0) == List.filled(45, Answer.yes) + [Answer.no]
+}
 
 type DayOfYear = Int where 0 <= it < 365
 type Length = Int where 0 <= it < 500

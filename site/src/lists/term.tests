@@ -1,3 +1,4 @@
+import ../testing/letters { row_after }
 import ../testing/spring_term
 
 fn term_of(text: Str) -> Term {
@@ -295,6 +296,16 @@ test "a day back from a break, and a fortnight that's only mentioned, are pointe
   )
   expect calendar.date_list(term_of(line).days()) == days
   expect term_of(line).problems == ["Check “{line}”: {advice}"]
+}
+
+test "the rehearsals on either side of half term aren't half term" {
+  list = """
+    12 Jan 2027
+    9 Feb (last before half term)
+    Half term: 15-19 Feb
+    23 Feb (first after half term)
+    """
+  expect row_after(["I can only do the ones after half term"], rehearsals: list) == "N NY"
 }
 
 // The rehearsals in March, once a line is added to the term.

@@ -2,6 +2,33 @@ import ../rules/answers { Answer }
 import ../testing/letters { letter, row_after }
 import ../testing/spring_term { days_in_figures }
 
+const all_but_one = "Can't do 9 Feb, otherwise fine"
+
+test "agreeing with a confirmation keeps a no" {
+  reply = each(
+    "Yes all good thanks",
+    "Yep all fine",
+    "👍 all good",
+    "Thanks, all fine. See you on Tuesday",
+  )
+  expect row_after([all_but_one, reply]) == "YYY YNY YYYY YYY"
+}
+
+test "saying yes to every date takes a no back" {
+  expect row_after([all_but_one, each("I can do all of them now", "Yes to all")])
+    == "YYY YYY YYYY YYY"
+}
+
+test "a date that's named beside an approval is still read" {
+  reply = each("All good except 2 March", "Yes all fine but I can't do 2 March now")
+  expect row_after([all_but_one, reply]) == "YYY YNY NYYY YYY"
+  expect row_after(["All good except 2 March"]) == "YYY YYY NYYY YYY"
+}
+
+test "an approval doesn't answer for unknown dates, and the page asks about them" {
+  expect row_after(["Away 9 Feb", "Yes all good thanks"]) == "??? ?N? ???? ??? !"
+}
+
 const openings = [
   "", "Yes ", "Yep, ", "👍 ", "OK ", "Thanks ", "Hi Margaret\n", "Yes that's ", "It's ",
 ]

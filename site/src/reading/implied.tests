@@ -1,4 +1,5 @@
 import ../testing/letters { row_after }
+import ../testing/spring_term
 import ../testing/spring_term { days }
 
 // Each wording gives one letter to its DATES and another to the others. A dot leaves them as they
@@ -51,6 +52,14 @@ test "words for many dates say nothing about the rehearsals that are over" {
   expect row.starts_with("YNN ")
 }
 
+test "a condition on one date doesn't cancel the others" {
+  expect row_after(["Yes to all", "I can do 9 Feb only if I get a sitter"]) == "YYY YMY YYYY YYY !"
+}
+
+test "an only that may be about one month is asked about, and leaves the others" {
+  expect row_after(["Yes to all", "I can only do the first two in March"]) == "YYY YYY YYNN YYY !"
+}
+
 test "only changes no other month unless it plainly speaks for the term" {
   (before, dates, after) = each(
     ("", "2 March", " if I find a sitter"),
@@ -66,6 +75,10 @@ test "only changes no other month unless it plainly speaks for the term" {
   expect (reply, row[..7], row.ends_with("!")) == (reply, "YYY MN?", true)
 }
 
+test "an absence that follows a yes begins after it" {
+  expect row_after(["I can do the first two, then I'm away until March"]) == "YYN NNN ???? ???"
+}
+
 test "a range after then covers just the dates that follow what came before" {
   (turn, end) = (each(0..4), each(5..7))
   ((first, own), (second, later)) =
@@ -77,6 +90,11 @@ test "a range after then covers just the dates that follow what came before" {
   earlier = if is_range { own } else { "?" }
   expected = (earlier.repeat(turn) + own + later.repeat(end - turn)).pad_end(days.size, '?')
   expect (reply, row_after([reply]).replace(" ", "").trim_suffix("!")) == (reply, expected)
+}
+
+test "the one after half term is one rehearsal" {
+  expect row_after(["I can do the one after half term"]) == "??? ??Y ???? ???"
+  expect row_after(["All except the rehearsal before 2 March"]) == "YYY YYN YYYY YYY"
 }
 
 test "a yes to a number of rehearsals is for just that many, or none if it doesn't say which" {
@@ -95,6 +113,12 @@ test "a yes to a number of rehearsals is for just that many, or none if it doesn
   letters = "?".repeat(if is_after { at + 1 } else { at - count }) + "Y".repeat(count)
   expected = letters.pad_end(days.size, '?') + if count == 0 { "!" } else { "" }
   expect (reply, row_after([reply]).replace(" ", "")) == (reply, expected)
+}
+
+test "a yes to Tuesdays is for the Tuesdays" {
+  list = "{spring_term.list}\nSat 13 Mar Workshop"
+  expect row_after(["I can only do Tuesdays"], rehearsals: list) == "YYY YYY YYNYY YYN"
+  expect row_after(["I can do Tuesdays in March"], rehearsals: list) == "??? ??? YY?YY ???"
 }
 
 test "a weekday's answer goes to that weekday, and the rest's to the others" {
@@ -120,6 +144,11 @@ test "a weekday's answer goes to that weekday, and the rest's to the others" {
   expect (reply, row_after([reply], rehearsals: list)) == (reply, months.join(" "))
 }
 
+test "an absence in part of a month is asked about where it isn't clear" {
+  expect row_after(["All except the start of Feb"]) == "YYY ??Y YYYY YYY !"
+  expect row_after(["All except the third Tuesday in Feb"]) == "YYY YY? YYYY YYY !"
+}
+
 test "nobody is coming in a part of a month that they ruled out, whichever weeks are listed" (
   is_listed: [Bool; 5],
 ) {
@@ -139,6 +168,11 @@ test "nobody is coming in a part of a month that they ruled out, whichever weeks
     expected: u8 = if first <= day <= last { 'N' } else { 'Y' }
     expect row[at] == expected or (row[at] == '?' and row.ends_with("!"))
   }
+}
+
+test "a word in brackets that completes a date isn't another date" {
+  expect row_after(["Yes to all", "Can't do 9 Feb (Tue)"]) == "YYY YNY YYYY YYY"
+  expect row_after(["Yes to all", "Can't do the 9th (March)"]) == "YYY YYY YNYY YYY"
 }
 
 test "one date marks one rehearsal, however its parts are arranged" {

@@ -1,7 +1,16 @@
 import ../questions { questions_about }
 import ../rules/answers { Answer }
-import ../testing/letters { first_row }
+import ../testing/letters { first_row, row }
 import ../testing/spring_term
+
+test "a last date with an answer of its own doesn't take its neighbor's" {
+  expect row("3 Jan, Ann: All except 9 Feb, 2 March is fine") == "YYY YNY ?YYY YYY ! 2 Mar"
+  expect row("3 Jan, Ann: None in Feb, all in March") == "??? NNN ???? ??? ! 2, 9, 16, 23 Mar"
+}
+
+test "dates that are joined by and share their answer" {
+  expect row("3 Jan, Ann: Everything except 9 Feb and 2 March is fine") == "YYY YNY NYYY YYY"
+}
 
 // Each begins a list, and gives it an answer.
 const openings = [

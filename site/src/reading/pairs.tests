@@ -1,5 +1,5 @@
 import ../rules/answers { Answer }
-import ../testing/letters { letter, row_after }
+import ../testing/letters { letter, row, row_after }
 import ../testing/spring_term
 import ../testing/spring_term { days, days_in_figures }
 import ./pieces { read_pieces }
@@ -33,6 +33,17 @@ fn laid_out(words: [Text], within: Str, between: Str) -> Text {
 
 fn letters_for(lines: [Line]) -> Text {
   lines.map(line => letter(line.said.answer)).join("").pad_end(days.size, '?')
+}
+
+test "each date in a list has the answer that was written for it" {
+  reply = each(
+    "12/1 ✅ 19/1 ❌ 26/1 ✅",
+    "12 Jan yes 19 Jan no 26 Jan yes",
+    "12 Jan - yes 19 Jan - no 26 Jan - yes",
+    "yes 12 Jan no 19 Jan yes 26 Jan",
+    "12 Jan\nyes\n19 Jan\nno\n26 Jan\nyes",
+  )
+  expect row_after([reply]) == "YNY ??? ???? ???"
 }
 
 test "an alternating list reads back as it was written" (lines: Lines, dates_first: Bool) {
@@ -117,6 +128,11 @@ test "mending a list keeps every word, in its order" (picks: List<u8>) {
   expect words.map(it => it.span) == pieces.filter(it => not it.role.is_link()).map(it => it.span)
 }
 
+test "a cross or a strange refusal isn't passed over" {
+  expect row_after(["12/1 ✓, 19/1 X, 26/1 ✓"]) == "Y?Y ??? ???? ??? !"
+  expect row_after(["Sorry Couldn't come on 9 Feb"]) == "??? ??? ???? ??? !"
+}
+
 test "a date that's marked with an x is never a yes" (ticks: [Bool; 4], dates_first: Bool) {
   var words = List<Text>()
   for at, is_ticked in ticks {
@@ -130,6 +146,14 @@ test "a date that's marked with an x is never a yes" (ticks: [Bool; 4], dates_fi
     expect (reply, row[at] == 'Y' and not is_ticked) == (reply, false)
     expect row[at] == 'Y' or row.ends_with("!")
   }
+}
+
+test "a line that begins with its answer keeps all of its dates" {
+  expect row("3 Jan, Ann: Not coming: 2, 9 Mar; 6 Apr\nComing: 16, 23 Mar") == "??? ??? NNYY N??"
+  expect row("3 Jan, Ann: No: 12, 19 Jan; 2, 9 Feb\nYes: 26 Jan") == "NNY NN? ???? ???"
+  lines = "Coming: 2, 9 Mar; 6, 17 Apr\nMaybe: 16 Mar; 13 Apr\nNot coming: 23 Mar"
+  expect row("3 Jan, Ann: Yes to all\n1 Mar, Ann: {lines}") == "YYY YYY YYMN YMY"
+  expect row("3 Jan, Ann: 12 Jan yes; 19 Jan no; 26 Jan yes") == "YNY ??? ???? ???"
 }
 
 test "a date on a line that begins with an answer gets no other line's" (

@@ -1,4 +1,5 @@
 import ../testing/letters
+import ../testing/letters { row_after }
 import ../testing/spring_term
 
 // One reply's marks, in letters. A final ! says that it has a doubt for the secretary to look at.
@@ -116,6 +117,11 @@ test "an exception to a stretch of the term is counted within it" {
 expect marks("All except Feb. 9 and Mar. 2") == "YYY YNY NYYY YYY"
 expect marks("Not Feb. 9 March is fine") == "... NNN .Y.. ..."
 
+test "an apology for last Tuesday is about the one that's over" {
+  reply = each("Sorry I missed last Tuesday", "Sorry I missed the last rehearsal")
+  expect row_after(["Yes to all", "Thanks", reply]) == "NYY YYY YYYY YYY"
+}
+
 test "what's said in the past tense marks no rehearsal that's still to come" {
   dates = each("last Tuesday", "the last one", "last rehearsal", "the last two", "the last 3 weeks")
   text = each(
@@ -129,6 +135,11 @@ test "what's said in the past tense marks no rehearsal that's still to come" {
   expect (text, marks(text, sent: "2027-01-10")[..16]) == (text, "... ... .... ...")
   expect (text, marks(text, sent: "2027-01-28")[4..16]) == (text, "... .... ...")
   expect marks("{text}. I'll miss the last two", sent: "2027-01-28")[13..16] == ".NN"
+}
+
+test "a reason with all in it doesn't answer for the term" {
+  expect row_after(["Yes to all", "Can't do 9 Feb, all ill"]) == "YYY YNY YYYY YYY"
+  expect row_after(["Yes to all", "Can't do 9 Feb, away all week"]) == "YYY YNY YYYY YYY !"
 }
 
 test "the reason for one date's no marks no other date" {
@@ -168,11 +179,21 @@ test "a greeting doesn't hide the word that turns a yes into something else" {
 
 expect marks("Hi Margaret can do 9 Feb x") == "... .Y. .... ..."
 
+test "a misspelled range isn't a yes for the dates inside it" {
+  expect row_after(["Away 2 Feb untill 2 March, otherwise fine"]) == "YYY ??? ?YYY YYY !"
+  expect row_after(["Away from 9 Feb for 10 days"]) == "??? ??? ???? ??? !"
+}
+
 test "an unknown word between two dates leaves all from one to the other unknown" {
   (first, last) = (each("1 Feb", "2 Feb"), each("2 March", "5 March"))
   word = each("untill", "→", "returning", "back", "here", "blorp the")
   text = "{each("Away", "Can't do", "Away in Spain")} {first} {word} {last}, otherwise fine"
   expect (text, marks(text)[4..9], marks(text).ends_with("!")) == (text, "??? ?", true)
+}
+
+test "the 9th after a date in March isn't taken for February's" {
+  replies = ["Yes to all", "I can do 2 March but not the 9th"]
+  expect row_after(replies) == "YYY Y?Y Y?YY YYY !"
 }
 
 test "a day with no month gets no answer outside the month that was just named" {
@@ -199,6 +220,10 @@ test "a phrase that's answered twice has its second answer" {
   dates = each("9 Feb", "the last two", "March", "9-23 Feb", "after Easter")
   second = "{each(answers)} {dates}"
   expect marks("{each(answers)} {dates}. Actually {second}") == marks(second)
+}
+
+test "asking whether there's a rehearsal isn't a no" {
+  expect row_after(["Yes to all", "No rehearsal on 9 Feb?"]) == "YYY Y?Y YYYY YYY !"
 }
 
 test "a remark about the schedule is never taken for an answer" {

@@ -3,6 +3,13 @@ import ../testing/letters { row_after }
 // An earlier reply with every kind of answer in it.
 const mixed = "Yes to Jan. No to 9 Feb. Maybe 23 Feb."
 
+test "one no doesn't spread to the rest" {
+  expect row_after(["Away 9 Feb, in for the rest"]) == "YYY YNY YYYY YYY"
+  expect row_after(["Away 9 Feb, there for the rest"]) == "YYY YNY YYYY YYY"
+  expect row_after(["Can't do 9 Feb, the rest as usual"]) == "??? ?N? ???? ??? !"
+  expect row_after(["I can do 12 Jan, but not the rest"]) == "YNN NNN NNNN NNN"
+}
+
 table Meaning | wordings: List<Text> {
   accepts     | ["in for REST", "there for REST", "REST are fine", "I can do REST"]
   refuses     | ["away for REST", "REST are out", "I'll miss REST", "no to REST"]
@@ -49,6 +56,15 @@ test "wording that may or may not refuse the rest is asked about" {
     "Otherwise, 9 Feb is out",
   )
   expect row_after([reply]) == "??? ?N? ???? ??? !"
+}
+
+test "the rest can be left as they were" {
+  reply = each(
+    "Can't do 2 March, everything else as before",
+    "Can't do 2 March, otherwise no change",
+    "Can't do 2 March, the rest are the same",
+  )
+  expect row_after(["Can't do 9 Feb, otherwise fine", reply]) == "YYY YNY NYYY YYY"
 }
 
 test "as before leaves dates alone, unless they have an answer of their own" {

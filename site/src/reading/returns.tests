@@ -1,7 +1,24 @@
 import ../questions { questions_about }
 import ../rules/answers { Answer }
-import ../testing/letters { row }
+import ../testing/letters { row, row_after }
 import ../testing/spring_term
+
+const not_in_march = "3 Jan, Ann: All except 2 March and 9 March"
+
+test "saying when you'll be back takes back no earlier no" {
+  expect row_after(["All except 16 March", "Away in Feb, see you in March"]) == "YYY NNN YYNY YYY"
+}
+
+test "the weeks before a singer is back aren't a yes" {
+  expect row_after(["I can do 12 Jan, back on 23 Feb"]) == "??? ??? ???? ??? !"
+}
+
+test "coming back leaves an earlier no standing, and asks about it" {
+  back = "20 Jan, Ann: Away 2 Feb and 9 Feb, back after half term"
+  expect row("{not_in_march}\n{back}") == "YYY NNY NNYY YYY ! 2, 9 Mar"
+  expect row(back) == "??? NNY YYYY YYY"
+  expect row("{not_in_march}\n20 Jan, Ann: Fine from 2 March") == "YYY YYY YNYY YYY ! 9 Mar"
+}
 
 // Ann's first reply. She says nothing of a date whose answer is unknown.
 fn first_reply(answers: [Answer]) -> Text {
@@ -69,6 +86,17 @@ test "a range with an end, and a no or a plain maybe without one, override what 
   expect row("{mixed}Fine from 2 March until Easter") == "YYY YNY YYYY YYY"
   expect row("{mixed}Away from 2 March") == "YYY YNY NNNN NNN"
   expect row("{mixed}Not sure about 2 March onwards") == "YYY YNY MMMM MMM"
+}
+
+test "a yes to every week, or to a month, takes a no back" {
+  reply = each("Every week is fine", "I can do March now")
+  expect row("{not_in_march}\n20 Jan, Ann: {reply}") == "YYY YYY YYYY YYY"
+}
+
+test "an approval that says now asks about the noes that it leaves" {
+  expect row("{not_in_march}\n20 Jan, Ann: All of them are fine now")
+    == "YYY YYY NNYY YYY ! 2, 9 Mar"
+  expect row("{not_in_march}\n20 Jan, Ann: All good") == "YYY YYY NNYY YYY"
 }
 
 test "an approval that says now or after all asks about each no and maybe that's still to come" (
