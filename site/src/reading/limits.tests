@@ -30,6 +30,16 @@ test "a limit can have several months, a weekday or an exception, and can limit 
   expect first_row("Away 9 Feb, otherwise fine (until Easter)") == "YYY YNY YYYY ???"
 }
 
+test "a greeting's all, a limit and an exception can share a reply" {
+  expect first_row("Hi all, yes to all (until Easter), except 9 Feb; 2 March") == "YYY YNY NYYY ???"
+  expect first_row("Hi all, Feb – all but the last one") == "??? YYN ???? ???"
+}
+
+test "any dash sets a limit apart, as a hyphen does" {
+  expect first_row("March {each("–", "—", "=")} all fine") == "??? ??? YYYY ???"
+  expect first_row("Yes to all {each("–", "—")} until Easter") == "YYY YYY YYYY ???"
+}
+
 test "words that may or may not limit all are asked about, and give no yes" {
   reply = each(
     "Yes to all, but from 2 March",

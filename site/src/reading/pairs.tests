@@ -46,6 +46,10 @@ test "each date in a list has the answer that was written for it" {
   expect row_after([reply]) == "YNY ??? ???? ???"
 }
 
+test "any dash joins a date to its answer, as a hyphen does" {
+  expect row("3 Jan, Ann: 12 Jan – yes 19 Jan — no 26 Jan = yes") == "YNY ??? ???? ???"
+}
+
 test "an alternating list reads back as it was written" (lines: Lines, dates_first: Bool) {
   within = each(" ", " - ", ": ", ", ", "\n")
   between = each(" ", " - ", ", ", "\n")

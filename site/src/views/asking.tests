@@ -1,4 +1,7 @@
 import test_tabs { css, open_tab }
+import ../testing/page_steps
+import ../testing/page_steps { asked }
+import ../testing/spring_term
 
 with test_tabs
 
@@ -139,4 +142,36 @@ test "a date on a line that was taken for a heading is asked about, and can be s
   tab.click("No")
   expect tab.texts(css(".prompt p")) == ["Nobody on the roster is called Paris."]
   expect tab.texts(css(".coming b")).join("") == "110101111111"
+}
+
+test "each message that isn't counted is asked about for the first thing that it lacks" {
+  pasted = "Hello everyone\nBob: Yes to all\nZed: Yes to all\nChris: Yes to all\n1 Dec 2026, Zed: Yes to all"
+  tab = page_steps.open(pasted: pasted)
+  tab.click("Roster & dates")
+  tab.type("Roster", "{spring_term.quartet}\nChris Cole, Alto\nChris Webb, Bass")
+
+  no_date = "This has no date that can be read, so it can’t be put in order."
+  expect asked(tab) == [
+    "Begin this with a date and a name, as in “5 Jan, Ann:”.",
+    no_date,
+    "Nobody on the roster is called Zed.",
+    "Which Chris is this?",
+  ]
+  expect tab.is_visible("Replies 4 to check") and tab.count(css(".bar .is-unknown")) == 6 * 13
+  expect tab.texts(css("#too-early")) == ["1 message is from before this day, and not counted."]
+
+  tab.click("Chris Cole")
+  expect asked(tab)[3] == no_date
+}
+
+test "dates to answer for have a semicolon between their months, and those in a sentence a comma" {
+  pasted = """
+    4 Jan, Bob: All except 9 March and 6 April
+    20 Feb, Bob: All of them are fine now
+    5 Jan, Cy: Can't do 8 March and 5 April
+    """
+  tab = page_steps.open(pasted: pasted)
+  expect asked(tab)[1] == "There’s no rehearsal on 8 Mar, 5 Apr."
+  expect tab.texts(css(".prompt .row span"))[0] == "Count 9 Mar; 6 Apr as"
+  expect page_steps.draft(tab, 1).contains("Not coming: 9 Mar; 6 Apr")
 }

@@ -57,6 +57,18 @@ test "a minimum counts as it's typed, so the table doesn't move under the next c
   expect tab.is_visible("No reply yet.")
 }
 
+test "a minimum's box follows another tab, and keeps its number if it's left empty" {
+  (tab, other) = (open_tab("/"), open_tab("/"))
+  tab.click("Attendance")
+  other.click("Attendance")
+  other.type("Tenor minimum", "1")
+  expect tab.value("Tenor minimum") == "1"
+
+  tab.type("Tenor minimum", "")
+  tab.focus("Alto minimum")
+  expect (tab.value("Tenor minimum"), other.value("Tenor minimum")) == ("1", "1")
+}
+
 test "an entry is shown beside its answer, and the totals still count answers" {
   tab = page_steps.open()
   page_steps.open_roll(tab, "Tue 9 Feb")

@@ -154,6 +154,19 @@ test "words below a draft's signature are asked about, and can be counted as the
   expect asked(tab).is_empty() and answers(tab, "Ann Lee") == "YYY YYY YNYY YYY"
 }
 
+test "words below a draft are asked about, though the draft is from before the starting day" {
+  tab = open_with_words_below("On Thu, 10 Dec 2026 at 18:00, Margaret wrote:\n", "")
+  expect asked(tab) == [
+    "This is one of your own confirmations, but “Sorry, I can't do 9 March now” is written below it.",
+  ]
+  expect tab.count(css("#too-early")) == 0
+
+  tab.click("Count that as Ann Lee’s")
+  expect asked(tab).is_empty()
+  expect tab.texts(css("#too-early")) == ["1 message is from before this day, and not counted."]
+  expect answers(tab, "Ann Lee") == "YYY YYY YNYY YYY"
+}
+
 test "words below a marked draft count with no choice needed" {
   tab = open_with_words_below(each(draft_headings), "> ")
   expect asked(tab).is_empty() and answers(tab, "Ann Lee") == "YYY YYY YNYY YYY"
