@@ -2,7 +2,8 @@
 // above. This finds the dates that a reply may have lost in that way.
 import time { Date }
 import ../reading/anchors { Context }
-import ../reading/pieces { Piece, read_pieces }
+import ../reading/passes { pieces_of }
+import ../reading/pieces { Piece }
 import ./inbox { Message }
 
 // `below` has the messages that follow the reply in `text`, and `context` is the reply's own.
@@ -24,7 +25,7 @@ pub fn days_cut_off(
     if not message.singers.is_empty() and not body.is_blank() { break }
 
     // "6 Jan, Zed" is no rehearsal's line, unless the list plainly goes on around it.
-    pieces = read_pieces(body, context, [])
+    pieces = pieces_of(body, context, [])
     if not context.days.has(day) and days.is_empty() and not pieces.all(is_in_a_list) { break }
 
     days.push(day)

@@ -1,7 +1,7 @@
 // Recognizes the line that begins a reply, which says who sent it and when.
 import time { Date }
 import ../reading/anchors { Context }
-import ../reading/pieces { read_pieces }
+import ../reading/passes { pieces_of }
 import ../reading/tokens { Cursor, Span, Token, tokenize }
 import ../reading/vocabulary { Role }
 import ../reading/written_dates
@@ -89,13 +89,13 @@ fn has_usual_form(heading: Heading, line: Str, context: Context) -> Bool {
   name = heading.sender.text_in(line)
   line[..heading.sender.start].trim_end().ends_with(",")
     and tokenize(name).first()?.is_capitalized == some(true)
-    and read_pieces(name, context, []).any(piece => piece.role != :dates)
+    and pieces_of(name, context, []).any(piece => piece.role != :dates)
 }
 
 // A word that's also a name is unknown here. A month is only taken for one beside a date, since
 // "Jan: no" is about January. A time is never one.
 pub fn roles_in_name(name: Str, context: Context, is_dated: Bool = false) -> List<Role> {
-  read_pieces(name, context, []).map(piece => match piece.span.text_in(name) {
+  pieces_of(name, context, []).map(piece => match piece.span.text_in(name) {
     "Will" | "Hope" | "Miss" | "Good" => Role.unknown
     "Jan" | "April" | "May" | "June" | "August" if is_dated => Role.unknown
     word if written_dates.time_of_day(word) is not none => Role.glue

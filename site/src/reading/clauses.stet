@@ -171,7 +171,8 @@ fn approval_stands_apart(part: Clause, later: [Piece]) -> Bool {
   next.role == :greeting or (next.role.is_cue() and (next.role != :yes or is_last_cue))
 }
 
-// "The kids are all ill" isn't about every rehearsal.
+// "I'm grateful for everything" isn't about every rehearsal. other_alls.stet lists the other checks
+// on "all".
 fn without_stray_all(clause: Clause) -> Clause {
   claim result.links == clause.links
     and every piece in result.pieces { is_from(piece, clause.pieces) }

@@ -1,8 +1,8 @@
 import ../testing/spring_term
-import ./pieces { read_pieces }
+import ./passes { pieces_of }
 
 fn split(text: Str) -> Text {
-  clauses = split_clauses(read_pieces(text, spring_term.context("2027-01-25"), ["april"]))
+  clauses = split_clauses(pieces_of(text, spring_term.context("2027-01-25"), ["april"]))
   clauses.map(clause => clause.span().text_in(text)).join(" | ")
 }
 

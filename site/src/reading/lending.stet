@@ -155,6 +155,7 @@ fn may_lend(verdicts: [Verdict], lender: Int, at: Int) -> Bool {
 
 // With no other answer in sight, "all of them" answers the question "which can you come to?". It
 // has to open the reply or have an exception, so that "I work late. Every week." isn't a yes.
+// other_alls.stet lists the other checks on "all".
 fn answers_all(verdicts: [Verdict], at: Int) -> Bool {
   clause = verdicts[at].clause
   if not clause.pieces.any(piece => piece.phrase?.breadth == some(:everything)) { return false }

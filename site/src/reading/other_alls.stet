@@ -1,5 +1,21 @@
 // Finds an "all" that may mean the people, as in "good rehearsal all!", or an earlier message, as
 // in "yes to all of that". It then covers no date.
+//
+// That's one of five checks on what "all" means. Each sees more of the reply than the one before,
+// and gets only an "all" that's still taken for the dates.
+//
+// 1. By the next words: `is_about_something_else` in phrases.stet never makes dates of "all week"
+//    or "all ill".
+// 2. By the words before: `role_in_place` in pieces.stet makes the "can't" vague in "can't do all
+//    of them", which doesn't say which.
+// 3. By its sentence and the clauses beside it: this file.
+// 4. By its finished clause: `without_stray_all` in clauses.stet makes a lone "all" or
+//    "everything" unknown among unknown words, as in "I'm grateful for everything".
+// 5. By the other clauses' answers: `answers_all` in lending.stet decides whether an "all" that has
+//    no answer is a yes.
+//
+// Apart from those, approval.stet takes "all good" in a later reply before any of them, and
+// limits.stet finds how far an "all" reaches.
 import ./pieces { Piece }
 import ./tokens { words_of }
 import ./vocabulary { Role }

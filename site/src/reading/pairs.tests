@@ -2,7 +2,7 @@ import ../rules/answers { Answer }
 import ../testing/letters { letter, row, row_after }
 import ../testing/spring_term
 import ../testing/spring_term { days, days_in_figures }
-import ./pieces { read_pieces }
+import ./passes { pieces_of }
 
 table Said | answer: Answer | wordings: List<Text> {
   yes      | :yes           | ["yes", "✅", "can do", "OK"]
@@ -127,7 +127,7 @@ const scraps = [
 
 test "mending a list keeps every word, in its order" (picks: List<u8>) {
   text = picks.map(pick => "{scraps[pick % scraps.size]}").join(" ")
-  pieces = read_pieces(text, spring_term.context("2027-01-03"), [], is_follow_up: true)
+  pieces = pieces_of(text, spring_term.context("2027-01-03"), [], is_follow_up: true)
   words = pair_lists(pieces, text).filter(piece => not piece.role.is_link())
   expect words.map(it => it.span) == pieces.filter(it => not it.role.is_link()).map(it => it.span)
 }

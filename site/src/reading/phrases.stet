@@ -145,7 +145,7 @@ fn read_sweeping(edit cursor: Cursor, context: Context) -> Phrase? {
 }
 
 // As in "all week", "all ill", "anything about it" and "the rest of the day". The cursor is past
-// the word that would mean many dates.
+// the word that would mean many dates. other_alls.stet lists the other checks on "all".
 fn is_about_something_else(cursor: Cursor) -> Bool {
   if cursor.peek(-1) is not "all" | "anything" | "rest" | "remainder" { return false }
   if cursor.peek() is "about" | "ill" | "sick" | "unwell" { return true }

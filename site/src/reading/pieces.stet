@@ -3,8 +3,6 @@ import time { Date }
 import ./anchors { Context }
 import ./approval { read_approval }
 import ./counts { small_number }
-import ./limits { is_title }
-import ./other_alls { without_other_alls }
 import ./phrases { Phrase, read_phrase }
 import ./tokens { Cursor, Span, tokenize, words_of }
 import ./vocabulary { Role, read_wording }
@@ -32,12 +30,14 @@ pub spec fn Piece.covers(self, day: Date) -> Bool {
   @phrase is some(phrase) and phrase.days.has(day)
 }
 
-// `signature` has the words of the sender's name.
+// `signature` has the words of the sender's name. `is_title` says whether the dates that begin at a
+// place in the text head an "all", going by the pieces so far.
 pub fn read_pieces(
   text: Str,
   context: Context,
   signature: [Text],
-  is_follow_up: Bool = false,
+  is_follow_up: Bool,
+  is_title: fn(Int, [Piece], Str) -> Bool,
 ) -> List<Piece> {
   words = tokenize(text)
   var cursor = Cursor { tokens: words }, pieces = List<Piece>(), so_far = copy context
@@ -49,8 +49,9 @@ pub fn read_pieces(
       continue
     }
 
-    var piece = cursor.attempt(next => read_within_stretch(edit next, pieces, text, context))
-      else read_piece(edit cursor, so_far)
+    var piece = cursor.attempt(
+      next => read_within_stretch(edit next, pieces, text, context, is_title)
+    ) else read_piece(edit cursor, so_far)
     if piece.phrase is some(named) and not named.is_sweeping() {
       so_far.last_named = named.days.max()
     }
@@ -62,7 +63,7 @@ pub fn read_pieces(
     pieces.push(if is_signature { Piece { role: :glue, span: piece.span } } else { piece })
   }
 
-  without_other_alls(pieces, text, is_follow_up)
+  pieces
 }
 
 // In "March, except the last two", "March: all but the 2nd" and "March but not the 2nd", those
@@ -72,6 +73,7 @@ fn read_within_stretch(
   before: [Piece],
   text: Str,
   context: Context,
+  is_title: fn(Int, [Piece], Str) -> Bool,
 ) -> Piece? {
   at = try before.find_last_where(piece => piece.phrase?.breadth == some(:stretch))
   between = before[at + 1..].map(piece => piece.role).filter(role => role is not :glue | :filler)
@@ -167,14 +169,15 @@ fn role_in_place(usual: Role, cursor: Cursor, context: Context) -> Role {
     return if heads_list { :vague } else { :unknown }
   }
 
-  // "I can't do all of them" doesn't say which.
+  if usual == :negation and is_all_next(cursor) { :vague } else { usual }
+}
+
+// "I can't do all of them" doesn't say which. The cursor is past the "can't". other_alls.stet lists
+// the other checks on "all".
+fn is_all_next(cursor: Cursor) -> Bool {
   var ahead = Cursor { tokens: cursor.tokens, at: cursor.at }
   ahead.skip(["do", "make", "manage", "attend", "come to", "be at"])
-  if usual == :negation and ahead.skip(["all", "them all", "every", "everything", "both"]) {
-    :vague
-  } else {
-    usual
-  }
+  ahead.skip(["all", "them all", "every", "everything", "both"])
 }
 
 fn are_dates_next(cursor: Cursor, context: Context) -> Bool {

@@ -2,19 +2,15 @@
 import time { Date }
 import ../rules/answers { Answer }
 import ../rules/statements { Statement, combine }
-import ./agreement { change_of_mind, mark_agreements }
+import ./agreement { change_of_mind }
 import ./anchors { Context, Snag }
 import ./calendar { Period, days_apart }
-import ./clauses { Clause, split_clauses }
+import ./clauses { Clause }
 import ./implied { only_in, only_reaches, speaks_of, with_implied_dates }
-import ./last_dates { doubt_last_dates }
-import ./limits { apply_limits }
-import ./pairs { pair_lists }
+import ./passes { clauses_of, might_speak_of, pieces_of }
 import ./phrases { Phrase }
-import ./pieces { Piece, read_pieces }
 import ./remarks { weigh_remark }
 import ./returns { leave_standing, may_stand, spares_the_unnamed }
-import ./separators { join_lists }
 import ./stance { has_unknown_between_dates }
 import ./tokens { Span }
 import ./verdicts { Verdict, judge }
@@ -47,32 +43,15 @@ pub fn read_reply(
   earlier: Map<Date, Answer>,
   cut_off: [Date],
 ) -> Reading {
-  spec words = read_pieces(text, context, signature, is_follow_up: earlier.size > 0)
+  spec words = pieces_of(text, context, signature, is_follow_up: earlier.size > 0)
   spec verdicts = judge(with_implied_dates(clauses_of(words, text, context), context))
   claim every day, _ in result.marks { might_speak_of(words, day, context) }
   claim follows_from(result, verdicts, earlier) and heeds_doubts(result.marks, verdicts, context)
   claim spares_the_unnamed(result.marks, verdicts, named_in(verdicts), earlier)
   claim every day in cut_off { result.marks.get(day) != some(:yes) }
 
-  pieces = read_pieces(text, context, signature, is_follow_up: earlier.size > 0)
+  pieces = pieces_of(text, context, signature, is_follow_up: earlier.size > 0)
   read_clauses(clauses_of(pieces, text, context), text, context, earlier, cut_off)
-}
-
-// One of the reply's phrases covers the date, or it's still to come and "only" or "except" may
-// imply it.
-spec fn might_speak_of(pieces: [Piece], day: Date, context: Context) -> Bool {
-  any piece in pieces {
-    piece.covers(day) or (piece.role is :only | :except and day >= context.sent)
-  }
-}
-
-fn clauses_of(pieces: [Piece], text: Str, context: Context) -> List<Clause> {
-  claim every day: Date {
-    if speaks_of(result, day, context) { might_speak_of(pieces, day, context) }
-  }
-
-  paired = pair_lists(apply_limits(join_lists(pieces, text), text), text)
-  doubt_last_dates(mark_agreements(split_clauses(paired)), text, context)
 }
 
 fn read_clauses(

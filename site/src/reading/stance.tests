@@ -1,8 +1,8 @@
 import ../testing/spring_term
-import ./pieces { read_pieces }
+import ./passes { pieces_of }
 
 fn said(text: Str) -> Answer? {
-  stance(read_pieces(text, spring_term.context("2027-01-25"), ["ann"]).map(piece => piece.role))
+  stance(pieces_of(text, spring_term.context("2027-01-25"), ["ann"]).map(piece => piece.role))
 }
 
 expect said("Hi Margaret I can do the 9th after all") == :yes

@@ -1,10 +1,10 @@
 import ../testing/spring_term
 import ./clauses { split_clauses }
-import ./pieces { read_pieces }
+import ./passes { pieces_of }
 
 // The answer for each clause that has dates.
 fn judged(text: Str) -> Text {
-  verdicts = judge(split_clauses(read_pieces(text, spring_term.context("2027-01-25"), [])))
+  verdicts = judge(split_clauses(pieces_of(text, spring_term.context("2027-01-25"), [])))
   verdicts.filter(it => it.clause.has_dates()).map(it => "{it.answer.name}").join(" ")
 }
 
