@@ -5,7 +5,7 @@ import ./edits
 import ./edits { Fix }
 import ./reading/anchors { Snag }
 import ./reading/calendar { date_list, short_date, short_month, weekday_names }
-import ./reading/reading { Doubt }
+import ./reading/doubts { Doubt }
 import ./reading/tokens { Span }
 import ./history { Reply }
 import ./register { Register }

@@ -1,36 +1,18 @@
 // Reads one reply: what it says about each rehearsal, which words said so, and what's in doubt.
+// passes.stet makes its clauses and verdicts.stet gives each an answer. Their findings are then
+// combined into marks, less any yes that a doubt holds back.
 import time { Date }
 import ../rules/answers { Answer }
-import ../rules/statements { Statement, combine }
-import ./agreement { change_of_mind }
-import ./anchors { Context, Snag }
-import ./calendar { Period, days_apart }
+import ../rules/statements { combine }
+import ./anchors { Context }
 import ./clauses { Clause }
-import ./implied { only_in, only_reaches, speaks_of, with_implied_dates }
+import ./doubts { Doubt, ask_about_unmarked, doubt_about, doubts_in }
+import ./findings { Finding, answers_for, findings_in, is_clearly, named_in }
+import ./implied { speaks_of, with_implied_dates }
 import ./passes { clauses_of, might_speak_of, pieces_of }
-import ./phrases { Phrase }
-import ./remarks { weigh_remark }
 import ./returns { leave_standing, may_stand, spares_the_unnamed }
-import ./stance { has_unknown_between_dates }
 import ./tokens { Span }
 import ./verdicts { Verdict, judge }
-
-// `phrases` are where a statement's dates are written.
-pub data Finding { statement: Statement, phrases: List<Span> }
-
-pub type Trouble =
-  | wording
-  | snag(Snag)
-  | open_end(Date)
-  | loose_end
-  | aside
-  | still_unknown
-  | only
-  | cut_off
-  | left_standing
-
-// `days` are the rehearsals that the doubt leaves unknown, or leaves as they were.
-pub data Doubt { trouble: Trouble, span: Span, days: List<Date> }
 
 pub data Reading { marks: Map<Date, Answer>, findings: List<Finding>, doubts: List<Doubt> }
 
@@ -71,25 +53,25 @@ fn read_clauses(
 
   judged = judge(with_implied_dates(clauses, context))
   var reading = read_verdicts(judged, context, earlier)
-
-  // Agreeing with what the secretary has doesn't answer for the dates that she lacks.
-  open = context.days_to_come()
-    .filter(day => not reading.marks.has(day) and (earlier.get(day) else :unknown) == :unknown)
-  if clauses.first_where(it => it.is_agreement) is some(agreement) and not open.is_empty() {
-    reading.doubts.retain(doubt => doubt.span != agreement.span() or doubt.trouble != :aside)
-    reading.doubts.push(Doubt { trouble: :still_unknown, span: agreement.span(), days: open })
-  }
-
   unmarked = context.days_to_come().filter(day => not reading.marks.has(day))
-  reading.doubts.append(clauses.filter_map(clause => doubt_about_only(clause, clauses, unmarked)))
-
-  standing = unmarked.filter(day => earlier.get(day) is some(:no | :maybe))
-  if not standing.is_empty() and change_of_mind(clauses, text) is some(span) {
-    reading.doubts.push(Doubt { trouble: :left_standing, span, days: standing })
-  }
-
+  ask_about_unmarked(edit reading.doubts, unmarked, clauses, text, earlier)
   reading.hold_back(judged, cut_off, text, context, earlier)
   reading
+}
+
+fn read_verdicts(verdicts: [Verdict], context: Context, earlier: Map<Date, Answer>) -> Reading {
+  claim follows_from(result, verdicts, earlier) and heeds_doubts(result.marks, verdicts, context)
+
+  named = named_in(verdicts)
+  findings = findings_in(verdicts, named, earlier)
+  var doubts = doubts_in(verdicts, named, context)
+  marks = combine(findings.map(it => it.statement), doubts.flat_map(doubt => doubt.days))
+  prove every doubt in doubts {
+    every day in doubt.days { marks.get(day) != some(:yes) }
+  }
+
+  for edit doubt in doubts { doubt.days.retain(day => marks.get(day) == some(:unknown)) }
+  Reading { marks, findings, doubts }
 }
 
 // Takes out the marks that a return only implies, and the yeses that a lost line may deny.
@@ -140,27 +122,6 @@ fn Reading.doubt_cut_off(edit self, cut_off: [Date], span: Span) {
   @doubts.push(Doubt { trouble: :cut_off, span, days })
 }
 
-fn doubt_about_only(clause: Clause, clauses: [Clause], unmarked: [Date]) -> Doubt? {
-  span = try only_in(clause)
-  days = unmarked.filter(day => not only_reaches(day, clause, clauses))
-  if days.is_empty() { none } else { Doubt { trouble: :only, span, days } }
-}
-
-fn read_verdicts(verdicts: [Verdict], context: Context, earlier: Map<Date, Answer>) -> Reading {
-  claim follows_from(result, verdicts, earlier) and heeds_doubts(result.marks, verdicts, context)
-
-  named = named_in(verdicts)
-  findings = findings_in(verdicts, named, earlier)
-  var doubts = doubts_in(verdicts, named, context)
-  marks = combine(findings.map(it => it.statement), doubts.flat_map(doubt => doubt.days))
-  prove every doubt in doubts {
-    every day in doubt.days { marks.get(day) != some(:yes) }
-  }
-
-  for edit doubt in doubts { doubt.days.retain(day => marks.get(day) == some(:unknown)) }
-  Reading { marks, findings, doubts }
-}
-
 // A date is marked just when some clause answers for it, unless a return leaves it standing, and
 // never with another clause's answer. If those clauses agree, and their dates are clear, it has
 // their answer, unless it's a yes that's asked about.
@@ -193,198 +154,5 @@ spec fn heeds_doubts(marks: Map<Date, Answer>, verdicts: [Verdict], context: Con
     if doubt_about(verdicts, at, named_in(verdicts), context) is some(doubt) {
       every day in doubt.days { marks.get(day) != some(:yes) }
     }
-  }
-}
-
-// An agreement answers for no date. "The rest" leaves out any that the reply names, and a yes to
-// the rest leaves out any that an earlier reply had as something else.
-pub spec fn answers_for(
-  verdict: Verdict,
-  day: Date,
-  named: [Phrase],
-  earlier: Map<Date, Answer>,
-) -> Bool {
-  dates = verdict.clause.dates() else return false
-  if verdict.clause.is_agreement or not dates.days.has(day) { return false }
-  if dates.breadth != :rest { return true }
-  is_left(day, dates, named) and (verdict.answer != :yes or earlier.get(day) is none | some(:yes))
-}
-
-pub spec fn is_left(day: Date, rest: Phrase, named: [Phrase]) -> Bool {
-  if rest.is_afterwards {
-    (any phrase in named { phrase.days.size > 0 }) and every phrase in named {
-      every other in phrase.days { other < day }
-    }
-  } else {
-    every phrase in named { not phrase.days.has(day) }
-  }
-}
-
-fn named_in(verdicts: [Verdict]) -> List<Phrase> {
-  claim every phrase in result {
-    phrase.names_dates() and any verdict in verdicts { verdict.clause.dates() == phrase }
-  }
-
-  claim every verdict in verdicts {
-    if verdict.clause.dates() is some(dates) and dates.names_dates() { result.has(dates) }
-  }
-
-  verdicts.filter_map(it => it.clause.dates()).filter(dates => dates.names_dates())
-}
-
-spec fn is_clearly(verdict: Verdict, answer: Answer) -> Bool {
-  verdict.answer == answer and verdict.clause.dates()?.snag is none
-}
-
-spec fn states(
-  statement: Statement,
-  verdict: Verdict,
-  named: [Phrase],
-  earlier: Map<Date, Answer>,
-) -> Bool {
-  (every day: Date {
-    statement.days.has(day) == answers_for(verdict, day, named, earlier)
-  })
-    and (statement.answer == verdict.answer
-      or (statement.answer == :unknown and not is_clearly(verdict, verdict.answer)))
-}
-
-fn findings_in(verdicts: [Verdict], named: [Phrase], earlier: Map<Date, Answer>) -> List<Finding> {
-  claim every finding in result {
-    any verdict in verdicts { states(finding.statement, verdict, named, earlier) }
-  }
-
-  claim every verdict in verdicts {
-    every day: Date {
-      if answers_for(verdict, day, named, earlier) {
-        any finding in result { finding.statement.days.has(day) }
-      }
-    }
-  }
-
-  verdicts.filter_map(it => finding_for(it, named, earlier))
-}
-
-fn dates_answered(verdict: Verdict) -> Phrase? {
-  if verdict.clause.is_agreement { none } else { verdict.clause.dates() }
-}
-
-pub fn finding_for(verdict: Verdict, named: [Phrase], earlier: Map<Date, Answer>) -> Finding? {
-  claim if result is some(finding) {
-    states(finding.statement, verdict, named, earlier)
-  } else {
-    every day: Date { not answers_for(verdict, day, named, earlier) }
-  }
-
-  dates = try dates_answered(verdict)
-  var days = days_meant(dates, named)
-
-  // "The rest are fine" doesn't take back what an earlier reply ruled out.
-  if dates.breadth == :rest and verdict.answer == :yes {
-    days.retain(day => (earlier.get(day) else :yes) == :yes)
-  }
-
-  Finding {
-    statement: Statement {
-      answer: answer_to(verdict, dates),
-      days,
-      is_sweeping: dates.breadth != :listed,
-      is_disputed: verdict.clause.is_disputed,
-    },
-    phrases: verdict.clause.pieces.filter(it => it.phrase is not none).map(it => it.span),
-  }
-}
-
-// "The rest" leaves out the dates that the reply names.
-pub fn days_meant(dates: Phrase, named: [Phrase]) -> List<Date> {
-  claim every day: Date {
-    result.has(day)
-      == (dates.days.has(day) and (dates.breadth != :rest or is_left(day, dates, named)))
-  }
-
-  if dates.breadth != :rest { return dates.days }
-  named_days = named.flat_map(other => other.days)
-  last_named = named_days.max()
-  dates.days.filter(day => {
-    if dates.is_afterwards {
-      last_named is some(last) and day > last
-    } else {
-      not named_days.has(day)
-    }
-  })
-}
-
-// One date that has no rehearsal doesn't spoil the others in its list.
-fn answer_to(verdict: Verdict, dates: Phrase) -> Answer {
-  if dates.snag is none | some(:no_rehearsal(_)) { verdict.answer } else { :unknown }
-}
-
-fn doubts_in(verdicts: [Verdict], named: [Phrase], context: Context) -> List<Doubt> {
-  claim every at in 0..verdicts.size {
-    if doubt_about(verdicts, at, named, context) is some(doubt) { result.has(doubt) }
-  }
-
-  var doubts = List<Doubt>()
-  for at in 0..verdicts.size {
-    if doubt_about(verdicts, at, named, context) is some(doubt) { doubts.push(doubt) }
-  }
-
-  doubts
-}
-
-// The doubt's days start as all those that it might be about.
-fn doubt_about(verdicts: [Verdict], at: Int, named: [Phrase], context: Context) -> Doubt? {
-  verdict = verdicts[at]
-  span = verdict.clause.span()
-  dates = dates_answered(verdict) else {
-    return match weigh_remark(verdicts, at) {
-      :harmless => none
-      :aside => Doubt { trouble: :aside, span, days: [] }
-      :loose_end => Doubt { trouble: :loose_end, span, days: context.days }
-    }
-  }
-
-  if verdict.clause.has(:vague) { return Doubt { trouble: :wording, span, days: context.days } }
-  if has_unknown_between_dates(verdict.clause.pieces.map(it => it.role))
-      and not dates.is_sweeping() {
-    return Doubt { trouble: :wording, span, days: days_spanned(dates, context) }
-  }
-
-  if dates.snag is some(snag) {
-    return Doubt {
-      trouble: :snag(snag),
-      span,
-      days: context.days.filter(day => might_mean(dates, snag, day)),
-    }
-  }
-
-  if verdict.answer == :unknown {
-    return Doubt { trouble: :wording, span, days: days_meant(dates, named) }
-  }
-
-  last = try dates.open_end
-  if verdict.answer == :no and dates.days.has(last) {
-    Doubt { trouble: :open_end(last), span, days: [] }
-  } else {
-    none
-  }
-}
-
-// In "away 1 Feb untill 2 March", the unknown word may make a range of the two dates.
-fn days_spanned(dates: Phrase, context: Context) -> List<Date> {
-  first = dates.days.min() else return context.days
-  last = dates.days.max() else return context.days
-  if dates.snag is none { context.days_in(Period { first, last }) } else { context.days }
-}
-
-fn might_mean(dates: Phrase, snag: Snag, day: Date) -> Bool {
-  match snag {
-    // A date that has no rehearsal is likely to be a slip for one close to it.
-    :no_rehearsal(written) => written.any(other => days_apart(day, other) <= 3)
-    :wrong_weekday(written) => days_apart(day, written) <= 3 or dates.days.has(day)
-    :which_month(_, choices) =>
-      dates.days.has(day) or (dates.breadth == :stretch and choices.any(it => day <= it))
-    :no_such_date => true
-    :vague => dates.days.is_empty() or dates.days.has(day)
   }
 }

@@ -2,8 +2,10 @@
 // date that it doesn't name. Those are left standing, and asked about.
 import time { Date }
 import ../rules/answers { Answer }
+import ./doubts { Doubt }
+import ./findings { answers_for, days_meant, finding_for, is_left }
 import ./phrases { Phrase }
-import ./reading { Doubt, Reading, answers_for, days_meant, finding_for, is_left }
+import ./reading { Reading }
 import ./verdicts { Verdict }
 
 // A return covers the date without naming it. It's still a return if it's hedged or unclear, but
