@@ -1,5 +1,5 @@
 // What the words on a line of the rehearsal list say about its dates.
-import ../reading/tokens { tokenize, words_of }
+import ../reading/tokens { has_any_phrase, tokenize, words_of }
 
 const break_names: [Str; 4] = ["half term", "break", "holiday", "holidays"]
 
@@ -11,7 +11,7 @@ pub fn names_a_break(label: Str) -> Bool {
   cancels(label) or break_names.any(name => is_called(label, name))
 }
 
-pub fn cancels(label: Str) -> Bool { cancellations.any(sign => has_sign(label, sign)) }
+pub fn cancels(label: Str) -> Bool { has_any_sign(label, cancellations) }
 
 pub fn is_a_cancellation(words: Str) -> Bool { cancellations.has(words_of(words).join(" ")) }
 
@@ -21,7 +21,7 @@ pub fn names_an_event(label: Str) -> Bool {
 
 // As in "last before half term".
 pub fn is_beside_a_break(label: Str) -> Bool {
-  break_names.any(name => has_sign(label, name) and not is_called(label, name))
+  break_names.any(name => has_any_sign(label, [name]) and not is_called(label, name))
 }
 
 // A break's name doesn't count if it follows "before", "after" or "back from" in the same phrase.
@@ -30,7 +30,7 @@ pub fn is_called(label: Str, name: Str) -> Bool {
   phrases = tokenize(label.replace(" - ", ","))
   phrases.split_where(token => token.word is "," | ";" | ":" | "(" | ")").any(phrase => {
     end = phrase.find_where(token => token.word is "before" | "after" | "back") else phrase.size
-    has_sign(phrase[..end].map(token => token.word).join(" "), name)
+    has_any_sign(phrase[..end].map(token => token.word).join(" "), [name])
   })
 }
 
@@ -40,12 +40,12 @@ const lookalikes: [Str; 7] = [
   "no choir next week", "no practice next week",
 ]
 
-fn has_sign(label: Str, sign: Str) -> Bool {
+fn has_any_sign(label: Str, signs: [Str]) -> Bool {
   var words = words_of(label).join(" ")
   for lookalike in lookalikes { words = words.replace(lookalike, "") }
-  " {words} ".contains(" {sign} ")
+  has_any_phrase(words, signs)
 }
 
 pub fn has_words(label: Str, words: Str) -> Bool {
-  " {words_of(label).join(" ")} ".contains(" {words} ")
+  has_any_phrase(words_of(label).join(" "), [words])
 }

@@ -1,5 +1,5 @@
 // Finds the dates on one line of the rehearsal list, and whether the line rules each of them out.
-import ../reading/tokens { Cursor, Span, tokenize }
+import ../reading/tokens { Cursor, Span, tokenize, with_plain_dashes }
 import ../reading/written_dates
 import ../reading/written_dates { DateOrder, WrittenDate, read_date, read_time }
 import ./labels { names_a_break }
@@ -214,7 +214,7 @@ const label_edges = ascii_set(" \t,.:;-|*&")
 fn text_outside(spans: [Span], line: Str) -> Text {
   var pieces = List<Text>(), start = 0
   for span in spans + [Span { start: line.size, end: line.size }] {
-    piece = line[start..span.start].replace("–", "-").replace("—", "-").replace("•", "")
+    piece = with_plain_dashes(line[start..span.start]).replace("•", "")
     pieces.push(piece.trim_chars(label_edges))
     start = span.end
   }

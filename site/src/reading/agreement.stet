@@ -3,7 +3,7 @@
 import time { Date }
 import ./clauses { Clause }
 import ./pieces { Piece }
-import ./tokens { Span, tokenize }
+import ./tokens { Span, has_any_phrase, tokenize }
 import ./vocabulary { Role }
 
 pub fn mark_agreements(clauses: [Clause]) -> List<Clause> {
@@ -86,10 +86,8 @@ pub fn change_of_mind(clauses: [Clause], text: Str) -> Span? {
     words = tokenize(text[start..clauses.get(at + 1)?.span().start else text.size])
     for sentence in words.split_where(token => token.word is "." | "!" | "?" | ";" | "\n") {
       is_own = sentence.any(token => clause.span().has(start + token.span.start))
-      said = " {sentence.map(token => token.word).join(" ")} "
-      if is_own and (said.contains(" now ") or said.contains(" after all ")) {
-        return clause.span()
-      }
+      said = sentence.map(token => token.word).join(" ")
+      if is_own and has_any_phrase(said, ["now", "after all"]) { return clause.span() }
     }
   }
 

@@ -3,9 +3,9 @@ import time { Date }
 import ../rules/answers { Answer }
 import ./anchors { Snag }
 import ./phrases { Phrase }
-import ./pieces { Piece }
+import ./pieces { Piece, has_cue, has_dates }
 import ./stance { stance }
-import ./tokens { Span }
+import ./tokens { Span, with_plain_dashes }
 import ./vocabulary { Role }
 
 // `links` are the marks and conjunctions between this clause and the one before, and `endings` are
@@ -84,7 +84,7 @@ fn add_endings(edit clauses: List<Clause>, links: [Piece], current: Int) -> Int 
       last.endings.push(link.role)
     }
 
-    if link.role.ends_sentence() or link.role == :line_break { sentence += 1 }
+    if link.role.ends_sentence_or_line() { sentence += 1 }
   }
 
   sentence
@@ -137,7 +137,7 @@ fn split_run_on(clause: Clause) -> List<Clause> {
     part.pieces.push(piece)
     later = clause.pieces[at + 1..]
     is_complete = piece.role == :dates and (part.has_cue() or part.links.has(:except))
-    if (is_complete and starts_afresh(piece, later)) or approval_stands_apart(part, later) {
+    if (is_complete and begins_another_answer(piece, later)) or approval_stands_apart(part, later) {
       parts.push(Clause { pieces: [], sentence: clause.sentence, links: [] })
     }
   }
@@ -146,7 +146,7 @@ fn split_run_on(clause: Clause) -> List<Clause> {
 }
 
 // `last` is the date phrase that the pieces follow.
-fn starts_afresh(last: Piece, pieces: [Piece]) -> Bool {
+fn begins_another_answer(last: Piece, pieces: [Piece]) -> Bool {
   dates = pieces.find_where(piece => piece.role == :dates) else return false
   is_rest = pieces[dates].phrase?.breadth == some(:rest)
   if is_rest and dates == 0 and not last.is_sweeping() { return true }
@@ -195,11 +195,11 @@ fn Clause.is_small_talk(self) -> Bool {
 
 pub fn Clause.has(self, role: Role) -> Bool { @pieces.any(piece => piece.role == role) }
 
-pub fn Clause.has_cue(self) -> Bool { @pieces.any(piece => piece.role.is_cue()) }
+pub fn Clause.has_cue(self) -> Bool { has_cue(@pieces) }
 
 pub fn Clause.has_approval(self) -> Bool { @pieces.any(piece => piece.is_approval) }
 
-pub fn Clause.has_dates(self) -> Bool { @pieces.any(piece => piece.phrase is not none) }
+pub fn Clause.has_dates(self) -> Bool { has_dates(@pieces) }
 
 // Whether it's nothing but dates, as an item in a list is.
 pub fn Clause.is_bare(self) -> Bool {
@@ -232,6 +232,16 @@ pub spec fn Clause.has_no_doubt(self) -> Bool {
 
 pub fn Clause.span(self) -> Span {
   Span { start: @pieces[0].span.start, end: @pieces[@pieces.size - 1].span.end }
+}
+
+// The two can be in either order.
+pub fn span_between(a: Clause, b: Clause) -> Span {
+  Span { start: min(a.span().end, b.span().end), end: max(a.span().start, b.span().start) }
+}
+
+// What's written between two clauses, with its line breaks but without its spaces. Any dash is "-".
+pub fn marks_between(a: Clause, b: Clause, text: Str) -> Text {
+  with_plain_dashes(span_between(a, b).text_in(text).replace(" ", "").replace("\r", ""))
 }
 
 pub spec fn Clause.covers(self, day: Date) -> Bool {

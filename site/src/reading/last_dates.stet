@@ -3,7 +3,7 @@
 import time { Date }
 import ../rules/answers { Answer }
 import ./anchors { Context }
-import ./clauses { Clause }
+import ./clauses { Clause, marks_between }
 import ./implied { speaks_of, with_implied_dates }
 import ./phrases { Phrase }
 import ./pieces { Piece }
@@ -60,7 +60,7 @@ fn mend(
     return [if answer == :unknown or answer == own { clause } else { disputed(clause) }]
   }
 
-  if starts_afresh(clause, before) { return [clause] }
+  if begins_its_own_list(clause, before) { return [clause] }
   listed = last_verdict(before + [others], context)
 
   // With no rule to go by, an exception is most likely to be a no.
@@ -83,7 +83,7 @@ fn own_answer(clauses: [Clause], at: Int, text: Str) -> Answer? {
   if at > 0 and says_all_in(clause, clauses[at - 1], text) { return :yes }
   answering = if clause.has_cue() { clause } else { try clauses.get(at + 1) }
   if not clause.has_cue() {
-    is_joined = text_between(clause, answering, text) is "-" | "–" | "—" | ":" | "=" | "("
+    is_joined = marks_between(clause, answering, text).trim() is "-" | ":" | "=" | "("
     if not clause.is_bare() or not is_joined or answering.has_dates() { return none }
   }
 
@@ -135,7 +135,7 @@ fn split_last_date(clause: Clause, text: Str) -> (Clause, Clause)? {
 // fine" has one for each, and in "but apart from 9 March, March is fine" the month is the rule.
 fn follows_a_list(clause: Clause, before: [Clause], text: Str) -> Bool {
   previous = before.last() else return false
-  if text_between(previous, clause, text) != "," { return false }
+  if marks_between(previous, clause, text).trim() != "," { return false }
   if previous.dates()?.is_sweeping() != some(false) { return false }
   opening = previous.links[..previous.links.find(:except) else 0]
   (previous.is_bare() or says_all_in(clause, previous, text))
@@ -144,7 +144,7 @@ fn follows_a_list(clause: Clause, before: [Clause], text: Str) -> Bool {
 
 // A list doesn't run on from "OK", from a line that has its own answer, or past "but" unless that
 // means "except".
-fn starts_afresh(clause: Clause, before: [Clause]) -> Bool {
+fn begins_its_own_list(clause: Clause, before: [Clause]) -> Bool {
   previous = before.last() else return true
   if clause.links.has(:except) { return false }
   if clause.links.has(:but) {
@@ -173,7 +173,3 @@ fn disputed(clause: Clause) -> Clause {
 }
 
 fn words_in(clause: Clause, text: Str) -> List<Text> { words_of(clause.span().text_in(text)) }
-
-fn text_between(first: Clause, second: Clause, text: Str) -> Text {
-  text[first.span().end..second.span().start].trim()
-}

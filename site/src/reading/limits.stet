@@ -2,9 +2,8 @@
 // "March: yes to all". A plain limit joins the clause that it limits, where its dates narrow "all".
 // If the page can't tell, the dates of both are too vague to rely on.
 import time { Date }
-import ./clauses { Clause, split_clauses }
+import ./clauses { Clause, marks_between, span_between, split_clauses }
 import ./pieces { Piece }
-import ./tokens { Span }
 import ./vocabulary { Role }
 
 // `all` and `limit` are positions among the clauses.
@@ -36,12 +35,12 @@ spec fn adds_nothing(piece: Piece, original: Piece) -> Bool {
 }
 
 fn joined(pieces: [Piece], all: Clause, limit: Clause) -> List<Piece> {
-  (gap, is_title) = (gap_between(all, limit), limit.span().start < all.span().start)
+  (gap, comes_first) = (span_between(all, limit), limit.span().start < all.span().start)
   pieces.filter(piece => not gap.has(piece.span.start)).map(piece => {
     // With a word for yes between them, a title and "all" would look like two dates in a list. With
     // no such word, "all" is only a yes if its clause is nothing but dates.
     is_in_the_way = if all.has_cue() {
-      is_title and piece.is_every_date() and all.span().has(piece.span.start)
+      comes_first and piece.is_every_date() and all.span().has(piece.span.start)
     } else {
       piece.role == :only and limit.span().has(piece.span.start)
     }
@@ -69,11 +68,12 @@ fn find_limits(clauses: [Clause], text: Str) -> List<Limit> {
     if title_at(clauses, at, text) is some(title) {
       limits.push(title)
     } else if latest is some(all) {
-      is_narrowed = names_dates(clauses[all]) or limits.any(it => it.all == all and it.is_plain)
+      is_narrowed =
+        has_particular_dates(clauses[all]) or limits.any(it => it.all == all and it.is_plain)
       if sequel_at(clauses, at, all, is_narrowed, text) is some(sequel) { limits.push(sequel) }
     }
 
-    if says_all(clause) { latest = at }
+    if has_all(clause) { latest = at }
   }
 
   limits
@@ -89,14 +89,17 @@ pub fn is_title(start: Int, pieces: [Piece], text: Str) -> Bool {
 // Dates that come right before "all", as in "March: yes to all" or "March - yes, all fine".
 fn title_at(clauses: [Clause], at: Int, text: Str) -> Limit? {
   (title, next) = (clauses[at], try clauses.get(at + 1))
-  is_put_off = not next.has_dates() and not says_all(next) and next.stance() == some(:yes)
+  is_put_off = not next.has_dates() and not has_all(next) and next.stance() == some(:yes)
   place = at + 1 + Int(is_put_off and next.endings == [:comma])
   all = try clauses.get(place)
-  if not says_all(all) or names_dates(all) or all.dates()?.breadth == some(:rest) { return none }
+  if not has_all(all) or has_particular_dates(all) or all.dates()?.breadth == some(:rest) {
+    return none
+  }
+
   if not may_be_a_limit(title) or not next.links.all(is_punctuation) { return none }
 
   gap = marks_between(title, next, text)
-  is_heading = gap.trim() is ":" | "=" | "-" | "–" | "—"
+  is_heading = gap.trim() is ":" | "=" | "-"
   is_prose = title.has(:unknown) or title.has(:greeting)
   if is_prose and (is_one_date(title) or not (is_heading or gap == ",")) { return none }
 
@@ -127,7 +130,7 @@ fn opening_of_list(clauses: [Clause], is_heading: Bool) -> Opening {
     }
 
     before = clauses[at - 1]
-    if says_all(before) { break }
+    if has_all(before) { break }
     if not before.has_cue() { continue }
     if before.leads_with_cue() and (before.has_dates() or links.has(:colon)) { return :answer }
     break
@@ -167,7 +170,7 @@ fn sequel_at(clauses: [Clause], at: Int, all: Int, is_narrowed: Bool, text: Str)
 
   is_joined = match gap {
     "(" | ":" => true
-    "," | "-" | "–" | "—" => not may_be_a_name(sequel, text)
+    "," | "-" => not may_be_a_name(sequel, text)
     else => sequel.has(:only) and sequel.links is [:but] | [:comma, :but] and at == all + 1
   }
 
@@ -190,7 +193,7 @@ fn may_restate(sequel: Clause, all: Clause, text: Str) -> Bool {
     and is_hopeful
     and sequel.links == [:comma]
     and all.stance() is none | some(:yes)
-    and not names_dates(all)
+    and not has_particular_dates(all)
     and marks_an_edge(sequel, text)
     and not sequel.has(:only)
 }
@@ -210,9 +213,9 @@ fn has_its_answer(clauses: [Clause], text: Str) -> Bool {
   at = clauses.find_where(clause => clause.has_cue()) else return false
   (last, answer) = (clauses[at - 1], clauses[at])
   gap = marks_between(last, answer, text)
-  is_beside = not answer.has_dates() and gap.trim() is ":" | "=" | "-" | "–" | "—" | "(" | "?"
+  is_beside = not answer.has_dates() and gap.trim() is ":" | "=" | "-" | "(" | "?"
   is_refusal = not answer.has_dates() and answer.stance() == some(:no) and gap is "," | "\n"
-  opens_sentence = first.links.any(link => link.ends_sentence() or link == :line_break)
+  opens_sentence = first.links.any(link => link.ends_sentence_or_line())
   is_heading = opens_sentence and (is_refusal or (answer.has_dates() and gap.trim() is "," | ":"))
   if at == 1 and (is_beside or is_heading) { return true }
 
@@ -237,9 +240,9 @@ fn marks_an_edge(clause: Clause, text: Str) -> Bool {
 
 fn is_all(piece: Piece) -> Bool { piece.is_sweeping() or piece.is_approval }
 
-fn says_all(clause: Clause) -> Bool { clause.pieces.any(is_all) and not clause.has(:unknown) }
+fn has_all(clause: Clause) -> Bool { clause.pieces.any(is_all) and not clause.has(:unknown) }
 
-fn names_dates(clause: Clause) -> Bool { clause.dates()?.is_sweeping() == some(false) }
+fn has_particular_dates(clause: Clause) -> Bool { clause.dates()?.is_sweeping() == some(false) }
 
 // It has some dates or weekdays, and no answer for them.
 fn may_be_a_limit(clause: Clause) -> Bool {
@@ -263,17 +266,6 @@ fn may_be_a_name(clause: Clause, text: Str) -> Bool {
   not clause.span().text_in(text).has(' ') and not clause.links.has(:and_also)
 }
 
-fn is_punctuation(link: Role) -> Bool {
-  link is :comma | :colon | :line_break or link.ends_sentence()
-}
+fn is_punctuation(link: Role) -> Bool { link is :comma | :colon or link.ends_sentence_or_line() }
 
 fn first_word(piece: Piece, text: Str) -> Text { piece.wording(text).cut(' ').0 }
-
-fn gap_between(a: Clause, b: Clause) -> Span {
-  Span { start: min(a.span().end, b.span().end), end: max(a.span().start, b.span().start) }
-}
-
-// What's written between two clauses, with its line breaks but without its spaces.
-fn marks_between(a: Clause, b: Clause, text: Str) -> Text {
-  gap_between(a, b).text_in(text).replace(" ", "").replace("\r", "")
-}

@@ -16,8 +16,8 @@
 //
 // Apart from those, approval.stet takes "all good" in a later reply before any of them, and
 // limits.stet finds how far an "all" reaches.
-import ./pieces { Piece }
-import ./tokens { words_of }
+import ./pieces { Piece, has_cue, has_dates }
+import ./tokens { has_any_phrase, words_of }
 import ./vocabulary { Role }
 
 pub fn without_other_alls(pieces: [Piece], text: Str, is_follow_up: Bool) -> List<Piece> {
@@ -87,28 +87,29 @@ fn is_excepted(after: Side) -> Bool {
   }
 }
 
-const pointers = ["all that", "all this", "all of that", "all of this", "all of it"]
-
-const citations = [
+const citations: [Str; 9] = [
   "above", "as before", "as i said", "as said", "as per", "as agreed", "as discussed",
   "as previously", "as stated",
 ]
 
 // As in "all of that", or "all" in a sentence that says "as above".
 fn points_back(pieces: [Piece], at: Int, text: Str) -> Bool {
-  start = pieces[..at].find_last_where(ends_sentence) else 0
-  sentence = pieces[start..at + (pieces[at..].find_where(ends_sentence) else pieces.size - at)]
+  start = pieces[..at].find_last_where(it => it.role.ends_sentence_or_line()) else 0
+  size = pieces[at..].find_where(it => it.role.ends_sentence_or_line()) else pieces.size - at
+  sentence = pieces[start..at + size]
   end = sentence[sentence.size - 1].span.end
 
-  from_all = "{words_of(text[pieces[at].span.start..end]).join(" ")} "
-  if pieces[at].is_loose and pointers.any(words => from_all.starts_with("{words} ")) { return true }
+  if pieces[at].is_loose
+      and words_of(text[pieces[at].span.start..end]) is ["all", "that" | "this", ..]
+        | ["all", "of", "that" | "this" | "it", ..] {
+    return true
+  }
 
   // "All as before" is an agreement, and "yes to all, as before, except 2 March" is a whole answer.
   is_clear = not has_cue(sentence) or sentence.any(piece => piece.role == :except)
   if is_clear and sentence.any(piece => piece.role.leaves_as_is()) { return false }
 
-  said = " {words_of(text[sentence[0].span.start..end]).join(" ")} "
-  citations.any(words => said.contains(" {words} "))
+  has_any_phrase(words_of(text[sentence[0].span.start..end]).join(" "), citations)
 }
 
 // As in "yes to all" and "I can do all", but not "good rehearsal for all".
@@ -128,12 +129,6 @@ fn is_subject(before: [Piece], after: [Piece], text: Str) -> Bool {
     or predicate.wording(text) is "good" | "fine" | "ok" | "okay"
 }
 
-fn ends_sentence(piece: Piece) -> Bool { piece.role.ends_sentence() or piece.role == :line_break }
-
 fn is_comma(links: [Piece], text: Str) -> Bool {
   links is [link] and link.span.text_in(text) == ","
 }
-
-fn has_dates(pieces: [Piece]) -> Bool { pieces.any(piece => piece.role == :dates) }
-
-fn has_cue(pieces: [Piece]) -> Bool { pieces.any(piece => piece.role.is_cue()) }

@@ -30,6 +30,10 @@ pub spec fn Piece.covers(self, day: Date) -> Bool {
   @phrase is some(phrase) and phrase.days.has(day)
 }
 
+pub fn has_dates(pieces: [Piece]) -> Bool { pieces.any(piece => piece.phrase is not none) }
+
+pub fn has_cue(pieces: [Piece]) -> Bool { pieces.any(piece => piece.role.is_cue()) }
+
 // `signature` has the words of the sender's name. `is_title` says whether the dates that begin at a
 // place in the text head an "all", going by the pieces so far.
 pub fn read_pieces(

@@ -2,6 +2,7 @@
 import ../rules/answers { Answer }
 import ./pieces { Piece }
 import ./stance { stance }
+import ./tokens { with_plain_dashes }
 
 // What stands between two items, from the tightest to the loosest. A heading's line ends in a
 // colon.
@@ -112,7 +113,7 @@ fn gap_between(previous: Item, item: Item, pieces: [Piece], text: Str) -> Gap? {
   for link in links {
     own: Gap = match link.role {
       :colon => :dash
-      :comma if link.span.text_in(text) is "-" | "–" | "—" | "(" => :dash
+      :comma if with_plain_dashes(link.span.text_in(text)) is "-" | "(" => :dash
       :comma if link.span.text_in(text) is "," | ")" => :comma
       :and_also | :or_else if are_dates => :comma
       :line_break => if links[0].role == :colon { :heading } else { :line }

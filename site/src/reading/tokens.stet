@@ -56,6 +56,16 @@ pub fn words_of(name: Str) -> List<Text> {
   tokenize(name).filter(token => token.is_word()).map(token => token.word)
 }
 
+// Whether any of the phrases is there as whole words, so that "now" isn't found in "i know". The
+// words have single spaces between them.
+pub fn has_any_phrase(words: Str, phrases: [Str]) -> Bool {
+  padded = " {words} "
+  phrases.any(phrase => padded.contains(" {phrase} "))
+}
+
+// Text as it's written, but with a hyphen for each dash, as its tokens would have.
+pub fn with_plain_dashes(written: Str) -> Text { written.replace("–", "-").replace("—", "-") }
+
 fn first_char(text: Str) -> Char? {
   var rest = text
   rest.next_char()

@@ -13,3 +13,7 @@ test "tokens are in order, and each is a piece of the text" (text: Text) {
     end = token.span.end
   }
 }
+
+expect has_any_phrase("fine after all", ["now", "after all"])
+expect not has_any_phrase("i know after allen", ["now", "after all"])
+expect with_plain_dashes("a–b — c-d") == "a-b - c-d"

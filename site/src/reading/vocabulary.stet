@@ -167,6 +167,8 @@ pub fn Role.is_strong_link(self) -> Bool {
 
 pub fn Role.ends_sentence(self) -> Bool { self is :full_stop | :question_mark }
 
+pub fn Role.ends_sentence_or_line(self) -> Bool { @ends_sentence() or self == :line_break }
+
 test "no phrase has two roles" {
   all = Role.all
     .flat_map(role => phrase_list(wording(role)))
