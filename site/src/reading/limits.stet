@@ -1,6 +1,10 @@
 // Finds the words that limit "all" but are set apart from it, as in "yes to all (until Easter)" and
 // "March: yes to all". A plain limit joins the clause that it limits, where its dates narrow "all".
 // If the page can't tell, the dates of both are too vague to rely on.
+//
+// A limit that comes before its "all" is a title, and one that comes after is a sequel. Each is
+// looked for in two steps: whether the dates may be a limit at all, and then whether they plainly
+// are.
 import time { Date }
 import ./clauses { Clause, marks_between, span_between, split_clauses }
 import ./pieces { Piece }
@@ -86,35 +90,60 @@ pub fn is_title(start: Int, pieces: [Piece], text: Str) -> Bool {
   title_at(clauses, at, text)?.is_plain == some(true)
 }
 
-// Dates that come right before "all", as in "March: yes to all" or "March - yes, all fine".
+// Dates that come right before "all", as in "March: yes to all".
 fn title_at(clauses: [Clause], at: Int, text: Str) -> Limit? {
-  (title, next) = (clauses[at], try clauses.get(at + 1))
-  is_put_off = not next.has_dates() and not has_all(next) and next.stance() == some(:yes)
-  place = at + 1 + Int(is_put_off and next.endings == [:comma])
-  all = try clauses.get(place)
-  if not has_all(all) or has_particular_dates(all) or all.dates()?.breadth == some(:rest) {
-    return none
-  }
+  all = try all_below(clauses, at)
+  (title, next) = (clauses[at], clauses[at + 1])
 
+  // These aren't titles: "away in March, all fine" and "March, but all fine".
   if not may_be_a_limit(title) or not next.links.all(is_punctuation) { return none }
 
   gap = marks_between(title, next, text)
-  is_heading = gap.trim() is ":" | "=" | "-"
-  is_prose = title.has(:unknown) or title.has(:greeting)
-  if is_prose and (is_one_date(title) or not (is_heading or gap == ",")) { return none }
-
-  // The dates may be the last of a list, as in "can't do Feb, March - all fine".
-  opening = opening_of_list(clauses[..at + 1], is_heading)
-  if opening == :exception { return none }
-  if opening == :answer and not is_heading and not marks_an_edge(title, text) { return none }
-
-  is_joined = is_heading or (gap == "," and is_a_stretch(title) and not may_be_a_name(title, text))
+  if is_an_opening_remark(title, gap) { return none }
+  opening = opening_of_list(clauses[..at + 1], marks_a_heading(gap))
+  if ends_a_list(title, opening, gap, text) { return none }
 
   // With no answer of its own, "March: all" would take that of a list above it.
   stands_alone =
-    opening == :nothing and (all.has_cue() or not clauses[..at].any(it => it.has_cue()))
-  is_plain = is_joined and is_clean(title) and stands_alone and not is_put_off
-  Limit { all: place, limit: at, is_plain }
+    opening == :nothing and (clauses[all].has_cue() or not clauses[..at].any(it => it.has_cue()))
+  is_plain = all == at + 1 and stands_alone and is_written_as_a_title(title, gap, text)
+  Limit { all, limit: at, is_plain }
+}
+
+// Finds the "all" that a title would head. It comes next, or after a yes as in "March - yes, all
+// fine". It isn't "the rest", and has no dates of its own as "all of April" does.
+fn all_below(clauses: [Clause], title: Int) -> Int? {
+  next = try clauses.get(title + 1)
+  is_a_bare_yes = not next.has_dates() and not has_all(next) and next.stance() == some(:yes)
+  place = title + 1 + Int(is_a_bare_yes and next.endings == [:comma])
+  all = try clauses.get(place)
+  is_open = has_all(all) and not has_particular_dates(all) and all.dates()?.breadth != some(:rest)
+  if is_open { place } else { none }
+}
+
+// As in "loved 9 Feb, all fine" and "roll on March! Yes to all", but not "regarding March: yes to
+// all".
+fn is_an_opening_remark(title: Clause, gap: Str) -> Bool {
+  is_prose = title.has(:unknown) or title.has(:greeting)
+  is_prose and (is_one_date(title) or not (marks_a_heading(gap) or gap == ","))
+}
+
+// As March does in "all except Feb, March - all fine" and "can't do Feb, March, all fine". It may
+// still be a title in "can't do Feb, March - all fine" and "can't do Feb, from March, all fine".
+fn ends_a_list(title: Clause, opening: Opening, gap: Str, text: Str) -> Bool {
+  match opening {
+    :nothing => false
+    :exception => true
+    :answer => not marks_a_heading(gap) and not marks_an_edge(title, text)
+  }
+}
+
+// As in "March: all" and "in March, all", but not "March. All", "Jan, all" or "regarding March:
+// all".
+fn is_written_as_a_title(title: Clause, gap: Str, text: Str) -> Bool {
+  is_joined =
+    marks_a_heading(gap) or (gap == "," and is_a_stretch(title) and not may_be_a_name(title, text))
+  is_joined and is_clean(title)
 }
 
 type Opening = nothing | exception | answer
@@ -141,45 +170,72 @@ fn opening_of_list(clauses: [Clause], is_heading: Bool) -> Opening {
 
 // Dates that follow "all", as in "yes to all, until Easter". It may be narrowed already.
 fn sequel_at(clauses: [Clause], at: Int, all: Int, is_narrowed: Bool, text: Str) -> Limit? {
-  (sequel, before) = (clauses[at], clauses[at - 1])
+  sequel = clauses[at]
   unclear = Limit { all, limit: at, is_plain: false }
+
+  // "Until the baby comes" is a limit, though the page can't date it.
   if not sequel.has_dates() {
     opening = first_word(sequel.pieces[0], text)
     return if opening is "until" | "till" | "til" | "starting" { unclear } else { none }
   }
 
-  if at == all + 1 and may_restate(sequel, before, text) { return unclear }
+  if at == all + 1 and may_restate(sequel, clauses[all], text) { return unclear }
+
+  // These aren't limits: "yes to all, away in March", "yes to all. March - no" and "yes to all, and
+  // the concert".
   if not may_be_a_limit(sequel) or has_its_answer(clauses[at..], text) { return none }
   if adds_or_excepts(sequel, text) and not sequel.has(:only) { return none }
 
-  // Further off, only a beginning or an end could still be about "all".
-  is_edge = marks_an_edge(sequel, text)
-  if is_narrowed or clauses[all + 1..at].any(other => other.has_dates() or other.has_cue()) {
-    follows_a_head = before.has_cue() and not before.has_dates()
-    is_listed_below = at > all + 1 and [before, sequel].all(it => it.links.has(:line_break))
-    return if is_edge and not follows_a_head and not is_listed_below { unclear } else { none }
+  is_further_off = is_narrowed or clauses[all + 1..at].any(it => it.has_dates() or it.has_cue())
+  if is_further_off {
+    return if may_reach_back(clauses, at, all, text) { unclear } else { none }
   }
 
   gap = marks_between(clauses[all], sequel, text)
-  is_whole = clauses[all].pieces.all(it => it.phrase is none or it.is_every_date())
-  if not is_edge {
-    is_prose = sequel.has(:unknown) or sequel.pieces[0].role == :greeting
-    if is_prose or is_one_date(sequel) or sequel.links.has(:but) { return none }
-    if not is_whole and gap != "(" { return none }
-  }
+  if is_a_closing_remark(sequel, clauses[all], gap, text) { return none }
+  is_plain =
+    is_written_as_a_sequel(sequel, gap, at == all + 1, text) and not is_hedged(clauses[at..], text)
+  Limit { all, limit: at, is_plain }
+}
 
+// Past other dates or answers, only a beginning or an end could still be about "all", as in "all
+// except 9 Feb (until Easter)". It isn't if it's under an answer such as "can't do:", or is one
+// more line of a list.
+fn may_reach_back(clauses: [Clause], at: Int, all: Int, text: Str) -> Bool {
+  (sequel, before) = (clauses[at], clauses[at - 1])
+  follows_a_head = before.has_cue() and not before.has_dates()
+  is_listed_below = at > all + 1 and [before, sequel].all(it => it.links.has(:line_break))
+  marks_an_edge(sequel, text) and not follows_a_head and not is_listed_below
+}
+
+// Dates that have no word such as "until" or "only" are no limit in "yes to all, I emigrate in
+// March", "yes to all, 9 Feb" or "yes to all, but March".
+fn is_a_closing_remark(sequel: Clause, all: Clause, gap: Str, text: Str) -> Bool {
+  if marks_an_edge(sequel, text) { return false }
+  is_prose = sequel.has(:unknown) or sequel.pieces[0].role == :greeting
+  if is_prose or is_one_date(sequel) or sequel.links.has(:but) { return true }
+
+  // They limit less than every date only from a bracket, as in "the rest are fine (March)".
+  is_whole = all.pieces.all(it => it.phrase is none or it.is_every_date())
+  not is_whole and gap != "("
+}
+
+// As in "all (March)", "all, until Easter" and "all, but only until Easter". These are unclear:
+// "all, Jan", "all. Until Easter", "all, at least until Easter" and "all: 2, 9 March".
+fn is_written_as_a_sequel(sequel: Clause, gap: Str, is_next: Bool, text: Str) -> Bool {
   is_joined = match gap {
     "(" | ":" => true
     "," | "-" => not may_be_a_name(sequel, text)
-    else => sequel.has(:only) and sequel.links is [:but] | [:comma, :but] and at == all + 1
+    else => is_next and sequel.has(:only) and sequel.links is [:but] | [:comma, :but]
   }
 
-  is_hedged = clauses.get(at + 1) is some(next)
-    and next.has_cue()
-    and not next.has_dates()
-    and marks_between(sequel, next, text) == ","
-  is_plain = is_joined and is_clean(sequel) and is_a_stretch(sequel) and not is_hedged
-  Limit { all, limit: at, is_plain }
+  is_joined and is_clean(sequel) and is_a_stretch(sequel)
+}
+
+// Whether the first clause has a hedge after it, as in "until Easter, I think".
+fn is_hedged(clauses: [Clause], text: Str) -> Bool {
+  [sequel, next, ..] = clauses else return false
+  next.has_cue() and not next.has_dates() and marks_between(sequel, next, text) == ","
 }
 
 // "Yes to all, I'm free until Easter" and "yes to all, hopefully from 2 March" may be one answer.
@@ -213,7 +269,7 @@ fn has_its_answer(clauses: [Clause], text: Str) -> Bool {
   at = clauses.find_where(clause => clause.has_cue()) else return false
   (last, answer) = (clauses[at - 1], clauses[at])
   gap = marks_between(last, answer, text)
-  is_beside = not answer.has_dates() and gap.trim() is ":" | "=" | "-" | "(" | "?"
+  is_beside = not answer.has_dates() and (marks_a_heading(gap) or gap.trim() is "(" | "?")
   is_refusal = not answer.has_dates() and answer.stance() == some(:no) and gap is "," | "\n"
   opens_sentence = first.links.any(link => link.ends_sentence_or_line())
   is_heading = opens_sentence and (is_refusal or (answer.has_dates() and gap.trim() is "," | ":"))
@@ -265,6 +321,8 @@ fn is_one_date(clause: Clause) -> Bool {
 fn may_be_a_name(clause: Clause, text: Str) -> Bool {
   not clause.span().text_in(text).has(' ') and not clause.links.has(:and_also)
 }
+
+fn marks_a_heading(gap: Str) -> Bool { gap.trim() is ":" | "=" | "-" }
 
 fn is_punctuation(link: Role) -> Bool { link is :comma | :colon or link.ends_sentence_or_line() }
 

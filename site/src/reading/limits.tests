@@ -1,6 +1,7 @@
 import ../questions { questions_about }
 import ../testing/letters { first_row, row }
 import ../testing/spring_term
+import ./passes { pieces_of }
 
 test "a yes to all is a yes just inside its limit" {
   expect first_row(each("Yes to all (until Easter)", "Yes to all, until Easter"))
@@ -134,4 +135,52 @@ test "however a limit is put, no date outside it is a yes, and any inside that's
 
     expect (reply, at, is_right) == (reply, at, true)
   }
+}
+
+// Says of each limit that's found whether it's plain.
+fn limits_in(reply: Str) -> Text {
+  clauses = split_clauses(pieces_of(reply, spring_term.context("2027-01-03"), []))
+  find_limits(clauses, reply).map(it => "{if it.is_plain { "plain" } else { "unclear" }}").join(" ")
+}
+
+// These are the examples in limits.stet, first of titles and then of sequels.
+test limits_in {
+  "March: yes to all"                   => "plain"
+  "In March, all"                       => "plain"
+  "March - yes, all fine"               => "unclear"
+  "March. All"                          => "unclear"
+  "Jan, all of them"                    => "unclear"
+  "Regarding March: yes to all"         => "unclear"
+  "Can't do Feb, March - all fine"      => "unclear"
+  "Can't do Feb, from March, all fine"  => "unclear"
+  "Away 19 Jan\nMarch: all"             => "unclear"
+  "March: the rest are fine"            => ""
+  "March: all of April"                 => ""
+  "Away in March, all fine"             => ""
+  "March, but all fine"                 => ""
+  "Loved 9 Feb, all fine"               => ""
+  "Roll on March! Yes to all"           => ""
+  "All except Feb, March - all fine"    => ""
+  "Can't do Feb, March, all fine"       => ""
+  "All (March)"                         => "plain"
+  "All, until Easter"                   => "plain"
+  "All, but only until Easter"          => "plain"
+  "The rest are fine (March)"           => "plain"
+  "Yes to all. Until the baby comes"    => "unclear"
+  "Yes to all, I'm free until Easter"   => "unclear"
+  "All except 9 Feb (until Easter)"     => "unclear"
+  "Yes to all, Jan"                     => "unclear"
+  "All. Until Easter"                   => "unclear"
+  "Yes to all, at least until Easter"   => "unclear"
+  "All: 2, 9 March"                     => "unclear"
+  "Yes to all, until Easter, I think"   => "unclear"
+  "Yes to all, away in March"           => ""
+  "Yes to all. March - no"              => ""
+  "Yes to all, and the concert"         => ""
+  "Yes to all. Can't do:\nafter Easter" => ""
+  "All except:\n6 April\nafter 6 April" => ""
+  "Yes to all, I emigrate in March"     => ""
+  "Yes to all, 9 Feb"                   => ""
+  "Yes to all, but March"               => ""
+  "The rest are fine, March"            => ""
 }

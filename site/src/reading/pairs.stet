@@ -1,5 +1,25 @@
 // Pairs the dates and answers in a list such as "12/1 ✅ 19/1 ❌", by mending its punctuation so
 // that each pair is a clause.
+//
+// runs.stet finds the runs in which dates and answers take turns. `Pairing.read` sorts each into
+// one of these cases, by what comes first and whether every date can have an answer.
+//
+//     Dates first      12 Jan yes 19 Jan no              paired
+//                      12 Jan yes 19 Jan no 26 Jan       paired, with no answer for the last
+//                      12 Jan, yes 19 Jan, no 26 Jan     doubted, as its commas point the other way
+//                      12 Jan, I can do 19 Jan           untangled, as it's a sentence
+//                      except 12 Jan, fine               left alone
+//     A title first    February: yes 2nd, no 9th         read again without its title
+//     Answers first    yes 12 Jan no 19 Jan              paired
+//                      yes 12 Jan no 19 Jan yes          untangled, as an answer is left over
+//                      can't do March and the concert    left alone, for lending.stet
+//
+// - `pair` removes the links inside each pair, and makes sure that there's one between pairs.
+// - `untangle` splits a run at its full stops, lines or commas, and reads the parts that pair up.
+//   Failing that, it pairs each verb with the date after it, or else doubts the run.
+// - `doubt` makes a run's answers unknown words, unless they're all the same.
+//
+// Those only note what to change, and `pair_lists` then changes it.
 import ./pieces { Piece }
 import ./runs { Gap, Item, find_runs }
 import ./tokens { Span }
