@@ -9,7 +9,7 @@ import ./concert { concert_for }
 import ./edits
 import ./edits { Fix }
 import ./example { example, example_day }
-import ./lists/inbox { Message }
+import ./lists/messages { Message }
 import ./lists/roster { Part, Singer }
 import ./questions { fingerprint, questions_about }
 import ./reading/anchors { Context }

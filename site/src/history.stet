@@ -1,7 +1,7 @@
 // Reads the replies one after another, each against what its sender had said before.
 import time
 import time { Date }
-import ./lists/inbox { Message }
+import ./lists/messages { Message }
 import ./lists/roster { Roster }
 import ./reading/anchors { Context }
 import ./reading/reading { Reading, read_reply }

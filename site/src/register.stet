@@ -2,7 +2,8 @@
 import time
 import time { Date }
 import ./history { Reply, are_read_from, are_read_in_turn, are_updates_of, read_replies }
-import ./lists/inbox { Message, by_date, read_inbox }
+import ./lists/inbox { Inbox, read_inbox }
+import ./lists/messages { Message }
 import ./lists/roster { Part, Roster, read_roster }
 import ./lists/term { Term, is_in_order, read_term }
 import ./reading/anchors { Context }
@@ -49,20 +50,17 @@ pub fn Register.new(sources: Sources) -> Register {
 
   // Each message is either too early, set aside, or read once as its own sender's reply.
   spec listed = Context(result.term, sources.listed_on, sources.order)
-  spec whole = read_inbox(sources.replies, result.roster, listed, result.starting_day)
-  spec pasted = by_date(whole.filter(it => not it.is_before(result.starting_day)))
-  claim result.too_early == whole.count(it => it.is_before(result.starting_day))
-  claim result.set_aside == pasted.filter(it => not it.counts())
-  claim are_read_from(result.replies, pasted.filter(it => it.counts()), sources.replies)
+  spec pasted = read_inbox(sources.replies, result.roster, listed, result.starting_day)
+  claim result.too_early == pasted.too_early
+  claim result.set_aside == pasted.messages.filter(it => not it.counts())
+  claim are_read_from(result.replies, pasted.messages.filter(it => it.counts()), sources.replies)
   claim are_read_in_turn(result.replies, result.updates, result.roster, listed)
 
   roster = Roster { ..read_roster(sources.roster), senders: sources.senders }
   term = read_term(sources.rehearsals, sources.order, sources.listed_on)
   context = Context(term, sources.listed_on, sources.order)
   starting_day = sources.starting_day(term)
-  inbox = read_inbox(sources.replies, roster, context, starting_day)
-  too_early = inbox.count(it => it.is_before(starting_day))
-  messages = by_date(inbox.filter(it => not it.is_before(starting_day)))
+  Inbox { messages, too_early } = read_inbox(sources.replies, roster, context, starting_day)
   (replies, updates) =
     read_replies(messages.filter(it => it.counts()), sources.replies, roster, context)
   set_aside = messages.filter(it => not it.counts())

@@ -1,18 +1,29 @@
 // A line such as "9 Feb, Paris" is taken for a heading, though it may belong to a list in the reply
 // above. This finds the dates that a reply may have lost in that way.
+import time
 import time { Date }
 import ../reading/anchors { Context }
 import ../reading/passes { pieces_of }
 import ../reading/pieces { Piece }
-import ./inbox { Message }
+import ./messages { Message }
 
-// `below` has the messages that follow the reply in `text`, and `context` is the reply's own.
-pub fn days_cut_off(
-  below: [Message],
+pub fn note_cut_offs(
+  edit messages: List<Message>,
   text: Str,
   context: Context,
   starting_day: Date,
-) -> List<Date> {
+) {
+  var that_day = copy context
+  for at in 0..messages.size {
+    if messages[at].counts() and messages[at].sent is some(sent) {
+      that_day.sent = time.date(sent)
+      messages[at].cut_off = days_cut_off(messages[at + 1..], text, that_day, starting_day)
+    }
+  }
+}
+
+// `below` has the messages that follow the reply in `text`, and `context` is the reply's own.
+fn days_cut_off(below: [Message], text: Str, context: Context, starting_day: Date) -> List<Date> {
   var days = List<Date>()
   for message in below {
     // A line that's dated within the term may be the reply's own, whatever the starting day is.

@@ -1,4 +1,5 @@
 import time { Date }
+import ../reading/calendar
 import ../rules/answers { Answer }
 import ../testing/letters { row_after, row_of, rows }
 import ../testing/spring_term
@@ -8,7 +9,7 @@ import ./term { read_term }
 // Each message as "singers|when|body".
 fn messages(text: Str) -> List<Text> {
   roster = read_roster("Ann Lee, S, ann@example.org\nJune Park, A\nBob Ray, B")
-  read_inbox(text, roster, spring_term.context("2027-01-10"), spring_term.day("2026-12-15"))
+  all_messages(text, roster, spring_term.context("2027-01-10"), spring_term.day("2026-12-15"))
     .map(message => {
       sent = message.sent.map(moment => "{"{moment}"[..16]}") else "undated"
       "{message.singers.map(at => "{at}").join(",")}|{sent}|{message.body.text_in(text).trim()}"
@@ -158,7 +159,7 @@ test "a reply with no year is in the season, if just one year puts it there" (
   context = Context(read_term("{first}\n{last}", :day_first, first), first, :day_first)
   date = calendar.short_date(day)
   text = each("{date}, Ann: Yes", "Ann ({date}) - Yes", "From: Ann\nDate: {date}\n\nYes")
-  expect read_inbox(text, read_roster("Ann Lee, S"), context, first)[0].sent == day.start_of_day()
+  expect all_messages(text, read_roster("Ann Lee, S"), context, first)[0].sent == day.start_of_day()
 }
 
 expect messages("20 Apr 2026, Ann: Yes\n9 Feb 2026, Ann: No")

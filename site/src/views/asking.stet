@@ -3,7 +3,7 @@
 import icons { Icon }
 import ../desk
 import ../edits { Fix, as_an_email, with_full_name }
-import ../lists/inbox { Message }
+import ../lists/messages { Message }
 import ../questions { Question }
 import ../reading/tokens { Span }
 import ../history { Reply }
