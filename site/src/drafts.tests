@@ -147,7 +147,7 @@ test "a quoted draft changes no answer, whatever heading it has and however it's
   draft = wrapped(draft_for(register, each(none, concert), 0, "Margaret", today), each(200, 72, 40))
   after = spring_term.register("{first}\n1 Mar, Ann: All good\n\n{heading}\n{draft}")
   expect after.answers_of(0) == register.answers_of(0)
-  expect after.replies.size == 2 and after.set_aside.count(it => it.is_draft) == 1
+  expect after.replies.size == 2 and after.set_aside.count(it => it.kind != :reply) == 1
 }
 
 test "a draft names just the compulsory dates that are over and were missed" (

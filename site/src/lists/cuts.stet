@@ -33,7 +33,8 @@ fn days_cut_off(below: [Message], text: Str, context: Context, starting_day: Dat
     body = message.body.text_in(text)
 
     // A singer's name with nothing after it may be a place's, as in "9 Feb, Florence".
-    if not message.singers.is_empty() and not body.is_blank() { break }
+    singers = if message.words_below() is some(words) { words.singers } else { message.singers }
+    if not singers.is_empty() and not body.is_blank() { break }
 
     // "6 Jan, Zed" is no rehearsal's line, unless the list plainly goes on around it.
     pieces = pieces_of(body, context, [])

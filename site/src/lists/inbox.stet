@@ -47,6 +47,7 @@ fn all_messages(text: Str, roster: Roster, context: Context, starting_day: Date)
 // asked about. But under "On 10 Dec, Margaret wrote:", only the draft is that old. Words below it
 // may be from this term's email above, and mustn't be lost with it.
 fn stays_whole(message: Message, parts: [Message], starting_day: Date) -> Bool {
-  has_later_words = parts.any(it => it.words_below is not none and not it.is_before(starting_day))
+  has_later_words =
+    parts.any(it => it.kind is :draft_with_words(_) and not it.is_before(starting_day))
   message.is_before(starting_day) and not has_later_words
 }

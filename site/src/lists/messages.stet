@@ -3,22 +3,29 @@ import time
 import time { Date }
 import ../reading/tokens { Span }
 
-// `start` and the spans are places in the pasted text. `singers` has everyone on the roster whom
-// the sender could be. Any text before the first heading is a message with an empty sender.
-// It has a `list_date` if its heading may really be a line of the message above, and `cut_off` has
-// the rehearsals on any such lines below it. `quotations` are someone else's words in its body.
-// A draft that has `words_below` its signature has the sender and the date of those words.
+// `start` and the spans are places in the pasted text. Any text before the first heading is a
+// message with an empty sender.
 pub data Message {
   start: Int,
   sender: Span,
-  singers: List<Int>,
+  singers: List<Int>,  // Everyone on the roster whom the sender could be.
   sent: Moment?,
   body: Span,
-  is_draft: Bool = false,
-  list_date: Date? = none,
-  cut_off: List<Date> = [],
-  quotations: List<Span> = [],
-  words_below: Span? = none,
+  kind: Kind = :reply,
+  quotations: List<Span> = [],  // Someone else's words in its body.
+  list_date: Date? = none,      // Set if its heading may really be a line of the message above.
+  cut_off: List<Date> = [],     // The rehearsals on any such lines below it.
+}
+
+// A draft is one of the secretary's own confirmations, which a singer has sent back.
+pub type Kind = reply | draft | draft_with_words(WordsBelow)
+
+// What a singer wrote below a draft's signature. It has a sender and a date of its own, since the
+// draft may be under a heading such as "On 10 Dec, Margaret wrote:".
+pub data WordsBelow { span: Span, sender: Span, singers: List<Int>, sent: Moment? }
+
+pub fn Message.words_below(self) -> read WordsBelow? {
+  if @kind is :draft_with_words(words) { words } else { none }
 }
 
 // Its body, with spaces in place of its quotations, so that each word keeps its place.
@@ -32,18 +39,47 @@ pub fn Message.words_in(self, pasted: Str) -> Text {
   words + pasted[start..@body.end]
 }
 
-// A message is set aside unless it has a date, and there's just one singer whom it could be from.
-// So is a draft, whose dates aren't its sender's.
-pub fn Message.counts(self) -> Bool {
-  claim result == (@singers.size == 1 and @sent is not none and not @is_draft)
+// Why a message is set aside.
+pub type Obstacle =
+  | draft
+  | words_below(WordsBelow)
+  | no_sender
+  | unknown_sender
+  | shared_name
+  | no_date
 
-  @singers is [_] and @sent is not none and not @is_draft
+// A draft's dates aren't its sender's. Any other message needs just one singer whom it could be
+// from, and then a date.
+pub fn Message.obstacle(self) -> Obstacle? {
+  match (@kind, @singers[..], @sent) {
+    (:draft, _, _) => :draft
+    (:draft_with_words(words), _, _) => :words_below(words)
+    (:reply, [_], some(_)) => none
+    _ if @sender.start == @sender.end => :no_sender
+    (:reply, [], _) => :unknown_sender
+    (:reply, [_], none) => :no_date
+    (:reply, _, _) => :shared_name
+  }
+}
+
+pub fn Message.counts(self) -> Bool {
+  claim result == (@singers.size == 1 and @sent is not none and @kind is :reply)
+
+  @obstacle() is none
+}
+
+// The moment that puts it in order. Only the words below a draft are asked about, so where it has
+// some, it goes by theirs.
+pub fn Message.filed_at(self) -> Moment? {
+  claim result == if @kind is :draft_with_words(words) { words.sent } else { @sent }
+
+  if @words_below() is some(words) { words.sent } else { @sent }
 }
 
 pub fn Message.is_before(self, day: Date) -> Bool {
-  claim result == (@sent is some(sent) and time.date(sent) < day)
+  claim result == (@filed_at() is some(moment) and time.date(moment) < day)
 
-  @sent.map(sent => time.date(sent) < day) else false
+  @filed_at().map(moment => time.date(moment) < day) else false
 }
 
 // Nobody quotes what hasn't been written yet.
@@ -56,7 +92,7 @@ pub fn by_date(messages: [Message]) -> List<Message> {
   claim is_permutation(result, messages)
   claim every later in 0..result.size {
     every earlier in 0..later {
-      if result[earlier].sent is some(first) and result[later].sent is some(second) {
+      if result[earlier].filed_at() is some(first) and result[later].filed_at() is some(second) {
         first <= second
       }
     }
@@ -66,8 +102,8 @@ pub fn by_date(messages: [Message]) -> List<Message> {
   claim keeps_ties(
     result,
     messages,
-    (a, b) => (a.sent else Moment.epoch()) < (b.sent else Moment.epoch()),
+    (a, b) => (a.filed_at() else Moment.epoch()) < (b.filed_at() else Moment.epoch()),
   )
 
-  messages.sorted_by(it => it.sent else Moment.epoch())
+  messages.sorted_by(it => it.filed_at() else Moment.epoch())
 }

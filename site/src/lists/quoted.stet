@@ -73,7 +73,7 @@ pub fn greeted_in(draft: Str) -> Span {
 }
 
 // Finds any words that follow a draft's thanks and its signature.
-pub fn words_below(draft: Str, context: Context) -> Span? {
+pub fn find_words_below(draft: Str, context: Context) -> Span? {
   rest = (try draft.cut_text(thanks).1).trim_start()
   (line, below) = rest.cut('\n')
   words = if may_be_a_signature(line, context) { below else "" } else { rest }

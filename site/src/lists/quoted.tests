@@ -116,13 +116,13 @@ test "however a draft is quoted and signed, the words below it can count as if s
 
   roster = spring_term.quartet + if does_she_sing { "\nMargaret Hall, Alto" } else { "" }
   pasted = "{first}{header}{quoted}\n{below}{later}"
-  asked = spring_term.register(pasted, roster: roster).set_aside
-    .first_where(it => it.words_below is not none)
-  message = asked else panic("the words are asked about")
-  span = message.words_below else return
-  expect span.text_in(pasted) == below
+  set_aside = spring_term.register(pasted, roster: roster).set_aside
+  asked = set_aside.first_where(it => it.kind is :draft_with_words(_))
+  found = asked?.words_below() else panic("the words are asked about")
+  expect found.span.text_in(pasted) == below
 
-  counted = as_an_email(span.start, message.sender.text_in(pasted), message.sent).applied_to(pasted)
+  fix = as_an_email(found.span.start, found.sender.text_in(pasted), found.sent)
+  counted = fix.applied_to(pasted)
   expect (counted, rows(spring_term.register(counted, roster: roster)))
     == (counted, rows(spring_term.register("{first}{header}{below}{later}")))
 }
@@ -142,5 +142,5 @@ test "a draft with nothing below its signature has no words to ask about" {
     "{email}{draft}{ending}",
     roster: "{spring_term.quartet}\nMargaret Hall, Alto",
   )
-  expect register.set_aside.map(it => (it.is_draft, it.words_below)) == [(true, none)]
+  expect register.set_aside.map(it => it.kind) == [:draft]
 }

@@ -3,8 +3,8 @@
 import time
 import ../reading/anchors { Context }
 import ../reading/tokens { Span }
-import ./messages { Message, may_quote }
-import ./quoted { find_draft, greeted_in, words_below }
+import ./messages { Message, WordsBelow, may_quote }
+import ./quoted { find_draft, find_words_below, greeted_in }
 import ./roster { Roster }
 
 // Returns the parts of the message at `at`. A draft may be quoted under a heading that can't be
@@ -18,38 +18,40 @@ pub fn split_off_draft(
 ) -> List<Message> {
   message = messages[at]
   start = message.body.start + (find_draft(message.words_in(text)) else return [message])
-  so_far = messages[..at + 1]
-  if start == message.body.start {
-    return [with_words_below(Message { ..message, is_draft: true }, so_far, text, roster, context)]
+  is_whole = start == message.body.start
+  var draft = if is_whole { message } else { unsigned_part(message, start) }
+  draft.kind = match words_below(draft, messages[..at + 1], text, roster, context) {
+    some(words) => :draft_with_words(words)
+    none => :draft
   }
 
-  draft = Message {
+  if is_whole { return [draft] }
+  [Message { ..message, body: Span { ..message.body, end: start } }, draft]
+}
+
+// The rest of a message, from `start` on.
+fn unsigned_part(message: Message, start: Int) -> Message {
+  Message {
     start,
     sender: Span { start, end: start },
     singers: [],
     sent: none,
     body: Span { start, end: message.body.end },
-    is_draft: true,
     quotations: message.quotations,
   }
-
-  [
-    Message { ..message, body: Span { ..message.body, end: start } },
-    with_words_below(draft, so_far, text, roster, context),
-  ]
 }
 
 // The words below a draft are from the singer whom it greets. The draft is in the last of the
 // messages, and that may be her email, or be quoted by her email above.
-fn with_words_below(
+fn words_below(
   draft: Message,
   messages: [Message],
   text: Str,
   roster: Roster,
   context: Context,
-) -> Message {
+) -> WordsBelow? {
   words = draft.words_in(text)
-  below = words_below(words, context) else return draft
+  below = try find_words_below(words, context)
   name = greeted_in(words).shifted(draft.body.start)
   greeted = roster.called(name.text_in(text))
 
@@ -59,11 +61,10 @@ fn with_words_below(
   })
 
   sender = email?.sender else name
-  Message {
-    ..draft,
+  WordsBelow {
+    span: below.shifted(draft.body.start),
     sender,
     singers: roster.matching(sender.text_in(text)),
     sent: if email is some(found) { found.sent } else { own.sent },
-    words_below: below.shifted(draft.body.start),
   }
 }

@@ -3,7 +3,7 @@
 import icons { Icon }
 import ../desk
 import ../edits { Fix, as_an_email, with_full_name }
-import ../lists/messages { Message }
+import ../lists/messages { Message, WordsBelow }
 import ../questions { Question }
 import ../reading/tokens { Span }
 import ../history { Reply }
@@ -32,7 +32,8 @@ view AnswerButtons(reply: Reply, question: Question) {
 }
 
 pub view SetAside(message: Message) {
-  name = message.sender.text_in(desk.sources.replies)
+  obstacle = message.obstacle() else return
+  name = (message.words_below()?.sender else message.sender).text_in(desk.sources.replies)
 
   <article class="sheet stack needs-look">
     <header class="row">
@@ -43,33 +44,30 @@ pub view SetAside(message: Message) {
       <Decision class="ghost end" label="Remove it" on.choose={desk.remove(message)}/>
     </header>
     <p class="quotation">{message.body.text_in(desk.sources.replies).trim()}</p>
-    if message.words_below is some(words) {
-      <AskAboutWords message={message} words={words} name={name}/>
-    } else if message.is_draft {
-      <Prompt text="This is one of your own confirmations, so it isn’t anyone’s answer."></Prompt>
-    } else if name.is_empty() {
-      <Prompt text="Begin this with a date and a name, as in “5 Jan, Ann:”."></Prompt>
-    } else if message.singers.size != 1 {
-      <AskWho message={message} name={name}/>
-    } else {
-      <AskWhen message={message} name={name}/>
+    match obstacle {
+      :draft => <Prompt text="This is one of your own confirmations, so it isn’t anyone’s answer."></Prompt>
+      :words_below(words) => <AskAboutWords words={words} name={name}/>
+      :no_sender => <Prompt text="Begin this with a date and a name, as in “5 Jan, Ann:”."></Prompt>
+      :unknown_sender => <AskWho name={name}/>
+      :shared_name => <AskWhich message={message} name={name}/>
+      :no_date => <AskWhen message={message} name={name}/>
     }
   </article>
 }
 
-view AskAboutWords(message: Message, words: Span, name: Str) {
-  said = words.text_in(desk.sources.replies)
-  singer = if message.singers is [at] { desk.register.roster.singers[at].name[..] } else { name }
+view AskAboutWords(words: WordsBelow, name: Str) {
+  said = words.span.text_in(desk.sources.replies)
+  singer = if words.singers is [at] { desk.register.roster.singers[at].name[..] } else { name }
 
   <Prompt text="This is one of your own confirmations, but “{said}” is written below it.">
     <Decision
       label="Count that as {singer}’s"
-      on.choose={desk.apply(as_an_email(words.start, name, message.sent))}
+      on.choose={desk.apply(as_an_email(words.span.start, name, words.sent))}
     />
   </Prompt>
 }
 
-view AskWho(message: Message, name: Str) {
+view AskWho(name: Str) {
   var chosen = ""
 
   roster = desk.register.roster
@@ -81,30 +79,32 @@ view AskWho(message: Message, name: Str) {
     "Nobody on the roster is called {name}."
   }
 
-  if message.singers.is_empty() {
-    <Prompt text={reason}>
-      <select aria-label="Who {name} is" value={edit @chosen}>
-        <option value="">"Who is it?"</option>
-        for singer in singers key singer.name { <option value={singer.name}>{singer.name}</option> }
-      </select>
-      <button
-        class="small"
-        disabled={@chosen.is_empty()}
-        on.click={desk.remember(name, replace(edit @chosen, ""))}
-      >
-        "Use this singer"
-      </button>
-    </Prompt>
-  } else {
-    <Prompt text="Which {name} is this?">
-      for at in message.singers {
-        <Decision
-          label={singers[at].name}
-          on.choose={desk.apply(with_full_name(message.sender, singers[at].name))}
-        />
-      }
-    </Prompt>
-  }
+  <Prompt text={reason}>
+    <select aria-label="Who {name} is" value={edit @chosen}>
+      <option value="">"Who is it?"</option>
+      for singer in singers key singer.name { <option value={singer.name}>{singer.name}</option> }
+    </select>
+    <button
+      class="small"
+      disabled={@chosen.is_empty()}
+      on.click={desk.remember(name, replace(edit @chosen, ""))}
+    >
+      "Use this singer"
+    </button>
+  </Prompt>
+}
+
+view AskWhich(message: Message, name: Str) {
+  singers = desk.register.roster.singers
+
+  <Prompt text="Which {name} is this?">
+    for at in message.singers {
+      <Decision
+        label={singers[at].name}
+        on.choose={desk.apply(with_full_name(message.sender, singers[at].name))}
+      />
+    }
+  </Prompt>
 }
 
 view AskWhen(message: Message, name: Str) {
