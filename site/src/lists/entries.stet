@@ -7,10 +7,12 @@ import ../reading/tokens { words_of }
 import ../reading/written_dates
 import ../reading/written_dates { DateOrder, WrittenDate }
 import ./labels { cancels, has_words, is_a_cancellation, names_a_break, names_an_event }
-import ./mentions { Mention, read_mentions }
+import ./mentions { Mention, Ruling, read_mentions }
 import ./patterns { Pattern, read_pattern }
 
 // `days` are the line's rehearsals, and `last` is the date that the next line is taken to be near.
+// Only a line that names a break has `breaks`. Any other may have a `range`, which is a break if no
+// rehearsal falls in it, and otherwise a title such as "Spring term, 12 Jan to 13 Apr".
 // `doubts` has a sentence for each thing that needs another look. `calls_off` marks a line such as
 // "9 Mar moved to 11 Mar".
 pub data Entry {
@@ -18,18 +20,23 @@ pub data Entry {
   label: Text = "",
   days: List<Date> = [],
   breaks: List<Period> = [],
+  range: Period? = none,
   ruled_out: List<Period> = [],
   doubts: List<Text> = [],
   calls_off: Bool = false,
 }
 
-pub fn Entry.gaps(self) -> List<Period> { @breaks + @ruled_out }
+// The times that the line may leave without rehearsals.
+pub fn Entry.gaps(self) -> List<Period> {
+  @breaks + @ruled_out + if @range is some(range) { [range] } else { [] }
+}
 
 // Returns none if the line has no date, or has one that isn't in the calendar.
 pub fn read_entry(line: Str, order: DateOrder, near: Date) -> Entry? {
   // A date or a range that's called off, or right after "not" or "except", is ruled out on any kind
   // of line.
   claim if result is some(entry) { heeds_exceptions(entry, read_mentions(line, order).0) }
+  claim if result is some(entry) { entry.breaks.is_empty() or names_a_break(entry.label) }
 
   (mentions, label) = read_mentions(line, order)
   var periods = List<Period>()
@@ -45,7 +52,7 @@ pub fn read_entry(line: Str, order: DateOrder, near: Date) -> Entry? {
   // A weekly line's own range is the longest that isn't an exception. "No rehearsals on Tuesdays"
   // isn't such a line, and nor is one whose range is followed by just "cancelled".
   ranks = List.filled_by(mentions.size, at => {
-    is_candidate = mentions[at].is_range() and mentions[at].ruling != :excepted
+    is_candidate = mentions[at].is_range() and not mentions[at].ruling.is_plainly_out()
     (is_candidate, time.days_between(periods[at].first, periods[at].last))
   })
 
@@ -59,16 +66,32 @@ pub fn read_entry(line: Str, order: DateOrder, near: Date) -> Entry? {
   plain_entry(label, mentions, periods)
 }
 
+// What becomes of a date or a range on a line that isn't weekly.
+type Fate = excepted | called_off | in_the_break | spared | event | listed
+
+// What a line's label says that its dates are.
+type Topic = a_break | an_event | other
+
+// A range is short if it has two or three days.
+table fate_of(ruling: Ruling, topic: Topic, is_spared: Bool, is_short: Bool) -> Fate {
+  :excepted   | _         | _     | _    => :excepted      // Not 9 Mar
+  :called_off | _         | _     | _    => :called_off    // 9 Mar postponed
+  _           | :a_break  | false | _    => :in_the_break  // Half term 15-19 Feb
+  _           | :a_break  | true  | _    => :spared        // Half term 16 Feb, back 23 Feb
+  _           | :an_event | _     | true => :event         // Workshop 20-21 Mar
+  _           | _         | _     | _    => :listed        // 17 Apr, Concert
+}
+
 // Each mention has its period at the same position.
 fn plain_entry(label: Str, mentions: [Mention], periods: [Period]) -> Entry {
   require mentions.size == periods.size
   claim every at, mention in mentions {
-    if mention.ruling == :excepted { result.ruled_out.has(periods[at]) }
+    if mention.ruling is :excepted | :called_off { result.ruled_out.has(periods[at]) }
   }
 
   // A line that names a break takes away all its dates but those that it spares, and adds no
-  // others.
-  claim result.label == label
+  // others. No other line has a break.
+  claim result.label == label and (names_a_break(label) or result.breaks.is_empty())
   claim if names_a_break(label) {
     every at, mention in mentions {
       mention.is_spared or result.breaks.has(periods[at]) or result.ruled_out.has(periods[at])
@@ -81,73 +104,81 @@ fn plain_entry(label: Str, mentions: [Mention], periods: [Period]) -> Entry {
     }
   }
 
-  is_a_break = names_a_break(label)
-  (is_an_event, is_at_easter) = (names_an_event(label), has_words(label, "easter"))
-  var entry = Entry { last: periods[periods.size - 1].last, label }
-  var kept = List<Period>(), kept_mentions = List<Mention>()
+  topic = topic_of(label)
+  var entry = Entry { last: periods[periods.size - 1].last, label }, listed = List<Int>()
   for at, mention in mentions {
-    entry.check_weekdays(mention, periods[at])
-    if mention.ruling == :excepted {
-      entry.ruled_out.push(periods[at])
-      if mention.is_called_off {
-        entry.calls_off = true
-
-        // Singers can still name "Reading week 15-19 Feb off".
-        is_named = is_a_break or (mention.is_range() and mentions.size == 1)
-        if is_named { entry.breaks.push(periods[at]) }
-      }
-    } else if not is_a_break {
-      is_short = time.days_between(periods[at].first, periods[at].last) is 1 | 2
-      if is_short and is_an_event {
-        entry.days.append(periods[at].first.through(periods[at].last))
-        continue
-      }
-
-      kept.push(periods[at])
-      kept_mentions.push(mention)
-      if is_short and not is_at_easter {
-        entry.doubts.push(
-          "{describe(periods[at])} isn’t called a workshop, rehearsal, concert or break."
-        )
-      }
-    } else if not mention.is_spared {
-      entry.breaks.push(periods[at])
-    } else if not mention.is_range() {
-      entry.days.push(periods[at].first)
-      if not entry.breaks.is_empty() {
-        entry.doubts.push("{describe(periods[at])} was taken to be a rehearsal.")
+    period = periods[at]
+    entry.check_weekdays(mention, period)
+    match fate_of(mention.ruling, topic, mention.is_spared, is_short(period)) {
+      :excepted => entry.ruled_out.push(period)
+      :called_off => entry.call_off(period, topic, mention.is_range() and mentions.size == 1)
+      :in_the_break => entry.breaks.push(period)
+      :spared => if not mention.is_range() { entry.spare(period) }
+      :event => entry.days.append(period.first.through(period.last))
+      :listed => {
+        entry.check_length(period)
+        listed.push(at)
       }
     }
   }
 
-  if is_a_break { return entry }
-
-  lists = kept_mentions.chunks_by(it => it.span).map(it => it.list())
-  if lists.any(list => list is [only] and only.is_range()) {
-    entry.breaks = [Period { first: kept[0].first, last: kept[kept.size - 1].last }]
-  } else {
-    entry.days += kept.flat_map(it => if it.is_one_day() {
-      [it.first]
-    } else {
-      [it.first, it.last]
-    })
-
-    if entry.days is [only] and read_pattern(label, only) is not none {
-      entry.doubts.push("it gives just one rehearsal, since it has no last date.")
-    }
-
-    for at, mention in mentions {
-      if mention.ruling != :ruled_out_loosely { continue }
-      entry.doubts.push("{describe(periods[at])} was taken to be a rehearsal.")
-    }
-  }
-
+  if topic != :a_break { entry.add_listed(listed, mentions, periods) }
   entry
+}
+
+fn topic_of(label: Str) -> Topic {
+  if names_a_break(label) { :a_break } else if names_an_event(label) { :an_event } else { :other }
+}
+
+fn is_short(period: Period) -> Bool { time.days_between(period.first, period.last) is 1 | 2 }
+
+// Singers can still name a break that's called off, or a range that has its line to itself, as in
+// "Reading week 15-19 Feb off".
+fn Entry.call_off(edit self, period: Period, topic: Topic, is_lone_range: Bool) {
+  @ruled_out.push(period)
+  @calls_off = true
+  if topic == :a_break { @breaks.push(period) } else if is_lone_range { @range = period }
+}
+
+fn Entry.spare(edit self, day: Period) {
+  @days.push(day.first)
+  if not @breaks.is_empty() { @doubts.push("{describe(day)} was taken to be a rehearsal.") }
+}
+
+// A short range that isn't called anything could be rehearsals as easily as a break.
+fn Entry.check_length(edit self, period: Period) {
+  if is_short(period) and not has_words(@label, "easter") {
+    @doubts.push("{describe(period)} isn’t called a workshop, rehearsal, concert or break.")
+  }
+}
+
+// `listed` has positions among the mentions. They're rehearsals, unless one of them is a range
+// that's written by itself. All of them together are then the line's range.
+fn Entry.add_listed(edit self, listed: [Int], mentions: [Mention], periods: [Period]) {
+  lists = listed.chunks_by(at => mentions[at].span)
+  if lists.any(list => list is [only] and mentions[only].is_range()) {
+    @range = Period { first: periods[listed[0]].first, last: periods[listed[listed.size - 1]].last }
+    return
+  }
+
+  for at in listed {
+    @days.push(periods[at].first)
+    if not periods[at].is_one_day() { @days.push(periods[at].last) }
+  }
+
+  if @days is [only] and read_pattern(@label, only) is not none {
+    @doubts.push("it gives just one rehearsal, since it has no last date.")
+  }
+
+  for at, mention in mentions {
+    if mention.ruling != :ruled_out_loosely { continue }
+    @doubts.push("{describe(periods[at])} was taken to be a rehearsal.")
+  }
 }
 
 pub spec fn heeds_exceptions(entry: Entry, mentions: [Mention]) -> Bool {
   every mention in mentions {
-    if mention.ruling == :excepted {
+    if mention.ruling is :excepted | :called_off {
       any period in entry.ruled_out { is_written_as(period, mention) }
     }
   }
@@ -215,8 +246,10 @@ fn weekly_entry(
   whole: Period,
   pattern: Pattern,
 ) -> Entry? {
-  proved require 0 <= own < mentions.size and mentions[own].ruling != :excepted
-  claim if result is some(entry) { heeds_exceptions(entry, mentions) }
+  proved require 0 <= own < mentions.size and mentions[own].ruling is not :excepted | :called_off
+  claim if result is some(entry) {
+    heeds_exceptions(entry, mentions) and entry.breaks.is_empty()
+  }
 
   days = pattern.days_in(whole)
   var entry = Entry { last: whole.last }
@@ -231,7 +264,7 @@ fn weekly_entry(
       entry.doubts.push("it has no rehearsal on {describe(period)} to leave out.")
     } else if not is_out {
       entry.doubts.push("{describe(period)} changed nothing, so give it a line of its own.")
-    } else if mention.ruling != :excepted {
+    } else if not mention.ruling.is_plainly_out() {
       entry.doubts.push("{describe(period)} was taken to have no rehearsal.")
     }
   }

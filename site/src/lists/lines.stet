@@ -4,7 +4,6 @@ import ../reading/calendar
 import ../reading/calendar { Period, covers, is_in_any }
 import ../reading/written_dates { DateOrder }
 import ./entries { Entry, heeds_exceptions, read_entry }
-import ./labels { names_a_break }
 import ./mentions { read_mentions }
 
 // A line that can't be read has no entry.
@@ -17,7 +16,7 @@ pub spec fn Line.excepts(self, day: Date) -> Bool {
 }
 
 pub spec fn Line.cancels(self, day: Date) -> Bool {
-  @entry is some(entry) and names_a_break(entry.label) and covers(entry.breaks, day)
+  @entry is some(entry) and covers(entry.breaks, day)
 }
 
 spec fn Line.heeds_exceptions(self, order: DateOrder) -> Bool {

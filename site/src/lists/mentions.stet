@@ -4,21 +4,22 @@ import ../reading/written_dates
 import ../reading/written_dates { DateOrder, WrittenDate, read_date, read_time }
 import ./labels { names_a_break }
 
-// A date is excepted if it's called off, or listed right after "not", "except", "excluding" or
-// "apart from". It's ruled out loosely if other words come between, as in "except half term (16
-// Feb)".
-pub type Ruling = stands | excepted | ruled_out_loosely
+// What the words beside a date say about it.
+pub type Ruling =
+  | stands
+  // As in "except half term (16 Feb)", where other words come between.
+  | ruled_out_loosely
+  // Right after "not", "except", "excluding" or "apart from".
+  | excepted
+  // As in "9 Mar postponed" or "no rehearsal next week (9 Mar)".
+  | called_off
+
+pub fn Ruling.is_plainly_out(self) -> Bool { self is :excepted | :called_off }
 
 // One date, or the two ends of a range. `span` covers the whole list that it's in. `is_spared` says
-// that it's no part of a break that its line names, as in "half term 9 Mar, back 16 Mar".
-// `is_called_off` marks one such as "9 Mar postponed" or "no rehearsal next week (9 Mar)".
-pub data Mention {
-  dates: List<WrittenDate>,
-  span: Span,
-  ruling: Ruling,
-  is_spared: Bool,
-  is_called_off: Bool,
-}
+// that it's no part of a break that its line names, as in "half term 9 Mar, back 16 Mar". What
+// becomes of it depends on the rest of its line too, and is decided in entries.stet.
+pub data Mention { dates: List<WrittenDate>, span: Span, ruling: Ruling, is_spared: Bool }
 
 pub fn Mention.is_range(self) -> Bool { @dates.size == 2 }
 
@@ -38,21 +39,20 @@ pub fn read_mentions(line: Str, order: DateOrder) -> (List<Mention>, Text) {
       cursor.at += 2
     } else if cursor.attempt(next => read_dates(edit next, order, has_other_numbers))
         is some(found) {
-      previous = if mentions.last() is some(last) and not last.is_called_off {
-        last.ruling
-      } else {
-        Ruling.stands
-      }
-
+      previous = mentions.last()?.ruling else :stands
       (span, is_spared) = (cursor.span_since(start), not mentions.is_empty() and says_resumes(lead))
       calling_off = calling_off_after(cursor, found[found.size - 1][0], order)
       is_off = calling_off is not none or says_none_next_week(lead, is_first: mentions.is_empty())
       for dates in found {
         // In "Tuesdays, 12 Jan to 23 Mar, 9 Mar off", the range is the line's own.
         is_own = mentions.is_empty() and not lead.is_empty() and found.size > 1 and dates.size == 2
-        is_called_off = is_off and not is_own
-        ruling = if is_called_off { Ruling.excepted } else { ruling_after(lead, previous) }
-        mentions.push(Mention { dates, span, ruling, is_spared, is_called_off })
+        ruling = if is_off and not is_own {
+          Ruling.called_off
+        } else {
+          ruling_after(lead, previous)
+        }
+
+        mentions.push(Mention { dates, span, ruling, is_spared })
       }
 
       lead.clear()
@@ -151,7 +151,7 @@ fn ruling_after(lead: [Text], previous: Ruling) -> Ruling {
   }
 
   goes_on = others.any(word => word is "and" | "&" | "or" | "nor") or others.last() == some(",")
-  if previous == :stands or not goes_on { :stands } else { :ruled_out_loosely }
+  if previous is :stands | :called_off or not goes_on { :stands } else { :ruled_out_loosely }
 }
 
 const range_links: [Str; 7] = ["-", "to", "until", "till", "til", "through", "thru"]

@@ -91,7 +91,7 @@ fn gather(lines: [Line]) -> Term {
 
   var term = all_listed(lines)
   term.leave_out(exceptions_in(lines))
-  term.clear_breaks(ranges_in(lines))
+  term.add_breaks(breaks_in(lines, term.days()))
   term.rehearsals.sort_by(rehearsal => rehearsal.day)
   term
 }
@@ -126,25 +126,27 @@ fn exceptions_in(lines: [Line]) -> List<Period> {
   lines.flat_map(line => line.entry?.ruled_out else [])
 }
 
-fn ranges_in(lines: [Line]) -> List<Break> {
-  claim every day: Date {
+// `days` are the rehearsals so far.
+fn breaks_in(lines: [Line], days: [Date]) -> List<Break> {
+  claim every day in days {
     is_in_a_break(result, day) == any line in lines { line.cancels(day) }
   }
 
-  lines.flat_map(ranges_on)
+  lines.flat_map(line => breaks_on(line, days))
 }
 
-fn ranges_on(line: Line) -> List<Break> {
-  claim every day: Date { is_in_a_break(result, day) == line.cancels(day) }
+// A line's range is only a break if it has no rehearsal in it, and so never cancels one.
+fn breaks_on(line: Line, days: [Date]) -> List<Break> {
+  claim every day in days { is_in_a_break(result, day) == line.cancels(day) }
 
   entry = line.entry else return []
-  entry.breaks.map(period => Break { label: entry.label, period })
+  var periods = copy entry.breaks
+  if entry.range is some(range) and not days.any(day => range.has(day)) { periods.push(range) }
+  periods.map(period => Break { label: entry.label, period })
 }
 
-spec fn is_in_a_break(ranges: [Break], day: Date) -> Bool {
-  any range in ranges {
-    names_a_break(range.label) and range.period.first <= day <= range.period.last
-  }
+spec fn is_in_a_break(breaks: [Break], day: Date) -> Bool {
+  any pause in breaks { pause.period.first <= day <= pause.period.last }
 }
 
 fn Term.leave_out(edit self, periods: [Period]) {
@@ -162,19 +164,16 @@ fn Term.leave_out(edit self, periods: [Period]) {
   @rehearsals.retain(rehearsal => not is_in_any(periods, rehearsal.day))
 }
 
-// A break cancels any rehearsal in it. But a range that isn't called a break, and has rehearsals in
-// it, is a title such as "Spring term, 12 Jan to 13 Apr".
-fn Term.clear_breaks(edit self, ranges: [Break]) {
+// A break cancels any rehearsal in it.
+fn Term.add_breaks(edit self, breaks: [Break]) {
   claim every day: Date {
-    has_day(@rehearsals, day) == (has_day(old @rehearsals, day) and not is_in_a_break(ranges, day))
+    has_day(@rehearsals, day) == (has_day(old @rehearsals, day) and not is_in_a_break(breaks, day))
   }
 
   claim if is_distinct(old @rehearsals) { is_distinct(@rehearsals) }
 
-  days = @days()
-  breaks = ranges.filter(it => names_a_break(it.label) or not days.any(day => it.period.has(day)))
   @rehearsals.retain(rehearsal => not breaks.any(it => it.period.has(rehearsal.day)))
-  @breaks = breaks
+  @breaks.extend(breaks)
 }
 
 fn Term.add_rehearsals(edit self, days: [Date], label: Str) {
