@@ -4,7 +4,7 @@ import ./testing/drawn_choir { Member, Members, Position }
 type Number = Int where 0 <= it <= 7
 data Choices { concert: Position, needed: Number?, compulsory: [Bool; 6], excused: [Bool; 6] }
 
-// The ticket's rules, a date at a time. It gives the four counts and the standing.
+// README.md's rules for the concert, a date at a time. It gives the four counts and the standing.
 fn by_hand(member: Member, is_excused: Bool, choices: Choices, today: Position) -> Text {
   var letters = ""
   for at in 0..choices.concert {

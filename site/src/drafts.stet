@@ -4,7 +4,7 @@ import ./concert { Concert, Prospect }
 import ./lists/quoted {
   question_opening, read_back_opening, reminder_opening, standing_opening, thanks,
 }
-import ./reading/calendar { date_list, is_over }
+import ./reading/calendar { date_list, dates_by_month, is_over }
 import ./register { Register }
 import ./rules/answers { Answer, answer_for }
 import ./rules/standing { Standing }
@@ -19,8 +19,7 @@ pub fn draft_for(
   // It reads back each answer with the table's dates, and asks about those that are unknown.
   spec unknown = days_to_come(register, singer, :unknown, today)
   claim result.contains(read_back(register, singer, today).join("\n"))
-  claim unknown.is_empty()
-    or result.contains("Could you let me know about {date_list(unknown, between_months: "; ")}?")
+  claim unknown.is_empty() or result.contains("Could you let me know about {listing(unknown)}?")
   claim if concert is some(chosen)
       and standing_paragraph(chosen, singer, today) is some(paragraph) {
     result.contains(paragraph)
@@ -39,7 +38,7 @@ pub fn draft_for(
   if not open.is_empty() {
     if not register.has_heard_from(singer) { paragraphs.push(reminder_opening) }
 
-    paragraphs.push("{question_opening} {date_list(open, between_months: "; ")}?")
+    paragraphs.push("{question_opening} {dates_by_month(open)}?")
   }
 
   if concert is some(chosen) and standing_paragraph(chosen, singer, today) is some(paragraph) {
@@ -77,7 +76,7 @@ fn standing_paragraph(concert: Concert, singer: Int, today: Date) -> Text? {
   to_come = concert.compulsory.filter(day => not is_over(day, today))
   if not to_come.is_empty() {
     verb = if to_come.size == 1 { "is" } else { "are" }
-    lines.push("Please note that {date_list(to_come, between_months: "; ")} {verb} compulsory.")
+    lines.push("Please note that {dates_by_month(to_come)} {verb} compulsory.")
   }
 
   prove kind_words(prospect.standing) == some(lines[1][..])
@@ -93,14 +92,14 @@ fn reason_for(prospect: Prospect, today: Date) -> Text? {
     .filter(day => day < today)
   claim (result is none) == lost.is_empty()
   claim if result is some(reason) {
-    reason.starts_with("You’re short because you missed {date_list(lost, between_months: "; ")},")
+    reason.starts_with("You’re short because you missed {listing(lost)},")
   }
 
   missed = prospect.compulsory_missed().filter(day => is_over(day, today))
   prove missed == lost
   if missed.is_empty() { return none }
   verb = if missed.size == 1 { "was" } else { "were" }
-  "You’re short because you missed {date_list(missed, between_months: "; ")}, which {verb} compulsory."
+  "You’re short because you missed {dates_by_month(missed)}, which {verb} compulsory."
 }
 
 table kind_words(standing: Standing) -> Str? {
@@ -120,17 +119,16 @@ fn read_back(register: Register, singer: Int, today: Date) -> List<Text> {
 
   Answer.all.filter_map(answer => {
     days = days_to_come(register, singer, answer, today)
-    if days.is_empty() {
-      none
-    } else {
-      "{try caption(answer)}: {date_list(days, between_months: "; ")}"
-    }
+    if days.is_empty() { none } else { "{try caption(answer)}: {dates_by_month(days)}" }
   })
 }
 
 spec fn line_for(heading: Str, days: [Date]) -> [[u8]] {
-  if days.size == 0 { [] } else { ["{heading}: {date_list(days, between_months: "; ")}".bytes] }
+  if days.size == 0 { [] } else { ["{heading}: {listing(days)}".bytes] }
 }
+
+// The claims spell this out for themselves, so that a slip in the code's separator breaks them.
+spec fn listing(days: [Date]) -> Text { date_list(days, between_months: "; ") }
 
 table caption(answer: Answer) -> Str? {
   :yes     => "Coming"

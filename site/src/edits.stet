@@ -1,5 +1,7 @@
-// The secretary's own decisions are written into the pasted replies. That way she can see them and
-// take them back, and a singer's later reply overrides them as it would any other.
+// Changes to the pasted replies. The secretary's corrections, and her answers to questions about
+// one message, are written there. That way she can see them and take them back, and a singer's
+// later reply overrides them as it would any other. Her other choices, such as senders and rolls,
+// are fields of Sources.
 import time
 import time { Date }
 import ./lists/headings { read_heading }

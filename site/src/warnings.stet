@@ -2,7 +2,7 @@
 import time { Date }
 import ./concert { Concert, Prospect }
 import ./lists/roster { Part }
-import ./reading/calendar { date_list, is_over }
+import ./reading/calendar { dates_by_month, is_over }
 import ./register { Register }
 import ./rules/answers { Strength }
 import ./rules/turnout { Minimum, Section, Turnout }
@@ -91,9 +91,7 @@ pub fn number_warning(concert: Concert) -> Text? {
 
 // What's still open for a singer who's at risk, and why one is short.
 pub fn explain_standing(prospect: Prospect, needed: Size) -> Text {
-  if prospect.standing == :at_risk {
-    return "Open: {date_list(prospect.days_with(:open), between_months: "; ")}"
-  }
+  if prospect.standing == :at_risk { return "Open: {dates_by_month(prospect.days_with(:open))}" }
 
   if prospect.standing != :short { return "" }
   var causes = List<Text>()
@@ -104,7 +102,7 @@ pub fn explain_standing(prospect: Prospect, needed: Size) -> Text {
   lost = prospect.compulsory_missed()
   if not lost.is_empty() {
     causes.push(
-      "Misses {date_list(lost, between_months: "; ")}, which {if lost.size == 1 { "is" } else { "are" }} compulsory."
+      "Misses {dates_by_month(lost)}, which {if lost.size == 1 { "is" } else { "are" }} compulsory."
     )
   }
 

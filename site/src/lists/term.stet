@@ -202,11 +202,11 @@ pub fn Term.summarize(self, chosen: [Date]) -> Text {
       continue
     }
 
-    parts.push(calendar.date_list(singles, between_months: "; "))
+    parts.push(calendar.dates_by_month(singles))
     parts.push("{calendar.short_date(run[0])} to {calendar.short_date(run[run.size - 1])}")
     singles.clear()
   }
 
-  parts.push(calendar.date_list(singles, between_months: "; "))
+  parts.push(calendar.dates_by_month(singles))
   parts.filter(part => not part.is_empty()).join("; ")
 }

@@ -68,6 +68,9 @@ pub fn with_weekday(day: Date) -> Text {
 // As in "9 Feb 2027".
 pub fn with_year(day: Date) -> Text { "{short_date(day)} {day.year}" }
 
+// As in "2, 9 Feb; 2 Mar", which is how the page lists a singer's dates.
+pub fn dates_by_month(days: [Date]) -> Text { date_list(days, between_months: "; ") }
+
 // As in "2, 9 Feb, 2 Mar", for dates that are in order.
 pub fn date_list(days: [Date], between_months: Str = ", ") -> Text {
   months = days.chunks_by(day => (day.year, day.month))

@@ -1,6 +1,7 @@
 // Who is coming to one rehearsal, counted as a whole and by voice part.
 import time { Date }
 import ../lists/roster { Part }
+import ../reading/calendar { is_over }
 import ./answers { Answer, Strength, Tally, Update, answer_for, tally }
 
 // The fewest singers that a part can rehearse with.
@@ -121,6 +122,14 @@ proof fn parts_add_up(
 pub fn Section.tally(self) -> Tally { tally(@answers) }
 
 pub fn Section.strength(self) -> Strength { @tally().strength(@needed) }
+
+// How one of its sections is shown. Once a rehearsal is over, no part of it is thin.
+pub fn Turnout.strength_shown(self, section: Section, today: Date) -> Strength {
+  claim (result != :enough)
+    == (@day >= today and section.answers.count(it => it == :yes) < section.needed)
+
+  if is_over(@day, today) { :enough } else { section.strength() }
+}
 
 pub fn Turnout.thin_sections(self) -> List<Section> {
   // No maybe or unknown can hide a part that has too few yeses.

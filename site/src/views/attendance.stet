@@ -4,6 +4,7 @@ import ../reading/calendar { with_weekday }
 import ../rules/turnout { Minimum }
 import ../warnings { warnings_for }
 import ./attendance_table { AttendanceTable }
+import ./typed_number { FollowSaved }
 
 pub view Attendance() {
   <div class="stack">
@@ -49,18 +50,10 @@ view Minimums() {
   </section>
 }
 
-// The number is taken at each key. If it waited for her next click, a warning could move the table
-// under that click.
 view MinimumField(minimum: Minimum) {
   var typed: Size = minimum.needed
 
-  // Another tab, or Undo, may change the number.
-  task follow_the_register {
-    restart on minimum.needed
-
-    @typed = minimum.needed
-  }
-
+  <FollowSaved typed={edit @typed} saved={minimum.needed}/>
   <label>
     {minimum.part.label}
     <input

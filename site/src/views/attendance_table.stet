@@ -5,8 +5,8 @@ import extra/data_table
 import ../annotation { source_of }
 import ../desk
 import ../lists/roster { Part }
-import ../reading/calendar { is_over, short_date }
-import ../rules/answers { Answer, Strength }
+import ../reading/calendar { short_date }
+import ../rules/answers { Answer }
 import ../rules/book { Presence }
 import ./singer_dialog { SingerDialog }
 
@@ -104,7 +104,7 @@ view PartRow(at: Int, part: Part) {
     <th scope="row">{part.label}</th>
     for turnout in desk.register.turnouts key turnout.day {
       section = turnout.sections[at]
-      strength = if is_over(turnout.day, desk.today) { Strength.enough } else { section.strength() }
+      strength = turnout.strength_shown(section, desk.today)
       <td class="strength-{strength.name}">"{section.tally().yes} of {section.answers.size}"</td>
     }
   </tr>

@@ -6,6 +6,7 @@ import ../rules/standing { Standing }
 import ../warnings { concert_warnings, number_warning }
 import ./standings_table { StandingsTable }
 import ./strays { Strays }
+import ./typed_number { FollowSaved }
 
 pub view ConcertScreen() {
   <div class="stack">
@@ -43,18 +44,10 @@ view ConcertDate() {
   </label>
 }
 
-// The number is taken at each key. If it waited for her next click, a warning could move the page
-// under that click.
 view Rule(concert: Concert) {
   var typed = desk.sources.book.needed
 
-  // Another tab, or Undo, may change the number.
-  task follow_the_book {
-    restart on desk.sources.book.needed
-
-    @typed = desk.sources.book.needed
-  }
-
+  <FollowSaved typed={edit @typed} saved={desk.sources.book.needed}/>
   <label>
     "Dates needed"
     <input

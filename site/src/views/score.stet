@@ -4,7 +4,7 @@ import time { Date }
 import viewport
 import ../reading/calendar { is_over, short_date }
 import ../register { Register }
-import ../rules/answers { Answer, Strength, Tally }
+import ../rules/answers { Answer, Tally }
 import ../rules/turnout { Turnout }
 
 pub view Score(register: Register, today: Date) {
@@ -46,11 +46,7 @@ pub view Score(register: Register, today: Date) {
         for section in first.sections key section.part { <span>{section.part.label}</span> }
       </div>
       for at, turnout in register.turnouts key turnout.day {
-        <Bar
-          turnout={turnout}
-          label={register.term.rehearsals[at].label}
-          is_past={is_over(turnout.day, today)}
-        />
+        <Bar turnout={turnout} label={register.term.rehearsals[at].label} today={today}/>
       }
     </div>
   </section>
@@ -66,13 +62,13 @@ fn headline(to_come: [Turnout]) -> Text {
 // A part with more singers than this is too crowded for a note each.
 const most_notes = 10
 
-view Bar(turnout: Turnout, label: Str, is_past: Bool) {
+view Bar(turnout: Turnout, label: Str, today: Date) {
   is_crowded = turnout.sections.any(section => section.answers.size > most_notes)
 
-  <div class="bar" class.over={is_past}>
+  <div class="bar" class.over={is_over(turnout.day, today)}>
     <span class="day">{short_date(turnout.day)}</span>
     for section in turnout.sections key section.part {
-      strength = if is_past { Strength.enough } else { section.strength() }
+      strength = turnout.strength_shown(section, today)
       <span class="line strength-{strength.name}">
         if is_crowded {
           <Meter tally={section.tally()}/>
