@@ -1,4 +1,8 @@
 import test_tabs { css, open_tab, wait }
+import time { Date }
+import ./register { Register }
+import ./sources { Sources }
+import ./testing/letters { rows }
 
 with test_tabs
 
@@ -14,6 +18,60 @@ test "the score draws each singer's answer, and shades the parts that are thin" 
   expect notes == [9, 2, 2, 3]
   expect tab.count(css(".bar:nth-child(8) .strength-at_risk")) == 1
   expect tab.count(css(".bar .strength-short")) == 2
+}
+
+const readme_roster = "Ann Lee, Soprano\nBea Cole, Soprano\nBob Ray, Bass\nCy Dunn, Bass"
+
+const readme_list = """
+  Tuesdays, 26 Jan 2027 to 2 Mar 2027
+  Half term: 15-19 Feb 2027
+  6 Apr 2027, Concert
+  """
+
+const readme_replies = """
+  5 Jan 2027, Ann: All except the last two
+  6 Jan 2027, Bob: Yes to all
+  7 Jan 2027, Bea: I can do February. Maybe the concert.
+  28 Jan 2027, Bob: Away from the 9th until Easter
+  """
+
+test "README.md's example has the same answers on whatever day it's entered" {
+  listed_on = Date { year: each(2025..2032), month: each(1..13), day: 20 }
+  sources = Sources {
+    roster: readme_roster,
+    rehearsals: readme_list,
+    replies: readme_replies,
+    listed_on,
+  }
+
+  expect rows(Register(sources))
+    == ["Y YYY N N ann", "? YYY ? M bea", "Y YNN N Y bob", "? ??? ? ? cy"]
+}
+
+test "README.md's steps give README.md's table" {
+  tab = open_tab("/")
+  tab.click("Use my own choir")
+  tab.paste("Roster", readme_roster)
+  tab.paste("Rehearsals", readme_list)
+  tab.click("On to the replies")
+  tab.paste("Pasted replies", readme_replies)
+  expect tab.count(css(".prompt")) == 0
+
+  tab.click("Attendance")
+  expect tab.texts(css("tr > *")).chunks(7).map(cells => cells.join(" | ")) == [
+    "Singer | 26 Jan | 2 Feb | 9 Feb | 23 Feb | 2 Mar | 6 Apr",
+    "Soprano | 1 of 2 | 2 of 2 | 2 of 2 | 2 of 2 | 0 of 2 | 0 of 2",
+    "Ann Lee | Yes | Yes | Yes | Yes | No | No",
+    "Bea Cole | Unknown | Yes | Yes | Yes | Unknown | Maybe",
+    "Bass | 1 of 2 | 1 of 2 | 0 of 2 | 0 of 2 | 0 of 2 | 1 of 2",
+    "Bob Ray | Yes | Yes | No | No | No | Yes",
+    "Cy Dunn | Unknown | Unknown | Unknown | Unknown | Unknown | Unknown",
+    "Yes | 2 | 3 | 2 | 2 | 0 | 1",
+    "Maybe | 0 | 0 | 0 | 0 | 0 | 1",
+    "No | 0 | 0 | 1 | 1 | 2 | 1",
+    "Unknown | 2 | 1 | 1 | 1 | 2 | 1",
+    "Roster | 4 | 4 | 4 | 4 | 4 | 4",
+  ]
 }
 
 test "the lists are read as they're typed, and are still there after a reload" {
