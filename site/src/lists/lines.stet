@@ -4,6 +4,7 @@ import ../reading/calendar
 import ../reading/calendar { Period, covers, is_in_any }
 import ../reading/written_dates { DateOrder }
 import ./entries { Entry, heeds_exceptions, read_entry }
+import ./labels { names_a_break }
 import ./mentions { read_mentions }
 
 // A line that can't be read has no entry.
@@ -19,6 +20,10 @@ pub spec fn Line.cancels(self, day: Date) -> Bool {
   @entry is some(entry) and covers(entry.breaks, day)
 }
 
+spec fn Line.names_its_breaks(self) -> Bool {
+  if @entry is some(entry) { entry.breaks.is_empty() or names_a_break(entry.label) }
+}
+
 spec fn Line.heeds_exceptions(self, order: DateOrder) -> Bool {
   if @entry is some(entry) { heeds_exceptions(entry, read_mentions(@text, order).0) }
 }
@@ -26,7 +31,7 @@ spec fn Line.heeds_exceptions(self, order: DateOrder) -> Bool {
 // A date with no year is taken to be near the one above it, and the first to be near `today`.
 pub fn read_lines(text: Str, order: DateOrder, today: Date) -> List<Line> {
   claim result.map(line => line.text) == text.lines().filter(line => not line.is_blank())
-  claim every line in result { line.heeds_exceptions(order) }
+  claim every line in result { line.heeds_exceptions(order) and line.names_its_breaks() }
 
   var lines = List<Line>(), near = calendar.shift(today, 60)
   for line in text.lines() {
@@ -57,6 +62,7 @@ fn span_of(days: [Date]) -> Period? { Period { first: try days.min(), last: try 
 fn within_season(line: Line, order: DateOrder, listed: [Date]) -> Line {
   claim result.text == line.text
   claim if line.heeds_exceptions(order) { result.heeds_exceptions(order) }
+  claim if line.names_its_breaks() { result.names_its_breaks() }
 
   entry = line.entry else return line
   if not entry.days.is_empty() and not entry.calls_off { return line }

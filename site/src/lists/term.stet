@@ -132,12 +132,17 @@ fn breaks_in(lines: [Line], days: [Date]) -> List<Break> {
     is_in_a_break(result, day) == any line in lines { line.cancels(day) }
   }
 
+  claim every day: Date {
+    is_in_a_break(result, day) or not any line in lines { line.cancels(day) }
+  }
+
   lines.flat_map(line => breaks_on(line, days))
 }
 
 // A line's range is only a break if it has no rehearsal in it, and so never cancels one.
 fn breaks_on(line: Line, days: [Date]) -> List<Break> {
   claim every day in days { is_in_a_break(result, day) == line.cancels(day) }
+  claim every day: Date { is_in_a_break(result, day) or not line.cancels(day) }
 
   entry = line.entry else return []
   var periods = copy entry.breaks
